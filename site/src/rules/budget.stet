@@ -1,0 +1,103 @@
+// All that the analyst enters, and the rates that follow from it.
+import ./amounts { Amount, Collection, Mills, Rate, Usd, collected, levy_needed, max_rate }
+import ./group { Group }
+import ./roll { Roll, Step, is_on_step, levy_never_falls }
+
+// How a rate is quoted. A rate of 1 in a unit is `mills` mills.
+pub table Unit | label: Str   | mills: Int {
+  per_thousand | "per $1,000" | 1
+  per_hundred  | "per $100"   | 10
+}
+
+pub type Places = Int where 0 <= it <= 6
+pub data Precision { unit: Unit = :per_thousand, places: Places = 3 }
+
+table last_digit(places: Places) -> Mills {
+  0 => 1
+  1 => 0.1
+  2 => 0.01
+  3 => 0.001
+  4 => 0.0001
+  5 => 0.00001
+  6 => 0.000001
+}
+
+pub fn Precision.step(self) -> Step { last_digit(@places) * @unit.mills }
+
+// `target` is the revenue that has to be collected.
+pub data Budget {
+  name: Text,
+  target: Amount,
+  collection: Collection,
+  precision: Precision = Precision {},
+  roll: Roll,
+}
+
+// What's expected to be collected at a rate.
+pub fn Budget.revenue(self, rate: Rate) -> Usd { collected(@roll.levy(rate), @collection) }
+
+pub spec fn Budget.allows(self, rate: Rate) -> Bool { is_on_step(rate, @precision.step()) }
+
+// The levy that meets the target, or the most that can be levied if that's less.
+pub fn Budget.levy_sought(self) -> Usd {
+  min(levy_needed(@target, @collection), @roll.levy(max_rate))
+}
+
+// `shortfall` is zero if the rate meets the target.
+pub data Answer { rate: Rate, shortfall: Usd }
+
+// The lowest rate that meets the target. If none does, it's the lowest that levies all there is.
+pub fn Budget.solve(self) -> Answer {
+  claim @allows(result.rate)
+  claim result.shortfall == max(@target - @revenue(result.rate), 0)
+
+  // If the target is met, every lower rate at this precision would miss it.
+  claim if result.shortfall == 0 {
+    every other: Rate {
+      if other < result.rate and @allows(other) { @revenue(other) < @target }
+    }
+  }
+
+  // If there's a shortfall, no rate at any precision would make it smaller.
+  claim if result.shortfall > 0 {
+    every other: Rate { @revenue(other) <= @revenue(result.rate) }
+  }
+
+  // Either way, the rate is never higher than it has to be for what it levies.
+  claim every other: Rate {
+    if other < result.rate and @allows(other) { @roll.levy(other) < @roll.levy(result.rate) }
+  }
+
+  rate = @roll.lowest_rate(@precision.step(), @levy_sought()) else never
+  Answer { rate, shortfall: max(@target - @revenue(rate), 0) }
+}
+
+// The lowest rate that levies as much as last year, after this year's exemptions and caps.
+pub fn Budget.neutral_rate(self) -> Rate? {
+  spec last_levy = @roll.last_levy()
+  claim if result is some(rate) { @allows(rate) and @roll.levy(rate) >= last_levy }
+  claim if result is some(rate) {
+    every other: Rate {
+      if other < rate and @allows(other) { @roll.levy(other) < last_levy }
+    }
+  }
+
+  claim if result is none {
+    every other: Rate { @roll.levy(other) < last_levy }
+  }
+
+  @roll.lowest_rate(@precision.step(), @roll.last_levy())
+}
+
+// The lowest rate at which a group's bills are at their cap, or none if they never get there.
+pub fn Budget.cap_rate(self, group: Group) -> Rate? {
+  // Its bills are at their limit from this rate on, and at no rate below it.
+  claim every other: Rate {
+    is_at_limit = group.typical.limit(@roll.last_rate) == group.typical.bill(@roll.last_rate, other)
+    if @allows(other) { is_at_limit == (result is some(rate) and rate <= other) }
+  }
+
+  limit = try group.typical.limit(@roll.last_rate)
+  alone = Roll { last_rate: @roll.last_rate, groups: [Group { ..group, count: 1 }] }
+  alone.lowest_rate(@precision.step(), limit)
+}

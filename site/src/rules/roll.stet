@@ -1,0 +1,55 @@
+// The tax roll: every group, and what they pay together at a given rate.
+import ./amounts { Rate, Usd, max_rate }
+import ./group { Group, Property, max_groups }
+
+pub type Groups = List<Group> where it.size <= max_groups
+
+// The gap between one rate that could be adopted and the next.
+pub type Step = Rate where it > 0 and max_rate.units % it.units == 0
+
+pub data Roll { last_rate: Rate, groups: Groups }
+
+pub fn Roll.last_levy(self) -> Usd {
+  claim result >= 0
+
+  @groups.sum(group => group.last_total(@last_rate))
+}
+
+pub fn Roll.levy(self, rate: Rate) -> Usd {
+  claim result >= 0
+
+  @groups.sum(group => group.total(@last_rate, rate))
+}
+
+pub spec fn is_on_step(rate: Rate, step: Step) -> Bool { rate.units % step.units == 0 }
+
+// A higher rate never levies less, which is what lets `lowest_rate` search by halves.
+pub proof fn levy_never_falls(roll: Roll, lower: Rate, higher: Rate) {
+  claim if lower <= higher { roll.levy(lower) <= roll.levy(higher) }
+}
+
+// The lowest multiple of `step` that levies at least `wanted`, or none if no rate does.
+pub fn Roll.lowest_rate(self, step: Step, wanted: Usd) -> Rate? {
+  claim if result is some(rate) { is_on_step(rate, step) and @levy(rate) >= wanted }
+  claim if result is some(rate) {
+    every other: Rate {
+      if other < rate and is_on_step(other, step) { @levy(other) < wanted }
+    }
+  }
+
+  claim (result is none) == (@levy(max_rate) < wanted)
+
+  if @levy(max_rate) < wanted { return none }
+
+  var low = 0, high = max_rate.units / step.units
+  while low < high {
+    invariant 0 <= low <= high <= max_rate.units / step.units
+    invariant @levy(step * high) >= wanted
+    invariant low == 0 or @levy(step * (low - 1)) < wanted
+
+    middle = (low + high) / 2
+    if @levy(step * middle) >= wanted { high = middle } else { low = middle + 1 }
+  }
+
+  step * high
+}
