@@ -53,3 +53,8 @@ pub fn Roll.lowest_rate(self, step: Step, wanted: Usd) -> Rate? {
 
   step * high
 }
+
+pub fn Roll.without_caps(take self) -> Roll {
+  for edit group in @groups { group.typical.cap = none }
+  self
+}

@@ -1,0 +1,45 @@
+// A sample bill, and the reasons that it differs from last year's.
+import ./amounts { Amount, Rate, Usd, tax }
+import ./group { Property }
+
+// The fields between `last` and `due` are changes. Each is what the bill moves by when one more of
+// last year's facts is swapped for this year's, in this order. `catch_up` is the gap between what
+// was really billed last year and what the plain rate asked.
+pub data Bill {
+  last: Amount,
+  catch_up: Usd,
+  revaluation: Usd,
+  exemption: Usd,
+  rate: Usd,
+  cap: Usd,
+  due: Amount,
+}
+
+pub fn Bill.of(property: Property, last_rate: Rate, rate: Rate) -> Bill {
+  claim result.last == property.last_bill(last_rate)
+  claim result.due == property.bill(last_rate, rate)
+
+  // The reasons account for every cent of the change, and a cap never adds to a bill.
+  claim result.due - result.last
+    == result.catch_up + result.revaluation + result.exemption + result.rate + result.cap
+  claim result.cap <= 0
+
+  last = property.last_bill(last_rate)
+  plain = tax(property.before.taxable(), last_rate)
+  revalued = tax(max(property.now.value - property.before.exemption, 0), last_rate)
+  exempted = tax(property.now.taxable(), last_rate)
+  asked = tax(property.now.taxable(), rate)
+  due = property.bill(last_rate, rate)
+
+  Bill {
+    last,
+    catch_up: plain - last,
+    revaluation: revalued - plain,
+    exemption: exempted - revalued,
+    rate: asked - exempted,
+    cap: due - asked,
+    due,
+  }
+}
+
+pub fn Bill.change(self) -> Usd { @due - @last }

@@ -1,0 +1,84 @@
+// Everything that the page says about a budget, worked out in one place.
+import ./amounts { Rate, Usd, max_rate }
+import ./bill { Bill }
+import ./budget { Answer, Budget }
+import ./group { Group }
+
+// One group at the answer's rate. `shift` is how much more it pays than it would if nobody had a
+// cap, and the rate were set to raise the same sum.
+pub data Line { group: Group, bill: Bill, last_total: Usd, total: Usd, shift: Usd, cap_rate: Rate? }
+
+fn Line.of(group: Group, budget: Budget, rate: Rate, uncapped_rate: Rate) -> Line {
+  last_rate = budget.roll.last_rate
+  total = group.total(last_rate, rate)
+  Line {
+    group,
+    bill: Bill.of(group.typical, last_rate, rate),
+    last_total: group.last_total(last_rate),
+    total,
+    shift: total - amounts.tax(group.typical.now.taxable(), uncapped_rate) * group.count,
+    cap_rate: budget.cap_rate(group),
+  }
+}
+
+pub fn Line.is_capped_at(self, rate: Rate) -> Bool { @cap_rate is some(from) and from <= rate }
+
+pub data Report {
+  budget: Budget,
+  answer: Answer,
+  neutral_rate: Rate?,
+  uncapped_rate: Rate,
+  lines: List<Line>,
+  last_levy: Usd,
+  levy: Usd,
+  revenue: Usd,
+}
+
+pub fn Report.of(budget: Budget) -> Report {
+  spec groups = budget.roll.groups
+  claim result.answer == budget.solve() and result.neutral_rate == budget.neutral_rate()
+  claim result.revenue == amounts.collected(result.levy, budget.collection)
+  claim result.answer.shortfall == max(budget.target - result.revenue, 0)
+
+  // Every group has its line, and their totals add up to the levy to the cent, in both years.
+  claim result.lines.size == groups.size
+  claim every i in 0..groups.size { result.lines[i].group == groups[i] }
+  claim result.lines.sum(line => line.total) == result.levy
+  claim result.lines.sum(line => line.last_total) == result.last_levy
+
+  // Each total is made of the bills that are shown, and none of those breaks its cap.
+  claim every line in result.lines { line.total == line.bill.due * line.group.count }
+  claim every line in result.lines {
+    if line.group.typical.cap is some(cap) {
+      line.bill.due.units * 10_000 <= line.bill.last.units * (10_000 + cap.units)
+    }
+  }
+
+  answer = budget.solve()
+  uncapped_rate = budget.roll.without_caps()
+      .lowest_rate(budget.precision.step(), budget.levy_sought())
+    else panic("lifting the caps can't lower the levy")
+
+  Report {
+    budget,
+    answer,
+    neutral_rate: budget.neutral_rate(),
+    uncapped_rate,
+    lines: budget.roll.groups.map(group => Line.of(group, budget, answer.rate, uncapped_rate)),
+    last_levy: budget.roll.last_levy(),
+    levy: budget.roll.levy(answer.rate),
+    revenue: budget.revenue(answer.rate),
+  }
+}
+
+// What keeps a target out of reach. With `too_little_value`, some bills never meet a cap, but have
+// taken the whole of their taxable value.
+pub type Obstacle = nothing_to_tax | caps | too_little_value
+
+pub fn Report.obstacle(self) -> Obstacle? {
+  if @answer.shortfall == 0 { return none }
+
+  taxed = @lines.filter(line => line.group.typical.now.taxable() > 0)
+  if taxed.is_empty() { return :nothing_to_tax }
+  if taxed.all(line => line.is_capped_at(max_rate)) { :caps } else { :too_little_value }
+}

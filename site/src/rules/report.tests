@@ -1,0 +1,29 @@
+import ../fixtures { capped_town, town }
+
+test "the town's totals" {
+  report = Report.of(town())
+  expect report.lines.map(line => line.last_total) == [180_000, 50_000, 20_000]
+  expect report.lines.map(line => line.total) == [189_000, 54_000, 14_400]
+  expect report.last_levy == 250_000 and report.levy == 257_400 and report.revenue == 244_530
+}
+
+test "what a cap saves the homes is paid by the others" {
+  // $257,400 over $34.6 million is 7.4393 mills.
+  report = Report.of(town())
+  expect report.uncapped_rate == 7.440
+  expect report.lines.map(line => line.shift) == [-11_880, 9360, 2496]
+}
+
+test "caps that aren't reached shift nothing" {
+  expect Report.of(Budget { ..town(), target: 100_000 }).lines.all(line => line.shift == 0)
+}
+
+test "a shortfall is put down to its real cause" {
+  expect Report.of(town()).obstacle() is none
+  expect Report.of(capped_town(300_000)).obstacle() == :caps
+  expect Report.of(Budget { ..town(), target: 2_000_000 }).obstacle() == :too_little_value
+
+  var exempt = town()
+  for edit group in exempt.roll.groups { group.typical.now.exemption = 2_000_000 }
+  expect Report.of(exempt).obstacle() == :nothing_to_tax
+}
