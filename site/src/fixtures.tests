@@ -1,32 +1,14 @@
-import ./rules/amounts { Amount, Cap }
+import ./examples { group }
+import ./rules/amounts { Amount }
 import ./rules/budget { Budget }
-import ./rules/group { Assessment, Count, Group, GroupId, Property }
 import ./rules/roll { Roll }
-
-pub fn group(
-  id: GroupId,
-  name: Str,
-  count: Count,
-  before: Amount,
-  now: Amount,
-  exempt: (Amount, Amount) = (0, 0),
-  cap: Cap? = none,
-) -> Group {
-  typical = Property {
-    before: Assessment { value: before, exemption: exempt.0 },
-    now: Assessment { value: now, exemption: exempt.1 },
-    cap,
-  }
-
-  Group { id, name, count, typical }
-}
 
 // A town that's small enough to work out by hand. Last year's rate was 10 mills.
 //
 //            count  last bill  taxable now  limit  at cap from
 //   Homes      100      1,800      270,000  1,890        7.000
 //   Shops       10      5,000      600,000  6,000       10.000
-//   Mill         1     20,000    1,600,000
+//   Plant        1     20,000    1,600,000
 //
 // So last year's levy was $250,000. From 7 to 10 mills, this year's is $189,000 and then $7,600 a
 // mill. At 9 mills that's $257,400, of which 95% is just the target.
@@ -38,15 +20,15 @@ pub fn town() -> Budget {
     roll: Roll {
       last_rate: 10,
       groups: [
-        group(0, "Homes", 100, 200_000, 300_000, exempt: (20_000, 30_000), cap: 5),
-        group(1, "Shops", 10, 500_000, 600_000, cap: 20),
-        group(2, "Mill", 1, 2_000_000, 1_600_000),
+        group(0, "Homes", 100, (200_000, 300_000), exempt: (20_000, 30_000), cap: 5),
+        group(1, "Shops", 10, (500_000, 600_000), cap: 20),
+        group(2, "Plant", 1, (2_000_000, 1_600_000)),
       ],
     },
   }
 }
 
-// With the mill held to last year's bill, from 12.5 mills, the levy can't pass $269,000.
+// With the plant held to last year's bill, from 12.5 mills, the levy can't pass $269,000.
 pub fn capped_town(target: Amount) -> Budget {
   var budget = Budget { ..town(), target }
   budget.roll.groups[2].typical.cap = 0

@@ -1,4 +1,5 @@
-import ../fixtures { capped_town, group, town }
+import ../examples { group }
+import ../fixtures { capped_town, town }
 import ./amounts { Percent }
 
 test "a rate that just meets the target is the answer, and a cent more takes the next" {
@@ -42,7 +43,7 @@ test "the neutral rate allows for the caps" {
 
 test "each group meets its cap at its own rate" {
   expect town().roll.groups.map(it => town().cap_rate(it)) == [some(7), some(10), none]
-  expect town().cap_rate(group(0, "Ruin", 1, 100_000, 0, cap: 5)) is none
+  expect town().cap_rate(group(0, "Ruin", 1, (100_000, 0), cap: 5)) is none
 }
 
 data Drawn { count: u8, before: u16, now: u16, exemption: u8, cap: u8? }
@@ -66,7 +67,7 @@ test "the answer is what trying every rate finds" (all: List<Drawn>, near: u8, e
   var roll = Roll { last_rate: 20, groups: [] }
   for id, it in drawn {
     (before, now, exempt) = (Usd(it.before), Usd(it.now), Usd(it.exemption))
-    var made = group(id, "", Int(it.count) + 1, before, now, exempt: (0, exempt))
+    var made = group(id, "", Int(it.count) + 1, (before, now), exempt: (0, exempt))
     if it.cap is some(cap) { made.typical.cap = Percent(cap) }
     roll.groups.push(made)
   }

@@ -1,0 +1,62 @@
+// A report in plain sentences.
+import ./rules/report { Report }
+import ./show
+
+pub fn headline(report: Report) -> Text {
+  short = "{report.budget.name} {show.dollars(report.answer.shortfall)} short"
+  match report.obstacle() {
+    some(:nothing_to_tax) => "Having nothing to tax leaves {short}."
+    some(:caps) => "The caps leave {short}."
+    some(:too_little_value) => "Even the highest rate leaves {short}."
+    none => rate_and_bills(report)
+  }
+}
+
+fn rate_and_bills(report: Report) -> Text {
+  all = report.lines.sum(line => line.group.count)
+  rising = report.lines.filter(line => line.bill.change() > 0).sum(line => line.group.count)
+  bills = match rising {
+    0 => "no bill rises"
+    _ if rising == all => "every bill rises"
+    1 => "1 of {all.with_commas()} bills rises"
+    else => "{rising.with_commas()} of {all.with_commas()} bills rise"
+  }
+
+  (last_rate, rate) = (report.budget.roll.last_rate, report.answer.rate)
+  is_surprising = if rising > 0 { rate < last_rate } else { rate > last_rate }
+  "The rate {rate_movement(report)}, {if is_surprising { "yet" } else { "and" }} {bills}."
+}
+
+fn rate_movement(report: Report) -> Text {
+  (last_rate, rate) = (report.budget.roll.last_rate, report.answer.rate)
+  if rate == last_rate { return "stays the same" }
+  if last_rate == 0 { return "rises from zero" }
+
+  percent = F64((rate - last_rate).abs()) * 100.0 / F64(last_rate)
+  size = if percent < 0.1 { "slightly" } else { "{percent.to_fixed(1)}%" }
+  "{if rate > last_rate { "rises" } else { "falls" }} {size}"
+}
+
+// Says why the answer is the answer.
+pub fn reasoning(report: Report) -> Text {
+  budget = report.budget
+  rate = "{show.rate(report.answer.rate, budget.precision)} {budget.precision.unit.label}"
+  (revenue, target) = (show.dollars(report.revenue), show.dollars(budget.target))
+
+  match report.obstacle() {
+    some(:nothing_to_tax) => "Add a group whose new value is more than its exemption."
+    some(:caps) => "At {rate}, every bill is at its cap. That brings in {revenue} of the {target} "
+      + "needed, and no higher rate brings in a cent more."
+    some(:too_little_value) => "At {rate}, every bill is at its cap or takes the whole taxable "
+      + "value. That brings in {revenue} of the {target} needed."
+    none if report.answer.rate == 0 => "There’s nothing to raise, so the rate is zero."
+    none => "{rate} is the lowest rate that brings in {target}. {one_step_lower(report)}"
+  }
+}
+
+fn one_step_lower(report: Report) -> Text {
+  budget = report.budget
+  lower = report.answer.rate - budget.precision.step()
+  missing = show.dollars(budget.target - budget.revenue(lower))
+  "At {show.rate(lower, budget.precision)}, {budget.name} would be {missing} short."
+}

@@ -1,0 +1,38 @@
+import ./examples
+import ./fixtures { capped_town, town }
+import ./rules/amounts { Amount }
+import ./rules/budget { Budget }
+
+fn needing(target: Amount) -> Report { Report.of(Budget { ..town(), target }) }
+
+test "the headline says what the rate and the bills do" {
+  expect headline(needing(244_530)) == "The rate falls 10.0%, yet 110 of 111 bills rise."
+  expect headline(needing(164_350)) == "The rate falls 50.0%, and no bill rises."
+  expect headline(needing(251_750)) == "The rate stays the same, and 110 of 111 bills rise."
+  expect headline(needing(251_751)) == "The rate rises slightly, and 110 of 111 bills rise."
+  expect headline(needing(259_350)) == "The rate rises 50.0%, and every bill rises."
+}
+
+test "a shortfall is stated, with its cause" {
+  capped = Report.of(capped_town(300_000))
+  expect headline(capped) == "The caps leave Testbury $44,450 short."
+  expect reasoning(capped)
+    .starts_with("At 12.500 per $1,000, every bill is at its cap. That brings in $255,550 ")
+
+  // The most that can be levied is $189,000, $60,000 and all of the plant's $1,600,000.
+  expect headline(needing(2_000_000)) == "Even the highest rate leaves Testbury $243,450 short."
+}
+
+test "the reasoning shows that one step lower would miss" {
+  expect reasoning(needing(244_530))
+    == "9.000 per $1,000 is the lowest rate that brings in $244,530. "
+      + "At 8.999, Testbury would be $7.22 short."
+  expect reasoning(needing(0)) == "There’s nothing to raise, so the rate is zero."
+}
+
+test "each example shows what its summary says" {
+  expect headline(Report.of(examples.budget(:falling_rate))).contains(", yet 9,840 of 13,025")
+  expect Report.of(examples.budget(:tight_caps)).obstacle() == :caps
+  expect Report.of(examples.budget(:new_homes)).lines[1].bill.change() < 0
+  expect Report.of(examples.budget(:blank)).obstacle() == :nothing_to_tax
+}

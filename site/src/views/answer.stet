@@ -1,0 +1,62 @@
+// The top of the report: the rate, how it compares, and how its levy becomes revenue.
+import ../rules/report { Report }
+import ../show
+import ../story
+
+pub view Answer(report: Report) {
+  <section class="answer" aria-label="The answer">
+    <hgroup role="status">
+      <h2>{story.headline(report)}</h2>
+      <p>{story.reasoning(report)}</p>
+    </hgroup>
+    <div class="figures">
+      <Rates report={report}/>
+      <Sums report={report}/>
+    </div>
+  </section>
+}
+
+view Rates(report: Report) {
+  precision = report.budget.precision
+
+  <dl class="rates">
+    <div class="chosen" class.short={report.answer.shortfall > 0}>
+      <dt>
+        if report.answer.shortfall > 0 { "Rate that raises most" } else { "New rate" }
+      </dt>
+      <dd>{show.rate(report.answer.rate, precision)}</dd>
+      <dd>"{precision.unit.label} of taxable value"</dd>
+    </div>
+    <div>
+      <dt>"Revenue-neutral"</dt>
+      if report.neutral_rate is some(rate) {
+        <dd>{show.rate(rate, precision)}</dd>
+        <dd>"would raise the same as last year"</dd>
+      } else {
+        <dd>"None"</dd>
+        <dd>"no rate raises as much as last year"</dd>
+      }
+    </div>
+    <div>
+      <dt>"Last year"</dt>
+      <dd>{show.rate(report.budget.roll.last_rate, precision)}</dd>
+      <dd>"levied {show.dollars(report.last_levy)}"</dd>
+    </div>
+  </dl>
+}
+
+view Sums(report: Report) {
+  <dl class="sums">
+    <div><dt>"Levy"</dt><dd>{show.money(report.levy)}</dd></div>
+    <div>
+      <dt>"Collected at {show.percent(report.budget.collection)}"</dt>
+      <dd>{show.money(report.revenue)}</dd>
+    </div>
+    <div><dt>"Needed"</dt><dd>{show.money(report.budget.target)}</dd></div>
+    if report.answer.shortfall > 0 {
+      <div class="danger"><dt>"Shortfall"</dt><dd>{show.money(report.answer.shortfall)}</dd></div>
+    } else {
+      <div><dt>"Left over"</dt><dd>{show.money(report.revenue - report.budget.target)}</dd></div>
+    }
+  </dl>
+}
