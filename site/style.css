@@ -26,6 +26,10 @@ body { background: var(--paper); }
 h1 { display: flex; align-items: center; gap: 0.6rem; font-size: 1.2rem; }
 h1 svg { color: var(--primary-text); }
 
+@media screen and (min-width: 70rem) {
+  .workspace { display: grid; grid-template-columns: 16.5rem minmax(0, 1fr); }
+}
+
 main {
   display: grid;
   grid-template-columns: minmax(0, 1fr);

@@ -9,6 +9,11 @@ pub data Problem { message: Text }
 
 pub fn refuse(message: Str) -> never { fail Problem { message } }
 
+pub fn name(text: Str) -> Text {
+  if text.is_empty() { refuse("Enter a name.") }
+  text
+}
+
 pub fn amount(text: Str) -> Amount {
   digits = with_exponent(text.strip_prefix("$") else text)
   number = Usd.read(digits) else refuse("Enter dollars, such as 250,000 or 1.2m.")

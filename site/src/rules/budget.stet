@@ -1,4 +1,5 @@
 // All that the analyst enters, and the rates that follow from it.
+import json { Json }
 import ./amounts { Amount, Collection, Mills, Rate, Usd, collected, levy_needed, max_rate }
 import ./group { Group }
 import ./roll { Roll, Step, is_on_step, levy_never_falls }
@@ -9,8 +10,10 @@ pub table Unit | label: Str   | mills: Int {
   per_hundred  | "per $100"   | 10
 }
 
+Unit is Json
+
 pub type Places = Int where 0 <= it <= 6
-pub data Precision { unit: Unit = :per_thousand, places: Places = 3 }
+pub data Precision is Json { unit: Unit = :per_thousand, places: Places = 3 }
 
 table last_digit(places: Places) -> Mills {
   0 => 1
@@ -25,7 +28,7 @@ table last_digit(places: Places) -> Mills {
 pub fn Precision.step(self) -> Step { last_digit(@places) * @unit.mills }
 
 // `target` is the revenue that has to be collected.
-pub data Budget {
+pub data Budget is Json {
   name: Text,
   target: Amount,
   collection: Collection,

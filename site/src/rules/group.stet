@@ -1,4 +1,5 @@
 // A group of like properties, and the bill that each of them gets.
+import json { Json }
 import ./amounts { Amount, Cap, Rate, Usd, max_amount, raised_by, tax }
 
 pub const max_groups = 50
@@ -7,7 +8,7 @@ pub type GroupId = Int where 0 <= it < max_groups
 pub type Count = Int where 1 <= it <= 10_000_000
 
 // One property's value in one year, and how much of that is exempt.
-pub data Assessment { value: Amount = 0, exemption: Amount = 0 }
+pub data Assessment is Json { value: Amount = 0, exemption: Amount = 0 }
 
 pub fn Assessment.taxable(self) -> Amount {
   claim result == max(@value - @exemption, 0)
@@ -17,7 +18,7 @@ pub fn Assessment.taxable(self) -> Amount {
 
 // `billed` is last year's bill, for a property that didn't pay the plain rate, as when a cap was
 // already holding it down.
-pub data Property {
+pub data Property is Json {
   before: Assessment = Assessment {},
   now: Assessment = Assessment {},
   cap: Cap? = none,
@@ -56,8 +57,12 @@ pub fn is_in_range(count: Count, property: Property) -> Bool {
 }
 
 // `count` properties, each of which is billed as `typical` is.
-pub data Group { key id: GroupId, name: Text, count: Count = 1, typical: Property = Property {} }
-  where is_in_range(count, typical)
+pub data Group is Json {
+  key id: GroupId,
+  name: Text,
+  count: Count = 1,
+  typical: Property = Property {},
+} where is_in_range(count, typical)
 
 pub fn Group.last_total(self, last_rate: Rate) -> Amount { @typical.last_bill(last_rate) * @count }
 

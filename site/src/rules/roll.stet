@@ -1,4 +1,5 @@
 // The tax roll: every group, and what they pay together at a given rate.
+import json { Json }
 import ./amounts { Rate, Usd, max_rate }
 import ./group { Group, Property, max_groups }
 
@@ -7,7 +8,7 @@ pub type Groups = List<Group> where it.size <= max_groups
 // The gap between one rate that could be adopted and the next.
 pub type Step = Rate where it > 0 and max_rate.units % it.units == 0
 
-pub data Roll { last_rate: Rate, groups: Groups }
+pub data Roll is Json { last_rate: Rate, groups: Groups }
 
 pub fn Roll.last_levy(self) -> Usd {
   claim result >= 0

@@ -1,0 +1,45 @@
+import ../desk
+import ../entries { Setting }
+
+// A text field for one part of the budget. An entry counts at Enter or on leaving the field, so the
+// report never jumps about for a half-typed number. One that's refused stays there to be mended.
+pub view Field(entry: Setting, ...input) {
+  var draft: Text? = none
+  var problem: Text? = none
+  live saved = entry.shown(desk.budget)
+
+  fn forget_draft() {
+    @draft = none
+    @problem = none
+  }
+
+  fn keep_draft() {
+    desk.enter(entry, @draft else return) catch refusal {
+      @problem = refusal.message
+      return
+    }
+
+    forget_draft()
+  }
+
+  task follow_saved {
+    restart on @saved
+    forget_draft()
+  }
+
+  <input
+    autocomplete="off"
+    aria-invalid={@problem is not none}
+    value={@draft else @saved}
+    on.input={@draft = value}
+    on.change={keep_draft()}
+    on.keydown.escape={forget_draft()}
+    ...
+  />
+  if @problem is some(problem) {
+    <small class="field-error" role="alert">
+      "{problem} "
+      if @saved.is_empty() { "It still counts as blank." } else { "Still using {@saved}." }
+    </small>
+  }
+}

@@ -1,0 +1,57 @@
+// The figures that apply to the whole city.
+import ../desk
+import ../entries { Setting }
+import ../rules/budget { Precision, Unit }
+import ../rules/amounts { collected }
+import ../show
+import ./field { Field }
+
+pub view Settings() {
+  last_revenue = collected(desk.report.last_levy, desk.budget.collection)
+
+  <aside aria-label="The budget">
+    <h2>"The budget"</h2>
+    <SettingField setting={:city}/>
+    <SettingField
+      setting={:target}
+      hint="Last year’s levy would bring in {show.dollars(last_revenue)}."
+    />
+    <SettingField setting={:collection} hint="The share of the levy that gets paid."/>
+    <SettingField
+      setting={:last_rate}
+      hint="Dollars {desk.budget.precision.unit.label} of taxable value."
+    />
+    <PrecisionFields precision={desk.budget.precision}/>
+  </aside>
+}
+
+view SettingField(setting: Setting, hint: Str = "") {
+  <label>
+    {setting.label}
+    <Field entry={setting} aria-label={setting.label}/>
+    if not hint.is_empty() { <small>{hint}</small> }
+  </label>
+}
+
+view PrecisionFields(precision: Precision) {
+  <div class="pair">
+    <label>
+      "Quote rates"
+      <select
+        value={precision.unit}
+        on.change={desk.set_precision(Precision { ..precision, unit: value })}
+      >
+        for unit in Unit.all { <option value={unit.name}>{unit.label}</option> }
+      </select>
+    </label>
+    <label>
+      "Decimals"
+      <select
+        value={precision.places}
+        on.change={desk.set_precision(Precision { ..precision, places: value })}
+      >
+        for places in 0..=6 { <option value="{places}">"{places}"</option> }
+      </select>
+    </label>
+  </div>
+}

@@ -1,0 +1,76 @@
+import test_tabs { css }
+import ../fixtures { capped_town, town }
+import ./steps { enter, open_budget }
+
+with test_tabs
+
+test "the answer shows the three rates, and how the levy meets the target" {
+  tab = open_budget(town())
+  expect tab.texts(css(".answer h2")) == ["The rate falls 10.0%, yet 110 of 111 bills rise."]
+  expect tab.texts(css(".rates dt + dd")) == ["9.000", "8.027", "10.000"]
+  expect tab.texts(css(".sums dd")) == ["$257,400.00", "$244,530.00", "$244,530.00", "$0.00"]
+  expect tab.is_visible("levied $250,000")
+  expect tab.is_visible("Last year’s levy would bring in $237,500.")
+}
+
+test "each setting moves the rate" {
+  tab = open_budget(town())
+  enter(tab, "Expected collection", "100")
+  enter(tab, "Revenue needed", "250k")
+  expect tab.value("Revenue needed") == "$250,000"
+  expect tab.texts(css(".rates dt + dd")) == ["8.027", "8.027", "10.000"]
+
+  tab.type("Decimals", "1")
+  expect tab.texts(css(".rates dt + dd")) == ["8.1", "8.1", "10.0"]
+  expect tab.texts(css(".sums dd")) == ["$250,560.00", "$250,560.00", "$250,000.00", "$560.00"]
+
+  // Doubling last year's bills lifts the caps clear, which leaves $34.6 million to tax.
+  enter(tab, "Last year’s rate", "20")
+  expect tab.texts(css(".rates dt + dd")) == ["7.3", "16.1", "20.0"]
+}
+
+test "another unit quotes the same rates" {
+  tab = open_budget(town())
+  tab.type("Quote rates", "per $100")
+  expect tab.texts(css(".rates dt + dd")) == ["0.900", "0.803", "1.000"]
+  expect tab.value("Last year’s rate") == "1.000"
+  enter(tab, "Last year’s rate", "2")
+  expect tab.is_visible("levied $500,000")
+}
+
+test "a target that the caps put out of reach has its shortfall stated" {
+  tab = open_budget(capped_town(300_000))
+  expect tab.texts(css(".answer h2")) == ["The caps leave Testbury $44,450 short."]
+  expect tab.texts(css(".sums dt")) == ["Levy", "Collected at 95%", "Needed", "Shortfall"]
+  expect tab.texts(css(".sums dd")) == ["$269,000.00", "$255,550.00", "$300,000.00", "$44,450.00"]
+}
+
+test "a mistake is explained and changes nothing, until it's mended or given up" {
+  tab = open_budget(town())
+  enter(tab, "Expected collection", "120")
+  expect tab.texts(css(".field-error"))
+    == ["Enter more than 0%, and at most 100%. Still using 95%."]
+  expect tab.value("Expected collection") == "120" and tab.is_visible("Collected at 95%")
+
+  tab.press_in("Expected collection", "escape")
+  expect tab.value("Expected collection") == "95%" and tab.count(css(".field-error")) == 0
+
+  enter(tab, "Expected collection", "")
+  enter(tab, "Expected collection", "90")
+  expect tab.count(css(".field-error")) == 0 and tab.is_visible("Collected at 90%")
+}
+
+test "a half-typed entry counts only when the field is left" {
+  tab = open_budget(town())
+  tab.type("Expected collection", "9")
+  expect tab.is_visible("Collected at 95%")
+  tab.focus("City")
+  expect tab.is_visible("Collected at 9%")
+}
+
+test "the budget is still there after a reload" {
+  tab = open_budget(town())
+  enter(tab, "City", " Newtown ")
+  tab.reload()
+  expect tab.value("City") == "Newtown"
+}
