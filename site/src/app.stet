@@ -1,6 +1,7 @@
 import icons { Icon }
 import ./desk
 import ./views/answer { Answer }
+import ./views/groups { Groups }
 import ./views/settings { Settings }
 
 view Page() {
@@ -12,6 +13,7 @@ view Page() {
       <Settings/>
       <main>
         <Answer report={desk.report}/>
+        <Groups/>
       </main>
     </div>
   </div>

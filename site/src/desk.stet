@@ -1,9 +1,11 @@
 // The budget that's being worked on, and every way to change it.
 import storage
-import ./entries { Setting }
+import ./entries { Entry }
 import ./examples
 import ./rules/budget { Budget, Precision }
+import ./rules/group { Group, GroupId }
 import ./rules/report { Report }
+import ./rules/roll { Groups, Roll }
 
 live saved = storage.slot("budget", examples.budget(:falling_rate))
 
@@ -11,12 +13,25 @@ pub live budget: Budget = @saved.value
 pub live report = Report.of(@budget)
 
 // Fails with a `typed.Problem`, and changes nothing, if the text won't do.
-pub fn enter(entry: Setting, text: Str) {
+pub fn enter(entry: Entry, text: Str) {
   var changed = copy @budget
   entry.enter(edit changed, text.trim())
   set_budget(changed)
 }
 
 pub fn set_precision(precision: Precision) { set_budget(Budget { ..@budget, precision }) }
+
+// Returns the new group's id, or none if the roll is full.
+pub fn add_group() -> GroupId? {
+  id = try @budget.roll.free_id()
+  set_groups(@budget.roll.groups + [Group { id, name: "Group {id + 1}" }])
+  id
+}
+
+pub fn remove_group(id: GroupId) { set_groups(@budget.roll.groups.filter(it => it.id != id)) }
+
+pub fn set_groups(groups: Groups) {
+  set_budget(Budget { ..@budget, roll: Roll { ..@budget.roll, groups } })
+}
 
 pub fn set_budget(changed: Budget) { @saved.set(changed) }

@@ -1,5 +1,7 @@
 // Each thing in a budget that can be typed: how it's shown, and how an entry changes it.
 import ./rules/budget { Budget }
+import ./columns { Column }
+import ./rules/group { GroupId }
 import ./show
 import ./typed
 
@@ -10,7 +12,7 @@ pub table Setting | label: Str {
   last_rate       | "Last year’s rate"
 }
 
-pub fn Setting.shown(self, budget: Budget) -> Text {
+fn Setting.shown(self, budget: Budget) -> Text {
   match self {
     :city => budget.name
     :target => show.dollars(budget.target)
@@ -19,11 +21,30 @@ pub fn Setting.shown(self, budget: Budget) -> Text {
   }
 }
 
-pub fn Setting.enter(self, edit budget: Budget, text: Str) {
+fn Setting.enter(self, edit budget: Budget, text: Str) {
   match self {
     :city => budget.name = typed.name(text)
     :target => budget.target = typed.amount(text)
     :collection => budget.collection = typed.collection(text)
     :last_rate => budget.roll.last_rate = typed.rate(text, budget.precision.unit)
+  }
+}
+
+pub type Entry = setting(Setting) | cell(GroupId, Column)
+
+pub fn Entry.shown(self, budget: Budget) -> Text {
+  match self {
+    :setting(setting) => setting.shown(budget)
+    :cell(id, column) =>
+      column.shown(budget.roll.groups.first_where(it => it.id == id) else return "")
+  }
+}
+
+pub fn Entry.enter(self, edit budget: Budget, text: Str) {
+  match self {
+    :setting(setting) => setting.enter(edit budget, text)
+    :cell(id, column) => for edit group in budget.roll.groups {
+      if group.id == id { column.enter(edit group, text) }
+    }
   }
 }

@@ -1,14 +1,26 @@
 // The tax roll: every group, and what they pay together at a given rate.
 import json { Json }
 import ./amounts { Rate, Usd, max_rate }
-import ./group { Group, Property, max_groups }
+import ./group { Group, GroupId, Property, max_groups }
 
-pub type Groups = List<Group> where it.size <= max_groups
+pub type Groups = List<Group> where it.size <= max_groups and has_distinct_ids(it)
+
+fn has_distinct_ids(groups: [Group]) -> Bool {
+  groups.all(group => groups.count(other => other.id == group.id) == 1)
+}
 
 // The gap between one rate that could be adopted and the next.
 pub type Step = Rate where it > 0 and max_rate.units % it.units == 0
 
 pub data Roll is Json { last_rate: Rate, groups: Groups }
+
+pub fn Roll.free_id(self) -> GroupId? {
+  for id in 0..max_groups {
+    if @groups.all(group => group.id != id) { return id }
+  }
+
+  none
+}
 
 pub fn Roll.last_levy(self) -> Usd {
   claim result >= 0

@@ -1,9 +1,9 @@
 import ../desk
-import ../entries { Setting }
+import ../entries { Entry }
 
 // A text field for one part of the budget. An entry counts at Enter or on leaving the field, so the
 // report never jumps about for a half-typed number. One that's refused stays there to be mended.
-pub view Field(entry: Setting, ...input) {
+pub view Field(entry: Entry, ...input) {
   var draft: Text? = none
   var problem: Text? = none
   live saved = entry.shown(desk.budget)

@@ -28,7 +28,7 @@ pub view Settings() {
 view SettingField(setting: Setting, hint: Str = "") {
   <label>
     {setting.label}
-    <Field entry={setting} aria-label={setting.label}/>
+    <Field entry={:setting(setting)} aria-label={setting.label}/>
     if not hint.is_empty() { <small>{hint}</small> }
   </label>
 }

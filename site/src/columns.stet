@@ -1,0 +1,51 @@
+// The things that are entered for each group: how each is shown, and how an entry changes it.
+import ./rules/amounts { Amount }
+import ./rules/group { Group, is_in_range }
+import ./show
+import ./typed
+
+pub table Column | label: Str {
+  title          | "Group"
+  count          | "Properties"
+  old_value      | "Old value"
+  new_value      | "New value"
+  old_exemption  | "Old exemption"
+  new_exemption  | "New exemption"
+  cap            | "Cap"
+  last_bill      | "Last bill"
+}
+
+pub fn Column.shown(self, group: Group) -> Text {
+  property = group.typical
+  match self {
+    :title => group.name
+    :count => group.count.with_commas()
+    :old_value => show.dollars(property.before.value)
+    :new_value => show.dollars(property.now.value)
+    :old_exemption => show.dollars(property.before.exemption)
+    :new_exemption => show.dollars(property.now.exemption)
+    :cap => property.cap.map(cap => show.percent(cap)) else ""
+    :last_bill => property.billed.map(billed => show.money(billed)) else ""
+  }
+}
+
+pub fn Column.enter(self, edit group: Group, text: Str) {
+  var name = group.name, count = group.count, typical = group.typical
+  match self {
+    :title => name = typed.name(text)
+    :count => count = typed.count(text)
+    :old_value => typical.before.value = amount_or_zero(text)
+    :new_value => typical.now.value = typed.amount(text)
+    :old_exemption => typical.before.exemption = amount_or_zero(text)
+    :new_exemption => typical.now.exemption = amount_or_zero(text)
+    :cap => typical.cap = if text.is_empty() { none } else { typed.cap(text) }
+    :last_bill => typical.billed = if text.is_empty() { none } else { typed.amount(text) }
+  }
+
+  if not is_in_range(count, typical) { typed.refuse("A group can’t total over $5 trillion.") }
+  group = Group { id: group.id, name, count, typical }
+}
+
+fn amount_or_zero(text: Str) -> Amount {
+  if text.is_empty() { 0 } else { typed.amount(text) }
+}

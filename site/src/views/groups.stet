@@ -1,0 +1,103 @@
+// The table in which the groups are entered.
+import fields
+import icons { Icon }
+import extra/data_table
+import ../columns { Column }
+import ../desk
+import ../rules/group { Group, GroupId, max_groups }
+import ../show
+import ./field { Field }
+import ./swatch { Swatch }
+
+data Row is fields.Fields { id: GroupId }
+
+pub view Groups() {
+  live groups = desk.budget.roll.groups
+  live table = data_table.table(
+    @groups.map(group => Row { id: group.id }),
+    row => "{row.id}",
+    table_columns(),
+    is_paged: false,
+  )
+
+  <section id="groups" aria-label="The groups">
+    <hgroup>
+      <h2>"The groups"</h2>
+      <p>
+        "Give the figures for one typical property in each group. A cap limits how much its bill "
+        "may rise on last year’s. Fill in the last bill only if it wasn’t the one shown, as when "
+        "a cap was already holding it down."
+      </p>
+    </hgroup>
+    <data_table.Table
+      table={@table}
+      label="Groups"
+      empty="There are no groups yet. Add the first below."
+    >
+      view cell(row, field) {
+        group = @groups.first_where(it => it.id == row.id) else return
+        match Column.from_name(field) {
+          some(column) => <Cell group={group} column={column}/>
+          none => <RemoveButton group={group}/>
+        }
+      }
+    </data_table.Table>
+    for group in @groups { <ZeroLimitWarning group={group}/> }
+    <div class="row screen-only">
+      <button
+        disabled={@groups.size == max_groups}
+        on.click={if desk.add_group() is some(id) { Window.focus("cell-title-{id}") }}
+      >
+        <Icon name={icons.plus}/>"Add a group"
+      </button>
+      if @groups.size == max_groups {
+        <span class="muted">"There can be up to {max_groups} groups."</span>
+      }
+    </div>
+  </section>
+}
+
+// None can be sorted by, since a row would then move while it's being edited.
+fn table_columns() -> List<data_table.Column> {
+  entered = Column.all.map(
+    it => data_table.column(it.name, it.label, numeric: it != :title, has_data: false)
+  )
+  entered + [data_table.actions_column("Remove", width: 48)]
+}
+
+view Cell(group: Group, column: Column) {
+  placeholder: Text? = match column {
+    :cap => "None"
+    :last_bill => show.money(group.typical.last_bill(desk.budget.roll.last_rate))
+    else => none
+  }
+
+  <div class="entry entry-{column.name}">
+    if column == :title { <Swatch group={group}/> }
+    <Field
+      entry={:cell(group.id, column)}
+      id="cell-{column.name}-{group.id}"
+      aria-label="{column.label}: {group.name}"
+      placeholder={placeholder}
+    />
+  </div>
+}
+
+view RemoveButton(group: Group) {
+  <button
+    class="icon ghost small screen-only"
+    aria-label="Remove {group.name}"
+    on.click={desk.remove_group(group.id)}
+  >
+    <Icon name={icons.trash_2}/>
+  </button>
+}
+
+view ZeroLimitWarning(group: Group) {
+  if group.typical.limit(desk.budget.roll.last_rate) == 0 and group.typical.now.taxable() > 0 {
+    <p class="alert warning">
+      "{group.name} paid nothing last year, so its cap holds its bills at $0. For new "
+      "construction, clear the cap."
+    </p>
+  }
+}

@@ -1,0 +1,60 @@
+import test_tabs { css }
+import ../examples
+import ../fixtures { town }
+import ./steps { enter, open_budget }
+
+with test_tabs
+
+test "a group's row shows what was entered for it" {
+  tab = open_budget(town())
+  expect Column.all.map(column => tab.value("{column.label}: Homes"))
+    == ["Homes", "100", "$200,000", "$300,000", "$20,000", "$30,000", "5%", ""]
+  expect tab.attribute("Last bill: Homes", "placeholder") == "$1,800.00"
+}
+
+test "a city is entered from nothing" {
+  tab = open_budget(examples.budget(:blank))
+  expect tab.is_visible("Having nothing to tax leaves Your city $1,000,000 short.")
+  tab.click("Add a group")
+  expect tab.is_focused("Group: Group 1")
+
+  enter(tab, "Group: Group 1", "Farms")
+  enter(tab, "Properties: Farms", "1,000")
+  enter(tab, "Old value: Farms", "100k")
+  enter(tab, "New value: Farms", "150k")
+  enter(tab, "Old exemption: Farms", "10k")
+  enter(tab, "New exemption: Farms", "25k")
+  expect tab.texts(css(".rates dt + dd")) == ["8.000", "7.200", "10.000"]
+
+  enter(tab, "Cap: Farms", "10")
+  expect tab.is_visible("The caps leave Your city $10,000 short.")
+  enter(tab, "Last bill: Farms", "800")
+  expect tab.is_visible("The caps leave Your city $120,000 short.")
+  enter(tab, "Cap: Farms", "")
+  expect tab.texts(css(".rates dt + dd")) == ["8.000", "6.400", "10.000"]
+}
+
+test "removing a group takes its mistake with it, and a double click removes only one" {
+  tab = open_budget(town())
+  enter(tab, "New value: Homes", "60b")
+  expect tab.is_visible("A group can’t total over $5 trillion. Still using $300,000.")
+  tab.double_click("Remove Homes")
+  expect tab.count(css(".field-error")) == 0 and tab.is_visible("levied $70,000")
+}
+
+test "a cap on new construction is pointed out" {
+  tab = open_budget(town())
+  expect tab.count(css(".alert.warning")) == 0
+  enter(tab, "Old value: Shops", "0")
+  expect tab.has_text(css(".alert.warning"), "Shops paid nothing last year")
+}
+
+test "a full roll takes another group only when one is removed" {
+  var budget = town()
+  budget.roll.groups = List.filled_by(max_groups, id => Group { id, name: "Ward {id}" })
+  tab = open_budget(budget)
+  expect tab.is_disabled("Add a group")
+  tab.click("Remove Ward 1")
+  tab.click("Add a group")
+  expect tab.is_focused("Group: Group 2") and tab.is_disabled("Add a group")
+}
