@@ -41,9 +41,13 @@ main {
   padding: 1.75rem clamp(1rem, 2.5vw, 2.5rem) 4rem;
 }
 main > section { display: grid; grid-template-columns: minmax(0, 1fr); gap: 1rem; }
-h2 { font-size: 1.5rem; }
+h1, h2, h3 { margin: 0; font-family: var(--font-heading); letter-spacing: -0.01em; }
+h2 { font-size: 1.6rem; }
 hgroup { overflow-wrap: anywhere; }
 hgroup p { max-width: 50rem; }
+
+.rise { color: var(--rise); }
+.fall { color: var(--fall); }
 
 .panel {
   padding: clamp(0.75rem, 2vw, 1.25rem);

@@ -1,6 +1,7 @@
 import icons { Icon }
 import ./desk
 import ./views/answer { Answer }
+import ./views/climb { Climb }
 import ./views/groups { Groups }
 import ./views/settings { Settings }
 
@@ -13,6 +14,7 @@ view Page() {
       <Settings/>
       <main>
         <Answer report={desk.report}/>
+        <Climb report={desk.report}/>
         <Groups/>
       </main>
     </div>

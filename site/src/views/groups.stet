@@ -17,7 +17,7 @@ pub view Groups() {
     @groups.map(group => Row { id: group.id }),
     row => "{row.id}",
     table_columns(),
-    is_paged: false,
+    query: data_table.Query { page_size: max_groups },
   )
 
   <section id="groups" aria-label="The groups">

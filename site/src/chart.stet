@@ -1,0 +1,66 @@
+// The shape of the chart of revenue against the rate. Places on it are percentages of its size,
+// from its bottom left corner.
+import ./rules/amounts { Mills, Rate, max_rate }
+import ./rules/group { Group }
+import ./rules/report { Report }
+
+pub data Point { x: F64, y: F64 }
+
+// One group's layer of the revenue. `rising` is its outline up to its cap, and `capped` is its
+// outline from there on, which is empty if it doesn't meet a cap on the chart.
+pub data Band { group: Group, rising: List<Point>, capped: List<Point> }
+
+// `right` is the highest rate on the chart, and `top` the highest revenue.
+pub data Chart { right: Rate, top: F64 }
+
+pub fn Chart.of(report: Report) -> Chart {
+  budget = report.budget
+  marked = max(max(report.answer.rate, budget.roll.last_rate), report.neutral_rate else 0)
+
+  // A distant cap is left off, since it would squeeze all that matters into a corner.
+  last_cap = report.lines.filter_map(line => line.cap_rate).filter(rate => rate <= marked * 2).max()
+  farthest = max(marked, last_cap else 0)
+  step = budget.precision.step()
+  right = min(step * (farthest.units * 108 / 100 / step.units + 1), max_rate)
+  Chart { right, top: F64(max(max(budget.target, budget.revenue(right)), 1)) * 1.08 }
+}
+
+pub fn Chart.x(self, rate: Rate) -> F64 { F64(rate) * 100.0 / F64(@right) }
+
+pub fn Chart.y(self, revenue: F64) -> F64 { revenue * 100.0 / @top }
+
+// The first group is on top, so that the layers are in the same order as the lists of groups.
+pub fn Chart.bands(self, report: Report) -> List<Band> {
+  // Every edge is straight from one cap to the next.
+  var rates = report.lines.filter_map(line => line.cap_rate).filter(rate => rate <= @right)
+  rates.extend([0, @right])
+  rates.sort()
+
+  paid_share = F64(report.budget.collection) / 100.0
+  var floor = rates.map(rate => Point { x: @x(rate), y: 0.0 }), bands = List<Band>()
+  for line in reverse report.lines {
+    var ceiling = floor
+    for i, rate in rates {
+      ceiling[i].y += @y(F64(line.group.total(report.budget.roll.last_rate, rate)) * paid_share)
+    }
+
+    cap_x = line.cap_rate.map(rate => @x(rate))
+    rising = outline(floor, ceiling, 0.0, cap_x else 100.0)
+    capped = cap_x.map(from => outline(floor, ceiling, from, 100.0)) else []
+    bands.push(Band { group: line.group, rising, capped })
+    floor = ceiling
+  }
+
+  bands.reversed()
+}
+
+fn outline(floor: [Point], ceiling: [Point], from: F64, to: F64) -> List<Point> {
+  (ceiling + floor.reversed()).filter(point => from <= point.x <= to)
+}
+
+// A few round numbers from 0 up to `end`.
+pub fn ticks(end: F64) -> List<F64> {
+  power = 10.0.pow((end / 5.0).log10().floor())
+  gap = ([1.0, 2.0, 5.0].first_where(it => it * power >= end / 5.0) else 10.0) * power
+  List.filled_by((end / gap).floor().to_int_clamped(0, 5) + 1, i => F64(i) * gap)
+}

@@ -1,0 +1,87 @@
+import test_tabs { css, wait }
+import ../fixtures { capped_town, town }
+import ./steps { enter, open_budget }
+
+with test_tabs
+
+const at_the_answer = "At 9.000 the city collects $244,530.00, which is enough."
+
+test "each group meets its cap as the slider passes it" {
+  tab = open_budget(town())
+  expect tab.texts(css(".readout")) == [at_the_answer]
+
+  tab.type("Try a rate", "6999")
+  expect tab.texts(css(".lane .state")) == ["caps at 7.000", "caps at 10.000", "no cap"]
+  expect tab.texts(css(".lane .due")) == ["$1,889.73", "$4,199.40", "$11,198.40"]
+  tab.type("Try a rate", "7000")
+  expect tab.texts(css(".lane .state")) == ["capped at 7.000", "caps at 10.000", "no cap"]
+  expect tab.texts(css(".readout")) == ["At 7.000 the city collects $230,090.00, $14,440.00 short."]
+  tab.type("Try a rate", "10500")
+  expect tab.texts(css(".lane .due")) == ["$1,890.00", "$6,000.00", "$16,800.00"]
+  expect tab.texts(css(".chosen dt + dd")) == ["9.000"]
+
+  tab.click("Back to the answer")
+  expect tab.texts(css(".readout")) == [at_the_answer]
+}
+
+test "the climb starts with no group capped, and ends at the answer" {
+  tab = open_budget(town())
+  tab.set_frame_rate(4)
+  tab.click("Climb from zero")
+  wait(1s)
+  expect tab.count(css(".at-cap")) == 0
+  wait(7s)
+  expect tab.count(css(".at-cap")) == 1 and tab.texts(css(".readout")) == [at_the_answer]
+}
+
+test "the climb is ended by Stop, by the slider and by a change to the budget" {
+  tab = open_budget(town())
+  tab.set_frame_rate(4)
+  tab.click("Climb from zero")
+  wait(1s)
+  match each("stop", "slide", "change") {
+    "stop" => tab.click("Stop")
+    "slide" => tab.type("Try a rate", "5000")
+    else => tab.type("Decimals", "0")
+  }
+
+  stopped = tab.texts(css(".readout"))
+  wait(2s)
+  expect tab.texts(css(".readout")) == stopped and tab.is_visible("Climb from zero")
+}
+
+test "the slider returns to the answer when the budget changes" {
+  tab = open_budget(town())
+  tab.type("Try a rate", "5000")
+  tab.type("Decimals", "4")
+  expect tab.value("Try a rate") == "90000"
+}
+
+// The chart runs to 10.801 mills, which collects $252,967.52, and its top is 8% above that. So 7
+// mills is 64.81% of the way across, where the plant's $10,640 is 3.89% of the way up, and
+// everyone's $230,090 is 84.22%.
+test "the drawing is to scale" {
+  tab = open_budget(town())
+  expect tab.attribute(css(".plot g:last-child polygon:not(.capped)"), "points")
+      ?.starts_with("0.00,100.00 64.81,96.11 ")
+    == true
+  expect tab.attribute(css(".plot g:first-child .capped"), "points")?.starts_with("64.81,15.78 ")
+    == true
+  expect tab.attribute(css(".at-cap .rising"), "style")?.contains("64.81%") == true
+  expect tab.attribute(css(".plot .target"), "style")?.contains("bottom: 89.50") == true
+  expect tab.attribute(css(".solution"), "style")?.contains("left: 83.32") == true
+  expect tab.texts(css(".level span")) == ["$0", "$100K", "$200K"]
+  expect tab.texts(css(".tick")) == ["0", "5", "10"]
+  tab.type("Quote rates", "per $100")
+  expect tab.texts(css(".tick")) == ["0", "0.5", "1"]
+}
+
+test "dragging off the chart stops at its edge, and ends when the button is let go" {
+  tab = open_budget(town())
+  tab.point_at(css(".plot"), 50.0, 20.0)
+  tab.pointer_down()
+  tab.point_at(css(".plot"), -20.0, 20.0)
+  tab.pointer_up()
+  tab.point_at(css(".plot"), 80.0, 20.0)
+  expect tab.value("Try a rate") == "0"
+}
