@@ -1,6 +1,7 @@
 import icons { Icon }
 import ./desk
 import ./views/answer { Answer }
+import ./views/burden { Burden }
 import ./views/climb { Climb }
 import ./views/groups { Groups }
 import ./views/settings { Settings }
@@ -14,7 +15,10 @@ view Page() {
       <Settings/>
       <main>
         <Answer report={desk.report}/>
-        <Climb report={desk.report}/>
+        if not desk.report.lines.is_empty() {
+          <Climb report={desk.report}/>
+          <Burden report={desk.report}/>
+        }
         <Groups/>
       </main>
     </div>

@@ -60,3 +60,13 @@ fn one_step_lower(report: Report) -> Text {
   missing = show.dollars(budget.target - budget.revenue(lower))
   "At {show.rate(lower, budget.precision)}, {budget.name} would be {missing} short."
 }
+
+pub fn effect_of_caps(report: Report) -> Text {
+  if report.lines.all(line => line.shift == 0) {
+    return "Caps move nothing between the groups at this rate."
+  }
+
+  uncapped = show.rate(report.uncapped_rate, report.budget.precision)
+  "With no caps, a rate of {uncapped} would raise about the same. The last column is what each "
+    + "group pays above or below that, and what’s left in its total comes from rounding."
+}

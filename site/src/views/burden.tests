@@ -1,0 +1,27 @@
+import test_tabs { css, role }
+import ../fixtures { town }
+import ./steps { open_budget }
+
+with test_tabs
+
+test "the groups' totals and shares add up to the levy" {
+  tab = open_budget(town())
+  expect tab.texts(css("#burden .figure")).chunks(4).map(row => row.join(" ")) == [
+    "$180,000.00 $189,000.00 +$9,000.00 −$11,880.00",
+    "$50,000.00 $54,000.00 +$4,000.00 +$9,360.00",
+    "$20,000.00 $14,400.00 −$5,600.00 +$2,496.00",
+    "$250,000.00 $257,400.00 +$7,400.00 −$24.00",
+  ]
+  expect tab.texts(css("#burden small"))
+    == ["72.0%", "73.4%", "20.0%", "21.0%", "8.0%", "5.6%", "100.0%", "100.0%"]
+  expect tab.has_text(css("#burden hgroup"), "With no caps, a rate of 7.440 would")
+
+  // The bars' scale runs from −$5,600 to $9,000.
+  expect tab.attribute(css("#burden .bar.fall"), "style") == "left: 0%; width: 38.4%;"
+}
+
+test "the groups can be sorted by their change" {
+  tab = open_budget(town())
+  tab.click(css("#burden th button", text: "Change"))
+  expect tab.texts(css("#burden .group-name")) == ["Plant", "Shops", "Homes"]
+}
