@@ -1,6 +1,7 @@
 import icons { Icon }
 import ./desk
 import ./views/answer { Answer }
+import ./views/bills { Bills }
 import ./views/burden { Burden }
 import ./views/climb { Climb }
 import ./views/groups { Groups }
@@ -17,6 +18,7 @@ view Page() {
         <Answer report={desk.report}/>
         if not desk.report.lines.is_empty() {
           <Climb report={desk.report}/>
+          <Bills report={desk.report}/>
           <Burden report={desk.report}/>
         }
         <Groups/>

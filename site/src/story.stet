@@ -70,3 +70,14 @@ pub fn effect_of_caps(report: Report) -> Text {
   "With no caps, a rate of {uncapped} would raise about the same. The last column is what each "
     + "group pays above or below that, and what’s left in its total comes from rounding."
 }
+
+// The rule of thumb that explains a rising bill under a falling rate.
+pub fn break_even(report: Report) -> Text {
+  (last_rate, rate) = (report.budget.roll.last_rate, report.answer.rate)
+  invitation = "Choose a group to see what moved its bill."
+  if rate == 0 or rate >= last_rate { return invitation }
+
+  growth = (F64(last_rate - rate) * 100.0 / F64(rate)).to_fixed(1).with_commas()
+  "The lower rate makes up for a gain of about {growth}% in taxable value. A property that gained "
+    + "more is asked for more, up to its cap. {invitation}"
+}
