@@ -6,11 +6,13 @@ import ./views/burden { Burden }
 import ./views/climb { Climb }
 import ./views/groups { Groups }
 import ./views/settings { Settings }
+import ./views/toolbar { Toolbar }
 
 view Page() {
   <div class="app">
     <header class="masthead">
       <h1><Icon name={icons.landmark}/>"Setting the Property Tax Rate"</h1>
+      <Toolbar/>
     </header>
     <div class="workspace">
       <Settings/>

@@ -1,5 +1,6 @@
 // The budget that's being worked on, and every way to change it.
 import storage
+import extra/undo
 import ./entries { Entry }
 import ./examples
 import ./rules/budget { Budget, Precision }
@@ -7,7 +8,11 @@ import ./rules/group { Group, GroupId }
 import ./rules/report { Report }
 import ./rules/roll { Groups, Roll }
 
-live saved = storage.slot("budget", examples.budget(:falling_rate))
+pub var history = undo.History<Budget>.new()
+
+// Undo mustn't erase what another tab has entered.
+live saved =
+  storage.slot("budget", examples.budget(:falling_rate), on.outside_change: @history.clear())
 
 pub live budget: Budget = @saved.value
 pub live report = Report.of(@budget)
@@ -30,8 +35,22 @@ pub fn add_group() -> GroupId? {
 
 pub fn remove_group(id: GroupId) { set_groups(@budget.roll.groups.filter(it => it.id != id)) }
 
-pub fn set_groups(groups: Groups) {
+fn set_groups(groups: Groups) {
   set_budget(Budget { ..@budget, roll: Roll { ..@budget.roll, groups } })
 }
 
-pub fn set_budget(changed: Budget) { @saved.set(changed) }
+pub fn set_budget(changed: Budget) {
+  if changed == @budget { return }
+  @history.record(@budget)
+  @saved.set(changed)
+}
+
+pub fn go_back() {
+  var restored = copy @budget
+  if @history.undo(edit restored) { @saved.set(restored) }
+}
+
+pub fn go_forward() {
+  var restored = copy @budget
+  if @history.redo(edit restored) { @saved.set(restored) }
+}

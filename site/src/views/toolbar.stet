@@ -1,0 +1,29 @@
+import icons { Icon }
+import widgets/menus
+import ../desk
+import ../examples { Example }
+
+pub view Toolbar() {
+  <div class="row screen-only">
+    <button class="ghost" disabled={not desk.history.can_undo()} on.click={desk.go_back()}>
+      <Icon name={icons.undo_2}/>"Undo"
+    </button>
+    <button class="ghost" disabled={not desk.history.can_redo()} on.click={desk.go_forward()}>
+      <Icon name={icons.redo_2}/>"Redo"
+    </button>
+    <button class="ghost wide-only" on.click={Window.print()}>
+      <Icon name={icons.printer}/>"Print"
+    </button>
+    <menus.Menu>
+      view label() { "Start from" <Icon name={icons.chevron_down}/> }
+      for example in Example.all {
+        <menus.MenuItem
+          aria-label={example.title}
+          on.click={desk.set_budget(examples.budget(example))}
+        >
+          <div><div>{example.title}</div><small class="muted">{example.summary}</small></div>
+        </menus.MenuItem>
+      }
+    </menus.Menu>
+  </div>
+}

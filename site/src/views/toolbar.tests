@@ -1,0 +1,36 @@
+import test_tabs { css, open_tab }
+import ../fixtures { town }
+import ./steps { enter, open_budget }
+
+with test_tabs
+
+test "opening an example and removing a group can be undone and redone" {
+  tab = open_budget(town())
+  tab.click("Remove Homes")
+  tab.click("Start from")
+  tab.click("Port Merrin")
+  expect tab.has_text(css(".answer h2"), "The caps leave Port Merrin")
+  tab.click("Undo")
+  tab.click("Undo")
+  expect tab.is_visible("levied $250,000") and tab.is_disabled("Undo")
+  tab.click("Redo")
+  tab.reload()
+  expect tab.is_visible("levied $70,000")
+}
+
+test "an entry that changes nothing, or is refused, leaves nothing to undo" {
+  tab = open_budget(town())
+  enter(tab, "Expected collection", "95.0")
+  enter(tab, "Revenue needed", "plenty")
+  expect tab.is_disabled("Undo")
+}
+
+test "two tabs keep each other's entries, and can't undo them" {
+  first = open_budget(town())
+  second = open_tab("/")
+  first.type("City", "Newtown")
+  enter(second, "Expected collection", "90")
+  first.press_in("City", "enter")
+  expect first.is_visible("Collected at 90%")
+  expect second.value("City") == "Newtown" and second.is_disabled("Undo")
+}
