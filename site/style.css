@@ -55,3 +55,10 @@ hgroup p { max-width: 50rem; }
   border-radius: var(--radius);
   background: var(--card);
 }
+
+@media print {
+  html { print-color-adjust: exact; zoom: 0.7; }
+  body { background: none; }
+  main > section { break-inside: avoid; }
+  .screen-only { display: none; }
+}

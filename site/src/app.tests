@@ -1,4 +1,11 @@
+import json
 import test_tabs { css, open_tab }
+import ./examples { group }
+import ./fixtures { town }
+import ./rules/amounts { max_amount }
+import ./rules/budget { Budget }
+import ./rules/roll { Roll }
+import ./views/steps { open_budget }
 
 with test_tabs
 
@@ -6,4 +13,36 @@ with test_tabs
 test "the page opens on a solved example" {
   tab = open_tab("/")
   expect tab.texts(css(".rates dt + dd")) == ["12.333", "11.705", "14.250"]
+}
+
+test "the page fits a phone" {
+  tab = open_tab("/")
+  tab.resize(390, 800)
+  expect not tab.overflows_horizontally(css("html"))
+}
+
+test "a saved budget that breaks the rules gives way to the example" {
+  tab = open_tab("/")
+  tab.store(:local, "budget", json.encode(town()).replace(`"id":1`, `"id":0`))
+  tab.reload()
+  expect tab.value("City") == "Alder Falls"
+}
+
+test "the largest roll is solved to the cent" {
+  var budget = Budget { ..town(), target: max_amount, collection: 0.01 }
+  budget.precision.places = 6
+  budget.roll.groups = List.filled_by(50, id => group(id, "Ward {id}", 1, (max_amount, max_amount)))
+  expect open_budget(budget).texts(css(".sums dd"))[..2]
+    == ["$250,000,000,000,000.00", "$25,000,000,000.00"]
+}
+
+test "a budget of zeros still draws every section" {
+  roll = Roll { last_rate: 0, groups: [group(0, "Marsh", 1, (0, 0), cap: 0)] }
+  tab = open_budget(Budget { ..town(), target: 0, roll })
+  expect tab.count(css("main > section")) == 5 and tab.texts(css(".lane .due")) == ["$0.00"]
+}
+
+test "random use never breaks the page" {
+  set_time_limit(120s)
+  open_budget(town()).run_random_steps(80)
 }

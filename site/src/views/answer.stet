@@ -4,7 +4,7 @@ import ../show
 import ../story
 
 pub view Answer(report: Report) {
-  <section class="answer" aria-label="The answer">
+  <section id="answer" class="answer" aria-label="The answer">
     <hgroup role="status">
       <h2>{story.headline(report)}</h2>
       <p>{story.reasoning(report)}</p>

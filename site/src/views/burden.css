@@ -1,7 +1,7 @@
 section { font-variant-numeric: tabular-nums; }
 small { display: inline-block; width: 3.2rem; color: var(--muted-foreground); font-weight: 400; text-align: end; }
 .change { display: inline-grid; grid-template-columns: auto clamp(3rem, 11vw, 11rem); align-items: center; gap: 0.75rem; }
-.levy td { padding: 0.6rem 0.75rem; border-top: 1.5px solid; font-weight: 600; text-align: end; }
+.levy td { padding-block: 0.6rem; border-top: 1.5px solid; font-weight: 600; text-align: end; }
 .levy td:first-child { text-align: start; }
 
 @media screen and (max-width: 40rem) {

@@ -1,6 +1,6 @@
 import test_tabs { css, wait }
-import ../fixtures { capped_town, town }
-import ./steps { enter, open_budget }
+import ../fixtures { town }
+import ./steps { open_budget }
 
 with test_tabs
 

@@ -10,8 +10,16 @@ aside {
 }
 h2 { grid-column: 1 / -1; font-size: 1.2rem; }
 .pair { grid-column: 1 / -1; display: grid; grid-template-columns: 3fr 2fr; gap: 0.6rem; }
+.button { grid-column: 1 / -1; }
+
+nav { display: none; gap: 0.5rem; padding-top: 1rem; border-top: 1px solid var(--border); }
+nav a { padding: 0; color: var(--primary-text); text-decoration: none; }
+nav a:hover { text-decoration: underline; }
+.current-rate { display: grid; gap: 0; color: inherit; }
+.current-rate b { font: 600 2rem/1.2 var(--font-heading); }
 
 @media screen and (min-width: 70rem) {
+  nav { display: grid; }
   aside {
     position: sticky;
     top: 0;

@@ -22,6 +22,8 @@ pub view Settings() {
       hint="Dollars {desk.budget.precision.unit.label} of taxable value."
     />
     <PrecisionFields precision={desk.budget.precision}/>
+    <a class="button screen-only" href="#groups">"Edit the groups"</a>
+    <Contents/>
   </aside>
 }
 
@@ -54,4 +56,23 @@ view PrecisionFields(precision: Precision) {
       </select>
     </label>
   </div>
+}
+
+// This stays in view beside the groups, where the answer itself has scrolled away.
+view Contents() {
+  answer = desk.report.answer
+
+  <nav aria-label="Contents">
+    <a class="current-rate" href="#answer">
+      "The rate" <b>{show.rate(answer.rate, desk.budget.precision)}</b>
+      if answer.shortfall > 0 {
+        <span class="rise">"{show.dollars(answer.shortfall)} short"</span>
+      }
+    </a>
+    if not desk.report.lines.is_empty() {
+      <a href="#climb">"As the rate climbs"</a>
+      <a href="#bills">"Sample bills"</a>
+      <a href="#burden">"Who carries the change"</a>
+    }
+  </nav>
 }
