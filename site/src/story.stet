@@ -45,8 +45,9 @@ pub fn reasoning(report: Report) -> Text {
 
   match report.obstacle() {
     some(:nothing_to_tax) => "Add a group whose new value is more than its exemption."
-    some(:caps) => "At {rate}, every bill is at its cap. That brings in {revenue} of the {target} "
-      + "needed, and no higher rate brings in a cent more."
+    some(:caps) =>
+      "At {rate}, every taxed property is at its cap. That brings in {revenue} of the {target} "
+        + "needed, and no higher rate brings in a cent more."
     some(:too_little_value) => "At {rate}, every bill is at its cap or takes the whole taxable "
       + "value. That brings in {revenue} of the {target} needed."
     none if report.answer.rate == 0 => "There’s nothing to raise, so the rate is zero."

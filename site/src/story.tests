@@ -16,8 +16,9 @@ test "the headline says what the rate and the bills do" {
 test "a shortfall is stated, with its cause" {
   capped = Report.of(capped_town(300_000))
   expect headline(capped) == "The caps leave Testbury $44,450 short."
-  expect reasoning(capped)
-    .starts_with("At 12.500 per $1,000, every bill is at its cap. That brings in $255,550 ")
+  expect reasoning(capped).starts_with(
+    "At 12.500 per $1,000, every taxed property is at its cap. That brings in $255,550 "
+  )
 
   // The most that can be levied is $189,000, $60,000 and all of the plant's $1,600,000.
   expect headline(needing(2_000_000)) == "Even the highest rate leaves Testbury $243,450 short."

@@ -16,7 +16,7 @@ dt { color: inherit; font: inherit; }
   background: var(--border);
 }
 .rates > div { flex: 1 1 8.5rem; padding: 0.85rem 1.1rem; background: var(--card); }
-.rates > .chosen { flex-basis: 13rem; background: #17504c; color: white; }
+.rates > .chosen { flex-basis: 15rem; background: #17504c; color: white; }
 .rates > .short { background: #8f2f1d; }
 .rates dt { font-weight: 600; }
 .rates dt + dd { font: 600 2.1rem/1.25 var(--font-heading); }

@@ -21,7 +21,9 @@ pub view Toolbar() {
           aria-label={example.title}
           on.click={desk.set_budget(examples.budget(example))}
         >
-          <div><div>{example.title}</div><small class="muted">{example.summary}</small></div>
+          <div class="example">
+            <div>{example.title}</div><small class="muted">{example.summary}</small>
+          </div>
         </menus.MenuItem>
       }
     </menus.Menu>

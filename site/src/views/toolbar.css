@@ -1,0 +1,1 @@
+.example { padding-block: 0.4rem; }
