@@ -25,7 +25,12 @@ table last_digit(places: Places) -> Mills {
   6 => 0.000001
 }
 
-pub fn Precision.step(self) -> Step { last_digit(@places) * @unit.mills }
+pub fn Precision.step(self) -> Step {
+  // It's 1 in the last place of a quoted rate. A dollar per $100 is 10 mills.
+  claim result.units * pow10(@places) == if @unit == :per_hundred { 10_000_000 } else { 1_000_000 }
+
+  last_digit(@places) * @unit.mills
+}
 
 // `target` is the revenue that has to be collected.
 pub data Budget is Json {
@@ -37,7 +42,12 @@ pub data Budget is Json {
 }
 
 // What's expected to be collected at a rate.
-pub fn Budget.revenue(self, rate: Rate) -> Usd { collected(@roll.levy(rate), @collection) }
+pub fn Budget.revenue(self, rate: Rate) -> Usd {
+  spec expected = @roll.levy(rate).units * @collection.units
+  claim result.units * 10_000 <= expected < (result.units + 1) * 10_000
+
+  collected(@roll.levy(rate), @collection)
+}
 
 pub spec fn Budget.allows(self, rate: Rate) -> Bool { is_on_step(rate, @precision.step()) }
 
@@ -65,6 +75,9 @@ pub fn Budget.solve(self) -> Answer {
   claim if result.shortfall > 0 {
     every other: Rate { @revenue(other) <= @revenue(result.rate) }
   }
+
+  // Nor would any rate levy a cent more, even one that's lost in collection.
+  claim if result.shortfall > 0 { @roll.levy(result.rate) == @roll.levy(max_rate) }
 
   // Either way, the rate is never higher than it has to be for what it levies.
   claim every other: Rate {

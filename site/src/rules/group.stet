@@ -26,11 +26,22 @@ pub data Property is Json {
 }
 
 pub fn Property.last_bill(self, last_rate: Rate) -> Amount {
+  claim if @billed is some(entered) { result == entered }
+  claim if @billed is none { result == tax(@before.taxable(), last_rate) }
+
   @billed else tax(@before.taxable(), last_rate)
 }
 
 // The highest bill that the cap allows, if there's a cap.
-pub fn Property.limit(self, last_rate: Rate) -> Usd? { raised_by(@last_bill(last_rate), try @cap) }
+pub fn Property.limit(self, last_rate: Rate) -> Usd? {
+  claim (result is none) == (@cap is none)
+  claim if result is some(limit) and @cap is some(cap) {
+    allowed = @last_bill(last_rate).units * (10_000 + cap.units)
+    limit.units * 10_000 <= allowed < (limit.units + 1) * 10_000
+  }
+
+  raised_by(@last_bill(last_rate), try @cap)
+}
 
 pub fn Property.bill(self, last_rate: Rate, rate: Rate) -> Amount {
   spec full = tax(@now.taxable(), rate)
@@ -45,6 +56,9 @@ pub fn Property.bill(self, last_rate: Rate, rate: Rate) -> Amount {
   // Nobody pays less than the rate asks, unless one more cent would break their cap.
   claim result == full
     or (@cap is some(cap) and (result.units + 1) * 10_000 > last * (10_000 + cap.units))
+
+  // A cap only holds back a rise. It never takes a bill below last year's.
+  claim result == full or result.units >= last
 
   asked = tax(@now.taxable(), rate)
   min(asked, @limit(last_rate) else asked)

@@ -24,12 +24,14 @@ pub fn Roll.free_id(self) -> GroupId? {
 
 pub fn Roll.last_levy(self) -> Usd {
   claim result >= 0
+  claim result == @groups.sum(group => group.typical.last_bill(@last_rate) * group.count)
 
   @groups.sum(group => group.last_total(@last_rate))
 }
 
 pub fn Roll.levy(self, rate: Rate) -> Usd {
   claim result >= 0
+  claim result == @groups.sum(group => group.typical.bill(@last_rate, rate) * group.count)
 
   @groups.sum(group => group.total(@last_rate, rate))
 }
