@@ -107,6 +107,8 @@ pub fn Budget.neutral_rate(self) -> Rate? {
 
 // The lowest rate at which a group's bills are at their cap, or none if they never get there.
 pub fn Budget.cap_rate(self, group: Group) -> Rate? {
+  claim if result is some(rate) { @allows(rate) }
+
   // Its bills are at their limit from this rate on, and at no rate below it.
   claim every other: Rate {
     is_at_limit = group.typical.limit(@roll.last_rate) == group.typical.bill(@roll.last_rate, other)

@@ -36,7 +36,13 @@ pub data Report {
 
 pub fn Report.of(budget: Budget) -> Report {
   spec groups = budget.roll.groups
+  spec last_rate = budget.roll.last_rate
+  spec rate = result.answer.rate
+  claim result.budget == budget
   claim result.answer == budget.solve() and result.neutral_rate == budget.neutral_rate()
+
+  // The sums are those of the rate that's announced.
+  claim result.levy == budget.roll.levy(rate) and result.last_levy == budget.roll.last_levy()
   claim result.revenue == amounts.collected(result.levy, budget.collection)
   claim result.answer.shortfall == max(budget.target - result.revenue, 0)
 
@@ -46,8 +52,24 @@ pub fn Report.of(budget: Budget) -> Report {
   claim result.lines.sum(line => line.total) == result.levy
   claim result.lines.sum(line => line.last_total) == result.last_levy
 
+  // So are the bills, and each is set beside the bill that its cap starts from.
+  claim every line in result.lines { line.bill == Bill.of(line.group.typical, last_rate, rate) }
+  claim every line in result.lines { line.bill.due == line.group.typical.bill(last_rate, rate) }
+  claim every line in result.lines { line.bill.last == line.group.typical.last_bill(last_rate) }
+
+  // A group is marked as capped at just those rates at which its bills are at their limit.
+  claim every line in result.lines { line.cap_rate == budget.cap_rate(line.group) }
+  claim every line in result.lines {
+    every other: Rate {
+      property = line.group.typical
+      is_at_limit = property.limit(last_rate) == property.bill(last_rate, other)
+      if budget.allows(other) { line.is_capped_at(other) == is_at_limit }
+    }
+  }
+
   // Each total is made of the bills that are shown, and none of those breaks its cap.
   claim every line in result.lines { line.total == line.bill.due * line.group.count }
+  claim every line in result.lines { line.last_total == line.bill.last * line.group.count }
   claim every line in result.lines {
     if line.group.typical.cap is some(cap) {
       line.bill.due.units * 10_000 <= line.bill.last.units * (10_000 + cap.units)
