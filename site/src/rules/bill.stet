@@ -1,6 +1,6 @@
 // A sample bill, and the reasons that it differs from last year's.
 import ./amounts { Amount, Rate, Usd, tax }
-import ./group { Property }
+import ./group { Assessment, Property }
 
 // The fields between `last` and `due` are changes. Each is what the bill moves by when one more of
 // last year's facts is swapped for this year's, in this order. `catch_up` is the gap between what
@@ -15,6 +15,10 @@ pub data Bill {
   due: Amount,
 }
 
+spec fn is_caused_by(change: Usd, cause: Int) -> Bool {
+  change == 0 or (change > 0 and cause > 0) or (change < 0 and cause < 0)
+}
+
 pub fn Bill.of(property: Property, last_rate: Rate, rate: Rate) -> Bill {
   claim result.last == property.last_bill(last_rate)
   claim result.due == property.bill(last_rate, rate)
@@ -23,6 +27,21 @@ pub fn Bill.of(property: Property, last_rate: Rate, rate: Rate) -> Bill {
   claim result.due - result.last
     == result.catch_up + result.revaluation + result.exemption + result.rate + result.cap
   claim result.cap <= 0
+
+  // After each reason, the bill stands at the tax on the facts that have been swapped so far.
+  spec caught_up = result.last + result.catch_up
+  spec revalued_only = Assessment { ..property.before, value: property.now.value }
+  claim caught_up == tax(property.before.taxable(), last_rate)
+  claim caught_up + result.revaluation == tax(revalued_only.taxable(), last_rate)
+  claim caught_up + result.revaluation + result.exemption == tax(property.now.taxable(), last_rate)
+  claim result.due - result.cap == tax(property.now.taxable(), rate)
+
+  // Nothing is blamed for a change that it didn't cause, or for one that goes the other way.
+  claim is_caused_by(result.revaluation, (property.now.value - property.before.value).units)
+  claim is_caused_by(result.exemption, (property.before.exemption - property.now.exemption).units)
+  claim is_caused_by(result.rate, (rate - last_rate).units)
+  claim if result.catch_up != 0 { property.billed is not none }
+  claim if result.cap != 0 { property.limit(last_rate) == result.due }
 
   last = property.last_bill(last_rate)
   plain = tax(property.before.taxable(), last_rate)
