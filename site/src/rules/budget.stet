@@ -2,7 +2,7 @@
 import json { Json }
 import ./amounts { Amount, Collection, Mills, Rate, Usd, collected, levy_needed, max_rate }
 import ./group { Group }
-import ./roll { Roll, Step, is_on_step, levy_never_falls }
+import ./roll { Roll, Step, caps_never_add, idle_caps_take_nothing, is_on_step, levy_never_falls }
 
 // How a rate is quoted. A rate of 1 in a unit is `mills` mills.
 pub table Unit | label: Str   | mills: Int {
@@ -52,9 +52,7 @@ pub fn Budget.revenue(self, rate: Rate) -> Usd {
 pub spec fn Budget.allows(self, rate: Rate) -> Bool { is_on_step(rate, @precision.step()) }
 
 // The levy that meets the target, or the most that can be levied if that's less.
-pub fn Budget.levy_sought(self) -> Usd {
-  min(levy_needed(@target, @collection), @roll.levy(max_rate))
-}
+fn Budget.levy_sought(self) -> Usd { min(levy_needed(@target, @collection), @roll.levy(max_rate)) }
 
 // `shortfall` is zero if the rate meets the target.
 pub data Answer { rate: Rate, shortfall: Usd }
@@ -103,6 +101,33 @@ pub fn Budget.neutral_rate(self) -> Rate? {
   }
 
   @roll.lowest_rate(@precision.step(), @roll.last_levy())
+}
+
+// The rate that would be set if nobody had a cap: the lowest that would then meet the target or, if
+// that's out of reach, levy as much as the answer does.
+pub fn Budget.uncapped_rate(self) -> Rate {
+  claim @allows(result) and @is_matched_by(@roll.uncapped_levy(result))
+  claim every other: Rate {
+    if other < result and @allows(other) { not @is_matched_by(@roll.uncapped_levy(other)) }
+  }
+
+  // Caps never lower the rate, and only raise it if they hold some bill down.
+  spec capped_rate = @solve().rate
+  claim result <= capped_rate
+  claim result == capped_rate or @roll.is_held_down(capped_rate)
+
+  proof caps_never_add(@roll, max_rate)
+  rate = @roll.without_caps().lowest_rate(@precision.step(), @levy_sought())
+    else panic("lifting the caps can't lower the levy")
+  proof caps_never_add(@roll, capped_rate)
+  proof idle_caps_take_nothing(@roll, rate, capped_rate)
+  rate
+}
+
+// Whether a levy does as well as the answer's.
+spec fn Budget.is_matched_by(self, levy: Usd) -> Bool {
+  if @solve().shortfall > 0 { return levy >= @roll.levy(@solve().rate) }
+  levy.units * @collection.units >= @target.units * 10_000
 }
 
 // The lowest rate at which a group's bills are at their cap, or none if they never get there.

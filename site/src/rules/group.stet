@@ -83,3 +83,8 @@ pub fn Group.last_total(self, last_rate: Rate) -> Amount { @typical.last_bill(la
 pub fn Group.total(self, last_rate: Rate, rate: Rate) -> Amount {
   @typical.bill(last_rate, rate) * @count
 }
+
+// What the group would pay if it had no cap.
+pub spec fn Group.uncapped_total(self, rate: Rate) -> Usd {
+  tax(@typical.now.taxable(), rate) * @count
+}

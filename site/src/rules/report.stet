@@ -76,10 +76,21 @@ pub fn Report.of(budget: Budget) -> Report {
     }
   }
 
+  // What the caps move is the gap between a group's total and what it would pay without them.
+  claim result.uncapped_rate == budget.uncapped_rate()
+  claim every line in result.lines {
+    line.shift == line.total - line.group.uncapped_total(result.uncapped_rate)
+  }
+
+  // Only a group whose own bills are held down is said to gain by the caps, and if nobody's are,
+  // nobody is said to pay for them.
+  claim every line in result.lines { line.shift >= 0 or line.bill.cap < 0 }
+  claim if result.lines.all(line => line.bill.cap == 0) {
+    every line in result.lines { line.shift == 0 }
+  }
+
   answer = budget.solve()
-  uncapped_rate = budget.roll.without_caps()
-      .lowest_rate(budget.precision.step(), budget.levy_sought())
-    else panic("lifting the caps can't lower the levy")
+  uncapped_rate = budget.uncapped_rate()
 
   Report {
     budget,

@@ -69,7 +69,30 @@ pub fn Roll.lowest_rate(self, step: Step, wanted: Usd) -> Rate? {
   step * high
 }
 
+// What would be levied if nobody had a cap.
+pub spec fn Roll.uncapped_levy(self, rate: Rate) -> Usd {
+  @groups.sum(group => group.uncapped_total(rate))
+}
+
+// Whether some group pays less than the rate asks.
+pub spec fn Roll.is_held_down(self, rate: Rate) -> Bool {
+  @groups.any(group => group.total(@last_rate, rate) < group.uncapped_total(rate))
+}
+
+pub proof fn caps_never_add(roll: Roll, rate: Rate) {
+  claim roll.levy(rate) <= roll.uncapped_levy(rate)
+}
+
+// A cap that holds nothing down at one rate holds nothing down below it.
+pub proof fn idle_caps_take_nothing(roll: Roll, lower: Rate, higher: Rate) {
+  claim if lower <= higher and not roll.is_held_down(higher) {
+    roll.levy(lower) == roll.uncapped_levy(lower)
+  }
+}
+
 pub fn Roll.without_caps(take self) -> Roll {
+  claim every rate: Rate { result.levy(rate) == old @uncapped_levy(rate) }
+
   for edit group in @groups { group.typical.cap = none }
   self
 }
