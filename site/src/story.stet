@@ -1,5 +1,5 @@
 // A report in plain sentences.
-import ./rules/report { Report }
+import ./rules/report { Report, Tally }
 import ./show
 
 pub fn headline(report: Report) -> Text {
@@ -13,8 +13,7 @@ pub fn headline(report: Report) -> Text {
 }
 
 fn rate_and_bills(report: Report) -> Text {
-  all = report.lines.sum(line => line.group.count)
-  rising = report.lines.filter(line => line.bill.change() > 0).sum(line => line.group.count)
+  Tally { all, rising } = report.tally()
   bills = match rising {
     0 => "no bill rises"
     _ if rising == all => "every bill rises"

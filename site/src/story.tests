@@ -13,6 +13,21 @@ test "the headline says what the rate and the bills do" {
   expect headline(needing(259_350)) == "The rate rises 50.0%, and every bill rises."
 }
 
+test "the headline counts a single bill, and leaves out one that stays the same" {
+  // At 15 mills the plant's bill rises, and the others are held to last year's.
+  var budget = Budget { ..town(), target: 241_300 }
+  for edit group in budget.roll.groups[..2] { group.typical.cap = 0 }
+  expect headline(Report.of(budget)) == "The rate rises 50.0%, and 1 of 111 bills rises."
+}
+
+test "a rate that rises can leave every bill lower" {
+  var budget = Budget { ..town(), target: 19_000 }
+  budget.roll.groups = [examples.group(0, "Mill", 1, (3_000_000, 1_000_000))]
+  expect headline(Report.of(budget)) == "The rate rises 100.0%, yet no bill rises."
+  budget.roll.last_rate = 0
+  expect headline(Report.of(budget)) == "The rate rises from zero, and every bill rises."
+}
+
 test "a shortfall is stated, with its cause" {
   capped = Report.of(capped_town(300_000))
   expect headline(capped) == "The caps leave Testbury $44,450 short."

@@ -61,4 +61,8 @@ pub fn Bill.of(property: Property, last_rate: Rate, rate: Rate) -> Bill {
   }
 }
 
-pub fn Bill.change(self) -> Usd { @due - @last }
+pub fn Bill.change(self) -> Usd {
+  claim @last + result == @due
+
+  @due - @last
+}

@@ -104,6 +104,24 @@ pub fn Report.of(budget: Budget) -> Report {
   }
 }
 
+// How many bills there are, and how many of them are higher than last year's.
+pub data Tally { all: Int, rising: Int }
+
+pub fn Report.tally(self) -> Tally {
+  spec risen = @lines.filter(line => line.bill.due > line.bill.last)
+  claim result.all == @lines.sum(line => line.group.count)
+  claim result.rising == risen.sum(line => line.group.count)
+
+  // "No bill rises" and "every bill rises" are only said when they're so.
+  claim (result.rising == 0) == @lines.all(line => line.bill.due <= line.bill.last)
+  claim (result.rising == result.all) == @lines.all(line => line.bill.due > line.bill.last)
+
+  Tally {
+    all: @lines.sum(line => line.group.count),
+    rising: @lines.filter(line => line.bill.change() > 0).sum(line => line.group.count),
+  }
+}
+
 // What keeps a target out of reach. With `too_little_value`, some bills never meet a cap, but have
 // taken the whole of their taxable value.
 pub type Obstacle = nothing_to_tax | caps | too_little_value
