@@ -35,6 +35,10 @@ pub data Report {
 }
 
 pub fn Report.of(budget: Budget) -> Report {
+  // Every budget gets a report, so the claims below leave none out.
+  claim never panics
+  claim terminates
+
   spec groups = budget.roll.groups
   spec last_rate = budget.roll.last_rate
   spec rate = result.answer.rate
