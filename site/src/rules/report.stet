@@ -3,6 +3,7 @@ import ./amounts { Rate, Usd, max_rate }
 import ./bill { Bill }
 import ./budget { Answer, Budget }
 import ./group { Group }
+import ./roll { full_levy_fills_each_bill }
 
 // One group at the answer's rate. `shift` is how much more it pays than it would if nobody had a
 // cap, and the rate were set to raise the same sum.
@@ -136,4 +137,37 @@ pub fn Report.obstacle(self) -> Obstacle? {
   taxed = @lines.filter(line => line.group.typical.now.taxable() > 0)
   if taxed.is_empty() { return :nothing_to_tax }
   if taxed.all(line => line.is_capped_at(max_rate)) { :caps } else { :too_little_value }
+}
+
+// What the page says of a shortfall is true of the bills that it shows.
+pub proof fn obstacle_is_real(budget: Budget) {
+  spec report = Report.of(budget)
+  spec last_rate = budget.roll.last_rate
+  claim (report.obstacle() is none) == (report.revenue >= budget.target)
+
+  claim if report.obstacle() is some(obstacle) {
+    (obstacle == :nothing_to_tax) == report.lines.all(line => line.taxable() == 0)
+  }
+
+  claim if report.obstacle() == :caps {
+    every line in report.lines { line.taxable() == 0 or line.is_at_limit(last_rate) }
+  }
+
+  claim if report.obstacle() == :too_little_value {
+    every line in report.lines {
+      line.bill.due == line.taxable() or line.is_at_limit(last_rate)
+    }
+  }
+
+  claim if report.obstacle() == :too_little_value {
+    any line in report.lines { line.taxable() > 0 and not line.is_at_limit(last_rate) }
+  }
+
+  if report.answer.shortfall > 0 { full_levy_fills_each_bill(budget.roll, report.answer.rate) }
+}
+
+spec fn Line.taxable(self) -> Usd { @group.typical.now.taxable() }
+
+spec fn Line.is_at_limit(self, last_rate: Rate) -> Bool {
+  @group.typical.limit(last_rate) == @bill.due
 }

@@ -43,6 +43,14 @@ pub proof fn levy_never_falls(roll: Roll, lower: Rate, higher: Rate) {
   claim if lower <= higher { roll.levy(lower) <= roll.levy(higher) }
 }
 
+// If a rate levies all there is, then each group already pays all that it ever would.
+pub proof fn full_levy_fills_each_bill(roll: Roll, rate: Rate) {
+  require roll.levy(rate) == roll.levy(max_rate)
+  claim every group in roll.groups {
+    group.typical.bill(roll.last_rate, rate) == group.typical.bill(roll.last_rate, max_rate)
+  }
+}
+
 // The lowest multiple of `step` that levies at least `wanted`, or none if no rate does.
 pub fn Roll.lowest_rate(self, step: Step, wanted: Usd) -> Rate? {
   claim if result is some(rate) { is_on_step(rate, step) and @levy(rate) >= wanted }
