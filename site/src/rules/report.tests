@@ -1,4 +1,6 @@
+import ../drawn { drawn_city }
 import ../fixtures { capped_town, town }
+import ../model { plain_report }
 
 test "the town's totals" {
   report = Report.of(town())
@@ -26,4 +28,23 @@ test "a shortfall is put down to its real cause" {
   var exempt = town()
   for edit group in exempt.roll.groups { group.typical.now.exemption = 2_000_000 }
   expect Report.of(exempt).obstacle() == :nothing_to_tax
+}
+
+test "a likely city's report is what trying the rates in turn finds" (seed: u32) {
+  budget = drawn_city(seed)
+  expect Report.of(budget) == plain_report(budget)
+}
+
+test "so is the report of any budget that the page accepts" (budget: Budget) {
+  expect Report.of(budget) == plain_report(budget)
+}
+
+test "the likely cities reach every kind of answer, at every precision" {
+  reports = List.filled_by(400, seed => Report.of(drawn_city(u32(seed))))
+  for report in reports { expect report == plain_report(report.budget) }
+
+  expect Set.of(reports.map(report => report.budget.precision)).size == 14
+  expect Set.of(reports.map(report => report.obstacle())).size == 4
+  expect reports.any(report => report.neutral_rate is none)
+  expect reports.any(report => report.lines.any(line => line.shift > 0 and line.bill.cap < 0))
 }

@@ -1,0 +1,41 @@
+// Cities that are drawn at random. Stet's own generated budgets lean toward the extremes, where few
+// caps are met partway up.
+import random { Rng }
+import ./model { plain_revenue }
+import ./rules/amounts { Mills, Percent, Usd }
+import ./rules/budget { Budget, Precision, Unit }
+import ./rules/group { Assessment, Group, Property }
+import ./rules/roll { Roll }
+
+// A city that could be real, with every kind of entry in play. Its target is within a cent of what
+// some rate brings in, which is often the highest.
+pub fn drawn_city(seed: u32) -> Budget {
+  var rng = random.new(seed)
+  groups = List.filled_by(1 + rng.below(6), id => {
+    Group { id, name: "Ward {id}", count: 1 + rng.below(3000), typical: drawn_property(edit rng) }
+  })
+
+  var budget = Budget {
+    name: "Chance",
+    target: 0,
+    collection: Percent.units(10_000 - rng.below(2) * rng.below(10_000)),
+    precision: Precision { unit: Unit.all[rng.below(2)], places: rng.below(7) },
+    roll: Roll { last_rate: Mills.units(rng.below(30_000_000)), groups },
+  }
+
+  rate = if rng.below(4) == 0 { 1_000_000_000 } else { rng.below(30) * 1_000_000 }
+  budget.target = Usd.units(max(plain_revenue(budget, rate) + rng.below(3) - 1, 0))
+  budget
+}
+
+fn drawn_property(edit rng: Rng) -> Property {
+  var property = Property { before: drawn_assessment(edit rng), now: drawn_assessment(edit rng) }
+  if rng.below(4) > 0 { property.cap = Percent.units(rng.below(2500)) }
+  if rng.below(4) == 0 { property.billed = Usd.units(rng.below(900_000)) }
+  property
+}
+
+fn drawn_assessment(edit rng: Rng) -> Assessment {
+  value = Usd.units(rng.below(60_000_000))
+  Assessment { value, exemption: Usd.units(rng.below(2) * rng.below(20_000_000)) }
+}
