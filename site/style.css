@@ -56,9 +56,14 @@ hgroup p { max-width: 50rem; }
   background: var(--card);
 }
 
+@media screen {
+  .printed { display: none; }
+}
+
 @media print {
   html { print-color-adjust: exact; zoom: 0.7; }
   body { background: none; }
   main > section { break-inside: avoid; }
   .screen-only { display: none; }
+  .figure { white-space: nowrap; }
 }

@@ -1,5 +1,5 @@
 .samples { display: flex; flex-wrap: wrap; align-items: start; gap: 1rem; }
-.choices { flex: 2 1 20rem; display: grid; gap: 2px; max-height: 28rem; overflow-y: auto; border: 0; box-shadow: none; }
+.choices { flex: 2 1 20rem; display: grid; gap: 2px; border: 0; box-shadow: none; }
 .choices :global([role=tab]) {
   display: grid;
   grid-template-columns: minmax(0, 1fr) auto minmax(4.2rem, auto);
@@ -33,3 +33,7 @@ h3 { grid-column: 1 / -1; margin-bottom: 0.6rem; font-size: 1.2rem; overflow-wra
 }
 .total { --bar-color: var(--muted-foreground); }
 small { display: block; color: var(--muted-foreground); }
+
+@media screen {
+  .choices { max-height: 28rem; overflow-y: auto; }
+}

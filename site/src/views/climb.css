@@ -43,3 +43,8 @@ input { grid-column: 2; width: calc(100% + 1rem); max-width: none; margin: 0.4re
   .lane { grid-column: 2; grid-template-columns: minmax(0, 1fr) auto; gap: 0.25rem; margin-top: 0.5rem; }
   .track { grid-area: 2 / 1 / 3 / 3; }
 }
+
+@media print {
+  .lanes { grid-template-columns: 13rem minmax(0, 1fr) auto auto; }
+  .caption { align-self: end; }
+}

@@ -3,7 +3,8 @@ import ../entries { Entry }
 
 // A text field for one part of the budget. An entry counts at Enter or on leaving the field, so the
 // report never jumps about for a half-typed number. One that's refused stays there to be mended.
-pub view Field(entry: Entry, ...input) {
+// A field can't show all of a long entry, so on paper it gives way to the text that counted.
+pub view Field(entry: Entry, placeholder: Text? = none, ...input) {
   var draft: Text? = none
   var problem: Text? = none
   live saved = entry.shown(desk.budget)
@@ -28,7 +29,9 @@ pub view Field(entry: Entry, ...input) {
   }
 
   <input
+    class="screen-only"
     autocomplete="off"
+    placeholder={placeholder}
     aria-invalid={@problem is not none}
     value={@draft else @saved}
     on.input={@draft = value}
@@ -36,8 +39,11 @@ pub view Field(entry: Entry, ...input) {
     on.keydown.escape={forget_draft()}
     ...
   />
+  <b class="printed">
+    {if @saved.is_empty() { placeholder else "" } else { @saved }}
+  </b>
   if @problem is some(problem) {
-    <small class="field-error" role="alert">
+    <small class="field-error screen-only" role="alert">
       "{problem} "
       if @saved.is_empty() { "It still counts as blank." } else { "Still using {@saved}." }
     </small>

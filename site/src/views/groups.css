@@ -17,3 +17,9 @@
   section :global(:is(td, th)) { padding-inline: 0.3rem; }
   section :global(:is(td, th):first-child) { padding-inline-start: 0.75rem; }
 }
+
+@media print {
+  .entry { flex-wrap: nowrap; justify-content: end; white-space: nowrap; }
+  .entry-title { justify-content: start; overflow-wrap: anywhere; white-space: normal; }
+  .entry :global(.printed) { font-weight: inherit; }
+}
