@@ -66,10 +66,12 @@ fn without_commas(text: Str) -> Text {
 
   (whole, fraction) = text.trim().cut('.')
   parts = whole.split(',').list()
-  is_grouped = 1 <= parts[0].size <= 3 and parts[1..].all(part => part.size == 3)
+  is_grouped = 1 <= parts[0].size <= 3 and parts[1..].all(is_three_digits)
   if not is_grouped or whole.starts_with("0") or (fraction else "").has(',') {
     refuse("Use commas only for thousands, and a point for decimals.")
   }
 
   text.trim().replace(",", "")
 }
+
+fn is_three_digits(part: Str) -> Bool { part.size == 3 and part.bytes.all(byte => byte.is_digit()) }

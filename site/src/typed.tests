@@ -8,6 +8,11 @@ test "an amount that's unclear or out of range is refused" {
   ) fails Problem { .. }
 }
 
+test "a decimal comma isn't taken for a thousands comma, even before an exponent" {
+  expect amount(each("2,5e6", "2,50m", "1,250.000,0", "1250,000")) fails Problem { .. }
+  expect cap("2,5e0") fails Problem { .. }
+}
+
 test "percentages and counts keep to their ranges" {
   expect cap("2.5 %") == 2.5 and cap("0") == 0 and collection("100%") == 100
   expect count("2,400") == 2400
