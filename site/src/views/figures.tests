@@ -1,0 +1,155 @@
+// Reads every figure back from the page, beside its label, and compares it with the plain model.
+// These also run the rules as the JavaScript that a browser gets.
+import test_tabs { BrowserTab, css }
+import ../drawn { drawn_city }
+import ../examples { group }
+import ../fixtures { capped_town, town }
+import ../model { plain_report }
+import ../rules/amounts { Rate, Usd, max_amount }
+import ../rules/budget { Budget }
+import ../rules/report { Line, Report }
+import ../show { dollars, growth, money, share, signed_money }
+import ../story
+import ./steps { open_budget }
+
+with test_tabs
+
+fn quoted(report: Report, rate: Rate) -> Text { show.rate(rate, report.budget.precision) }
+
+fn expect_answer(tab: BrowserTab, report: Report) {
+  (budget, shortfall) = (report.budget, report.answer.shortfall)
+  expect tab.texts(css(".rates :is(dt, dd)")) == [
+    if shortfall > 0 { "Rate that raises most" } else { "New rate" },
+    quoted(report, report.answer.rate),
+    "{budget.precision.unit.label} of taxable value",
+    "Revenue-neutral",
+    report.neutral_rate.map(rate => quoted(report, rate)) else "None",
+    if report.neutral_rate is none {
+      "no rate raises as much as last year"
+    } else {
+      "would raise the same as last year"
+    },
+    "Last year",
+    quoted(report, budget.roll.last_rate),
+    "levied {dollars(report.last_levy)}",
+  ]
+  expect tab.count(css(".rates .short")) == if shortfall > 0 { 1 } else { 0 }
+  expect rows(tab, ".sums :is(dt, dd)", 2) == [
+    "Levy | {money(report.levy)}",
+    "Collected at {show.percent(budget.collection)} | {money(report.revenue)}",
+    "Needed | {money(budget.target)}",
+    "{if shortfall > 0 { "Shortfall" } else { "Left over" }} | "
+      + money((report.revenue - budget.target).abs()),
+  ]
+  expect tab.texts(css(".answer hgroup > *")) == [story.headline(report), story.reasoning(report)]
+}
+
+fn expect_climb(tab: BrowserTab, report: Report) {
+  (rate, shortfall) = (report.answer.rate, report.answer.shortfall)
+  verdict: Text = if shortfall > 0 { "{money(shortfall)} short" } else { "which is enough" }
+  expect tab.texts(css(".readout"))
+    == ["At {quoted(report, rate)} the city collects {money(report.revenue)}, {verdict}."]
+  expect tab.texts(css(".plot :is(.target, .solution)"))
+    == ["Needed: {dollars(report.budget.target)}", quoted(report, rate)]
+  expect rows(tab, ".lane :is(.group-name, .due, .state)", 3) == report.lines.map(line => {
+    state: Text = match line.cap_rate {
+      some(from) => "{if from <= rate { "capped" } else { "caps" }} at {quoted(report, from)}"
+      none => if line.group.typical.cap is none { "no cap" } else { "cap never met" }
+    }
+
+    "{line.group.name} | {money(line.bill.due)} | {state}"
+  })
+}
+
+fn expect_bills(tab: BrowserTab, report: Report) {
+  expect rows(tab, ".choices :is(.group-name, .amount)", 3) == report.lines.map(line => {
+    "{line.group.name} | {money(line.bill.due)} | {growth(line.bill.last, line.bill.due)}"
+  })
+
+  for i, line in report.lines {
+    tab.click(css("[role=tab]:nth-of-type({i + 1})"))
+    expect tab.texts(css("[aria-selected=true] .group-name")) == [line.group.name]
+    expect_receipt(tab, line)
+  }
+}
+
+fn expect_receipt(tab: BrowserTab, line: Line) {
+  bill = line.bill
+  reasons: List<(Text, Usd)> = [
+    ("Catching up", bill.catch_up),
+    ("Revaluation", bill.revaluation),
+    ("Exemption", bill.exemption),
+    ("New rate", bill.rate),
+    ("Cap", bill.cap),
+  ]
+
+  var expected: List<(Text, Text)> = [("Last year", money(bill.last))]
+  for (title, change) in reasons {
+    if change != 0 { expected.push((title, signed_money(change))) }
+  }
+
+  expected.push(("This year", money(bill.due)))
+  expect tab.texts(css(".step .amount")) == expected.map(step => step.1)
+  for i, step in tab.texts(css(".step")) { expect step.starts_with(expected[i].0) }
+}
+
+fn expect_burden(tab: BrowserTab, report: Report) {
+  expect tab.texts(css("#burden th"))
+    == ["Group", "Last year", "This year", "Change", "Moved by caps"]
+  var expected = report.lines.map(
+    line => burden_row(report, line.group.name, line.last_total, line.total, line.shift)
+  )
+  moved = report.lines.sum(line => line.shift)
+  expected.push(burden_row(report, "The whole levy", report.last_levy, report.levy, moved))
+  expect rows(tab, "#burden td :is(.group-name, b, .figure, small)", 7) == expected
+}
+
+fn burden_row(report: Report, name: Str, last: Usd, total: Usd, shift: Usd) -> Text {
+  "{name} | {money(last)} | {share(last, report.last_levy)} | {money(total)} | "
+    + "{share(total, report.levy)} | {signed_money(total - last)} | {signed_money(shift)}"
+}
+
+fn rows(tab: BrowserTab, cells: Str, width: Int) -> List<Text> {
+  tab.texts(css(cells)).chunks(width).map(row => row.join(" | "))
+}
+
+fn expect_figures(budget: Budget) {
+  tab = open_budget(budget)
+  report = plain_report(budget)
+  expect_answer(tab, report)
+  expect_climb(tab, report)
+  expect_bills(tab, report)
+  expect_burden(tab, report)
+
+  // Color never disagrees with a figure's sign.
+  expect tab.texts(css(":is(.figure, .amount).rise")).all(it => it.starts_with("+") or it == "new")
+  expect tab.texts(css(":is(.figure, .amount).fall")).all(it => it.starts_with("−"))
+}
+
+// A page is slow to open, so the seeds are few. The rules' own tests try thousands.
+test "the page shows the model's figures for a likely city" {
+  expect_figures(drawn_city(u32(each(0..12))))
+}
+
+test "and for a shortfall of a cent, with a cap that's never met and no neutral rate" {
+  var budget = capped_town(76_000.01)
+  budget.roll.groups[0].typical.now.exemption = 300_000
+  expect_figures(budget)
+}
+
+test "and for a reason that's worth a cent" {
+  var budget = town()
+  budget.roll.groups[0].typical.billed = 1799.99
+  expect_figures(budget)
+}
+
+test "and for sums that JavaScript's own numbers can't hold to the cent" {
+  set_time_limit(120s)
+  var budget = Budget { ..town(), target: max_amount - 0.01, collection: 0.07 }
+  budget.precision.places = 6
+  budget.roll.groups = List.filled_by(20, id => {
+    group(id, "Ward {id}", 1, (max_amount - 7.77, max_amount - 0.03))
+  })
+
+  expect_figures(budget)
+}
