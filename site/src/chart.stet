@@ -14,6 +14,11 @@ pub data Band { group: Group, rising: List<Point>, capped: List<Point> }
 pub data Chart { right: Rate, top: F64 }
 
 pub fn Chart.of(report: Report) -> Chart {
+  // The chart has some width, and reaches each of the three rates that the page compares.
+  claim result.right > 0
+  claim result.right >= report.answer.rate and result.right >= report.budget.roll.last_rate
+  claim if report.neutral_rate is some(rate) { result.right >= rate }
+
   budget = report.budget
   marked = max(max(report.answer.rate, budget.roll.last_rate), report.neutral_rate else 0)
 
@@ -25,7 +30,8 @@ pub fn Chart.of(report: Report) -> Chart {
   Chart { right, top: F64(max(max(budget.target, budget.revenue(right)), 1)) * 1.08 }
 }
 
-pub fn Chart.x(self, rate: Rate) -> F64 { F64(rate) * 100.0 / F64(@right) }
+// Dividing first puts `right` at exactly 100. A hair past that, it would be left out of the layers.
+pub fn Chart.x(self, rate: Rate) -> F64 { F64(rate) / F64(@right) * 100.0 }
 
 pub fn Chart.y(self, revenue: F64) -> F64 { revenue * 100.0 / @top }
 

@@ -1,6 +1,6 @@
 import test_tabs { css }
 import ../fixtures { town }
-import ./steps { enter, open_budget }
+import ./steps { enter, open_budget, percent_of }
 
 with test_tabs
 
@@ -30,6 +30,13 @@ test "another group's bill can be chosen, and the first comes back if that group
   expect tab.texts(css(".step .amount")) == ["$20,000.00", "−$4,000.00", "−$1,600.00", "$14,400.00"]
   tab.click("Remove Plant")
   expect tab.texts(css("#bills h3")) == ["Homes: a typical bill"]
+}
+
+test "a falling bill is drawn against last year's" {
+  tab = open_budget(town())
+  tab.click(css("[role=tab]:last-of-type"))
+  expect percent_of(tab, ".total:first-of-type .bar", "width") == 100.0
+  expect percent_of(tab, ".total:last-of-type .bar", "width") == 72.0
 }
 
 test "a bill that was held down last year has some catching up to do" {

@@ -1,6 +1,6 @@
 import test_tabs { css, role }
 import ../fixtures { town }
-import ./steps { open_budget }
+import ./steps { enter, open_budget, percent_of }
 
 with test_tabs
 
@@ -18,6 +18,14 @@ test "the groups' totals and shares add up to the levy" {
 
   // The bars' scale runs from −$5,600 to $9,000.
   expect tab.attribute(css("#burden .bar.fall"), "style") == "left: 0%; width: 38.4%;"
+}
+
+test "the bars start from zero when every group pays more" {
+  // At 15 mills, the homes pay $9,000 more and the shops $10,000.
+  tab = open_budget(town())
+  enter(tab, "Revenue needed", "259,350")
+  expect percent_of(tab, "#burden tr:first-child .bar", "left") == 0.0
+  expect percent_of(tab, "#burden tr:first-child .bar", "width") == 90.0
 }
 
 test "the groups can be sorted by their change" {

@@ -1,6 +1,6 @@
 import test_tabs { css, wait }
 import ../fixtures { town }
-import ./steps { open_budget }
+import ./steps { enter, open_budget }
 
 with test_tabs
 
@@ -21,7 +21,7 @@ test "each group meets its cap as the slider passes it" {
   expect tab.texts(css(".chosen dt + dd")) == ["9.000"]
 
   tab.click("Back to the answer")
-  expect tab.texts(css(".readout")) == [at_the_answer]
+  expect tab.texts(css(".readout")) == [at_the_answer] and tab.is_disabled("Back to the answer")
 }
 
 test "the climb starts with no group capped, and ends at the answer" {
@@ -34,14 +34,30 @@ test "the climb starts with no group capped, and ends at the answer" {
   expect tab.count(css(".at-cap")) == 1 and tab.texts(css(".readout")) == [at_the_answer]
 }
 
-test "the climb is ended by Stop, by the slider and by a change to the budget" {
+test "the climb only rises, meets the cap on its way, and never passes the answer" {
+  tab = open_budget(town())
+  tab.set_frame_rate(4)
+  tab.click("Climb from zero")
+  var steps = List<Int>()
+  for _ in 0..6 {
+    wait(1s)
+    step = tab.value("Try a rate").to_int() else never
+    steps.push(step)
+    expect (tab.count(css(".at-cap")) == 1) == (step >= 7000)
+  }
+
+  expect steps == steps.sorted() and 0 < steps[0] < 7000 < steps[5] < 9000
+}
+
+test "the climb is ended by Stop, the slider, the chart and a change to the budget" {
   tab = open_budget(town())
   tab.set_frame_rate(4)
   tab.click("Climb from zero")
   wait(1s)
-  match each("stop", "slide", "change") {
+  match each("stop", "slide", "point", "change") {
     "stop" => tab.click("Stop")
     "slide" => tab.type("Try a rate", "5000")
+    "point" => tab.click(css(".plot"))
     else => tab.type("Decimals", "0")
   }
 
@@ -74,6 +90,15 @@ test "the drawing is to scale" {
   expect tab.texts(css(".tick")) == ["0", "5", "10"]
   tab.type("Quote rates", "per $100")
   expect tab.texts(css(".tick")) == ["0", "0.5", "1"]
+}
+
+test "a press in the middle of the chart tries half of its highest rate" {
+  tab = open_budget(town())
+  tab.type("Decimals", "1")
+  enter(tab, "Last year’s rate", "10.1")
+  expect tab.attribute("Try a rate", "max") == "110"
+  tab.click(css(".plot"))
+  expect tab.value("Try a rate") == "55"
 }
 
 test "dragging off the chart stops at its edge, and ends when the button is let go" {

@@ -1,5 +1,5 @@
 import json
-import test_tabs { BrowserTab, open_tab }
+import test_tabs { BrowserTab, css, open_tab }
 import ../rules/budget { Budget }
 
 pub fn open_budget(budget: Budget) -> BrowserTab {
@@ -12,4 +12,11 @@ pub fn open_budget(budget: Budget) -> BrowserTab {
 pub fn enter(tab: BrowserTab, label: Str, text: Str) {
   tab.type(label, text)
   tab.press("enter")
+}
+
+// Where an element's own style puts it, or how large it makes it, to a tenth of a percent.
+pub fn percent_of(tab: BrowserTab, selector: Str, property: Str) -> F64? {
+  style = try tab.attribute(css(selector), "style")
+  rest = try style.cut_text("{property}: ").1
+  (try rest.cut('%').0.to_float()).round_to(1)
 }

@@ -1,0 +1,43 @@
+import ./drawn { drawn_city }
+import ./fixtures { town }
+import ./rules/amounts { Cap }
+import ./rules/budget { Budget }
+
+test "the layers stack up to the revenue at each corner, and stay on the chart" (seed: u32) {
+  report = Report.of(drawn_city(seed))
+  chart = Chart.of(report)
+  bands = chart.bands(report)
+  expect bands.map(band => band.group) == report.budget.roll.groups
+  expect chart.y(F64(report.budget.target)) < 100.0
+
+  points = bands.flat_map(band => band.rising + band.capped)
+  expect points.all(point => 0.0 <= point.x <= 100.0 and 0.0 <= point.y < 100.0)
+
+  corners = report.lines.filter_map(line => line.cap_rate).filter(rate => rate <= chart.right)
+  for rate in corners + [chart.right] {
+    highest = points.filter(point => point.x == chart.x(rate)).map(point => point.y).max()
+      else panic("no corner is drawn there")
+
+    // The revenue is rounded down to a cent, and the drawing isn't.
+    expect (highest - chart.y(F64(report.budget.revenue(rate)))).abs() <= chart.y(0.011)
+  }
+}
+
+test "the layers reach the right edge, even where 100 times it doesn't divide back exactly" {
+  report = Report.of(Budget { ..town(), target: 251_800 })
+  bands = Chart.of(report).bands(report)
+  expect bands.all(band => (band.rising + band.capped).any(point => point.x == 100.0))
+}
+
+// The town's highest marked rate is last year's 10 mills. Its shops paid $5,000 on what's now
+// $600,000, so a cap of 140% is met at 20 mills.
+fn with_shops_cap(cap: Cap) -> Budget {
+  var budget = town()
+  budget.roll.groups[1].typical.cap = cap
+  budget
+}
+
+test "a cap is on the chart up to twice the highest marked rate" {
+  expect Chart.of(Report.of(with_shops_cap(140))).right == 21.601
+  expect Chart.of(Report.of(with_shops_cap(140.01))).right == 10.801
+}
