@@ -47,6 +47,20 @@ test "a cap on new construction is pointed out" {
   expect tab.count(css(".alert.warning")) == 0
   enter(tab, "Old value: Shops", "0")
   expect tab.has_text(css(".alert.warning"), "Shops paid nothing last year")
+
+  // There's nothing to warn of once it has no cap, or nothing to tax.
+  (label, text) = each(("Cap: Shops", ""), ("New value: Shops", "0"))
+  enter(tab, label, text)
+  expect tab.count(css(".alert.warning")) == 0
+}
+
+test "a new group goes last, and a refused cap leaves it with none" {
+  tab = open_budget(town())
+  tab.click("Add a group")
+  expect tab.texts(css(".lane .group-name")) == ["Homes", "Shops", "Plant", "Group 4"]
+  enter(tab, "Cap: Group 4", "-1")
+  expect tab.texts(css(".field-error"))
+    == ["Enter from 0% to 1,000%, or nothing for no cap. It still counts as blank."]
 }
 
 test "a full roll takes another group only when one is removed" {

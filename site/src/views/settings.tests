@@ -38,6 +38,18 @@ test "another unit quotes the same rates" {
   expect tab.is_visible("levied $500,000")
 }
 
+test "the unit and the decimals are chosen apart" {
+  tab = open_budget(town())
+  tab.type("Decimals", "6")
+  tab.type("Quote rates", "per $100")
+
+  // At 0.802631, bills of $4,815.786 and $12,842.096 round up to just the $61,000 that's needed.
+  expect tab.texts(css(".rates dt + dd")) == ["0.900000", "0.802631", "1.000000"]
+  expect tab.is_visible("Dollars per $100 of taxable value.")
+  tab.type("Decimals", "2")
+  expect tab.texts(css(".rates dt + dd")) == ["0.90", "0.81", "1.00"]
+}
+
 test "a target that the caps put out of reach has its shortfall stated" {
   tab = open_budget(capped_town(300_000))
   expect tab.texts(css(".answer h2")) == ["The caps leave Testbury $44,450 short."]
@@ -53,6 +65,7 @@ test "a mistake is explained and changes nothing, until it's mended or given up"
   expect tab.texts(css(".field-error"))
     == ["Enter more than 0%, and at most 100%. Still using 95%."]
   expect tab.value("Expected collection") == "120" and tab.is_visible("Collected at 95%")
+  expect tab.attribute("Expected collection", "aria-invalid") == "true"
 
   tab.press_in("Expected collection", "escape")
   expect tab.value("Expected collection") == "95%" and tab.count(css(".field-error")) == 0
@@ -60,6 +73,18 @@ test "a mistake is explained and changes nothing, until it's mended or given up"
   enter(tab, "Expected collection", "")
   enter(tab, "Expected collection", "90")
   expect tab.count(css(".field-error")) == 0 and tab.is_visible("Collected at 90%")
+}
+
+test "a mistake is dropped when the old figure is typed again, or another replaces it" {
+  tab = open_budget(town())
+  enter(tab, "Expected collection", "120")
+  enter(tab, "Expected collection", "95")
+  expect tab.value("Expected collection") == "95%" and tab.count(css(".field-error")) == 0
+
+  enter(tab, "Expected collection", "90")
+  enter(tab, "Expected collection", "120")
+  tab.click("Undo")
+  expect tab.value("Expected collection") == "95%" and tab.count(css(".field-error")) == 0
 }
 
 test "a half-typed entry counts only when the field is left" {

@@ -7,6 +7,7 @@ with test_tabs
 test "opening an example and removing a group can be undone and redone" {
   tab = open_budget(town())
   tab.click("Remove Homes")
+  expect tab.is_disabled("Redo")
   tab.click("Start from")
   tab.click("Port Merrin")
   expect tab.has_text(css(".answer h2"), "The caps leave Port Merrin")
@@ -16,6 +17,18 @@ test "opening an example and removing a group can be undone and redone" {
   tab.click("Redo")
   tab.reload()
   expect tab.is_visible("levied $70,000")
+}
+
+test "each example opens its own city" {
+  tab = open_budget(town())
+  (title, city) = each(
+    ("Alder Falls", "Alder Falls"),
+    ("Cedar Mesa", "Cedar Mesa"),
+    ("Your own city", "Your city"),
+  )
+  tab.click("Start from")
+  tab.click(title)
+  expect tab.value("City") == city
 }
 
 test "an entry that changes nothing, or is refused, leaves nothing to undo" {

@@ -1,0 +1,63 @@
+import json
+import ./drawn { drawn_city }
+import ./fixtures { town }
+import ./rules/group { Assessment, Group, Property }
+
+fn entries_of(budget: Budget) -> List<Entry> {
+  Setting.all.map(setting => Entry.setting(setting))
+    + budget.roll.groups.flat_map(group => Column.all.map(column => Entry.cell(group.id, column)))
+}
+
+test "typing in another city's entries changes one at a time, and ends at that city" (seed: u32) {
+  wanted = drawn_city(seed)
+  var budget = Budget { ..town(), precision: wanted.precision }
+  typical = budget.roll.groups[0]
+  budget.roll.groups = wanted.roll.groups.map(group => Group { ..typical, id: group.id })
+
+  entries = entries_of(wanted)
+  for i, entry in entries {
+    var expected = entries.map(it => it.shown(budget))
+    expected[i] = entry.shown(wanted)
+    entry.enter(edit budget, expected[i])
+    expect entries.map(it => it.shown(budget)) == expected
+  }
+
+  expect budget == wanted
+}
+
+test "any text is either refused, or shown in a way that reads back the same" (text: Text) {
+  for entry in entries_of(town()) {
+    var budget = town()
+    entry.enter(edit budget, text) catch _ {
+      expect budget == town()
+      continue
+    }
+
+    var again = town()
+    entry.enter(edit again, entry.shown(budget))
+    expect again == budget
+  }
+}
+
+test "a blank old value or exemption is zero, and a blank cap or last bill is none" {
+  var budget = town()
+  budget.roll.groups[0].typical.billed = 1500
+  for column in [Column.old_value, :old_exemption, :new_exemption, :cap, :last_bill] {
+    Entry.cell(0, column).enter(edit budget, "")
+  }
+
+  expect budget.roll.groups[0].typical == Property { now: Assessment { value: 300_000 } }
+}
+
+test "a group may total $5 trillion, and not a cent more" {
+  var budget = town()
+  plant = Entry.cell(2, each(Column.old_value, :new_value, :last_bill))
+  plant.enter(edit budget, "2,500b")
+  Entry.cell(2, :count).enter(edit budget, "2")
+  expect plant.enter(edit budget, "2,500,000,000,000.01") fails typed.Problem { .. }
+  expect Entry.cell(2, :count).enter(edit budget, "3") fails typed.Problem { .. }
+}
+
+test "a saved budget reads back the same" (budget: Budget) {
+  expect json.try_decode<Budget>(json.encode(budget)) == budget
+}
