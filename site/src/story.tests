@@ -1,7 +1,7 @@
 import ./examples
 import ./fixtures { capped_town, town }
 import ./rules/amounts { Amount }
-import ./rules/budget { Budget }
+import ./rules/budget { Budget, Precision }
 
 fn needing(target: Amount) -> Report { Report.of(Budget { ..town(), target }) }
 
@@ -31,12 +31,15 @@ test "a rate that rises can leave every bill lower" {
 test "a shortfall is stated, with its cause" {
   capped = Report.of(capped_town(300_000))
   expect headline(capped) == "The caps leave Testbury $44,450 short."
-  expect reasoning(capped).starts_with(
-    "At 12.500 per $1,000, every taxed property is at its cap. That brings in $255,550 "
-  )
+  expect reasoning(capped)
+    == "At 12.500 per $1,000, every taxed property is at its cap. That brings in $255,550 of the "
+      + "$300,000 needed, and no higher rate brings in a cent more."
 
   // The most that can be levied is $189,000, $60,000 and all of the plant's $1,600,000.
   expect headline(needing(2_000_000)) == "Even the highest rate leaves Testbury $243,450 short."
+  expect reasoning(needing(2_000_000))
+    == "At 1000.000 per $1,000, every bill is at its cap or takes the whole taxable value. "
+      + "That brings in $1,756,550 of the $2,000,000 needed."
 }
 
 test "the reasoning shows that one step lower would miss" {
@@ -44,6 +47,40 @@ test "the reasoning shows that one step lower would miss" {
     == "9.000 per $1,000 is the lowest rate that brings in $244,530. "
       + "At 8.999, Testbury would be $7.22 short."
   expect reasoning(needing(0)) == "There’s nothing to raise, so the rate is zero."
+}
+
+test "the reasoning uses the chosen unit and step" {
+  precision = Precision { unit: :per_hundred, places: 2 }
+  expect reasoning(Report.of(Budget { ..town(), precision }))
+    == "0.90 per $100 is the lowest rate that brings in $244,530. "
+      + "At 0.89, Testbury would be $722 short."
+}
+
+test "a change in the rate has its size from a tenth of a percent up" {
+  // Past 10 mills, only the plant pays more, which brings in $1.52 a step.
+  expect headline(needing(251_763.68)).starts_with("The rate rises slightly,")
+  expect headline(needing(251_766.72)).starts_with("The rate rises 0.1%,")
+}
+
+test "the caps are said to move nothing only if they move nothing for any group" {
+  expect effect_of_caps(needing(100_000)) == "Caps move nothing between the groups at this rate."
+
+  var budget = town()
+  budget.roll.groups = budget.roll.groups + [examples.group(3, "Marsh", 1, (0, 0))]
+  expect effect_of_caps(Report.of(budget)).starts_with("With no caps, a rate of 7.440 would")
+}
+
+test "the rule of thumb is left out unless the rate falls, to more than zero" {
+  expect break_even(needing(each(0, 251_750, 259_350)))
+    == "Choose a group to see what moved its bill."
+}
+
+test "any budget's story can be told" (budget: Budget) {
+  report = Report.of(budget)
+  told = [headline(report), reasoning(report), effect_of_caps(report), break_even(report)]
+  expect told.all(sentence => sentence.ends_with("."))
+  expect headline(report).ends_with(" {show.dollars(report.answer.shortfall)} short.")
+    == (report.revenue < budget.target)
 }
 
 test "each example shows what its summary says" {
