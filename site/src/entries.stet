@@ -41,6 +41,9 @@ pub fn Entry.shown(self, budget: Budget) -> Text {
 }
 
 pub fn Entry.enter(self, edit budget: Budget, text: Str) {
+  // Whatever is typed, it's either refused with a reason or leaves the budget within its limits.
+  claim never panics
+
   match self {
     :setting(setting) => setting.enter(edit budget, text)
     :cell(id, column) => for edit group in budget.roll.groups {
