@@ -13,6 +13,13 @@ test "the layers stack up to the revenue at each corner, and stay on the chart" 
   points = bands.flat_map(band => band.rising + band.capped)
   expect points.all(point => 0.0 <= point.x <= 100.0 and 0.0 <= point.y < 100.0)
 
+  // A layer turns from rising to capped just where its group meets its cap.
+  for i, line in report.lines {
+    turn = line.cap_rate.map(rate => chart.x(rate)) else 100.0
+    expect bands[i].rising.all(point => point.x <= turn)
+    expect bands[i].capped.all(point => point.x >= turn)
+  }
+
   corners = report.lines.filter_map(line => line.cap_rate).filter(rate => rate <= chart.right)
   for rate in corners + [chart.right] {
     highest = points.filter(point => point.x == chart.x(rate)).map(point => point.y).max()

@@ -3,6 +3,7 @@ test "money" {
   expect dollars(1200) == "$1,200" and dollars(1200.1) == "$1,200.10"
   expect signed_money(3) == "+$3.00" and signed_money(0) == "$0.00"
   expect short_money(2_500_000.0) == "$2.5M" and short_money(100.0) == "$100"
+  expect [1e3, 1e9, 1e12].map(short_money) == ["$1K", "$1B", "$1T"]
 }
 
 test "a rate is quoted in the chosen unit, and keeps any further digits" {

@@ -33,3 +33,10 @@ test "the groups can be sorted by their change" {
   tab.click(css("#burden th button", text: "Change"))
   expect tab.texts(css("#burden .group-name")) == ["Plant", "Shops", "Homes"]
 }
+
+test "on a phone, each of the whole levy's figures has its label" {
+  tab = open_budget(town())
+  tab.resize(390, 800)
+  expect tab.texts(css(".levy .narrow-only")).filter(label => not label.is_empty())
+    == ["Last year", "This year", "Change", "Moved by caps"]
+}

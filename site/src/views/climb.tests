@@ -92,11 +92,13 @@ test "the drawing is to scale" {
   expect tab.texts(css(".tick")) == ["0", "0.5", "1"]
 }
 
-test "a press in the middle of the chart tries half of its highest rate" {
+test "a click in the middle of the chart tries half its highest rate, and a right click doesn't" {
   tab = open_budget(town())
   tab.type("Decimals", "1")
   enter(tab, "Last year’s rate", "10.1")
   expect tab.attribute("Try a rate", "max") == "110"
+  tab.right_click(css(".plot"))
+  expect tab.is_disabled("Back to the answer")
   tab.click(css(".plot"))
   expect tab.value("Try a rate") == "55"
 }

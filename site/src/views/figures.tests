@@ -69,6 +69,7 @@ fn expect_bills(tab: BrowserTab, report: Report) {
   for i, line in report.lines {
     tab.click(css("[role=tab]:nth-of-type({i + 1})"))
     expect tab.texts(css("[aria-selected=true] .group-name")) == [line.group.name]
+    expect tab.texts(css("#bills h3")) == ["{line.group.name}: a typical bill"]
     expect_receipt(tab, line)
   }
 }
@@ -121,9 +122,11 @@ fn expect_figures(budget: Budget) {
   expect_bills(tab, report)
   expect_burden(tab, report)
 
-  // Color never disagrees with a figure's sign.
-  expect tab.texts(css(":is(.figure, .amount).rise")).all(it => it.starts_with("+") or it == "new")
-  expect tab.texts(css(":is(.figure, .amount).fall")).all(it => it.starts_with("−"))
+  // Each figure that has a sign has its color too, and no other has.
+  signed = ":is(.figure, .choices .amount)"
+  figures = tab.texts(css(signed))
+  expect tab.texts(css("{signed}.rise")) == figures.filter(it => it.starts_with("+") or it == "new")
+  expect tab.texts(css("{signed}.fall")) == figures.filter(it => it.starts_with("−"))
 }
 
 // A page is slow to open, so the seeds are few. The rules' own tests try thousands.

@@ -10,6 +10,7 @@ test "a shortfall is drawn from the answer up to the target" {
   expect percent_of(tab, ".target", "bottom") == 92.6
   expect percent_of(tab, ".solution", "left") == 92.6
   expect percent_of(tab, ".solution", "bottom") == 78.9
+  expect percent_of(tab, ".plot .gap", "left") == 92.6
   expect percent_of(tab, ".plot .gap", "bottom") == 78.9
   expect percent_of(tab, ".plot .gap", "height") == 13.7
 
@@ -36,6 +37,10 @@ test "the cursor, the tracks and the locks follow the rate that's tried" {
   expect percent_of(tab, ".at-cap .rising", "width") == 64.8
   expect percent_of(tab, ".at-cap .stop", "left") == 64.8
   expect percent_of(tab, ".lane:not(.at-cap) .stop", "left") == 92.6
+
+  // Only a closed lock's shackle comes back down.
+  expect tab.attribute(css(".at-cap .stop path"), "d")?.ends_with("v4") == true
+  expect tab.attribute(css(".lane:not(.at-cap) .stop path"), "d")?.ends_with("v4") == false
 }
 
 test "a cap that's off the chart has no lock, and still has its rate" {

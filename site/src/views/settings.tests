@@ -57,6 +57,8 @@ test "a target that the caps put out of reach has its shortfall stated" {
   expect tab.texts(css(".sums dd")) == ["$269,000.00", "$255,550.00", "$300,000.00", "$44,450.00"]
   tab.resize(1360, 900)
   expect tab.texts(css(".current-rate > *")) == ["12.500", "$44,450 short"]
+  enter(tab, "Revenue needed", "255,550")
+  expect tab.texts(css(".current-rate > *")) == ["12.500"]
 }
 
 test "a mistake is explained and changes nothing, until it's mended or given up" {
