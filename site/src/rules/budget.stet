@@ -116,7 +116,6 @@ pub fn Budget.uncapped_rate(self) -> Rate {
   claim result <= capped_rate
   claim result == capped_rate or @roll.is_held_down(capped_rate)
 
-  proof caps_never_add(@roll, max_rate)
   rate = @roll.without_caps().lowest_rate(@precision.step(), @levy_sought())
     else panic("lifting the caps can't lower the levy")
   proof caps_never_add(@roll, capped_rate)

@@ -57,7 +57,7 @@ pub fn Report.of(budget: Budget) -> Report {
   claim result.lines.sum(line => line.total) == result.levy
   claim result.lines.sum(line => line.last_total) == result.last_levy
 
-  // So are the bills, and each is set beside the bill that its cap starts from.
+  // Each bill is at the announced rate, and is set beside the one that its cap starts from.
   claim every line in result.lines { line.bill == Bill.of(line.group.typical, last_rate, rate) }
   claim every line in result.lines { line.bill.due == line.group.typical.bill(last_rate, rate) }
   claim every line in result.lines { line.bill.last == line.group.typical.last_bill(last_rate) }
