@@ -15,27 +15,45 @@ Pick a made-up city or a blank one under **Start from**. Edit the budget and the
 - Last year's bill is last year's rate on the old taxable value, unless another is entered.
 - A bill is rounded to the nearest cent. A cap's limit and the sum collected are rounded down.
 - The revenue-neutral rate is the lowest that levies as much as last year, under this year's exemptions and caps. It counts new construction, and takes collection to be the same in both years. A state's legal definition may differ.
+- A bill's reasons are found by swapping last year's facts for this year's one at a time: the plain rate's bill for one that was entered, then the value, the exemption and the rate, and last the cap. Another order would divide the same change differently.
+- The rate without caps is the lowest that would meet the target if nobody had one or, under a shortfall, levy as much as the answer. **Moved by caps** is a group's total less what it would pay at that rate with no cap. Both rates are at the chosen precision, so the column needn't add up to zero, and with few decimals much of it can be rounding.
 - No rate is over 100% of taxable value. If the target is out of reach, the page uses the lowest rate that levies all that can be levied.
 - There can be 50 groups, each of up to 10 million properties and $5 trillion.
 
 ## What's proved
 
-These hold for every budget. The claims are in site/src/rules.
+These hold for every budget within the limits above, and working them out always ends, with no overflow or panic. They're claims about the report that the page draws from, and are in site/src/rules.
 
-- The rate meets the target, and no lower rate at the chosen precision does. Otherwise the shortfall is exactly what's missing, and no rate would make it smaller.
-- Each group's total is its bill times its number of properties, and the totals add up to the levy to the cent.
-- No bill breaks its cap, or is more than the rate asks. A bill is less than the rate asks only if one more cent would break its cap.
+- The rate meets the target, and no lower rate at the chosen precision does. Otherwise the shortfall is exactly what's missing, no rate would make it smaller, and the rate is the lowest that levies all there is. The cause that's given for a shortfall is true of the bills.
+- The report's bills, totals, levy and revenue are those of the rate that it announces, rounded as above.
+- Last year's bill is the one that was entered, or else last year's rate on the old taxable value. Caps, last year's totals and the revenue-neutral rate all start from that bill.
+- Each group's total is its bill times its number of properties, and the totals add up to the levy to the cent, in both years.
+- No bill breaks its cap, or is more than the rate asks. A bill is less than the rate asks only if one more cent would break its cap, so a cap never takes it below last year's.
 - The revenue-neutral rate is the lowest at that precision that levies as much as last year, and is missing only if none does.
-- A group's bills are at their cap from the rate that's given for it, and at no lower rate at that precision.
-- The reasons on a sample bill add up to its change.
+- A group's bills are at their cap from the rate that the report gives for it, and at no lower rate at that precision. It has no such rate only if they never get there.
+- Each reason on a sample bill has the size that's described above, and they add up to its change. A value, an exemption or a rate that didn't change is never a reason, and none counts in the wrong direction.
+- The rate without caps and **Moved by caps** are as described above. That rate is never above the answer. A group is only shown to gain if its own cap holds its bills down, and if no cap holds any down, nothing is moved.
+- The headline's counts are the number of properties, and the number whose bill is higher than last year's.
+
+Two more are proved outside the rules. No typed entry causes a panic or takes a budget past its limits, and the chart's scale reaches the new, revenue-neutral and last year's rates.
 
 ## What's only tested
 
-- What those claims start from: reading what's typed, turning a precision into a step, and choosing last year's bill.
-- How a bill's change is divided among its reasons, what the caps move between groups, and the cause that's given for a shortfall.
-- All that's drawn, and saving and undo. Page tests read the figures back for a town that was worked out by hand, in site/src/fixtures.tests.
+The proofs begin with a budget and end with its report. What comes before and after is tested.
 
-The solver is also compared with trying every rate, on generated cities. Printing isn't tested.
+- **Entries:** that what's typed is read as the number that was meant, and changes only its own figure. Saving and undo are tested too.
+- **Words and figures on the page:** that each of the report's figures is written correctly beside the right label, and the sentences around them. Page tests read them back for a town that was worked out by hand, in site/src/fixtures.tests, and for a dozen generated cities.
+- **What's worked out for display:** percentages, what's left over, each group's change, the total of **Moved by caps**, the sum that one step lower would miss by, and what last year's levy would bring in.
+- **The drawing:** the chart, the bars, and the climb.
+- **Printing:** with print styles at a sheet's width, the figures are the screen's, the entries are those that counted, and 50 groups with long names aren't cut off. No test sees where the sheets break, or that **Print** opens the browser's dialog.
+
+The whole report is also compared with a plain model, in site/src/model.tests, on thousands of generated budgets of every precision. At whole mills the model tries every rate. At finer precisions it tries every mill, and then the finer rates within the last one.
+
+To check the tests, 126 mistakes were once planted in the page's code, one at a time, and tests were added for those that got through. The tests and proofs now catch all but a miswired **Print** button. Of the last 20, which no test had been written for, they first caught 12, so a new slip in the page's details could still get past.
+
+## What's checked as it runs
+
+A saved budget is checked against the limits when it's read, and gives way to the example if it breaks one. Outside the report and the entries, arithmetic that might overflow is checked at each use, and stops with an error in place of a wrong figure.
 
 ## Stet's parts
 
