@@ -42,6 +42,17 @@ test "a shortfall is stated, with its cause" {
       + "That brings in $1,756,550 of the $2,000,000 needed."
 }
 
+test "the caps aren't blamed for a shortfall that lifting them wouldn't close" {
+  // The town's whole taxable value is $34.6 million, of which 95% is $32,870,000.
+  expect headline(Report.of(capped_town(32_870_000))).starts_with("The caps leave")
+
+  beyond = Report.of(capped_town(32_870_000.01))
+  expect headline(beyond) == "Even the highest rate leaves Testbury $32,614,450.01 short."
+  expect reasoning(beyond)
+    == "At 12.500 per $1,000, every taxed property is at its cap. That brings in $255,550 of the "
+      + "$32,870,000.01 needed, which is more than any rate would bring in with no caps."
+}
+
 test "the reasoning shows that one step lower would miss" {
   expect reasoning(needing(244_530))
     == "9.000 per $1,000 is the lowest rate that brings in $244,530. "
