@@ -153,6 +153,10 @@ pub proof fn obstacle_is_real(budget: Budget) {
     every line in report.lines { line.taxable() == 0 or line.is_at_limit(last_rate) }
   }
 
+  // The caps only get the blame if the target could be met without them.
+  spec most_without_caps = budget.roll.uncapped_levy(max_rate).units * budget.collection.units
+  claim if report.obstacle() == :caps { most_without_caps >= budget.target.units * 10_000 }
+
   claim if report.obstacle() == :too_little_value {
     every line in report.lines {
       line.bill.due == line.taxable() or line.is_at_limit(last_rate)
