@@ -7,7 +7,7 @@ pub fn headline(report: Report) -> Text {
   match report.obstacle() {
     some(:nothing_to_tax) => "Having nothing to tax leaves {short}."
     some(:caps) => "The caps leave {short}."
-    some(:too_little_value) => "Even the highest rate leaves {short}."
+    some(:more_than_caps | :too_little_value) => "Even the highest rate leaves {short}."
     none => rate_and_bills(report)
   }
 }
@@ -41,12 +41,14 @@ pub fn reasoning(report: Report) -> Text {
   budget = report.budget
   rate = "{show.rate(report.answer.rate, budget.precision)} {budget.precision.unit.label}"
   (revenue, target) = (show.dollars(report.revenue), show.dollars(budget.target))
+  all_capped = "At {rate}, every taxed property is at its cap. That brings in {revenue} of the "
+    + "{target} needed"
 
   match report.obstacle() {
     some(:nothing_to_tax) => "Add a group whose new value is more than its exemption."
-    some(:caps) =>
-      "At {rate}, every taxed property is at its cap. That brings in {revenue} of the {target} "
-        + "needed, and no higher rate brings in a cent more."
+    some(:caps) => "{all_capped}, and no higher rate brings in a cent more."
+    some(:more_than_caps) =>
+      "{all_capped}, which is more than any rate would bring in with no caps."
     some(:too_little_value) => "At {rate}, every bill is at its cap or takes the whole taxable "
       + "value. That brings in {revenue} of the {target} needed."
     none if report.answer.rate == 0 => "There’s nothing to raise, so the rate is zero."

@@ -129,6 +129,13 @@ spec fn Budget.is_matched_by(self, levy: Usd) -> Bool {
   levy.units * @collection.units >= @target.units * 10_000
 }
 
+pub fn Budget.is_reachable_without_caps(self) -> Bool {
+  claim result
+    == (@roll.uncapped_levy(max_rate).units * @collection.units >= @target.units * 10_000)
+
+  @roll.without_caps().levy(max_rate) >= levy_needed(@target, @collection)
+}
+
 // The lowest rate at which a group's bills are at their cap, or none if they never get there.
 pub fn Budget.cap_rate(self, group: Group) -> Rate? {
   claim if result is some(rate) { @allows(rate) }

@@ -128,15 +128,17 @@ pub fn Report.tally(self) -> Tally {
 }
 
 // What keeps a target out of reach. With `too_little_value`, some bills never meet a cap, but have
-// taken the whole of their taxable value.
-pub type Obstacle = nothing_to_tax | caps | too_little_value
+// taken the whole of their taxable value. With `more_than_caps`, every bill meets its cap, but
+// lifting the caps wouldn't be enough.
+pub type Obstacle = nothing_to_tax | caps | more_than_caps | too_little_value
 
 pub fn Report.obstacle(self) -> Obstacle? {
   if @answer.shortfall == 0 { return none }
 
   taxed = @lines.filter(line => line.group.typical.now.taxable() > 0)
   if taxed.is_empty() { return :nothing_to_tax }
-  if taxed.all(line => line.is_capped_at(max_rate)) { :caps } else { :too_little_value }
+  if not taxed.all(line => line.is_capped_at(max_rate)) { return :too_little_value }
+  if @budget.is_reachable_without_caps() { :caps } else { :more_than_caps }
 }
 
 // What the page says of a shortfall is true of the bills that it shows.
@@ -149,13 +151,14 @@ pub proof fn obstacle_is_real(budget: Budget) {
     (obstacle == :nothing_to_tax) == report.lines.all(line => line.taxable() == 0)
   }
 
-  claim if report.obstacle() == :caps {
+  claim if report.obstacle() is some(:caps | :more_than_caps) {
     every line in report.lines { line.taxable() == 0 or line.is_at_limit(last_rate) }
   }
 
   // The caps only get the blame if the target could be met without them.
   spec most_without_caps = budget.roll.uncapped_levy(max_rate).units * budget.collection.units
   claim if report.obstacle() == :caps { most_without_caps >= budget.target.units * 10_000 }
+  claim if report.obstacle() == :more_than_caps { most_without_caps < budget.target.units * 10_000 }
 
   claim if report.obstacle() == :too_little_value {
     every line in report.lines {

@@ -23,6 +23,7 @@ test "caps that aren't reached shift nothing" {
 test "a shortfall is put down to its real cause" {
   expect Report.of(town()).obstacle() is none
   expect Report.of(capped_town(300_000)).obstacle() == :caps
+  expect Report.of(capped_town(40_000_000)).obstacle() == :more_than_caps
   expect Report.of(Budget { ..town(), target: 2_000_000 }).obstacle() == :too_little_value
 
   var exempt = town()
@@ -44,7 +45,9 @@ test "the likely cities reach every kind of answer, at every precision" {
   for report in reports { expect report == plain_report(report.budget) }
 
   expect Set.of(reports.map(report => report.budget.precision)).size == 14
-  expect Set.of(reports.map(report => report.obstacle())).size == 4
   expect reports.any(report => report.neutral_rate is none)
   expect reports.any(report => report.lines.any(line => line.shift > 0 and line.bill.cap < 0))
+
+  // That's all but `more_than_caps`, since their targets are within a cent of some rate's revenue.
+  expect Set.of(reports.map(report => report.obstacle())).size == 4
 }
