@@ -1,4 +1,5 @@
 import test_tabs { css, wait }
+import ../examples { group }
 import ../fixtures { town }
 import ./steps { enter, open_budget }
 
@@ -22,6 +23,15 @@ test "each group meets its cap as the slider passes it" {
 
   tab.click("Back to the answer")
   expect tab.texts(css(".readout")) == [at_the_answer] and tab.is_disabled("Back to the answer")
+}
+
+test "a wholly exempt group never meets its cap" {
+  var budget = town()
+  church = group(3, "Church", 1, (500_000, 600_000), exempt: (900_000, 900_000), cap: 5)
+  budget.roll.groups = budget.roll.groups + [church]
+  tab = open_budget(budget)
+  expect tab.texts(css(".lane:last-child .state")) == ["cap never met"]
+  expect tab.texts(css(".at-cap .group-name")) == ["Homes"]
 }
 
 test "the climb starts with no group capped, and ends at the answer" {
