@@ -72,6 +72,11 @@ pub fn Report.of(budget: Budget) -> Report {
     }
   }
 
+  // A cap is never given the credit for a bill that the highest rate would leave at nothing.
+  claim every line in result.lines {
+    line.cap_rate is none or line.group.uncapped_total(max_rate) > 0
+  }
+
   // Each total is made of the bills that are shown, and none of those breaks its cap.
   claim every line in result.lines { line.total == line.bill.due * line.group.count }
   claim every line in result.lines { line.last_total == line.bill.last * line.group.count }
