@@ -96,7 +96,8 @@ pub fn plain_report(budget: Budget) -> Report {
   lines = groups.map(group => {
     bill = plain_bill(budget, group.typical, rate)
     limit = plain_limit(budget, group.typical)
-    cap_rate = first_rate(budget, it => limit == plain_due(budget, group.typical, it))
+    is_taxed = group.typical.now.value > group.typical.now.exemption
+    cap_rate = first_rate(budget, it => is_taxed and limit == plain_due(budget, group.typical, it))
     Line {
       group,
       bill,

@@ -62,12 +62,13 @@ pub fn Report.of(budget: Budget) -> Report {
   claim every line in result.lines { line.bill.due == line.group.typical.bill(last_rate, rate) }
   claim every line in result.lines { line.bill.last == line.group.typical.last_bill(last_rate) }
 
-  // A group is marked as capped at just those rates at which its bills are at their limit.
+  // A taxed group is marked as capped at just those rates at which its bills are at their limit.
   claim every line in result.lines { line.cap_rate == budget.cap_rate(line.group) }
   claim every line in result.lines {
     every other: Rate {
       property = line.group.typical
-      is_at_limit = property.limit(last_rate) == property.bill(last_rate, other)
+      is_at_limit =
+        property.now.taxable() > 0 and property.limit(last_rate) == property.bill(last_rate, other)
       if budget.allows(other) { line.is_capped_at(other) == is_at_limit }
     }
   }
