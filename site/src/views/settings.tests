@@ -50,6 +50,17 @@ test "the unit and the decimals are chosen apart" {
   expect tab.texts(css(".rates dt + dd")) == ["0.90", "0.81", "1.00"]
 }
 
+test "a rate that's rounded far up isn't said to raise the same as another" {
+  // At whole dollars per $100, every rate is 10 mills, and each would levy a different sum.
+  tab = open_budget(town())
+  tab.type("Quote rates", "per $100")
+  tab.type("Decimals", "0")
+  expect tab.texts(css(".rates dt + dd")) == ["1", "1", "1"]
+  expect tab.texts(css(".rates dd + dd"))[1..]
+    == ["would levy $265,000, the least that reaches last year’s", "levied $250,000"]
+  expect tab.has_text(css("#burden hgroup"), "the rate would be 1 and the levy $346,000.")
+}
+
 test "a target that the caps put out of reach has its shortfall stated" {
   tab = open_budget(capped_town(300_000))
   expect tab.texts(css(".answer h2")) == ["The caps leave Testbury $44,450 short."]
