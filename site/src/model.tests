@@ -32,7 +32,7 @@ fn plain_due(budget: Budget, property: Property, rate: Int) -> Int {
   if plain_limit(budget, property) is some(limit) and limit < asked { limit } else { asked }
 }
 
-fn plain_levy(budget: Budget, rate: Int) -> Int {
+pub fn plain_levy(budget: Budget, rate: Int) -> Int {
   budget.roll.groups.sum(group => plain_due(budget, group.typical, rate) * group.count)
 }
 

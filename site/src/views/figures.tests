@@ -4,7 +4,7 @@ import test_tabs { BrowserTab, css }
 import ../drawn { drawn_city }
 import ../examples { group }
 import ../fixtures { capped_town, town }
-import ../model { plain_report }
+import ../model { plain_levy, plain_report }
 import ../rules/amounts { Rate, Usd, max_amount }
 import ../rules/budget { Budget }
 import ../rules/report { Line, Report }
@@ -24,10 +24,10 @@ fn expect_answer(tab: BrowserTab, report: Report) {
     "{budget.precision.unit.label} of taxable value",
     "Revenue-neutral",
     report.neutral_rate.map(rate => quoted(report, rate)) else "None",
-    if report.neutral_rate is none {
-      "no rate raises as much as last year"
-    } else {
-      "would raise the same as last year"
+    match report.neutral_rate {
+      some(rate) => "would levy {dollars(Usd.units(plain_levy(budget, rate.units)))}, "
+        + "the least that reaches last year’s"
+      none => "no rate raises as much as last year"
     },
     "Last year",
     quoted(report, budget.roll.last_rate),
@@ -103,6 +103,12 @@ fn expect_burden(tab: BrowserTab, report: Report) {
   moved = report.lines.sum(line => line.shift)
   expected.push(burden_row(report, "The whole levy", report.last_levy, report.levy, moved))
   expect rows(tab, "#burden td :is(.group-name, b, .figure, small)", 7) == expected
+
+  // The column's total is the gap between the levy and the one that's given for no caps.
+  without_caps = "With no caps, the rate would be {quoted(report, report.uncapped_rate)} and the "
+    + "levy {dollars(report.levy - moved)}."
+  expect tab.has_text(css("#burden hgroup"), without_caps)
+    == report.lines.any(line => line.shift != 0)
 }
 
 fn burden_row(report: Report, name: Str, last: Usd, total: Usd, shift: Usd) -> Text {
