@@ -36,6 +36,10 @@ pub fn plain_levy(budget: Budget, rate: Int) -> Int {
   budget.roll.groups.sum(group => plain_due(budget, group.typical, rate) * group.count)
 }
 
+fn plain_uncapped_levy(budget: Budget, rate: Int) -> Int {
+  budget.roll.groups.sum(group => plain_asked(group.typical, rate) * group.count)
+}
+
 fn plain_collected(budget: Budget, levy: Int) -> Int {
   Int(i128(levy) * budget.collection.units / 10_000)
 }
@@ -88,10 +92,8 @@ pub fn plain_report(budget: Budget) -> Report {
   (groups, target) = (budget.roll.groups, budget.target.units)
   most = plain_levy(budget, highest_rate)
   rate = first_rate(budget, it => will_do(budget, plain_levy(budget, it), most)) else never
-  uncapped_rate = first_rate(budget, it => {
-    levy = groups.sum(group => plain_asked(group.typical, it) * group.count)
-    will_do(budget, levy, most)
-  }) else never
+  uncapped_rate =
+    first_rate(budget, it => will_do(budget, plain_uncapped_levy(budget, it), most)) else never
 
   lines = groups.map(group => {
     bill = plain_bill(budget, group.typical, rate)
@@ -116,6 +118,7 @@ pub fn plain_report(budget: Budget) -> Report {
     answer: Answer { rate: Mills.units(rate), shortfall: Usd.units(max(target - revenue, 0)) },
     neutral_rate: neutral_rate.map(it => Mills.units(it)),
     uncapped_rate: Mills.units(uncapped_rate),
+    uncapped_levy: Usd.units(plain_uncapped_levy(budget, uncapped_rate)),
     lines,
     last_levy,
     levy: Usd.units(plain_levy(budget, rate)),

@@ -69,8 +69,9 @@ pub fn effect_of_caps(report: Report) -> Text {
   }
 
   uncapped = show.rate(report.uncapped_rate, report.budget.precision)
-  "With no caps, a rate of {uncapped} would raise about the same. The last column is what each "
-    + "group pays above or below that, and what’s left in its total comes from rounding."
+  "With no caps, the rate would be {uncapped} and the levy {show.dollars(report.uncapped_levy)}. "
+    + "The last column is how much more or less each group pays than it would then. Its total is "
+    + "the gap between the two levies, which comes from rounding."
 }
 
 // The rule of thumb that explains a rising bill under a falling rate.

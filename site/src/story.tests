@@ -78,7 +78,7 @@ test "the caps are said to move nothing only if they move nothing for any group"
 
   var budget = town()
   budget.roll.groups = budget.roll.groups + [examples.group(3, "Marsh", 1, (0, 0))]
-  expect effect_of_caps(Report.of(budget)).starts_with("With no caps, a rate of 7.440 would")
+  expect effect_of_caps(Report.of(budget)).starts_with("With no caps, the rate would be 7.440 ")
 }
 
 test "the rule of thumb is left out unless the rate falls, to more than zero" {

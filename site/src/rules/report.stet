@@ -3,7 +3,7 @@ import ./amounts { Rate, Usd, max_rate }
 import ./bill { Bill }
 import ./budget { Answer, Budget }
 import ./group { Group }
-import ./roll { full_levy_fills_each_bill }
+import ./roll { full_levy_fills_each_bill, gaps_add_up }
 
 // One group at the answer's rate. `shift` is how much more it pays than it would if nobody had a
 // cap, and the rate were set to raise the same sum.
@@ -29,6 +29,7 @@ pub data Report {
   answer: Answer,
   neutral_rate: Rate?,
   uncapped_rate: Rate,
+  uncapped_levy: Usd,
   lines: List<Line>,
   last_levy: Usd,
   levy: Usd,
@@ -89,6 +90,8 @@ pub fn Report.of(budget: Budget) -> Report {
 
   // What the caps move is the gap between a group's total and what it would pay without them.
   claim result.uncapped_rate == budget.uncapped_rate()
+  claim result.uncapped_levy == budget.roll.uncapped_levy(result.uncapped_rate)
+  claim result.lines.sum(line => line.shift) == result.levy - result.uncapped_levy
   claim every line in result.lines {
     line.shift == line.total - line.group.uncapped_total(result.uncapped_rate)
   }
@@ -102,12 +105,14 @@ pub fn Report.of(budget: Budget) -> Report {
 
   answer = budget.solve()
   uncapped_rate = budget.uncapped_rate()
+  proof gaps_add_up(budget.roll, answer.rate, uncapped_rate)
 
   Report {
     budget,
     answer,
     neutral_rate: budget.neutral_rate(),
     uncapped_rate,
+    uncapped_levy: budget.roll.without_caps().levy(uncapped_rate),
     lines: budget.roll.groups.map(group => Line.of(group, budget, answer.rate, uncapped_rate)),
     last_levy: budget.roll.last_levy(),
     levy: budget.roll.levy(answer.rate),

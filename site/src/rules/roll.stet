@@ -91,6 +91,11 @@ pub proof fn caps_never_add(roll: Roll, rate: Rate) {
   claim roll.levy(rate) <= roll.uncapped_levy(rate)
 }
 
+pub proof fn gaps_add_up(roll: Roll, rate: Rate, uncapped_rate: Rate) {
+  claim roll.levy(rate) - roll.uncapped_levy(uncapped_rate)
+    == roll.groups.sum(it => it.total(roll.last_rate, rate) - it.uncapped_total(uncapped_rate))
+}
+
 // A cap that holds nothing down at one rate holds nothing down below it.
 pub proof fn idle_caps_take_nothing(roll: Roll, lower: Rate, higher: Rate) {
   claim if lower <= higher and not roll.is_held_down(higher) {

@@ -31,7 +31,8 @@ view Rates(report: Report) {
       <dt>"Revenue-neutral"</dt>
       if report.neutral_rate is some(rate) {
         <dd>{show.rate(rate, precision)}</dd>
-        <dd>"would raise the same as last year"</dd>
+        levy = show.dollars(report.budget.roll.levy(rate))
+        <dd>"would levy {levy}, the least that reaches last year’s"</dd>
       } else {
         <dd>"None"</dd>
         <dd>"no rate raises as much as last year"</dd>

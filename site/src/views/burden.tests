@@ -14,7 +14,10 @@ test "the groups' totals and shares add up to the levy" {
   ]
   expect tab.texts(css("#burden small"))
     == ["72.0%", "73.4%", "20.0%", "21.0%", "8.0%", "5.6%", "100.0%", "100.0%"]
-  expect tab.has_text(css("#burden hgroup"), "With no caps, a rate of 7.440 would")
+  expect tab.has_text(
+    css("#burden hgroup"),
+    "With no caps, the rate would be 7.440 and the levy $257,424.",
+  )
 
   // The bars' scale runs from −$5,600 to $9,000.
   expect tab.attribute(css("#burden .bar.fall"), "style") == "left: 0%; width: 38.4%;"
