@@ -86,6 +86,17 @@ test "the rule of thumb is left out unless the rate falls, to more than zero" {
     == "Choose a group to see what moved its bill."
 }
 
+test "the rule of thumb owns up to a last bill that breaks it" {
+  // The plant lost a fifth of its value and the rate falls, yet its bill rises to $14,400.
+  var budget = town()
+  budget.roll.groups[2].typical.billed = 10_000
+  expect break_even(Report.of(budget))
+    == "The lower rate makes up for a gain of about 11.1% in taxable value. A property that gained "
+      + "more is asked for more, up to its cap. That leaves out the catching up from a last bill "
+      + "that was entered. Choose a group to see what moved its bill."
+  expect not break_even(Report.of(town())).contains("leaves out")
+}
+
 test "any budget's story can be told" (budget: Budget) {
   report = Report.of(budget)
   told = [headline(report), reasoning(report), effect_of_caps(report), break_even(report)]
