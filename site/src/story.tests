@@ -1,3 +1,4 @@
+import ./drawn { drawn_city }
 import ./examples
 import ./fixtures { capped_town, town }
 import ./rules/amounts { Amount }
@@ -95,6 +96,22 @@ test "the rule of thumb owns up to a last bill that breaks it" {
       + "more is asked for more, up to its cap. That leaves out the catching up from a last bill "
       + "that was entered. Choose a group to see what moved its bill."
   expect not break_even(Report.of(town())).contains("leaves out")
+}
+
+test "a rule of thumb that's given outright holds for every bill" (seed: u32) {
+  report = Report.of(drawn_city(seed))
+  rule = break_even(report)
+  if not rule.contains("makes up for") or rule.contains("leaves out") { return }
+
+  percent = rule.cut_text("about ").1?.cut('%').0.replace(",", "").to_float() else never
+  for line in report.lines {
+    (before, now) = (line.group.typical.before.taxable(), line.group.typical.now.taxable())
+    asked = line.bill.due - line.bill.cap
+
+    // The percentage is rounded to a tenth.
+    if F64(now) * 100.0 > F64(before) * (100.1 + percent) { expect asked >= line.bill.last }
+    if F64(now) * 100.0 < F64(before) * (99.9 + percent) { expect asked <= line.bill.last }
+  }
 }
 
 test "any budget's story can be told" (budget: Budget) {
