@@ -81,6 +81,8 @@ pub fn break_even(report: Report) -> Text {
   if rate == 0 or rate >= last_rate { return invitation }
 
   growth = (F64(last_rate - rate) * 100.0 / F64(rate)).to_fixed(1).with_commas()
-  "The lower rate makes up for a gain of about {growth}% in taxable value. A property that gained "
-    + "more is asked for more, up to its cap. {invitation}"
+  rule = "The lower rate makes up for a gain of about {growth}% in taxable value. A property that "
+    + "gained more is asked for more, up to its cap."
+  if report.lines.all(line => line.bill.catch_up == 0) { return "{rule} {invitation}" }
+  "{rule} That leaves out the catching up from a last bill that was entered. {invitation}"
 }
