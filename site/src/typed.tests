@@ -13,6 +13,11 @@ test "a decimal comma isn't taken for a thousands comma, even before an exponent
   expect cap("2,5e0") fails Problem { .. }
 }
 
+test "a point between thousands isn't taken for a decimal point" {
+  expect amount(each("250.000", "$1.250")) fails Problem { .. }
+  expect amount("1.250m") == 1_250_000 and amount("1.25e3") == 1250 and amount("250.00") == 250
+}
+
 test "percentages and counts keep to their ranges" {
   expect cap("2.5 %") == 2.5 and cap("0") == 0 and collection("100%") == 100
   expect count("2,400") == 2400
