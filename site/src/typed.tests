@@ -18,6 +18,20 @@ test "a point between thousands isn't taken for a decimal point" {
   expect amount("1.250m") == 1_250_000 and amount("1.25e3") == 1250 and amount("250.00") == 250
 }
 
+test "however its digits are grouped, a sum is read as it was meant or refused" (size: u16) {
+  meant = Usd.units(Int(size) * each(1, 100, 1000, 100_000))
+  (thousands, point) = each((",", "."), (".", ","), (" ", ","), (" ", "."), ("'", "."), ("", ","))
+  (whole, cents) = show.dollars(meant).cut('.')
+  written = whole.replace(",", thousands) + (cents.map(it => "{point}{it}") else "")
+
+  read = amount(written) catch _ {
+    expect thousands != ","
+    return
+  }
+
+  expect read == meant
+}
+
 test "percentages and counts keep to their ranges" {
   expect cap("2.5 %") == 2.5 and cap("0") == 0 and collection("100%") == 100
   expect count("2,400") == 2400
