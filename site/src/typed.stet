@@ -16,6 +16,12 @@ pub fn name(text: Str) -> Text {
 
 pub fn amount(text: Str) -> Amount {
   digits = with_exponent(text.strip_prefix("$") else text)
+
+  // Otherwise "250.000", meant as a quarter of a million, would be $250.
+  if digits.cut('.').1 is some(fraction) and is_three_digits(fraction) {
+    refuse("Use commas for thousands, and a point only for cents.")
+  }
+
   number = Usd.read(digits) else refuse("Enter dollars, such as 250,000 or 1.2m.")
   Amount.of(number) else refuse("Enter from $0 to $5 trillion.")
 }
