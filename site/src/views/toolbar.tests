@@ -47,3 +47,13 @@ test "two tabs keep each other's entries, and can't undo them" {
   expect first.is_visible("Collected at 90%")
   expect second.value("City") == "Newtown" and second.is_disabled("Undo")
 }
+
+test "looking at an example in a second tab doesn't erase the first tab's city" {
+  first = open_budget(town())
+  second = open_tab("/")
+  second.click("Start from")
+  second.click("Port Merrin")
+  second.close()
+  first.reload()
+  expect first.value("City") == "Testbury"
+}
