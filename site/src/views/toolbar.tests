@@ -1,4 +1,4 @@
-import test_tabs { css, open_tab }
+import test_tabs { css, open_tab, role }
 import ../fixtures { town }
 import ./steps { enter, open_budget }
 
@@ -56,4 +56,33 @@ test "looking at an example in a second tab doesn't erase the first tab's city" 
   second.close()
   first.reload()
   expect first.value("City") == "Testbury"
+}
+
+test "a budget with any entry of the analyst's is only replaced if they agree" {
+  set_time_limit(120s)
+  tab = open_tab("/")
+  match each("setting", "cell", "decimals", "added", "removed") {
+    "setting" => enter(tab, "Expected collection", "90")
+    "cell" => enter(tab, "Last bill: Shops", "9,000")
+    "decimals" => tab.type("Decimals", "2")
+    "added" => tab.click("Add a group")
+    else => tab.click("Remove Shops")
+  }
+
+  own = tab.stored(:local, "budget")
+  tab.reload()
+  tab.click("Start from")
+  tab.click(each("Alder Falls", "Your own city"))
+  expect tab.stored(:local, "budget") == own and tab.is_visible(role(:dialog))
+
+  answer = each("Keep it", "Replace it")
+  tab.click(answer)
+  expect (tab.stored(:local, "budget") == own) == (answer == "Keep it")
+}
+
+test "an example that hasn't been changed is replaced without a question" {
+  tab = open_budget(examples.budget(Example.all[each(0..Example.all.size)]))
+  tab.click("Start from")
+  tab.click("Port Merrin")
+  expect tab.value("City") == "Port Merrin" and not tab.is_visible(role(:dialog))
 }
