@@ -1,4 +1,5 @@
 import icons { Icon }
+import widgets/dialog
 import ./desk
 import ./views/answer { Answer }
 import ./views/bills { Bills }
@@ -26,5 +27,6 @@ view Page() {
         <Groups/>
       </main>
     </div>
+    <dialog.ConfirmDialog/>
   </div>
 }

@@ -1,8 +1,9 @@
 // The budget that's being worked on, and every way to change it.
 import storage
 import extra/undo
+import widgets/dialog
 import ./entries { Entry }
-import ./examples
+import ./examples { Example }
 import ./rules/budget { Budget, Precision }
 import ./rules/group { Group, GroupId }
 import ./rules/report { Report }
@@ -39,7 +40,26 @@ fn set_groups(groups: Groups) {
   set_budget(Budget { ..@budget, roll: Roll { ..@budget.roll, groups } })
 }
 
-pub fn set_budget(changed: Budget) {
+// Undo is lost at a reload and in other tabs, so it's not enough to protect a whole budget.
+pub action start_from(example: Example) {
+  skip if running
+
+  if not Example.all.any(it => examples.budget(it) == @budget) {
+    is_agreed = await dialog.confirm(
+      "Replace your budget for {@budget.name}?",
+      detail: "This browser keeps one budget, for all of its tabs. Undo can bring yours back only "
+        + "until this tab is reloaded or closed, or another tab makes a change.",
+      accept: "Replace it",
+      decline: "Keep it",
+      is_destructive: true,
+    )
+    if not is_agreed { return }
+  }
+
+  set_budget(examples.budget(example))
+}
+
+fn set_budget(changed: Budget) {
   if changed == @budget { return }
   @history.record(@budget)
   @saved.set(changed)

@@ -17,10 +17,7 @@ pub view Toolbar() {
     <menus.Menu>
       view label() { "Start from" <Icon name={icons.chevron_down}/> }
       for example in Example.all {
-        <menus.MenuItem
-          aria-label={example.title}
-          on.click={desk.set_budget(examples.budget(example))}
-        >
+        <menus.MenuItem aria-label={example.title} on.click={desk.start_from(example)}>
           <div class="example">
             <div>{example.title}</div><small class="muted">{example.summary}</small>
           </div>

@@ -10,6 +10,7 @@ test "opening an example and removing a group can be undone and redone" {
   expect tab.is_disabled("Redo")
   tab.click("Start from")
   tab.click("Port Merrin")
+  tab.click("Replace it")
   expect tab.has_text(css(".answer h2"), "The caps leave Port Merrin")
   tab.click("Undo")
   tab.click("Undo")
@@ -28,6 +29,7 @@ test "each example opens its own city" {
   )
   tab.click("Start from")
   tab.click(title)
+  tab.click("Replace it")
   expect tab.value("City") == city
 }
 
