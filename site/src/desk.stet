@@ -1,4 +1,5 @@
 // The budget that's being worked on, and every way to change it.
+import router
 import storage
 import extra/undo
 import widgets/dialog
@@ -17,6 +18,11 @@ live saved =
 
 pub live budget: Budget = @saved.value
 pub live report = Report.of(@budget)
+
+task guard_unsaved {
+  run while @saved.has_failed
+  await router.ask_before_leaving("Leave without the changes that couldn’t be saved?")
+}
 
 // Fails with a `typed.Problem`, and changes nothing, if the text won't do.
 pub fn enter(entry: Entry, text: Str) {

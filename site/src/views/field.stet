@@ -1,3 +1,4 @@
+import router
 import ../desk
 import ../entries { Entry }
 
@@ -26,6 +27,11 @@ pub view Field(entry: Entry, placeholder: Text? = none, ...input) {
   task follow_saved {
     restart on @saved
     forget_draft()
+  }
+
+  task guard_draft {
+    run while @draft is some(draft) and draft != @saved
+    await router.ask_before_leaving("Leave without this entry?")
   }
 
   <input
