@@ -21,11 +21,12 @@ test "the page fits a phone" {
   expect not tab.overflows_horizontally(css("html"))
 }
 
-test "a saved budget that breaks the rules gives way to the example" {
+test "a saved budget that breaks the rules gives way to the example, and the page says so" {
   tab = open_tab("/")
   tab.store(:local, "budget", json.encode(town()).replace(`"id":1`, `"id":0`))
   tab.reload()
   expect tab.value("City") == "Alder Falls"
+  expect tab.has_text(css("main"), "The budget that was saved in this browser can’t be read")
 }
 
 test "the largest roll is solved to the cent" {
