@@ -1,5 +1,6 @@
 // The ways in which an analyst's work could be lost.
-import test_tabs
+import json
+import test_tabs { css, open_blank_tab }
 import ./fixtures { town }
 import ./views/steps { open_budget }
 
@@ -47,4 +48,25 @@ test "a link within the page asks nothing, and keeps a refused entry" {
   steps.enter(tab, "Revenue needed", "lots")
   tab.click("Edit the groups")
   expect tab.browser_messages().is_empty() and tab.value("Revenue needed") == "lots"
+}
+
+test "whatever was saved, it's shown, or else it's owned up to and outlasts the next entry" {
+  whole = json.encode(town())
+  text: Text = each(
+    whole,
+    whole.first_bytes(whole.size / 2),
+    whole.replace("per_thousand", "per_million"),
+    whole.replace(`"count":100`, `"count":0`),
+    whole.replace(`"target"`, `"goal"`),
+    "null",
+  )
+  tab = open_blank_tab()
+  tab.store(:local, "budget", text)
+  tab.visit("/")
+  is_shown = tab.value("City") == "Testbury"
+  expect is_shown == (text == whole) and tab.is_visible(css("#unreadable")) == not is_shown
+
+  steps.enter(tab, "City", "Newtown")
+  expect is_shown or tab.stored(:local, "budget.unread") == text
+  expect not tab.is_visible(css("#unreadable"))
 }
