@@ -18,6 +18,12 @@ view Page() {
     <div class="workspace">
       <Settings/>
       <main>
+        if desk.is_unreadable {
+          <p id="unreadable" class="alert warning" role="alert">
+            "The budget that was saved in this browser can’t be read, so this is an example. If "
+            "you change it, the old text is kept in the browser’s storage as “budget.unread”."
+          </p>
+        }
         <Answer report={desk.report}/>
         if not desk.report.lines.is_empty() {
           <Climb report={desk.report}/>

@@ -17,6 +17,7 @@ live saved =
   storage.slot("budget", examples.budget(:falling_rate), on.outside_change: @history.clear())
 
 pub live budget: Budget = @saved.value
+pub live is_unreadable = @saved.is_unreadable
 pub live report = Report.of(@budget)
 
 task guard_unsaved {
