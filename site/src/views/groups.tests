@@ -1,4 +1,4 @@
-import test_tabs { css }
+import test_tabs { css, open_tab }
 import ../examples
 import ../fixtures { town }
 import ./steps { enter, open_budget }
@@ -40,6 +40,22 @@ test "removing a group takes its mistake with it, and a double click removes onl
   expect tab.is_visible("A group can’t total over $5 trillion. Still using $300,000.")
   tab.double_click("Remove Homes")
   expect tab.count(css(".field-error")) == 0 and tab.is_visible("levied $70,000")
+}
+
+test "a refused entry counts at Enter, once what stood in its way has been mended" {
+  tab = open_budget(town())
+  enter(tab, "New value: Homes", "60b")
+  enter(tab, "Properties: Homes", "1")
+  tab.press_in("New value: Homes", "enter")
+  expect tab.value("New value: Homes") == "$60,000,000,000" and tab.count(css(".field-error")) == 0
+}
+
+test "a refused entry doesn't follow the analyst into another city" {
+  tab = open_tab("/")
+  enter(tab, "Last bill: Riverside homes", "lots")
+  tab.click("Start from")
+  tab.click("Port Merrin")
+  expect tab.value("Last bill: Waterfront homes") == "" and tab.count(css(".field-error")) == 0
 }
 
 test "a cap on new construction is pointed out" {
