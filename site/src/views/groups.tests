@@ -1,5 +1,6 @@
 import test_tabs { css, open_tab }
-import ../examples
+import ../entries { Setting }
+import ../examples { Example }
 import ../fixtures { town }
 import ./steps { enter, open_budget }
 
@@ -56,6 +57,42 @@ test "a refused entry doesn't follow the analyst into another city" {
   tab.click("Start from")
   tab.click("Port Merrin")
   expect tab.value("Last bill: Waterfront homes") == "" and tab.count(css(".field-error")) == 0
+}
+
+test "in any column, an entry that's tried again is judged as if it had just been typed" {
+  set_time_limit(120s)
+  (label, text, other, room) = each(
+    ("Old value: Homes", "60b", "Properties: Homes", "1"),
+    ("Last bill: Homes", "60b", "Properties: Homes", "1"),
+    ("Properties: Plant", "3,000,000", "Old value: Plant", "1m"),
+    ("Cap: Homes", "-1", "Properties: Homes", "1"),
+  )
+  tab = open_budget(town())
+  enter(tab, label, text)
+  enter(tab, other, room)
+  tab.press_in(label, "enter")
+  tried_again = tab.screen()
+
+  tab.press_in(label, "escape")
+  enter(tab, label, text)
+  expect tab.screen() == tried_again
+}
+
+test "an example opens as it would afresh, whatever had been refused" {
+  set_time_limit(120s)
+  example = each(Example.falling_rate, :tight_caps)
+  tab = open_tab("/")
+  for setting in Setting.all { enter(tab, setting.label, " ") }
+  for column in Column.all[1..] { enter(tab, "{column.label}: Riverside homes", "lots") }
+  expect tab.count(css(".field-error")) == 11
+
+  tab.click("Start from")
+  tab.click(example.title)
+  expect tab.count(css(".field-error")) == 0
+  for column in Column.all {
+    first = examples.budget(example).roll.groups[0]
+    expect tab.value("{column.label}: {first.name}") == column.shown(first)
+  }
 }
 
 test "a cap on new construction is pointed out" {
