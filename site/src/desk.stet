@@ -12,6 +12,9 @@ import ./rules/roll { Groups, Roll }
 
 pub var history = undo.History<Budget>.new()
 
+// Each of these clears the fields of entries that were refused.
+pub var fresh_starts = 0
+
 // Undo mustn't erase what another tab has entered.
 live saved =
   storage.slot("budget", examples.budget(:falling_rate), on.outside_change: @history.clear())
@@ -64,6 +67,7 @@ pub action start_from(example: Example) {
   }
 
   set_budget(examples.budget(example))
+  @fresh_starts += 1
 }
 
 fn set_budget(changed: Budget) {

@@ -25,7 +25,7 @@ pub view Field(entry: Entry, placeholder: Text? = none, ...input) {
   }
 
   task follow_saved {
-    restart on @saved
+    restart on @saved, desk.fresh_starts
     forget_draft()
   }
 
@@ -42,6 +42,8 @@ pub view Field(entry: Entry, placeholder: Text? = none, ...input) {
     value={@draft else @saved}
     on.input={@draft = value}
     on.change={keep_draft()}
+    // The browser sends no change for a refused entry that's tried again as it stands.
+    on.keydown.enter={keep_draft()}
     on.keydown.escape={forget_draft()}
     ...
   />
