@@ -1,4 +1,4 @@
-import test_tabs { css, open_tab }
+import test_tabs { BrowserTab, css, open_tab, wait }
 import ../entries { Setting }
 import ../examples { Example }
 import ../fixtures { town }
@@ -105,6 +105,21 @@ test "a cap on new construction is pointed out" {
   (label, text) = each(("Cap: Shops", ""), ("New value: Shops", "0"))
   enter(tab, label, text)
   expect tab.count(css(".alert.warning")) == 0
+}
+
+// A person's click takes long enough for the page to be redrawn in the middle of it.
+fn click_slowly(tab: BrowserTab, target: Str) {
+  tab.point_at(target, 8.0, 8.0)
+  tab.pointer_down()
+  wait(100ms)
+  tab.pointer_up()
+}
+
+test "a group is added straight after an entry that brings up a warning" {
+  tab = open_budget(town())
+  tab.type("Old value: Shops", "0")
+  click_slowly(tab, "Add a group")
+  expect tab.count(css(".lane")) == 4 and tab.count(css(".alert.warning")) == 1
 }
 
 test "a new group goes last, and a refused cap leaves it with none" {
