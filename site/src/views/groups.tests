@@ -122,6 +122,20 @@ test "a group is added straight after an entry that brings up a warning" {
   expect tab.count(css(".lane")) == 4 and tab.count(css(".alert.warning")) == 1
 }
 
+test "the table's buttons work after any entry that's still being typed, and don't lose it" {
+  set_time_limit(120s)
+  (label, text) = each(("Cap: Homes", "lots"), ("Cap: Homes", "7%"), ("Old value: Homes", "$0"))
+  (button, groups) = each(("Add a group", 4), ("Remove Plant", 2))
+  tab = open_budget(town())
+  tab.type(label, text)
+  click_slowly(tab, button)
+  expect tab.count(css(".lane")) == groups and tab.value(label) == text
+
+  tab.focus("City")
+  tab.reload()
+  expect tab.value(label) == if text == "lots" { "5%" } else { text }
+}
+
 test "a new group goes last, and a refused cap leaves it with none" {
   tab = open_budget(town())
   tab.click("Add a group")
