@@ -25,6 +25,14 @@ test "each group meets its cap as the slider passes it" {
   expect tab.texts(css(".readout")) == [at_the_answer] and tab.is_disabled("Back to the answer")
 }
 
+test "the arrow keys can take the slider past a cap at six decimals" {
+  tab = open_budget(town())
+  tab.type("Decimals", "6")
+  tab.type("Try a rate", "6900000")
+  for _ in 0..10 { tab.press_in("Try a rate", "right") }
+  expect tab.texts(css(".at-cap .group-name")) == ["Homes"]
+}
+
 test "a wholly exempt group never meets its cap" {
   var budget = town()
   church = group(3, "Church", 1, (500_000, 600_000), exempt: (900_000, 900_000), cap: 5)
