@@ -1,4 +1,4 @@
-import test_tabs { css, wait }
+import test_tabs { BrowserTab, css, wait }
 import ../examples { group }
 import ../fixtures { town }
 import ./steps { enter, open_budget }
@@ -33,6 +33,31 @@ test "the arrow keys can take the slider past a cap at six decimals" {
   expect tab.texts(css(".at-cap .group-name")) == ["Homes"]
 }
 
+test "at any decimals, an arrow moves the slider about a pixel, and with Shift one step" {
+  set_time_limit(120s)
+  tab = open_budget(town())
+  tab.type("Decimals", "{each(0..=6)}")
+  steps = tab.attribute("Try a rate", "max")?.to_int() else never
+
+  for (key, sign) in [("left", -1), ("up", 1), ("down", -1), ("right", 1)] {
+    from = slider_step(tab)
+    tab.press_in("Try a rate", key)
+    expect max(steps / 1000, 1) <= (slider_step(tab) - from) * sign <= max(steps / 400, 1)
+  }
+
+  from = slider_step(tab)
+  tab.press("shift+left")
+  expect slider_step(tab) == from - 1
+
+  for (end, key, step) in [("home", "left", 0), ("end", "right", steps)] {
+    tab.press(end)
+    tab.press(key)
+    expect slider_step(tab) == step
+  }
+}
+
+fn slider_step(tab: BrowserTab) -> Int { tab.value("Try a rate").to_int() else never }
+
 test "a wholly exempt group never meets its cap" {
   var budget = town()
   church = group(3, "Church", 1, (500_000, 600_000), exempt: (900_000, 900_000), cap: 5)
@@ -59,7 +84,7 @@ test "the climb only rises, meets the cap on its way, and never passes the answe
   var steps = List<Int>()
   for _ in 0..6 {
     wait(1s)
-    step = tab.value("Try a rate").to_int() else never
+    step = slider_step(tab)
     steps.push(step)
     expect (tab.count(css(".at-cap")) == 1) == (step >= 7000)
   }
