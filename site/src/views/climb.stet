@@ -21,6 +21,13 @@ pub view Climb(report: Report) {
     @tried = @step * (F64(steps) * fraction).round().to_int_clamped(0, steps)
   }
 
+  // An arrow key moves about a pixel. With Shift it's left to the browser, which moves one step.
+  fn nudge(direction: Int) {
+    climb.stop()
+    steps = @chart.right.units / @step.units
+    @tried = @step * (@rate.units / @step.units + direction * max(steps / 500, 1)).clamp(0, steps)
+  }
+
   action climb() {
     restart if running
 
@@ -86,6 +93,10 @@ pub view Climb(report: Report) {
           climb.stop()
           @tried = @step * value
         }
+        on.keydown.left.prevent={nudge(-1)}
+        on.keydown.down.prevent={nudge(-1)}
+        on.keydown.right.prevent={nudge(1)}
+        on.keydown.up.prevent={nudge(1)}
       />
       <span class="caption">"Typical bill"</span>
       for line in report.lines key line.group.id {

@@ -97,9 +97,10 @@ test "the climb is ended by Stop, the slider, the chart and a change to the budg
   tab.set_frame_rate(4)
   tab.click("Climb from zero")
   wait(1s)
-  match each("stop", "slide", "point", "change") {
+  match each("stop", "slide", "key", "point", "change") {
     "stop" => tab.click("Stop")
     "slide" => tab.type("Try a rate", "5000")
+    "key" => tab.press_in("Try a rate", "left")
     "point" => tab.click(css(".plot"))
     else => tab.type("Decimals", "0")
   }
