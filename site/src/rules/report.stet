@@ -2,7 +2,7 @@
 import ./amounts { Rate, Usd, max_rate }
 import ./bill { Bill }
 import ./budget { Answer, Budget }
-import ./group { Group }
+import ./group { Group, max_groups }
 import ./roll { full_levy_fills_each_bill, gaps_add_up }
 
 // One group at the answer's rate. `shift` is how much more it pays than it would if nobody had a
@@ -24,13 +24,15 @@ fn Line.of(group: Group, budget: Budget, rate: Rate, uncapped_rate: Rate) -> Lin
 
 pub fn Line.is_capped_at(self, rate: Rate) -> Bool { @cap_rate is some(from) and from <= rate }
 
+pub type Lines = List<Line> where it.size <= max_groups
+
 pub data Report {
   budget: Budget,
   answer: Answer,
   neutral_rate: Rate?,
   uncapped_rate: Rate,
   uncapped_levy: Usd,
-  lines: List<Line>,
+  lines: Lines,
   last_levy: Usd,
   levy: Usd,
   revenue: Usd,
@@ -124,6 +126,9 @@ pub fn Report.of(budget: Budget) -> Report {
 pub data Tally { all: Int, rising: Int }
 
 pub fn Report.tally(self) -> Tally {
+  claim never panics
+  claim terminates
+
   spec risen = @lines.filter(line => line.bill.due > line.bill.last)
   claim result.all == @lines.sum(line => line.group.count)
   claim result.rising == risen.sum(line => line.group.count)
@@ -144,6 +149,9 @@ pub fn Report.tally(self) -> Tally {
 pub type Obstacle = nothing_to_tax | caps | more_than_caps | too_little_value
 
 pub fn Report.obstacle(self) -> Obstacle? {
+  claim never panics
+  claim terminates
+
   if @answer.shortfall == 0 { return none }
 
   taxed = @lines.filter(line => line.group.typical.now.taxable() > 0)
