@@ -43,6 +43,7 @@ main {
 main > section { display: grid; grid-template-columns: minmax(0, 1fr); gap: 1rem; }
 h1, h2, h3 { margin: 0; font-family: var(--font-heading); letter-spacing: -0.01em; }
 h2 { font-size: 1.6rem; }
+dialog h2 { margin-bottom: 1rem; font-size: 1.3rem; overflow-wrap: anywhere; }
 hgroup { overflow-wrap: anywhere; }
 hgroup p { max-width: 50rem; }
 
