@@ -6,7 +6,24 @@ A budget calculator for a city after a revaluation. It finds the lowest tax rate
     stet prove          # proves the claims
     stet test           # runs the tests, some of them in Chromium
 
-Pick a made-up city or a blank one under **Start from**. Edit the budget and the groups, and press Enter or leave a field to make its entry count. Amounts can be written as `250,000` or `1.2m`. **Climb from zero**, or the slider, shows each group meeting its cap. Below that are a sample bill for each group, and who carries the change. The budget is kept in the browser, and Undo lasts until a reload.
+Pick a made-up city or a blank one under **Start from**. Edit the budget and the groups, and press Enter or leave a field to make its entry count. Amounts can be written as `250,000` or `1.2m`. **Climb from zero**, or the slider, shows each group meeting its cap. An arrow key moves the slider about a pixel, and with Shift one step. Below that are a sample bill for each group, and who carries the change.
+
+The browser keeps one budget, for all of its tabs. Undo lasts until a reload, or a change in another tab. So the page asks before an example replaces your own budget, and the browser asks before you leave with an entry that isn't saved.
+
+## Questions for the owner
+
+1. **Should a cap apply to a property that paid nothing last year?** It does now, and holds the bill at $0, so everyone else makes up for it. The only sign is a warning under the groups. The alternative is to ignore such a cap, as is usual for new construction.
+2. **Should the revenue-neutral rate count new construction and this year's caps?** It counts both now, and is rounded up. A state's legal definition may leave them out or round down, and so give another rate.
+3. **Is there a legal ceiling on the rate?** Now there's only 100% of taxable value. So if one small group has no cap, a target that the caps would otherwise put out of reach is met by a ruinous rate on that group, and no shortfall is stated. The alternative is a field for the highest rate allowed.
+4. **Should Moved by caps add up to zero?** It now compares two rates that could be adopted, so with few decimals much of it is rounding: Alder Falls' total is −$560 as it comes, and −$2 million at one decimal per $100. The alternative is to compare with an unrounded rate, which no council could adopt.
+5. **Is one saved budget enough?** There's no way to keep a second, or to save one to a file, and clearing the browser's data erases it.
+
+## Rules that must always hold
+
+- The rate is the lowest at the chosen precision that meets the target, or else the shortfall is stated.
+- The groups' totals add up to the levy to the cent, and no bill breaks its cap.
+- The page gives no cause that isn't one, and no sum as "the same" as another unless it is.
+- An analyst's budget isn't replaced, and a typed entry isn't dropped by leaving the page, without a question.
 
 ## Where the spec was silent
 
@@ -14,25 +31,26 @@ Pick a made-up city or a blank one under **Start from**. Edit the budget and the
 - A cap limits the rise in a bill, and not in an assessed value. So a cap on a property that paid nothing holds it at nothing, and the page warns of that.
 - Last year's bill is last year's rate on the old taxable value, unless another is entered.
 - A bill is rounded to the nearest cent. A cap's limit and the sum collected are rounded down.
-- The revenue-neutral rate is the lowest that levies as much as last year, under this year's exemptions and caps. It counts new construction, and takes collection to be the same in both years. A state's legal definition may differ.
+- The revenue-neutral rate is the lowest that levies as much as last year, under this year's exemptions and caps. It counts new construction, and takes collection to be the same in both years. The page gives what it would levy, since with few decimals that can be far more.
 - A bill's reasons are found by swapping last year's facts for this year's one at a time: the plain rate's bill for one that was entered, then the value, the exemption and the rate, and last the cap. Another order would divide the same change differently.
-- The rate without caps is the lowest that would meet the target if nobody had one or, under a shortfall, levy as much as the answer. **Moved by caps** is a group's total less what it would pay at that rate with no cap. Both rates are at the chosen precision, so the column needn't add up to zero, and with few decimals much of it can be rounding.
+- The rate without caps is the lowest that would meet the target if nobody had one or, under a shortfall, levy as much as the answer. **Moved by caps** is a group's total less what it would pay at that rate with no cap. Both rates are at the chosen precision, so the column adds up to the gap between their levies.
 - No rate is over 100% of taxable value. If the target is out of reach, the page uses the lowest rate that levies all that can be levied.
+- A sum that could be misread is refused, such as `2,5` or `250.000`.
 - There can be 50 groups, each of up to 10 million properties and $5 trillion.
 
 ## What's proved
 
 These hold for every budget within the limits above, and working them out always ends, with no overflow or panic. They're claims about the report that the page draws from, and are in site/src/rules.
 
-- The rate meets the target, and no lower rate at the chosen precision does. Otherwise the shortfall is exactly what's missing, no rate would make it smaller, and the rate is the lowest that levies all there is. The cause that's given for a shortfall is true of the bills.
+- The rate meets the target, and no lower rate at the chosen precision does. Otherwise the shortfall is exactly what's missing, no rate would make it smaller, and the rate is the lowest that levies all there is. The cause that's given for a shortfall is true of the bills, and the caps are only blamed if the target could be met without them.
 - The report's bills, totals, levy and revenue are those of the rate that it announces, rounded as above.
 - Last year's bill is the one that was entered, or else last year's rate on the old taxable value. Caps, last year's totals and the revenue-neutral rate all start from that bill.
 - Each group's total is its bill times its number of properties, and the totals add up to the levy to the cent, in both years.
 - No bill breaks its cap, or is more than the rate asks. A bill is less than the rate asks only if one more cent would break its cap, so a cap never takes it below last year's.
 - The revenue-neutral rate is the lowest at that precision that levies as much as last year, and is missing only if none does.
-- A group's bills are at their cap from the rate that the report gives for it, and at no lower rate at that precision. It has no such rate only if they never get there.
+- A group's bills are at their cap from the rate that the report gives for it, and at no lower rate at that precision. It has no such rate just when they never get there, or it has nothing to tax.
 - Each reason on a sample bill has the size that's described above, and they add up to its change. A value, an exemption or a rate that didn't change is never a reason, and none counts in the wrong direction.
-- The rate without caps and **Moved by caps** are as described above. That rate is never above the answer. A group is only shown to gain if its own cap holds its bills down, and if no cap holds any down, nothing is moved.
+- The rate without caps, its levy and **Moved by caps** are as described above. That rate is never above the answer. A group is only shown to gain if its own cap holds its bills down, and if no cap holds any down, nothing is moved.
 - The headline's counts are the number of properties, and the number whose bill is higher than last year's.
 
 Two more are proved outside the rules. No typed entry causes a panic or takes a budget past its limits, and the chart's scale reaches the new, revenue-neutral and last year's rates.
@@ -41,11 +59,11 @@ Two more are proved outside the rules. No typed entry causes a panic or takes a 
 
 The proofs begin with a budget and end with its report. What comes before and after is tested.
 
-- **Entries:** that what's typed is read as the number that was meant, and changes only its own figure. Saving and undo are tested too.
+- **Entries:** that what's typed is read as the number that was meant, and changes only its own figure. Saving, undo, and the questions that are asked before work is dropped are tested too.
 - **Words and figures on the page:** that each of the report's figures is written correctly beside the right label, and the sentences around them. Page tests read them back for a town that was worked out by hand, in site/src/fixtures.tests, and for a dozen generated cities.
-- **What's worked out for display:** percentages, what's left over, each group's change, the total of **Moved by caps**, the sum that one step lower would miss by, and what last year's levy would bring in.
+- **What's worked out for display:** percentages, what's left over, each group's change, the total of **Moved by caps**, what the revenue-neutral rate would levy, the gain in value that a lower rate makes up for, the sum that one step lower would miss by, and what last year's levy would bring in.
 - **The drawing:** the chart, the bars, and the climb.
-- **Printing:** with print styles at a sheet's width, the figures are the screen's, the entries are those that counted, and 50 groups with long names aren't cut off. No test sees where the sheets break, or that **Print** opens the browser's dialog.
+- **Printing:** with print styles at a sheet's width, the figures are the screen's, the entries are those that counted, and 50 groups with long names aren't cut off. No test sees where the sheets break, or that **Print** opens the browser's dialog. Chromium's PDFs of 8 and 50 groups, and the button's call to print, were checked by hand.
 
 The whole report is also compared with a plain model, in site/src/model.tests, on thousands of generated budgets of every precision. At whole mills the model tries every rate. At finer precisions it tries every mill, and then the finer rates within the last one.
 
@@ -53,8 +71,8 @@ To check the tests, 126 mistakes were once planted in the page's code, one at a 
 
 ## What's checked as it runs
 
-A saved budget is checked against the limits when it's read, and gives way to the example if it breaks one. Outside the report and the entries, arithmetic that might overflow is checked at each use, and stops with an error in place of a wrong figure.
+A saved budget is checked against the limits when it's read, and gives way to the example, with a notice, if it breaks one. Outside the report and the entries, arithmetic that might overflow is checked at each use, and stops with an error in place of a wrong figure.
 
 ## Stet's parts
 
-The page uses Stet's look, data_table, tabs, menus, icons and undo. It leaves out data_table's grid, so that the groups have the same fields as the budget, which read `1.2m` and keep a refused entry beside its reason. It leaves out sortable, since the groups' order changes no figure, and asks no questions in a dialog, since every change can be undone. The charts are drawn by hand, as Stet has no part for them.
+The page uses Stet's look, data_table, tabs, menus, dialog, icons and undo. It leaves out data_table's grid, so that the groups have the same fields as the budget, which read `1.2m` and keep a refused entry beside its reason. It leaves out sortable, since the groups' order changes no figure. The charts are drawn by hand, as Stet has no part for them.
