@@ -107,6 +107,9 @@ pub fn Report.of(budget: Budget) -> Report {
 
   answer = budget.solve()
   uncapped_rate = budget.uncapped_rate()
+  lines = budget.roll.groups.map(group => Line.of(group, budget, answer.rate, uncapped_rate))
+  prove lines.sum(line => line.shift)
+    == groups.sum(it => it.total(last_rate, answer.rate) - it.uncapped_total(uncapped_rate))
   proof gaps_add_up(budget.roll, answer.rate, uncapped_rate)
 
   Report {
@@ -115,7 +118,7 @@ pub fn Report.of(budget: Budget) -> Report {
     neutral_rate: budget.neutral_rate(),
     uncapped_rate,
     uncapped_levy: budget.roll.without_caps().levy(uncapped_rate),
-    lines: budget.roll.groups.map(group => Line.of(group, budget, answer.rate, uncapped_rate)),
+    lines,
     last_levy: budget.roll.last_levy(),
     levy: budget.roll.levy(answer.rate),
     revenue: budget.revenue(answer.rate),
