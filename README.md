@@ -10,31 +10,37 @@ Pick a made-up city or a blank one under **Start from**. Edit the budget and the
 
 The browser keeps one budget, for all of its tabs. Undo lasts until a reload, or a change in another tab. So the page asks before an example replaces your own budget, and the browser asks before you leave with an entry that isn't saved.
 
-## Questions for the owner
-
-1. **Should a cap apply to a property that paid nothing last year?** It does now, and holds the bill at $0, so everyone else makes up for it. The only sign is a warning under the groups. The alternative is to ignore such a cap, as is usual for new construction.
-2. **Should the revenue-neutral rate count new construction and this year's caps?** It counts both now, and is rounded up. A state's legal definition may leave them out or round down, and so give another rate.
-3. **Is there a legal ceiling on the rate?** Now there's only 100% of taxable value. So if one small group has no cap, a target that the caps would otherwise put out of reach is met by a ruinous rate on that group, and no shortfall is stated. The alternative is a field for the highest rate allowed.
-4. **Should Moved by caps add up to zero?** It now compares two rates that could be adopted, so with few decimals much of it is rounding: Alder Falls' total is −$560 as it comes, and −$2 million at one decimal per $100. The alternative is to compare with an unrounded rate, which no council could adopt.
-5. **Is one saved budget enough?** There's no way to keep a second, or to save one to a file, and clearing the browser's data erases it.
-
 ## Rules that must always hold
 
-- The rate is the lowest at the chosen precision that meets the target, or else the shortfall is stated.
-- The groups' totals add up to the levy to the cent, and no bill breaks its cap.
+- The rate is never over the ceiling, and is the lowest at the chosen precision that meets the target, or else the exact shortfall is stated, with a true cause.
+- No bill breaks its cap, and no cap holds a property at $0 because it paid nothing last year.
+- The groups' totals add up to the levy to the cent.
 - The page gives no cause that isn't one, and no sum as "the same" as another unless it is.
 - An analyst's budget isn't replaced, and a typed entry isn't dropped by leaving the page, without a question.
+
+## First bills
+
+- A property whose last bill is $0, entered or worked out, has no cap this year. Its cap stays in its field, it's shown as uncapped everywhere else, and a note under the groups says why. A last bill of one cent is still capped.
+- A first bill isn't a rise. The headline counts only the properties that were billed last year, and a sentence under it says how many get a first bill, if any do. A property that pays nothing in either year is in neither count.
+
+## The ceiling
+
+- **Highest rate allowed** is entered as last year's rate is, and may have more decimals than the answer. Blank means no ceiling.
+- The answer may equal the ceiling. If no allowed rate meets the target, the page uses the lowest that levies as much as any of them.
+- If a higher rate would meet the target, the headline blames the ceiling, and the page gives the lowest such rate. If one would bring in more but never enough, the page says both. If none would bring in a cent more after collection, the shortfall is explained as it is with no ceiling.
+- The revenue-neutral rate is only a comparison, and may be over the ceiling.
+- The chart marks the ceiling when it's within the scale. The slider may pass it, and the readout then says that the rate isn't allowed.
 
 ## Where the spec was silent
 
 - A group is a number of identical properties. To model a spread of values, split it into several.
-- A cap limits the rise in a bill, and not in an assessed value. So a cap on a property that paid nothing holds it at nothing, and the page warns of that.
+- A cap limits the rise in a bill, and not in an assessed value.
 - Last year's bill is last year's rate on the old taxable value, unless another is entered.
 - A bill is rounded to the nearest cent. A cap's limit and the sum collected are rounded down.
 - The revenue-neutral rate is the lowest that levies as much as last year, under this year's exemptions and caps. It counts new construction, and takes collection to be the same in both years. The page gives what it would levy, since with few decimals that can be far more.
 - A bill's reasons are found by swapping last year's facts for this year's one at a time: the plain rate's bill for one that was entered, then the value, the exemption and the rate, and last the cap. Another order would divide the same change differently.
 - The rate without caps is the lowest that would meet the target if nobody had one or, under a shortfall, levy as much as the answer. **Moved by caps** is a group's total less what it would pay at that rate with no cap. Both rates are at the chosen precision, so the column adds up to the gap between their levies.
-- No rate is over 100% of taxable value. If the target is out of reach, the page uses the lowest rate that levies all that can be levied.
+- No rate is over 100% of taxable value, even with no ceiling.
 - A sum that could be misread is refused, such as `2,5` or `250.000`.
 - There can be 50 groups, each of up to 10 million properties and $5 trillion.
 
