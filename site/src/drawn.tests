@@ -32,6 +32,8 @@ fn drawn_property(edit rng: Rng) -> Property {
   var property = Property { before: drawn_assessment(edit rng), now: drawn_assessment(edit rng) }
   if rng.below(4) > 0 { property.cap = Percent.units(rng.below(2500)) }
   if rng.below(4) == 0 { property.billed = Usd.units(rng.below(900_000)) }
+  if rng.below(12) == 0 { property.billed = Usd.units(rng.below(2)) }
+  if rng.below(12) == 0 { property.before.value = 0 }
   property
 }
 

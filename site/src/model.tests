@@ -24,6 +24,7 @@ fn plain_last_bill(budget: Budget, property: Property) -> Int {
 
 fn plain_limit(budget: Budget, property: Property) -> Int? {
   cap = try property.cap
+  if plain_last_bill(budget, property) == 0 { return none }
   Int(i128(plain_last_bill(budget, property)) * (10_000 + cap.units) / 10_000)
 }
 

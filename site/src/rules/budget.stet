@@ -137,7 +137,6 @@ pub fn Budget.is_reachable_without_caps(self) -> Bool {
 }
 
 // The lowest rate at which a group's bills are at their cap, or none if they never get there.
-// With nothing to tax they never do, even if their limit is nothing too.
 pub fn Budget.cap_rate(self, group: Group) -> Rate? {
   claim if result is some(rate) { @allows(rate) }
 
@@ -148,7 +147,6 @@ pub fn Budget.cap_rate(self, group: Group) -> Rate? {
     if @allows(other) { is_at_limit == (result is some(rate) and rate <= other) }
   }
 
-  if group.typical.now.taxable() == 0 { return none }
   limit = try group.typical.limit(@roll.last_rate)
   alone = Roll { last_rate: @roll.last_rate, groups: [Group { ..group, count: 1 }] }
   alone.lowest_rate(@precision.step(), limit)

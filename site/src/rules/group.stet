@@ -32,15 +32,20 @@ pub fn Property.last_bill(self, last_rate: Rate) -> Amount {
   @billed else tax(@before.taxable(), last_rate)
 }
 
-// The highest bill that the cap allows, if there's a cap.
+// A property that paid nothing has no cap this year, since any cap would hold it at nothing.
+pub fn Property.cap_in_force(self, last_rate: Rate) -> Cap? {
+  if @last_bill(last_rate) == 0 { none } else { @cap }
+}
+
+// The highest bill that the cap allows, if one is in force.
 pub fn Property.limit(self, last_rate: Rate) -> Usd? {
-  claim (result is none) == (@cap is none)
+  claim (result is none) == (@cap is none or @last_bill(last_rate) == 0)
   claim if result is some(limit) and @cap is some(cap) {
     allowed = @last_bill(last_rate).units * (10_000 + cap.units)
     limit.units * 10_000 <= allowed < (limit.units + 1) * 10_000
   }
 
-  raised_by(@last_bill(last_rate), try @cap)
+  raised_by(@last_bill(last_rate), try @cap_in_force(last_rate))
 }
 
 pub fn Property.bill(self, last_rate: Rate, rate: Rate) -> Amount {
@@ -48,7 +53,11 @@ pub fn Property.bill(self, last_rate: Rate, rate: Rate) -> Amount {
   spec last = @last_bill(last_rate).units
 
   // No bill breaks its cap, even by part of a cent.
-  claim if @cap is some(cap) { result.units * 10_000 <= last * (10_000 + cap.units) }
+  claim if last > 0 and @cap is some(cap) { result.units * 10_000 <= last * (10_000 + cap.units) }
+
+  // A property that paid nothing pays all that the rate asks, and no cap holds any bill at nothing.
+  claim if last == 0 { result == full }
+  claim (result == 0) == (full == 0)
 
   // Nobody pays more than the rate asks, or more than their property is worth.
   claim result <= full and result <= @now.value

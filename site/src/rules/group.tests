@@ -21,8 +21,12 @@ test "a cap starts from what was really billed, if that's given" {
   expect Property { ..home, billed: 1000 }.bill(10, 9) == 1050
 }
 
-test "a cap on a property that paid nothing holds it at nothing" {
-  expect Property { ..home, before: Assessment {} }.bill(10, 9) == 0
+test "a property that paid nothing has no cap, and one that paid a cent has" {
+  expect Property { ..home, before: Assessment {} }.bill(10, 9) == 2430
+  expect Property { ..home, billed: 0 }.bill(10, 9) == 2430
+  expect home.bill(0, 9) == 2430
+  expect Property { ..home, billed: 0.01 }.bill(10, 9) == 0.01
+  expect Property { ..home, before: Assessment {}, billed: 1000 }.bill(10, 9) == 1050
 }
 
 test "a group's total is made of bills that were rounded one by one" {

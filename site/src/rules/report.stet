@@ -85,8 +85,15 @@ pub fn Report.of(budget: Budget) -> Report {
   claim every line in result.lines { line.total == line.bill.due * line.group.count }
   claim every line in result.lines { line.last_total == line.bill.last * line.group.count }
   claim every line in result.lines {
-    if line.group.typical.cap is some(cap) {
+    if line.bill.last > 0 and line.group.typical.cap is some(cap) {
       line.bill.due.units * 10_000 <= line.bill.last.units * (10_000 + cap.units)
+    }
+  }
+
+  // A group that paid nothing last year pays its full share, and is never marked as capped.
+  claim every line in result.lines {
+    if line.bill.last == 0 {
+      line.total == line.group.uncapped_total(rate) and line.cap_rate is none
     }
   }
 

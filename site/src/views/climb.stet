@@ -142,7 +142,7 @@ view Lane(report: Report, line: Line, chart: Chart, rate: Rate) {
 }
 
 fn cap_state(report: Report, line: Line, rate: Rate) -> Text {
-  if line.group.typical.cap is none { return "no cap" }
+  if line.group.typical.cap_in_force(report.budget.roll.last_rate) is none { return "no cap" }
   from = show.rate(line.cap_rate else return "cap never met", report.budget.precision)
   if line.is_capped_at(rate) { "capped at {from}" } else { "caps at {from}" }
 }

@@ -1,6 +1,7 @@
 import test_tabs { BrowserTab, css, wait }
 import ../examples { group }
 import ../fixtures { town }
+import ../rules/amounts { Usd }
 import ./steps { enter, open_budget }
 
 with test_tabs
@@ -60,10 +61,12 @@ fn slider_step(tab: BrowserTab) -> Int { tab.value("Try a rate").to_int() else n
 
 test "a wholly exempt group never meets its cap" {
   var budget = town()
-  church = group(3, "Church", 1, (500_000, 600_000), exempt: (900_000, 900_000), cap: 5)
+  (old_exemption, state) = each((400_000, "cap never met"), (900_000, "no cap"))
+  exempt = (Usd(old_exemption), Usd(900_000))
+  church = group(3, "Church", 1, (500_000, 600_000), exempt: exempt, cap: 5)
   budget.roll.groups = budget.roll.groups + [church]
   tab = open_budget(budget)
-  expect tab.texts(css(".lane:last-child .state")) == ["cap never met"]
+  expect tab.texts(css(".lane:last-child .state")) == [state]
   expect tab.texts(css(".at-cap .group-name")) == ["Homes"]
 }
 

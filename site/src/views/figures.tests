@@ -54,7 +54,11 @@ fn expect_climb(tab: BrowserTab, report: Report) {
   expect rows(tab, ".lane :is(.group-name, .due, .state)", 3) == report.lines.map(line => {
     state: Text = match line.cap_rate {
       some(from) => "{if from <= rate { "capped" } else { "caps" }} at {quoted(report, from)}"
-      none => if line.group.typical.cap is none { "no cap" } else { "cap never met" }
+      none => if line.group.typical.cap is none or line.bill.last == 0 {
+        "no cap"
+      } else {
+        "cap never met"
+      }
     }
 
     "{line.group.name} | {money(line.bill.due)} | {state}"

@@ -42,7 +42,7 @@ pub view Groups() {
         }
       }
     </data_table.Table>
-    for group in @groups { <ZeroLimitWarning group={group}/> }
+    for group in @groups { <LiftedCapNote group={group}/> }
     <div class="row screen-only">
       <button
         disabled={@groups.size == max_groups}
@@ -99,11 +99,11 @@ view RemoveButton(group: Group) {
   </button>
 }
 
-view ZeroLimitWarning(group: Group) {
-  if group.typical.limit(desk.budget.roll.last_rate) == 0 and group.typical.now.taxable() > 0 {
-    <p class="alert warning">
-      "{group.name} paid nothing last year, so its cap holds its bills at $0. For new "
-      "construction, clear the cap."
+view LiftedCapNote(group: Group) {
+  if group.typical.cap_in_force(desk.budget.roll.last_rate) != group.typical.cap {
+    <p class="alert" role="note">
+      "{group.name} paid nothing last year, so it has no cap this year. A cap would hold its bills "
+      "at $0."
     </p>
   }
 }

@@ -95,16 +95,20 @@ test "an example opens as it would afresh, whatever had been refused" {
   }
 }
 
-test "a cap on new construction is pointed out" {
+test "a cap on a group that paid nothing stays in its field, with a note of why it's not used" {
   tab = open_budget(town())
-  expect tab.count(css(".alert.warning")) == 0
-  enter(tab, "Old value: Shops", "0")
-  expect tab.has_text(css(".alert.warning"), "Shops paid nothing last year")
+  expect tab.count(css("#groups .alert")) == 0
+  enter(tab, each("Old value: Shops", "Last bill: Shops"), "0")
+  expect tab.texts(css("#groups .alert")) == [
+    "Shops paid nothing last year, so it has no cap this year. A cap would hold its bills at $0.",
+  ]
+  expect tab.value("Cap: Shops") == "20%"
+  expect tab.texts(css(".lane .state")) == ["capped at 7.000", "no cap", "no cap"]
 
-  // There's nothing to warn of once it has no cap, or nothing to tax.
-  (label, text) = each(("Cap: Shops", ""), ("New value: Shops", "0"))
+  // There's nothing to explain once it has no cap, or paid something.
+  (label, text) = each(("Cap: Shops", ""), ("Last bill: Shops", "0.01"))
   enter(tab, label, text)
-  expect tab.count(css(".alert.warning")) == 0
+  expect tab.count(css("#groups .alert")) == 0
 }
 
 // A person's click takes long enough for the page to be redrawn in the middle of it.
@@ -115,11 +119,11 @@ fn click_slowly(tab: BrowserTab, target: Str) {
   tab.pointer_up()
 }
 
-test "a group is added straight after an entry that brings up a warning" {
+test "a group is added straight after an entry that brings up a note" {
   tab = open_budget(town())
   tab.type("Old value: Shops", "0")
   click_slowly(tab, "Add a group")
-  expect tab.count(css(".lane")) == 4 and tab.count(css(".alert.warning")) == 1
+  expect tab.count(css(".lane")) == 4 and tab.count(css("#groups .alert")) == 1
 }
 
 test "the table's buttons work after any entry that's still being typed, and don't lose it" {

@@ -1,5 +1,6 @@
 import json
 import test_tabs { BrowserTab, css, open_tab }
+import ../examples { Example }
 import ../rules/budget { Budget }
 
 pub fn open_budget(budget: Budget) -> BrowserTab {
@@ -8,6 +9,8 @@ pub fn open_budget(budget: Budget) -> BrowserTab {
   tab.reload()
   tab
 }
+
+pub fn open_example(example: Example) -> BrowserTab { open_budget(examples.budget(example)) }
 
 pub fn enter(tab: BrowserTab, label: Str, text: Str) {
   tab.type(label, text)

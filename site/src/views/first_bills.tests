@@ -1,0 +1,27 @@
+// The examples' figures when a group paid nothing last year, as the owner gave them.
+import test_tabs { css }
+import ./steps { enter, open_example }
+
+with test_tabs
+
+test "a cap on Cedar Mesa's new homes changes nothing" {
+  tab = open_example(:new_homes)
+  enter(tab, "Cap: Newly built", each("", "10%"))
+  expect tab.texts(css(".chosen dt + dd")) == ["0.5052"]
+  expect tab.texts(css(".lane:last-child :is(.due, .state)")) == ["$1,894.50", "no cap"]
+}
+
+test "Riverside pays its full share if it paid nothing last year" {
+  tab = open_example(:falling_rate)
+  enter(tab, each("Old value: Riverside homes", "Last bill: Riverside homes"), "$0")
+  expect tab.texts(css(".chosen dt + dd")) == ["11.629"]
+  expect tab.texts(css(".lane .due"))[0] == "$3,604.99"
+  expect tab.texts(css(".sums dd"))[0] == "$67,693,983.40"
+}
+
+test "Riverside is held to a cent if that's what it paid" {
+  tab = open_example(:falling_rate)
+  enter(tab, "Last bill: Riverside homes", "$0.01")
+  expect tab.texts(css(".chosen dt + dd")) == ["19.168"]
+  expect tab.texts(css(".lane .due"))[0] == "$0.01"
+}
