@@ -13,12 +13,12 @@ pub fn headline(report: Report) -> Text {
 }
 
 fn rate_and_bills(report: Report) -> Text {
-  Tally { all, rising } = report.tally()
+  Tally { billed, rising, .. } = report.tally()
   bills = match rising {
     0 => "no bill rises"
-    _ if rising == all => "every bill rises"
-    1 => "1 of {all.with_commas()} bills rises"
-    else => "{rising.with_commas()} of {all.with_commas()} bills rise"
+    _ if rising == billed => "every bill rises"
+    1 => "1 of {billed.with_commas()} bills rises"
+    else => "{rising.with_commas()} of {billed.with_commas()} bills rise"
   }
 
   (last_rate, rate) = (report.budget.roll.last_rate, report.answer.rate)
@@ -34,6 +34,15 @@ fn rate_movement(report: Report) -> Text {
   percent = F64((rate - last_rate).abs()) * 100.0 / F64(last_rate)
   size = if percent < 0.1 { "slightly" } else { "{percent.to_fixed(1)}%" }
   "{if rate > last_rate { "rises" } else { "falls" }} {size}"
+}
+
+// The headline leaves these out, since a first bill isn't a rise.
+pub fn first_bills(report: Report) -> Text? {
+  match report.tally().first {
+    0 => none
+    1 => "1 property gets a first bill."
+    count => "{count.with_commas()} properties get a first bill."
+  }
 }
 
 // Says why the answer is the answer.

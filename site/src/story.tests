@@ -26,7 +26,22 @@ test "a rate that rises can leave every bill lower" {
   budget.roll.groups = [examples.group(0, "Mill", 1, (3_000_000, 1_000_000))]
   expect headline(Report.of(budget)) == "The rate rises 100.0%, yet no bill rises."
   budget.roll.last_rate = 0
+  expect headline(Report.of(budget)) == "The rate rises from zero, yet no bill rises."
+  expect first_bills(Report.of(budget)) == "1 property gets a first bill."
+  budget.roll.groups[0].typical.billed = 100
   expect headline(Report.of(budget)) == "The rate rises from zero, and every bill rises."
+}
+
+test "a first bill isn't a rise, and a property that never pays isn't counted at all" {
+  expect first_bills(Report.of(town())) is none
+
+  // The new flats pay $18,000 at 9 mills, of which $17,100 is collected.
+  var budget = Budget { ..town(), target: 261_630 }
+  budget.roll.groups = budget.roll.groups
+    + [examples.group(3, "Flats", 20, (0, 100_000)), examples.group(4, "Marsh", 7, (0, 0))]
+  expect headline(Report.of(budget)) == "The rate falls 10.0%, yet 110 of 111 bills rise."
+  expect first_bills(Report.of(budget)) == "20 properties get a first bill."
+  expect first_bills(Report.of(Budget { ..budget, target: 0 })) is none
 }
 
 test "a shortfall is stated, with its cause" {

@@ -132,25 +132,34 @@ pub fn Report.of(budget: Budget) -> Report {
   }
 }
 
-// How many bills there are, and how many of them are higher than last year's.
-pub data Tally { all: Int, rising: Int }
+// How many properties were billed last year, how many of those pay more now, and how many others
+// get a first bill.
+pub data Tally { billed: Int, rising: Int, first: Int }
 
 pub fn Report.tally(self) -> Tally {
   claim never panics
   claim terminates
 
-  spec risen = @lines.filter(line => line.bill.due > line.bill.last)
-  claim result.all == @lines.sum(line => line.group.count)
+  spec paid = @lines.filter(line => line.bill.last > 0)
+  spec risen = @lines.filter(line => line.bill.due > line.bill.last > 0)
+  spec new = @lines.filter(line => line.bill.last == 0 and line.bill.due > 0)
+  claim result.billed == paid.sum(line => line.group.count)
   claim result.rising == risen.sum(line => line.group.count)
+  claim result.first == new.sum(line => line.group.count)
 
-  // "No bill rises" and "every bill rises" are only said when they're so.
-  claim (result.rising == 0) == @lines.all(line => line.bill.due <= line.bill.last)
-  claim (result.rising == result.all) == @lines.all(line => line.bill.due > line.bill.last)
+  // "No bill rises" and "every bill rises" are only said when they're so of last year's payers.
+  claim (result.rising == 0) == paid.all(line => line.bill.due <= line.bill.last)
+  claim (result.rising == result.billed) == paid.all(line => line.bill.due > line.bill.last)
 
   Tally {
-    all: @lines.sum(line => line.group.count),
-    rising: @lines.filter(line => line.bill.change() > 0).sum(line => line.group.count),
+    billed: @count_where(bill => bill.last > 0),
+    rising: @count_where(bill => bill.last > 0 and bill.change() > 0),
+    first: @count_where(bill => bill.last == 0 and bill.due > 0),
   }
+}
+
+fn Report.count_where(self, is_counted: fn(Bill) -> Bool) -> Int {
+  @lines.filter(line => is_counted(line.bill)).sum(line => line.group.count)
 }
 
 // What keeps a target out of reach. With `too_little_value`, some bills never meet a cap, but have

@@ -8,6 +8,7 @@ pub view Answer(report: Report) {
     <hgroup role="status">
       <h2>{story.headline(report)}</h2>
       <p>{story.reasoning(report)}</p>
+      if story.first_bills(report) is some(sentence) { <p class="first-bills">{sentence}</p> }
     </hgroup>
     <div class="figures">
       <Rates report={report}/>

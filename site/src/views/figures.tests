@@ -41,7 +41,9 @@ fn expect_answer(tab: BrowserTab, report: Report) {
     "{if shortfall > 0 { "Shortfall" } else { "Left over" }} | "
       + money((report.revenue - budget.target).abs()),
   ]
-  expect tab.texts(css(".answer hgroup > *")) == [story.headline(report), story.reasoning(report)]
+  var sentences: List<Text> = [story.headline(report), story.reasoning(report)]
+  if story.first_bills(report) is some(sentence) { sentences.push(sentence) }
+  expect tab.texts(css(".answer hgroup > *")) == sentences
 }
 
 fn expect_climb(tab: BrowserTab, report: Report) {
