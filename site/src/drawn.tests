@@ -2,7 +2,7 @@
 // caps are met partway up.
 import random { Rng }
 import ./model { plain_revenue }
-import ./rules/amounts { Mills, Percent, Usd }
+import ./rules/amounts { Mills, Percent, Rate, Usd }
 import ./rules/budget { Budget, Precision, Unit }
 import ./rules/group { Assessment, Group, Property }
 import ./rules/roll { Roll }
@@ -25,7 +25,14 @@ pub fn drawn_city(seed: u32) -> Budget {
 
   rate = if rng.below(4) == 0 { 1_000_000_000 } else { rng.below(30) * 1_000_000 }
   budget.target = Usd.units(max(plain_revenue(budget, rate) + rng.below(3) - 1, 0))
+  if rng.below(2) == 0 { budget.ceiling = drawn_ceiling(edit rng, rate) }
   budget
+}
+
+// It's often within a millionth of a mill of the rate that the target was drawn from.
+fn drawn_ceiling(edit rng: Rng, rate: Int) -> Rate {
+  units = if rng.below(2) == 0 { rate + rng.below(3) - 1 } else { rng.below(30_000_000) }
+  Mills.units(units.clamp(0, 1_000_000_000))
 }
 
 fn drawn_property(edit rng: Rng) -> Property {

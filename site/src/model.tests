@@ -49,11 +49,15 @@ pub fn plain_revenue(budget: Budget, rate: Int) -> Int {
   plain_collected(budget, plain_levy(budget, rate))
 }
 
+fn plain_step(budget: Budget) -> Int {
+  per_unit = if budget.precision.unit == :per_hundred { 10_000_000 } else { 1_000_000 }
+  per_unit / 10.pow(budget.precision.places)
+}
+
 // Tries each rate from zero up. There can be a billion, so it goes by whole mills, then through the
 // last of those by thousandths, and then through the last of those by single steps.
 fn first_rate(budget: Budget, is_enough: fn(Int) -> Bool) -> Int? {
-  per_unit = if budget.precision.unit == :per_hundred { 10_000_000 } else { 1_000_000 }
-  step = per_unit / 10.pow(budget.precision.places)
+  step = plain_step(budget)
   var rate = 0, too_low = 0
   for stride in [1_000_000, 1000, 1] {
     rate = too_low
@@ -90,9 +94,12 @@ fn plain_bill(budget: Budget, property: Property, rate: Int) -> Bill {
 }
 
 pub fn plain_report(budget: Budget) -> Report {
-  (groups, target) = (budget.roll.groups, budget.target.units)
-  most = plain_levy(budget, highest_rate)
-  rate = first_rate(budget, it => will_do(budget, plain_levy(budget, it), most)) else never
+  groups = budget.roll.groups
+  ceiling = budget.ceiling?.units else highest_rate
+  last_allowed = first_rate(budget, it => it + plain_step(budget) > ceiling) else never
+  most = plain_levy(budget, last_allowed)
+  answer = plain_answer(budget, most)
+  rate = answer.rate.units
   uncapped_rate =
     first_rate(budget, it => will_do(budget, plain_uncapped_levy(budget, it), most)) else never
 
@@ -116,7 +123,8 @@ pub fn plain_report(budget: Budget) -> Report {
   revenue = plain_revenue(budget, rate)
   Report {
     budget,
-    answer: Answer { rate: Mills.units(rate), shortfall: Usd.units(max(target - revenue, 0)) },
+    answer,
+    unlimited: plain_answer(budget, plain_levy(budget, highest_rate)),
     neutral_rate: neutral_rate.map(it => Mills.units(it)),
     uncapped_rate: Mills.units(uncapped_rate),
     uncapped_levy: Usd.units(plain_uncapped_levy(budget, uncapped_rate)),
@@ -125,6 +133,12 @@ pub fn plain_report(budget: Budget) -> Report {
     levy: Usd.units(plain_levy(budget, rate)),
     revenue: Usd.units(revenue),
   }
+}
+
+fn plain_answer(budget: Budget, most: Int) -> Answer {
+  rate = first_rate(budget, it => will_do(budget, plain_levy(budget, it), most)) else never
+  shortfall = max(budget.target.units - plain_revenue(budget, rate), 0)
+  Answer { rate: Mills.units(rate), shortfall: Usd.units(shortfall) }
 }
 
 // A levy will do if it meets the target, or is the `most` that can be levied.

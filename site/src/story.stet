@@ -1,10 +1,14 @@
 // A report in plain sentences.
-import ./rules/report { Report, Tally }
+import ./rules/amounts { Rate }
+import ./rules/budget { Budget }
+import ./rules/report { Obstacle, Report, Tally }
 import ./show
 
 pub fn headline(report: Report) -> Text {
   short = "{report.budget.name} {show.dollars(report.answer.shortfall)} short"
   match report.obstacle() {
+    none if report.is_held_by_ceiling() => "The ceiling leaves {short}."
+    some(_) if report.is_held_by_ceiling() => "Even the highest rate allowed leaves {short}."
     some(:nothing_to_tax) => "Having nothing to tax leaves {short}."
     some(:caps) => "The caps leave {short}."
     some(:more_than_caps | :too_little_value) => "Even the highest rate leaves {short}."
@@ -48,21 +52,45 @@ pub fn first_bills(report: Report) -> Text? {
 // Says why the answer is the answer.
 pub fn reasoning(report: Report) -> Text {
   budget = report.budget
-  rate = "{show.rate(report.answer.rate, budget.precision)} {budget.precision.unit.label}"
-  (revenue, target) = (show.dollars(report.revenue), show.dollars(budget.target))
+  target = show.dollars(budget.target)
+  if report.is_held_by_ceiling() {
+    most =
+      "No allowed rate brings in more than {show.dollars(report.revenue)} of the {target} needed."
+    obstacle = report.obstacle()
+      else return "{most} The target needs {with_unit(report.unlimited.rate, budget)}."
+    return "{most} A higher rate would bring in more, but none would meet the target. "
+      + out_of_reach(report, obstacle)
+  }
+
+  if report.obstacle() is some(obstacle) { return out_of_reach(report, obstacle) }
+  if report.answer.rate == 0 { return "There’s nothing to raise, so the rate is zero." }
+  "{with_unit(report.answer.rate, budget)} is the lowest rate that brings in {target}. "
+    + one_step_lower(report)
+}
+
+// Says why no rate would meet the target, whether or not it's allowed.
+fn out_of_reach(report: Report, obstacle: Obstacle) -> Text {
+  budget = report.budget
+  rate = with_unit(report.unlimited.rate, budget)
+  revenue = show.dollars(budget.revenue(report.unlimited.rate))
+  target = show.dollars(budget.target)
   all_capped = "At {rate}, every taxed property is at its cap. That brings in {revenue} of the "
     + "{target} needed"
 
-  match report.obstacle() {
-    some(:nothing_to_tax) => "Add a group whose new value is more than its exemption."
-    some(:caps) => "{all_capped}, and no higher rate brings in a cent more."
-    some(:more_than_caps) =>
-      "{all_capped}, which is more than any rate would bring in with no caps."
-    some(:too_little_value) => "At {rate}, every bill is at its cap or takes the whole taxable "
+  match obstacle {
+    :nothing_to_tax => "Add a group whose new value is more than its exemption."
+    :caps if budget.is_reachable_without_caps(budget.highest_rate()) =>
+      "{all_capped}, and no higher rate brings in a cent more."
+    :caps => "{all_capped}, and no higher rate brings in a cent more. With no caps, the target "
+      + "would still need a rate over the ceiling."
+    :more_than_caps => "{all_capped}, which is more than any rate would bring in with no caps."
+    :too_little_value => "At {rate}, every bill is at its cap or takes the whole taxable "
       + "value. That brings in {revenue} of the {target} needed."
-    none if report.answer.rate == 0 => "There’s nothing to raise, so the rate is zero."
-    none => "{rate} is the lowest rate that brings in {target}. {one_step_lower(report)}"
   }
+}
+
+fn with_unit(rate: Rate, budget: Budget) -> Text {
+  "{show.rate(rate, budget.precision)} {budget.precision.unit.label}"
 }
 
 fn one_step_lower(report: Report) -> Text {

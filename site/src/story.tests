@@ -69,6 +69,47 @@ test "the caps aren't blamed for a shortfall that lifting them wouldn't close" {
       + "$32,870,000.01 needed, which is more than any rate would bring in with no caps."
 }
 
+test "the ceiling is blamed if a higher rate would meet the target" {
+  report = Report.of(Budget { ..town(), ceiling: 8 })
+  expect headline(report) == "The ceiling leaves Testbury $7,220 short."
+  expect reasoning(report)
+    == "No allowed rate brings in more than $237,310 of the $244,530 needed. "
+      + "The target needs 9.000 per $1,000."
+}
+
+test "both causes are given if a higher rate would bring in more, but never enough" {
+  report = Report.of(Budget { ..capped_town(300_000), ceiling: 10 })
+  expect headline(report) == "Even the highest rate allowed leaves Testbury $48,250 short."
+  expect reasoning(report)
+    == "No allowed rate brings in more than $251,750 of the $300,000 needed. A higher rate would "
+      + "bring in more, but none would meet the target. "
+      + reasoning(Report.of(capped_town(300_000)))
+}
+
+test "a ceiling that costs nothing leaves a shortfall's story as it was" {
+  budget = capped_town(each(300_000, 40_000_000))
+  report = Report.of(Budget { ..budget, ceiling: each(12.5, 20, 1000) })
+  expect headline(report) == headline(Report.of(budget))
+  expect reasoning(report) == reasoning(Report.of(budget))
+}
+
+test "so does one whose cost is lost in collection, and the caps are still met where it says" {
+  // The last step would levy $1.60 more, and it takes $100 to bring in a cent.
+  var budget = Budget { ..capped_town(30), collection: 0.01, ceiling: 12.5 }
+  budget.roll.groups[2].typical.billed = 20_001.60
+  report = Report.of(budget)
+  expect report.answer.rate == 12.5 and headline(report) == "The caps leave Testbury $3.10 short."
+  expect reasoning(report).starts_with("At 12.501 per $1,000, every taxed property is at its cap.")
+}
+
+test "the story says so if lifting the caps would only run into the ceiling" {
+  // With no caps, 20 mills on $34.6 million would bring in $657,400.
+  (target, is_said) = each((Amount(657_400), false), (Amount(657_400.01), true))
+  report = Report.of(Budget { ..capped_town(target), ceiling: 20.0009 })
+  expect headline(report).starts_with("The caps leave")
+  expect reasoning(report).ends_with(" would still need a rate over the ceiling.") == is_said
+}
+
 test "the reasoning shows that one step lower would miss" {
   expect reasoning(needing(244_530))
     == "9.000 per $1,000 is the lowest rate that brings in $244,530. "

@@ -32,13 +32,14 @@ pub fn Precision.step(self) -> Step {
   last_digit(@places) * @unit.mills
 }
 
-// `target` is the revenue that has to be collected.
+// `target` is the revenue that has to be collected, and `ceiling` the highest rate allowed by law.
 pub data Budget is Json {
   name: Text,
   target: Amount,
   collection: Collection,
   precision: Precision = Precision {},
   roll: Roll,
+  ceiling: Rate? = none,
 }
 
 // What's expected to be collected at a rate.
@@ -49,50 +50,76 @@ pub fn Budget.revenue(self, rate: Rate) -> Usd {
   collected(@roll.levy(rate), @collection)
 }
 
-pub spec fn Budget.allows(self, rate: Rate) -> Bool { is_on_step(rate, @precision.step()) }
+pub spec fn Budget.can_quote(self, rate: Rate) -> Bool { is_on_step(rate, @precision.step()) }
 
-// The levy that meets the target, or the most that can be levied if that's less.
-fn Budget.levy_sought(self) -> Usd { min(levy_needed(@target, @collection), @roll.levy(max_rate)) }
+pub spec fn Budget.allows(self, rate: Rate) -> Bool {
+  @can_quote(rate) and rate <= (@ceiling else max_rate)
+}
+
+// The ceiling may have more decimals than a rate that's adopted, so this can be below it.
+pub fn Budget.highest_rate(self) -> Rate {
+  claim @allows(result)
+  claim every other: Rate {
+    if @allows(other) { other <= result }
+  }
+
+  claim if @ceiling is none { result == max_rate }
+
+  step = @precision.step()
+  step * ((@ceiling else max_rate).units / step.units)
+}
+
+pub fn Budget.without_ceiling(self) -> Budget { Budget { ..self, ceiling: none } }
+
+// The levy that meets the target, or the most that may be levied if that's less.
+fn Budget.levy_sought(self) -> Usd {
+  min(levy_needed(@target, @collection), @roll.levy(@highest_rate()))
+}
 
 // `shortfall` is zero if the rate meets the target.
 pub data Answer { rate: Rate, shortfall: Usd }
 
-// The lowest rate that meets the target. If none does, it's the lowest that levies all there is.
+// The lowest allowed rate that meets the target. If none does, it's the lowest that levies as much
+// as any of them.
 pub fn Budget.solve(self) -> Answer {
   claim @allows(result.rate)
+  claim if @ceiling is some(ceiling) { result.rate <= ceiling }
   claim result.shortfall == max(@target - @revenue(result.rate), 0)
 
   // If the target is met, every lower rate at this precision would miss it.
   claim if result.shortfall == 0 {
     every other: Rate {
-      if other < result.rate and @allows(other) { @revenue(other) < @target }
+      if other < result.rate and @can_quote(other) { @revenue(other) < @target }
     }
   }
 
-  // If there's a shortfall, no rate at any precision would make it smaller.
+  // If there's a shortfall, no rate up to the highest allowed would make it smaller.
   claim if result.shortfall > 0 {
-    every other: Rate { @revenue(other) <= @revenue(result.rate) }
+    every other: Rate {
+      other > @highest_rate() or @revenue(other) <= @revenue(result.rate)
+    }
   }
 
-  // Nor would any rate levy a cent more, even one that's lost in collection.
-  claim if result.shortfall > 0 { @roll.levy(result.rate) == @roll.levy(max_rate) }
+  // Nor would any of them levy a cent more, even one that's lost in collection.
+  claim if result.shortfall > 0 { @roll.levy(result.rate) == @roll.levy(@highest_rate()) }
 
   // Either way, the rate is never higher than it has to be for what it levies.
   claim every other: Rate {
-    if other < result.rate and @allows(other) { @roll.levy(other) < @roll.levy(result.rate) }
+    if other < result.rate and @can_quote(other) { @roll.levy(other) < @roll.levy(result.rate) }
   }
 
   rate = @roll.lowest_rate(@precision.step(), @levy_sought()) else never
   Answer { rate, shortfall: max(@target - @revenue(rate), 0) }
 }
 
-// The lowest rate that levies as much as last year, after this year's exemptions and caps.
+// The lowest rate that levies as much as last year, after this year's exemptions and caps. It's
+// only a comparison, and may be over the ceiling.
 pub fn Budget.neutral_rate(self) -> Rate? {
   spec last_levy = @roll.last_levy()
-  claim if result is some(rate) { @allows(rate) and @roll.levy(rate) >= last_levy }
+  claim if result is some(rate) { @can_quote(rate) and @roll.levy(rate) >= last_levy }
   claim if result is some(rate) {
     every other: Rate {
-      if other < rate and @allows(other) { @roll.levy(other) < last_levy }
+      if other < rate and @can_quote(other) { @roll.levy(other) < last_levy }
     }
   }
 
@@ -106,9 +133,9 @@ pub fn Budget.neutral_rate(self) -> Rate? {
 // The rate that would be set if nobody had a cap: the lowest that would then meet the target or, if
 // that's out of reach, levy as much as the answer does.
 pub fn Budget.uncapped_rate(self) -> Rate {
-  claim @allows(result) and @is_matched_by(@roll.uncapped_levy(result))
+  claim @can_quote(result) and @is_matched_by(@roll.uncapped_levy(result))
   claim every other: Rate {
-    if other < result and @allows(other) { not @is_matched_by(@roll.uncapped_levy(other)) }
+    if other < result and @can_quote(other) { not @is_matched_by(@roll.uncapped_levy(other)) }
   }
 
   // Caps never lower the rate, and only raise it if they hold some bill down.
@@ -129,22 +156,21 @@ spec fn Budget.is_matched_by(self, levy: Usd) -> Bool {
   levy.units * @collection.units >= @target.units * 10_000
 }
 
-pub fn Budget.is_reachable_without_caps(self) -> Bool {
-  claim result
-    == (@roll.uncapped_levy(max_rate).units * @collection.units >= @target.units * 10_000)
+pub fn Budget.is_reachable_without_caps(self, rate: Rate) -> Bool {
+  claim result == (@roll.uncapped_levy(rate).units * @collection.units >= @target.units * 10_000)
 
-  @roll.without_caps().levy(max_rate) >= levy_needed(@target, @collection)
+  @roll.without_caps().levy(rate) >= levy_needed(@target, @collection)
 }
 
 // The lowest rate at which a group's bills are at their cap, or none if they never get there.
 pub fn Budget.cap_rate(self, group: Group) -> Rate? {
-  claim if result is some(rate) { @allows(rate) }
+  claim if result is some(rate) { @can_quote(rate) }
 
   // Its bills are at their limit from this rate on, and at no rate below it.
   claim every other: Rate {
     is_at_limit = group.typical.now.taxable() > 0
       and group.typical.limit(@roll.last_rate) == group.typical.bill(@roll.last_rate, other)
-    if @allows(other) { is_at_limit == (result is some(rate) and rate <= other) }
+    if @can_quote(other) { is_at_limit == (result is some(rate) and rate <= other) }
   }
 
   limit = try group.typical.limit(@roll.last_rate)

@@ -44,3 +44,17 @@ test "each group meets its cap at its own rate" {
   expect town().roll.groups.map(it => town().cap_rate(it)) == [some(7), some(10), none]
   expect town().cap_rate(group(0, "Ruin", 1, (100_000, 0), cap: 5)) is none
 }
+
+test "the answer may equal the ceiling, and stops at the last step below one that's finer" {
+  expect Budget { ..town(), ceiling: 9 }.solve() == Answer { rate: 9, shortfall: 0 }
+  expect Budget { ..town(), ceiling: 8.999999 }.solve() == Answer { rate: 8.999, shortfall: 7.22 }
+  expect Budget { ..town(), ceiling: 0 }.solve() == Answer { rate: 0, shortfall: 244_530 }
+}
+
+test "a ceiling that's past the last cap doesn't draw the rate up to it" {
+  expect Budget { ..capped_town(300_000), ceiling: 20 }.solve().rate == 12.5
+}
+
+test "the neutral rate may be over the ceiling" {
+  expect Budget { ..town(), ceiling: 5 }.neutral_rate() == 8.027
+}

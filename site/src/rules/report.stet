@@ -26,9 +26,11 @@ pub fn Line.is_capped_at(self, rate: Rate) -> Bool { @cap_rate is some(from) and
 
 pub type Lines = List<Line> where it.size <= max_groups
 
+// `unlimited` is what the answer would be with no ceiling.
 pub data Report {
   budget: Budget,
   answer: Answer,
+  unlimited: Answer,
   neutral_rate: Rate?,
   uncapped_rate: Rate,
   uncapped_levy: Usd,
@@ -48,6 +50,7 @@ pub fn Report.of(budget: Budget) -> Report {
   spec rate = result.answer.rate
   claim result.budget == budget
   claim result.answer == budget.solve() and result.neutral_rate == budget.neutral_rate()
+  claim result.unlimited == budget.without_ceiling().solve()
 
   // The sums are those of the rate that's announced.
   claim result.levy == budget.roll.levy(rate) and result.last_levy == budget.roll.last_levy()
@@ -72,7 +75,7 @@ pub fn Report.of(budget: Budget) -> Report {
       property = line.group.typical
       is_at_limit =
         property.now.taxable() > 0 and property.limit(last_rate) == property.bill(last_rate, other)
-      if budget.allows(other) { line.is_capped_at(other) == is_at_limit }
+      if budget.can_quote(other) { line.is_capped_at(other) == is_at_limit }
     }
   }
 
@@ -122,6 +125,7 @@ pub fn Report.of(budget: Budget) -> Report {
   Report {
     budget,
     answer,
+    unlimited: budget.without_ceiling().solve(),
     neutral_rate: budget.neutral_rate(),
     uncapped_rate,
     uncapped_levy: budget.roll.without_caps().levy(uncapped_rate),
@@ -162,35 +166,69 @@ fn Report.count_where(self, is_counted: fn(Bill) -> Bool) -> Int {
   @lines.filter(line => is_counted(line.bill)).sum(line => line.group.count)
 }
 
-// What keeps a target out of reach. With `too_little_value`, some bills never meet a cap, but have
-// taken the whole of their taxable value. With `more_than_caps`, every bill meets its cap, but
-// lifting the caps wouldn't be enough.
+pub fn Report.is_held_by_ceiling(self) -> Bool { @unlimited.shortfall < @answer.shortfall }
+
+// What the page says of the ceiling is true of the rates above it.
+pub proof fn ceiling_is_rightly_blamed(budget: Budget) {
+  spec report = Report.of(budget)
+  spec needed = report.unlimited.rate
+
+  // It's named just when there's a shortfall, and a rate that it forbids would bring in more.
+  claim report.is_held_by_ceiling()
+    == (report.revenue < budget.target and report.revenue < budget.revenue(max_rate))
+  claim if report.is_held_by_ceiling() { budget.ceiling is some(ceiling) and needed > ceiling }
+
+  // It gets all of the blame just when some rate would meet the target, and the lowest is given.
+  claim (report.obstacle() is none) == (budget.revenue(max_rate) >= budget.target)
+  claim if report.obstacle() is none {
+    budget.can_quote(needed) and budget.revenue(needed) >= budget.target
+  }
+
+  claim if report.obstacle() is none {
+    every other: Rate {
+      if other < needed and budget.can_quote(other) { budget.revenue(other) < budget.target }
+    }
+  }
+
+  // A ceiling that isn't named costs the city nothing, and one that's never reached changes
+  // nothing.
+  claim report.is_held_by_ceiling() or report.answer.shortfall == report.unlimited.shortfall
+  claim if budget.allows(needed) { report.answer == report.unlimited }
+}
+
+// What would keep a target out of reach even with no ceiling. With `too_little_value`, some bills
+// never meet a cap, but have taken the whole of their taxable value. With `more_than_caps`, every
+// bill meets its cap, but lifting the caps wouldn't be enough.
 pub type Obstacle = nothing_to_tax | caps | more_than_caps | too_little_value
 
 pub fn Report.obstacle(self) -> Obstacle? {
   claim never panics
   claim terminates
 
-  if @answer.shortfall == 0 { return none }
+  if @unlimited.shortfall == 0 { return none }
 
   taxed = @lines.filter(line => line.group.typical.now.taxable() > 0)
   if taxed.is_empty() { return :nothing_to_tax }
   if not taxed.all(line => line.is_capped_at(max_rate)) { return :too_little_value }
-  if @budget.is_reachable_without_caps() { :caps } else { :more_than_caps }
+  if @budget.is_reachable_without_caps(max_rate) { :caps } else { :more_than_caps }
 }
 
-// What the page says of a shortfall is true of the bills that it shows.
+// What the page says of an obstacle is true of the bills at the rate that it names.
 pub proof fn obstacle_is_real(budget: Budget) {
   spec report = Report.of(budget)
   spec last_rate = budget.roll.last_rate
-  claim (report.obstacle() is none) == (report.revenue >= budget.target)
+  spec rate = report.unlimited.rate
+
+  // Every shortfall has a cause, and no cause is given without one.
+  claim (report.obstacle() is none and not report.is_held_by_ceiling())
+    == (report.revenue >= budget.target)
 
   claim if report.obstacle() is some(obstacle) {
     (obstacle == :nothing_to_tax) == report.lines.all(line => line.taxable() == 0)
   }
 
   claim if report.obstacle() is some(:caps | :more_than_caps) {
-    every line in report.lines { line.taxable() == 0 or line.is_at_limit(last_rate) }
+    every line in report.lines { line.taxable() == 0 or line.is_at_limit(last_rate, rate) }
   }
 
   // The caps only get the blame if the target could be met without them.
@@ -200,19 +238,20 @@ pub proof fn obstacle_is_real(budget: Budget) {
 
   claim if report.obstacle() == :too_little_value {
     every line in report.lines {
-      line.bill.due == line.taxable() or line.is_at_limit(last_rate)
+      line.group.typical.bill(last_rate, rate) == line.taxable()
+        or line.is_at_limit(last_rate, rate)
     }
   }
 
   claim if report.obstacle() == :too_little_value {
-    any line in report.lines { line.taxable() > 0 and not line.is_at_limit(last_rate) }
+    any line in report.lines { line.taxable() > 0 and not line.is_at_limit(last_rate, rate) }
   }
 
-  if report.answer.shortfall > 0 { full_levy_fills_each_bill(budget.roll, report.answer.rate) }
+  if report.unlimited.shortfall > 0 { full_levy_fills_each_bill(budget.roll, rate) }
 }
 
 spec fn Line.taxable(self) -> Usd { @group.typical.now.taxable() }
 
-spec fn Line.is_at_limit(self, last_rate: Rate) -> Bool {
-  @group.typical.limit(last_rate) == @bill.due
+spec fn Line.is_at_limit(self, last_rate: Rate, rate: Rate) -> Bool {
+  @group.typical.limit(last_rate) == @group.typical.bill(last_rate, rate)
 }

@@ -16,6 +16,13 @@ test "what a cap saves the homes is paid by the others" {
   expect report.lines.map(line => line.shift) == [-11_880, 9360, 2496]
 }
 
+test "under a ceiling, what the caps move is measured against the levy that's allowed" {
+  // At 8 mills the levy is $249,800, which over $34.6 million is 7.2197 mills.
+  report = Report.of(Budget { ..town(), ceiling: 8 })
+  expect report.uncapped_rate == 7.220
+  expect report.lines.map(line => line.shift) == [-5940, 4680, 1248]
+}
+
 test "caps that aren't reached shift nothing" {
   expect Report.of(Budget { ..town(), target: 100_000 }).lines.all(line => line.shift == 0)
 }
@@ -50,4 +57,7 @@ test "the likely cities reach every kind of answer, at every precision" {
 
   // That's all but `more_than_caps`, since their targets are within a cent of some rate's revenue.
   expect Set.of(reports.map(report => report.obstacle())).size == 4
+
+  held = reports.filter(report => report.is_held_by_ceiling())
+  expect held.any(report => report.obstacle() is none) and held.any(it => it.obstacle() == :caps)
 }

@@ -23,7 +23,13 @@ view Rates(report: Report) {
   <dl class="rates">
     <div class="chosen" class.short={report.answer.shortfall > 0}>
       <dt>
-        if report.answer.shortfall > 0 { "Rate that raises most" } else { "New rate" }
+        if report.is_held_by_ceiling() {
+          "Allowed rate that raises most"
+        } else if report.answer.shortfall > 0 {
+          "Rate that raises most"
+        } else {
+          "New rate"
+        }
       </dt>
       <dd>{show.rate(report.answer.rate, precision)}</dd>
       <dd>"{precision.unit.label} of taxable value"</dd>

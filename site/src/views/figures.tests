@@ -19,7 +19,11 @@ fn quoted(report: Report, rate: Rate) -> Text { show.rate(rate, report.budget.pr
 fn expect_answer(tab: BrowserTab, report: Report) {
   (budget, shortfall) = (report.budget, report.answer.shortfall)
   expect tab.texts(css(".rates :is(dt, dd)")) == [
-    if shortfall > 0 { "Rate that raises most" } else { "New rate" },
+    match shortfall {
+      _ if shortfall > report.unlimited.shortfall => "Allowed rate that raises most"
+      _ if shortfall > 0 => "Rate that raises most"
+      else => "New rate"
+    },
     quoted(report, report.answer.rate),
     "{budget.precision.unit.label} of taxable value",
     "Revenue-neutral",
@@ -150,6 +154,10 @@ test "and for a shortfall of a cent, with a cap that's never met and no neutral 
   var budget = capped_town(76_000.01)
   budget.roll.groups[0].typical.now.exemption = 300_000
   expect_figures(budget)
+}
+
+test "and for a ceiling that's the only cause of a shortfall, or one of two" {
+  expect_figures(Budget { ..capped_town(each(250_000, 300_000)), ceiling: 8.0005 })
 }
 
 test "and for a reason that's worth a cent" {
