@@ -1,5 +1,5 @@
 // Each thing in a budget that can be typed: how it's shown, and how an entry changes it.
-import ./rules/budget { Budget }
+import ./rules/budget { Budget, Unit }
 import ./columns { Column }
 import ./rules/group { GroupId }
 import ./show
@@ -10,6 +10,7 @@ pub table Setting | label: Str {
   target          | "Revenue needed"
   collection      | "Expected collection"
   last_rate       | "Last year’s rate"
+  ceiling         | "Highest rate allowed"
 }
 
 fn Setting.shown(self, budget: Budget) -> Text {
@@ -18,6 +19,7 @@ fn Setting.shown(self, budget: Budget) -> Text {
     :target => show.dollars(budget.target)
     :collection => show.percent(budget.collection)
     :last_rate => show.rate(budget.roll.last_rate, budget.precision)
+    :ceiling => budget.ceiling.map(rate => show.rate(rate, budget.precision)) else ""
   }
 }
 
@@ -27,6 +29,11 @@ fn Setting.enter(self, edit budget: Budget, text: Str) {
     :target => budget.target = typed.amount(text)
     :collection => budget.collection = typed.collection(text)
     :last_rate => budget.roll.last_rate = typed.rate(text, budget.precision.unit)
+    :ceiling => budget.ceiling = if text.is_empty() {
+      none
+    } else {
+      typed.rate(text, budget.precision.unit)
+    }
   }
 }
 
@@ -38,6 +45,11 @@ pub fn Entry.shown(self, budget: Budget) -> Text {
     :cell(id, column) =>
       column.shown(budget.roll.groups.first_where(it => it.id == id) else return "")
   }
+}
+
+// The unit that an entry is read in, if it's a rate.
+pub fn Entry.unit(self, budget: Budget) -> Unit? {
+  if self is :setting(:last_rate | :ceiling) { budget.precision.unit } else { none }
 }
 
 pub fn Entry.enter(self, edit budget: Budget, text: Str) {

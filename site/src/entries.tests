@@ -10,7 +10,7 @@ fn entries_of(budget: Budget) -> List<Entry> {
 
 test "typing in another city's entries changes one at a time, and ends at that city" (seed: u32) {
   wanted = drawn_city(seed)
-  var budget = Budget { ..town(), precision: wanted.precision, ceiling: wanted.ceiling }
+  var budget = Budget { ..town(), precision: wanted.precision }
   typical = budget.roll.groups[0]
   budget.roll.groups = wanted.roll.groups.map(group => Group { ..typical, id: group.id })
 

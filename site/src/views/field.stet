@@ -9,6 +9,7 @@ pub view Field(entry: Entry, placeholder: Text? = none, ...input) {
   var draft: Text? = none
   var problem: Text? = none
   live saved = entry.shown(desk.budget)
+  live unit = entry.unit(desk.budget)
 
   fn forget_draft() {
     @draft = none
@@ -25,7 +26,7 @@ pub view Field(entry: Entry, placeholder: Text? = none, ...input) {
   }
 
   task follow_saved {
-    restart on @saved, desk.fresh_starts
+    restart on @saved, @unit, desk.fresh_starts
     forget_draft()
   }
 

@@ -82,9 +82,12 @@ test "an example opens as it would afresh, whatever had been refused" {
   set_time_limit(120s)
   example = each(Example.falling_rate, :tight_caps)
   tab = open_tab("/")
-  for setting in Setting.all { enter(tab, setting.label, " ") }
+  for setting in Setting.all {
+    enter(tab, setting.label, if setting == :city { " " } else { "lots" })
+  }
+
   for column in Column.all[1..] { enter(tab, "{column.label}: Riverside homes", "lots") }
-  expect tab.count(css(".field-error")) == 11
+  expect tab.count(css(".field-error")) == 12
 
   tab.click("Start from")
   tab.click(example.title)

@@ -42,12 +42,18 @@ test "a printout has the entries that were used, and not one that was refused" {
 
   put_on_paper(tab)
   expect not tab.is_visible(css("input, .field-error"))
-  expect tab.texts(css("aside .printed")) == ["Testbury", "$244,530", "95%", "10.000"]
+  expect tab.texts(css("aside .printed")) == ["Testbury", "$244,530", "95%", "10.000", "None"]
   expect tab.texts(css("#groups .printed")).chunks(8).map(row => row.join(" ")) == [
     "Homes 100 $200,000 $300,000 $20,000 $30,000 5% $1,800.00",
     "Shops 10 $500,000 $600,000 $0 $0 20% $5,000.00",
     "Plant 1 $2,000,000 $1,600,000 $0 $0 None $20,000.00",
   ]
+}
+
+test "a ceiling is printed with the other entries" {
+  tab = open_budget(Budget { ..town(), ceiling: 8.0005 })
+  put_on_paper(tab)
+  expect tab.texts(css("aside .printed")).last() == "8.0005"
 }
 
 test "every group's sample bill is printed, though the list scrolls on a screen" {

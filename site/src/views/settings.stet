@@ -21,16 +21,21 @@ pub view Settings() {
       setting={:last_rate}
       hint="Dollars {desk.budget.precision.unit.label} of taxable value."
     />
+    <SettingField
+      setting={:ceiling}
+      hint="The legal ceiling, in dollars {desk.budget.precision.unit.label}."
+      placeholder="None"
+    />
     <PrecisionFields precision={desk.budget.precision}/>
     <a class="button screen-only" href="#groups">"Edit the groups"</a>
     <Contents/>
   </aside>
 }
 
-view SettingField(setting: Setting, hint: Str = "") {
+view SettingField(setting: Setting, hint: Str = "", placeholder: Text? = none) {
   <label>
     {setting.label}
-    <Field entry={:setting(setting)} aria-label={setting.label}/>
+    <Field entry={:setting(setting)} aria-label={setting.label} placeholder={placeholder}/>
     if not hint.is_empty() { <small>{hint}</small> }
   </label>
 }
