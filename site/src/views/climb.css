@@ -5,6 +5,9 @@ button.primary { min-width: 10rem; }
 .readout, .lanes { font-variant-numeric: tabular-nums; }
 .readout b { color: var(--foreground); }
 
+/* Its line is kept while it's empty, so that the slider stays under the pointer. */
+.forbidden { display: block; min-height: 1lh; font-weight: 600; }
+
 /* The plot, the slider and the tracks share a column, and so a scale. */
 .lanes { display: grid; grid-template-columns: 8.5rem minmax(0, 1fr) 6rem 7.5rem; align-items: center; column-gap: 0.75rem; }
 label { grid-column: 1; }
@@ -37,6 +40,7 @@ input { grid-column: 2; width: calc(100% + 1rem); max-width: none; margin: 0.4re
 
 @media screen and (max-width: 44rem) {
   .readout { min-height: 2lh; }
+  .readout:has(.forbidden) { min-height: 3lh; }
   .lanes { grid-template-columns: 2.4rem minmax(0, 1fr); padding-right: 0.5rem; }
   label { font-size: 0.75rem; line-height: 1.1; }
   .caption { display: none; }

@@ -118,6 +118,11 @@ view Readout(report: Report, rate: Rate) {
     } else {
       "which is enough."
     }
+    if report.budget.ceiling is some(ceiling) {
+      <span class="forbidden rise">
+        if rate > ceiling { " This rate isn’t allowed: it’s over the ceiling." }
+      </span>
+    }
   </p>
 }
 

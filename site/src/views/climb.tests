@@ -26,6 +26,21 @@ test "each group meets its cap as the slider passes it" {
   expect tab.texts(css(".readout")) == [at_the_answer] and tab.is_disabled("Back to the answer")
 }
 
+test "the slider may pass the ceiling, and the readout then says that the rate isn't allowed" {
+  tab = open_budget(town())
+  enter(tab, "Highest rate allowed", each("8", "8.0009"))
+  expect tab.texts(css(".readout")) == ["At 8.000 the city collects $237,310.00, $7,220.00 short."]
+  slider = tab.bounding_box("Try a rate")
+
+  forbidden = "This rate isn’t allowed: it’s over the ceiling."
+  tab.type("Try a rate", "8001")
+  expect tab.texts(css(".readout"))
+    == ["At 8.001 the city collects $237,317.22, $7,212.78 short. {forbidden}"]
+  tab.type("Try a rate", "9000")
+  expect tab.texts(css(".readout")) == ["{at_the_answer} {forbidden}"]
+  expect tab.bounding_box("Try a rate") == slider
+}
+
 test "the arrow keys can take the slider past a cap at six decimals" {
   tab = open_budget(town())
   tab.type("Decimals", "6")

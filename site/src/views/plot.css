@@ -25,6 +25,9 @@ polygon { stroke: var(--card); stroke-width: 0.75; vector-effect: non-scaling-st
 }
 .target { inset-inline: 0; border-top: 1.5px dashed var(--foreground); font-weight: 600; }
 .target span { bottom: 0.2rem; }
+.ceiling { inset-block: 0; border-left: 1.5px dashed var(--rise); color: var(--rise); font-weight: 600; }
+.ceiling span { bottom: 0.3rem; left: 0.3rem; padding-inline: 0.4rem; border-radius: 4px; background: var(--card); }
+.leftward span { right: 0.3rem; left: auto; }
 .gap { right: 0; background: repeating-linear-gradient(135deg, var(--rise) 0 2px, transparent 2px 5px); }
 
 .solution {

@@ -73,6 +73,11 @@ view Marks(report: Report, chart: Chart) {
   <div class="target" style.bottom="{target_y}%">
     <span>"Needed: {show.dollars(report.budget.target)}"</span>
   </div>
+  if report.budget.ceiling is some(ceiling) and ceiling <= chart.right {
+    <div class="ceiling" class.leftward={chart.x(ceiling) > 50.0} style.left="{chart.x(ceiling)}%">
+      <span>"Ceiling: {show.rate(ceiling, report.budget.precision)}"</span>
+    </div>
+  }
   if report.answer.shortfall > 0 {
     <div class="gap" style.left="{x}%" style.bottom="{y}%" style.height="{target_y - y}%"></div>
   }

@@ -55,3 +55,16 @@ test "each group has its own color" {
   fills = [1, 2, 3].map(place => tab.attribute(css(".plot g:nth-child({place})"), "fill"))
   expect fills == [some("#d9683f"), some("#a560a8"), some("#e0a52e")]
 }
+
+// The chart runs to 10.801 mills, whichever of these is the ceiling.
+test "the ceiling is marked when it's within the scale" {
+  tab = open_budget(town())
+  expect tab.count(css(".plot .ceiling")) == 0
+  enter(tab, "Highest rate allowed", "8.0005")
+  expect tab.texts(css(".plot .ceiling")) == ["Ceiling: 8.0005"]
+  expect percent_of(tab, ".plot .ceiling", "left") == 74.1
+  enter(tab, "Highest rate allowed", "10.801")
+  expect percent_of(tab, ".plot .ceiling", "left") == 100.0
+  enter(tab, "Highest rate allowed", "10.8011")
+  expect tab.count(css(".plot .ceiling")) == 0
+}
