@@ -145,6 +145,9 @@ pub fn Budget.uncapped_rate(self) -> Rate {
 
   rate = @roll.without_caps().lowest_rate(@precision.step(), @levy_sought())
     else panic("lifting the caps can't lower the levy")
+  prove @roll.uncapped_levy(rate) >= @levy_sought()
+  prove @roll.levy(capped_rate) <= @roll.levy(@highest_rate())
+  prove @solve().shortfall > 0 or @levy_sought() == levy_needed(@target, @collection)
   proof caps_never_add(@roll, capped_rate)
   proof idle_caps_take_nothing(@roll, rate, capped_rate)
   rate

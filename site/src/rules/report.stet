@@ -3,7 +3,7 @@ import ./amounts { Rate, Usd, max_rate }
 import ./bill { Bill }
 import ./budget { Answer, Budget }
 import ./group { Group, max_groups }
-import ./roll { full_levy_fills_each_bill, gaps_add_up }
+import ./roll { full_levy_fills_each_bill, gaps_add_up, levy_never_falls }
 
 // One group at the answer's rate. `shift` is how much more it pays than it would if nobody had a
 // cap, and the rate were set to raise the same sum.
@@ -145,7 +145,7 @@ pub fn Report.tally(self) -> Tally {
   claim terminates
 
   spec paid = @lines.filter(line => line.bill.last > 0)
-  spec risen = @lines.filter(line => line.bill.due > line.bill.last > 0)
+  spec risen = paid.filter(line => line.bill.due > line.bill.last)
   spec new = @lines.filter(line => line.bill.last == 0 and line.bill.due > 0)
   claim result.billed == paid.sum(line => line.group.count)
   claim result.rising == risen.sum(line => line.group.count)
@@ -155,15 +155,13 @@ pub fn Report.tally(self) -> Tally {
   claim (result.rising == 0) == paid.all(line => line.bill.due <= line.bill.last)
   claim (result.rising == result.billed) == paid.all(line => line.bill.due > line.bill.last)
 
+  billed = @lines.filter(line => line.bill.last > 0)
+  first = @lines.filter(line => line.bill.last == 0 and line.bill.due > 0)
   Tally {
-    billed: @count_where(bill => bill.last > 0),
-    rising: @count_where(bill => bill.last > 0 and bill.change() > 0),
-    first: @count_where(bill => bill.last == 0 and bill.due > 0),
+    billed: billed.sum(line => line.group.count),
+    rising: billed.filter(line => line.bill.change() > 0).sum(line => line.group.count),
+    first: first.sum(line => line.group.count),
   }
-}
-
-fn Report.count_where(self, is_counted: fn(Bill) -> Bool) -> Int {
-  @lines.filter(line => is_counted(line.bill)).sum(line => line.group.count)
 }
 
 pub fn Report.is_held_by_ceiling(self) -> Bool { @unlimited.shortfall < @answer.shortfall }
@@ -194,6 +192,10 @@ pub proof fn ceiling_is_rightly_blamed(budget: Budget) {
   // nothing.
   claim report.is_held_by_ceiling() or report.answer.shortfall == report.unlimited.shortfall
   claim if budget.allows(needed) { report.answer == report.unlimited }
+
+  levy_never_falls(budget.roll, needed, max_rate)
+  levy_never_falls(budget.roll, report.answer.rate, max_rate)
+  levy_never_falls(budget.roll, needed, budget.highest_rate())
 }
 
 // What would keep a target out of reach even with no ceiling. With `too_little_value`, some bills
