@@ -10,18 +10,23 @@ import ./rules/group { Group, GroupId }
 import ./rules/report { Report }
 import ./rules/roll { Groups, Roll }
 
-pub var history = undo.History<Budget>.new()
+pub data Version { budget: Budget, city: Int }
 
-// Each of these clears the fields of entries that were refused.
-pub var fresh_starts = 0
+pub var history = undo.History<Version>.new()
 
-// Undo mustn't erase what another tab has entered.
+// Each city that's opened gets a number, which Undo and Redo bring back with its budget. Whenever
+// that changes, the fields drop the entries that they refused.
+pub var city = 0
+var cities_opened = 0
+
 live saved =
-  storage.slot("budget", examples.budget(:falling_rate), on.outside_change: @history.clear())
+  storage.slot("budget", examples.budget(:falling_rate), on.outside_change: follow_other_tab())
 
 pub live budget: Budget = @saved.value
 pub live is_unreadable = @saved.is_unreadable
 pub live report = Report.of(@budget)
+
+var last_name = @budget.name
 
 task guard_unsaved {
   run while @saved.has_failed
@@ -67,21 +72,47 @@ pub action start_from(example: Example) {
   }
 
   set_budget(examples.budget(example))
-  @fresh_starts += 1
+  number_new_city()
 }
 
 fn set_budget(changed: Budget) {
   if changed == @budget { return }
-  @history.record(@budget)
+  @history.record(current())
+  save(changed)
+}
+
+fn save(changed: Budget) {
   @saved.set(changed)
+  @last_name = changed.name
+}
+
+fn current() -> Version { Version { budget: @budget, city: @city } }
+
+fn restore(version: Version) {
+  save(version.budget)
+  @city = version.city
 }
 
 pub fn go_back() {
-  var restored = copy @budget
-  if @history.undo(edit restored) { @saved.set(restored) }
+  var restored = current()
+  if @history.undo(edit restored) { restore(restored) }
 }
 
 pub fn go_forward() {
-  var restored = copy @budget
-  if @history.redo(edit restored) { @saved.set(restored) }
+  var restored = current()
+  if @history.redo(edit restored) { restore(restored) }
+}
+
+fn number_new_city() {
+  @cities_opened += 1
+  @city = @cities_opened
+}
+
+fn follow_other_tab() {
+  // Undo mustn't erase what that tab has entered.
+  @history.clear()
+
+  // Only the budget is shared, so its name is the one sign that the tab has opened another city.
+  if @budget.name != @last_name { number_new_city() }
+  @last_name = @budget.name
 }

@@ -26,7 +26,7 @@ pub view Field(entry: Entry, placeholder: Text? = none, ...input) {
   }
 
   task follow_saved {
-    restart on @saved, @unit, desk.fresh_starts
+    restart on @saved, @unit, desk.city
     forget_draft()
   }
 
