@@ -1,6 +1,7 @@
 import icons { Icon }
 import widgets/dialog
 import ./desk
+import ./printer { BrowserPrinter, Printer }
 import ./views/answer { Answer }
 import ./views/bills { Bills }
 import ./views/burden { Burden }
@@ -8,6 +9,8 @@ import ./views/climb { Climb }
 import ./views/groups { Groups }
 import ./views/settings { Settings }
 import ./views/toolbar { Toolbar }
+
+with Printer = BrowserPrinter {}
 
 view Page() {
   <div class="app">

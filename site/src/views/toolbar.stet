@@ -2,6 +2,7 @@ import icons { Icon }
 import widgets/menus
 import ../desk
 import ../examples { Example }
+import ../printer { Printer }
 
 pub view Toolbar() {
   <div class="row screen-only">
@@ -11,7 +12,7 @@ pub view Toolbar() {
     <button class="ghost" disabled={not desk.history.can_redo()} on.click={desk.go_forward()}>
       <Icon name={icons.redo_2}/>"Redo"
     </button>
-    <button class="ghost wide-only" on.click={Window.print()}>
+    <button class="ghost wide-only" on.click={Printer.open_dialog()}>
       <Icon name={icons.printer}/>"Print"
     </button>
     <menus.Menu>
