@@ -1,8 +1,8 @@
-import test_tabs { BrowserTab, css, open_tab, wait }
+import test_tabs { css, open_tab }
 import ../entries { Setting }
 import ../examples { Example }
 import ../fixtures { town }
-import ./steps { enter, open_budget }
+import ./steps { click_slowly, enter, open_budget }
 
 with test_tabs
 
@@ -112,14 +112,6 @@ test "a cap on a group that paid nothing stays in its field, with a note of why 
   (label, text) = each(("Cap: Shops", ""), ("Last bill: Shops", "0.01"))
   enter(tab, label, text)
   expect tab.count(css("#groups .alert")) == 0
-}
-
-// A person's click takes long enough for the page to be redrawn in the middle of it.
-fn click_slowly(tab: BrowserTab, target: Str) {
-  tab.point_at(target, 8.0, 8.0)
-  tab.pointer_down()
-  wait(100ms)
-  tab.pointer_up()
 }
 
 test "a group is added straight after an entry that brings up a note" {

@@ -1,5 +1,5 @@
 import json
-import test_tabs { BrowserTab, css, open_tab }
+import test_tabs { BrowserTab, css, open_tab, wait }
 import ../examples { Example }
 import ../rules/budget { Budget }
 
@@ -15,6 +15,14 @@ pub fn open_example(example: Example) -> BrowserTab { open_budget(examples.budge
 pub fn enter(tab: BrowserTab, label: Str, text: Str) {
   tab.type(label, text)
   tab.press("enter")
+}
+
+// A person's click takes long enough for the page to be redrawn in the middle of it.
+pub fn click_slowly(tab: BrowserTab, target: Str) {
+  tab.point_at(target, 8.0, 8.0)
+  tab.pointer_down()
+  wait(100ms)
+  tab.pointer_up()
 }
 
 // Where an element's own style puts it, or how large it makes it, to a tenth of a percent.
