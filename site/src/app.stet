@@ -9,11 +9,12 @@ import ./views/climb { Climb }
 import ./views/groups { Groups }
 import ./views/settings { Settings }
 import ./views/toolbar { Toolbar }
+import ./views/typing
 
 with Printer = BrowserPrinter {}
 
 view Page() {
-  <div class="app">
+  <div class="app" on.mousedown={typing.hold_focus(event)} on.mouseup={typing.release_focus()}>
     <header class="masthead">
       <h1><Icon name={icons.landmark}/>"Setting the Property Tax Rate"</h1>
       <Toolbar/>

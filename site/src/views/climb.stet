@@ -6,11 +6,13 @@ import ../rules/report { Line, Report }
 import ../show
 import ./plot { Plot }
 import ./swatch { GroupName, color_of }
+import ./typing
 
 const climb_ms = 7000.0
 
 pub view Climb(report: Report) {
   var tried: Rate? = none
+  var was_climbing = false
   live chart = Chart.of(report)
   live rate = @tried else report.answer.rate
   live step = report.budget.precision.step()
@@ -44,6 +46,12 @@ pub view Climb(report: Report) {
     @tried = none
   }
 
+  // The button does what it said when it was pressed, even if an entry has ended the climb since.
+  fn toggle_climb(click: PointerEvent) {
+    is_stop = if click.click_count > 0 { @was_climbing } else { climb.running }
+    if is_stop { climb.stop() } else { climb() }
+  }
+
   fn show_answer() {
     climb.stop()
     @tried = none
@@ -61,7 +69,11 @@ pub view Climb(report: Report) {
         <button class="ghost" disabled={@tried is none} on.click={show_answer()}>
           "Back to the answer"
         </button>
-        <button class="primary" on.click={if climb.running { climb.stop() } else { climb() }}>
+        <button
+          class="primary"
+          on.mousedown={@was_climbing = climb.running}
+          on.click={toggle_climb(event)}
+        >
           if climb.running {
             <Icon name={icons.square}/>"Stop"
           } else {
@@ -70,7 +82,7 @@ pub view Climb(report: Report) {
         </button>
       </div>
     </header>
-    <div class="lanes">
+    <div class="lanes" on.pointerdown={typing.finish()}>
       <Plot
         report={report}
         chart={@chart}

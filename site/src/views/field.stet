@@ -1,6 +1,7 @@
 import router
 import ../desk
 import ../entries { Entry }
+import ./typing
 
 // A text field for one part of the budget. An entry counts at Enter or on leaving the field, so the
 // report never jumps about for a half-typed number. One that's refused stays there to be mended.
@@ -14,9 +15,11 @@ pub view Field(entry: Entry, placeholder: Text? = none, ...input) {
   fn forget_draft() {
     @draft = none
     @problem = none
+    typing.end(entry)
   }
 
   fn keep_draft() {
+    typing.end(entry)
     desk.enter(entry, @draft else return) catch refusal {
       @problem = refusal.message
       return
@@ -41,7 +44,11 @@ pub view Field(entry: Entry, placeholder: Text? = none, ...input) {
     placeholder={placeholder}
     aria-invalid={@problem is not none}
     value={@draft else @saved}
-    on.input={@draft = value}
+    on.input={
+      @draft = value
+      typing.begin(entry)
+    }
+    on.blur={typing.end(entry)}
     on.change={keep_draft()}
     // The browser sends no change for a refused entry that's tried again as it stands.
     on.keydown.enter={keep_draft()}

@@ -46,7 +46,6 @@ pub view Groups() {
     <div class="row screen-only">
       <button
         disabled={@groups.size == max_groups}
-        on.mousedown={keep_still(event)}
         on.click={if desk.add_group() is some(id) { Window.focus("cell-title-{id}") }}
       >
         <Icon name={icons.plus}/>"Add a group"
@@ -57,10 +56,6 @@ pub view Groups() {
     </div>
   </section>
 }
-
-// A press would take the focus from a field, whose entry might then bring up a message and move the
-// button out from under the click.
-fn keep_still(press: PointerEvent) { press.prevent_default() }
 
 // None can be sorted by, since a row would then move while it's being edited.
 fn table_columns() -> List<data_table.Column> {
@@ -92,7 +87,6 @@ view RemoveButton(group: Group) {
   <button
     class="icon ghost small screen-only"
     aria-label="Remove {group.name}"
-    on.mousedown={keep_still(event)}
     on.click={desk.remove_group(group.id)}
   >
     <Icon name={icons.trash_2}/>

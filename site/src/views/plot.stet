@@ -11,11 +11,9 @@ pub view Plot(report: Report, chart: Chart, rate: Rate, on.point: F64) {
 
   <div
     class="plot"
-    on.pointerdown={
-      @is_pressed = event.button == 0
-      // A finger may only be starting to scroll.
-      if @is_pressed and not event.touch { on.point(event.x / event.width) }
-    }
+    on.pointerdown={@is_pressed = event.button == 0}
+    // This comes once an entry has counted, and not for a finger, which may be starting to scroll.
+    on.mousedown={if @is_pressed { on.point(event.x / event.width) }}
     on.pointermove={if @is_pressed { on.point(event.x / event.width) }}
     on.pointerup={@is_pressed = false}
     on.pointercancel={@is_pressed = false}

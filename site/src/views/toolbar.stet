@@ -3,10 +3,15 @@ import widgets/menus
 import ../desk
 import ../examples { Example }
 import ../printer { Printer }
+import ./typing
 
 pub view Toolbar() {
   <div class="row screen-only">
-    <button class="ghost" disabled={not desk.history.can_undo()} on.click={desk.go_back()}>
+    <button
+      class="ghost"
+      disabled={not desk.history.can_undo() and not typing.is_under_way}
+      on.click={desk.go_back()}
+    >
       <Icon name={icons.undo_2}/>"Undo"
     </button>
     <button class="ghost" disabled={not desk.history.can_redo()} on.click={desk.go_forward()}>
