@@ -1,8 +1,38 @@
 // What has to be readable in a window 1,280 pixels wide, without scrolling sideways.
-import test_tabs { css, open_tab }
-import ./steps { enter }
+import test_tabs { BrowserTab, css, open_tab }
+import ../examples { group }
+import ../fixtures { town }
+import ../rules/amounts { max_amount }
+import ../rules/budget { Budget }
+import ../rules/group as rules { max_groups }
+import ./steps { enter, open_budget }
 
 with test_tabs
+
+const tables = "main :has(> table)"
+
+fn expect_whole(tab: BrowserTab) {
+  expect tab.count(css(tables)) == 2
+  for part in ["html", tables, "td", ".choices", ".group-name > span", ".entry > [id]"] {
+    expect not tab.overflows_horizontally(css(part))
+  }
+
+  // No figure is split over two lines, which would part it from its sign.
+  heights = tab.bounding_boxes(css("#burden .figure")).map(figure => figure.height)
+  expect heights.all(height => height < 1.5 * (heights.min() else 0.0))
+
+  // A name's field may wrap it, and then needs the room that the same name takes up in the climb.
+  names = tab.bounding_boxes(css(".lane .group-name > span:last-child"))
+  for i, field in tab.bounding_boxes(css("[id^=cell-title]")) {
+    expect field.height >= names[i].height
+    expect field.width * field.height >= names[i].width * names[i].height
+  }
+}
+
+fn expect_phone_fits(tab: BrowserTab) {
+  tab.resize(390, 800)
+  expect not tab.overflows_horizontally(css("html, {tables}, .choices, .group-name > span"))
+}
 
 test "long names, a large count and Moved by caps can be read in full" {
   tab = open_tab("/")
@@ -10,7 +40,34 @@ test "long names, a large count and Moved by caps can be read in full" {
   enter(tab, "Group: Riverside homes", "Owner-occupied homes, north ward")
   enter(tab, "Group: Old Town homes", "Owner-occupied homes, south ward")
   enter(tab, "Properties: Shops", "1,250,000")
-  expect not tab.overflows_horizontally(css(".group-name > span"))
-  expect not tab.overflows_horizontally(css("[id^=cell-title], [id^=cell-count]"))
-  expect not tab.overflows_horizontally(css("#burden :has(> table)"))
+  expect_whole(tab)
+  expect_phone_fits(tab)
+}
+
+const longest_names: List<Text> = [
+  "Owner-occupied homes in the northern end",
+  "W".repeat(40),
+  "WOMBOURNE MEADOWS HOMEOWNERS, WEST WARDS",
+  "Farms",
+]
+
+// Each group has the most properties, or else the dearest, and the last has the largest levy.
+test "so can any name of 40 characters, any count and any total" {
+  set_time_limit(120s)
+  var budget = Budget { ..town(), target: max_amount, collection: 1 }
+  size = each("most", "dearest", "largest")
+  budget.roll.groups = List.filled_by(if size == "largest" { max_groups } else { 4 }, id => {
+    name = longest_names[id % longest_names.size]
+    if size == "dearest" {
+      group(id, name, 4, (875_000_000, 1_250_000_000), exempt: (0, 250_000_000), cap: 999.99)
+    } else {
+      group(id, name, 10_000_000, (499_999.99, 500_000), cap: if id == 0 { 0 } else { none })
+    }
+  })
+
+  if size == "largest" { budget.roll.last_rate = 900 }
+  tab = open_budget(budget)
+  tab.resize(1280, 800)
+  expect_whole(tab)
+  expect_phone_fits(tab)
 }
