@@ -54,7 +54,7 @@ pub view Burden(report: Report) {
     on.query: @query = value,
   )
 
-  <section id="burden" aria-label="Who carries the change">
+  <section id="burden" class.large={is_large(report)} aria-label="Who carries the change">
     <hgroup><h2>"Who carries the change"</h2><p>{story.effect_of_caps(report)}</p></hgroup>
     <data_table.Table table={@table} label="Totals by group">
       view body() {
@@ -78,6 +78,11 @@ pub view Burden(report: Report) {
       }
     </data_table.Table>
   </section>
+}
+
+// From a billion dollars up, there's no room for the shares and the bars beside their figures.
+fn is_large(report: Report) -> Bool {
+  max(max(report.last_levy, report.levy), report.uncapped_levy) >= 1_000_000_000
 }
 
 view Cell(report: Report, row: Row, field: Str) {

@@ -9,7 +9,7 @@ button.primary { min-width: 10rem; }
 .forbidden { display: block; min-height: 1lh; font-weight: 600; }
 
 /* The plot, the slider and the tracks share a column, and so a scale. */
-.lanes { display: grid; grid-template-columns: 8.5rem minmax(0, 1fr) 6rem 7.5rem; align-items: center; column-gap: 0.75rem; }
+.lanes { display: grid; grid-template-columns: minmax(8.5rem, max-content) minmax(0, 1fr) 6rem 7.5rem; align-items: center; column-gap: 0.75rem; }
 label { grid-column: 1; }
 input { grid-column: 2; width: calc(100% + 1rem); max-width: none; margin: 0.4rem -0.5rem; }
 .caption { grid-column: 3; color: var(--muted-foreground); font-size: 0.8rem; text-align: end; }
@@ -37,6 +37,10 @@ input { grid-column: 2; width: calc(100% + 1rem); max-width: none; margin: 0.4re
 .due { justify-self: end; }
 .state { color: var(--muted-foreground); font-size: 0.8rem; }
 .at-cap .state { color: inherit; font-weight: 600; }
+
+@media screen and (width > 44rem) {
+  .lane :global(.group-name) { max-width: min(16rem, 20vw); }
+}
 
 @media screen and (max-width: 44rem) {
   .readout { min-height: 2lh; }

@@ -1,3 +1,4 @@
+import browser
 import router
 import ../desk
 import ../entries { Entry }
@@ -6,7 +7,7 @@ import ./typing
 // A text field for one part of the budget. An entry counts at Enter or on leaving the field, so the
 // report never jumps about for a half-typed number. One that's refused stays there to be mended.
 // A field can't show all of a long entry, so on paper it gives way to the text that counted.
-pub view Field(entry: Entry, placeholder: Text? = none, ...input) {
+pub view Field(entry: Entry, label: Str, id: HtmlName? = none, placeholder: Text? = none) {
   var draft: Text? = none
   var problem: Text? = none
   live saved = entry.shown(desk.budget)
@@ -38,23 +39,43 @@ pub view Field(entry: Entry, placeholder: Text? = none, ...input) {
     await router.ask_before_leaving("Leave without this entry?")
   }
 
-  <input
-    class="screen-only"
-    autocomplete="off"
-    placeholder={placeholder}
-    aria-invalid={@problem is not none}
-    value={@draft else @saved}
-    on.input={
-      @draft = value
-      typing.begin(entry)
-    }
-    on.blur={typing.end(entry)}
-    on.change={keep_draft()}
-    // The browser sends no change for a refused entry that's tried again as it stands.
-    on.keydown.enter={keep_draft()}
-    on.keydown.escape={forget_draft()}
-    ...
-  />
+  fn type_in(text: Str) {
+    @draft = text
+    typing.begin(entry)
+  }
+
+  if entry is :cell(_, :title) {
+    // A group's name wraps, and in other ways this is made to act as the input below does.
+    <textarea
+      id={id}
+      class="screen-only"
+      rows="1"
+      aria-label={label}
+      aria-invalid={@problem is not none}
+      value={@draft else @saved}
+      on.input={type_in(value.replace("\n", " "))}
+      on.blur={keep_draft()}
+      on.keydown.enter.prevent={keep_draft()}
+      on.keydown.escape={forget_draft()}
+      on.keyup={if event.key == "Tab" and @draft is none { select_all(event) }}
+    ></textarea>
+  } else {
+    <input
+      id={id}
+      class="screen-only"
+      autocomplete="off"
+      placeholder={placeholder}
+      aria-label={label}
+      aria-invalid={@problem is not none}
+      value={@draft else @saved}
+      on.input={type_in(value)}
+      on.blur={typing.end(entry)}
+      on.change={keep_draft()}
+      // The browser sends no change for a refused entry that's tried again as it stands.
+      on.keydown.enter={keep_draft()}
+      on.keydown.escape={forget_draft()}
+    />
+  }
   <b class="printed">
     {if @saved.is_empty() { placeholder else "" } else { @saved }}
   </b>
@@ -64,4 +85,8 @@ pub view Field(entry: Entry, placeholder: Text? = none, ...input) {
       if @saved.is_empty() { "It still counts as blank." } else { "Still using {@saved}." }
     </small>
   }
+}
+
+fn select_all(key: KeyEvent) {
+  browser.event_of(key.handle)?.target?.as<HTMLTextAreaElement>()?.select()
 }

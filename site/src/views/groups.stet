@@ -77,7 +77,7 @@ view Cell(group: Group, column: Column) {
     <Field
       entry={:cell(group.id, column)}
       id="cell-{column.name}-{group.id}"
-      aria-label="{column.label}: {group.name}"
+      label="{column.label}: {group.name}"
       placeholder={placeholder}
     />
   </div>

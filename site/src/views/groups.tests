@@ -135,6 +135,25 @@ test "the table's buttons work after any entry that's still being typed, and don
   expect tab.value(label) == if text == "lots" { "5%" } else { text }
 }
 
+test "a name's field wraps, and is otherwise like the others" {
+  tab = open_budget(town())
+  tab.focus("Remove Homes")
+  tab.press("tab")
+  tab.press("x")
+  tab.press("tab")
+  expect tab.texts(css(".lane .group-name")) == ["Homes", "x", "Plant"]
+
+  enter(tab, "Group: x", "")
+  expect tab.texts(css(".field-error")) == ["Enter a name. Still using x."]
+  tab.paste("Group: x", "Main\nStreet\n")
+  tab.press("enter")
+  expect tab.value("Group: Main Street") == "Main Street"
+
+  tab.type("Group: Main Street", "Stores")
+  tab.press("escape")
+  expect tab.value("Group: Main Street") == "Main Street"
+}
+
 test "a new group goes last, and a refused cap leaves it with none" {
   tab = open_budget(town())
   tab.click("Add a group")

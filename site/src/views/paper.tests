@@ -41,7 +41,7 @@ test "a printout has the entries that were used, and not one that was refused" {
   expect tab.texts(css(".printed")).is_empty() and tab.is_visible(css(".field-error"))
 
   put_on_paper(tab)
-  expect not tab.is_visible(css("input, .field-error"))
+  expect not tab.is_visible(css("input, textarea, .field-error"))
   expect tab.texts(css("aside .printed")) == ["Testbury", "$244,530", "95%", "10.000", "None"]
   expect tab.texts(css("#groups .printed")).chunks(8).map(row => row.join(" ")) == [
     "Homes 100 $200,000 $300,000 $20,000 $30,000 5% $1,800.00",

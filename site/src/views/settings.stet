@@ -35,7 +35,7 @@ pub view Settings() {
 view SettingField(setting: Setting, hint: Str = "", placeholder: Text? = none) {
   <label>
     {setting.label}
-    <Field entry={:setting(setting)} aria-label={setting.label} placeholder={placeholder}/>
+    <Field entry={:setting(setting)} label={setting.label} placeholder={placeholder}/>
     if not hint.is_empty() { <small>{hint}</small> }
   </label>
 }

@@ -51,11 +51,12 @@ const longest_names: List<Text> = [
   "Farms",
 ]
 
-// Each group has the most properties, or else the dearest, and the last has the largest levy.
+// Each group has the most properties, unless they're dear. The table of totals is laid out one way
+// for a levy of under a billion dollars, and another for a larger one.
 test "so can any name of 40 characters, any count and any total" {
   set_time_limit(120s)
   var budget = Budget { ..town(), target: max_amount, collection: 1 }
-  size = each("most", "dearest", "largest")
+  size = each("just under a billion", "most", "dearest", "largest")
   budget.roll.groups = List.filled_by(if size == "largest" { max_groups } else { 4 }, id => {
     name = longest_names[id % longest_names.size]
     if size == "dearest" {
@@ -66,8 +67,15 @@ test "so can any name of 40 characters, any count and any total" {
   })
 
   if size == "largest" { budget.roll.last_rate = 900 }
+  if size == "just under a billion" {
+    budget.roll.last_rate = 0.049
+    budget.target = 9_000_000
+  }
+
   tab = open_budget(budget)
-  tab.resize(1280, 800)
+
+  // That leaves room for a scroll bar.
+  tab.resize(1263, 800)
   expect_whole(tab)
   expect_phone_fits(tab)
 }
