@@ -79,3 +79,9 @@ test "so can any name of 40 characters, any count and any total" {
   expect_whole(tab)
   expect_phone_fits(tab)
 }
+
+test "on a small tablet, the groups' fields leave room for their labels" {
+  tab = open_budget(town())
+  tab.resize(768, 1024)
+  expect tab.bounding_box("Cap: Homes").x > 100.0
+}
