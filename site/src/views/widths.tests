@@ -80,8 +80,14 @@ test "so can any name of 40 characters, any count and any total" {
   expect_phone_fits(tab)
 }
 
-test "on a small tablet, the groups' fields leave room for their labels" {
+test "at any width, each table is wholly in columns or wholly in cards with labels" {
   tab = open_budget(town())
-  tab.resize(768, 1024)
-  expect tab.bounding_box("Cap: Homes").x > 100.0
+  for width in [320, 639, 640, 641, 704, 767, 768, 769, 1024] {
+    tab.resize(width, 1024)
+    has_columns = tab.is_visible(css("#groups th"))
+    expect has_columns or tab.bounding_box("Cap: Homes").x > 100.0
+
+    totals = tab.bounding_boxes(css(".levy td"))
+    for i in 1..totals.size { expect (totals[i].y == totals[i - 1].y) == has_columns }
+  }
 }
