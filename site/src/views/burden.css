@@ -8,7 +8,7 @@ section :global(.group-name) { min-width: 7rem; }
 .levy td { padding-block: 0.6rem; border-top: 1.5px solid; font-weight: 600; text-align: end; }
 .levy td:first-child { text-align: start; }
 
-@media screen and (max-width: 40rem) {
+@media screen and (max-width: 48rem) {
   .levy { display: block; }
   .levy td { display: flex; justify-content: space-between; width: 100%; padding-block: 0.25rem; border: 0; }
   .levy td:first-child { justify-content: start; }

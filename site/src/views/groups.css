@@ -22,7 +22,8 @@
   }
 }
 
-@media (min-width: 40rem) {
+/* Up to this width, data_table draws each row as a card. */
+@media print, (width > 48rem) {
   section :global(:is(td, th)) { padding-inline: 0.2rem; }
   section :global(th) { padding-inline-start: 0.5rem; }
   section :global(:is(td, th):first-child) { width: 100%; padding-inline-start: 0.75rem; }
