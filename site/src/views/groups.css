@@ -27,6 +27,7 @@
   section :global(:is(td, th)) { padding-inline: 0.2rem; }
   section :global(th) { padding-inline-start: 0.5rem; }
   section :global(:is(td, th):first-child) { width: 100%; padding-inline-start: 0.75rem; }
+  .crowded :global(table) { zoom: 0.78; }
 }
 
 @media print {

@@ -5,6 +5,7 @@ import extra/data_table
 import ../columns { Column }
 import ../desk
 import ../rules/group { Group, GroupId, max_groups }
+import ../rules/roll { Roll }
 import ../show
 import ./field { Field }
 import ./swatch { Swatch }
@@ -20,7 +21,7 @@ pub view Groups() {
     query: data_table.Query { page_size: max_groups },
   )
 
-  <section id="groups" aria-label="The groups">
+  <section id="groups" class.crowded={is_crowded(desk.budget.roll)} aria-label="The groups">
     <hgroup>
       <h2>"The groups"</h2>
       <p>
@@ -57,6 +58,20 @@ pub view Groups() {
   </section>
 }
 
+// Whether the figures are too long to fit a desktop's window at their usual size. A column takes
+// the room of about ten characters even if it has fewer.
+fn is_crowded(roll: Roll) -> Bool {
+  characters = Column.all[1..].sum(column => {
+    shown = roll.groups.map(group => {
+      max(column.shown(group).size, placeholder_of(roll, group, column)?.size else 0)
+    })
+
+    max(shown.max() else 0, 10)
+  })
+
+  characters > 84
+}
+
 // None can be sorted by, since a row would then move while it's being edited.
 fn table_columns() -> List<data_table.Column> {
   entered = Column.all.map(
@@ -65,20 +80,22 @@ fn table_columns() -> List<data_table.Column> {
   entered + [data_table.actions_column("Remove", width: 48)]
 }
 
-view Cell(group: Group, column: Column) {
-  placeholder: Text? = match column {
+fn placeholder_of(roll: Roll, group: Group, column: Column) -> Text? {
+  match column {
     :cap => "None"
-    :last_bill => show.money(group.typical.last_bill(desk.budget.roll.last_rate))
+    :last_bill => show.money(group.typical.last_bill(roll.last_rate))
     else => none
   }
+}
 
+view Cell(group: Group, column: Column) {
   <div class="entry entry-{column.name}">
     if column == :title { <Swatch group={group}/> }
     <Field
       entry={:cell(group.id, column)}
       id="cell-{column.name}-{group.id}"
       label="{column.label}: {group.name}"
-      placeholder={placeholder}
+      placeholder={placeholder_of(desk.budget.roll, group, column)}
     />
   </div>
 }

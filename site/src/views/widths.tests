@@ -2,7 +2,7 @@
 import test_tabs { BrowserTab, css, open_tab }
 import ../examples { group }
 import ../fixtures { town }
-import ../rules/amounts { max_amount }
+import ../rules/amounts { Usd, max_amount }
 import ../rules/budget { Budget }
 import ../rules/group as rules { max_groups }
 import ./steps { enter, open_budget }
@@ -11,11 +11,15 @@ with test_tabs
 
 const tables = "main :has(> table)"
 
-fn expect_whole(tab: BrowserTab) {
+fn expect_no_overflow(tab: BrowserTab) {
   expect tab.count(css(tables)) == 2
   for part in ["html", tables, "td", ".choices", ".group-name > span", ".entry > [id]"] {
     expect not tab.overflows_horizontally(css(part))
   }
+}
+
+fn expect_whole(tab: BrowserTab) {
+  expect_no_overflow(tab)
 
   // No figure is split over two lines, which would part it from its sign.
   heights = tab.bounding_boxes(css("#burden .figure")).map(figure => figure.height)
@@ -78,6 +82,27 @@ test "so can any name of 40 characters, any count and any total" {
   tab.resize(1263, 800)
   expect_whole(tab)
   expect_phone_fits(tab)
+}
+
+test "so can every column of the groups, however long its amounts are" {
+  set_time_limit(120s)
+  (value, exemption): (Usd, Usd) = each(
+    (9_000_000_000, 0),
+    (999_999_999, 999_999_999),
+    (max_amount, 0),
+    (max_amount - 0.01, max_amount - 0.02),
+  )
+  var budget = town()
+  budget.roll.last_rate = each(9, 1000)
+  budget.roll.groups = [
+    group(0, longest_names[0], 1, (value, value), exempt: (0, exemption), cap: 999.99),
+    group(1, "Mines", 1, (0, 0), exempt: (exemption, 0)),
+    group(2, "Sheds", 10_000_000, (1, 1)),
+  ]
+
+  tab = open_budget(budget)
+  tab.resize(1263, 800)
+  expect_no_overflow(tab)
 }
 
 test "at any width, each table is wholly in columns or wholly in cards with labels" {
