@@ -6,9 +6,13 @@ A budget calculator for a city after a revaluation. It finds the lowest tax rate
     stet prove          # proves the claims
     stet test           # runs the tests, some of them in Chromium
 
-Pick a made-up city or a blank one under **Start from**. Edit the budget and the groups, and press Enter or leave a field to make its entry count. Amounts can be written as `250,000` or `1.2m`. **Climb from zero**, or the slider, shows each group meeting its cap. An arrow key moves the slider about a pixel, and with Shift one step. Below that are a sample bill for each group, and who carries the change.
+Pick a made-up city or a blank one under **Start from**. Edit the budget and the groups, and press Enter, leave a field or click any control to make its entry count. Amounts can be written as `250,000` or `1.2m`. **Climb from zero**, or the slider, shows each group meeting its cap. An arrow key moves the slider about a pixel, and with Shift one step. Below that are a sample bill for each group, and who carries the change.
 
 The browser keeps one budget, for all of its tabs. Undo lasts until a reload, or a change in another tab. So the page asks before an example replaces your own budget, and the browser asks before you leave with an entry that isn't saved.
+
+## A question for the owner
+
+**Should the headline blame the caps if lifting them would only run into the ceiling?** Port Merrin with a $50 million target and a ceiling of 25 is such a case. No higher rate would bring in more, so the headline blames the caps, as it does with no ceiling. The sentence below it adds that with no caps the target would still need a rate over the ceiling. The alternative is to name both in the headline.
 
 ## Rules that must always hold
 
@@ -42,38 +46,43 @@ The browser keeps one budget, for all of its tabs. Undo lasts until a reload, or
 - The rate without caps is the lowest that would meet the target if nobody had one or, under a shortfall, levy as much as the answer. **Moved by caps** is a group's total less what it would pay at that rate with no cap. Both rates are at the chosen precision, so the column adds up to the gap between their levies.
 - No rate is over 100% of taxable value, even with no ceiling.
 - A sum that could be misread is refused, such as `2,5` or `250.000`.
+- A refused entry stays in its field until it's mended or given up, or another city comes up, by **Start from**, Undo or Redo. A budget that another tab saves counts as another city if its name differs.
+- At 1,280 pixels wide, no name, count or column is cut off or has to be scrolled to. Names wrap, and the groups' table is drawn smaller if its amounts are very long.
 - There can be 50 groups, each of up to 10 million properties and $5 trillion.
 
 ## What's proved
 
 These hold for every budget within the limits above, and working them out always ends, with no overflow or panic. They're claims about the report that the page draws from, and are in site/src/rules.
 
-- The rate meets the target, and no lower rate at the chosen precision does. Otherwise the shortfall is exactly what's missing, no rate would make it smaller, and the rate is the lowest that levies all there is. The cause that's given for a shortfall is true of the bills, and the caps are only blamed if the target could be met without them.
+- The rate is never over the ceiling. It meets the target, and no lower rate at the chosen precision does. Otherwise the shortfall is exactly what's missing, no allowed rate would make it smaller, and the rate is the lowest that levies as much as any of them.
+- Every shortfall has a cause. The ceiling is one just when a rate over it would bring in more. It's the only one just when some rate would meet the target, and the report then has the lowest such rate. A ceiling that allows the rate that would be set without it changes neither the rate nor the shortfall.
+- Any other cause is true of the bills at the rate that's named for it. The caps are only blamed if some rate, allowed or not, would meet the target without them.
 - The report's bills, totals, levy and revenue are those of the rate that it announces, rounded as above.
 - Last year's bill is the one that was entered, or else last year's rate on the old taxable value. Caps, last year's totals and the revenue-neutral rate all start from that bill.
 - Each group's total is its bill times its number of properties, and the totals add up to the levy to the cent, in both years.
-- No bill breaks its cap, or is more than the rate asks. A bill is less than the rate asks only if one more cent would break its cap, so a cap never takes it below last year's.
+- A property that paid nothing last year pays all that the rate asks, and is never marked as capped. No cap holds any bill at $0.
+- No other bill breaks its cap, and none is more than the rate asks. A bill is less than the rate asks only if one more cent would break its cap, so a cap never takes it below last year's.
 - The revenue-neutral rate is the lowest at that precision that levies as much as last year, and is missing only if none does.
 - A group's bills are at their cap from the rate that the report gives for it, and at no lower rate at that precision. It has no such rate just when they never get there, or it has nothing to tax.
 - Each reason on a sample bill has the size that's described above, and they add up to its change. A value, an exemption or a rate that didn't change is never a reason, and none counts in the wrong direction.
 - The rate without caps, its levy and **Moved by caps** are as described above. That rate is never above the answer. A group is only shown to gain if its own cap holds its bills down, and if no cap holds any down, nothing is moved.
-- The headline's counts are the number of properties, and the number whose bill is higher than last year's.
+- The counts are the number of properties that were billed last year, the number of those whose bill is higher now, and the number of others that get a bill.
 
-Two more are proved outside the rules. No typed entry causes a panic or takes a budget past its limits, and the chart's scale reaches the new, revenue-neutral and last year's rates.
+Three more are proved outside the rules. No typed entry causes a panic or takes a budget past its limits, the chart's scale reaches the new, revenue-neutral and last year's rates, and the code behind **Print** calls the browser's print.
 
 ## What's only tested
 
 The proofs begin with a budget and end with its report. What comes before and after is tested.
 
-- **Entries:** that what's typed is read as the number that was meant, and changes only its own figure. Saving, undo, and the questions that are asked before work is dropped are tested too.
+- **Entries:** that what's typed is read as the number that was meant, and changes only its own figure. Saving, undo, and the questions that are asked before work is dropped are tested too, and so is a click on each kind of control straight after an entry, apart from **Print** and the selects, which were tried by hand.
 - **Words and figures on the page:** that each of the report's figures is written correctly beside the right label, and the sentences around them. Page tests read them back for a town that was worked out by hand, in site/src/fixtures.tests, and for a dozen generated cities.
-- **What's worked out for display:** percentages, what's left over, each group's change, the total of **Moved by caps**, what the revenue-neutral rate would levy, the gain in value that a lower rate makes up for, the sum that one step lower would miss by, and what last year's levy would bring in.
-- **The drawing:** the chart, the bars, and the climb.
-- **Printing:** with print styles at a sheet's width, the figures are the screen's, the entries are those that counted, and 50 groups with long names aren't cut off. No test sees where the sheets break, or that **Print** opens the browser's dialog. Chromium's PDFs of 8 and 50 groups, and the button's call to print, were checked by hand.
+- **What's worked out for display:** percentages, what's left over, whether a tried rate is over the ceiling, each group's change, the total of **Moved by caps**, what the revenue-neutral rate would levy, the gain in value that a lower rate makes up for, the sum that one step lower would miss by, and what last year's levy would bring in.
+- **The drawing:** the chart, the bars, and the climb, and in Chromium that names and figures fit at 1,280 pixels and on a phone.
+- **Printing:** with print styles at a sheet's width, the figures are the screen's, the entries are those that counted, and 50 groups with long names aren't cut off. A click on **Print** is tested to reach the code that calls the browser's print. No test sees the dialog itself, or where the sheets break.
 
 The whole report is also compared with a plain model, in site/src/model.tests, on thousands of generated budgets of every precision. At whole mills the model tries every rate. At finer precisions it tries every mill, and then the finer rates within the last one.
 
-To check the tests, 126 mistakes were once planted in the page's code, one at a time, and tests were added for those that got through. The tests and proofs now catch all but a miswired **Print** button. Of the last 20, which no test had been written for, they first caught 12, so a new slip in the page's details could still get past.
+To check the tests, 126 mistakes were once planted in the page's code, one at a time, and tests were added for those that got through. The last of them, a miswired **Print** button, is now caught too. Of the last 20, which no test had been written for, they first caught 12, so a new slip in the page's details could still get past.
 
 ## What's checked as it runs
 
