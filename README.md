@@ -8,19 +8,38 @@ A budget calculator for a city after a revaluation. It finds the lowest tax rate
 
 Pick a made-up city or a blank one under **Start from**. Edit the budget and the groups, and press Enter, leave a field or click any control to make its entry count. Amounts can be written as `250,000` or `1.2m`. **Climb from zero**, or the slider, shows each group meeting its cap. An arrow key moves the slider about a pixel, and with Shift one step. Below that are a sample bill for each group, and who carries the change.
 
-The browser keeps one budget, for all of its tabs. Undo lasts until a reload, or a change in another tab. So the page asks before an example replaces your own budget, and the browser asks before you leave with an entry that isn't saved.
+**Load a roll**, with the groups, replaces them with the assessor's parcels from a CSV file. **Find a parcel** then explains any one bill, and **Download bills** gives them all.
 
-## A question for the owner
-
-**Should the headline blame the caps if lifting them would only run into the ceiling?** Port Merrin with a $50 million target and a ceiling of 25 is such a case. No higher rate would bring in more, so the headline blames the caps, as it does with no ceiling. The sentence below it adds that with no caps the target would still need a rate over the ceiling. The alternative is to name both in the headline.
+The browser keeps one budget, for all of its tabs. Undo lasts until a reload, or a change in another tab. So the page asks before an example or a roll replaces your own budget's groups, and the browser asks before you leave with an entry that isn't saved.
 
 ## Rules that must always hold
 
 - The rate is never over the ceiling, and is the lowest at the chosen precision that meets the target, or else the exact shortfall is stated, with a true cause.
 - No bill breaks its cap, and no cap holds a property at $0 because it paid nothing last year.
-- The groups' totals add up to the levy to the cent.
+- The groups' totals add up to the levy to the cent. Every loaded parcel is billed exactly once, and the downloaded bills add up to the same totals.
+- A refused file changes nothing.
 - The page gives no cause that isn't one, and no sum as "the same" as another unless it is.
 - An analyst's budget isn't replaced, and a typed entry isn't dropped by leaving the page, without a question.
+
+## Loading a roll
+
+- The file has a row for each parcel. Its first row names the columns, in any order or case: Parcel, Group, Old value and New value, and if wanted Old exemption, New exemption and Last bill. None of those may come twice. Other columns and empty rows are ignored.
+- Amounts are read as in the groups' table, so only New value can't be blank. Parcel numbers and group names are text, matched exactly apart from surrounding spaces. Neither may be blank, and no parcel may come twice.
+- A roll has 1 to 50,000 parcels, in up to 50 groups. A group's old values, its new values and its entered last bills may each total $5 trillion.
+- A file with anything wrong is refused whole. The page counts the bad rows, and gives every fault of the first ten, by the spreadsheet's row numbers. A row with something past the last column is bad, since a stray comma may have moved its figures. A misplaced quote, or a 50,001st parcel, ends the reading, and is then the only reason given.
+- The file may be in UTF-8, or else is taken to be in Windows-1252, as Excel saves it. Its cells may be parted by commas, semicolons or tabs.
+- A good file replaces only the groups, in order of first appearance, as one step of Undo. Like **Start from**, it asks first unless the budget is an unchanged example.
+- Each group takes the cap of the first old group with its name. Those with no match get no cap, and the tab that loaded them names them until they get one, or it's reloaded.
+- The roll is saved with the budget. A browser has room for about 5 million characters, and a parcel takes its number and about 60 more. If it can't be kept, the page says so, and goes on working with it.
+
+## Loaded groups
+
+- Each parcel is billed by the same rules as a typed property, from its own figures and its group's cap.
+- A loaded group can be renamed, capped or removed. Its other figures are totals. Exemptions are totaled as entered, and last bills as entered or worked out.
+- The climb says how many of a capped group's parcels are at their cap. The group as a whole gets its lock, and its paler layer in the chart, once every parcel that has something to tax is there.
+- Its sample bill is a real parcel: of those billed last year, or of all if none was, the middle one by new value. Ties are in file order, and of two middle ones it's the earlier.
+- **Find a parcel** shows a bill at the answer's rate, and follows later changes. It's on the page while there are parcels, or a number in its field.
+- **Download bills** is at the answer's rate, wherever the slider is. Parcels come in file order, and then each typed group as one row of totals. Text that a spreadsheet could run as a formula gets a `'` before it. The file is UTF-8 with a byte-order mark, which Excel needs.
 
 ## First bills
 
@@ -37,16 +56,17 @@ The browser keeps one budget, for all of its tabs. Undo lasts until a reload, or
 
 ## Where the spec was silent
 
-- A group is a number of identical properties. To model a spread of values, split it into several.
+- A typed group is a number of identical properties. For a spread of values, load a roll.
 - A cap limits the rise in a bill, and not in an assessed value.
 - Last year's bill is last year's rate on the old taxable value, unless another is entered.
 - A bill is rounded to the nearest cent. A cap's limit and the sum collected are rounded down.
-- The revenue-neutral rate is the lowest that levies as much as last year, under this year's exemptions and caps. It counts new construction, and takes collection to be the same in both years. The page gives what it would levy, since with few decimals that can be far more.
+- The revenue-neutral rate is the lowest that levies as much as last year, under this year's exemptions and caps. It counts new construction, and takes collection to be the same in both years. The page gives what it would levy, since with few decimals that can be far more. If there is such a rate, a sentence under the headline says whether the answer is above, at or below it.
 - A bill's reasons are found by swapping last year's facts for this year's one at a time: the plain rate's bill for one that was entered, then the value, the exemption and the rate, and last the cap. Another order would divide the same change differently.
 - The rate without caps is the lowest that would meet the target if nobody had one or, under a shortfall, levy as much as the answer. **Moved by caps** is a group's total less what it would pay at that rate with no cap. Both rates are at the chosen precision, so the column adds up to the gap between their levies.
 - No rate is over 100% of taxable value, even with no ceiling.
 - A sum that could be misread is refused, such as `2,5` or `250.000`.
-- A refused entry stays in its field until it's mended or given up, or another city comes up, by **Start from**, Undo or Redo. A budget that another tab saves counts as another city if its name differs.
+- A refused entry stays in its field until it's mended or given up, or another city comes up, by **Start from**, Undo or Redo. A budget that another tab saves counts as another city if its name differs. When another roll comes up, only the groups' refused entries are dropped.
+- On paper, the unit and decimals are plain text, and nothing invites a choice or a click.
 - At 1,280 pixels wide, no name, count or column is cut off or has to be scrolled to. Names wrap, and the groups' table is drawn smaller if its amounts are very long.
 - There can be 50 groups, each of up to 10 million properties and $5 trillion.
 
