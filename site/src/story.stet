@@ -49,6 +49,12 @@ pub fn first_bills(report: Report) -> Text? {
   }
 }
 
+pub fn against_neutral(report: Report) -> Text? {
+  (rate, neutral) = (report.answer.rate, try report.neutral_rate)
+  side = if rate > neutral { "above" } else if rate < neutral { "below" } else { "at" }
+  "The rate is {side} the revenue-neutral rate of {show.rate(neutral, report.budget.precision)}."
+}
+
 // Says why the answer is the answer.
 pub fn reasoning(report: Report) -> Text {
   budget = report.budget

@@ -44,6 +44,17 @@ test "a first bill isn't a rise, and a property that never pays isn't counted at
   expect first_bills(Report.of(Budget { ..budget, target: 0 })) is none
 }
 
+test "the rate is set beside the revenue-neutral rate, if there is one" {
+  // The town's neutral rate brings in $237,504.94, and each step $7.22.
+  (target, side) = each((237_497, "below"), (237_504, "at"), (237_505, "above"))
+  expect against_neutral(needing(Amount(target)))
+    == "The rate is {side} the revenue-neutral rate of 8.027."
+
+  var budget = capped_town(0)
+  budget.roll.groups[0].typical.now.exemption = 300_000
+  expect against_neutral(Report.of(budget)) is none
+}
+
 test "a shortfall is stated, with its cause" {
   capped = Report.of(capped_town(300_000))
   expect headline(capped) == "The caps leave Testbury $44,450 short."

@@ -8,6 +8,7 @@ pub view Answer(report: Report) {
     <hgroup role="status">
       <h2>{story.headline(report)}</h2>
       <p>{story.reasoning(report)}</p>
+      if story.against_neutral(report) is some(sentence) { <p class="neutral">{sentence}</p> }
       if story.first_bills(report) is some(sentence) { <p class="first-bills">{sentence}</p> }
     </hgroup>
     <div class="figures">

@@ -46,6 +46,7 @@ fn expect_answer(tab: BrowserTab, report: Report) {
       + money((report.revenue - budget.target).abs()),
   ]
   var sentences: List<Text> = [story.headline(report), story.reasoning(report)]
+  if story.against_neutral(report) is some(sentence) { sentences.push(sentence) }
   if story.first_bills(report) is some(sentence) { sentences.push(sentence) }
   expect tab.texts(css(".answer hgroup > *")) == sentences
 }

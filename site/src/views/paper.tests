@@ -29,7 +29,7 @@ test "a printout has the screen's figures, and none of its controls" {
   figures = css(".answer :is(h2, p, dd), .readout, .due, .state, .amount, #burden .figure")
   controls = css(".masthead button, aside a, #climb :is(button, input), #groups button")
   on_screen = tab.texts(figures)
-  expect on_screen.size == 47 and tab.is_visible(controls)
+  expect on_screen.size == 48 and tab.is_visible(controls)
 
   put_on_paper(tab)
   expect tab.texts(figures) == on_screen and not tab.is_visible(controls)
