@@ -118,14 +118,13 @@ pub fn effect_of_caps(report: Report) -> Text {
 }
 
 // The rule of thumb that explains a rising bill under a falling rate.
-pub fn break_even(report: Report) -> Text {
+pub fn break_even(report: Report) -> Text? {
   (last_rate, rate) = (report.budget.roll.last_rate, report.answer.rate)
-  invitation = "Choose a group to see what moved its bill."
-  if rate == 0 or rate >= last_rate { return invitation }
+  if rate == 0 or rate >= last_rate { return none }
 
   growth = (F64(last_rate - rate) * 100.0 / F64(rate)).to_fixed(1).with_commas()
   rule = "The lower rate makes up for a gain of about {growth}% in taxable value. A property that "
     + "gained more is asked for more, up to its cap."
-  if report.lines.all(line => line.bill.catch_up == 0) { return "{rule} {invitation}" }
-  "{rule} That leaves out the catching up from a last bill that was entered. {invitation}"
+  if report.lines.all(line => line.bill.catch_up == 0) { return rule }
+  "{rule} That leaves out the catching up from a last bill that was entered."
 }

@@ -150,8 +150,7 @@ test "the caps are said to move nothing only if they move nothing for any group"
 }
 
 test "the rule of thumb is left out unless the rate falls, to more than zero" {
-  expect break_even(needing(each(0, 251_750, 259_350)))
-    == "Choose a group to see what moved its bill."
+  expect break_even(needing(each(0, 251_750, 259_350))) is none
 }
 
 test "the rule of thumb owns up to a last bill that breaks it" {
@@ -161,14 +160,14 @@ test "the rule of thumb owns up to a last bill that breaks it" {
   expect break_even(Report.of(budget))
     == "The lower rate makes up for a gain of about 11.1% in taxable value. A property that gained "
       + "more is asked for more, up to its cap. That leaves out the catching up from a last bill "
-      + "that was entered. Choose a group to see what moved its bill."
-  expect not break_even(Report.of(town())).contains("leaves out")
+      + "that was entered."
+  expect break_even(Report.of(town()))?.contains("leaves out") == false
 }
 
 test "a rule of thumb that's given outright holds for every bill" (seed: u32) {
   report = Report.of(drawn_city(seed))
-  rule = break_even(report)
-  if not rule.contains("makes up for") or rule.contains("leaves out") { return }
+  rule = break_even(report) else return
+  if rule.contains("leaves out") { return }
 
   percent = rule.cut_text("about ").1?.cut('%').0.replace(",", "").to_float() else never
   for line in report.lines {
@@ -183,7 +182,8 @@ test "a rule of thumb that's given outright holds for every bill" (seed: u32) {
 
 test "any budget's story can be told" (budget: Budget) {
   report = Report.of(budget)
-  told = [headline(report), reasoning(report), effect_of_caps(report), break_even(report)]
+  var told: List<Text> = [headline(report), reasoning(report), effect_of_caps(report)]
+  if break_even(report) is some(rule) { told.push(rule) }
   expect told.all(sentence => sentence.ends_with("."))
   expect headline(report).ends_with(" {show.dollars(report.answer.shortfall)} short.")
     == (report.revenue < budget.target)

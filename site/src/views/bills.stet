@@ -15,7 +15,13 @@ pub view Bills(report: Report) {
   shown = report.lines.first_where(line => line.group.id == @chosen) else first
 
   <section id="bills" aria-label="Sample bills">
-    <hgroup><h2>"Sample bills"</h2><p>{story.break_even(report)}</p></hgroup>
+    <hgroup>
+      <h2>"Sample bills"</h2>
+      <p>
+        if story.break_even(report) is some(rule) { "{rule} " }
+        <span class="screen-only">"Choose a group to see what moved its bill."</span>
+      </p>
+    </hgroup>
     <div class="samples">
       <tabs.Tabs
         id="samples"

@@ -41,8 +41,9 @@ test "a printout has the entries that were used, and not one that was refused" {
   expect tab.texts(css(".printed")).is_empty() and tab.is_visible(css(".field-error"))
 
   put_on_paper(tab)
-  expect not tab.is_visible(css("input, textarea, .field-error"))
-  expect tab.texts(css("aside .printed")) == ["Testbury", "$244,530", "95%", "10.000", "None"]
+  expect not tab.is_visible(css("input, textarea, select, .field-error"))
+  expect tab.texts(css("aside .printed"))
+    == ["Testbury", "$244,530", "95%", "10.000", "None", "per $1,000", "3"]
   expect tab.texts(css("#groups .printed")).chunks(8).map(row => row.join(" ")) == [
     "Homes 100 $200,000 $300,000 $20,000 $30,000 5% $1,800.00",
     "Shops 10 $500,000 $600,000 $0 $0 20% $5,000.00",
@@ -53,7 +54,22 @@ test "a printout has the entries that were used, and not one that was refused" {
 test "a ceiling is printed with the other entries" {
   tab = open_budget(Budget { ..town(), ceiling: 8.0005 })
   put_on_paper(tab)
-  expect tab.texts(css("aside .printed")).last() == "8.0005"
+  expect tab.texts(css("aside .printed"))[4] == "8.0005"
+}
+
+test "the unit and the decimals are printed as they were chosen" {
+  tab = open_budget(town())
+  tab.type("Quote rates", "per $100")
+  tab.type("Decimals", "5")
+  put_on_paper(tab)
+  expect tab.texts(css(".pair .printed")) == ["per $100", "5"]
+}
+
+test "a printout keeps the rule of thumb, and doesn't ask its reader to choose a group" {
+  tab = open_budget(town())
+  expect tab.screen().contains("up to its cap. Choose a group to see what moved its bill.")
+  put_on_paper(tab)
+  expect tab.screen().contains("up to its cap.") and not tab.screen().contains("Choose a group")
 }
 
 test "every group's sample bill is printed, though the list scrolls on a screen" {

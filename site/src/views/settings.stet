@@ -45,20 +45,24 @@ view PrecisionFields(precision: Precision) {
     <label>
       "Quote rates"
       <select
+        class="screen-only"
         value={precision.unit}
         on.change={desk.set_precision(Precision { ..precision, unit: value })}
       >
         for unit in Unit.all { <option value={unit.name}>{unit.label}</option> }
       </select>
+      <b class="printed">{precision.unit.label}</b>
     </label>
     <label>
       "Decimals"
       <select
+        class="screen-only"
         value={precision.places}
         on.change={desk.set_precision(Precision { ..precision, places: value })}
       >
         for places in 0..=6 { <option value="{places}">"{places}"</option> }
       </select>
+      <b class="printed">"{precision.places}"</b>
     </label>
   </div>
 }
