@@ -43,7 +43,7 @@ pub fn Column.enter(self, edit group: Group, text: Str) {
   }
 
   if not is_in_range(count, typical) { typed.refuse("A group can’t total over $5 trillion.") }
-  group = Group { id: group.id, name, count, typical }
+  group = Group { ..group, name, count, typical }
 }
 
 fn amount_or_zero(text: Str) -> Amount {

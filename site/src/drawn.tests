@@ -4,7 +4,7 @@ import random { Rng }
 import ./model { plain_revenue }
 import ./rules/amounts { Mills, Percent, Rate, Usd }
 import ./rules/budget { Budget, Precision, Unit }
-import ./rules/group { Assessment, Group, Property }
+import ./rules/group { Assessment, Group, Parcel, Property }
 import ./rules/roll { Roll }
 
 // A city that could be real, with every kind of entry in play. Its target is within a cent of what
@@ -15,6 +15,36 @@ pub fn drawn_city(seed: u32) -> Budget {
     Group { id, name: "Ward {id}", count: 1 + rng.below(3000), typical: drawn_property(edit rng) }
   })
 
+  drawn_budget(edit rng, groups)
+}
+
+// The same, with a few loaded groups whose parcels are mixed in the file, and perhaps a typed one.
+pub fn drawn_roll(seed: u32) -> Budget {
+  var rng = random.new(seed)
+  var members = List.filled(1 + rng.below(3), List<Parcel>())
+  for i in 0..members.size + rng.below(10) {
+    var property = drawn_property(edit rng)
+
+    // Some values are the same, so that the middle parcel is often one of a tie.
+    if rng.below(3) == 0 { property.now.value = 300_000 }
+    Property { before, now, billed, .. } = property
+    id = if i < members.size { i } else { rng.below(members.size) }
+    members[id].push(Parcel { number: "0{100 - i}", row: i + 2, before, now, billed })
+  }
+
+  var groups = List.filled_by(members.size, id => {
+    typical = Property { cap: drawn_property(edit rng).cap }
+    Group { id, name: "Ward {id}", typical, parcels: Frozen.of(members[id]) }
+  })
+
+  if rng.below(3) == 0 {
+    groups.push(Group { id: 7, name: "Wharf", count: 3, typical: drawn_property(edit rng) })
+  }
+
+  drawn_budget(edit rng, groups)
+}
+
+fn drawn_budget(edit rng: Rng, groups: List<Group>) -> Budget {
   var budget = Budget {
     name: "Chance",
     target: 0,

@@ -1,5 +1,5 @@
 import json
-import ./drawn { drawn_city }
+import ./drawn { drawn_city, drawn_roll }
 import ./fixtures { town }
 import ./rules/group { Assessment, Group, Property }
 
@@ -60,4 +60,8 @@ test "a group may total $5 trillion, and not a cent more" {
 
 test "a saved budget reads back the same" (budget: Budget) {
   expect json.try_decode<Budget>(json.encode(budget)) == budget
+}
+
+test "and so does a saved roll" (seed: u32) {
+  expect json.try_decode<Budget>(json.encode(drawn_roll(seed))) == drawn_roll(seed)
 }

@@ -3,8 +3,8 @@
 import ./rules/amounts { Mills, Usd }
 import ./rules/bill { Bill }
 import ./rules/budget { Answer, Budget }
-import ./rules/group { Property }
-import ./rules/report { Line, Report }
+import ./rules/group { Group, Property, Sample }
+import ./rules/report { Line, Report, Tally }
 
 const highest_rate = 1_000_000_000
 
@@ -33,12 +33,71 @@ fn plain_due(budget: Budget, property: Property, rate: Int) -> Int {
   if plain_limit(budget, property) is some(limit) and limit < asked { limit } else { asked }
 }
 
+// A parcel, or a typed group's properties. All but the cap is its own.
+pub data Payer { number: Text?, row: Int, count: Int, property: Property }
+
+pub fn plain_payers(group: Group) -> List<Payer> {
+  parcels = group.parcels
+    else return [Payer { number: none, row: 0, count: group.count, property: group.typical }]
+  parcels.value.map(it => {
+    property = Property {
+      before: it.before,
+      now: it.now,
+      billed: it.billed,
+      cap: group.typical.cap,
+    }
+
+    Payer { number: it.number, row: it.row, count: 1, property }
+  })
+}
+
+fn plain_total(group: Group, cents: fn(Property) -> Int) -> Int {
+  plain_payers(group).sum(payer => cents(payer.property) * payer.count)
+}
+
 pub fn plain_levy(budget: Budget, rate: Int) -> Int {
-  budget.roll.groups.sum(group => plain_due(budget, group.typical, rate) * group.count)
+  budget.roll.groups.sum(group => plain_total(group, it => plain_due(budget, it, rate)))
 }
 
 fn plain_uncapped_levy(budget: Budget, rate: Int) -> Int {
-  budget.roll.groups.sum(group => plain_asked(group.typical, rate) * group.count)
+  budget.roll.groups.sum(group => plain_total(group, it => plain_asked(it, rate)))
+}
+
+pub fn plain_at_cap(budget: Budget, group: Group, rate: Int) -> Int {
+  plain_total(group, it => if plain_limit(budget, it) == plain_due(budget, it, rate) {
+    1
+  } else {
+    0
+  })
+}
+
+// The middle one is the one with as many before it as after it, or with one fewer.
+fn plain_sample(budget: Budget, group: Group) -> Sample {
+  var payers = plain_payers(group).filter(it => plain_last_bill(budget, it.property) > 0)
+  if payers.is_empty() { payers = plain_payers(group) }
+  for i, payer in payers {
+    value = payer.property.now.value
+    before = payers[..i].count(it => it.property.now.value <= value)
+      + payers[i + 1..].count(it => it.property.now.value < value)
+    after = payers.size - 1 - before
+    if after - before is 0 | 1 {
+      return Sample { number: payer.number, property: payer.property }
+    }
+  }
+
+  never
+}
+
+pub fn plain_tally(budget: Budget, rate: Int) -> Tally {
+  var tally = Tally { billed: 0, rising: 0, first: 0 }
+  for payer in budget.roll.groups.flat_map(plain_payers) {
+    (last, due) = (plain_last_bill(budget, payer.property), plain_due(budget, payer.property, rate))
+    if last > 0 { tally.billed += payer.count }
+    if last > 0 and due > last { tally.rising += payer.count }
+    if last == 0 and due > 0 { tally.first += payer.count }
+  }
+
+  tally
 }
 
 fn plain_collected(budget: Budget, levy: Int) -> Int {
@@ -104,16 +163,17 @@ pub fn plain_report(budget: Budget) -> Report {
     first_rate(budget, it => will_do(budget, plain_uncapped_levy(budget, it), most)) else never
 
   lines = groups.map(group => {
-    bill = plain_bill(budget, group.typical, rate)
-    limit = plain_limit(budget, group.typical)
-    is_taxed = group.typical.now.value > group.typical.now.exemption
-    cap_rate = first_rate(budget, it => is_taxed and limit == plain_due(budget, group.typical, it))
+    sample = plain_sample(budget, group)
+    total = plain_total(group, it => plain_due(budget, it, rate))
+    taxed = plain_total(group, it => if it.now.value > it.now.exemption { 1 } else { 0 })
+    cap_rate = first_rate(budget, it => taxed > 0 and plain_at_cap(budget, group, it) == taxed)
     Line {
       group,
-      bill,
-      last_total: bill.last * group.count,
-      total: bill.due * group.count,
-      shift: (bill.due - Usd.units(plain_asked(group.typical, uncapped_rate))) * group.count,
+      sample,
+      bill: plain_bill(budget, sample.property, rate),
+      last_total: Usd.units(plain_total(group, it => plain_last_bill(budget, it))),
+      total: Usd.units(total),
+      shift: Usd.units(total - plain_total(group, it => plain_asked(it, uncapped_rate))),
       cap_rate: cap_rate.map(it => Mills.units(it)),
     }
   })

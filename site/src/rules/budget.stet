@@ -165,18 +165,19 @@ pub fn Budget.is_reachable_without_caps(self, rate: Rate) -> Bool {
   @roll.without_caps().levy(rate) >= levy_needed(@target, @collection)
 }
 
-// The lowest rate at which a group's bills are at their cap, or none if they never get there.
+// The lowest rate at which all of a group's taxed properties are at their cap, or none if they
+// never are.
 pub fn Budget.cap_rate(self, group: Group) -> Rate? {
   claim if result is some(rate) { @can_quote(rate) }
 
   // Its bills are at their limit from this rate on, and at no rate below it.
   claim every other: Rate {
-    is_at_limit = group.typical.now.taxable() > 0
-      and group.typical.limit(@roll.last_rate) == group.typical.bill(@roll.last_rate, other)
-    if @can_quote(other) { is_at_limit == (result is some(rate) and rate <= other) }
+    if @can_quote(other) {
+      group.is_at_cap(@roll.last_rate, other) == (result is some(rate) and rate <= other)
+    }
   }
 
-  limit = try group.typical.limit(@roll.last_rate)
-  alone = Roll { last_rate: @roll.last_rate, groups: [Group { ..group, count: 1 }] }
-  alone.lowest_rate(@precision.step(), limit)
+  if not group.is_at_cap(@roll.last_rate, max_rate) { return none }
+  alone = Roll { last_rate: @roll.last_rate, groups: [group] }
+  alone.lowest_rate(@precision.step(), alone.levy(max_rate))
 }

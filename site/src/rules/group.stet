@@ -1,8 +1,9 @@
-// A group of like properties, and the bill that each of them gets.
+// A group of properties, and the bill that each of them gets.
 import json { Json }
 import ./amounts { Amount, Cap, Rate, Usd, max_amount, raised_by, tax }
 
 pub const max_groups = 50
+pub const max_parcels = 50_000
 
 pub type GroupId = Int where 0 <= it < max_groups
 pub type Count = Int where 1 <= it <= 10_000_000
@@ -73,27 +74,111 @@ pub fn Property.bill(self, last_rate: Rate, rate: Rate) -> Amount {
   min(asked, @limit(last_rate) else asked)
 }
 
+pub fn Property.is_at_cap(self, last_rate: Rate, rate: Rate) -> Bool {
+  claim result == (@now.taxable() > 0 and @limit(last_rate) == @bill(last_rate, rate))
+
+  @limit(last_rate) is some(limit) and tax(@now.taxable(), rate) >= limit
+}
+
+// One property of the assessor's roll. `row` is where it stood in the file. Its cap is its group's.
+pub data Parcel {
+  number: Text,
+  row: Int,
+  before: Assessment,
+  now: Assessment,
+  billed: Amount? = none,
+}
+
+// It's saved without its fields' names, so that the largest roll fits in a browser's storage.
+pub Parcel is StandIn {
+  fn stand_in(self) -> (Text, Int, Amount, Amount, Amount, Amount, Amount?) {
+    (@number, @row, @before.value, @before.exemption, @now.value, @now.exemption, @billed)
+  }
+
+  fn from_stand_in(take saved: (Text, Int, Amount, Amount, Amount, Amount, Amount?)) -> Parcel? {
+    (number, row, old_value, old_exemption, value, exemption, billed) = saved
+    before = Assessment { value: old_value, exemption: old_exemption }
+    Parcel { number, row, before, now: Assessment { value, exemption }, billed }
+  }
+}
+
+pub fn Parcel.under(self, cap: Cap?) -> Property {
+  claim result.before == @before and result.now == @now and result.billed == @billed
+  claim result.cap == cap
+
+  Property { before: @before, now: @now, cap, billed: @billed }
+}
+
 // Whether this many of a property come to no more than the largest amount.
 pub fn is_in_range(count: Count, property: Property) -> Bool {
   largest = max(max(property.before.value, property.now.value), property.billed else 0)
   i128(largest.units) * count <= max_amount.units
 }
 
-// `count` properties, each of which is billed as `typical` is.
+// A group's parcels are in the file's order, and have the limits that a typed group has.
+pub type Parcels = List<Parcel>
+  where 1 <= it.size <= max_parcels
+    and it.sum(parcel => i128(parcel.before.value.units)) <= max_amount.units
+    and it.sum(parcel => i128(parcel.now.value.units)) <= max_amount.units
+    and it.sum(parcel => i128((parcel.billed else 0).units)) <= max_amount.units
+
+// A typed group is `count` properties, each of which is billed as `typical` is. A loaded group has
+// `parcels` in their place, and takes only its cap from `typical`. Every step of Undo shares them.
 pub data Group is Json {
   key id: GroupId,
   name: Text,
   count: Count = 1,
   typical: Property = Property {},
+  parcels: Frozen<Parcels>? = none,
 } where is_in_range(count, typical)
 
-pub fn Group.last_total(self, last_rate: Rate) -> Amount { @typical.last_bill(last_rate) * @count }
+pub fn Group.is_loaded(self) -> Bool { @parcels is not none }
+
+// Adds up an amount over every one of the group's properties.
+pub fn Group.sum(self, amount: fn(Property) -> Usd) -> Usd {
+  parcels = @parcels else return amount(@typical) * @count
+  parcels.value.sum(parcel => amount(parcel.under(@typical.cap)))
+}
+
+pub fn Group.count_where(self, is_counted: fn(Property) -> Bool) -> Int {
+  parcels = @parcels else return if is_counted(@typical) { @count } else { 0 }
+  parcels.value.count(parcel => is_counted(parcel.under(@typical.cap)))
+}
+
+pub fn Group.all(self, is_so: fn(Property) -> Bool) -> Bool {
+  parcels = @parcels else return is_so(@typical)
+  parcels.value.all(parcel => is_so(parcel.under(@typical.cap)))
+}
+
+pub fn Group.size(self) -> Int { @parcels?.value.size else @count }
+
+pub fn Group.last_total(self, last_rate: Rate) -> Usd { @sum(it => it.last_bill(last_rate)) }
 
 pub fn Group.total(self, last_rate: Rate, rate: Rate) -> Amount {
-  @typical.bill(last_rate, rate) * @count
+  @sum(it => it.bill(last_rate, rate))
 }
 
 // What the group would pay if it had no cap.
-pub spec fn Group.uncapped_total(self, rate: Rate) -> Usd {
-  tax(@typical.now.taxable(), rate) * @count
+pub fn Group.uncapped_total(self, rate: Rate) -> Amount { @sum(it => tax(it.now.taxable(), rate)) }
+
+pub fn Group.is_taxed(self) -> Bool { not @all(it => it.now.taxable() == 0) }
+
+// Whether it has something to tax, and every property that has is at its cap.
+pub fn Group.is_at_cap(self, last_rate: Rate, rate: Rate) -> Bool {
+  @is_taxed() and @all(it => it.now.taxable() == 0 or it.is_at_cap(last_rate, rate))
+}
+
+// The property whose bill is shown for a group. It has a number if it's a parcel.
+pub data Sample { number: Text?, property: Property }
+
+// A loaded group's is the middle parcel by new value, of those that were billed last year if any
+// was. Ties are in the file's order, and of two middle ones it's the earlier.
+pub fn Group.sample(self, last_rate: Rate) -> Sample {
+  parcels = @parcels else return Sample { number: none, property: @typical }
+  var ranked = parcels.value.filter(parcel => parcel.under(none).last_bill(last_rate) > 0)
+  if ranked.is_empty() { ranked = parcels.value }
+  ranked.sort_by(parcel => parcel.now.value)
+
+  middle = ranked[(ranked.size - 1) / 2]
+  Sample { number: middle.number, property: middle.under(@typical.cap) }
 }

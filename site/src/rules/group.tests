@@ -33,3 +33,30 @@ test "a group's total is made of bills that were rounded one by one" {
   shed = Property { now: Assessment { value: 1000 } }
   expect Group { id: 0, name: "Sheds", count: 1000, typical: shed }.total(10, 1.005) == 1010
 }
+
+// Each parcel is given as its old and new values, and is numbered by its place.
+fn loaded(values: [(Amount, Amount)]) -> Group {
+  parcels = List.filled_by(values.size, i => {
+    (before, now) = (Assessment { value: values[i].0 }, Assessment { value: values[i].1 })
+    Parcel { number: "{i}", row: i + 2, before, now }
+  })
+
+  Group { id: 0, name: "Homes", typical: Property { cap: 5 }, parcels: Frozen.of(parcels) }
+}
+
+test "a cap bites parcel by parcel, so a group pays less than its average would" {
+  homes = loaded([(100_000, 150_000), (100_000, 50_000)])
+  expect homes.last_total(10) == 2000 and homes.uncapped_total(10) == 2000
+  expect homes.total(10, 10) == 1550
+  expect homes.count_where(it => it.is_at_cap(10, 10)) == 1
+  expect not homes.is_at_cap(10, 20.999) and homes.is_at_cap(10, 21)
+}
+
+test "the sample is the middle parcel of those billed last year, or the earlier of two" {
+  expect loaded([(100, 30), (100, 10), (100, 20)]).sample(10).number == "2"
+  expect loaded([(100, 40), (100, 30), (100, 20), (100, 10)]).sample(10).number == "2"
+  expect loaded([(100, 20), (100, 20), (100, 20), (100, 20)]).sample(10).number == "1"
+
+  mostly_new = loaded([(0, 10), (0, 20), (100, 30)])
+  expect mostly_new.sample(10).number == "2" and mostly_new.sample(0).number == "1"
+}

@@ -1,23 +1,33 @@
 // Everything that the page says about a budget, worked out in one place.
-import ./amounts { Rate, Usd, max_rate }
+import ./amounts { Cap, Rate, Usd, max_rate }
 import ./bill { Bill }
 import ./budget { Answer, Budget }
-import ./group { Group, max_groups }
+import ./group { Group, Property, Sample, max_groups }
 import ./roll { full_levy_fills_each_bill, gaps_add_up, levy_never_falls }
 
-// One group at the answer's rate. `shift` is how much more it pays than it would if nobody had a
-// cap, and the rate were set to raise the same sum.
-pub data Line { group: Group, bill: Bill, last_total: Usd, total: Usd, shift: Usd, cap_rate: Rate? }
+// One group at the answer's rate. `bill` is its sample's. `shift` is how much more the group pays
+// than it would if nobody had a cap, and the rate were set to raise the same sum.
+pub data Line {
+  group: Group,
+  sample: Sample,
+  bill: Bill,
+  last_total: Usd,
+  total: Usd,
+  shift: Usd,
+  cap_rate: Rate?,
+}
 
 fn Line.of(group: Group, budget: Budget, rate: Rate, uncapped_rate: Rate) -> Line {
   last_rate = budget.roll.last_rate
   total = group.total(last_rate, rate)
+  sample = group.sample(last_rate)
   Line {
     group,
-    bill: Bill.of(group.typical, last_rate, rate),
+    sample,
+    bill: Bill.of(sample.property, last_rate, rate),
     last_total: group.last_total(last_rate),
     total,
-    shift: total - amounts.tax(group.typical.now.taxable(), uncapped_rate) * group.count,
+    shift: total - group.uncapped_total(uncapped_rate),
     cap_rate: budget.cap_rate(group),
   }
 }
@@ -64,18 +74,18 @@ pub fn Report.of(budget: Budget) -> Report {
   claim result.lines.sum(line => line.last_total) == result.last_levy
 
   // Each bill is at the announced rate, and is set beside the one that its cap starts from.
-  claim every line in result.lines { line.bill == Bill.of(line.group.typical, last_rate, rate) }
-  claim every line in result.lines { line.bill.due == line.group.typical.bill(last_rate, rate) }
-  claim every line in result.lines { line.bill.last == line.group.typical.last_bill(last_rate) }
+  claim every line in result.lines { line.sample == line.group.sample(last_rate) }
+  claim every line in result.lines { line.bill == Bill.of(line.sample.property, last_rate, rate) }
+  claim every line in result.lines { line.bill.due == line.sample.property.bill(last_rate, rate) }
+  claim every line in result.lines { line.bill.last == line.sample.property.last_bill(last_rate) }
 
   // A taxed group is marked as capped at just those rates at which its bills are at their limit.
   claim every line in result.lines { line.cap_rate == budget.cap_rate(line.group) }
   claim every line in result.lines {
     every other: Rate {
-      property = line.group.typical
-      is_at_limit =
-        property.now.taxable() > 0 and property.limit(last_rate) == property.bill(last_rate, other)
-      if budget.can_quote(other) { line.is_capped_at(other) == is_at_limit }
+      if budget.can_quote(other) {
+        line.is_capped_at(other) == line.group.is_at_cap(last_rate, other)
+      }
     }
   }
 
@@ -84,12 +94,23 @@ pub fn Report.of(budget: Budget) -> Report {
     line.cap_rate is none or line.group.uncapped_total(max_rate) > 0
   }
 
-  // Each total is made of the bills that are shown, and none of those breaks its cap.
-  claim every line in result.lines { line.total == line.bill.due * line.group.count }
-  claim every line in result.lines { line.last_total == line.bill.last * line.group.count }
+  // Each total is made of its properties' own bills, and none of those breaks the group's cap.
+  claim every line in result.lines { line.total == line.group.sum(it => it.bill(last_rate, rate)) }
   claim every line in result.lines {
-    if line.bill.last > 0 and line.group.typical.cap is some(cap) {
-      line.bill.due.units * 10_000 <= line.bill.last.units * (10_000 + cap.units)
+    line.last_total == line.group.sum(it => it.last_bill(last_rate))
+  }
+
+  claim every line in result.lines {
+    if line.group.typical.cap is some(cap) {
+      line.group.all(it => is_within_cap(it.last_bill(last_rate), it.bill(last_rate, rate), cap))
+    }
+  }
+
+  // A typed group's totals are made of the bill that's shown.
+  claim every line in result.lines {
+    if not line.group.is_loaded() {
+      line.total == line.bill.due * line.group.count
+        and line.last_total == line.bill.last * line.group.count
     }
   }
 
@@ -110,8 +131,11 @@ pub fn Report.of(budget: Budget) -> Report {
 
   // Only a group whose own bills are held down is said to gain by the caps, and if nobody's are,
   // nobody is said to pay for them.
-  claim every line in result.lines { line.shift >= 0 or line.bill.cap < 0 }
-  claim if result.lines.all(line => line.bill.cap == 0) {
+  claim every line in result.lines {
+    line.shift >= 0 or line.total < line.group.uncapped_total(rate)
+  }
+
+  claim if result.lines.all(line => line.total == line.group.uncapped_total(rate)) {
     every line in result.lines { line.shift == 0 }
   }
 
@@ -136,6 +160,11 @@ pub fn Report.of(budget: Budget) -> Report {
   }
 }
 
+// A property that paid nothing last year has no cap to break.
+pub spec fn is_within_cap(last: Usd, due: Usd, cap: Cap) -> Bool {
+  last == 0 or due.units * 10_000 <= last.units * (10_000 + cap.units)
+}
+
 // How many properties were billed last year, how many of those pay more now, and how many others
 // get a first bill.
 pub data Tally { billed: Int, rising: Int, first: Int }
@@ -144,24 +173,33 @@ pub fn Report.tally(self) -> Tally {
   claim never panics
   claim terminates
 
-  spec paid = @lines.filter(line => line.bill.last > 0)
-  spec risen = paid.filter(line => line.bill.due > line.bill.last)
-  spec new = @lines.filter(line => line.bill.last == 0 and line.bill.due > 0)
-  claim result.billed == paid.sum(line => line.group.count)
-  claim result.rising == risen.sum(line => line.group.count)
-  claim result.first == new.sum(line => line.group.count)
+  spec before = @budget.roll.last_rate
+  spec now = @answer.rate
+  claim result.billed == @count_where(it => it.last_bill(before) > 0)
+  claim result.rising == @count_where(it => 0 < it.last_bill(before) < it.bill(before, now))
+  claim result.first == @count_where(it => 0 == it.last_bill(before) < it.bill(before, now))
 
   // "No bill rises" and "every bill rises" are only said when they're so of last year's payers.
-  claim (result.rising == 0) == paid.all(line => line.bill.due <= line.bill.last)
-  claim (result.rising == result.billed) == paid.all(line => line.bill.due > line.bill.last)
+  claim (result.rising == 0)
+    == @all(it => it.last_bill(before) == 0 or it.bill(before, now) <= it.last_bill(before))
+  claim (result.rising == result.billed)
+    == @all(it => it.last_bill(before) == 0 or it.bill(before, now) > it.last_bill(before))
 
-  billed = @lines.filter(line => line.bill.last > 0)
-  first = @lines.filter(line => line.bill.last == 0 and line.bill.due > 0)
+  (last_rate, rate) = (@budget.roll.last_rate, @answer.rate)
   Tally {
-    billed: billed.sum(line => line.group.count),
-    rising: billed.filter(line => line.bill.change() > 0).sum(line => line.group.count),
-    first: first.sum(line => line.group.count),
+    billed: @count_where(it => it.last_bill(last_rate) > 0),
+    rising: @count_where(it => 0 < it.last_bill(last_rate) < it.bill(last_rate, rate)),
+    first: @count_where(it => it.last_bill(last_rate) == 0 and it.bill(last_rate, rate) > 0),
   }
+}
+
+fn Report.count_where(self, is_counted: fn(Property) -> Bool) -> Int {
+  @lines.sum(line => line.group.count_where(is_counted))
+}
+
+// Whether something is so of every property, typed or loaded.
+pub fn Report.all(self, is_so: fn(Property) -> Bool) -> Bool {
+  @lines.all(line => line.group.all(is_so))
 }
 
 pub fn Report.is_held_by_ceiling(self) -> Bool { @unlimited.shortfall < @answer.shortfall }
@@ -209,7 +247,7 @@ pub fn Report.obstacle(self) -> Obstacle? {
 
   if @unlimited.shortfall == 0 { return none }
 
-  taxed = @lines.filter(line => line.group.typical.now.taxable() > 0)
+  taxed = @lines.filter(line => line.group.is_taxed())
   if taxed.is_empty() { return :nothing_to_tax }
   if not taxed.all(line => line.is_capped_at(max_rate)) { return :too_little_value }
   if @budget.is_reachable_without_caps(max_rate) { :caps } else { :more_than_caps }
@@ -226,11 +264,11 @@ pub proof fn obstacle_is_real(budget: Budget) {
     == (report.revenue >= budget.target)
 
   claim if report.obstacle() is some(obstacle) {
-    (obstacle == :nothing_to_tax) == report.lines.all(line => line.taxable() == 0)
+    (obstacle == :nothing_to_tax) == report.all(it => it.now.taxable() == 0)
   }
 
   claim if report.obstacle() is some(:caps | :more_than_caps) {
-    every line in report.lines { line.taxable() == 0 or line.is_at_limit(last_rate, rate) }
+    report.all(it => it.now.taxable() == 0 or it.is_at_cap(last_rate, rate))
   }
 
   // The caps only get the blame if the target could be met without them.
@@ -239,21 +277,12 @@ pub proof fn obstacle_is_real(budget: Budget) {
   claim if report.obstacle() == :more_than_caps { most_without_caps < budget.target.units * 10_000 }
 
   claim if report.obstacle() == :too_little_value {
-    every line in report.lines {
-      line.group.typical.bill(last_rate, rate) == line.taxable()
-        or line.is_at_limit(last_rate, rate)
-    }
+    report.all(it => it.bill(last_rate, rate) == it.now.taxable() or it.is_at_cap(last_rate, rate))
   }
 
   claim if report.obstacle() == :too_little_value {
-    any line in report.lines { line.taxable() > 0 and not line.is_at_limit(last_rate, rate) }
+    not report.all(it => it.now.taxable() == 0 or it.is_at_cap(last_rate, rate))
   }
 
   if report.unlimited.shortfall > 0 { full_levy_fills_each_bill(budget.roll, rate) }
-}
-
-spec fn Line.taxable(self) -> Usd { @group.typical.now.taxable() }
-
-spec fn Line.is_at_limit(self, last_rate: Rate, rate: Rate) -> Bool {
-  @group.typical.limit(last_rate) == @group.typical.bill(last_rate, rate)
 }

@@ -1,6 +1,6 @@
-import ../drawn { drawn_city }
+import ../drawn { drawn_city, drawn_roll }
 import ../fixtures { capped_town, town }
-import ../model { plain_report }
+import ../model { plain_report, plain_tally }
 
 test "the town's totals" {
   report = Report.of(town())
@@ -43,6 +43,12 @@ test "a likely city's report is what trying the rates in turn finds" (seed: u32)
   expect Report.of(budget) == plain_report(budget)
 }
 
+test "so is that of a likely roll, and its counts are of its parcels" (seed: u32) {
+  report = Report.of(drawn_roll(seed))
+  expect report == plain_report(report.budget)
+  expect report.tally() == plain_tally(report.budget, report.answer.rate.units)
+}
+
 test "so is the report of any budget that the page accepts" (budget: Budget) {
   expect Report.of(budget) == plain_report(budget)
 }
@@ -60,4 +66,13 @@ test "the likely cities reach every kind of answer, at every precision" {
 
   held = reports.filter(report => report.is_held_by_ceiling())
   expect held.any(report => report.obstacle() is none) and held.any(it => it.obstacle() == :caps)
+}
+
+test "the likely rolls have groups that are wholly and partly capped, and each cause" {
+  reports = List.filled_by(200, seed => Report.of(drawn_roll(u32(seed))))
+  lines = reports.flat_map(report => report.lines).filter(line => line.group.size() > 3)
+  expect lines.any(line => line.cap_rate is not none)
+  expect lines.any(line => line.cap_rate is none and line.bill.cap < 0)
+  expect reports.any(it => it.obstacle() == :caps)
+  expect reports.any(it => it.obstacle() == :too_little_value)
 }

@@ -24,14 +24,14 @@ pub fn Roll.free_id(self) -> GroupId? {
 
 pub fn Roll.last_levy(self) -> Usd {
   claim result >= 0
-  claim result == @groups.sum(group => group.typical.last_bill(@last_rate) * group.count)
+  claim result == @groups.sum(group => group.sum(it => it.last_bill(@last_rate)))
 
   @groups.sum(group => group.last_total(@last_rate))
 }
 
 pub fn Roll.levy(self, rate: Rate) -> Usd {
   claim result >= 0
-  claim result == @groups.sum(group => group.typical.bill(@last_rate, rate) * group.count)
+  claim result == @groups.sum(group => group.sum(it => it.bill(@last_rate, rate)))
 
   @groups.sum(group => group.total(@last_rate, rate))
 }
@@ -43,11 +43,11 @@ pub proof fn levy_never_falls(roll: Roll, lower: Rate, higher: Rate) {
   claim if lower <= higher { roll.levy(lower) <= roll.levy(higher) }
 }
 
-// If a rate levies all there is, then each group already pays all that it ever would.
+// If a rate levies all there is, then each property already pays all that it ever would.
 pub proof fn full_levy_fills_each_bill(roll: Roll, rate: Rate) {
   require roll.levy(rate) == roll.levy(max_rate)
   claim every group in roll.groups {
-    group.typical.bill(roll.last_rate, rate) == group.typical.bill(roll.last_rate, max_rate)
+    group.all(it => it.bill(roll.last_rate, rate) == it.bill(roll.last_rate, max_rate))
   }
 }
 
