@@ -1,6 +1,6 @@
 // The things that are entered for each group: how each is shown, and how an entry changes it.
 import ./rules/amounts { Amount }
-import ./rules/group { Group, is_in_range }
+import ./rules/group { Group, Property, is_in_range }
 import ./show
 import ./typed
 
@@ -34,16 +34,24 @@ pub fn Column.enter(self, edit group: Group, text: Str) {
   match self {
     :title => name = typed.name(text)
     :count => count = typed.count(text)
-    :old_value => typical.before.value = amount_or_zero(text)
-    :new_value => typical.now.value = typed.amount(text)
-    :old_exemption => typical.before.exemption = amount_or_zero(text)
-    :new_exemption => typical.now.exemption = amount_or_zero(text)
-    :cap => typical.cap = if text.is_empty() { none } else { typed.cap(text) }
-    :last_bill => typical.billed = if text.is_empty() { none } else { typed.amount(text) }
+    else => @enter_figure(edit typical, text)
   }
 
   if not is_in_range(count, typical) { typed.refuse("A group can’t total over $5 trillion.") }
   group = Group { ..group, name, count, typical }
+}
+
+// A loaded roll's amounts are read by this too.
+pub fn Column.enter_figure(self, edit property: Property, text: Str) {
+  match self {
+    :title | :count => {}
+    :old_value => property.before.value = amount_or_zero(text)
+    :new_value => property.now.value = typed.amount(text)
+    :old_exemption => property.before.exemption = amount_or_zero(text)
+    :new_exemption => property.now.exemption = amount_or_zero(text)
+    :cap => property.cap = if text.is_empty() { none } else { typed.cap(text) }
+    :last_bill => property.billed = if text.is_empty() { none } else { typed.amount(text) }
+  }
 }
 
 fn amount_or_zero(text: Str) -> Amount {

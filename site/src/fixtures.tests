@@ -1,4 +1,5 @@
 import ./examples { group }
+import ./roll_file
 import ./rules/amounts { Amount }
 import ./rules/budget { Budget }
 import ./rules/roll { Roll }
@@ -34,3 +35,28 @@ pub fn capped_town(target: Amount) -> Budget {
   budget.roll.groups[2].typical.cap = 0
   budget
 }
+
+pub const small_roll = """
+  Parcel,Group,Old value,New value,Old exemption,New exemption,Last bill,Address
+  007,Riverside homes,200000,340000,25000,25000,,"1 Mill St, rear"
+  S-1,Shops,640000,790000,,,,2 Main St
+  7,Riverside homes,"$220,000","$230,000",25000,25000,,3 Mill St
+  R-3,Riverside homes,0,300000,,25000,,5 Mill St
+  R-4,Riverside homes,240000,310000,25000,25000,2500,7 Mill St
+  F-1,Farms,1.2m,1.3m,,,,Ridge Rd
+  """
+
+pub const required_columns = "Parcel,Group,Old value,New value"
+
+// A file of the required columns, with a row for each number from 1 to `count`.
+pub fn roll_of(count: Int, row: fn(Int) -> Text) -> Text {
+  "{required_columns}\n{List.filled_by(count, i => row(i + 1)).join("\n")}\n"
+}
+
+// Alder Falls, with another target and the roll in `file`.
+pub fn alder_falls_with(target: Amount, file: Str) -> Budget {
+  budget = examples.budget(:falling_rate)
+  Budget { ..budget, target, roll: budget.roll.replaced_by(roll_file.read(file)) }
+}
+
+pub fn small_city() -> Budget { alder_falls_with(38_000, small_roll) }

@@ -1,7 +1,7 @@
 // The tax roll: every group, and what they pay together at a given rate.
 import json { Json }
 import ./amounts { Rate, Usd, max_rate }
-import ./group { Group, GroupId, Property, max_groups }
+import ./group { Group, GroupId, Parcel, Parcels, Property, max_groups }
 
 pub type Groups = List<Group> where it.size <= max_groups and has_distinct_ids(it)
 
@@ -20,6 +20,55 @@ pub fn Roll.free_id(self) -> GroupId? {
   }
 
   none
+}
+
+// A parcel, and the name of the group that the assessor's file puts it in.
+pub data Listing { group: Text, parcel: Parcel }
+
+pub type Misfit = too_many_groups(count: Int) | too_large(name: Text)
+
+// Sorts parcels into groups with no caps, in order of first appearance.
+pub fn groups_of(listings: [Listing]) -> Groups {
+  // Each parcel is in just one group, which is the one that it names, and a group has no others.
+  claim if succeeds {
+    every listing in listings { result.count(group => group.name == listing.group) == 1 }
+  }
+
+  claim if succeeds {
+    every group in result { group.parcels is some(own) and own.value == listed(listings, group.name) }
+  }
+
+  names = Set.of(listings.map(listing => listing.group))
+  if names.size > max_groups { fail Misfit.too_many_groups(names.size) }
+
+  var groups = List<Group>()
+  for name in names {
+    parcels = Parcels.of(listed(listings, name)) else fail Misfit.too_large(name)
+    groups.push(Group { id: groups.size, name, parcels: Frozen.of(parcels) })
+  }
+
+  groups
+}
+
+fn listed(listings: [Listing], name: Str) -> List<Parcel> {
+  claim result == listings.filter(listing => listing.group == name).map(listing => listing.parcel)
+
+  listings.filter(listing => listing.group == name).map(listing => listing.parcel)
+}
+
+pub fn Roll.first_named(self, name: Str) -> read Group? { @groups.first_where(it => it.name == name) }
+
+// Each of the new groups takes the cap of the first old one with its name, or else has none.
+pub fn Roll.replaced_by(self, take groups: Groups) -> Roll {
+  claim result.last_rate == @last_rate and result.groups.size == (old groups).size
+  claim every i, group in result.groups {
+    group.name == (old groups)[i].name and group.parcels == (old groups)[i].parcels
+  }
+
+  claim every group in result.groups { group.typical.cap == @first_named(group.name)?.typical.cap }
+
+  for edit group in groups { group.typical.cap = @first_named(group.name)?.typical.cap }
+  Roll { ..self, groups }
 }
 
 pub fn Roll.last_levy(self) -> Usd {

@@ -1,0 +1,176 @@
+// Reads the assessor's roll from a CSV file, as a spreadsheet saves it.
+import csv
+import unicode
+import ./columns { Column }
+import ./rules/group { Parcel, Property, max_groups, max_parcels }
+import ./rules/roll { Groups, Listing, Misfit, groups_of }
+import ./typed
+
+// An amount is read as it is in its `column` of the groups' table.
+pub table Heading | label: Str      | is_required: Bool | column: Column? {
+  parcel          | "Parcel"        | true              | none
+  group           | "Group"         | true              | none
+  old_value       | "Old value"     | true              | :old_value
+  new_value       | "New value"     | true              | :new_value
+  old_exemption   | "Old exemption" | false             | :old_exemption
+  new_exemption   | "New exemption" | false             | :new_exemption
+  last_bill       | "Last bill"     | false             | :last_bill
+}
+
+const rows_given = 10
+
+pub data Fault { column: Text, message: Text }
+
+// `row` is the number that a spreadsheet shows beside it.
+pub data BadRow { key row: Int, faults: List<Fault> }
+
+// Why a file won't do. If that's its rows, `bad_rows` has the first few.
+pub data Refusal { reason: Text, bad_rows: List<BadRow> = [] }
+
+fn refuse(reason: Str) -> never { fail Refusal { reason } }
+
+// The file's groups, with no caps.
+pub fn read(bytes: [u8]) -> Groups fails Refusal {
+  rows = rows_of(text_of(bytes))
+  header = header_of(rows.first() else refuse("It’s empty."))
+  if rows.size == 1 { refuse("It has no parcels under its first row.") }
+
+  var listings = List<Listing>(), bad_rows = List<BadRow>(), first_rows = Map<Text, Int>()
+  for row in rows[1..] {
+    var faults = List<Fault>()
+    listings.push(listing_of(row, header, edit first_rows, edit faults))
+    if not faults.is_empty() { bad_rows.push(BadRow { row: row.number, faults }) }
+  }
+
+  if not bad_rows.is_empty() {
+    count = bad_rows.size.with_noun("bad row", "bad rows")
+    only = if bad_rows.size > rows_given { " These are the first {rows_given}." } else { "" }
+    bad_rows.truncate(rows_given)
+    fail Refusal { reason: "It has {count}.{only}", bad_rows }
+  }
+
+  groups_of(listings) catch misfit {
+    match misfit {
+      :too_many_groups(count) =>
+        refuse("It has {count.with_commas()} groups, and there can be up to {max_groups}.")
+      :too_large(name) => refuse("Its group {quoted(name)} totals over $5 trillion.")
+    }
+  }
+}
+
+// What the bytes from 0x80 to 0x9F are in Windows-1252. The rest are as in Unicode.
+const windows_letters = "€\u{81}‚ƒ„…†‡ˆ‰Š‹Œ\u{8d}Ž\u{8f}\u{90}‘’“”•–—˜™š›œ\u{9d}žŸ".chars.list()
+
+// Excel saves a CSV file in Windows-1252 unless it's asked for UTF-8.
+fn text_of(bytes: [u8]) -> Text {
+  if bytes.has(0) {
+    refuse("It isn’t CSV text. Save the roll from its spreadsheet as CSV.")
+  }
+
+  unmarked = bytes.strip_prefix("\u{feff}") else bytes
+  if unmarked.utf8() is some(text) { return text }
+
+  var text = ""
+  for byte in unmarked {
+    text.push_char(if byte is 0x80..=0x9f { windows_letters[byte - 0x80] } else { Char(byte) })
+  }
+
+  text
+}
+
+data Row { number: Int, cells: List<Text> }
+
+// The rows that aren't empty, with their cells trimmed.
+fn rows_of(text: Str) -> List<Row> {
+  separator = csv.guess_separator(text)
+  repaired = csv.repair(text, separator)
+  var reader = csv.reader_with_blank_lines(repaired, separator), rows = List<Row>(), number = 0
+  loop {
+    number += 1
+    has_row = reader.next() catch error {
+      what = if error.kind == :bare_cr { "line break" } else { "quotation mark" }
+      refuse("Row {number} has a {what} out of place, so it can’t be read as CSV.")
+    }
+
+    if not has_row { return rows }
+    cells = reader.row.map(cell => Text(unicode.trim(cell)))
+    if cells.all(cell => cell.is_empty()) { continue }
+    if rows.size > max_parcels {
+      refuse("It has more than {max_parcels.with_commas()} parcels.")
+    }
+
+    rows.push(Row { number, cells })
+  }
+}
+
+// `places` has each heading's place in a row, in the order of `Heading.all`.
+data Header { places: List<Int?>, width: Int }
+
+fn header_of(row: Row) -> Header {
+  names = row.cells.map(cell => cell.lower_ascii())
+  var places = List<Int?>(), reasons = List<Text>()
+  for heading in Heading.all {
+    name = heading.label.lower_ascii()
+    count = names.count(it => it == name)
+    if count > 1 {
+      reasons.push("It has {count} columns named {heading.label}.")
+    }
+
+    if count == 0 and heading.is_required { reasons.push("It has no {heading.label} column.") }
+    places.push(names.find(name))
+  }
+
+  if not reasons.is_empty() { refuse(reasons.join(" ")) }
+  Header { places, width: names.size }
+}
+
+// A spreadsheet may leave off a row's last cells if they're blank.
+fn Row.cell(self, header: Header, heading: Heading) -> Str {
+  @cells.get(header.places[Int(heading)] else return "") else ""
+}
+
+// The listing only counts if no fault is added. `first_rows` has each parcel number's first row.
+fn listing_of(
+  row: Row,
+  header: Header,
+  edit first_rows: Map<Text, Int>,
+  edit faults: List<Fault>,
+) -> Listing {
+  var property = Property {}
+  for heading in Heading.all {
+    cell = row.cell(header, heading)
+    read_cell(heading, cell, row.number, edit property, edit first_rows) catch problem {
+      found = if cell.is_empty() { "It’s blank." } else { "It has {quoted(cell)}." }
+      faults.push(Fault { column: heading.label, message: "{found} {problem.message}" })
+    }
+  }
+
+  if row.cells.find_last_where(cell => not cell.is_empty()) is some(last) and last >= header.width {
+    message = "It’s past the last column. A cell with a comma in it needs quotation marks."
+    faults.push(Fault { column: "column {last + 1}", message })
+  }
+
+  Property { before, now, billed, .. } = property
+  parcel = Parcel { number: row.cell(header, :parcel), row: row.number, before, now, billed }
+  Listing { group: row.cell(header, :group), parcel }
+}
+
+fn read_cell(
+  heading: Heading,
+  cell: Str,
+  row: Int,
+  edit property: Property,
+  edit first_rows: Map<Text, Int>,
+) {
+  if heading.column is some(column) { return column.enter_figure(edit property, cell) }
+  if cell.is_empty() { typed.refuse("Every row needs one.") }
+  if heading == :parcel {
+    first = first_rows.get_or_insert(cell, row)
+    if first != row { typed.refuse("That parcel is already in row {first}.") }
+  }
+}
+
+fn quoted(cell: Str) -> Text {
+  shown = cell.first_bytes(60)
+  "“{shown}{if shown.size < cell.size { "…" } else { "" }}”"
+}

@@ -1,0 +1,162 @@
+import random
+import ./drawn { drawn_roll }
+import ./fixtures { required_columns, roll_of, small_city, small_roll, town }
+import ./rules/group { Assessment, Group }
+
+fn parcels_of(group: Group) -> List<Parcel> { group.parcels?.value else [] }
+
+fn numbers(groups: [Group]) -> List<Text> {
+  groups.map(group => "{group.name}: {parcels_of(group).map(it => it.number).join(" ")}")
+}
+
+// The reason that a file is refused, and then each fault that's given.
+fn refusal_of(bytes: [u8]) -> List<Text> {
+  _ = read(bytes) catch refusal {
+    faults = refusal.bad_rows.flat_map(bad => {
+      bad.faults.map(fault => "{bad.row}, {fault.column}: {fault.message}")
+    })
+
+    return [refusal.reason] + faults
+  }
+
+  []
+}
+
+test "the groups come in order of first appearance, each with its own parcels" {
+  groups = read(small_roll)
+  expect numbers(groups) == ["Riverside homes: 007 7 R-3 R-4", "Shops: S-1", "Farms: F-1"]
+  expect parcels_of(groups[0])[2..] == [
+    Parcel {
+      number: "R-3",
+      row: 5,
+      before: Assessment {},
+      now: Assessment { value: 300_000, exemption: 25_000 },
+    },
+    Parcel {
+      number: "R-4",
+      row: 6,
+      before: Assessment { value: 240_000, exemption: 25_000 },
+      now: Assessment { value: 310_000, exemption: 25_000 },
+      billed: 2500,
+    },
+  ]
+}
+
+test "each group takes the cap of the first old one with just its name" {
+  expect small_city().roll.groups.map(it => it.typical.cap) == [some(8), some(20), none]
+
+  var roll = town().roll
+  for edit group in roll.groups {
+    group.name = if group.id == 0 { "shops" } else { "Shops" }
+  }
+
+  expect roll.replaced_by(read(small_roll)).groups[1].typical.cap == 20
+}
+
+test "a roll is the same however a spreadsheet saves it" {
+  (header, rest) = small_roll.cut('\n')
+  rows = rest else never
+  file: Text = each(
+    "\u{feff}{header.upper_ascii()}\n{rows}\n,,,,,,,\n".replace("\n", "\r\n"),
+    "\u{feff}\"Parcel\"{small_roll[6..]}",
+    small_roll.replace("\n", "\r"),
+    small_roll.replace(",", ";").replace("0;000", "0,000"),
+    small_roll.replace(",Shops,", ", Shops\u{a0},").replace(",Group,", ", group ,"),
+    small_roll.replace(",,,,Ridge Rd", "").replace("Main St", "Main St,,"),
+    small_roll.replace("Address", "Note,Note").replace("St, rear", "St,\n\"\"rear\"\""),
+  )
+  expect read(file) == read(small_roll)
+}
+
+test "names and numbers are matched exactly, in UTF-8 or in Excel's own encoding" {
+  expect numbers(read("{required_columns}\na,Café,1,1\nA,café,1,1\n1,Café,1,1\n1.0,Café,1,1"))
+    == ["Café: a 1 1.0", "café: A"]
+  file = concat(["{required_columns}\n1,Seniors", [0x92, ' ', 0xe9, 0x80, 0x9f], ",1,1"])
+  expect numbers(read(file)) == ["Seniors’ é€Ÿ: 1"]
+}
+
+test "any roll reads back from a file, with its columns in any order" (seed: u32) {
+  groups = drawn_roll(seed).roll.groups.filter(it => it.is_loaded())
+  var listings =
+    groups.flat_map(it => parcels_of(it).map(parcel => Listing { group: it.name, parcel }))
+  listings.sort_by(it => it.parcel.row)
+
+  var rng = random.new(seed), order = List.filled_by(7, i => i)
+  rng.shuffle(edit order)
+  var file = order.map(i => Heading.all[i].label).join(",")
+  for listing in listings {
+    Parcel { number, before, now, billed, .. } = listing.parcel
+    amounts = [before.value, now.value, before.exemption, now.exemption].map(it => it.text())
+    cells = [number, listing.group] + amounts + [billed.map(it => it.text()) else ""]
+    file += "\n{order.map(i => cells[i]).join(",")}"
+  }
+
+  expect read(file).map(it => (it.name, it.parcels)) == groups.map(it => (it.name, it.parcels))
+}
+
+test "each bad row is given with its column and its fault" {
+  file = small_roll
+    .replace("790000", "lots")
+    .replace("R-3", "007")
+    .replace("R-4,Riverside homes", "R-4, ")
+  expect refusal_of(file) == [
+    "It has 3 bad rows.",
+    "3, New value: It has “lots”. Enter dollars, such as 250,000 or 1.2m.",
+    "5, Parcel: It has “007”. That parcel is already in row 2.",
+    "6, Group: It’s blank. Every row needs one.",
+  ]
+}
+
+test "rows are numbered as a spreadsheet shows them, and one with several faults counts once" {
+  expect refusal_of("\n{required_columns}\n1,\"Two\nlines\",1,1\n\n,,\n,A,250.000,\n") == [
+    "It has 1 bad row.",
+    "6, Parcel: It’s blank. Every row needs one.",
+    "6, Old value: It has “250.000”. Use commas for thousands, and a point only for cents.",
+    "6, New value: It’s blank. Enter dollars, such as 250,000 or 1.2m.",
+  ]
+}
+
+test "a stray comma or quotation mark isn't allowed to move a figure" {
+  expect refusal_of("{required_columns}\n1,A,220,000,230000")[1].starts_with("2, column 5: ")
+  expect refusal_of("{required_columns}\n1,\"A\nB\",1,1\n2,\"A,1,1\n3,A,1,1")
+    == ["Row 3 has a quotation mark out of place, so it can’t be read as CSV."]
+}
+
+test "every bad row is counted, and the first ten are given" {
+  (count, reason) =
+    each((10, "It has 10 bad rows."), (25, "It has 25 bad rows. These are the first 10."))
+  refusal = refusal_of(roll_of(count, n => "{n},Homes,1,-1"))
+  expect refusal[0] == reason
+  expect refusal[1..].map(it => Text(it.cut(',').0)) == List.filled_by(10, i => "{i + 2}")
+}
+
+test "a file that's wrong as a whole is refused with its reason" {
+  (file, reason): (Text, Text) = each(
+    (small_roll.replace("New value", "Value"), "It has no New value column."),
+    (small_roll.replace("Address", "NEW VALUE"), "It has 2 columns named New value."),
+    (small_roll.replace("Address", "Last bill"), "It has 2 columns named Last bill."),
+    ("{required_columns}\n,,,\n", "It has no parcels under its first row."),
+    ("", "It’s empty."),
+    ("GIF89a\u{1}\u{0}", "It isn’t CSV text. Save the roll from its spreadsheet as CSV."),
+  )
+  expect refusal_of(file) == [reason]
+}
+
+test "there can be 50 groups and 50,000 parcels, and no more" {
+  set_time_limit(120s)
+  expect read(roll_of(50_000, n => "{n},{n % 50},1,1")).sum(it => it.size()) == 50_000
+  expect refusal_of(roll_of(50_001, n => "{n},{n % 2},1,1")) == ["It has more than 50,000 parcels."]
+  expect refusal_of(roll_of(51, n => "{n},{n},1,1"))
+    == ["It has 51 groups, and there can be up to 50."]
+}
+
+test "a group may total $5 trillion in each column, and not a cent more" {
+  full = "{required_columns},Last bill,New exemption\n1,A,5000b,5000b,5000b,5000b\n2,B,1,1,1\n"
+  expect refusal_of("{full}3,A,0,0,0,5000b").is_empty()
+  expect refusal_of("{full}3,A,{each("0.01,0,0", "0,0.01,0", "0,0,0.01")}")
+    == ["Its group “A” totals over $5 trillion."]
+}
+
+test "whatever is put into a file, it's read or refused" (junk: List<u8>, at: u8) {
+  _ = refusal_of(concat([small_roll.bytes[..Int(at)], junk, small_roll.bytes[Int(at)..]]))
+}
