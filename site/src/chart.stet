@@ -4,6 +4,8 @@ import ./rules/amounts { Mills, Rate, max_rate }
 import ./rules/group { Group }
 import ./rules/report { Report }
 
+const curve_pieces = 48
+
 pub data Point { x: F64, y: F64 }
 
 // One group's layer of the revenue. `rising` is its outline up to its cap, and `capped` is its
@@ -37,9 +39,16 @@ pub fn Chart.y(self, revenue: F64) -> F64 { revenue * 100.0 / @top }
 
 // The first group is on top, so that the layers are in the same order as the lists of groups.
 pub fn Chart.bands(self, report: Report) -> List<Band> {
-  // Every edge is straight from one cap to the next.
+  // A typed group's edges are straight from one cap to the next.
   var rates = report.lines.filter_map(line => line.cap_rate).filter(rate => rate <= @right)
   rates.extend([0, @right])
+
+  // Parcels meet their caps one by one, so their curve is followed in short pieces.
+  if report.budget.roll.has_parcels() {
+    rates.push(report.answer.rate)
+    for i in 1..curve_pieces { rates.push(Mills.units(@right.units * i / curve_pieces)) }
+  }
+
   rates.sort()
 
   paid_share = F64(report.budget.collection) / 100.0

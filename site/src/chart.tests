@@ -1,4 +1,4 @@
-import ./drawn { drawn_city }
+import ./drawn { drawn_city, drawn_roll }
 import ./fixtures { town }
 import ./rules/amounts { Cap }
 import ./rules/budget { Budget }
@@ -26,6 +26,19 @@ test "the layers stack up to the revenue at each corner, and stay on the chart" 
       else panic("no corner is drawn there")
 
     // The revenue is rounded down to a cent, and the drawing isn't.
+    expect (highest - chart.y(F64(report.budget.revenue(rate)))).abs() <= chart.y(0.011)
+  }
+}
+
+test "a roll's layers follow its revenue in short pieces, through the answer" (seed: u32) {
+  report = Report.of(drawn_roll(seed))
+  chart = Chart.of(report)
+  top = chart.bands(report)[0]
+  points = top.rising + top.capped
+  for rate in List.filled_by(17, i => Mills.units(chart.right.units * i / 16))
+      + [report.answer.rate] {
+    highest = points.filter(point => point.x == chart.x(rate)).map(point => point.y).max()
+      else panic("no corner is drawn there")
     expect (highest - chart.y(F64(report.budget.revenue(rate)))).abs() <= chart.y(0.011)
   }
 }

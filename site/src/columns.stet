@@ -1,5 +1,5 @@
 // The things that are entered for each group: how each is shown, and how an entry changes it.
-import ./rules/amounts { Amount }
+import ./rules/amounts { Amount, Rate }
 import ./rules/group { Group, Property, is_in_range }
 import ./show
 import ./typed
@@ -29,7 +29,26 @@ pub fn Column.shown(self, group: Group) -> Text {
   }
 }
 
+// What a loaded group has in a column that can't be edited. Exemptions have no limit in all, so
+// they're added up in a wider number.
+pub fn Column.total(self, group: Group, last_rate: Rate) -> Text? {
+  parcels = try group.parcels
+  match self {
+    :title | :cap => none
+    :count => group.size().with_commas()
+    :old_value => show.dollars(group.sum(it => it.before.value))
+    :new_value => show.dollars(group.sum(it => it.now.value))
+    :old_exemption => show.cents(parcels.value.sum(it => i128(it.before.exemption.units)))
+    :new_exemption => show.cents(parcels.value.sum(it => i128(it.now.exemption.units)))
+    :last_bill => show.money(group.last_total(last_rate))
+  }
+}
+
 pub fn Column.enter(self, edit group: Group, text: Str) {
+  if group.is_loaded() and self is not (:title | :cap) {
+    typed.refuse("This is a total of the group’s parcels.")
+  }
+
   var name = group.name, count = group.count, typical = group.typical
   match self {
     :title => name = typed.name(text)

@@ -1,6 +1,6 @@
 import json
 import ./drawn { drawn_city, drawn_roll }
-import ./fixtures { town }
+import ./fixtures { small_city, town }
 import ./rules/group { Assessment, Group, Property }
 
 fn entries_of(budget: Budget) -> List<Entry> {
@@ -56,6 +56,18 @@ test "a group may total $5 trillion, and not a cent more" {
   Entry.cell(2, :count).enter(edit budget, "2")
   expect plant.enter(edit budget, "2,500,000,000,000.01") fails typed.Problem { .. }
   expect Entry.cell(2, :count).enter(edit budget, "3") fails typed.Problem { .. }
+}
+
+test "a loaded group takes a name and a cap, keeps its parcels, and takes nothing else" {
+  column = Column.all[each(0..Column.all.size)]
+  var budget = small_city()
+  if column is :title | :cap {
+    Entry.cell(0, column).enter(edit budget, "3")
+    expect Entry.cell(0, column).shown(budget).starts_with("3")
+    expect budget.roll.groups[0].parcels == small_city().roll.groups[0].parcels
+  } else {
+    expect Entry.cell(0, column).enter(edit budget, "3") fails typed.Problem { .. }
+  }
 }
 
 test "a saved budget reads back the same" (budget: Budget) {

@@ -12,6 +12,13 @@ pub fn dollars(amount: Usd) -> Text {
   full.strip_suffix(".00") else full
 }
 
+// Like `dollars`, for a sum that may be too large for a Usd.
+pub fn cents(total: i128) -> Text {
+  require total >= 0
+
+  "${"{total / 100}".with_commas()}{if total % 100 == 0 { "" } else { ".{Int(total % 100).zero_pad(2)}" }}"
+}
+
 pub fn signed_money(amount: Usd) -> Text {
   if amount > 0 { "+{money(amount)}" } else { money(amount) }
 }

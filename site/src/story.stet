@@ -1,5 +1,5 @@
 // A report in plain sentences.
-import ./rules/amounts { Rate }
+import ./rules/amounts { Rate, tax }
 import ./rules/budget { Budget }
 import ./rules/report { Obstacle, Report, Tally }
 import ./show
@@ -125,6 +125,9 @@ pub fn break_even(report: Report) -> Text? {
   growth = (F64(last_rate - rate) * 100.0 / F64(rate)).to_fixed(1).with_commas()
   rule = "The lower rate makes up for a gain of about {growth}% in taxable value. A property that "
     + "gained more is asked for more, up to its cap."
-  if report.lines.all(line => line.bill.catch_up == 0) { return rule }
+  if report.all(it => it.last_bill(last_rate) == tax(it.before.taxable(), last_rate)) {
+    return rule
+  }
+
   "{rule} That leaves out the catching up from a last bill that was entered."
 }

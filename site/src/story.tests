@@ -1,6 +1,6 @@
 import ./drawn { drawn_city }
 import ./examples
-import ./fixtures { capped_town, town }
+import ./fixtures { alder_falls_with, capped_town, required_columns, town }
 import ./rules/amounts { Amount }
 import ./rules/budget { Budget, Precision }
 
@@ -162,6 +162,13 @@ test "the rule of thumb owns up to a last bill that breaks it" {
       + "more is asked for more, up to its cap. That leaves out the catching up from a last bill "
       + "that was entered."
   expect break_even(Report.of(town()))?.contains("leaves out") == false
+}
+
+test "even if that bill isn't its group's sample" {
+  file = "{required_columns},Last bill\n1,A,100k,200k,\n2,A,100k,300k,{each("5", "")}"
+  report = Report.of(alder_falls_with(100, file))
+  expect report.lines[0].sample.number == "1"
+  expect break_even(report)?.contains("leaves out") == file.ends_with("5")
 }
 
 test "a rule of thumb that's given outright holds for every bill" (seed: u32) {

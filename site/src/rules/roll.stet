@@ -22,6 +22,8 @@ pub fn Roll.free_id(self) -> GroupId? {
   none
 }
 
+pub fn Roll.has_parcels(self) -> Bool { @groups.any(group => group.is_loaded()) }
+
 // A parcel, and the name of the group that the assessor's file puts it in.
 pub data Listing { group: Text, parcel: Parcel }
 

@@ -1,8 +1,9 @@
 // A typical bill from each group, and the reasons that the chosen one changed.
 import widgets/tabs
 import ../rules/amounts { Usd }
-import ../rules/group { GroupId }
-import ../rules/report { Line, Report }
+import ../rules/bill { Bill }
+import ../rules/group { GroupId, Property }
+import ../rules/report { Report }
 import ../show
 import ../story
 import ./bar { Bar, Change }
@@ -33,7 +34,12 @@ pub view Bills(report: Report) {
         on.select={@chosen = value.group.id}
       >
         view label(line) {
-          <GroupName group={line.group}/>
+          <span>
+            <GroupName group={line.group}/>
+            if line.sample.number is some(number) {
+              <small class="number">"Parcel {number}"</small>
+            }
+          </span>
           <span class="amount">{show.money(line.bill.due)}</span>
           <span
             class="amount"
@@ -45,7 +51,11 @@ pub view Bills(report: Report) {
         }
       </tabs.Tabs>
       <tabs.Panel id="samples" class="panel receipt">
-        <Receipt report={report} line={shown}/>
+        <h3>
+          "{shown.group.name}: "
+          if shown.sample.number is some(number) { "parcel {number}" } else { "a typical bill" }
+        </h3>
+        <Receipt report={report} property={shown.sample.property} bill={shown.bill}/>
       </tabs.Panel>
     </div>
   </section>
@@ -54,8 +64,8 @@ pub view Bills(report: Report) {
 // One reason, and the sums that it takes a bill from and to.
 data Step { title: Text, detail: Text, from: Usd, to: Usd }
 
-fn steps_of(report: Report, line: Line) -> List<Step> {
-  (before, now, bill) = (line.group.typical.before, line.group.typical.now, line.bill)
+fn steps_of(report: Report, property: Property, bill: Bill) -> List<Step> {
+  (before, now) = (property.before, property.now)
   last_rate = show.rate(report.budget.roll.last_rate, report.budget.precision)
   rate = show.rate(report.answer.rate, report.budget.precision)
   reasons: List<(Text, Text, Usd)> = [
@@ -63,7 +73,7 @@ fn steps_of(report: Report, line: Line) -> List<Step> {
     ("Revaluation", from_to(before.value, now.value), bill.revaluation),
     ("Exemption", from_to(before.exemption, now.exemption), bill.exemption),
     ("New rate", "{last_rate} → {rate}", bill.rate),
-    ("Cap", "a rise of at most {show.percent(line.group.typical.cap else 0)}", bill.cap),
+    ("Cap", "a rise of at most {show.percent(property.cap else 0)}", bill.cap),
   ]
 
   var steps = List<Step>(), from: Usd = bill.last
@@ -77,13 +87,11 @@ fn steps_of(report: Report, line: Line) -> List<Step> {
 
 fn from_to(before: Usd, now: Usd) -> Text { "{show.dollars(before)} → {show.dollars(now)}" }
 
-view Receipt(report: Report, line: Line) {
-  steps = steps_of(report, line)
-  high = max(steps.map(step => step.to).max() else 0, line.bill.last)
-  property = line.group.typical
+view Receipt(report: Report, property: Property, bill: Bill) {
+  steps = steps_of(report, property, bill)
+  high = max(steps.map(step => step.to).max() else 0, bill.last)
 
-  <h3>"{line.group.name}: a typical bill"</h3>
-  <Total title="Last year" amount={line.bill.last} taxable={property.before.taxable()} high={high}/>
+  <Total title="Last year" amount={bill.last} taxable={property.before.taxable()} high={high}/>
   for step in steps key step.title {
     <div class="step">
       <div>{step.title}<small>{step.detail}</small></div>
@@ -91,7 +99,7 @@ view Receipt(report: Report, line: Line) {
       <span class="amount"><Change amount={step.to - step.from}/></span>
     </div>
   }
-  <Total title="This year" amount={line.bill.due} taxable={property.now.taxable()} high={high}/>
+  <Total title="This year" amount={bill.due} taxable={property.now.taxable()} high={high}/>
 }
 
 view Total(title: Str, amount: Usd, taxable: Usd, high: Usd) {

@@ -82,7 +82,7 @@ pub view Climb(report: Report) {
         </button>
       </div>
     </header>
-    <div class="lanes" on.pointerdown={typing.finish()}>
+    <div class="lanes" class.loaded={report.budget.roll.has_parcels()} on.pointerdown={typing.finish()}>
       <Plot
         report={report}
         chart={@chart}
@@ -139,7 +139,7 @@ view Readout(report: Report, rate: Rate) {
 }
 
 view Lane(report: Report, line: Line, chart: Chart, rate: Rate) {
-  bill = line.group.typical.bill(report.budget.roll.last_rate, rate)
+  bill = line.sample.property.bill(report.budget.roll.last_rate, rate)
   rising_to = min(rate, line.cap_rate else rate)
 
   <div class="lane" class.at-cap={line.is_capped_at(rate)}>
@@ -159,7 +159,13 @@ view Lane(report: Report, line: Line, chart: Chart, rate: Rate) {
 }
 
 fn cap_state(report: Report, line: Line, rate: Rate) -> Text {
-  if line.group.typical.cap_in_force(report.budget.roll.last_rate) is none { return "no cap" }
+  (group, last_rate) = (line.group, report.budget.roll.last_rate)
+  if group.is_loaded() and group.typical.cap is not none {
+    capped = group.count_where(it => it.is_at_cap(last_rate, rate))
+    return "{capped.with_commas()} of {group.size().with_commas()} at their cap"
+  }
+
+  if line.sample.property.cap_in_force(last_rate) is none { return "no cap" }
   from = show.rate(line.cap_rate else return "cap never met", report.budget.precision)
   if line.is_capped_at(rate) { "capped at {from}" } else { "caps at {from}" }
 }

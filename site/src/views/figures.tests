@@ -1,10 +1,10 @@
 // Reads every figure back from the page, beside its label, and compares it with the plain model.
 // These also run the rules as the JavaScript that a browser gets.
 import test_tabs { BrowserTab, css }
-import ../drawn { drawn_city }
+import ../drawn { drawn_city, drawn_roll }
 import ../examples { group }
 import ../fixtures { capped_town, town }
-import ../model { plain_levy, plain_report }
+import ../model { plain_at_cap, plain_levy, plain_payers, plain_report }
 import ../rules/amounts { Rate, Usd, max_amount }
 import ../rules/budget { Budget }
 import ../rules/report { Line, Report }
@@ -60,6 +60,9 @@ fn expect_climb(tab: BrowserTab, report: Report) {
     == ["Needed: {dollars(report.budget.target)}", quoted(report, rate)]
   expect rows(tab, ".lane :is(.group-name, .due, .state)", 3) == report.lines.map(line => {
     state: Text = match line.cap_rate {
+      _ if line.group.parcels is not none and line.group.typical.cap is not none =>
+        "{plain_at_cap(report.budget, line.group, rate.units)} of {plain_payers(line.group).size} "
+          + "at their cap"
       some(from) => "{if from <= rate { "capped" } else { "caps" }} at {quoted(report, from)}"
       none => if line.group.typical.cap is none or line.bill.last == 0 {
         "no cap"
@@ -80,7 +83,8 @@ fn expect_bills(tab: BrowserTab, report: Report) {
   for i, line in report.lines {
     tab.click(css("[role=tab]:nth-of-type({i + 1})"))
     expect tab.texts(css("[aria-selected=true] .group-name")) == [line.group.name]
-    expect tab.texts(css("#bills h3")) == ["{line.group.name}: a typical bill"]
+    whose = line.sample.number.map(number => "parcel {number}") else "a typical bill"
+    expect tab.texts(css("#bills h3")) == ["{line.group.name}: {whose}"]
     expect_receipt(tab, line)
   }
 }
@@ -150,6 +154,8 @@ fn expect_figures(budget: Budget) {
 test "the page shows the model's figures for a likely city" {
   expect_figures(drawn_city(u32(each(0..12))))
 }
+
+test "and for a likely roll" { expect_figures(drawn_roll(u32(each(0..8)))) }
 
 test "and for a shortfall of a cent, with a cap that's never met and no neutral rate" {
   var budget = capped_town(76_000.01)

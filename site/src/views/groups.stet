@@ -28,6 +28,9 @@ pub view Groups() {
         "Give the figures for one typical property in each group. A cap limits how much its bill "
         "may rise on last year’s. Fill in the last bill only if it wasn’t the one shown, as when "
         "a cap was already holding it down."
+        if @groups.any(group => group.is_loaded()) {
+          " A loaded group’s figures are the totals of its parcels, and can’t be edited."
+        }
       </p>
     </hgroup>
     <data_table.Table
@@ -63,6 +66,7 @@ pub view Groups() {
 fn is_crowded(roll: Roll) -> Bool {
   characters = Column.all[1..].sum(column => {
     shown = roll.groups.map(group => {
+      if column.total(group, roll.last_rate) is some(total) { return total.size }
       max(column.shown(group).size, placeholder_of(roll, group, column)?.size else 0)
     })
 
@@ -91,12 +95,25 @@ fn placeholder_of(roll: Roll, group: Group, column: Column) -> Text? {
 view Cell(group: Group, column: Column) {
   <div class="entry entry-{column.name}">
     if column == :title { <Swatch group={group}/> }
-    <Field
-      entry={:cell(group.id, column)}
-      id="cell-{column.name}-{group.id}"
-      label="{column.label}: {group.name}"
-      placeholder={placeholder_of(desk.budget.roll, group, column)}
-    />
+    if column.total(group, desk.budget.roll.last_rate) is some(total) {
+      <span class="loaded-total">
+        {total}
+        <small>
+          if column == :count {
+            if group.size() == 1 { " parcel" } else { " parcels" }
+          } else {
+            " total"
+          }
+        </small>
+      </span>
+    } else {
+      <Field
+        entry={:cell(group.id, column)}
+        id="cell-{column.name}-{group.id}"
+        label="{column.label}: {group.name}"
+        placeholder={placeholder_of(desk.budget.roll, group, column)}
+      />
+    }
   </div>
 }
 
@@ -111,10 +128,20 @@ view RemoveButton(group: Group) {
 }
 
 view LiftedCapNote(group: Group) {
-  if group.typical.cap_in_force(desk.budget.roll.last_rate) != group.typical.cap {
-    <p class="alert" role="note">
+  last_rate = desk.budget.roll.last_rate
+  lifted = group.count_where(it => it.cap_in_force(last_rate) != it.cap)
+
+  if lifted == 0 { return }
+
+  <p class="alert" role="note">
+    if not group.is_loaded() {
       "{group.name} paid nothing last year, so it has no cap this year. A cap would hold its bills "
       "at $0."
-    </p>
-  }
+    } else if lifted == 1 {
+      "1 parcel in {group.name} paid nothing last year, so it has no cap this year."
+    } else {
+      "{lifted.with_commas()} parcels in {group.name} paid nothing last year, so they have no cap "
+      "this year."
+    }
+  </p>
 }
