@@ -29,7 +29,7 @@ The browser keeps one budget, for all of its tabs. Undo lasts until a reload, or
 - A file with anything wrong is refused whole. The page counts the bad rows, and gives every fault of the first ten, by the spreadsheet's row numbers. A row with something past the last column is bad, since a stray comma may have moved its figures. A misplaced quote, or a 50,001st parcel, ends the reading, and is then the only reason given.
 - The file may be in UTF-8, or else is taken to be in Windows-1252, as Excel saves it. Its cells may be parted by commas, semicolons or tabs.
 - A good file replaces only the groups, in order of first appearance, as one step of Undo. Like **Start from**, it asks first unless the budget is an unchanged example.
-- Each group takes the cap of the first old group with its name. Those with no match get no cap, and the tab that loaded them names them until they get one, or it's reloaded.
+- Each group takes the cap of the first old group with its name. Those with no match get no cap, and the tab that loaded them names them until they get one, or for as long as Undo lasts.
 - The roll is saved with the budget. A browser has room for about 5 million characters, and a parcel takes its number and about 60 more. If it can't be kept, the page says so, and goes on working with it.
 
 ## Loaded groups
@@ -65,7 +65,7 @@ The browser keeps one budget, for all of its tabs. Undo lasts until a reload, or
 - The rate without caps is the lowest that would meet the target if nobody had one or, under a shortfall, levy as much as the answer. **Moved by caps** is a group's total less what it would pay at that rate with no cap. Both rates are at the chosen precision, so the column adds up to the gap between their levies.
 - No rate is over 100% of taxable value, even with no ceiling.
 - A sum that could be misread is refused, such as `2,5` or `250.000`.
-- A refused entry stays in its field until it's mended or given up, or another city comes up, by **Start from**, Undo or Redo. A budget that another tab saves counts as another city if its name differs. When another roll comes up, only the groups' refused entries are dropped.
+- A refused entry stays in its field until it's mended or given up, or another city comes up, by **Start from**, Undo or Redo. A budget that another tab saves counts as another city if its name differs. When another roll comes up, only the replaced groups' refused entries are dropped.
 - On paper, the unit and decimals are plain text, and nothing invites a choice or a click.
 - At 1,280 pixels wide, no name, count or column is cut off or has to be scrolled to. Names wrap, and the groups' table is drawn smaller if its amounts are very long.
 - There can be 50 groups, each of up to 10 million properties and $5 trillion.

@@ -5,12 +5,16 @@ import extra/undo
 import widgets/dialog
 import ./entries { Entry }
 import ./examples { Example }
+import ./roll_file { Refusal }
 import ./rules/budget { Budget, Precision }
 import ./rules/group { Group, GroupId }
 import ./rules/report { Report }
 import ./rules/roll { Groups, Roll }
 
-pub data Version { budget: Budget, city: Int }
+// A roll that this tab loaded. `unmatched` has its groups whose names were new.
+pub data Load { file_name: Text, parcels: Int, unmatched: List<GroupId> }
+
+pub data Version { budget: Budget, city: Int, load: Load? }
 
 pub var history = undo.History<Version>.new()
 
@@ -19,17 +23,23 @@ pub var history = undo.History<Version>.new()
 pub var city = 0
 var cities_opened = 0
 
+pub var load: Load? = none
+
+// The name of the file that was last chosen, if it was refused, and why.
+pub var refused: (Text, Refusal)? = none
+
 live saved =
   storage.slot("budget", examples.budget(:falling_rate), on.outside_change: follow_other_tab())
 
 pub live budget: Budget = @saved.value
 pub live is_unreadable = @saved.is_unreadable
+pub live is_unsaved = @saved.has_failed
 pub live report = Report.of(@budget)
 
 var last_name = @budget.name
 
 task guard_unsaved {
-  run while @saved.has_failed
+  run while @is_unsaved
   await router.ask_before_leaving("Leave without the changes that couldn’t be saved?")
 }
 
@@ -56,23 +66,62 @@ fn set_groups(groups: Groups) {
 }
 
 // Undo is lost at a reload and in other tabs, so it's not enough to protect a whole budget.
+fn may_replace(question: Str, accept: Str, decline: Str) -> Bool {
+  if Example.all.any(it => examples.budget(it) == @budget) { return true }
+
+  await dialog.confirm(
+    question,
+    detail: "This browser keeps one budget, for all of its tabs. Undo can bring yours back only "
+      + "until this tab is reloaded or closed, or another tab makes a change.",
+    accept: accept,
+    decline: decline,
+    is_destructive: true,
+  )
+}
+
 pub action start_from(example: Example) {
   skip if running
 
-  if not Example.all.any(it => examples.budget(it) == @budget) {
-    is_agreed = await dialog.confirm(
-      "Replace your budget for {@budget.name}?",
-      detail: "This browser keeps one budget, for all of its tabs. Undo can bring yours back only "
-        + "until this tab is reloaded or closed, or another tab makes a change.",
-      accept: "Replace it",
-      decline: "Keep it",
-      is_destructive: true,
-    )
-    if not is_agreed { return }
-  }
+  question = "Replace your budget for {@budget.name}?"
+  if not await may_replace(question, "Replace it", "Keep it") { return }
 
   set_budget(examples.budget(example))
   number_new_city()
+  @load = none
+  @refused = none
+}
+
+var chosen_file: File? = none
+
+pub fn choose_roll(file: File) { @chosen_file = file }
+
+// A file's button replaces its field after each choice, which can withdraw a question that its
+// handler has asked. So the loading is left to a task.
+task load_chosen_file {
+  run while @chosen_file is some(file)
+  await load_roll(file)
+  @chosen_file = none
+}
+
+fn load_roll(file: File) {
+  @refused = none
+  file_name = Files.name(file)
+  groups = read_roll(await Files.read_bytes(file)) catch refusal {
+    @refused = (file_name, refusal)
+    return
+  }
+
+  question = "Replace your groups for {@budget.name} with those in {file_name}?"
+  if not await may_replace(question, "Replace them", "Keep them") { return }
+
+  unmatched = groups.filter(it => @budget.roll.first_named(it.name) is none).map(it => it.id)
+  parcels = groups.sum(it => it.size())
+  set_budget(Budget { ..@budget, roll: @budget.roll.replaced_by(groups) })
+  @load = Load { file_name, parcels, unmatched }
+}
+
+fn read_roll(bytes: List<u8>?) -> Groups {
+  roll_file.read(bytes else fail Refusal { reason: "The browser couldn’t open it." })
 }
 
 fn set_budget(changed: Budget) {
@@ -86,11 +135,12 @@ fn save(changed: Budget) {
   @last_name = changed.name
 }
 
-fn current() -> Version { Version { budget: @budget, city: @city } }
+fn current() -> Version { Version { budget: @budget, city: @city, load: @load } }
 
 fn restore(version: Version) {
   save(version.budget)
   @city = version.city
+  @load = version.load
 }
 
 pub fn go_back() {
@@ -111,6 +161,7 @@ fn number_new_city() {
 fn follow_other_tab() {
   // Undo mustn't erase what that tab has entered.
   @history.clear()
+  @load = none
 
   // Only the budget is shared, so its name is the one sign that the tab has opened another city.
   if @budget.name != @last_name { number_new_city() }

@@ -1,7 +1,7 @@
 // Each thing in a budget that can be typed: how it's shown, and how an entry changes it.
 import ./rules/budget { Budget, Unit }
 import ./columns { Column }
-import ./rules/group { GroupId }
+import ./rules/group { GroupId, Parcels }
 import ./show
 import ./typed
 
@@ -50,6 +50,12 @@ pub fn Entry.shown(self, budget: Budget) -> Text {
 // The unit that an entry is read in, if it's a rate.
 pub fn Entry.unit(self, budget: Budget) -> Unit? {
   if self is :setting(:last_rate | :ceiling) { budget.precision.unit } else { none }
+}
+
+// The parcels of the group that an entry is for. If they change, another group has taken its id.
+pub fn Entry.parcels(self, budget: Budget) -> Frozen<Parcels>? {
+  :cell(id, _) = self else return none
+  budget.roll.groups.first_where(it => it.id == id)?.parcels
 }
 
 pub fn Entry.enter(self, edit budget: Budget, text: Str) {

@@ -37,7 +37,9 @@ pub fn groups_of(listings: [Listing]) -> Groups {
   }
 
   claim if succeeds {
-    every group in result { group.parcels is some(own) and own.value == listed(listings, group.name) }
+    every group in result {
+      group.parcels is some(own) and own.value == listed(listings, group.name)
+    }
   }
 
   names = Set.of(listings.map(listing => listing.group))
@@ -58,7 +60,9 @@ fn listed(listings: [Listing], name: Str) -> List<Parcel> {
   listings.filter(listing => listing.group == name).map(listing => listing.parcel)
 }
 
-pub fn Roll.first_named(self, name: Str) -> read Group? { @groups.first_where(it => it.name == name) }
+pub fn Roll.first_named(self, name: Str) -> read Group? {
+  @groups.first_where(it => it.name == name)
+}
 
 // Each of the new groups takes the cap of the first old one with its name, or else has none.
 pub fn Roll.replaced_by(self, take groups: Groups) -> Roll {

@@ -82,7 +82,11 @@ pub view Climb(report: Report) {
         </button>
       </div>
     </header>
-    <div class="lanes" class.loaded={report.budget.roll.has_parcels()} on.pointerdown={typing.finish()}>
+    <div
+      class="lanes"
+      class.loaded={report.budget.roll.has_parcels()}
+      on.pointerdown={typing.finish()}
+    >
       <Plot
         report={report}
         chart={@chart}

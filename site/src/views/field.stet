@@ -12,6 +12,7 @@ pub view Field(entry: Entry, label: Str, id: HtmlName? = none, placeholder: Text
   var problem: Text? = none
   live saved = entry.shown(desk.budget)
   live unit = entry.unit(desk.budget)
+  live parcels = entry.parcels(desk.budget)
 
   fn forget_draft() {
     @draft = none
@@ -30,7 +31,7 @@ pub view Field(entry: Entry, label: Str, id: HtmlName? = none, placeholder: Text
   }
 
   task follow_saved {
-    restart on @saved, @unit, desk.city
+    restart on @saved, @unit, @parcels, desk.city
     forget_draft()
   }
 

@@ -8,6 +8,7 @@ import ../rules/group { Group, GroupId, max_groups }
 import ../rules/roll { Roll }
 import ../show
 import ./field { Field }
+import ./loader { Loader }
 import ./swatch { Swatch }
 
 data Row is fields.Fields { id: GroupId }
@@ -33,6 +34,7 @@ pub view Groups() {
         }
       </p>
     </hgroup>
+    <Loader/>
     <data_table.Table
       table={@table}
       label="Groups"

@@ -17,6 +17,20 @@ pub fn enter(tab: BrowserTab, label: Str, text: Str) {
   tab.press("enter")
 }
 
+pub fn choose_file(tab: BrowserTab, bytes: [u8], name: Str = "roll.csv") {
+  tab.add_file(name, "text/csv", bytes)
+  tab.type(css("#loader input"), name)
+}
+
+// Alder Falls needs $38,000, and has had a roll loaded.
+pub fn open_roll(file: Str) -> BrowserTab {
+  tab = open_tab("/")
+  enter(tab, "Revenue needed", "38,000")
+  choose_file(tab, file)
+  tab.click("Replace them")
+  tab
+}
+
 // A person's click takes long enough for the page to be redrawn in the middle of it.
 pub fn click_slowly(tab: BrowserTab, target: Str) {
   tab.point_at(target, 8.0, 8.0)
