@@ -65,6 +65,6 @@ hgroup p { max-width: 50rem; }
   html { print-color-adjust: exact; zoom: 0.7; }
   body { background: none; }
   main > section { break-inside: avoid; }
-  .screen-only { display: none; }
+  .screen-only, main > section.screen-only { display: none; }
   .figure { white-space: nowrap; }
 }

@@ -6,6 +6,7 @@ import ./views/answer { Answer }
 import ./views/bills { Bills }
 import ./views/burden { Burden }
 import ./views/climb { Climb }
+import ./views/finder { Finder }
 import ./views/groups { Groups }
 import ./views/settings { Settings }
 import ./views/toolbar { Toolbar }
@@ -32,8 +33,9 @@ view Page() {
         if not desk.report.lines.is_empty() {
           <Climb report={desk.report}/>
           <Bills report={desk.report}/>
-          <Burden report={desk.report}/>
         }
+        <Finder report={desk.report}/>
+        if not desk.report.lines.is_empty() { <Burden report={desk.report}/> }
         <Groups/>
       </main>
     </div>

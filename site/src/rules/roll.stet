@@ -24,6 +24,25 @@ pub fn Roll.free_id(self) -> GroupId? {
 
 pub fn Roll.has_parcels(self) -> Bool { @groups.any(group => group.is_loaded()) }
 
+pub fn Roll.find(self, number: Str) -> (Group, Parcel)? {
+  claim if result is some((group, parcel)) {
+    @groups.has(group) and group.parcels is some(own) and own.value.has(parcel) and parcel.number == number
+  }
+
+  claim if result is none {
+    every group in @groups {
+      if group.parcels is some(own) { own.value.all(parcel => parcel.number != number) }
+    }
+  }
+
+  for group in @groups {
+    own = group.parcels else continue
+    if own.value.first_where(parcel => parcel.number == number) is some(parcel) { return (group, parcel) }
+  }
+
+  none
+}
+
 // A parcel, and the name of the group that the assessor's file puts it in.
 pub data Listing { group: Text, parcel: Parcel }
 

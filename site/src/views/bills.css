@@ -13,28 +13,11 @@
   color: inherit;
 }
 .choices :global([aria-selected=true]) { border-color: var(--primary); background: var(--card); }
-.number { padding-inline-start: 1.1rem; font-weight: 400; line-height: 1.2; overflow-wrap: anywhere; text-align: start; white-space: normal; }
+.number { color: var(--muted-foreground); padding-inline-start: 1.1rem; font-weight: 400; line-height: 1.2; overflow-wrap: anywhere; text-align: start; white-space: normal; }
 .choices :global([role=tab]) > span:first-child { display: grid; justify-items: start; min-width: 0; }
 .amount { font-variant-numeric: tabular-nums; text-align: end; }
 
-.receipt {
-  flex: 3 1 26rem;
-  display: grid;
-  grid-template-columns: auto minmax(2.5rem, 1fr) auto;
-  column-gap: 1rem;
-  margin: 0;
-}
-h3 { grid-column: 1 / -1; margin-bottom: 0.6rem; font-size: 1.2rem; overflow-wrap: anywhere; }
-.step {
-  grid-column: 1 / -1;
-  display: grid;
-  grid-template-columns: subgrid;
-  align-items: center;
-  padding-block: 0.45rem;
-  border-top: 1px dashed var(--border);
-}
-.total { --bar-color: var(--muted-foreground); }
-small { display: block; color: var(--muted-foreground); }
+.sample { flex: 3 1 26rem; margin: 0; }
 
 @media screen {
   .choices { max-height: 28rem; overflow-y: auto; }
