@@ -71,6 +71,14 @@ pub fn plain_at_cap(budget: Budget, group: Group, rate: Int) -> Int {
   })
 }
 
+// A row of the download for a payer in a group.
+pub fn plain_charge(budget: Budget, group: Group, payer: Payer, rate: Int) -> List<Text> {
+  due = plain_due(budget, payer.property, rate)
+  sums = [plain_last_bill(budget, payer.property), due, plain_asked(payer.property, rate) - due]
+  [payer.number else "", group.name]
+    + sums.map(it => "{it * payer.count / 100}.{(it * payer.count % 100).zero_pad(2)}")
+}
+
 // The middle one is the one with as many before it as after it, or with one fewer.
 fn plain_sample(budget: Budget, group: Group) -> Sample {
   var payers = plain_payers(group).filter(it => plain_last_bill(budget, it.property) > 0)

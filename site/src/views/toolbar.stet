@@ -1,5 +1,6 @@
 import icons { Icon }
 import widgets/menus
+import ../bills_file
 import ../desk
 import ../examples { Example }
 import ../printer { Printer }
@@ -20,6 +21,9 @@ pub view Toolbar() {
     <button class="ghost wide-only" on.click={Printer.open_dialog()}>
       <Icon name={icons.printer}/>"Print"
     </button>
+    <button class="ghost" on.click={download_bills()}>
+      <Icon name={icons.download}/>"Download bills"
+    </button>
     <menus.Menu>
       view label() { "Start from" <Icon name={icons.chevron_down}/> }
       for example in Example.all {
@@ -31,4 +35,8 @@ pub view Toolbar() {
       }
     </menus.Menu>
   </div>
+}
+
+fn download_bills() {
+  Files.download(Files.from_bytes("bills.csv", "text/csv", bills_file.write(desk.report)))
 }
