@@ -1,6 +1,7 @@
 // The shape of the chart of revenue against the rate. Places on it are percentages of its size,
 // from its bottom left corner.
 import ./rules/amounts { Mills, Rate, max_rate }
+import ./rules/curve { Curve }
 import ./rules/group { Group }
 import ./rules/report { Report }
 
@@ -54,10 +55,9 @@ pub fn Chart.bands(self, report: Report) -> List<Band> {
   paid_share = F64(report.budget.collection) / 100.0
   var floor = rates.map(rate => Point { x: @x(rate), y: 0.0 }), bands = List<Band>()
   for line in reverse report.lines {
+    curve = Curve.of(line.group, report.budget.roll.last_rate)
     var ceiling = floor
-    for i, rate in rates {
-      ceiling[i].y += @y(F64(line.group.total(report.budget.roll.last_rate, rate)) * paid_share)
-    }
+    for i, rate in rates { ceiling[i].y += @y(F64(curve.total(rate)) * paid_share) }
 
     cap_x = line.cap_rate.map(rate => @x(rate))
     rising = outline(floor, ceiling, 0.0, cap_x else 100.0)

@@ -23,7 +23,10 @@ pub fn tax(value: Amount, rate: Rate) -> Amount {
   claim -500_000_000 < error <= 500_000_000
   claim result <= value
 
-  Usd.units(Int((i128(value.units) * rate.units + 500_000_000) / 1_000_000_000))
+  // A browser is many times slower with a product past 2^53, so the value is taken in two parts.
+  high = value.units / 1_000_000
+  low = value.units - high * 1_000_000
+  Usd.units((high * rate.units + (low * rate.units + 500_000_000) / 1_000_000) / 1000)
 }
 
 // The most that a bill may become. It's rounded down, since rounding up would break the cap.

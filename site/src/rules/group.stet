@@ -46,7 +46,9 @@ pub fn Property.limit(self, last_rate: Rate) -> Usd? {
     limit.units * 10_000 <= allowed < (limit.units + 1) * 10_000
   }
 
-  raised_by(@last_bill(last_rate), try @cap_in_force(last_rate))
+  cap = try @cap
+  last = @last_bill(last_rate)
+  if last == 0 { none } else { raised_by(last, cap) }
 }
 
 pub fn Property.bill(self, last_rate: Rate, rate: Rate) -> Amount {

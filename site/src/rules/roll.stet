@@ -1,6 +1,7 @@
 // The tax roll: every group, and what they pay together at a given rate.
 import json { Json }
 import ./amounts { Rate, Usd, max_rate }
+import ./curve { Curve }
 import ./group { Group, GroupId, Parcel, Parcels, Property, max_groups }
 
 pub type Groups = List<Group> where it.size <= max_groups and has_distinct_ids(it)
@@ -26,7 +27,10 @@ pub fn Roll.has_parcels(self) -> Bool { @groups.any(group => group.is_loaded()) 
 
 pub fn Roll.find(self, number: Str) -> (Group, Parcel)? {
   claim if result is some((group, parcel)) {
-    @groups.has(group) and group.parcels is some(own) and own.value.has(parcel) and parcel.number == number
+    @groups.has(group)
+      and group.parcels is some(own)
+      and own.value.has(parcel)
+      and parcel.number == number
   }
 
   claim if result is none {
@@ -37,7 +41,9 @@ pub fn Roll.find(self, number: Str) -> (Group, Parcel)? {
 
   for group in @groups {
     own = group.parcels else continue
-    if own.value.first_where(parcel => parcel.number == number) is some(parcel) { return (group, parcel) }
+    if own.value.first_where(parcel => parcel.number == number) is some(parcel) {
+      return (group, parcel)
+    }
   }
 
   none
@@ -136,7 +142,8 @@ pub fn Roll.lowest_rate(self, step: Step, wanted: Usd) -> Rate? {
 
   claim (result is none) == (@levy(max_rate) < wanted)
 
-  if @levy(max_rate) < wanted { return none }
+  curves = @groups.map(group => Curve.of(group, @last_rate))
+  if levy_of(curves, max_rate) < wanted { return none }
 
   var low = 0, high = max_rate.units / step.units
   while low < high {
@@ -145,11 +152,13 @@ pub fn Roll.lowest_rate(self, step: Step, wanted: Usd) -> Rate? {
     invariant low == 0 or @levy(step * (low - 1)) < wanted
 
     middle = (low + high) / 2
-    if @levy(step * middle) >= wanted { high = middle } else { low = middle + 1 }
+    if levy_of(curves, step * middle) >= wanted { high = middle } else { low = middle + 1 }
   }
 
   step * high
 }
+
+fn levy_of(curves: [Curve], rate: Rate) -> Usd { curves.sum(curve => curve.total(rate)) }
 
 // What would be levied if nobody had a cap.
 pub spec fn Roll.uncapped_levy(self, rate: Rate) -> Usd {

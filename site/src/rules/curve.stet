@@ -1,0 +1,30 @@
+// A group's total against the rate. A search or a chart tries many rates, and this saves working
+// out every parcel's last bill and limit again at each of them.
+import ./amounts { Amount, Rate, Usd, tax }
+import ./group { Count, Group, Property }
+
+// `most` is the highest that a property's bill can go.
+data Stake { taxable: Amount, most: Amount }
+
+fn Stake.of(property: Property, last_rate: Rate) -> Stake {
+  claim every rate: Rate { result.bill(rate) == property.bill(last_rate, rate) }
+
+  taxable = property.now.taxable()
+  Stake { taxable, most: min(property.limit(last_rate) else taxable, taxable) }
+}
+
+fn Stake.bill(self, rate: Rate) -> Amount { min(tax(@taxable, rate), @most) }
+
+// Each stake stands for `count` properties.
+pub type Curve { stakes: List<Stake>, count: Count }
+
+pub fn Curve.of(group: Group, last_rate: Rate) -> Curve {
+  claim every rate: Rate { result.total(rate) == group.total(last_rate, rate) }
+
+  parcels = group.parcels
+    else return Curve { stakes: [Stake.of(group.typical, last_rate)], count: group.count }
+  stakes = parcels.value.map(parcel => Stake.of(parcel.under(group.typical.cap), last_rate))
+  Curve { stakes, count: 1 }
+}
+
+pub fn Curve.total(self, rate: Rate) -> Amount { @stakes.sum(stake => stake.bill(rate)) * @count }
