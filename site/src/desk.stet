@@ -91,19 +91,7 @@ pub action start_from(example: Example) {
   @refused = none
 }
 
-var chosen_file: File? = none
-
-pub fn choose_roll(file: File) { @chosen_file = file }
-
-// A file's button replaces its field after each choice, which can withdraw a question that its
-// handler has asked. So the loading is left to a task.
-task load_chosen_file {
-  run while @chosen_file is some(file)
-  await load_roll(file)
-  @chosen_file = none
-}
-
-fn load_roll(file: File) {
+pub fn load_roll(file: File) {
   @refused = none
   file_name = Files.name(file)
   groups = read_roll(await Files.read_bytes(file)) catch refusal {

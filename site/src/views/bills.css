@@ -13,7 +13,7 @@
   color: inherit;
 }
 .choices :global([aria-selected=true]) { border-color: var(--primary); background: var(--card); }
-.number { color: var(--muted-foreground); padding-inline-start: 1.1rem; font-weight: 400; line-height: 1.2; overflow-wrap: anywhere; text-align: start; white-space: normal; }
+.number { padding: 0 0 0.3rem 1.1rem; color: var(--muted-foreground); font-weight: 400; line-height: 1.2; overflow-wrap: anywhere; text-align: start; white-space: normal; }
 .choices :global([role=tab]) > span:first-child { display: grid; justify-items: start; min-width: 0; }
 .amount { font-variant-numeric: tabular-nums; text-align: end; }
 

@@ -39,7 +39,7 @@ input { grid-column: 2; width: calc(100% + 1rem); max-width: none; margin: 0.4re
 .at-cap .state { color: inherit; font-weight: 600; }
 
 @media screen and (width > 44rem) {
-  .lanes.loaded { grid-template-columns: minmax(8.5rem, max-content) minmax(0, 1fr) 6rem 12rem; }
+  .lanes.loaded { grid-template-columns: minmax(8.5rem, max-content) minmax(0, 1fr) 6rem 11rem; }
   .lane :global(.group-name) { max-width: min(16rem, 20vw); }
 }
 

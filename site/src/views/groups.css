@@ -7,11 +7,12 @@
 .entry :global(textarea) { min-height: 0; max-height: none; resize: none; }
 .entry :global(.field-error) { width: 0; min-width: 100%; margin-top: 0.15rem; white-space: normal; text-align: start; }
 .entry :global(.printed) { font-weight: inherit; }
-.loaded-total { flex: 1; padding-inline: 0.55rem; font-variant-numeric: tabular-nums; line-height: 1.2; text-align: end; white-space: nowrap; }
+.loaded-total { flex: 1; font-variant-numeric: tabular-nums; line-height: 1.2; text-align: end; white-space: nowrap; }
 .loaded-total small { display: block; color: var(--muted-foreground); }
 
 /* An unseen copy of each figure makes its column wide enough. The names wrap in what's left. */
 @media screen {
+  .loaded-total { padding-inline: 0.55rem; }
   .entry:not(.entry-title) :global(.printed) {
     display: block;
     visibility: hidden;

@@ -6,12 +6,22 @@ import ../roll_file { Heading, Refusal }
 import ../rules/group { max_parcels }
 
 pub view Loader() {
+  var chosen: File? = none
+
+  // The button replaces its field after each choice, which can withdraw a question that its handler
+  // has asked. So the loading is left to a task.
+  task load_chosen {
+    run while @chosen is some(file)
+    await desk.load_roll(file)
+
+    // Other groups make the report above this longer or shorter.
+    await next_draw()
+    Window.scroll_into_view("loader")
+    @chosen = none
+  }
+
   <div id="loader" class="loader panel screen-only">
-    <uploads.FileButton
-      accept=".csv,text/csv"
-      multiple={false}
-      on.files={for file in value { desk.choose_roll(file) }}
-    >
+    <uploads.FileButton accept=".csv,text/csv" multiple={false} on.files={@chosen = value.first()}>
       <Icon name={icons.upload}/>"Load a roll"
     </uploads.FileButton>
     <p class="muted">

@@ -1,4 +1,4 @@
-import test_tabs { BrowserTab, css, open_tab, role }
+import test_tabs { BrowserTab, css, open_tab, role, wait }
 import ../fixtures { required_columns, roll_of, small_roll }
 import ./steps { choose_file, enter, open_roll }
 
@@ -87,6 +87,17 @@ test "the page says so if the browser can't keep a roll" {
   tab.set_storage_full(false)
   enter(tab, "City", "Newtown")
   expect not tab.is_visible(css("#unkept"))
+}
+
+test "what came of a file is in view, though the report above it has grown" {
+  tab = open_roll(small_roll)
+  tab.resize(1280, 800)
+  tab.click("Edit the groups")
+  choose_file(tab, roll_of(30, n => "{n},Ward {n},1,1"))
+  tab.click("Replace them")
+  wait(1s)
+  notice = tab.bounding_box(css("#unmatched"))
+  expect 0.0 <= notice.y <= 800.0 - notice.height
 }
 
 test "a refused entry goes with the group that a roll replaces, and the budget's own stays" {

@@ -1,7 +1,7 @@
 // What has to be readable in a window 1,280 pixels wide, without scrolling sideways.
 import test_tabs { BrowserTab, css, open_tab }
 import ../examples { group }
-import ../fixtures { town }
+import ../fixtures { alder_falls_with, required_columns, town }
 import ../rules/amounts { Usd, max_amount }
 import ../rules/budget { Budget }
 import ../rules/group as rules { max_groups }
@@ -103,6 +103,19 @@ test "so can every column of the groups, however long its amounts are" {
   tab = open_budget(budget)
   tab.resize(1263, 800)
   expect_no_overflow(tab)
+}
+
+test "and a loaded group's totals, parcel numbers and count of capped parcels" {
+  set_time_limit(120s)
+  (name, number) = (longest_names[1], "W".repeat(40))
+  most = each("99999999.99", "4999999999999.99")
+  file = "{required_columns},Old exemption,New exemption,Last bill\n"
+    + "{number},{name},{most},{most},{most},{most},{most}\n2,Shops,1,1"
+  tab = open_budget(alder_falls_with(1, file))
+  tab.type("Find a parcel", number)
+  tab.resize(1263, 800)
+  expect_no_overflow(tab)
+  expect_phone_fits(tab)
 }
 
 test "at any width, each table is wholly in columns or wholly in cards with labels" {
