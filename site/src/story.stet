@@ -125,9 +125,10 @@ pub fn break_even(report: Report) -> Text? {
   growth = (F64(last_rate - rate) * 100.0 / F64(rate)).to_fixed(1).with_commas()
   rule = "The lower rate makes up for a gain of about {growth}% in taxable value. A property that "
     + "gained more is asked for more, up to its cap."
-  if report.all(it => it.last_bill(last_rate) == tax(it.before.taxable(), last_rate)) {
-    return rule
-  }
+  is_caught_up = report.lines.all(line => {
+    line.group.all(it => it.last_bill(last_rate) == tax(it.before.taxable(), last_rate))
+  })
 
+  if is_caught_up { return rule }
   "{rule} That leaves out the catching up from a last bill that was entered."
 }

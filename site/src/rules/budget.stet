@@ -1,7 +1,7 @@
 // All that the analyst enters, and the rates that follow from it.
 import json { Json }
 import ./amounts { Amount, Collection, Mills, Rate, Usd, collected, levy_needed, max_rate }
-import ./group { Group }
+import ./group { Group, full_total_meets_cap, total_never_falls }
 import ./roll { Roll, Step, caps_never_add, idle_caps_take_nothing, is_on_step, levy_never_falls }
 
 // How a rate is quoted. A rate of 1 in a unit is `mills` mills.
@@ -108,6 +108,12 @@ pub fn Budget.solve(self) -> Answer {
     if other < result.rate and @can_quote(other) { @roll.levy(other) < @roll.levy(result.rate) }
   }
 
+  prove every lower: Rate, higher: Rate {
+    if lower <= higher { @roll.levy(lower) <= @roll.levy(higher) }
+  } by {
+    levy_never_falls(@roll, lower, higher)
+  }
+
   rate = @roll.lowest_rate(@precision.step(), @levy_sought()) else never
   Answer { rate, shortfall: max(@target - @revenue(rate), 0) }
 }
@@ -143,10 +149,12 @@ pub fn Budget.uncapped_rate(self) -> Rate {
   claim result <= capped_rate
   claim result == capped_rate or @roll.is_held_down(capped_rate)
 
+  proof levy_never_falls(@roll, @highest_rate(), max_rate)
+  proof caps_never_add(@roll, max_rate)
   rate = @roll.without_caps().lowest_rate(@precision.step(), @levy_sought())
     else panic("lifting the caps can't lower the levy")
   prove @roll.uncapped_levy(rate) >= @levy_sought()
-  prove @roll.levy(capped_rate) <= @roll.levy(@highest_rate())
+  proof levy_never_falls(@roll, capped_rate, @highest_rate())
   prove @solve().shortfall > 0 or @levy_sought() == levy_needed(@target, @collection)
   proof caps_never_add(@roll, capped_rate)
   proof idle_caps_take_nothing(@roll, rate, capped_rate)
@@ -177,7 +185,25 @@ pub fn Budget.cap_rate(self, group: Group) -> Rate? {
     }
   }
 
+  spec last_rate = @roll.last_rate
+  prove every other: Rate {
+    group.is_at_cap(last_rate, other)
+      == (group.is_at_cap(last_rate, max_rate)
+        and group.total(last_rate, other) == group.total(last_rate, max_rate))
+  } by {
+    full_total_meets_cap(group, last_rate, other)
+  }
+
+  prove every lower: Rate, higher: Rate {
+    if lower <= higher {
+      group.total(last_rate, lower) <= group.total(last_rate, higher)
+    }
+  } by {
+    total_never_falls(group, last_rate, lower, higher)
+  }
+
   if not group.is_at_cap(@roll.last_rate, max_rate) { return none }
   alone = Roll { last_rate: @roll.last_rate, groups: [group] }
+  prove every other: Rate { alone.levy(other) == group.total(last_rate, other) }
   alone.lowest_rate(@precision.step(), alone.levy(max_rate))
 }

@@ -1,12 +1,13 @@
 // A group's total against the rate. A search or a chart tries many rates, and this saves working
 // out every parcel's last bill and limit again at each of them.
-import ./amounts { Amount, Rate, Usd, tax }
+import ./amounts { Amount, Rate, max_amount, tax }
 import ./group { Count, Group, Property }
 
 // `most` is the highest that a property's bill can go.
 data Stake { taxable: Amount, most: Amount }
 
 fn Stake.of(property: Property, last_rate: Rate) -> Stake {
+  claim result.taxable == property.now.taxable()
   claim every rate: Rate { result.bill(rate) == property.bill(last_rate, rate) }
 
   taxable = property.now.taxable()
@@ -17,6 +18,7 @@ fn Stake.bill(self, rate: Rate) -> Amount { min(tax(@taxable, rate), @most) }
 
 // Each stake stands for `count` properties.
 pub type Curve { stakes: List<Stake>, count: Count }
+  claim @stakes.sum(stake => stake.taxable) * @count <= max_amount
 
 pub fn Curve.of(group: Group, last_rate: Rate) -> Curve {
   claim every rate: Rate { result.total(rate) == group.total(last_rate, rate) }
@@ -24,7 +26,15 @@ pub fn Curve.of(group: Group, last_rate: Rate) -> Curve {
   parcels = group.parcels
     else return Curve { stakes: [Stake.of(group.typical, last_rate)], count: group.count }
   stakes = parcels.value.map(parcel => Stake.of(parcel.under(group.typical.cap), last_rate))
+  prove stakes.sum(stake => stake.taxable.units)
+    <= parcels.value.sum(parcel => parcel.now.value.units)
   Curve { stakes, count: 1 }
 }
 
-pub fn Curve.total(self, rate: Rate) -> Amount { @stakes.sum(stake => stake.bill(rate)) * @count }
+pub fn Curve.total(self, rate: Rate) -> Amount {
+  claim never panics
+  claim result == @stakes.sum(stake => stake.bill(rate)) * @count
+
+  prove @stakes.sum(stake => stake.bill(rate)) <= @stakes.sum(stake => stake.taxable)
+  @stakes.sum(stake => stake.bill(rate)) * @count
+}

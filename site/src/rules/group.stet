@@ -1,6 +1,6 @@
 // A group of properties, and the bill that each of them gets.
 import json { Json }
-import ./amounts { Amount, Cap, Rate, Usd, max_amount, raised_by, tax }
+import ./amounts { Amount, Cap, Rate, Usd, max_amount, max_rate, raised_by, tax }
 
 pub const max_groups = 50
 pub const max_parcels = 50_000
@@ -136,38 +136,131 @@ pub data Group is Json {
 
 pub fn Group.is_loaded(self) -> Bool { @parcels is not none }
 
+// Claims speak of a group as some `copies` of each of its `properties`.
+pub spec fn Group.properties(self) -> [Property] {
+  parcels = @parcels else return [@typical]
+  parcels.value.map(parcel => parcel.under(@typical.cap))
+}
+
+pub spec fn Group.copies(self) -> Int {
+  if @is_loaded() { 1 } else { @count }
+}
+
 // Adds up an amount over every one of the group's properties.
-pub fn Group.sum(self, amount: fn(Property) -> Usd) -> Usd {
+pub inline fn Group.sum(self, amount: fn(Property) -> Usd) -> Usd {
   parcels = @parcels else return amount(@typical) * @count
   parcels.value.sum(parcel => amount(parcel.under(@typical.cap)))
 }
 
-pub fn Group.count_where(self, is_counted: fn(Property) -> Bool) -> Int {
+pub inline fn Group.count_where(self, is_counted: fn(Property) -> Bool) -> Int {
   parcels = @parcels else return if is_counted(@typical) { @count } else { 0 }
   parcels.value.count(parcel => is_counted(parcel.under(@typical.cap)))
 }
 
-pub fn Group.all(self, is_so: fn(Property) -> Bool) -> Bool {
+pub inline fn Group.all(self, is_so: fn(Property) -> Bool) -> Bool {
   parcels = @parcels else return is_so(@typical)
   parcels.value.all(parcel => is_so(parcel.under(@typical.cap)))
 }
 
+// How many of its properties are at their cap.
+pub fn Group.count_at_cap(self, last_rate: Rate, rate: Rate) -> Int {
+  claim result == @properties().count(it => it.is_at_cap(last_rate, rate)) * @copies()
+
+  @count_where(it => it.is_at_cap(last_rate, rate))
+}
+
 pub fn Group.size(self) -> Int { @parcels?.value.size else @count }
 
-pub fn Group.last_total(self, last_rate: Rate) -> Usd { @sum(it => it.last_bill(last_rate)) }
+pub fn Group.last_total(self, last_rate: Rate) -> Usd {
+  claim never panics
+  claim result == @properties().sum(it => it.last_bill(last_rate)) * @copies()
+
+  // The bills that were entered may come to the largest amount, and so may the others.
+  claim 0 <= result <= max_amount * 2
+
+  prove if @parcels is some(own) {
+    own.value.sum(it => it.under(@typical.cap).last_bill(last_rate).units)
+      <= own.value.sum(it => it.before.value.units + (it.billed else 0).units)
+  }
+
+  @sum(it => it.last_bill(last_rate))
+}
 
 pub fn Group.total(self, last_rate: Rate, rate: Rate) -> Amount {
+  claim never panics
+  claim result == @properties().sum(it => it.bill(last_rate, rate)) * @copies()
+
+  prove if @parcels is some(own) {
+    own.value.sum(it => it.under(@typical.cap).bill(last_rate, rate)) <= max_amount
+  }
+
   @sum(it => it.bill(last_rate, rate))
 }
 
 // What the group would pay if it had no cap.
-pub fn Group.uncapped_total(self, rate: Rate) -> Amount { @sum(it => tax(it.now.taxable(), rate)) }
+pub fn Group.uncapped_total(self, rate: Rate) -> Amount {
+  claim never panics
+  claim result == @properties().sum(it => tax(it.now.taxable(), rate)) * @copies()
 
-pub fn Group.is_taxed(self) -> Bool { not @all(it => it.now.taxable() == 0) }
+  prove if @parcels is some(own) {
+    every k in 0..=own.value.size {
+      0 <= own.value[..k].sum(it => tax(it.under(@typical.cap).now.taxable(), rate)) <= max_amount
+    }
+  }
+
+  @sum(it => tax(it.now.taxable(), rate))
+}
+
+pub fn Group.without_cap(self) -> Group {
+  claim result.id == @id
+  claim every last_rate: Rate, rate: Rate { result.total(last_rate, rate) == @uncapped_total(rate) }
+
+  Group { ..self, typical: Property { ..@typical, cap: none } }
+}
+
+pub fn Group.is_taxed(self) -> Bool {
+  claim result == any it in @properties() { it.now.taxable() > 0 }
+
+  not @all(it => it.now.taxable() == 0)
+}
 
 // Whether it has something to tax, and every property that has is at its cap.
 pub fn Group.is_at_cap(self, last_rate: Rate, rate: Rate) -> Bool {
+  spec is_full = every it in @properties() {
+    it.now.taxable() == 0 or it.is_at_cap(last_rate, rate)
+  }
+
+  claim result == (@is_taxed() and is_full)
+
   @is_taxed() and @all(it => it.now.taxable() == 0 or it.is_at_cap(last_rate, rate))
+}
+
+pub proof fn total_never_falls(group: Group, last_rate: Rate, lower: Rate, higher: Rate) {
+  claim if lower <= higher {
+    group.total(last_rate, lower) <= group.total(last_rate, higher)
+  }
+}
+
+// A group pays all that it ever would just when each of its properties does.
+pub proof fn full_total_fills_each_bill(group: Group, last_rate: Rate, rate: Rate) {
+  claim (group.total(last_rate, rate) == group.total(last_rate, max_rate))
+    == every it in group.properties() { it.bill(last_rate, rate) == it.bill(last_rate, max_rate) }
+}
+
+// A group that can meet its cap does so just when it pays all that it ever would.
+pub proof fn full_total_meets_cap(group: Group, last_rate: Rate, rate: Rate) {
+  claim group.is_at_cap(last_rate, rate)
+    == (group.is_at_cap(last_rate, max_rate)
+      and group.total(last_rate, rate) == group.total(last_rate, max_rate))
+
+  full_total_fills_each_bill(group, last_rate, rate)
+}
+
+// A cap takes something off a group's total just when it holds some bill down.
+pub proof fn cap_never_adds(group: Group, last_rate: Rate, rate: Rate) {
+  claim group.total(last_rate, rate) <= group.uncapped_total(rate)
+  claim (group.total(last_rate, rate) == group.uncapped_total(rate))
+    == every it in group.properties() { it.bill(last_rate, rate) == tax(it.now.taxable(), rate) }
 }
 
 // The property whose bill is shown for a group. It has a number if it's a parcel.
@@ -176,6 +269,17 @@ pub data Sample { number: Text?, property: Property }
 // A loaded group's is the middle parcel by new value, of those that were billed last year if any
 // was. Ties are in the file's order, and of two middle ones it's the earlier.
 pub fn Group.sample(self, last_rate: Rate) -> Sample {
+  claim @properties().has(result.property)
+  claim if @parcels is some(own) {
+    any parcel in own.value {
+      result.number == parcel.number and result.property == parcel.under(@typical.cap)
+    }
+  }
+
+  claim if result.property.last_bill(last_rate) == 0 {
+    every it in @properties() { it.last_bill(last_rate) == 0 }
+  }
+
   parcels = @parcels else return Sample { number: none, property: @typical }
   var ranked = parcels.value.filter(parcel => parcel.under(none).last_bill(last_rate) > 0)
   if ranked.is_empty() { ranked = parcels.value }

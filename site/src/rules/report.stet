@@ -2,7 +2,7 @@
 import ./amounts { Cap, Rate, Usd, max_rate }
 import ./bill { Bill }
 import ./budget { Answer, Budget }
-import ./group { Group, Property, Sample, max_groups }
+import ./group { Group, Sample, max_groups }
 import ./roll { full_levy_fills_each_bill, gaps_add_up, levy_never_falls }
 
 // One group at the answer's rate. `bill` is its sample's. `shift` is how much more the group pays
@@ -18,6 +18,22 @@ pub data Line {
 }
 
 fn Line.of(group: Group, budget: Budget, rate: Rate, uncapped_rate: Rate) -> Line {
+  spec before = budget.roll.last_rate
+  claim result.group == group and result.sample == group.sample(before)
+  claim result.bill == Bill.of(result.sample.property, before, rate)
+  claim result.last_total == group.last_total(before) and result.total == group.total(before, rate)
+  claim result.shift == result.total - group.uncapped_total(uncapped_rate)
+  claim result.cap_rate == budget.cap_rate(group)
+  claim result.cap_rate is none or group.uncapped_total(max_rate) > 0
+  claim if result.bill.last == 0 {
+    result.total == group.uncapped_total(rate) and result.cap_rate is none
+  }
+
+  claim if not group.is_loaded() {
+    result.total == result.bill.due * group.count
+      and result.last_total == result.bill.last * group.count
+  }
+
   last_rate = budget.roll.last_rate
   total = group.total(last_rate, rate)
   sample = group.sample(last_rate)
@@ -95,14 +111,20 @@ pub fn Report.of(budget: Budget) -> Report {
   }
 
   // Each total is made of its properties' own bills, and none of those breaks the group's cap.
-  claim every line in result.lines { line.total == line.group.sum(it => it.bill(last_rate, rate)) }
   claim every line in result.lines {
-    line.last_total == line.group.sum(it => it.last_bill(last_rate))
+    line.total == line.group.properties().sum(it => it.bill(last_rate, rate)) * line.group.copies()
+  }
+
+  claim every line in result.lines {
+    line.last_total
+      == line.group.properties().sum(it => it.last_bill(last_rate)) * line.group.copies()
   }
 
   claim every line in result.lines {
     if line.group.typical.cap is some(cap) {
-      line.group.all(it => is_within_cap(it.last_bill(last_rate), it.bill(last_rate, rate), cap))
+      every it in line.group.properties() {
+        is_within_cap(it.last_bill(last_rate), it.bill(last_rate, rate), cap)
+      }
     }
   }
 
@@ -169,37 +191,64 @@ pub spec fn is_within_cap(last: Usd, due: Usd, cap: Cap) -> Bool {
 // get a first bill.
 pub data Tally { billed: Int, rising: Int, first: Int }
 
+fn Tally.of(group: Group, last_rate: Rate, rate: Rate) -> Tally {
+  spec all = group.properties()
+  claim result.billed == all.count(it => it.last_bill(last_rate) > 0) * group.copies()
+  claim result.rising
+    == all.count(it => 0 < it.last_bill(last_rate) < it.bill(last_rate, rate)) * group.copies()
+  claim result.first
+    == all.count(it => it.last_bill(last_rate) == 0 and it.bill(last_rate, rate) > 0)
+      * group.copies()
+  claim 0 <= result.rising <= result.billed <= 10_000_000 and 0 <= result.first <= 10_000_000
+  claim (result.rising == 0) == none_rises(group, last_rate, rate)
+  claim (result.rising == result.billed) == each_rises(group, last_rate, rate)
+
+  Tally {
+    billed: group.count_where(it => it.last_bill(last_rate) > 0),
+    rising: group.count_where(it => 0 < it.last_bill(last_rate) < it.bill(last_rate, rate)),
+    first: group.count_where(it => it.last_bill(last_rate) == 0 and it.bill(last_rate, rate) > 0),
+  }
+}
+
+spec fn none_rises(group: Group, last_rate: Rate, rate: Rate) -> Bool {
+  every it in group.properties() {
+    it.last_bill(last_rate) == 0 or it.bill(last_rate, rate) <= it.last_bill(last_rate)
+  }
+}
+
+spec fn each_rises(group: Group, last_rate: Rate, rate: Rate) -> Bool {
+  every it in group.properties() {
+    it.last_bill(last_rate) == 0 or it.bill(last_rate, rate) > it.last_bill(last_rate)
+  }
+}
+
 pub fn Report.tally(self) -> Tally {
   claim never panics
   claim terminates
 
-  spec before = @budget.roll.last_rate
-  spec now = @answer.rate
-  claim result.billed == @count_where(it => it.last_bill(before) > 0)
-  claim result.rising == @count_where(it => 0 < it.last_bill(before) < it.bill(before, now))
-  claim result.first == @count_where(it => 0 == it.last_bill(before) < it.bill(before, now))
+  spec last_rate = @budget.roll.last_rate
+  spec rate = @answer.rate
+  claim result.billed == @lines.sum(line => Tally.of(line.group, last_rate, rate).billed)
+  claim result.rising == @lines.sum(line => Tally.of(line.group, last_rate, rate).rising)
+  claim result.first == @lines.sum(line => Tally.of(line.group, last_rate, rate).first)
 
   // "No bill rises" and "every bill rises" are only said when they're so of last year's payers.
-  claim (result.rising == 0)
-    == @all(it => it.last_bill(before) == 0 or it.bill(before, now) <= it.last_bill(before))
+  claim (result.rising == 0) == every line in @lines { none_rises(line.group, last_rate, rate) }
   claim (result.rising == result.billed)
-    == @all(it => it.last_bill(before) == 0 or it.bill(before, now) > it.last_bill(before))
+    == every line in @lines { each_rises(line.group, last_rate, rate) }
 
-  (last_rate, rate) = (@budget.roll.last_rate, @answer.rate)
-  Tally {
-    billed: @count_where(it => it.last_bill(last_rate) > 0),
-    rising: @count_where(it => 0 < it.last_bill(last_rate) < it.bill(last_rate, rate)),
-    first: @count_where(it => it.last_bill(last_rate) == 0 and it.bill(last_rate, rate) > 0),
+  tallies = @lines.map(line => Tally.of(line.group, @budget.roll.last_rate, @answer.rate))
+  prove every tally in tallies {
+    0 <= tally.rising <= 10_000_000
+      and 0 <= tally.first <= 10_000_000
+      and 0 <= tally.billed <= 10_000_000
   }
-}
 
-fn Report.count_where(self, is_counted: fn(Property) -> Bool) -> Int {
-  @lines.sum(line => line.group.count_where(is_counted))
-}
-
-// Whether something is so of every property, typed or loaded.
-pub fn Report.all(self, is_so: fn(Property) -> Bool) -> Bool {
-  @lines.all(line => line.group.all(is_so))
+  Tally {
+    billed: tallies.sum(tally => tally.billed),
+    rising: tallies.sum(tally => tally.rising),
+    first: tallies.sum(tally => tally.first),
+  }
 }
 
 pub fn Report.is_held_by_ceiling(self) -> Bool { @unlimited.shortfall < @answer.shortfall }
@@ -264,11 +313,13 @@ pub proof fn obstacle_is_real(budget: Budget) {
     == (report.revenue >= budget.target)
 
   claim if report.obstacle() is some(obstacle) {
-    (obstacle == :nothing_to_tax) == report.all(it => it.now.taxable() == 0)
+    (obstacle == :nothing_to_tax) == report.lines.all(line => not line.group.is_taxed())
   }
 
   claim if report.obstacle() is some(:caps | :more_than_caps) {
-    report.all(it => it.now.taxable() == 0 or it.is_at_cap(last_rate, rate))
+    every line in report.lines {
+      every it in line.group.properties() { it.now.taxable() == 0 or it.is_at_cap(last_rate, rate) }
+    }
   }
 
   // The caps only get the blame if the target could be met without them.
@@ -277,11 +328,34 @@ pub proof fn obstacle_is_real(budget: Budget) {
   claim if report.obstacle() == :more_than_caps { most_without_caps < budget.target.units * 10_000 }
 
   claim if report.obstacle() == :too_little_value {
-    report.all(it => it.bill(last_rate, rate) == it.now.taxable() or it.is_at_cap(last_rate, rate))
+    every line in report.lines {
+      every it in line.group.properties() {
+        it.bill(last_rate, rate) == it.now.taxable() or it.is_at_cap(last_rate, rate)
+      }
+    }
   }
 
   claim if report.obstacle() == :too_little_value {
-    not report.all(it => it.now.taxable() == 0 or it.is_at_cap(last_rate, rate))
+    any line in report.lines {
+      any it in line.group.properties() {
+        it.now.taxable() > 0 and not it.is_at_cap(last_rate, rate)
+      }
+    }
+  }
+
+  prove budget.can_quote(max_rate)
+  prove every line in report.lines {
+    line.is_capped_at(max_rate) == line.group.is_at_cap(last_rate, max_rate)
+  }
+
+  prove if report.obstacle() == :too_little_value {
+    any line in report.lines {
+      line.group.is_taxed() and not line.group.is_at_cap(last_rate, max_rate)
+    }
+  }
+
+  prove every line in report.lines {
+    if line.group.is_at_cap(last_rate, rate) { line.group.is_at_cap(last_rate, max_rate) }
   }
 
   if report.unlimited.shortfall > 0 { full_levy_fills_each_bill(budget.roll, rate) }

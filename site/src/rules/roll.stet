@@ -2,7 +2,10 @@
 import json { Json }
 import ./amounts { Rate, Usd, max_rate }
 import ./curve { Curve }
-import ./group { Group, GroupId, Parcel, Parcels, Property, max_groups }
+import ./group {
+  Group, GroupId, Parcel, Parcels, cap_never_adds, full_total_fills_each_bill, max_groups,
+  total_never_falls,
+}
 
 pub type Groups = List<Group> where it.size <= max_groups and has_distinct_ids(it)
 
@@ -67,11 +70,14 @@ pub fn groups_of(listings: [Listing]) -> Groups {
     }
   }
 
-  names = Set.of(listings.map(listing => listing.group))
+  names = Set.of(listings.map(listing => listing.group)).keys()
   if names.size > max_groups { fail Misfit.too_many_groups(names.size) }
 
   var groups = List<Group>()
-  for name in names {
+  for at, name in names {
+    invariant groups.size == at
+      and every i in 0..at { groups[i].id == i and groups[i].name == names[i] }
+
     parcels = Parcels.of(listed(listings, name)) else fail Misfit.too_large(name)
     groups.push(Group { id: groups.size, name, parcels: Frozen.of(parcels) })
   }
@@ -104,14 +110,17 @@ pub fn Roll.replaced_by(self, take groups: Groups) -> Roll {
 
 pub fn Roll.last_levy(self) -> Usd {
   claim result >= 0
-  claim result == @groups.sum(group => group.sum(it => it.last_bill(@last_rate)))
+  claim result
+    == @groups.sum(group => group.properties().sum(it => it.last_bill(@last_rate)) * group.copies())
 
   @groups.sum(group => group.last_total(@last_rate))
 }
 
 pub fn Roll.levy(self, rate: Rate) -> Usd {
   claim result >= 0
-  claim result == @groups.sum(group => group.sum(it => it.bill(@last_rate, rate)))
+  claim result == @groups.sum(
+    group => group.properties().sum(it => it.bill(@last_rate, rate)) * group.copies()
+  )
 
   @groups.sum(group => group.total(@last_rate, rate))
 }
@@ -121,13 +130,41 @@ pub spec fn is_on_step(rate: Rate, step: Step) -> Bool { rate.units % step.units
 // A higher rate never levies less, which is what lets `lowest_rate` search by halves.
 pub proof fn levy_never_falls(roll: Roll, lower: Rate, higher: Rate) {
   claim if lower <= higher { roll.levy(lower) <= roll.levy(higher) }
+
+  prove every group in roll.groups {
+    if lower <= higher {
+      group.total(roll.last_rate, lower) <= group.total(roll.last_rate, higher)
+    }
+  } by {
+    total_never_falls(group, roll.last_rate, lower, higher)
+  }
 }
 
 // If a rate levies all there is, then each property already pays all that it ever would.
 pub proof fn full_levy_fills_each_bill(roll: Roll, rate: Rate) {
   require roll.levy(rate) == roll.levy(max_rate)
   claim every group in roll.groups {
-    group.all(it => it.bill(roll.last_rate, rate) == it.bill(roll.last_rate, max_rate))
+    every it in group.properties() {
+      it.bill(roll.last_rate, rate) == it.bill(roll.last_rate, max_rate)
+    }
+  }
+
+  prove every group in roll.groups {
+    group.total(roll.last_rate, rate) <= group.total(roll.last_rate, max_rate)
+  } by {
+    total_never_falls(group, roll.last_rate, rate, max_rate)
+  }
+
+  prove every group in roll.groups {
+    group.total(roll.last_rate, rate) == group.total(roll.last_rate, max_rate)
+  }
+
+  prove every group in roll.groups {
+    every it in group.properties() {
+      it.bill(roll.last_rate, rate) == it.bill(roll.last_rate, max_rate)
+    }
+  } by {
+    full_total_fills_each_bill(group, roll.last_rate, rate)
   }
 }
 
@@ -143,6 +180,13 @@ pub fn Roll.lowest_rate(self, step: Step, wanted: Usd) -> Rate? {
   claim (result is none) == (@levy(max_rate) < wanted)
 
   curves = @groups.map(group => Curve.of(group, @last_rate))
+  prove every rate: Rate { levy_of(curves, rate) == @levy(rate) }
+  prove every lower: Rate, higher: Rate {
+    if lower <= higher { @levy(lower) <= @levy(higher) }
+  } by {
+    levy_never_falls(self, lower, higher)
+  }
+
   if levy_of(curves, max_rate) < wanted { return none }
 
   var low = 0, high = max_rate.units / step.units
@@ -158,7 +202,12 @@ pub fn Roll.lowest_rate(self, step: Step, wanted: Usd) -> Rate? {
   step * high
 }
 
-fn levy_of(curves: [Curve], rate: Rate) -> Usd { curves.sum(curve => curve.total(rate)) }
+fn levy_of(curves: [Curve], rate: Rate) -> Usd {
+  require curves.size <= max_groups
+  claim never panics
+
+  curves.sum(curve => curve.total(rate))
+}
 
 // What would be levied if nobody had a cap.
 pub spec fn Roll.uncapped_levy(self, rate: Rate) -> Usd {
@@ -172,6 +221,12 @@ pub spec fn Roll.is_held_down(self, rate: Rate) -> Bool {
 
 pub proof fn caps_never_add(roll: Roll, rate: Rate) {
   claim roll.levy(rate) <= roll.uncapped_levy(rate)
+
+  prove every group in roll.groups {
+    group.total(roll.last_rate, rate) <= group.uncapped_total(rate)
+  } by {
+    cap_never_adds(group, roll.last_rate, rate)
+  }
 }
 
 pub proof fn gaps_add_up(roll: Roll, rate: Rate, uncapped_rate: Rate) {
@@ -184,11 +239,20 @@ pub proof fn idle_caps_take_nothing(roll: Roll, lower: Rate, higher: Rate) {
   claim if lower <= higher and not roll.is_held_down(higher) {
     roll.levy(lower) == roll.uncapped_levy(lower)
   }
+
+  prove every group in roll.groups {
+    if lower <= higher and group.total(roll.last_rate, higher) >= group.uncapped_total(higher) {
+      group.total(roll.last_rate, lower) == group.uncapped_total(lower)
+    }
+  } by {
+    cap_never_adds(group, roll.last_rate, higher)
+    cap_never_adds(group, roll.last_rate, lower)
+  }
 }
 
 pub fn Roll.without_caps(take self) -> Roll {
   claim every rate: Rate { result.levy(rate) == old @uncapped_levy(rate) }
 
-  for edit group in @groups { group.typical.cap = none }
+  for edit group in @groups { group = group.without_cap() }
   self
 }

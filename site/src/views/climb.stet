@@ -165,7 +165,7 @@ view Lane(report: Report, line: Line, chart: Chart, rate: Rate) {
 fn cap_state(report: Report, line: Line, rate: Rate) -> Text {
   (group, last_rate) = (line.group, report.budget.roll.last_rate)
   if group.is_loaded() and group.typical.cap is not none {
-    capped = group.count_where(it => it.is_at_cap(last_rate, rate))
+    capped = group.count_at_cap(last_rate, rate)
     return "{capped.with_commas()} of {group.size().with_commas()} at their cap"
   }
 
