@@ -281,10 +281,25 @@ pub fn Group.sample(self, last_rate: Rate) -> Sample {
   }
 
   parcels = @parcels else return Sample { number: none, property: @typical }
-  var ranked = parcels.value.filter(parcel => parcel.under(none).last_bill(last_rate) > 0)
-  if ranked.is_empty() { ranked = parcels.value }
-  ranked.sort_by(parcel => parcel.now.value)
-
-  middle = ranked[(ranked.size - 1) / 2]
+  billed = parcels.value.filter(parcel => parcel.under(none).last_bill(last_rate) > 0)
+  middle = middle_of(if billed.is_empty() { parcels.value } else { billed })
   Sample { number: middle.number, property: middle.under(@typical.cap) }
+}
+
+fn middle_of(parcels: [Parcel]) -> Parcel {
+  require parcels.size > 0
+  claim parcels.has(result)
+
+  // Fewer than half of them are worth less, and no more than half are worth more.
+  claim parcels.count(it => it.now.value < result.now.value) <= (parcels.size - 1) / 2
+  claim parcels.count(it => it.now.value > result.now.value) <= parcels.size / 2
+
+  ranked = parcels.sorted_by(parcel => parcel.now.value)
+  at = (ranked.size - 1) / 2
+  spec value = ranked[at].now.value
+  prove ranked[at..].count(it => it.now.value < value) == 0
+  prove ranked[..at + 1].count(it => it.now.value > value) == 0
+  prove ranked.count(it => it.now.value < value) <= at
+  prove ranked.count(it => it.now.value > value) <= ranked.size - at - 1
+  ranked[at]
 }
