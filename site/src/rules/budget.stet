@@ -133,6 +133,10 @@ pub fn Budget.neutral_rate(self) -> Rate? {
     every other: Rate { @roll.levy(other) < last_levy }
   }
 
+  prove every other: Rate { @roll.levy(other) <= @roll.levy(max_rate) } by {
+    levy_never_falls(@roll, other, max_rate)
+  }
+
   @roll.lowest_rate(@precision.step(), @roll.last_levy())
 }
 
