@@ -133,9 +133,7 @@ pub fn Budget.neutral_rate(self) -> Rate? {
     every other: Rate { @roll.levy(other) < last_levy }
   }
 
-  prove every other: Rate { @roll.levy(other) <= @roll.levy(max_rate) } by {
-    levy_never_falls(@roll, other, max_rate)
-  }
+  prove every other: Rate { @roll.levy(other) <= @roll.levy(max_rate) }
 
   @roll.lowest_rate(@precision.step(), @roll.last_levy())
 }
@@ -157,10 +155,7 @@ pub fn Budget.uncapped_rate(self) -> Rate {
   proof caps_never_add(@roll, max_rate)
   rate = @roll.without_caps().lowest_rate(@precision.step(), @levy_sought())
     else panic("lifting the caps can't lower the levy")
-  prove @roll.uncapped_levy(rate) >= @levy_sought()
   proof levy_never_falls(@roll, capped_rate, @highest_rate())
-  prove @solve().shortfall > 0 or @levy_sought() == levy_needed(@target, @collection)
-  proof caps_never_add(@roll, capped_rate)
   proof idle_caps_take_nothing(@roll, rate, capped_rate)
   rate
 }

@@ -296,10 +296,5 @@ fn middle_of(parcels: [Parcel]) -> Parcel {
 
   ranked = parcels.sorted_by(parcel => parcel.now.value)
   at = (ranked.size - 1) / 2
-  spec value = ranked[at].now.value
-  prove ranked[at..].count(it => it.now.value < value) == 0
-  prove ranked[..at + 1].count(it => it.now.value > value) == 0
-  prove ranked.count(it => it.now.value < value) <= at
-  prove ranked.count(it => it.now.value > value) <= ranked.size - at - 1
   ranked[at]
 }

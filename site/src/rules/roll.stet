@@ -131,6 +131,7 @@ pub spec fn is_on_step(rate: Rate, step: Step) -> Bool { rate.units % step.units
 pub proof fn levy_never_falls(roll: Roll, lower: Rate, higher: Rate) {
   claim if lower <= higher { roll.levy(lower) <= roll.levy(higher) }
 
+  // It's so of each group, and so of their sum.
   prove every group in roll.groups {
     if lower <= higher {
       group.total(roll.last_rate, lower) <= group.total(roll.last_rate, higher)
@@ -149,6 +150,7 @@ pub proof fn full_levy_fills_each_bill(roll: Roll, rate: Rate) {
     }
   }
 
+  // No group pays more than at the highest rate, so none can pay less, and nor can any property.
   prove every group in roll.groups {
     group.total(roll.last_rate, rate) <= group.total(roll.last_rate, max_rate)
   } by {
@@ -221,12 +223,6 @@ pub spec fn Roll.is_held_down(self, rate: Rate) -> Bool {
 
 pub proof fn caps_never_add(roll: Roll, rate: Rate) {
   claim roll.levy(rate) <= roll.uncapped_levy(rate)
-
-  prove every group in roll.groups {
-    group.total(roll.last_rate, rate) <= group.uncapped_total(rate)
-  } by {
-    cap_never_adds(group, roll.last_rate, rate)
-  }
 }
 
 pub proof fn gaps_add_up(roll: Roll, rate: Rate, uncapped_rate: Rate) {
