@@ -29,6 +29,21 @@ test "a saved budget that breaks the rules gives way to the example, and the pag
   expect tab.has_text(css("main"), "The budget that was saved in this browser can’t be read")
 }
 
+test "a budget that was saved before there were parcels opens with the same figures" {
+  saved = `{"name":"Testbury","target":244530.00,"collection":95.00,"precision":{"unit":"per_thousa`
+    + `nd","places":3},"roll":{"last_rate":10.000000,"groups":[{"id":0,"name":"Homes","count":1`
+    + `00,"typical":{"before":{"value":200000.00,"exemption":20000.00},"now":{"value":300000.00`
+    + `,"exemption":30000.00},"cap":5.00}},{"id":1,"name":"Shops","count":10,"typical":{"before`
+    + `":{"value":500000.00,"exemption":0.00},"now":{"value":600000.00,"exemption":0.00},"cap":`
+    + `20.00}},{"id":2,"name":"Plant","count":1,"typical":{"before":{"value":2000000.00,"exempt`
+    + `ion":0.00},"now":{"value":1600000.00,"exemption":0.00}}}]},"ceiling":9.500000}`
+  tab = open_tab("/")
+  tab.store(:local, "budget", saved)
+  tab.reload()
+  expect tab.texts(css(".rates dt + dd")) == ["9.000", "8.027", "10.000"]
+  expect tab.texts(css(".sums dd"))[0] == "$257,400.00" and tab.value("Properties: Homes") == "100"
+}
+
 test "the largest roll is solved to the cent" {
   var budget = Budget { ..town(), target: max_amount, collection: 0.01 }
   budget.precision.places = 6
