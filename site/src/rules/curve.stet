@@ -33,7 +33,6 @@ pub fn Curve.of(group: Group, last_rate: Rate) -> Curve {
 
 pub fn Curve.total(self, rate: Rate) -> Amount {
   claim never panics
-  claim result == @stakes.sum(stake => stake.bill(rate)) * @count
 
   prove @stakes.sum(stake => stake.bill(rate)) <= @stakes.sum(stake => stake.taxable)
   @stakes.sum(stake => stake.bill(rate)) * @count

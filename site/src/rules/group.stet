@@ -35,6 +35,8 @@ pub fn Property.last_bill(self, last_rate: Rate) -> Amount {
 
 // A property that paid nothing has no cap this year, since any cap would hold it at nothing.
 pub fn Property.cap_in_force(self, last_rate: Rate) -> Cap? {
+  claim result == if @limit(last_rate) is none { none } else { @cap }
+
   if @last_bill(last_rate) == 0 { none } else { @cap }
 }
 

@@ -66,7 +66,8 @@ pub fn groups_of(listings: [Listing]) -> Groups {
 
   claim if succeeds {
     every group in result {
-      group.parcels is some(own) and own.value == listed(listings, group.name)
+      named = listings.filter(listing => listing.group == group.name)
+      group.parcels is some(own) and own.value == named.map(listing => listing.parcel)
     }
   }
 
@@ -78,17 +79,12 @@ pub fn groups_of(listings: [Listing]) -> Groups {
     invariant groups.size == at
       and every i in 0..at { groups[i].id == i and groups[i].name == names[i] }
 
-    parcels = Parcels.of(listed(listings, name)) else fail Misfit.too_large(name)
+    listed = listings.filter(listing => listing.group == name).map(listing => listing.parcel)
+    parcels = Parcels.of(listed) else fail Misfit.too_large(name)
     groups.push(Group { id: groups.size, name, parcels: Frozen.of(parcels) })
   }
 
   groups
-}
-
-fn listed(listings: [Listing], name: Str) -> List<Parcel> {
-  claim result == listings.filter(listing => listing.group == name).map(listing => listing.parcel)
-
-  listings.filter(listing => listing.group == name).map(listing => listing.parcel)
 }
 
 pub fn Roll.first_named(self, name: Str) -> read Group? {
