@@ -10,7 +10,7 @@ Pick a made-up city or a blank one under **Start from**. Edit the budget and the
 
 **Load a roll**, with the groups, replaces them with the assessor's parcels from a CSV file. **Find a parcel** then explains any one bill, and **Download bills** gives them all.
 
-The browser keeps one budget, for all of its tabs. Undo lasts until a reload, or a change in another tab. So the page asks before an example or a roll replaces your own budget's groups, and the browser asks before you leave with an entry that isn't saved.
+The browser keeps one budget, for all of its tabs. Undo lasts until a reload, or a change in another tab. So the page asks before an example or a roll replaces your own work, and the browser asks before you leave with an entry that isn't saved.
 
 ## Rules that must always hold
 
@@ -66,27 +66,34 @@ The browser keeps one budget, for all of its tabs. Undo lasts until a reload, or
 - No rate is over 100% of taxable value, even with no ceiling.
 - A sum that could be misread is refused, such as `2,5` or `250.000`.
 - A refused entry stays in its field until it's mended or given up, or another city comes up, by **Start from**, Undo or Redo. A budget that another tab saves counts as another city if its name differs. When another roll comes up, only the replaced groups' refused entries are dropped.
-- On paper, the unit and decimals are plain text, and nothing invites a choice or a click.
+- On paper, the unit and decimals are plain text, and "Choose a group" is left out.
 - At 1,280 pixels wide, no name, count or column is cut off or has to be scrolled to. Names wrap, and the groups' table is drawn smaller if its amounts are very long.
 - There can be 50 groups, each of up to 10 million properties and $5 trillion.
 
 ## What's proved
 
-These hold for every budget within the limits above, and working them out always ends, with no overflow or panic. They're claims about the report that the page draws from, and are in site/src/rules.
+These hold for every budget within the limits above, and working them out always ends, with no overflow or panic. They're claims about the report that the page draws from, and are in site/src/rules. A property is any one of a typed group's, or a loaded parcel.
 
 - The rate is never over the ceiling. It meets the target, and no lower rate at the chosen precision does. Otherwise the shortfall is exactly what's missing, no allowed rate would make it smaller, and the rate is the lowest that levies as much as any of them.
 - Every shortfall has a cause. The ceiling is one just when a rate over it would bring in more. It's the only one just when some rate would meet the target, and the report then has the lowest such rate. A ceiling that allows the rate that would be set without it changes neither the rate nor the shortfall.
 - Any other cause is true of the bills at the rate that's named for it. The caps are only blamed if some rate, allowed or not, would meet the target without them.
 - The report's bills, totals, levy and revenue are those of the rate that it announces, rounded as above.
 - Last year's bill is the one that was entered, or else last year's rate on the old taxable value. Caps, last year's totals and the revenue-neutral rate all start from that bill.
-- Each group's total is its bill times its number of properties, and the totals add up to the levy to the cent, in both years.
+- A typed group's total is its bill times its number of properties, and a loaded group's is the sum of its parcels' own bills under its cap. The totals add up to the levy to the cent, in both years.
 - A property that paid nothing last year pays all that the rate asks, and is never marked as capped. No cap holds any bill at $0.
 - No other bill breaks its cap, and none is more than the rate asks. A bill is less than the rate asks only if one more cent would break its cap, so a cap never takes it below last year's.
 - The revenue-neutral rate is the lowest at that precision that levies as much as last year, and is missing only if none does.
-- A group's bills are at their cap from the rate that the report gives for it, and at no lower rate at that precision. It has no such rate just when they never get there, or it has nothing to tax.
+- A group's taxed properties are all at their cap from the rate that the report gives for it, and at no lower rate at that precision. It has no such rate just when they never all get there, or it has nothing to tax. The climb's count is the number of its parcels that are at their cap.
+- A loaded group's sample is one of its parcels, with its own number, and was billed last year if any was. Which parcel that is, is only tested, though the function that picks from them is proved to give a middle one by value.
 - Each reason on a sample bill has the size that's described above, and they add up to its change. A value, an exemption or a rate that didn't change is never a reason, and none counts in the wrong direction.
-- The rate without caps, its levy and **Moved by caps** are as described above. That rate is never above the answer. A group is only shown to gain if its own cap holds its bills down, and if no cap holds any down, nothing is moved.
+- The rate without caps, its levy and **Moved by caps** are as described above. That rate is never above the answer. A group is only shown to gain if its own cap holds some of its bills down, and if no cap holds any down, nothing is moved.
 - The counts are the number of properties that were billed last year, the number of those whose bill is higher now, and the number of others that get a bill.
+
+These are proved of a roll, once its file has been read into rows. They're about calls that return.
+
+- If the rows are accepted, each is in just one group, which is the one that it names, in the file's order. Loading keeps those groups' names and parcels and last year's rate, and gives each the cap of the first old group with its name.
+- The list that's downloaded has one bill for each parcel and one for each typed group, sorted by row. No parcel's bill in it breaks its cap. They add up to their groups' totals and the levy, to the cent, in both years.
+- The parcel that's found has the number that was asked for and is in the group that's given. None is found only if no parcel has that number.
 
 Three more are proved outside the rules. No typed entry causes a panic or takes a budget past its limits, the chart's scale reaches the new, revenue-neutral and last year's rates, and the code behind **Print** calls the browser's print.
 
@@ -94,20 +101,22 @@ Three more are proved outside the rules. No typed entry causes a panic or takes 
 
 The proofs begin with a budget and end with its report. What comes before and after is tested.
 
-- **Entries:** that what's typed is read as the number that was meant, and changes only its own figure. Saving, undo, and the questions that are asked before work is dropped are tested too, and so is a click on each kind of control straight after an entry, apart from **Print** and the selects, which were tried by hand.
-- **Words and figures on the page:** that each of the report's figures is written correctly beside the right label, and the sentences around them. Page tests read them back for a town that was worked out by hand, in site/src/fixtures.tests, and for a dozen generated cities.
-- **What's worked out for display:** percentages, what's left over, whether a tried rate is over the ceiling, each group's change, the total of **Moved by caps**, what the revenue-neutral rate would levy, the gain in value that a lower rate makes up for, the sum that one step lower would miss by, and what last year's levy would bring in.
+- **Entries:** that what's typed is read as the number that was meant, and changes only its own figure. Saving, undo, and the questions that are asked before work is dropped are tested too, and so is a click on each kind of control straight after an entry, apart from **Print**, **Load a roll** and the selects, which were tried by hand.
+- **Files:** reading a CSV file, which files and rows are refused and why, that no parcel comes twice, and that a refused file changes nothing. So are the order of a file's groups, the text of the download, and that a formula in it is marked. No test opens it in a spreadsheet.
+- **The largest roll:** a page test checks its figures, but not its speed. By hand, in Chromium, rolls of 50,000 parcels loaded in about a second, answered an entry in about half a second, and climbed at about 60 frames a second. `stet profile site/src/views/largest.tests --only parcels` times each step.
+- **Words and figures on the page:** that each of the report's figures is written correctly beside the right label, and the sentences around them. Page tests read them back for a town that was worked out by hand, in site/src/fixtures.tests, and for twenty generated cities and rolls.
+- **What's worked out for display:** percentages, a loaded group's totals of values and exemptions, which side of the revenue-neutral rate the answer is, what's left over, whether a tried rate is over the ceiling, each group's change, the total of **Moved by caps**, what the revenue-neutral rate would levy, the gain in value that a lower rate makes up for, the sum that one step lower would miss by, and what last year's levy would bring in.
 - **The drawing:** the chart, the bars, and the climb, and in Chromium that names and figures fit at 1,280 pixels and on a phone.
 - **Printing:** with print styles at a sheet's width, the figures are the screen's, the entries are those that counted, and 50 groups with long names aren't cut off. A click on **Print** is tested to reach the code that calls the browser's print. No test sees the dialog itself, or where the sheets break.
 
-The whole report is also compared with a plain model, in site/src/model.tests, on thousands of generated budgets of every precision. At whole mills the model tries every rate. At finer precisions it tries every mill, and then the finer rates within the last one.
+The whole report is also compared with a plain model, in site/src/model.tests, on thousands of generated budgets and rolls of every precision. At whole mills the model tries every rate. At finer precisions it tries every mill, and then the finer rates within the last one.
 
-To check the tests, 126 mistakes were once planted in the page's code, one at a time, and tests were added for those that got through. The last of them, a miswired **Print** button, is now caught too. Of the last 20, which no test had been written for, they first caught 12, so a new slip in the page's details could still get past.
+To check the tests, before there were rolls, 126 mistakes were once planted in the page's code, one at a time, and tests were added for those that got through. The last of them, a miswired **Print** button, is now caught too. Of the last 20, which no test had been written for, they first caught 12, so a new slip in the page's details could still get past.
 
 ## What's checked as it runs
 
-A saved budget is checked against the limits when it's read, and gives way to the example, with a notice, if it breaks one. Outside the report and the entries, arithmetic that might overflow is checked at each use, and stops with an error in place of a wrong figure.
+A saved budget is checked against the limits when it's read, and gives way to the example, with a notice, if it breaks one. For a roll those are each group's limits, and its parcel numbers aren't checked again. Outside the report and the entries, arithmetic that might overflow is checked at each use, and stops with an error in place of a wrong figure.
 
 ## Stet's parts
 
-The page uses Stet's look, data_table, tabs, menus, dialog, icons and undo. It leaves out data_table's grid, so that the groups have the same fields as the budget, which read `1.2m` and keep a refused entry beside its reason. It leaves out sortable, since the groups' order changes no figure. The charts are drawn by hand, as Stet has no part for them.
+The page uses Stet's look, data_table, tabs, menus, dialog, icons, undo and the file button of uploads, whose queue isn't needed with no server. It leaves out data_table's grid, so that the groups have the same fields as the budget, which read `1.2m` and keep a refused entry beside its reason. It leaves out sortable, since the groups' order changes no figure. It leaves out combobox, since **Find a parcel** answers for just the number that's typed, and suggesting 007 for 07 could give a resident someone else's bill. The charts are drawn by hand, as Stet has no part for them.
