@@ -23,11 +23,16 @@ pub type Curve { stakes: List<Stake>, count: Count }
 pub fn Curve.of(group: Group, last_rate: Rate) -> Curve {
   claim every rate: Rate { result.total(rate) == group.total(last_rate, rate) }
 
-  parcels = group.parcels
-    else return Curve { stakes: [Stake.of(group.typical, last_rate)], count: group.count }
+  parcels = group.parcels else {
+    stake = Stake.of(group.typical, last_rate)
+    prove stake.taxable * group.count <= max_amount
+    return Curve { stakes: [stake], count: group.count }
+  }
+
   stakes = parcels.value.map(parcel => Stake.of(parcel.under(group.typical.cap), last_rate))
-  prove stakes.sum(stake => stake.taxable.units)
-    <= parcels.value.sum(parcel => parcel.now.value.units)
+  prove stakes.sum(stake => stake.taxable) == parcels.value.sum(parcel => parcel.now.taxable())
+  prove parcels.value.sum(parcel => parcel.now.taxable()) <= max_amount
+  prove stakes.sum(stake => stake.taxable) <= max_amount
   Curve { stakes, count: 1 }
 }
 
