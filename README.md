@@ -103,7 +103,7 @@ The proofs begin with a budget and end with its report. What comes before and af
 
 - **Entries:** that what's typed is read as the number that was meant, and changes only its own figure. Saving, undo, and the questions that are asked before work is dropped are tested too, and so is a click on each kind of control straight after an entry, apart from **Print**, **Load a roll** and the selects, which were tried by hand.
 - **Files:** reading a CSV file, which files and rows are refused and why, that no parcel comes twice, and that a refused file changes nothing. So are the order of a file's groups, the text of the download, and that a formula in it is marked. No test opens it in a spreadsheet.
-- **The largest roll:** a page test checks its figures, but not its speed. By hand, in Chromium, rolls of 50,000 parcels loaded in about a second, answered an entry in about half a second, and climbed at about 60 frames a second. `stet profile site/src/views/largest.tests --only parcels` times each step.
+- **The largest roll:** a page test checks its figures, but not its speed. By hand, in Chromium, rolls of 50,000 parcels loaded in under two seconds, answered an entry in under one, and climbed at about 60 frames a second. `stet profile site/src/views/largest.tests --only parcels` times each step.
 - **Words and figures on the page:** that each of the report's figures is written correctly beside the right label, and the sentences around them. Page tests read them back for a town that was worked out by hand, in site/src/fixtures.tests, and for twenty generated cities and rolls.
 - **What's worked out for display:** percentages, a loaded group's totals of values and exemptions, which side of the revenue-neutral rate the answer is, what's left over, whether a tried rate is over the ceiling, each group's change, the total of **Moved by caps**, what the revenue-neutral rate would levy, the gain in value that a lower rate makes up for, the sum that one step lower would miss by, and what last year's levy would bring in.
 - **The drawing:** the chart, the bars, and the climb, and in Chromium that names and figures fit at 1,280 pixels and on a phone.
