@@ -18,7 +18,11 @@ fn Stake.bill(self, rate: Rate) -> Amount { min(tax(@taxable, rate), @most) }
 
 // Each stake stands for `count` properties.
 pub type Curve { stakes: List<Stake>, count: Count }
-  claim @stakes.sum(stake => stake.taxable) * @count <= max_amount
+  claim fits(@stakes, @count)
+
+spec fn fits(stakes: [Stake], count: Count) -> Bool {
+  stakes.sum(stake => stake.taxable) * count <= max_amount
+}
 
 pub fn Curve.of(group: Group, last_rate: Rate) -> Curve {
   claim every rate: Rate { result.total(rate) == group.total(last_rate, rate) }
@@ -32,7 +36,7 @@ pub fn Curve.of(group: Group, last_rate: Rate) -> Curve {
   stakes = parcels.value.map(parcel => Stake.of(parcel.under(group.typical.cap), last_rate))
   prove stakes.sum(stake => stake.taxable) == parcels.value.sum(parcel => parcel.now.taxable())
   prove parcels.value.sum(parcel => parcel.now.taxable()) <= max_amount
-  prove stakes.sum(stake => stake.taxable) <= max_amount
+  prove fits(stakes, 1)
   Curve { stakes, count: 1 }
 }
 
