@@ -12,10 +12,16 @@ Pick a made-up city or a blank one under **Start from**. Edit the budget and the
 
 The browser keeps one budget, for all of its tabs. Undo lasts until a reload, or a change in another tab. So the page asks before an example or a roll replaces your own work, and the browser asks before you leave with an entry that isn't saved.
 
+## A question for the owner
+
+**Should the minimum bill override a cap?** It doesn't now, since no bill may break its cap. A lot that paid $14.25 and has an 8% cap is billed $15.39 under a $50 minimum, and the rate makes up the difference. To bill such lots the whole minimum, give their group no cap.
+
 ## Rules that must always hold
 
-- The rate is never over the ceiling, and is the lowest at the chosen precision that meets the target, or else the exact shortfall is stated, with a true cause.
-- No bill breaks its cap, and no cap holds a property at $0 because it paid nothing last year.
+- The rate is never over the ceiling, and is the lowest at the chosen precision that meets the target with the minimum bill counted, or else the exact shortfall is stated, with a true cause.
+- No bill breaks its cap, even to reach the minimum, and no cap holds a property at $0 because it paid nothing last year.
+- A bill's reasons add up to its change, to the cent.
+- With no minimum bill, every figure comes from the rate and the caps alone.
 - The groups' totals add up to the levy to the cent. Every loaded parcel is billed exactly once, and the downloaded bills add up to the same totals.
 - A refused file changes nothing.
 - The page gives no cause that isn't one, and no sum as "the same" as another unless it is.
@@ -23,7 +29,7 @@ The browser keeps one budget, for all of its tabs. Undo lasts until a reload, or
 
 ## Loading a roll
 
-- The file has a row for each parcel. Its first row names the columns, in any order or case: Parcel, Group, Old value and New value, and if wanted Old exemption, New exemption and Last bill. None of those may come twice. Other columns and empty rows are ignored.
+- The file has a row for each parcel. Its first row names the columns, in any order or case: Parcel, Group, Old value and New value, and if wanted Old exemption, New exemption and Last bill. None of those may come twice. Other columns and empty rows are ignored. Where the page says what it loaded, it names the ignored columns once each, apart from those with blank headings.
 - Amounts are read as in the groups' table, so only New value can't be blank. Parcel numbers and group names are text, matched exactly apart from surrounding spaces. Neither may be blank, and no parcel may come twice.
 - A roll has 1 to 50,000 parcels, in up to 50 groups. A group's old values, its new values and its entered last bills may each total $5 trillion.
 - A file with anything wrong is refused whole. The page counts the bad rows, and gives every fault of the first ten, by the spreadsheet's row numbers. A row with something past the last column is bad, since a stray comma may have moved its figures. A misplaced quote, or a 50,001st parcel, ends the reading, and is then the only reason given.
@@ -43,8 +49,17 @@ The browser keeps one budget, for all of its tabs. Undo lasts until a reload, or
 
 ## First bills
 
-- A property whose last bill is $0, entered or worked out, has no cap this year. Its cap stays in its field, it's shown as uncapped everywhere else, and a note under the groups says why. A last bill of one cent is still capped.
+- A property whose last bill is $0, entered or worked out, has no cap this year. Its cap stays in its field, it's shown as uncapped everywhere else, and a note under the groups says why. All such notes share one box. A last bill of one cent is still capped.
 - A first bill isn't a rise. The headline counts only the properties that were billed last year, and a sentence under it says how many get a first bill, if any do. A property that pays nothing in either year is in neither count.
+
+## The minimum bill
+
+- **Minimum bill** is entered as the revenue needed is. Blank or $0 means none, and is shown as "None". Loading a roll keeps it.
+- A property whose tax at the rate is less than the minimum is asked for the minimum, or for its taxable value if that's less. So one with nothing to tax pays nothing. Its cap then applies to what's asked. Last year's bills don't change.
+- Every rate, total and count includes the minimum, as do the chart, the slider and the download. If the minimums alone meet the target, the rate is zero, and the page says why.
+- On a bill, **Minimum bill** is what's asked beyond the tax. **Cap**, like **Held back by cap** in the download, is all that the cap then takes off, which may include some or all of that.
+- A sentence under the headline says how many bills the minimum raises, and by how much, if it raises any. It compares each bill with what it would be at the same rate with no minimum, so it leaves out what the caps take off again.
+- The rule of thumb over the sample bills says that it leaves out the minimum, if that's among any bill's reasons.
 
 ## The ceiling
 
@@ -60,9 +75,9 @@ The browser keeps one budget, for all of its tabs. Undo lasts until a reload, or
 - A cap limits the rise in a bill, and not in an assessed value.
 - Last year's bill is last year's rate on the old taxable value, unless another is entered.
 - A bill is rounded to the nearest cent. A cap's limit and the sum collected are rounded down.
-- The revenue-neutral rate is the lowest that levies as much as last year, under this year's exemptions and caps. It counts new construction, and takes collection to be the same in both years. The page gives what it would levy, since with few decimals that can be far more. If there is such a rate, a sentence under the headline says whether the answer is above, at or below it.
-- A bill's reasons are found by swapping last year's facts for this year's one at a time: the plain rate's bill for one that was entered, then the value, the exemption and the rate, and last the cap. Another order would divide the same change differently.
-- The rate without caps is the lowest that would meet the target if nobody had one or, under a shortfall, levy as much as the answer. **Moved by caps** is a group's total less what it would pay at that rate with no cap. Both rates are at the chosen precision, so the column adds up to the gap between their levies.
+- The revenue-neutral rate is the lowest that levies as much as last year, under this year's exemptions, minimum and caps. It counts new construction, and takes collection to be the same in both years. The page gives what it would levy, since with few decimals that can be far more. If there is such a rate, a sentence under the headline says whether the answer is above, at or below it.
+- A bill's reasons are found by swapping last year's facts for this year's one at a time: the plain rate's bill for one that was entered, then the value, the exemption, the rate and the minimum, and last the cap. Another order would divide the same change differently.
+- The rate without caps is the lowest that would meet the target if nobody had one or, under a shortfall, levy as much as the answer. **Moved by caps** is a group's total less what it would pay at that rate with no cap. Both rates are at the chosen precision, so the column adds up to the gap between their levies. That gap is put down to rounding, unless the minimums alone would be enough with no caps.
 - No rate is over 100% of taxable value, even with no ceiling.
 - A sum that could be misread is refused, such as `2,5` or `250.000`.
 - A refused entry stays in its field until it's mended or given up, or another city comes up, by **Start from**, Undo or Redo. A budget that another tab saves counts as another city if its name differs. When another roll comes up, only the replaced groups' refused entries are dropped.
