@@ -55,7 +55,7 @@ pub fn Chart.bands(self, report: Report) -> List<Band> {
   paid_share = F64(report.budget.collection) / 100.0
   var floor = rates.map(rate => Point { x: @x(rate), y: 0.0 }), bands = List<Band>()
   for line in reverse report.lines {
-    curve = Curve.of(line.group, report.budget.roll.last_rate)
+    curve = Curve.of(line.group, report.budget.roll.last_rate, report.budget.roll.minimum)
     var ceiling = floor
     for i, rate in rates { ceiling[i].y += @y(F64(curve.total(rate)) * paid_share) }
 

@@ -13,8 +13,11 @@ fn plain_tax(value: Usd, exemption: Usd, rate: Int) -> Int {
   Int(exact / highest_rate) + if exact % highest_rate * 2 >= highest_rate { 1 } else { 0 }
 }
 
-fn plain_asked(property: Property, rate: Int) -> Int {
-  plain_tax(property.now.value, property.now.exemption, rate)
+fn plain_asked(budget: Budget, property: Property, rate: Int) -> Int {
+  tax = plain_tax(property.now.value, property.now.exemption, rate)
+  taxable = max(property.now.value.units - property.now.exemption.units, 0)
+  minimum = budget.roll.minimum.units
+  if tax >= minimum { tax } else if taxable < minimum { taxable } else { minimum }
 }
 
 fn plain_last_bill(budget: Budget, property: Property) -> Int {
@@ -29,7 +32,7 @@ fn plain_limit(budget: Budget, property: Property) -> Int? {
 }
 
 fn plain_due(budget: Budget, property: Property, rate: Int) -> Int {
-  asked = plain_asked(property, rate)
+  asked = plain_asked(budget, property, rate)
   if plain_limit(budget, property) is some(limit) and limit < asked { limit } else { asked }
 }
 
@@ -60,7 +63,7 @@ pub fn plain_levy(budget: Budget, rate: Int) -> Int {
 }
 
 fn plain_uncapped_levy(budget: Budget, rate: Int) -> Int {
-  budget.roll.groups.sum(group => plain_total(group, it => plain_asked(it, rate)))
+  budget.roll.groups.sum(group => plain_total(group, it => plain_asked(budget, it, rate)))
 }
 
 pub fn plain_at_cap(budget: Budget, group: Group, rate: Int) -> Int {
@@ -74,7 +77,11 @@ pub fn plain_at_cap(budget: Budget, group: Group, rate: Int) -> Int {
 // A row of the download for a payer in a group.
 pub fn plain_charge(budget: Budget, group: Group, payer: Payer, rate: Int) -> List<Text> {
   due = plain_due(budget, payer.property, rate)
-  sums = [plain_last_bill(budget, payer.property), due, plain_asked(payer.property, rate) - due]
+  sums = [
+    plain_last_bill(budget, payer.property),
+    due,
+    plain_asked(budget, payer.property, rate) - due,
+  ]
   [payer.number else "", group.name]
     + sums.map(it => "{it * payer.count / 100}.{(it * payer.count % 100).zero_pad(2)}")
 }
@@ -146,6 +153,7 @@ fn plain_bill(budget: Budget, property: Property, rate: Int) -> Bill {
     plain_tax(now.value, before.exemption, last_rate),
     plain_tax(now.value, now.exemption, last_rate),
     plain_tax(now.value, now.exemption, rate),
+    plain_asked(budget, property, rate),
     plain_due(budget, property, rate),
   ].map(cents => Usd.units(cents))
 
@@ -155,8 +163,9 @@ fn plain_bill(budget: Budget, property: Property, rate: Int) -> Bill {
     revaluation: stages[2] - stages[1],
     exemption: stages[3] - stages[2],
     rate: stages[4] - stages[3],
-    cap: stages[5] - stages[4],
-    due: stages[5],
+    minimum: stages[5] - stages[4],
+    cap: stages[6] - stages[5],
+    due: stages[6],
   }
 }
 
@@ -181,7 +190,7 @@ pub fn plain_report(budget: Budget) -> Report {
       bill: plain_bill(budget, sample.property, rate),
       last_total: Usd.units(plain_total(group, it => plain_last_bill(budget, it))),
       total: Usd.units(total),
-      shift: Usd.units(total - plain_total(group, it => plain_asked(it, uncapped_rate))),
+      shift: Usd.units(total - plain_total(group, it => plain_asked(budget, it, uncapped_rate))),
       cap_rate: cap_rate.map(it => Mills.units(it)),
     }
   })

@@ -11,6 +11,7 @@ pub data Bill {
   revaluation: Usd,
   exemption: Usd,
   rate: Usd,
+  minimum: Usd,
   cap: Usd,
   due: Amount,
 }
@@ -19,13 +20,18 @@ spec fn is_caused_by(change: Usd, cause: Int) -> Bool {
   change == 0 or (change > 0 and cause > 0) or (change < 0 and cause < 0)
 }
 
-pub fn Bill.of(property: Property, last_rate: Rate, rate: Rate) -> Bill {
+pub fn Bill.of(property: Property, last_rate: Rate, rate: Rate, minimum: Amount) -> Bill {
   claim result.last == property.last_bill(last_rate)
-  claim result.due == property.bill(last_rate, rate)
+  claim result.due == property.bill(last_rate, rate, minimum)
 
   // The reasons account for every cent of the change, and a cap never adds to a bill.
   claim result.due - result.last
-    == result.catch_up + result.revaluation + result.exemption + result.rate + result.cap
+    == result.catch_up
+      + result.revaluation
+      + result.exemption
+      + result.rate
+      + result.minimum
+      + result.cap
   claim result.cap <= 0
 
   // After each reason, the bill stands at the tax on the facts that have been swapped so far.
@@ -34,12 +40,14 @@ pub fn Bill.of(property: Property, last_rate: Rate, rate: Rate) -> Bill {
   claim caught_up == tax(property.before.taxable(), last_rate)
   claim caught_up + result.revaluation == tax(revalued_only.taxable(), last_rate)
   claim caught_up + result.revaluation + result.exemption == tax(property.now.taxable(), last_rate)
-  claim result.due - result.cap == tax(property.now.taxable(), rate)
+  claim result.due - result.cap - result.minimum == tax(property.now.taxable(), rate)
+  claim result.due - result.cap == property.asked(rate, minimum)
 
   // Nothing is blamed for a change that it didn't cause, or for one that goes the other way.
   claim is_caused_by(result.revaluation, (property.now.value - property.before.value).units)
   claim is_caused_by(result.exemption, (property.before.exemption - property.now.exemption).units)
   claim is_caused_by(result.rate, (rate - last_rate).units)
+  claim is_caused_by(result.minimum, max(minimum - tax(property.now.taxable(), rate), 0).units)
   claim if result.catch_up != 0 { property.billed is not none }
   claim if result.cap != 0 { property.limit(last_rate) == result.due }
 
@@ -47,15 +55,17 @@ pub fn Bill.of(property: Property, last_rate: Rate, rate: Rate) -> Bill {
   plain = tax(property.before.taxable(), last_rate)
   revalued = tax(max(property.now.value - property.before.exemption, 0), last_rate)
   exempted = tax(property.now.taxable(), last_rate)
-  asked = tax(property.now.taxable(), rate)
-  due = property.bill(last_rate, rate)
+  taxed = tax(property.now.taxable(), rate)
+  asked = property.asked(rate, minimum)
+  due = property.bill(last_rate, rate, minimum)
 
   Bill {
     last,
     catch_up: plain - last,
     revaluation: revalued - plain,
     exemption: exempted - revalued,
-    rate: asked - exempted,
+    rate: taxed - exempted,
+    minimum: asked - taxed,
     cap: due - asked,
     due,
   }

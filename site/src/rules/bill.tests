@@ -8,11 +8,21 @@ test "a home's bill is taken from last year's to this year's, a reason at a time
     revaluation: 1000,
     exemption: -100,
     rate: -270,
+    minimum: 0,
     cap: -540,
     due: 1890,
   }
 
-  expect Bill.of(home, 10, 9) == expected
-  expect Bill.of(Property { ..home, billed: 1000 }, 10, 9)
+  expect Bill.of(home, 10, 9, 0) == expected
+  expect Bill.of(Property { ..home, billed: 1000 }, 10, 9, 0)
     == Bill { ..expected, last: 1000, catch_up: 800, cap: -1380, due: 1050 }
+}
+
+test "the minimum comes after the rate, and a cap takes off what it must of both" {
+  // The shops paid $5,000, their tax at 9 mills is $5,400, and their cap allows $6,000.
+  shop = town().roll.groups[1].typical
+  plain = Bill.of(shop, 10, 9, 0)
+  expect Bill.of(shop, 10, 9, 5400) == plain
+  expect Bill.of(shop, 10, 9, 5500) == Bill { ..plain, minimum: 100, due: 5500 }
+  expect Bill.of(shop, 10, 9, 7000) == Bill { ..plain, minimum: 1600, cap: -1000, due: 6000 }
 }

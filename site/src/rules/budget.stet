@@ -118,8 +118,8 @@ pub fn Budget.solve(self) -> Answer {
   Answer { rate, shortfall: max(@target - @revenue(rate), 0) }
 }
 
-// The lowest rate that levies as much as last year, after this year's exemptions and caps. It's
-// only a comparison, and may be over the ceiling.
+// The lowest rate that levies as much as last year, after this year's exemptions, minimum and caps.
+// It's only a comparison, and may be over the ceiling.
 pub fn Budget.neutral_rate(self) -> Rate? {
   spec last_levy = @roll.last_levy()
   claim if result is some(rate) { @can_quote(rate) and @roll.levy(rate) >= last_levy }
@@ -180,29 +180,31 @@ pub fn Budget.cap_rate(self, group: Group) -> Rate? {
   // Its bills are at their limit from this rate on, and at no rate below it.
   claim every other: Rate {
     if @can_quote(other) {
-      group.is_at_cap(@roll.last_rate, other) == (result is some(rate) and rate <= other)
+      group.is_at_cap(@roll.last_rate, other, @roll.minimum)
+        == (result is some(rate) and rate <= other)
     }
   }
 
   spec last_rate = @roll.last_rate
+  spec minimum = @roll.minimum
   prove every other: Rate {
-    group.is_at_cap(last_rate, other)
-      == (group.is_at_cap(last_rate, max_rate)
-        and group.total(last_rate, other) == group.total(last_rate, max_rate))
+    group.is_at_cap(last_rate, other, minimum)
+      == (group.is_at_cap(last_rate, max_rate, minimum)
+        and group.total(last_rate, other, minimum) == group.total(last_rate, max_rate, minimum))
   } by {
-    full_total_meets_cap(group, last_rate, other)
+    full_total_meets_cap(group, last_rate, other, minimum)
   }
 
   prove every lower: Rate, higher: Rate {
     if lower <= higher {
-      group.total(last_rate, lower) <= group.total(last_rate, higher)
+      group.total(last_rate, lower, minimum) <= group.total(last_rate, higher, minimum)
     }
   } by {
-    total_never_falls(group, last_rate, lower, higher)
+    total_never_falls(group, last_rate, lower, higher, minimum)
   }
 
-  if not group.is_at_cap(@roll.last_rate, max_rate) { return none }
-  alone = Roll { last_rate: @roll.last_rate, groups: [group] }
-  prove every other: Rate { alone.levy(other) == group.total(last_rate, other) }
+  if not group.is_at_cap(@roll.last_rate, max_rate, @roll.minimum) { return none }
+  alone = Roll { last_rate: @roll.last_rate, groups: [group], minimum: @roll.minimum }
+  prove every other: Rate { alone.levy(other) == group.total(last_rate, other, minimum) }
   alone.lowest_rate(@precision.step(), alone.levy(max_rate))
 }

@@ -58,3 +58,15 @@ test "a ceiling that's past the last cap doesn't draw the rate up to it" {
 test "the neutral rate may be over the ceiling" {
   expect Budget { ..town(), ceiling: 5 }.neutral_rate() == 8.027
 }
+
+test "the minimums alone can meet the target, with some bills at their caps from the start" {
+  // The homes and the shops stop at their caps, and the plant pays the $16,000.
+  var budget = Budget { ..town(), target: 251_750 }
+  expect budget.solve().rate == 10
+  budget.roll.minimum = 16_000
+  expect budget.solve() == Answer { rate: 0, shortfall: 0 } and budget.neutral_rate() == 0
+  expect budget.roll.groups.map(it => budget.cap_rate(it)) == [some(0), some(0), none]
+
+  // A cent more has to wait for the plant's tax to pass the minimum.
+  expect Budget { ..budget, target: 251_750.01 }.solve().rate == 10.001
+}

@@ -3,18 +3,19 @@
 import ./amounts { Amount, Rate, max_amount, tax }
 import ./group { Count, Group, Property }
 
-// `most` is the highest that a property's bill can go.
-data Stake { taxable: Amount, most: Amount }
+// The minimum brings a property's bill up to `least`, and `most` is the highest that it can go.
+data Stake { taxable: Amount, least: Amount, most: Amount } where most <= taxable
 
-fn Stake.of(property: Property, last_rate: Rate) -> Stake {
+fn Stake.of(property: Property, last_rate: Rate, minimum: Amount) -> Stake {
   claim result.taxable == property.now.taxable()
-  claim every rate: Rate { result.bill(rate) == property.bill(last_rate, rate) }
+  claim every rate: Rate { result.bill(rate) == property.bill(last_rate, rate, minimum) }
 
   taxable = property.now.taxable()
-  Stake { taxable, most: min(property.limit(last_rate) else taxable, taxable) }
+  most = min(property.limit(last_rate) else taxable, taxable)
+  Stake { taxable, least: min(minimum, taxable), most }
 }
 
-fn Stake.bill(self, rate: Rate) -> Amount { min(tax(@taxable, rate), @most) }
+fn Stake.bill(self, rate: Rate) -> Amount { min(max(tax(@taxable, rate), @least), @most) }
 
 // Each stake stands for `count` properties.
 pub type Curve { stakes: List<Stake>, count: Count }
@@ -24,16 +25,17 @@ spec fn fits(stakes: [Stake], count: Count) -> Bool {
   stakes.sum(stake => stake.taxable) * count <= max_amount
 }
 
-pub fn Curve.of(group: Group, last_rate: Rate) -> Curve {
-  claim every rate: Rate { result.total(rate) == group.total(last_rate, rate) }
+pub fn Curve.of(group: Group, last_rate: Rate, minimum: Amount) -> Curve {
+  claim every rate: Rate { result.total(rate) == group.total(last_rate, rate, minimum) }
 
   parcels = group.parcels else {
-    stake = Stake.of(group.typical, last_rate)
+    stake = Stake.of(group.typical, last_rate, minimum)
     prove stake.taxable * group.count <= max_amount
     return Curve { stakes: [stake], count: group.count }
   }
 
-  stakes = parcels.value.map(parcel => Stake.of(parcel.under(group.typical.cap), last_rate))
+  stakes =
+    parcels.value.map(parcel => Stake.of(parcel.under(group.typical.cap), last_rate, minimum))
   prove stakes.sum(stake => stake.taxable) == parcels.value.sum(parcel => parcel.now.taxable())
   prove parcels.value.sum(parcel => parcel.now.taxable()) <= max_amount
   prove fits(stakes, 1)

@@ -53,35 +53,53 @@ pub fn Property.limit(self, last_rate: Rate) -> Usd? {
   if last == 0 { none } else { raised_by(last, cap) }
 }
 
-pub fn Property.bill(self, last_rate: Rate, rate: Rate) -> Amount {
-  spec full = tax(@now.taxable(), rate)
+// What the rate and the minimum bill ask of a property, before any cap.
+pub fn Property.asked(self, rate: Rate, minimum: Amount) -> Amount {
+  spec taxable = @now.taxable()
+  claim result
+    == if tax(taxable, rate) >= minimum {
+      tax(taxable, rate)
+    } else if taxable < minimum {
+      taxable
+    } else {
+      minimum
+    }
+
+  // The minimum lowers nothing, and never asks for more than there is to tax.
+  claim tax(taxable, rate) <= result <= taxable
+
+  max(tax(@now.taxable(), rate), min(minimum, @now.taxable()))
+}
+
+pub fn Property.bill(self, last_rate: Rate, rate: Rate, minimum: Amount) -> Amount {
+  spec full = @asked(rate, minimum)
   spec last = @last_bill(last_rate).units
 
-  // No bill breaks its cap, even by part of a cent.
+  // No bill breaks its cap, even by part of a cent, or to reach the minimum.
   claim if last > 0 and @cap is some(cap) { result.units * 10_000 <= last * (10_000 + cap.units) }
 
-  // A property that paid nothing pays all that the rate asks, and no cap holds any bill at nothing.
+  // A property that paid nothing pays all that's asked, and no cap holds any bill at nothing.
   claim if last == 0 { result == full }
   claim (result == 0) == (full == 0)
 
-  // Nobody pays more than the rate asks, or more than their property is worth.
-  claim result <= full and result <= @now.value
+  // Nobody pays more than is asked, or more than their property's taxable value.
+  claim result <= full and result <= @now.taxable()
 
-  // Nobody pays less than the rate asks, unless one more cent would break their cap.
+  // Nobody pays less than is asked, unless one more cent would break their cap.
   claim result == full
     or (@cap is some(cap) and (result.units + 1) * 10_000 > last * (10_000 + cap.units))
 
   // A cap only holds back a rise. It never takes a bill below last year's.
   claim result == full or result.units >= last
 
-  asked = tax(@now.taxable(), rate)
+  asked = @asked(rate, minimum)
   min(asked, @limit(last_rate) else asked)
 }
 
-pub fn Property.is_at_cap(self, last_rate: Rate, rate: Rate) -> Bool {
-  claim result == (@now.taxable() > 0 and @limit(last_rate) == @bill(last_rate, rate))
+pub fn Property.is_at_cap(self, last_rate: Rate, rate: Rate, minimum: Amount) -> Bool {
+  claim result == (@now.taxable() > 0 and @limit(last_rate) == @bill(last_rate, rate, minimum))
 
-  @limit(last_rate) is some(limit) and tax(@now.taxable(), rate) >= limit
+  @limit(last_rate) is some(limit) and @asked(rate, minimum) >= limit
 }
 
 // One property of the assessor's roll. `row` is where it stood in the file. Its cap is its group's.
@@ -165,10 +183,10 @@ pub inline fn Group.all(self, is_so: fn(Property) -> Bool) -> Bool {
 }
 
 // How many of its properties are at their cap.
-pub fn Group.count_at_cap(self, last_rate: Rate, rate: Rate) -> Int {
-  claim result == @properties().count(it => it.is_at_cap(last_rate, rate)) * @copies()
+pub fn Group.count_at_cap(self, last_rate: Rate, rate: Rate, minimum: Amount) -> Int {
+  claim result == @properties().count(it => it.is_at_cap(last_rate, rate, minimum)) * @copies()
 
-  @count_where(it => it.is_at_cap(last_rate, rate))
+  @count_where(it => it.is_at_cap(last_rate, rate, minimum))
 }
 
 pub fn Group.size(self) -> Int { @parcels?.value.size else @count }
@@ -188,34 +206,36 @@ pub fn Group.last_total(self, last_rate: Rate) -> Usd {
   @sum(it => it.last_bill(last_rate))
 }
 
-pub fn Group.total(self, last_rate: Rate, rate: Rate) -> Amount {
+pub fn Group.total(self, last_rate: Rate, rate: Rate, minimum: Amount) -> Amount {
   claim never panics
-  claim result == @properties().sum(it => it.bill(last_rate, rate)) * @copies()
+  claim result == @properties().sum(it => it.bill(last_rate, rate, minimum)) * @copies()
 
   prove if @parcels is some(own) {
-    own.value.sum(it => it.under(@typical.cap).bill(last_rate, rate)) <= max_amount
+    own.value.sum(it => it.under(@typical.cap).bill(last_rate, rate, minimum)) <= max_amount
   }
 
-  @sum(it => it.bill(last_rate, rate))
+  @sum(it => it.bill(last_rate, rate, minimum))
 }
 
 // What the group would pay if it had no cap.
-pub fn Group.uncapped_total(self, rate: Rate) -> Amount {
+pub fn Group.uncapped_total(self, rate: Rate, minimum: Amount) -> Amount {
   claim never panics
-  claim result == @properties().sum(it => tax(it.now.taxable(), rate)) * @copies()
+  claim result == @properties().sum(it => it.asked(rate, minimum)) * @copies()
 
   prove if @parcels is some(own) {
     every k in 0..=own.value.size {
-      0 <= own.value[..k].sum(it => tax(it.under(@typical.cap).now.taxable(), rate)) <= max_amount
+      0 <= own.value[..k].sum(it => it.under(@typical.cap).asked(rate, minimum)) <= max_amount
     }
   }
 
-  @sum(it => tax(it.now.taxable(), rate))
+  @sum(it => it.asked(rate, minimum))
 }
 
 pub fn Group.without_cap(self) -> Group {
   claim result.id == @id
-  claim every last_rate: Rate, rate: Rate { result.total(last_rate, rate) == @uncapped_total(rate) }
+  claim every last_rate: Rate, rate: Rate, minimum: Amount {
+    result.total(last_rate, rate, minimum) == @uncapped_total(rate, minimum)
+  }
 
   Group { ..self, typical: Property { ..@typical, cap: none } }
 }
@@ -227,42 +247,57 @@ pub fn Group.is_taxed(self) -> Bool {
 }
 
 // Whether it has something to tax, and every property that has is at its cap.
-pub fn Group.is_at_cap(self, last_rate: Rate, rate: Rate) -> Bool {
+pub fn Group.is_at_cap(self, last_rate: Rate, rate: Rate, minimum: Amount) -> Bool {
   spec is_full = every it in @properties() {
-    it.now.taxable() == 0 or it.is_at_cap(last_rate, rate)
+    it.now.taxable() == 0 or it.is_at_cap(last_rate, rate, minimum)
   }
 
   claim result == (@is_taxed() and is_full)
 
-  @is_taxed() and @all(it => it.now.taxable() == 0 or it.is_at_cap(last_rate, rate))
+  @is_taxed() and @all(it => it.now.taxable() == 0 or it.is_at_cap(last_rate, rate, minimum))
 }
 
-pub proof fn total_never_falls(group: Group, last_rate: Rate, lower: Rate, higher: Rate) {
+pub proof fn total_never_falls(
+  group: Group,
+  last_rate: Rate,
+  lower: Rate,
+  higher: Rate,
+  minimum: Amount,
+) {
   claim if lower <= higher {
-    group.total(last_rate, lower) <= group.total(last_rate, higher)
+    group.total(last_rate, lower, minimum) <= group.total(last_rate, higher, minimum)
   }
 }
 
 // A group pays all that it ever would just when each of its properties does.
-pub proof fn full_total_fills_each_bill(group: Group, last_rate: Rate, rate: Rate) {
-  claim (group.total(last_rate, rate) == group.total(last_rate, max_rate))
-    == every it in group.properties() { it.bill(last_rate, rate) == it.bill(last_rate, max_rate) }
+pub proof fn full_total_fills_each_bill(
+  group: Group,
+  last_rate: Rate,
+  rate: Rate,
+  minimum: Amount,
+) {
+  claim (group.total(last_rate, rate, minimum) == group.total(last_rate, max_rate, minimum))
+    == every it in group.properties() {
+      it.bill(last_rate, rate, minimum) == it.bill(last_rate, max_rate, minimum)
+    }
 }
 
 // A group that can meet its cap does so just when it pays all that it ever would.
-pub proof fn full_total_meets_cap(group: Group, last_rate: Rate, rate: Rate) {
-  claim group.is_at_cap(last_rate, rate)
-    == (group.is_at_cap(last_rate, max_rate)
-      and group.total(last_rate, rate) == group.total(last_rate, max_rate))
+pub proof fn full_total_meets_cap(group: Group, last_rate: Rate, rate: Rate, minimum: Amount) {
+  claim group.is_at_cap(last_rate, rate, minimum)
+    == (group.is_at_cap(last_rate, max_rate, minimum)
+      and group.total(last_rate, rate, minimum) == group.total(last_rate, max_rate, minimum))
 
-  full_total_fills_each_bill(group, last_rate, rate)
+  full_total_fills_each_bill(group, last_rate, rate, minimum)
 }
 
 // A cap takes something off a group's total just when it holds some bill down.
-pub proof fn cap_never_adds(group: Group, last_rate: Rate, rate: Rate) {
-  claim group.total(last_rate, rate) <= group.uncapped_total(rate)
-  claim (group.total(last_rate, rate) == group.uncapped_total(rate))
-    == every it in group.properties() { it.bill(last_rate, rate) == tax(it.now.taxable(), rate) }
+pub proof fn cap_never_adds(group: Group, last_rate: Rate, rate: Rate, minimum: Amount) {
+  claim group.total(last_rate, rate, minimum) <= group.uncapped_total(rate, minimum)
+  claim (group.total(last_rate, rate, minimum) == group.uncapped_total(rate, minimum))
+    == every it in group.properties() {
+      it.bill(last_rate, rate, minimum) == it.asked(rate, minimum)
+    }
 }
 
 // The property whose bill is shown for a group. It has a number if it's a parcel.

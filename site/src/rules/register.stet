@@ -1,5 +1,5 @@
 // Every bill at one rate, in the order that they're passed on.
-import ./amounts { Rate, Usd, tax }
+import ./amounts { Amount, Rate, Usd }
 import ./group { Group, GroupId, Parcel }
 import ./report { is_within_cap }
 import ./roll { Roll }
@@ -9,39 +9,45 @@ pub data Charge { id: GroupId, name: Text, parcel: Parcel?, last: Usd, due: Usd,
 
 fn Charge.place(self) -> Int { @parcel?.row else Int.max_value() }
 
-fn Charge.of_parcel(parcel: Parcel, group: Group, last_rate: Rate, rate: Rate) -> Charge {
+fn Charge.of_parcel(
+  parcel: Parcel,
+  group: Group,
+  last_rate: Rate,
+  rate: Rate,
+  minimum: Amount,
+) -> Charge {
   spec own = parcel.under(group.typical.cap)
   claim result.parcel == parcel and result.id == group.id and result.name == group.name
-  claim result.last == own.last_bill(last_rate) and result.due == own.bill(last_rate, rate)
-  claim result.due + result.held == tax(parcel.now.taxable(), rate) and result.held >= 0
+  claim result.last == own.last_bill(last_rate) and result.due == own.bill(last_rate, rate, minimum)
+  claim result.due + result.held == own.asked(rate, minimum) and result.held >= 0
   claim if group.typical.cap is some(cap) { is_within_cap(result.last, result.due, cap) }
 
   property = parcel.under(group.typical.cap)
-  (last, due) = (property.last_bill(last_rate), property.bill(last_rate, rate))
-  held = tax(property.now.taxable(), rate) - due
+  (last, due) = (property.last_bill(last_rate), property.bill(last_rate, rate, minimum))
+  held = property.asked(rate, minimum) - due
   Charge { id: group.id, name: group.name, parcel, last, due, held }
 }
 
-fn charges_of(group: Group, last_rate: Rate, rate: Rate) -> List<Charge> {
+fn charges_of(group: Group, last_rate: Rate, rate: Rate, minimum: Amount) -> List<Charge> {
   claim every charge in result { charge.id == group.id and charge.name == group.name }
-  claim result.sum(charge => charge.due) == group.total(last_rate, rate)
+  claim result.sum(charge => charge.due) == group.total(last_rate, rate, minimum)
   claim result.sum(charge => charge.last) == group.last_total(last_rate)
   claim result.sum(charge => charge.held)
-    == group.uncapped_total(rate) - group.total(last_rate, rate)
+    == group.uncapped_total(rate, minimum) - group.total(last_rate, rate, minimum)
 
   // A loaded group has one charge for each parcel, and a typed group has one in all.
   claim if group.parcels is some(own) {
-    result == own.value.map(parcel => Charge.of_parcel(parcel, group, last_rate, rate))
+    result == own.value.map(parcel => Charge.of_parcel(parcel, group, last_rate, rate, minimum))
   } else {
     result.size == 1 and result[0].parcel is none
   }
 
   if group.parcels is some(parcels) {
-    return parcels.value.map(parcel => Charge.of_parcel(parcel, group, last_rate, rate))
+    return parcels.value.map(parcel => Charge.of_parcel(parcel, group, last_rate, rate, minimum))
   }
 
-  (last, due) = (group.last_total(last_rate), group.total(last_rate, rate))
-  held = group.uncapped_total(rate) - due
+  (last, due) = (group.last_total(last_rate), group.total(last_rate, rate, minimum))
+  held = group.uncapped_total(rate, minimum) - due
   [Charge { id: group.id, name: group.name, parcel: none, last, due, held }]
 }
 
@@ -49,20 +55,24 @@ fn charges_of(group: Group, last_rate: Rate, rate: Rate) -> List<Charge> {
 pub fn charges(roll: Roll, rate: Rate) -> List<Charge> {
   // Nobody is left out or billed twice, and the bills add up to the levy to the cent, in both
   // years.
-  claim is_permutation(result, roll.groups.flat_map(it => charges_of(it, roll.last_rate, rate)))
+  claim is_permutation(
+    result,
+    roll.groups.flat_map(it => charges_of(it, roll.last_rate, rate, roll.minimum)),
+  )
   claim result.sum(charge => charge.due) == roll.levy(rate)
   claim result.sum(charge => charge.last) == roll.last_levy()
   claim every i in 1..result.size { result[i - 1].place() <= result[i].place() }
 
   var all = List<Charge>()
   for at, group in roll.groups {
-    invariant all == roll.groups[..at].flat_map(it => charges_of(it, roll.last_rate, rate))
+    invariant all
+      == roll.groups[..at].flat_map(it => charges_of(it, roll.last_rate, rate, roll.minimum))
     invariant all.sum(charge => charge.due)
-      == roll.groups[..at].sum(it => it.total(roll.last_rate, rate))
+      == roll.groups[..at].sum(it => it.total(roll.last_rate, rate, roll.minimum))
     invariant all.sum(charge => charge.last)
       == roll.groups[..at].sum(it => it.last_total(roll.last_rate))
 
-    all.append(charges_of(group, roll.last_rate, rate))
+    all.append(charges_of(group, roll.last_rate, rate, roll.minimum))
   }
 
   all.sort_by(charge => charge.place())

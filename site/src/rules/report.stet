@@ -1,5 +1,5 @@
 // Everything that the page says about a budget, worked out in one place.
-import ./amounts { Cap, Rate, Usd, max_rate }
+import ./amounts { Amount, Cap, Rate, Usd, max_rate }
 import ./bill { Bill }
 import ./budget { Answer, Budget }
 import ./group { Group, Sample, max_groups }
@@ -19,14 +19,16 @@ pub data Line {
 
 fn Line.of(group: Group, budget: Budget, rate: Rate, uncapped_rate: Rate) -> Line {
   spec before = budget.roll.last_rate
+  spec minimum = budget.roll.minimum
   claim result.group == group and result.sample == group.sample(before)
-  claim result.bill == Bill.of(result.sample.property, before, rate)
-  claim result.last_total == group.last_total(before) and result.total == group.total(before, rate)
-  claim result.shift == result.total - group.uncapped_total(uncapped_rate)
+  claim result.bill == Bill.of(result.sample.property, before, rate, minimum)
+  claim result.last_total == group.last_total(before)
+    and result.total == group.total(before, rate, minimum)
+  claim result.shift == result.total - group.uncapped_total(uncapped_rate, minimum)
   claim result.cap_rate == budget.cap_rate(group)
-  claim result.cap_rate is none or group.uncapped_total(max_rate) > 0
+  claim result.cap_rate is none or group.uncapped_total(max_rate, minimum) > 0
   claim if result.bill.last == 0 {
-    result.total == group.uncapped_total(rate) and result.cap_rate is none
+    result.total == group.uncapped_total(rate, minimum) and result.cap_rate is none
   }
 
   claim if not group.is_loaded() {
@@ -34,16 +36,16 @@ fn Line.of(group: Group, budget: Budget, rate: Rate, uncapped_rate: Rate) -> Lin
       and result.last_total == result.bill.last * group.count
   }
 
-  last_rate = budget.roll.last_rate
-  total = group.total(last_rate, rate)
-  sample = group.sample(last_rate)
+  roll = budget.roll
+  total = group.total(roll.last_rate, rate, roll.minimum)
+  sample = group.sample(roll.last_rate)
   Line {
     group,
     sample,
-    bill: Bill.of(sample.property, last_rate, rate),
-    last_total: group.last_total(last_rate),
+    bill: Bill.of(sample.property, roll.last_rate, rate, roll.minimum),
+    last_total: group.last_total(roll.last_rate),
     total,
-    shift: total - group.uncapped_total(uncapped_rate),
+    shift: total - group.uncapped_total(uncapped_rate, roll.minimum),
     cap_rate: budget.cap_rate(group),
   }
 }
@@ -73,6 +75,7 @@ pub fn Report.of(budget: Budget) -> Report {
 
   spec groups = budget.roll.groups
   spec last_rate = budget.roll.last_rate
+  spec minimum = budget.roll.minimum
   spec rate = result.answer.rate
   claim result.budget == budget
   claim result.answer == budget.solve() and result.neutral_rate == budget.neutral_rate()
@@ -91,8 +94,14 @@ pub fn Report.of(budget: Budget) -> Report {
 
   // Each bill is at the announced rate, and is set beside the one that its cap starts from.
   claim every line in result.lines { line.sample == line.group.sample(last_rate) }
-  claim every line in result.lines { line.bill == Bill.of(line.sample.property, last_rate, rate) }
-  claim every line in result.lines { line.bill.due == line.sample.property.bill(last_rate, rate) }
+  claim every line in result.lines {
+    line.bill == Bill.of(line.sample.property, last_rate, rate, minimum)
+  }
+
+  claim every line in result.lines {
+    line.bill.due == line.sample.property.bill(last_rate, rate, minimum)
+  }
+
   claim every line in result.lines { line.bill.last == line.sample.property.last_bill(last_rate) }
 
   // A taxed group is marked as capped at just those rates at which its bills are at their limit.
@@ -100,19 +109,20 @@ pub fn Report.of(budget: Budget) -> Report {
   claim every line in result.lines {
     every other: Rate {
       if budget.can_quote(other) {
-        line.is_capped_at(other) == line.group.is_at_cap(last_rate, other)
+        line.is_capped_at(other) == line.group.is_at_cap(last_rate, other, minimum)
       }
     }
   }
 
   // A cap is never given the credit for a bill that the highest rate would leave at nothing.
   claim every line in result.lines {
-    line.cap_rate is none or line.group.uncapped_total(max_rate) > 0
+    line.cap_rate is none or line.group.uncapped_total(max_rate, minimum) > 0
   }
 
   // Each total is made of its properties' own bills, and none of those breaks the group's cap.
   claim every line in result.lines {
-    line.total == line.group.properties().sum(it => it.bill(last_rate, rate)) * line.group.copies()
+    line.total
+      == line.group.properties().sum(it => it.bill(last_rate, rate, minimum)) * line.group.copies()
   }
 
   claim every line in result.lines {
@@ -123,7 +133,7 @@ pub fn Report.of(budget: Budget) -> Report {
   claim every line in result.lines {
     if line.group.typical.cap is some(cap) {
       every it in line.group.properties() {
-        is_within_cap(it.last_bill(last_rate), it.bill(last_rate, rate), cap)
+        is_within_cap(it.last_bill(last_rate), it.bill(last_rate, rate, minimum), cap)
       }
     }
   }
@@ -139,7 +149,7 @@ pub fn Report.of(budget: Budget) -> Report {
   // A group that paid nothing last year pays its full share, and is never marked as capped.
   claim every line in result.lines {
     if line.bill.last == 0 {
-      line.total == line.group.uncapped_total(rate) and line.cap_rate is none
+      line.total == line.group.uncapped_total(rate, minimum) and line.cap_rate is none
     }
   }
 
@@ -148,24 +158,25 @@ pub fn Report.of(budget: Budget) -> Report {
   claim result.uncapped_levy == budget.roll.uncapped_levy(result.uncapped_rate)
   claim result.lines.sum(line => line.shift) == result.levy - result.uncapped_levy
   claim every line in result.lines {
-    line.shift == line.total - line.group.uncapped_total(result.uncapped_rate)
+    line.shift == line.total - line.group.uncapped_total(result.uncapped_rate, minimum)
   }
 
   // Only a group whose own bills are held down is said to gain by the caps, and if nobody's are,
   // nobody is said to pay for them.
   claim every line in result.lines {
-    line.shift >= 0 or line.total < line.group.uncapped_total(rate)
+    line.shift >= 0 or line.total < line.group.uncapped_total(rate, minimum)
   }
 
-  claim if result.lines.all(line => line.total == line.group.uncapped_total(rate)) {
+  claim if result.lines.all(line => line.total == line.group.uncapped_total(rate, minimum)) {
     every line in result.lines { line.shift == 0 }
   }
 
   answer = budget.solve()
   uncapped_rate = budget.uncapped_rate()
   lines = budget.roll.groups.map(group => Line.of(group, budget, answer.rate, uncapped_rate))
-  prove lines.sum(line => line.shift)
-    == groups.sum(it => it.total(last_rate, answer.rate) - it.uncapped_total(uncapped_rate))
+  prove lines.sum(line => line.shift) == groups.sum(
+    it => it.total(last_rate, answer.rate, minimum) - it.uncapped_total(uncapped_rate, minimum)
+  )
   proof gaps_add_up(budget.roll, answer.rate, uncapped_rate)
 
   Report {
@@ -191,34 +202,39 @@ pub spec fn is_within_cap(last: Usd, due: Usd, cap: Cap) -> Bool {
 // get a first bill.
 pub data Tally { billed: Int, rising: Int, first: Int }
 
-fn Tally.of(group: Group, last_rate: Rate, rate: Rate) -> Tally {
+fn Tally.of(group: Group, last_rate: Rate, rate: Rate, minimum: Amount) -> Tally {
   spec all = group.properties()
   claim result.billed == all.count(it => it.last_bill(last_rate) > 0) * group.copies()
   claim result.rising
-    == all.count(it => 0 < it.last_bill(last_rate) < it.bill(last_rate, rate)) * group.copies()
+    == all.count(it => 0 < it.last_bill(last_rate) < it.bill(last_rate, rate, minimum))
+      * group.copies()
   claim result.first
-    == all.count(it => it.last_bill(last_rate) == 0 and it.bill(last_rate, rate) > 0)
+    == all.count(it => it.last_bill(last_rate) == 0 and it.bill(last_rate, rate, minimum) > 0)
       * group.copies()
   claim 0 <= result.rising <= result.billed <= 10_000_000 and 0 <= result.first <= 10_000_000
-  claim (result.rising == 0) == none_rises(group, last_rate, rate)
-  claim (result.rising == result.billed) == each_rises(group, last_rate, rate)
+  claim (result.rising == 0) == none_rises(group, last_rate, rate, minimum)
+  claim (result.rising == result.billed) == each_rises(group, last_rate, rate, minimum)
 
   Tally {
     billed: group.count_where(it => it.last_bill(last_rate) > 0),
-    rising: group.count_where(it => 0 < it.last_bill(last_rate) < it.bill(last_rate, rate)),
-    first: group.count_where(it => it.last_bill(last_rate) == 0 and it.bill(last_rate, rate) > 0),
+    rising: group.count_where(
+      it => 0 < it.last_bill(last_rate) < it.bill(last_rate, rate, minimum)
+    ),
+    first: group.count_where(
+      it => it.last_bill(last_rate) == 0 and it.bill(last_rate, rate, minimum) > 0
+    ),
   }
 }
 
-spec fn none_rises(group: Group, last_rate: Rate, rate: Rate) -> Bool {
+spec fn none_rises(group: Group, last_rate: Rate, rate: Rate, minimum: Amount) -> Bool {
   every it in group.properties() {
-    it.last_bill(last_rate) == 0 or it.bill(last_rate, rate) <= it.last_bill(last_rate)
+    it.last_bill(last_rate) == 0 or it.bill(last_rate, rate, minimum) <= it.last_bill(last_rate)
   }
 }
 
-spec fn each_rises(group: Group, last_rate: Rate, rate: Rate) -> Bool {
+spec fn each_rises(group: Group, last_rate: Rate, rate: Rate, minimum: Amount) -> Bool {
   every it in group.properties() {
-    it.last_bill(last_rate) == 0 or it.bill(last_rate, rate) > it.last_bill(last_rate)
+    it.last_bill(last_rate) == 0 or it.bill(last_rate, rate, minimum) > it.last_bill(last_rate)
   }
 }
 
@@ -227,17 +243,20 @@ pub fn Report.tally(self) -> Tally {
   claim terminates
 
   spec last_rate = @budget.roll.last_rate
+  spec minimum = @budget.roll.minimum
   spec rate = @answer.rate
-  claim result.billed == @lines.sum(line => Tally.of(line.group, last_rate, rate).billed)
-  claim result.rising == @lines.sum(line => Tally.of(line.group, last_rate, rate).rising)
-  claim result.first == @lines.sum(line => Tally.of(line.group, last_rate, rate).first)
+  claim result.billed == @lines.sum(line => Tally.of(line.group, last_rate, rate, minimum).billed)
+  claim result.rising == @lines.sum(line => Tally.of(line.group, last_rate, rate, minimum).rising)
+  claim result.first == @lines.sum(line => Tally.of(line.group, last_rate, rate, minimum).first)
 
   // "No bill rises" and "every bill rises" are only said when they're so of last year's payers.
-  claim (result.rising == 0) == every line in @lines { none_rises(line.group, last_rate, rate) }
+  claim (result.rising == 0)
+    == every line in @lines { none_rises(line.group, last_rate, rate, minimum) }
   claim (result.rising == result.billed)
-    == every line in @lines { each_rises(line.group, last_rate, rate) }
+    == every line in @lines { each_rises(line.group, last_rate, rate, minimum) }
 
-  tallies = @lines.map(line => Tally.of(line.group, @budget.roll.last_rate, @answer.rate))
+  roll = @budget.roll
+  tallies = @lines.map(line => Tally.of(line.group, roll.last_rate, @answer.rate, roll.minimum))
   prove every tally in tallies {
     0 <= tally.rising <= 10_000_000
       and 0 <= tally.first <= 10_000_000
@@ -306,6 +325,7 @@ pub fn Report.obstacle(self) -> Obstacle? {
 pub proof fn obstacle_is_real(budget: Budget) {
   spec report = Report.of(budget)
   spec last_rate = budget.roll.last_rate
+  spec minimum = budget.roll.minimum
   spec rate = report.unlimited.rate
 
   // Every shortfall has a cause, and no cause is given without one.
@@ -318,7 +338,9 @@ pub proof fn obstacle_is_real(budget: Budget) {
 
   claim if report.obstacle() is some(:caps | :more_than_caps) {
     every line in report.lines {
-      every it in line.group.properties() { it.now.taxable() == 0 or it.is_at_cap(last_rate, rate) }
+      every it in line.group.properties() {
+        it.now.taxable() == 0 or it.is_at_cap(last_rate, rate, minimum)
+      }
     }
   }
 
@@ -330,7 +352,8 @@ pub proof fn obstacle_is_real(budget: Budget) {
   claim if report.obstacle() == :too_little_value {
     every line in report.lines {
       every it in line.group.properties() {
-        it.bill(last_rate, rate) == it.now.taxable() or it.is_at_cap(last_rate, rate)
+        it.bill(last_rate, rate, minimum) == it.now.taxable()
+          or it.is_at_cap(last_rate, rate, minimum)
       }
     }
   }
@@ -338,24 +361,26 @@ pub proof fn obstacle_is_real(budget: Budget) {
   claim if report.obstacle() == :too_little_value {
     any line in report.lines {
       any it in line.group.properties() {
-        it.now.taxable() > 0 and not it.is_at_cap(last_rate, rate)
+        it.now.taxable() > 0 and not it.is_at_cap(last_rate, rate, minimum)
       }
     }
   }
 
   prove budget.can_quote(max_rate)
   prove every line in report.lines {
-    line.is_capped_at(max_rate) == line.group.is_at_cap(last_rate, max_rate)
+    line.is_capped_at(max_rate) == line.group.is_at_cap(last_rate, max_rate, minimum)
   }
 
   prove if report.obstacle() == :too_little_value {
     any line in report.lines {
-      line.group.is_taxed() and not line.group.is_at_cap(last_rate, max_rate)
+      line.group.is_taxed() and not line.group.is_at_cap(last_rate, max_rate, minimum)
     }
   }
 
   prove every line in report.lines {
-    if line.group.is_at_cap(last_rate, rate) { line.group.is_at_cap(last_rate, max_rate) }
+    if line.group.is_at_cap(last_rate, rate, minimum) {
+      line.group.is_at_cap(last_rate, max_rate, minimum)
+    }
   }
 
   if report.unlimited.shortfall > 0 { full_levy_fills_each_bill(budget.roll, rate) }

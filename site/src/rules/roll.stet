@@ -1,6 +1,6 @@
 // The tax roll: every group, and what they pay together at a given rate.
 import json { Json }
-import ./amounts { Rate, Usd, max_rate }
+import ./amounts { Amount, Rate, Usd, max_rate }
 import ./curve { Curve }
 import ./group {
   Group, GroupId, Parcel, Parcels, cap_never_adds, full_total_fills_each_bill, max_groups,
@@ -16,7 +16,8 @@ fn has_distinct_ids(groups: [Group]) -> Bool {
 // The gap between one rate that could be adopted and the next.
 pub type Step = Rate where it > 0 and max_rate.units % it.units == 0
 
-pub data Roll is Json { last_rate: Rate, groups: Groups }
+// `minimum` is this year's minimum bill, which is zero if there's none.
+pub data Roll is Json { last_rate: Rate, groups: Groups, minimum: Amount = 0 }
 
 pub fn Roll.free_id(self) -> GroupId? {
   for id in 0..max_groups {
@@ -93,7 +94,8 @@ pub fn Roll.first_named(self, name: Str) -> read Group? {
 
 // Each of the new groups takes the cap of the first old one with its name, or else has none.
 pub fn Roll.replaced_by(self, take groups: Groups) -> Roll {
-  claim result.last_rate == @last_rate and result.groups.size == (old groups).size
+  claim result.last_rate == @last_rate and result.minimum == @minimum
+  claim result.groups.size == (old groups).size
   claim every i, group in result.groups {
     group.name == (old groups)[i].name and group.parcels == (old groups)[i].parcels
   }
@@ -115,10 +117,10 @@ pub fn Roll.last_levy(self) -> Usd {
 pub fn Roll.levy(self, rate: Rate) -> Usd {
   claim result >= 0
   claim result == @groups.sum(
-    group => group.properties().sum(it => it.bill(@last_rate, rate)) * group.copies()
+    group => group.properties().sum(it => it.bill(@last_rate, rate, @minimum)) * group.copies()
   )
 
-  @groups.sum(group => group.total(@last_rate, rate))
+  @groups.sum(group => group.total(@last_rate, rate, @minimum))
 }
 
 pub spec fn is_on_step(rate: Rate, step: Step) -> Bool { rate.units % step.units == 0 }
@@ -130,10 +132,11 @@ pub proof fn levy_never_falls(roll: Roll, lower: Rate, higher: Rate) {
   // It's so of each group, and so of their sum.
   prove every group in roll.groups {
     if lower <= higher {
-      group.total(roll.last_rate, lower) <= group.total(roll.last_rate, higher)
+      group.total(roll.last_rate, lower, roll.minimum)
+        <= group.total(roll.last_rate, higher, roll.minimum)
     }
   } by {
-    total_never_falls(group, roll.last_rate, lower, higher)
+    total_never_falls(group, roll.last_rate, lower, higher, roll.minimum)
   }
 }
 
@@ -142,27 +145,29 @@ pub proof fn full_levy_fills_each_bill(roll: Roll, rate: Rate) {
   require roll.levy(rate) == roll.levy(max_rate)
   claim every group in roll.groups {
     every it in group.properties() {
-      it.bill(roll.last_rate, rate) == it.bill(roll.last_rate, max_rate)
+      it.bill(roll.last_rate, rate, roll.minimum) == it.bill(roll.last_rate, max_rate, roll.minimum)
     }
   }
 
   // No group pays more than at the highest rate, so none can pay less, and nor can any property.
   prove every group in roll.groups {
-    group.total(roll.last_rate, rate) <= group.total(roll.last_rate, max_rate)
+    group.total(roll.last_rate, rate, roll.minimum)
+      <= group.total(roll.last_rate, max_rate, roll.minimum)
   } by {
-    total_never_falls(group, roll.last_rate, rate, max_rate)
+    total_never_falls(group, roll.last_rate, rate, max_rate, roll.minimum)
   }
 
   prove every group in roll.groups {
-    group.total(roll.last_rate, rate) == group.total(roll.last_rate, max_rate)
+    group.total(roll.last_rate, rate, roll.minimum)
+      == group.total(roll.last_rate, max_rate, roll.minimum)
   }
 
   prove every group in roll.groups {
     every it in group.properties() {
-      it.bill(roll.last_rate, rate) == it.bill(roll.last_rate, max_rate)
+      it.bill(roll.last_rate, rate, roll.minimum) == it.bill(roll.last_rate, max_rate, roll.minimum)
     }
   } by {
-    full_total_fills_each_bill(group, roll.last_rate, rate)
+    full_total_fills_each_bill(group, roll.last_rate, rate, roll.minimum)
   }
 }
 
@@ -177,7 +182,7 @@ pub fn Roll.lowest_rate(self, step: Step, wanted: Usd) -> Rate? {
 
   claim (result is none) == (@levy(max_rate) < wanted)
 
-  curves = @groups.map(group => Curve.of(group, @last_rate))
+  curves = @groups.map(group => Curve.of(group, @last_rate, @minimum))
   prove every rate: Rate { levy_of(curves, rate) == @levy(rate) }
   prove every lower: Rate, higher: Rate {
     if lower <= higher { @levy(lower) <= @levy(higher) }
@@ -209,12 +214,14 @@ fn levy_of(curves: [Curve], rate: Rate) -> Usd {
 
 // What would be levied if nobody had a cap.
 pub spec fn Roll.uncapped_levy(self, rate: Rate) -> Usd {
-  @groups.sum(group => group.uncapped_total(rate))
+  @groups.sum(group => group.uncapped_total(rate, @minimum))
 }
 
-// Whether some group pays less than the rate asks.
+// Whether some group pays less than is asked.
 pub spec fn Roll.is_held_down(self, rate: Rate) -> Bool {
-  @groups.any(group => group.total(@last_rate, rate) < group.uncapped_total(rate))
+  @groups.any(
+    group => group.total(@last_rate, rate, @minimum) < group.uncapped_total(rate, @minimum)
+  )
 }
 
 pub proof fn caps_never_add(roll: Roll, rate: Rate) {
@@ -222,8 +229,10 @@ pub proof fn caps_never_add(roll: Roll, rate: Rate) {
 }
 
 pub proof fn gaps_add_up(roll: Roll, rate: Rate, uncapped_rate: Rate) {
-  claim roll.levy(rate) - roll.uncapped_levy(uncapped_rate)
-    == roll.groups.sum(it => it.total(roll.last_rate, rate) - it.uncapped_total(uncapped_rate))
+  claim roll.levy(rate) - roll.uncapped_levy(uncapped_rate) == roll.groups.sum(
+    it => it.total(roll.last_rate, rate, roll.minimum)
+      - it.uncapped_total(uncapped_rate, roll.minimum)
+  )
 }
 
 // A cap that holds nothing down at one rate holds nothing down below it.
@@ -233,12 +242,14 @@ pub proof fn idle_caps_take_nothing(roll: Roll, lower: Rate, higher: Rate) {
   }
 
   prove every group in roll.groups {
-    if lower <= higher and group.total(roll.last_rate, higher) >= group.uncapped_total(higher) {
-      group.total(roll.last_rate, lower) == group.uncapped_total(lower)
+    if lower <= higher
+        and group.total(roll.last_rate, higher, roll.minimum)
+          >= group.uncapped_total(higher, roll.minimum) {
+      group.total(roll.last_rate, lower, roll.minimum) == group.uncapped_total(lower, roll.minimum)
     }
   } by {
-    cap_never_adds(group, roll.last_rate, higher)
-    cap_never_adds(group, roll.last_rate, lower)
+    cap_never_adds(group, roll.last_rate, higher, roll.minimum)
+    cap_never_adds(group, roll.last_rate, lower, roll.minimum)
   }
 }
 

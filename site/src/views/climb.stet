@@ -143,7 +143,8 @@ view Readout(report: Report, rate: Rate) {
 }
 
 view Lane(report: Report, line: Line, chart: Chart, rate: Rate) {
-  bill = line.sample.property.bill(report.budget.roll.last_rate, rate)
+  roll = report.budget.roll
+  bill = line.sample.property.bill(roll.last_rate, rate, roll.minimum)
   rising_to = min(rate, line.cap_rate else rate)
 
   <div class="lane" class.at-cap={line.is_capped_at(rate)}>
@@ -165,7 +166,7 @@ view Lane(report: Report, line: Line, chart: Chart, rate: Rate) {
 fn cap_state(report: Report, line: Line, rate: Rate) -> Text {
   (group, last_rate) = (line.group, report.budget.roll.last_rate)
   if group.is_loaded() and group.typical.cap is not none {
-    capped = group.count_at_cap(last_rate, rate)
+    capped = group.count_at_cap(last_rate, rate, report.budget.roll.minimum)
     return "{capped.with_commas()} of {group.size().with_commas()} at their cap"
   }
 

@@ -33,7 +33,8 @@ fn steps_of(report: Report, property: Property, bill: Bill) -> List<Step> {
 fn from_to(before: Usd, now: Usd) -> Text { "{show.dollars(before)} → {show.dollars(now)}" }
 
 pub view Receipt(title: Str, report: Report, property: Property) {
-  bill = Bill.of(property, report.budget.roll.last_rate, report.answer.rate)
+  roll = report.budget.roll
+  bill = Bill.of(property, roll.last_rate, report.answer.rate, roll.minimum)
   steps = steps_of(report, property, bill)
   high = max(steps.map(step => step.to).max() else 0, bill.last)
 
