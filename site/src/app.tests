@@ -42,6 +42,7 @@ test "a budget that was saved before there were parcels opens with the same figu
   tab.reload()
   expect tab.texts(css(".rates dt + dd")) == ["9.000", "8.027", "10.000"]
   expect tab.texts(css(".sums dd"))[0] == "$257,400.00" and tab.value("Properties: Homes") == "100"
+  expect tab.value("Minimum bill") == ""
 }
 
 test "the largest roll is solved to the cent" {

@@ -64,15 +64,11 @@ pub fn Column.enter(self, edit group: Group, text: Str) {
 pub fn Column.enter_figure(self, edit property: Property, text: Str) {
   match self {
     :title | :count => {}
-    :old_value => property.before.value = amount_or_zero(text)
+    :old_value => property.before.value = typed.amount_or_zero(text)
     :new_value => property.now.value = typed.amount(text)
-    :old_exemption => property.before.exemption = amount_or_zero(text)
-    :new_exemption => property.now.exemption = amount_or_zero(text)
+    :old_exemption => property.before.exemption = typed.amount_or_zero(text)
+    :new_exemption => property.now.exemption = typed.amount_or_zero(text)
     :cap => property.cap = if text.is_empty() { none } else { typed.cap(text) }
     :last_bill => property.billed = if text.is_empty() { none } else { typed.amount(text) }
   }
-}
-
-fn amount_or_zero(text: Str) -> Amount {
-  if text.is_empty() { 0 } else { typed.amount(text) }
 }

@@ -11,6 +11,7 @@ pub table Setting | label: Str {
   collection      | "Expected collection"
   last_rate       | "Last year’s rate"
   ceiling         | "Highest rate allowed"
+  minimum         | "Minimum bill"
 }
 
 fn Setting.shown(self, budget: Budget) -> Text {
@@ -20,6 +21,7 @@ fn Setting.shown(self, budget: Budget) -> Text {
     :collection => show.percent(budget.collection)
     :last_rate => show.rate(budget.roll.last_rate, budget.precision)
     :ceiling => budget.ceiling.map(rate => show.rate(rate, budget.precision)) else ""
+    :minimum => if budget.roll.minimum == 0 { "" } else { show.dollars(budget.roll.minimum) }
   }
 }
 
@@ -34,6 +36,7 @@ fn Setting.enter(self, edit budget: Budget, text: Str) {
     } else {
       typed.rate(text, budget.precision.unit)
     }
+    :minimum => budget.roll.minimum = typed.amount_or_zero(text)
   }
 }
 

@@ -46,6 +46,17 @@ pub const small_roll = """
   F-1,Farms,1.2m,1.3m,,,,Ridge Rd
   """
 
+pub const roll_with_lots = """
+  Parcel,Owner,Group,Old value,New value,Old exemption,New exemption
+  H-1,Lee,Riverside homes,200000,340000,25000,25000
+  S-1,Ray,Shops,640000,790000,,
+  L-1,Cho,Vacant lots,1000,1500,,
+  L-2,Cho,Vacant lots,4000,4000,,
+  L-3,Day,Vacant lots,30,30,,
+  L-4,Day,Vacant lots,0,900,,
+  C-1,Parish,Churches,500000,600000,500000,600000
+  """
+
 pub const required_columns = "Parcel,Group,Old value,New value"
 
 // A file of the required columns, with a row for each number from 1 to `count`.

@@ -26,6 +26,10 @@ pub fn amount(text: Str) -> Amount {
   Amount.of(number) else refuse("Enter from $0 to $5 trillion.")
 }
 
+pub fn amount_or_zero(text: Str) -> Amount {
+  if text.is_empty() { 0 } else { amount(text) }
+}
+
 pub fn count(text: Str) -> Count {
   hint = "Enter a whole number from 1 to 10,000,000."
   Count.of(without_commas(text).to_int() else refuse(hint)) else refuse(hint)

@@ -1,21 +1,9 @@
-import test_tabs { BrowserTab, css, open_tab }
+import test_tabs { css, open_tab }
 import ../examples
 import ../fixtures { small_roll }
-import ./steps { choose_file, click_slowly, enter, open_roll }
+import ./steps { choose_file, click_slowly, download, enter, last_download, open_roll }
 
 with test_tabs
-
-fn last_download(tab: BrowserTab) -> List<Text> {
-  file = tab.downloads().last() else panic("nothing was downloaded")
-  expect file.name == "bills.csv"
-  (file.body.strip_prefix("\u{feff}")?.utf8() else panic("it isn't marked as UTF-8")).lines()
-    .map(it => Text(it))
-}
-
-fn download(tab: BrowserTab) -> List<Text> {
-  tab.click("Download bills")
-  last_download(tab)
-}
 
 test "the bills are downloaded at the answer's rate, wherever the slider is" {
   tab = open_roll(small_roll)

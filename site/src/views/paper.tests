@@ -43,7 +43,7 @@ test "a printout has the entries that were used, and not one that was refused" {
   put_on_paper(tab)
   expect not tab.is_visible(css("input, textarea, select, .field-error"))
   expect tab.texts(css("aside .printed"))
-    == ["Testbury", "$244,530", "95%", "10.000", "None", "per $1,000", "3"]
+    == ["Testbury", "$244,530", "95%", "10.000", "None", "None", "per $1,000", "3"]
   expect tab.texts(css("#groups .printed")).chunks(8).map(row => row.join(" ")) == [
     "Homes 100 $200,000 $300,000 $20,000 $30,000 5% $1,800.00",
     "Shops 10 $500,000 $600,000 $0 $0 20% $5,000.00",
@@ -55,6 +55,14 @@ test "a ceiling is printed with the other entries" {
   tab = open_budget(Budget { ..town(), ceiling: 8.0005 })
   put_on_paper(tab)
   expect tab.texts(css("aside .printed"))[4] == "8.0005"
+}
+
+test "so is a minimum bill" {
+  tab = open_budget(town())
+  enter(tab, "Minimum bill", "50")
+  put_on_paper(tab)
+  expect tab.has_text(css("aside label", showing: "Minimum bill"), "$50")
+  expect tab.texts(css("aside .printed"))[5] == "$50"
 }
 
 test "the unit and the decimals are printed as they were chosen" {

@@ -18,6 +18,7 @@ fn steps_of(report: Report, property: Property, bill: Bill) -> List<Step> {
     ("Revaluation", from_to(before.value, now.value), bill.revaluation),
     ("Exemption", from_to(before.exemption, now.exemption), bill.exemption),
     ("New rate", "{last_rate} → {rate}", bill.rate),
+    ("Minimum bill", least_asked(report.budget.roll.minimum, now.taxable()), bill.minimum),
     ("Cap", "a rise of at most {show.percent(property.cap else 0)}", bill.cap),
   ]
 
@@ -31,6 +32,11 @@ fn steps_of(report: Report, property: Property, bill: Bill) -> List<Step> {
 }
 
 fn from_to(before: Usd, now: Usd) -> Text { "{show.dollars(before)} → {show.dollars(now)}" }
+
+fn least_asked(minimum: Usd, taxable: Usd) -> Text {
+  if taxable < minimum { return "{show.dollars(minimum)}, limited to the taxable value" }
+  "at least {show.dollars(minimum)}"
+}
 
 pub view Receipt(title: Str, report: Report, property: Property) {
   roll = report.budget.roll

@@ -26,6 +26,7 @@ pub view Settings() {
       hint="The legal ceiling, in dollars {desk.budget.precision.unit.label}."
       placeholder="None"
     />
+    <SettingField setting={:minimum} hint="It never breaks a cap." placeholder="None"/>
     <PrecisionFields precision={desk.budget.precision}/>
     <a class="button screen-only" href="#groups">"Edit the groups"</a>
     <Contents/>

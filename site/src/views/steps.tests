@@ -31,6 +31,18 @@ pub fn open_roll(file: Str) -> BrowserTab {
   tab
 }
 
+pub fn last_download(tab: BrowserTab) -> List<Text> {
+  file = tab.downloads().last() else panic("nothing was downloaded")
+  expect file.name == "bills.csv"
+  (file.body.strip_prefix("\u{feff}")?.utf8() else panic("it isn't marked as UTF-8")).lines()
+    .map(it => Text(it))
+}
+
+pub fn download(tab: BrowserTab) -> List<Text> {
+  tab.click("Download bills")
+  last_download(tab)
+}
+
 // A person's click takes long enough for the page to be redrawn in the middle of it.
 pub fn click_slowly(tab: BrowserTab, target: Str) {
   tab.point_at(target, 8.0, 8.0)
