@@ -4,7 +4,7 @@ import ./rules/amounts { Mills, Usd }
 import ./rules/bill { Bill }
 import ./rules/budget { Answer, Budget }
 import ./rules/group { Group, Property, Sample }
-import ./rules/report { Line, Report, Tally }
+import ./rules/report { Line, Raises, Report, Tally }
 
 const highest_rate = 1_000_000_000
 
@@ -113,6 +113,18 @@ pub fn plain_tally(budget: Budget, rate: Int) -> Tally {
   }
 
   tally
+}
+
+pub fn plain_raises(budget: Budget, rate: Int) -> Raises {
+  var without = copy budget, raises = Raises { bills: 0, total: 0 }
+  without.roll.minimum = 0
+  for payer in budget.roll.groups.flat_map(plain_payers) {
+    extra = plain_due(budget, payer.property, rate) - plain_due(without, payer.property, rate)
+    if extra > 0 { raises.bills += payer.count }
+    raises.total += Usd.units(extra * payer.count)
+  }
+
+  raises
 }
 
 fn plain_collected(budget: Budget, levy: Int) -> Int {

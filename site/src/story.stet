@@ -1,7 +1,7 @@
 // A report in plain sentences.
 import ./rules/amounts { Rate, tax }
 import ./rules/budget { Budget }
-import ./rules/report { Obstacle, Report, Tally }
+import ./rules/report { Obstacle, Raises, Report, Tally }
 import ./show
 
 pub fn headline(report: Report) -> Text {
@@ -49,6 +49,15 @@ pub fn first_bills(report: Report) -> Text? {
   }
 }
 
+pub fn effect_of_minimum(report: Report) -> Text? {
+  Raises { bills, total } = report.raises()
+  match bills {
+    0 => none
+    1 => "The minimum raises 1 bill by {show.money(total)}."
+    else => "The minimum raises {bills.with_commas()} bills by {show.money(total)} in all."
+  }
+}
+
 pub fn against_neutral(report: Report) -> Text? {
   (rate, neutral) = (report.answer.rate, try report.neutral_rate)
   side = if rate > neutral { "above" } else if rate < neutral { "below" } else { "at" }
@@ -69,7 +78,12 @@ pub fn reasoning(report: Report) -> Text {
   }
 
   if report.obstacle() is some(obstacle) { return out_of_reach(report, obstacle) }
-  if report.answer.rate == 0 { return "There’s nothing to raise, so the rate is zero." }
+  if budget.target == 0 { return "There’s nothing to raise, so the rate is zero." }
+  if report.answer.rate == 0 {
+    return "The minimum bills alone are enough, so the rate is zero. They bring in "
+      + "{show.dollars(report.revenue)}, and {target} is needed."
+  }
+
   "{with_unit(report.answer.rate, budget)} is the lowest rate that brings in {target}. "
     + one_step_lower(report)
 }

@@ -3,6 +3,7 @@ import ./examples
 import ./fixtures { alder_falls_with, capped_town, required_columns, town }
 import ./rules/amounts { Amount }
 import ./rules/budget { Budget, Precision }
+import ./rules/roll { Roll }
 
 fn needing(target: Amount) -> Report { Report.of(Budget { ..town(), target }) }
 
@@ -42,6 +43,39 @@ test "a first bill isn't a rise, and a property that never pays isn't counted at
   expect headline(Report.of(budget)) == "The rate falls 10.0%, yet 110 of 111 bills rise."
   expect first_bills(Report.of(budget)) == "20 properties get a first bill."
   expect first_bills(Report.of(Budget { ..budget, target: 0 })) is none
+}
+
+fn with_minimum(budget: Budget, minimum: Amount) -> Report {
+  Report.of(Budget { ..budget, roll: Roll { ..budget.roll, minimum } })
+}
+
+test "the minimum is said to raise only those bills that it does, by what their caps let it" {
+  // At 9 mills the homes are already at their cap. The shops' tax is $5,400 and their limit $6,000,
+  // and the plant's tax is $14,400.
+  held = Budget { ..town(), target: 300_000, ceiling: 9 }
+  expect effect_of_minimum(with_minimum(held, each(0, 3000, 5400))) is none
+  expect effect_of_minimum(with_minimum(held, 5400.01))
+    == "The minimum raises 10 bills by $0.10 in all."
+  expect effect_of_minimum(with_minimum(held, 14_000))
+    == "The minimum raises 10 bills by $6,000.00 in all."
+
+  // Now no allowed rate adds to any bill, so the rate is zero and the levy is all minimums.
+  expect effect_of_minimum(with_minimum(held, 14_500))
+    == "The minimum raises 111 bills by $263,500.00 in all."
+
+  mill = Roll { last_rate: 10, groups: [examples.group(0, "Mill", 1, (1000, 1000))] }
+  expect effect_of_minimum(with_minimum(Budget { ..town(), target: 1, roll: mill }, 50))
+    == "The minimum raises 1 bill by $50.00."
+}
+
+test "a rate of zero is put down to the minimums only if there's something to raise" {
+  // 111 bills of $1,000 bring in $105,450.
+  expect reasoning(with_minimum(Budget { ..town(), target: 100_000 }, 1000))
+    == "The minimum bills alone are enough, so the rate is zero. They bring in $105,450, and "
+      + "$100,000 is needed."
+  expect reasoning(with_minimum(Budget { ..town(), target: 0 }, 1000)) == reasoning(needing(0))
+  expect reasoning(with_minimum(Budget { ..town(), ceiling: 0 }, 1000))
+    .starts_with("No allowed rate brings in more than $105,450 of the $244,530 needed.")
 }
 
 test "the rate is set beside the revenue-neutral rate, if there is one" {

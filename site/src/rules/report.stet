@@ -1,9 +1,9 @@
 // Everything that the page says about a budget, worked out in one place.
-import ./amounts { Amount, Cap, Rate, Usd, max_rate }
+import ./amounts { Amount, Cap, Rate, Usd, max_amount, max_rate }
 import ./bill { Bill }
 import ./budget { Answer, Budget }
 import ./group { Group, Sample, max_groups }
-import ./roll { full_levy_fills_each_bill, gaps_add_up, levy_never_falls }
+import ./roll { Roll, full_levy_fills_each_bill, gaps_add_up, levy_never_falls }
 
 // One group at the answer's rate. `bill` is its sample's. `shift` is how much more the group pays
 // than it would if nobody had a cap, and the rate were set to raise the same sum.
@@ -268,6 +268,46 @@ pub fn Report.tally(self) -> Tally {
     rising: tallies.sum(tally => tally.rising),
     first: tallies.sum(tally => tally.first),
   }
+}
+
+// How many bills are higher than they'd be at the same rate with no minimum, and by how much in
+// all. What the minimum asks and a cap takes off again isn't a raise.
+pub data Raises { bills: Int, total: Usd }
+
+fn Raises.of(group: Group, last_rate: Rate, rate: Rate, minimum: Amount) -> Raises {
+  claim result.bills
+    == group.properties()
+        .count(it => it.bill(last_rate, rate, minimum) > it.bill(last_rate, rate, 0))
+      * group.copies()
+  claim result.total == group.total(last_rate, rate, minimum) - group.total(last_rate, rate, 0)
+  claim 0 <= result.bills <= 10_000_000 and 0 <= result.total <= max_amount
+  claim (result.bills == 0) == (result.total == 0)
+
+  // Most budgets have no minimum, and a large roll takes a while to go through.
+  if minimum == 0 { return Raises { bills: 0, total: 0 } }
+
+  Raises {
+    bills: group.count_where(it => it.bill(last_rate, rate, minimum) > it.bill(last_rate, rate, 0)),
+    total: group.total(last_rate, rate, minimum) - group.total(last_rate, rate, 0),
+  }
+}
+
+pub fn Report.raises(self) -> Raises {
+  claim never panics
+  claim terminates
+
+  spec given = @budget.roll
+  spec rate = @answer.rate
+  claim result.bills
+    == given.groups.sum(it => Raises.of(it, given.last_rate, rate, given.minimum).bills)
+  claim result.total == given.levy(rate) - Roll { ..given, minimum: 0 }.levy(rate)
+
+  // The sentence is only left out if the minimum adds nothing to the levy.
+  claim (result.bills == 0) == (result.total == 0)
+
+  roll = @budget.roll
+  raises = roll.groups.map(group => Raises.of(group, roll.last_rate, @answer.rate, roll.minimum))
+  Raises { bills: raises.sum(it => it.bills), total: raises.sum(it => it.total) }
 }
 
 pub fn Report.is_held_by_ceiling(self) -> Bool { @unlimited.shortfall < @answer.shortfall }

@@ -1,6 +1,6 @@
 import ../drawn { drawn_city, drawn_roll }
 import ../fixtures { capped_town, town }
-import ../model { plain_report, plain_tally }
+import ../model { plain_raises, plain_report, plain_tally }
 
 test "the town's totals" {
   report = Report.of(town())
@@ -50,7 +50,9 @@ test "so is that of a likely roll, and its counts are of its parcels" (seed: u32
 }
 
 test "so is the report of any budget that the page accepts" (budget: Budget) {
-  expect Report.of(budget) == plain_report(budget)
+  report = Report.of(budget)
+  expect report == plain_report(budget)
+  expect report.raises() == plain_raises(budget, report.answer.rate.units)
 }
 
 test "the likely cities reach every kind of answer, at every precision" {

@@ -10,6 +10,7 @@ pub view Answer(report: Report) {
       <p>{story.reasoning(report)}</p>
       if story.against_neutral(report) is some(sentence) { <p class="neutral">{sentence}</p> }
       if story.first_bills(report) is some(sentence) { <p class="first-bills">{sentence}</p> }
+      if story.effect_of_minimum(report) is some(sentence) { <p class="minimum">{sentence}</p> }
     </hgroup>
     <div class="figures">
       <Rates report={report}/>

@@ -50,6 +50,7 @@ fn expect_lots(tab: BrowserTab) {
   expect tab.texts(css(".rates dt + dd")) == ["11.943", "11.155", "14.250"]
   expect levy(tab) == "$12,308.22" and tab.is_visible("levied $11,685.43")
   expect says(tab, " 4 of 5 bills rise.") and says(tab, "1 property gets a first bill.")
+  expect tab.is_visible("The minimum raises 4 bills by $103.21 in all.")
 }
 
 test "a minimum lowers the rate, and survives a reload" {
@@ -106,6 +107,9 @@ test "a cap holds a bill under the minimum, and the rate makes up for it" {
     "L-3,Vacant lots,0.43,0.46,29.54",
     "L-4,Vacant lots,0.00,50.00,0.00",
   ]
+
+  // L-1 would be at its cap anyway, and the others are raised by $1.90, $0.10 and $39.18.
+  expect says(tab, "The minimum raises 3 bills by $41.18 in all.")
   tab.type("Try a rate", "0")
   expect tab.texts(css(".lane .state"))[2] == "2 of 4 at their cap"
 }
@@ -116,9 +120,11 @@ test "a shortfall counts the minimum, which isn't a reason for a tax that just e
   enter(tab, "Highest rate allowed", "12.5")
   expect says(tab, "The ceiling leaves Alder Falls $570.46 short.")
   expect says(tab, "The target needs 13.237 per $1,000.") and not has_minimum(tab, "L-2")
+  expect says(tab, "The minimum raises 3 bills by $99.62 in all.")
 
   enter(tab, minimum, "50.01")
   expect says(tab, "The ceiling leaves Alder Falls $570.43 short.") and has_minimum(tab, "L-2")
+  expect says(tab, "The minimum raises 4 bills by $99.65 in all.")
 }
 
 test "the minimums are collected at a rate of zero, and may be enough" {
@@ -128,19 +134,21 @@ test "the minimums are collected at a rate of zero, and may be enough" {
   expect tab.texts(css(".lane .due")) == ["$50.00", "$50.00", "$50.00", "$0.00"]
 
   enter(tab, "Revenue needed", "273")
-  expect rate(tab) == "0.000"
+  expect rate(tab) == "0.000" and says(tab, "The minimum bills alone are enough,")
+  expect says(tab, "The minimum raises 6 bills by $280.00 in all.")
   enter(tab, "Revenue needed", "273.01")
-  expect rate(tab) == "0.064"
+  expect rate(tab) == "0.064" and not says(tab, "alone")
 }
 
 test "a typed group pays the minimum too, and the caps aren't said to move it" {
   tab = open_tab("/")
   enter(tab, minimum, "50")
-  expect rate(tab) == "12.333" and levy(tab) == "$67,693,988.60"
+  expect rate(tab) == "12.333" and levy(tab) == "$67,693,988.60" and not says(tab, "minimum")
 
   add_typed_lots(tab)
   expect tab.texts(css(".rates dt + dd")) == ["12.315", "11.694", "14.250"]
   expect levy(tab) == "$67,693,713.20"
+  expect says(tab, "The minimum raises 900 bills by $32,805.00 in all.")
   expect tab.has_text(css("#burden hgroup"), "With no caps, the rate would be 11.371 ")
   expect tab.texts(css("#burden tr:nth-child(9) .figure"))
     == ["$10,260.00", "$45,000.00", "+$34,740.00", "$0.00"]

@@ -34,7 +34,10 @@ fn steps_of(report: Report, property: Property, bill: Bill) -> List<Step> {
 fn from_to(before: Usd, now: Usd) -> Text { "{show.dollars(before)} → {show.dollars(now)}" }
 
 fn least_asked(minimum: Usd, taxable: Usd) -> Text {
-  if taxable < minimum { return "{show.dollars(minimum)}, limited to the taxable value" }
+  if taxable < minimum {
+    return "{show.dollars(minimum)}, limited to the taxable value"
+  }
+
   "at least {show.dollars(minimum)}"
 }
 
