@@ -126,9 +126,16 @@ pub fn effect_of_caps(report: Report) -> Text {
   }
 
   uncapped = show.rate(report.uncapped_rate, report.budget.precision)
-  "With no caps, the rate would be {uncapped} and the levy {show.dollars(report.uncapped_levy)}. "
-    + "The last column is how much more or less each group pays than it would then. Its total is "
-    + "the gap between the two levies, which comes from rounding."
+  comparison = "With no caps, the rate would be {uncapped} and the levy "
+    + "{show.dollars(report.uncapped_levy)}. The last column is how much more or less each group "
+    + "pays than it would then. Its total is the gap between the two levies"
+
+  // No rate is lower than zero, so that levy may be far more than is needed.
+  if report.uncapped_rate == 0 {
+    return "{comparison}. With no caps, the minimum bills alone would make that levy."
+  }
+
+  "{comparison}, which comes from rounding."
 }
 
 // The rule of thumb that explains a rising bill under a falling rate.
@@ -143,6 +150,16 @@ pub fn break_even(report: Report) -> Text? {
     line.group.all(it => it.last_bill(last_rate) == tax(it.before.taxable(), last_rate))
   })
 
-  if is_caught_up { return rule }
-  "{rule} That leaves out the catching up from a last bill that was entered."
+  minimum = report.budget.roll.minimum
+  is_all_tax = minimum == 0 or report.lines.all(line => {
+    line.group.all(it => it.asked(rate, minimum) == tax(it.now.taxable(), rate))
+  })
+
+  var left_out = List<Text>()
+  if not is_caught_up {
+    left_out.push("the catching up from a last bill that was entered")
+  }
+
+  if not is_all_tax { left_out.push("the minimum bill") }
+  if left_out.is_empty() { rule } else { "{rule} That leaves out {left_out.join(", and ")}." }
 }

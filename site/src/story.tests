@@ -183,6 +183,16 @@ test "the caps are said to move nothing only if they move nothing for any group"
   expect effect_of_caps(Report.of(budget)).starts_with("With no caps, the rate would be 7.440 ")
 }
 
+test "the gap between the levies isn't put down to rounding if the minimums make it" {
+  // With no caps, 111 bills of $5,000 would be over twice what's needed.
+  expect effect_of_caps(with_minimum(town(), 5000))
+    == "With no caps, the rate would be 0.000 and the levy $555,000. The last column is how much "
+      + "more or less each group pays than it would then. Its total is the gap between the two "
+      + "levies. With no caps, the minimum bills alone would make that levy."
+  expect effect_of_caps(with_minimum(town(), each(0, 2000)))
+    .ends_with(" Its total is the gap between the two levies, which comes from rounding.")
+}
+
 test "the rule of thumb is left out unless the rate falls, to more than zero" {
   expect break_even(needing(each(0, 251_750, 259_350))) is none
 }
@@ -203,6 +213,18 @@ test "even if that bill isn't its group's sample" {
   report = Report.of(alder_falls_with(100, file))
   expect report.lines[0].sample.number == "1"
   expect break_even(report)?.contains("leaves out") == file.ends_with("5")
+}
+
+test "it owns up to the minimum too, if that asks more of anyone than the rate" {
+  // At 9 mills the homes' tax is $2,430.
+  expect break_even(with_minimum(town(), 2430)) == break_even(Report.of(town()))
+  expect break_even(with_minimum(town(), 2430.01))?.ends_with(" That leaves out the minimum bill.")
+    == true
+
+  var budget = town()
+  budget.roll.groups[2].typical.billed = 10_000
+  expect break_even(with_minimum(budget, 2430.01))?.ends_with(" was entered, and the minimum bill.")
+    == true
 }
 
 test "a rule of thumb that's given outright holds for every bill" (seed: u32) {
