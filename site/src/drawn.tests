@@ -53,6 +53,9 @@ fn drawn_budget(edit rng: Rng, groups: List<Group>) -> Budget {
     roll: Roll { last_rate: Mills.units(rng.below(30_000_000)), groups },
   }
 
+  // These minimums are as large as many of the bills, so that they often run into caps.
+  if rng.below(2) == 0 { budget.roll.minimum = Usd.units(rng.below(500_000)) }
+
   rate = if rng.below(4) == 0 { 1_000_000_000 } else { rng.below(30) * 1_000_000 }
   budget.target = Usd.units(max(plain_revenue(budget, rate) + rng.below(3) - 1, 0))
   if rng.below(2) == 0 { budget.ceiling = drawn_ceiling(edit rng, rate) }
@@ -71,6 +74,10 @@ fn drawn_property(edit rng: Rng) -> Property {
   if rng.below(4) == 0 { property.billed = Usd.units(rng.below(900_000)) }
   if rng.below(12) == 0 { property.billed = Usd.units(rng.below(2)) }
   if rng.below(12) == 0 { property.before.value = 0 }
+  if rng.below(12) == 0 {
+    property.now = Assessment { value: Usd.units(rng.below(500_000)) }
+  }
+
   property
 }
 

@@ -47,6 +47,7 @@ test "so is that of a likely roll, and its counts are of its parcels" (seed: u32
   report = Report.of(drawn_roll(seed))
   expect report == plain_report(report.budget)
   expect report.tally() == plain_tally(report.budget, report.answer.rate.units)
+  expect report.raises() == plain_raises(report.budget, report.answer.rate.units)
 }
 
 test "so is the report of any budget that the page accepts" (budget: Budget) {
@@ -61,6 +62,7 @@ test "the likely cities reach every kind of answer, at every precision" {
 
   expect Set.of(reports.map(report => report.budget.precision)).size == 14
   expect reports.any(report => report.neutral_rate is none)
+  expect reports.any(report => report.answer.rate == 0 and report.revenue > 0)
   expect reports.any(report => report.lines.any(line => line.shift > 0 and line.bill.cap < 0))
 
   // That's all but `more_than_caps`, since their targets are within a cent of some rate's revenue.
@@ -75,6 +77,10 @@ test "the likely rolls have groups that are wholly and partly capped, and each c
   lines = reports.flat_map(report => report.lines).filter(line => line.group.size() > 3)
   expect lines.any(line => line.cap_rate is not none)
   expect lines.any(line => line.cap_rate is none and line.bill.cap < 0)
+  expect lines.any(line => line.bill.minimum > 0 and line.bill.cap < 0)
+  expect lines.any(
+    line => line.bill.minimum > 0 and line.bill.due == line.sample.property.now.value
+  )
   expect reports.any(it => it.obstacle() == :caps)
   expect reports.any(it => it.obstacle() == :too_little_value)
 }

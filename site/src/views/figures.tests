@@ -48,6 +48,7 @@ fn expect_answer(tab: BrowserTab, report: Report) {
   var sentences: List<Text> = [story.headline(report), story.reasoning(report)]
   if story.against_neutral(report) is some(sentence) { sentences.push(sentence) }
   if story.first_bills(report) is some(sentence) { sentences.push(sentence) }
+  if story.effect_of_minimum(report) is some(sentence) { sentences.push(sentence) }
   expect tab.texts(css(".answer hgroup > *")) == sentences
 }
 
@@ -96,6 +97,7 @@ fn expect_receipt(tab: BrowserTab, line: Line) {
     ("Revaluation", bill.revaluation),
     ("Exemption", bill.exemption),
     ("New rate", bill.rate),
+    ("Minimum bill", bill.minimum),
     ("Cap", bill.cap),
   ]
 
@@ -165,6 +167,12 @@ test "and for a shortfall of a cent, with a cap that's never met and no neutral 
 
 test "and for a ceiling that's the only cause of a shortfall, or one of two" {
   expect_figures(Budget { ..capped_town(each(250_000, 300_000)), ceiling: 8.0005 })
+}
+
+test "and for a minimum that one cap takes all of, and another a part" {
+  var budget = Budget { ..town(), target: 251_750 }
+  budget.roll.minimum = 7000
+  expect_figures(budget)
 }
 
 test "and for a reason that's worth a cent" {
