@@ -1,6 +1,6 @@
 // The shape of the chart of revenue against the rate. Places on it are percentages of its size,
 // from its bottom left corner.
-import ./rules/amounts { Mills, Rate, max_rate }
+import ./rules/amounts { Amount, Mills, Rate, max_rate }
 import ./rules/curve { Curve }
 import ./rules/group { Group }
 import ./rules/report { Report }
@@ -40,12 +40,15 @@ pub fn Chart.y(self, revenue: F64) -> F64 { revenue * 100.0 / @top }
 
 // The first group is on top, so that the layers are in the same order as the lists of groups.
 pub fn Chart.bands(self, report: Report) -> List<Band> {
-  // A typed group's edges are straight from one cap to the next.
-  var rates = report.lines.filter_map(line => line.cap_rate).filter(rate => rate <= @right)
+  // A typed group's edges bend only where some group's tax passes the minimum or meets its cap.
+  roll = report.budget.roll
+  bends = report.lines.filter_map(line => line.cap_rate)
+    + roll.groups.filter_map(group => end_of_minimum(group, roll.minimum))
+  var rates = bends.filter(rate => rate <= @right)
   rates.extend([0, @right])
 
   // Parcels meet their caps one by one, so their curve is followed in short pieces.
-  if report.budget.roll.has_parcels() {
+  if roll.has_parcels() {
     rates.push(report.answer.rate)
     for i in 1..curve_pieces { rates.push(Mills.units(@right.units * i / curve_pieces)) }
   }
@@ -55,7 +58,7 @@ pub fn Chart.bands(self, report: Report) -> List<Band> {
   paid_share = F64(report.budget.collection) / 100.0
   var floor = rates.map(rate => Point { x: @x(rate), y: 0.0 }), bands = List<Band>()
   for line in reverse report.lines {
-    curve = Curve.of(line.group, report.budget.roll.last_rate, report.budget.roll.minimum)
+    curve = Curve.of(line.group, roll.last_rate, roll.minimum)
     var ceiling = floor
     for i, rate in rates { ceiling[i].y += @y(F64(curve.total(rate)) * paid_share) }
 
@@ -67,6 +70,13 @@ pub fn Chart.bands(self, report: Report) -> List<Band> {
   }
 
   bands.reversed()
+}
+
+// The rate at which a typed group's tax comes to the minimum, if it ever goes on to pass it.
+fn end_of_minimum(group: Group, minimum: Amount) -> Rate? {
+  taxable = group.typical.now.taxable()
+  if group.is_loaded() or minimum == 0 or minimum >= taxable { return none }
+  Mills.units(Int(i128(minimum.units) * max_rate.units / taxable.units))
 }
 
 fn outline(floor: [Point], ceiling: [Point], from: F64, to: F64) -> List<Point> {

@@ -43,6 +43,41 @@ test "a roll's layers follow its revenue in short pieces, through the answer" (s
   }
 }
 
+test "a typed group's layer is level while it pays the minimum" {
+  // The shops' tax passes $3,000 at 5 mills, and the plant's at 1.875.
+  var budget = town()
+  budget.roll.minimum = 3000
+  budget.roll.groups = budget.roll.groups[1..]
+  budget.target = 65_000
+  report = Report.of(budget)
+  chart = Chart.of(report)
+  top = chart.bands(report)[0].rising
+  corners: List<(Rate, F64)> = [(0, 33_000.0), (1.875, 33_000.0), (5, 38_000.0), (10, 76_000.0)]
+  for (rate, levy) in corners {
+    expect top.any(it => it.x == chart.x(rate) and (it.y - chart.y(levy * 0.95)).abs() < 1e-9)
+  }
+}
+
+test "between its corners, a typed city's top edge is still its revenue" (seed: u32) {
+  var budget = drawn_city(seed)
+  budget.precision.places = 6
+  report = Report.of(budget)
+  chart = Chart.of(report)
+  band = chart.bands(report)[0]
+  points = band.rising + band.capped
+  edge = points.filter(point => points.all(it => it.x != point.x or it.y <= point.y))
+
+  // A bill may be a cent off the line at each end by rounding, and a cap's corner by one step.
+  slack = chart.y(0.02 * F64(budget.roll.groups.sum(group => group.count) + 1))
+  for rate in List.filled_by(17, i => Mills.units(chart.right.units * i / 16)) {
+    x = chart.x(rate)
+    left = edge.filter(it => it.x <= x).max_by(it => it.x) else never
+    right = edge.filter(it => it.x >= x).min_by(it => it.x) else never
+    part = if left.x == right.x { 0.0 } else { (x - left.x) / (right.x - left.x) }
+    expect (left.y + part * (right.y - left.y) - chart.y(F64(budget.revenue(rate)))).abs() <= slack
+  }
+}
+
 test "the layers reach the right edge, even where 100 times it doesn't divide back exactly" {
   report = Report.of(Budget { ..town(), target: 251_800 })
   bands = Chart.of(report).bands(report)
