@@ -5,14 +5,15 @@ import extra/undo
 import widgets/dialog
 import ./entries { Entry }
 import ./examples { Example }
-import ./roll_file { Refusal }
+import ./roll_file { Contents, Refusal }
 import ./rules/budget { Budget, Precision }
 import ./rules/group { Group, GroupId }
 import ./rules/report { Report }
 import ./rules/roll { Groups, Roll }
 
-// A roll that this tab loaded. `unmatched` has its groups whose names were new.
-pub data Load { file_name: Text, parcels: Int, unmatched: List<GroupId> }
+// A roll that this tab loaded. `ignored` has the headings of the columns that weren't read, and
+// `unmatched` its groups whose names were new.
+pub data Load { file_name: Text, parcels: Int, ignored: List<Text>, unmatched: List<GroupId> }
 
 pub data Version { budget: Budget, city: Int, load: Load? }
 
@@ -94,7 +95,7 @@ pub action start_from(example: Example) {
 pub fn load_roll(file: File) {
   @refused = none
   file_name = Files.name(file)
-  groups = read_roll(await Files.read_bytes(file)) catch refusal {
+  Contents { groups, ignored } = read_roll(await Files.read_bytes(file)) catch refusal {
     @refused = (file_name, refusal)
     return
   }
@@ -105,10 +106,10 @@ pub fn load_roll(file: File) {
   unmatched = groups.filter(it => @budget.roll.first_named(it.name) is none).map(it => it.id)
   parcels = groups.sum(it => it.size())
   set_budget(Budget { ..@budget, roll: @budget.roll.replaced_by(groups) })
-  @load = Load { file_name, parcels, unmatched }
+  @load = Load { file_name, parcels, ignored, unmatched }
 }
 
-fn read_roll(bytes: List<u8>?) -> Groups {
+fn read_roll(bytes: List<u8>?) -> Contents {
   roll_file.read(bytes else fail Refusal { reason: "The browser couldn’t open it." })
 }
 

@@ -67,7 +67,7 @@ pub fn roll_of(count: Int, row: fn(Int) -> Text) -> Text {
 // Alder Falls, with another target and the roll in `file`.
 pub fn alder_falls_with(target: Amount, file: Str) -> Budget {
   budget = examples.budget(:falling_rate)
-  Budget { ..budget, target, roll: budget.roll.replaced_by(roll_file.read(file)) }
+  Budget { ..budget, target, roll: budget.roll.replaced_by(roll_file.read(file).groups) }
 }
 
 pub fn small_city() -> Budget { alder_falls_with(38_000, small_roll) }

@@ -29,8 +29,10 @@ pub data Refusal { reason: Text, bad_rows: List<BadRow> = [] }
 
 fn refuse(reason: Str) -> never { fail Refusal { reason } }
 
-// The file's groups, with no caps.
-pub fn read(bytes: [u8]) -> Groups fails Refusal {
+// A file's groups, with no caps, and the headings of the columns that weren't read.
+pub data Contents { groups: Groups, ignored: List<Text> }
+
+pub fn read(bytes: [u8]) -> Contents fails Refusal {
   rows = rows_of(text_of(bytes))
   header = header_of(rows.first() else refuse("It’s empty."))
   if rows.size == 1 { refuse("It has no parcels under its first row.") }
@@ -49,13 +51,15 @@ pub fn read(bytes: [u8]) -> Groups fails Refusal {
     fail Refusal { reason: "It has {count}.{only}", bad_rows }
   }
 
-  groups_of(listings) catch misfit {
+  groups = groups_of(listings) catch misfit {
     match misfit {
       :too_many_groups(count) =>
         refuse("It has {count.with_commas()} groups, and there can be up to {max_groups}.")
       :too_large(name) => refuse("Its group {quoted(name)} totals over $5 trillion.")
     }
   }
+
+  Contents { groups, ignored: ignored_of(rows[0]) }
 }
 
 // What the bytes from 0x80 to 0x9F are in Windows-1252. The rest are as in Unicode.
@@ -122,6 +126,15 @@ fn header_of(row: Row) -> Header {
 
   if not reasons.is_empty() { refuse(reasons.join(" ")) }
   Header { places, width: names.size }
+}
+
+// Each is given once, as the file spells it.
+fn ignored_of(row: Row) -> List<Text> {
+  unknown = row.cells.filter(cell => {
+    not cell.is_empty() and not Heading.all.any(it => it.label.equals_no_case_ascii(cell))
+  })
+
+  Set.of(unknown).keys()
 }
 
 // A spreadsheet may leave off a row's last cells if they're blank.

@@ -3,6 +3,8 @@ import ./drawn { drawn_roll }
 import ./fixtures { required_columns, roll_of, small_city, small_roll, town }
 import ./rules/group { Assessment, Group }
 
+fn groups_in(bytes: [u8]) -> Groups { read(bytes).groups }
+
 fn parcels_of(group: Group) -> List<Parcel> { group.parcels?.value else [] }
 
 fn numbers(groups: [Group]) -> List<Text> {
@@ -23,7 +25,7 @@ fn refusal_of(bytes: [u8]) -> List<Text> {
 }
 
 test "the groups come in order of first appearance, each with its own parcels" {
-  groups = read(small_roll)
+  groups = groups_in(small_roll)
   expect numbers(groups) == ["Riverside homes: 007 7 R-3 R-4", "Shops: S-1", "Farms: F-1"]
   expect parcels_of(groups[0])[2..] == [
     Parcel {
@@ -50,7 +52,7 @@ test "each group takes the cap of the first old one with just its name" {
     group.name = if group.id == 0 { "shops" } else { "Shops" }
   }
 
-  expect roll.replaced_by(read(small_roll)).groups[1].typical.cap == 20
+  expect roll.replaced_by(groups_in(small_roll)).groups[1].typical.cap == 20
 }
 
 test "a roll is the same however a spreadsheet saves it" {
@@ -65,14 +67,20 @@ test "a roll is the same however a spreadsheet saves it" {
     small_roll.replace(",,,,Ridge Rd", "").replace("Main St", "Main St,,"),
     small_roll.replace("Address", "Note,Note").replace("St, rear", "St,\n\"\"rear\"\""),
   )
-  expect read(file) == read(small_roll)
+  expect groups_in(file) == groups_in(small_roll)
+}
+
+test "the columns that aren't read are named once each, as spelled, unless they're blank" {
+  file = " note ,PARCEL,,Group,old value,New value,New exemptions,\"Ward, old\",note, \nx,1,x,A,1,1"
+  expect read(file).ignored == ["note", "New exemptions", "Ward, old"]
+  expect read("{Heading.all.map(it => it.label).join(",")}\n1,A,1,1").ignored.is_empty()
 }
 
 test "names and numbers are matched exactly, in UTF-8 or in Excel's own encoding" {
-  expect numbers(read("{required_columns}\na,Café,1,1\nA,café,1,1\n1,Café,1,1\n1.0,Café,1,1"))
+  expect numbers(groups_in("{required_columns}\na,Café,1,1\nA,café,1,1\n1,Café,1,1\n1.0,Café,1,1"))
     == ["Café: a 1 1.0", "café: A"]
   file = concat(["{required_columns}\n1,Seniors", [0x92, ' ', 0xe9, 0x80, 0x9f], ",1,1"])
-  expect numbers(read(file)) == ["Seniors’ é€Ÿ: 1"]
+  expect numbers(groups_in(file)) == ["Seniors’ é€Ÿ: 1"]
 }
 
 test "any roll reads back from a file, with its columns in any order" (seed: u32) {
@@ -91,7 +99,7 @@ test "any roll reads back from a file, with its columns in any order" (seed: u32
     file += "\n{order.map(i => cells[i]).join(",")}"
   }
 
-  expect read(file).map(it => (it.name, it.parcels)) == groups.map(it => (it.name, it.parcels))
+  expect groups_in(file).map(it => (it.name, it.parcels)) == groups.map(it => (it.name, it.parcels))
 }
 
 test "each bad row is given with its column and its fault" {
@@ -144,7 +152,7 @@ test "a file that's wrong as a whole is refused with its reason" {
 
 test "there can be 50 groups and 50,000 parcels, and no more" {
   set_time_limit(120s)
-  expect read(roll_of(50_000, n => "{n},{n % 50},1,1")).sum(it => it.size()) == 50_000
+  expect groups_in(roll_of(50_000, n => "{n},{n % 50},1,1")).sum(it => it.size()) == 50_000
   expect refusal_of(roll_of(50_001, n => "{n},{n % 2},1,1")) == ["It has more than 50,000 parcels."]
   expect refusal_of(roll_of(51, n => "{n},{n},1,1"))
     == ["It has 51 groups, and there can be up to 50."]

@@ -32,7 +32,8 @@ test "exemptions are totaled to the cent, even past the largest sum of money" {
   set_time_limit(120s)
   file = roll_of(20_001, n => "{n},Parks,1,1,4999999999999.99")
     .replace(required_columns, "{required_columns},New exemption")
-  expect Column.new_exemption.total(roll_file.read(file)[0], 10) == "$100,004,999,999,999,799.99"
+  expect Column.new_exemption.total(roll_file.read(file).groups[0], 10)
+    == "$100,004,999,999,999,799.99"
 }
 
 test "the climb counts the parcels that are at their cap" {

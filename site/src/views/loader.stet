@@ -33,7 +33,10 @@ pub view Loader() {
       <Refused file_name={file_name} refusal={refusal}/>
     } else if desk.load is some(load) {
       <p class="loaded" role="status">
-        "Loaded {load.parcels.with_noun("parcel", "parcels")} from {load.file_name}."
+        <span>"Loaded {load.parcels.with_noun("parcel", "parcels")} from {load.file_name}."</span>
+        if not load.ignored.is_empty() {
+          " " <strong id="ignored">{ignoring(load.ignored)}</strong>
+        }
       </p>
     }
     if desk.load is some(load) { <Unmatched load={load}/> }
@@ -48,6 +51,10 @@ pub view Loader() {
 
 fn headings(is_required: Bool = true) -> Text {
   Heading.all.filter(it => it.is_required == is_required).map(it => it.label).join(", ")
+}
+
+fn ignoring(names: [Text]) -> Text {
+  "Ignored {names.size.with_noun("column", "columns")}: {names.map(it => "“{it}”").join(", ")}."
 }
 
 view Refused(file_name: Str, refusal: Refusal) {

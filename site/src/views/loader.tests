@@ -1,5 +1,5 @@
 import test_tabs { BrowserTab, css, open_tab, role, wait }
-import ../fixtures { required_columns, roll_of, small_roll }
+import ../fixtures { required_columns, roll_of, roll_with_lots, small_roll }
 import ./steps { choose_file, enter, open_roll }
 
 with test_tabs
@@ -41,6 +41,24 @@ test "a roll replaces the groups as one step of Undo, and survives a reload" {
 test "the page lists the columns" {
   expect open_tab("/").texts(css("#loader b"))
     == ["Parcel, Group, Old value, New value", "Old exemption, New exemption, Last bill"]
+}
+
+test "the page names the columns that it ignored, with the load that it ignored them in" {
+  tab = open_roll(roll_with_lots)
+  expect tab.texts(css(".loader .loaded"))
+    == ["Loaded 7 parcels from roll.csv. Ignored 1 column: “Owner”."]
+
+  choose_file(tab, roll_with_lots.replace("New exemption", "New exemptions"))
+  tab.click("Replace them")
+  both: Text = "Ignored 2 columns: “Owner”, “New exemptions”."
+  expect tab.texts(css("#ignored")) == [both]
+
+  choose_file(tab, "{required_columns},Old exemption,New exemption,Last bill,\n1,Shops,1,1,,,")
+  tab.click("Replace them")
+  expect tab.texts(css(".loader .loaded")) == ["Loaded 1 parcel from roll.csv."]
+
+  tab.click("Undo")
+  expect tab.texts(css("#ignored")) == [both]
 }
 
 test "loading asks first, unless the budget is an unchanged example" {
