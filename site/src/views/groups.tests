@@ -87,7 +87,7 @@ test "an example opens as it would afresh, whatever had been refused" {
   }
 
   for column in Column.all[1..] { enter(tab, "{column.label}: Riverside homes", "lots") }
-  expect tab.count(css(".field-error")) == 12
+  expect tab.count(css(".field-error")) == 13
 
   tab.click("Start from")
   tab.click(example.title)
