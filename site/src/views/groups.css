@@ -9,6 +9,8 @@
 .entry :global(.printed) { font-weight: inherit; }
 .loaded-total { flex: 1; font-variant-numeric: tabular-nums; line-height: 1.2; text-align: end; white-space: nowrap; }
 .loaded-total small { display: block; color: var(--muted-foreground); }
+.notes { display: grid; gap: 0.25rem; overflow-wrap: anywhere; }
+.notes p { margin: 0; }
 
 /* An unseen copy of each figure makes its column wide enough. The names wrap in what's left. */
 @media screen {

@@ -4,6 +4,7 @@ import icons { Icon }
 import extra/data_table
 import ../columns { Column }
 import ../desk
+import ../rules/amounts { Rate }
 import ../rules/group { Group, GroupId, max_groups }
 import ../rules/roll { Roll }
 import ../show
@@ -48,7 +49,7 @@ pub view Groups() {
         }
       }
     </data_table.Table>
-    for group in @groups { <LiftedCapNote group={group}/> }
+    <LiftedCapNotes roll={desk.budget.roll}/>
     <div class="row screen-only">
       <button
         disabled={@groups.size == max_groups}
@@ -129,21 +130,28 @@ view RemoveButton(group: Group) {
   </button>
 }
 
-view LiftedCapNote(group: Group) {
-  last_rate = desk.budget.roll.last_rate
+view LiftedCapNotes(roll: Roll) {
+  notes = roll.groups.filter_map(group => lifted_cap_note(group, roll.last_rate))
+
+  if notes.is_empty() { return }
+
+  <div class="alert" role="note">
+    <div class="notes">
+      for i, note in notes key i { <p>{note}</p> }
+    </div>
+  </div>
+}
+
+fn lifted_cap_note(group: Group, last_rate: Rate) -> Text? {
   lifted = group.count_where(it => it.cap_in_force(last_rate) != it.cap)
-
-  if lifted == 0 { return }
-
-  <p class="alert" role="note">
-    if not group.is_loaded() {
+  match lifted {
+    0 => none
+    _ if not group.is_loaded() =>
       "{group.name} paid nothing last year, so it has no cap this year. A cap would hold its bills "
-      "at $0."
-    } else if lifted == 1 {
-      "1 parcel in {group.name} paid nothing last year, so it has no cap this year."
-    } else {
-      "{lifted.with_commas()} parcels in {group.name} paid nothing last year, so they have no cap "
-      "this year."
-    }
-  </p>
+        + "at $0."
+    1 => "1 parcel in {group.name} paid nothing last year, so it has no cap this year."
+    else =>
+      "{lifted.with_commas()} parcels in {group.name} paid nothing last year, so they have no "
+        + "cap this year."
+  }
 }

@@ -1,7 +1,7 @@
 // What the page shows of groups that were loaded from a roll.
 import test_tabs { css }
 import ../columns { Column }
-import ../fixtures { required_columns, roll_of, small_city }
+import ../fixtures { alder_falls_with, required_columns, roll_of, small_city }
 import ../roll_file
 import ./steps { enter, open_budget }
 
@@ -26,6 +26,24 @@ test "a loaded group's figures are totals, and only its name and cap have fields
   expect tab.count(css("#groups td :is(input, textarea)")) == 6
   expect tab.texts(css("#groups [role=note]"))
     == ["1 parcel in Riverside homes paid nothing last year, so it has no cap this year."]
+}
+
+test "the notes on all who paid nothing last year share one box" {
+  file =
+    "{required_columns}\n1,Riverside homes,0,100000\n2,Old Town homes,0,100000\n3,Shops,0,100000"
+  tab = open_budget(alder_falls_with(66_000_000, file))
+  expect tab.count(css("#groups [role=note]")) == 1
+  expect tab.texts(css("#groups [role=note] p")) == [
+    "1 parcel in Riverside homes paid nothing last year, so it has no cap this year.",
+    "1 parcel in Old Town homes paid nothing last year, so it has no cap this year.",
+    "1 parcel in Shops paid nothing last year, so it has no cap this year.",
+  ]
+
+  // A typed group's note joins them.
+  tab.click("Add a group")
+  enter(tab, "Cap: Group 4", "5")
+  expect tab.count(css("#groups [role=note]")) == 1
+  expect tab.texts(css("#groups [role=note] p"))[3].starts_with("Group 4 paid nothing last year,")
 }
 
 test "exemptions are totaled to the cent, even past the largest sum of money" {
