@@ -30,3 +30,9 @@ nav a:hover { text-decoration: underline; }
     border-bottom: 0;
   }
 }
+
+/* In a short window the fields close up, to keep the rate under them in view. */
+@media screen and (min-width: 70rem) and (max-height: 56rem) {
+  aside { gap: 0.5rem; padding-block: 0.75rem; }
+  nav { padding-top: 0.5rem; }
+}

@@ -1,4 +1,4 @@
-import test_tabs { css }
+import test_tabs { css, wait }
 import ../fixtures { capped_town, town }
 import ./steps { enter, open_budget }
 
@@ -70,6 +70,15 @@ test "a target that the caps put out of reach has its shortfall stated" {
   expect tab.texts(css(".current-rate > *")) == ["12.500", "$44,450 short"]
   enter(tab, "Revenue needed", "255,550")
   expect tab.texts(css(".current-rate > *")) == ["12.500"]
+}
+
+test "on a laptop's screen, the rate and its shortfall stay in view beside the groups" {
+  tab = open_budget(capped_town(300_000))
+  tab.resize(1280, 800)
+  tab.click("Edit the groups")
+  wait(1s)
+  rate = tab.bounding_box(css(".current-rate"))
+  expect 0.0 <= rate.y <= 800.0 - rate.height
 }
 
 test "a mistake is explained and changes nothing, until it's mended or given up" {
