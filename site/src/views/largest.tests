@@ -35,6 +35,10 @@ test "50,000 parcels are billed one by one, climb, and survive a reload" {
   enter(tab, "Cap: Offices", "5")
   expect tab.texts(css(".chosen dt + dd")) != ["11.813"]
   tab.click("Undo")
+  enter(tab, "Minimum bill", "2,500")
+  expect tab.texts(css(".chosen dt + dd")) == ["11.739"]
+  expect tab.texts(css(".minimum")) == ["The minimum raises 3,137 bills by $737,553.65 in all."]
+  tab.click("Undo")
   tab.set_frame_rate(4)
   tab.click("Climb from zero")
   wait(8s)
