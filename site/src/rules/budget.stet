@@ -2,7 +2,10 @@
 import json { Json }
 import ./amounts { Amount, Collection, Mills, Rate, Usd, collected, levy_needed, max_rate }
 import ./group { Group, full_total_meets_cap, total_never_falls }
-import ./roll { Roll, Step, caps_never_add, idle_caps_take_nothing, is_on_step, levy_never_falls }
+import ./roll {
+  Roll, Step, caps_never_add, idle_caps_take_nothing, is_on_step, levy_never_falls,
+  minimum_never_lowers_levy,
+}
 
 // How a rate is quoted. A rate of 1 in a unit is `mills` mills.
 pub table Unit | label: Str   | mills: Int {
@@ -116,6 +119,18 @@ pub fn Budget.solve(self) -> Answer {
 
   rate = @roll.lowest_rate(@precision.step(), @levy_sought()) else never
   Answer { rate, shortfall: max(@target - @revenue(rate), 0) }
+}
+
+// A minimum never costs the city anything, and never puts up the rate that meets its target.
+pub proof fn minimum_never_raises_rate(budget: Budget) {
+  spec without = Budget { ..budget, roll: budget.roll.without_minimum() }
+  claim budget.solve().shortfall <= without.solve().shortfall
+  claim if without.solve().shortfall == 0 { budget.solve().rate <= without.solve().rate }
+
+  spec rate = without.solve().rate
+  minimum_never_lowers_levy(budget.roll, rate)
+  prove budget.revenue(rate) >= without.revenue(rate)
+  prove budget.allows(rate)
 }
 
 // The lowest rate that levies as much as last year, after this year's exemptions, minimum and caps.

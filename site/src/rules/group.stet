@@ -96,6 +96,28 @@ pub fn Property.bill(self, last_rate: Rate, rate: Rate, minimum: Amount) -> Amou
   min(asked, @limit(last_rate) else asked)
 }
 
+// What a minimum can do to someone's bill, beside the one that they'd get without it.
+pub proof fn minimum_only_tops_up(
+  property: Property,
+  last_rate: Rate,
+  rate: Rate,
+  minimum: Amount,
+) {
+  spec due = property.bill(last_rate, rate, minimum)
+  spec without = property.bill(last_rate, rate, 0)
+
+  // With no minimum, a bill is the tax, or its cap's limit if that's less.
+  spec taxed = tax(property.now.taxable(), rate)
+  claim without == min(taxed, property.limit(last_rate) else taxed)
+
+  // It lowers no bill, takes none past itself, and bills nobody who has nothing to tax.
+  claim due == without or without < due <= minimum
+  claim if property.now.taxable() == 0 { due == 0 }
+
+  // Only its taxable value or its cap leaves a bill under the minimum.
+  claim due >= minimum or due == property.now.taxable() or property.limit(last_rate) == due
+}
+
 pub fn Property.is_at_cap(self, last_rate: Rate, rate: Rate, minimum: Amount) -> Bool {
   claim result == (@now.taxable() > 0 and @limit(last_rate) == @bill(last_rate, rate, minimum))
 
@@ -223,9 +245,13 @@ pub fn Group.uncapped_total(self, rate: Rate, minimum: Amount) -> Amount {
   claim result == @properties().sum(it => it.asked(rate, minimum)) * @copies()
 
   prove if @parcels is some(own) {
-    every k in 0..=own.value.size {
-      0 <= own.value[..k].sum(it => it.under(@typical.cap).asked(rate, minimum)) <= max_amount
+    every it in own.value {
+      0 <= it.under(@typical.cap).asked(rate, minimum) <= it.now.value
     }
+  }
+
+  prove if @parcels is some(own) {
+    own.value.sum(it => it.under(@typical.cap).asked(rate, minimum)) <= max_amount
   }
 
   @sum(it => it.asked(rate, minimum))
@@ -298,6 +324,19 @@ pub proof fn cap_never_adds(group: Group, last_rate: Rate, rate: Rate, minimum: 
     == every it in group.properties() {
       it.bill(last_rate, rate, minimum) == it.asked(rate, minimum)
     }
+}
+
+// A minimum adds to a group's total just when it raises some bill.
+pub proof fn minimum_never_lowers(group: Group, last_rate: Rate, rate: Rate, minimum: Amount) {
+  claim group.total(last_rate, rate, minimum) >= group.total(last_rate, rate, 0)
+  claim (group.total(last_rate, rate, minimum) == group.total(last_rate, rate, 0))
+    == every it in group.properties() {
+      it.bill(last_rate, rate, minimum) <= it.bill(last_rate, rate, 0)
+    }
+
+  prove every it in group.properties() {
+    it.bill(last_rate, rate, minimum) >= it.bill(last_rate, rate, 0)
+  }
 }
 
 // The property whose bill is shown for a group. It has a number if it's a parcel.

@@ -2,8 +2,8 @@
 import ./amounts { Amount, Cap, Rate, Usd, max_amount, max_rate }
 import ./bill { Bill }
 import ./budget { Answer, Budget }
-import ./group { Group, Sample, max_groups }
-import ./roll { Roll, full_levy_fills_each_bill, gaps_add_up, levy_never_falls }
+import ./group { Group, Sample, max_groups, minimum_never_lowers }
+import ./roll { full_levy_fills_each_bill, gaps_add_up, levy_never_falls }
 
 // One group at the answer's rate. `bill` is its sample's. `shift` is how much more the group pays
 // than it would if nobody had a cap, and the rate were set to raise the same sum.
@@ -283,6 +283,8 @@ fn Raises.of(group: Group, last_rate: Rate, rate: Rate, minimum: Amount) -> Rais
   claim 0 <= result.bills <= 10_000_000 and 0 <= result.total <= max_amount
   claim (result.bills == 0) == (result.total == 0)
 
+  proof minimum_never_lowers(group, last_rate, rate, minimum)
+
   // Most budgets have no minimum, and a large roll takes a while to go through.
   if minimum == 0 { return Raises { bills: 0, total: 0 } }
 
@@ -300,13 +302,14 @@ pub fn Report.raises(self) -> Raises {
   spec rate = @answer.rate
   claim result.bills
     == given.groups.sum(it => Raises.of(it, given.last_rate, rate, given.minimum).bills)
-  claim result.total == given.levy(rate) - Roll { ..given, minimum: 0 }.levy(rate)
+  claim result.total == given.levy(rate) - given.without_minimum().levy(rate)
 
   // The sentence is only left out if the minimum adds nothing to the levy.
   claim (result.bills == 0) == (result.total == 0)
 
   roll = @budget.roll
   raises = roll.groups.map(group => Raises.of(group, roll.last_rate, @answer.rate, roll.minimum))
+  prove every it in raises { 0 <= it.bills <= 10_000_000 and 0 <= it.total <= max_amount }
   Raises { bills: raises.sum(it => it.bills), total: raises.sum(it => it.total) }
 }
 

@@ -4,7 +4,7 @@ import ./amounts { Amount, Rate, Usd, max_rate }
 import ./curve { Curve }
 import ./group {
   Group, GroupId, Parcel, Parcels, cap_never_adds, full_total_fills_each_bill, max_groups,
-  total_never_falls,
+  minimum_never_lowers, total_never_falls,
 }
 
 pub type Groups = List<Group> where it.size <= max_groups and has_distinct_ids(it)
@@ -226,6 +226,24 @@ pub spec fn Roll.is_held_down(self, rate: Rate) -> Bool {
 
 pub proof fn caps_never_add(roll: Roll, rate: Rate) {
   claim roll.levy(rate) <= roll.uncapped_levy(rate)
+
+  prove every group in roll.groups {
+    group.total(roll.last_rate, rate, roll.minimum) <= group.uncapped_total(rate, roll.minimum)
+  } by {
+    cap_never_adds(group, roll.last_rate, rate, roll.minimum)
+  }
+}
+
+pub spec fn Roll.without_minimum(self) -> Roll { Roll { ..self, minimum: 0 } }
+
+pub proof fn minimum_never_lowers_levy(roll: Roll, rate: Rate) {
+  claim roll.levy(rate) >= roll.without_minimum().levy(rate)
+
+  prove every group in roll.groups {
+    group.total(roll.last_rate, rate, roll.minimum) >= group.total(roll.last_rate, rate, 0)
+  } by {
+    minimum_never_lowers(group, roll.last_rate, rate, roll.minimum)
+  }
 }
 
 pub proof fn gaps_add_up(roll: Roll, rate: Rate, uncapped_rate: Rate) {
@@ -256,6 +274,14 @@ pub proof fn idle_caps_take_nothing(roll: Roll, lower: Rate, higher: Rate) {
 pub fn Roll.without_caps(take self) -> Roll {
   claim every rate: Rate { result.levy(rate) == old @uncapped_levy(rate) }
 
+  spec before = @groups
   for edit group in @groups { group = group.without_cap() }
+  prove @groups == before.map(it => it.without_cap())
+  prove every rate: Rate {
+    every it in before {
+      it.without_cap().total(@last_rate, rate, @minimum) == it.uncapped_total(rate, @minimum)
+    }
+  }
+
   self
 }
