@@ -127,10 +127,8 @@ pub proof fn minimum_never_raises_rate(budget: Budget) {
   claim budget.solve().shortfall <= without.solve().shortfall
   claim if without.solve().shortfall == 0 { budget.solve().rate <= without.solve().rate }
 
-  spec rate = without.solve().rate
-  minimum_never_lowers_levy(budget.roll, rate)
-  prove budget.revenue(rate) >= without.revenue(rate)
-  prove budget.allows(rate)
+  // The rate that would be set without it is still allowed, and levies at least as much.
+  minimum_never_lowers_levy(budget.roll, without.solve().rate)
 }
 
 // The lowest rate that levies as much as last year, after this year's exemptions, minimum and caps.

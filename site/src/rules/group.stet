@@ -333,10 +333,6 @@ pub proof fn minimum_never_lowers(group: Group, last_rate: Rate, rate: Rate, min
     == every it in group.properties() {
       it.bill(last_rate, rate, minimum) <= it.bill(last_rate, rate, 0)
     }
-
-  prove every it in group.properties() {
-    it.bill(last_rate, rate, minimum) >= it.bill(last_rate, rate, 0)
-  }
 }
 
 // The property whose bill is shown for a group. It has a number if it's a parcel.

@@ -227,6 +227,7 @@ pub spec fn Roll.is_held_down(self, rate: Rate) -> Bool {
 pub proof fn caps_never_add(roll: Roll, rate: Rate) {
   claim roll.levy(rate) <= roll.uncapped_levy(rate)
 
+  // It's so of each group, and so of their sum.
   prove every group in roll.groups {
     group.total(roll.last_rate, rate, roll.minimum) <= group.uncapped_total(rate, roll.minimum)
   } by {
@@ -239,6 +240,7 @@ pub spec fn Roll.without_minimum(self) -> Roll { Roll { ..self, minimum: 0 } }
 pub proof fn minimum_never_lowers_levy(roll: Roll, rate: Rate) {
   claim roll.levy(rate) >= roll.without_minimum().levy(rate)
 
+  // It's so of each group, and so of their sum.
   prove every group in roll.groups {
     group.total(roll.last_rate, rate, roll.minimum) >= group.total(roll.last_rate, rate, 0)
   } by {
@@ -276,7 +278,6 @@ pub fn Roll.without_caps(take self) -> Roll {
 
   spec before = @groups
   for edit group in @groups { group = group.without_cap() }
-  prove @groups == before.map(it => it.without_cap())
   prove every rate: Rate {
     every it in before {
       it.without_cap().total(@last_rate, rate, @minimum) == it.uncapped_total(rate, @minimum)
