@@ -1,6 +1,6 @@
 # Setting the Property Tax Rate
 
-A budget calculator for a city after a revaluation. It finds the lowest tax rate that raises the revenue needed, after exemptions, caps and expected collection, and shows why some bills rise even though the rate falls. It runs in the browser, with no server. It's written in Stet, whose pages are experimental.
+A budget calculator for a city after a revaluation. It finds the lowest tax rate that raises the revenue needed, after exemptions, any minimum bill, caps and expected collection, and shows why some bills rise even though the rate falls. It runs in the browser, with no server. It's written in Stet, whose pages are experimental.
 
     stet run --watch    # serves the page
     stet prove          # proves the claims
@@ -92,21 +92,24 @@ These hold for every budget within the limits above, and working them out always
 - The rate is never over the ceiling. It meets the target, and no lower rate at the chosen precision does. Otherwise the shortfall is exactly what's missing, no allowed rate would make it smaller, and the rate is the lowest that levies as much as any of them.
 - Every shortfall has a cause. The ceiling is one just when a rate over it would bring in more. It's the only one just when some rate would meet the target, and the report then has the lowest such rate. A ceiling that allows the rate that would be set without it changes neither the rate nor the shortfall.
 - Any other cause is true of the bills at the rate that's named for it. The caps are only blamed if some rate, allowed or not, would meet the target without them.
-- The report's bills, totals, levy and revenue are those of the rate that it announces, rounded as above.
+- The report's bills, totals, levy and revenue are those of the rate that it announces and the budget's minimum, rounded as above. Every rate here is found from such bills.
+- What's asked of a property is its tax or, if that's less than the minimum, the minimum or its taxable value, whichever is less. With no minimum, a bill is the tax, or its cap's limit if that's less.
+- At a given rate, the minimum lowers no bill, raises none past the minimum or its taxable value, and leaves a bill under the minimum only at its taxable value or its cap. It never makes a shortfall larger, or puts up a rate that met the target without it.
+- The count of bills that the minimum raises is of those that would be lower at the same rate without it, and their sum is what it adds to the levy. One is zero just when the other is.
 - Last year's bill is the one that was entered, or else last year's rate on the old taxable value. Caps, last year's totals and the revenue-neutral rate all start from that bill.
 - A typed group's total is its bill times its number of properties, and a loaded group's is the sum of its parcels' own bills under its cap. The totals add up to the levy to the cent, in both years.
-- A property that paid nothing last year pays all that the rate asks, and is never marked as capped. No cap holds any bill at $0.
-- No other bill breaks its cap, and none is more than the rate asks. A bill is less than the rate asks only if one more cent would break its cap, so a cap never takes it below last year's.
+- A property that paid nothing last year pays all that's asked, and is never marked as capped. No cap holds any bill at $0.
+- No other bill breaks its cap, and none is more than is asked. A bill is less than is asked only if one more cent would break its cap, so a cap never takes it below last year's.
 - The revenue-neutral rate is the lowest at that precision that levies as much as last year, and is missing only if none does.
 - A group's taxed properties are all at their cap from the rate that the report gives for it, and at no lower rate at that precision. It has no such rate just when they never all get there, or it has nothing to tax. The climb's count is the number of its parcels that are at their cap.
 - A loaded group's sample is one of its parcels, with its own number, and was billed last year if any was. Which parcel that is, is only tested, though the function that picks from them is proved to give a middle one by value.
-- Each reason on a sample bill has the size that's described above, and they add up to its change. A value, an exemption or a rate that didn't change is never a reason, and none counts in the wrong direction.
+- Each reason on a sample bill has the size that's described above, and they add up to its change. A value, an exemption or a rate that didn't change is never a reason, nor is the minimum unless the tax is under it, and none counts in the wrong direction.
 - The rate without caps, its levy and **Moved by caps** are as described above. That rate is never above the answer. A group is only shown to gain if its own cap holds some of its bills down, and if no cap holds any down, nothing is moved.
 - The counts are the number of properties that were billed last year, the number of those whose bill is higher now, and the number of others that get a bill.
 
 These are proved of a roll, once its file has been read into rows. They're about calls that return.
 
-- If the rows are accepted, each is in just one group, which is the one that it names, in the file's order. Loading keeps those groups' names and parcels and last year's rate, and gives each the cap of the first old group with its name.
+- If the rows are accepted, each is in just one group, which is the one that it names, in the file's order. Loading keeps those groups' names and parcels, last year's rate and the minimum, and gives each the cap of the first old group with its name.
 - The list that's downloaded has one bill for each parcel and one for each typed group, sorted by row. No parcel's bill in it breaks its cap. They add up to their groups' totals and the levy, to the cent, in both years.
 - The parcel that's found has the number that was asked for and is in the group that's given. None is found only if no parcel has that number.
 
@@ -117,14 +120,14 @@ Three more are proved outside the rules. No typed entry causes a panic or takes 
 The proofs begin with a budget and end with its report. What comes before and after is tested.
 
 - **Entries:** that what's typed is read as the number that was meant, and changes only its own figure. Saving, undo, and the questions that are asked before work is dropped are tested too, and so is a click on each kind of control straight after an entry, apart from **Print**, **Load a roll** and the selects, which were tried by hand.
-- **Files:** reading a CSV file, which files and rows are refused and why, that no parcel comes twice, and that a refused file changes nothing. So are the order of a file's groups, the text of the download, and that a formula in it is marked. No test opens it in a spreadsheet.
-- **The largest roll:** a page test checks its figures, but not its speed. By hand, in Chromium, rolls of 50,000 parcels loaded in under two seconds, answered an entry in under one, and climbed at about 60 frames a second. `stet profile site/src/views/largest.tests --only parcels` times each step.
+- **Files:** reading a CSV file, which files and rows are refused and why, that no parcel comes twice, and that a refused file changes nothing. So are the order of a file's groups, the columns that are named as ignored, the text of the download, and that a formula in it is marked. No test opens it in a spreadsheet.
+- **The largest roll:** a page test checks its figures, but not its speed. By hand, in Chromium, rolls of 50,000 parcels loaded in under two seconds, answered an entry in under one, with or without a minimum, and climbed at about 60 frames a second. `stet profile site/src/views/largest.tests --only parcels` times each step.
 - **Words and figures on the page:** that each of the report's figures is written correctly beside the right label, and the sentences around them. Page tests read them back for a town that was worked out by hand, in site/src/fixtures.tests, and for twenty generated cities and rolls.
-- **What's worked out for display:** percentages, a loaded group's totals of values and exemptions, which side of the revenue-neutral rate the answer is, what's left over, whether a tried rate is over the ceiling, each group's change, the total of **Moved by caps**, what the revenue-neutral rate would levy, the gain in value that a lower rate makes up for, the sum that one step lower would miss by, and what last year's levy would bring in.
+- **What's worked out for display:** percentages, a loaded group's totals of values and exemptions, which side of the revenue-neutral rate the answer is, what's left over, whether a tried rate is over the ceiling, each group's change, the total of **Moved by caps**, what the revenue-neutral rate would levy, the gain in value that a lower rate makes up for, what the rule of thumb leaves out, the sum that one step lower would miss by, and what last year's levy would bring in.
 - **The drawing:** the chart, the bars, and the climb, and in Chromium that names and figures fit at 1,280 pixels and on a phone.
 - **Printing:** with print styles at a sheet's width, the figures are the screen's, the entries are those that counted, and 50 groups with long names aren't cut off. A click on **Print** is tested to reach the code that calls the browser's print. No test sees the dialog itself, or where the sheets break.
 
-The whole report is also compared with a plain model, in site/src/model.tests, on thousands of generated budgets and rolls of every precision. At whole mills the model tries every rate. At finer precisions it tries every mill, and then the finer rates within the last one.
+The whole report is also compared with a plain model, in site/src/model.tests, on thousands of generated budgets and rolls of every precision, with and without a minimum. At whole mills the model tries every rate. At finer precisions it tries every mill, and then the finer rates within the last one.
 
 To check the tests, before there were rolls, 126 mistakes were once planted in the page's code, one at a time, and tests were added for those that got through. The last of them, a miswired **Print** button, is now caught too. Of the last 20, which no test had been written for, they first caught 12, so a new slip in the page's details could still get past.
 
