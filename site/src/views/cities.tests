@@ -16,7 +16,7 @@ fn start_from(tab: BrowserTab, title: Str) {
 fn refuse_entries(tab: BrowserTab) {
   for setting in Setting.all[1..] { enter(tab, setting.label, "lots") }
   for column in Column.all[1..] { enter(tab, css("#cell-{column.name}-3"), "lots") }
-  expect tab.count(css(".field-error")) == 11
+  expect tab.count(css(".field-error")) == 12
 }
 
 test "a refused entry doesn't follow Undo into another city" {
