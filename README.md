@@ -87,33 +87,49 @@ The browser keeps one budget, for all of its tabs. Undo lasts until a reload, or
 
 ## What's proved
 
-These hold for every budget within the limits above, and working them out always ends, with no overflow or panic. They're claims about the report that the page draws from, and are in site/src/rules. A property is any one of a typed group's, or a loaded parcel.
+The page draws from a report that's worked out from the budget, in site/src/rules. What follows is proved of that report for every budget within the limits above, and working it out always ends, with no overflow or panic. A property is a loaded parcel, or any one of a typed group's.
 
-- The rate is never over the ceiling. It meets the target, and no lower rate at the chosen precision does. Otherwise the shortfall is exactly what's missing, no allowed rate would make it smaller, and the rate is the lowest that levies as much as any of them.
-- Every shortfall has a cause. The ceiling is one just when a rate over it would bring in more. It's the only one just when some rate would meet the target, and the report then has the lowest such rate. A ceiling that allows the rate that would be set without it changes neither the rate nor the shortfall.
-- Any other cause is true of the bills at the rate that's named for it. The caps are only blamed if some rate, allowed or not, would meet the target without them.
-- The report's bills, totals, levy and revenue are those of the rate that it announces and the budget's minimum, rounded as above. Every rate here is found from such bills.
-- What's asked of a property is its tax or, if that's less than the minimum, the minimum or its taxable value, whichever is less. With no minimum, a bill is the tax, or its cap's limit if that's less.
-- At a given rate, the minimum lowers no bill, raises none past the minimum or its taxable value, and leaves a bill under the minimum only at its taxable value or its cap. It never makes a shortfall larger, or puts up a rate that met the target without it.
-- The count of bills that the minimum raises is of those that would be lower at the same rate without it, and their sum is what it adds to the levy. One is zero just when the other is.
-- Last year's bill is the one that was entered, or else last year's rate on the old taxable value. Caps, last year's totals and the revenue-neutral rate all start from that bill.
-- A typed group's total is its bill times its number of properties, and a loaded group's is the sum of its parcels' own bills under its cap. The totals add up to the levy to the cent, in both years.
+**The rate**
+
+- The rate is never over the ceiling. It meets the target, and no lower rate at the chosen precision does.
+- If no allowed rate meets the target, the shortfall is exactly what's missing, and no allowed rate would make it smaller. The rate is then the lowest that levies as much as any of them.
+- Every shortfall has a cause. The ceiling is named exactly when a rate over it would bring in more. It's named alone exactly when such a rate would meet the target, and the lowest of those is given.
+- A ceiling changes neither the rate nor the shortfall if it allows the rate that would be set without it.
+- Any other cause is true of the bills at the rate that's named for it. The caps are only blamed if some rate, allowed or not, would meet the target without them. But if any taxed property has no cap, the caps aren't blamed even then.
+- The revenue-neutral rate is the lowest at the chosen precision that levies as much as last year, and is missing only if none does.
+
+**The bills**
+
+- The bills, totals, levy and revenue are those of the announced rate and the budget's minimum, rounded as above. The report's other rates count the minimum too.
+- A property is asked for its tax. If that's under the minimum, it's asked for the minimum or its taxable value, whichever is less.
+- A bill is what's asked, unless that would break its cap. It's then the most that the cap allows, which is never below last year's bill.
 - A property that paid nothing last year pays all that's asked, and is never marked as capped. No cap holds any bill at $0.
-- No other bill breaks its cap, and none is more than is asked. A bill is less than is asked only if one more cent would break its cap, so a cap never takes it below last year's.
-- The revenue-neutral rate is the lowest at that precision that levies as much as last year, and is missing only if none does.
-- A group's taxed properties are all at their cap from the rate that the report gives for it, and at no lower rate at that precision. It has no such rate just when they never all get there, or it has nothing to tax. The climb's count is the number of its parcels that are at their cap.
-- A loaded group's sample is one of its parcels, with its own number, and was billed last year if any was. Which parcel that is, is only tested, though the function that picks from them is proved to give a middle one by value.
+- Last year's bill is the one that was entered, or else last year's rate on the old taxable value. Caps, last year's totals and the revenue-neutral rate all start from that bill.
+- At a given rate, the minimum lowers no bill, and raises none past the minimum or its taxable value. It never makes a shortfall larger, or puts up a rate that met the target without it.
 - Each reason on a sample bill has the size that's described above, and they add up to its change. A value, an exemption or a rate that didn't change is never a reason, nor is the minimum unless the tax is under it, and none counts in the wrong direction.
-- The rate without caps, its levy and **Moved by caps** are as described above. That rate is never above the answer. A group is only shown to gain if its own cap holds some of its bills down, and if no cap holds any down, nothing is moved.
-- The counts are the number of properties that were billed last year, the number of those whose bill is higher now, and the number of others that get a bill.
+- A loaded group's sample is one of its parcels, with its own number, and was billed last year if any was. That it's the middle one is only tested.
 
-These are proved of a roll, once its file has been read into rows. They're about calls that return.
+**The totals and counts**
 
-- If the rows are accepted, each is in just one group, which is the one that it names, in the file's order. Loading keeps those groups' names and parcels, last year's rate and the minimum, and gives each the cap of the first old group with its name.
-- The list that's downloaded has one bill for each parcel and one for each typed group, sorted by row. No parcel's bill in it breaks its cap. They add up to their groups' totals and the levy, to the cent, in both years.
-- The parcel that's found has the number that was asked for and is in the group that's given. None is found only if no parcel has that number.
+- A typed group's total is its bill times its number of properties, and a loaded group's is the sum of its parcels' bills. The totals add up to the levy to the cent, in both years.
+- The counts are right: the properties that were billed last year, those of them whose bill is higher now, and the others that get a first bill.
+- The bills that the minimum is said to raise are those that would be lower at the same rate without it. The sum that's given is what it adds to the levy.
+- The rate at which a group is capped is the lowest, at the chosen precision, at which all of its taxed properties are at their cap. It's missing only if they never all get there, or there's nothing to tax. The count of a group's parcels at their cap is right at any rate.
+- The rate without caps is the lowest that would meet the target if nobody had a cap, and is never above the answer. Under a shortfall it only levies as much as the answer does, so it may be less than the rate that would be set if the caps were lifted.
+- **Moved by caps** is a group's total less what it would pay at that rate with no cap. A group only gains if its own cap holds some of its bills down, and if no cap holds any down, nothing is moved.
 
-Three more are proved outside the rules. No typed entry causes a panic or takes a budget past its limits, the chart's scale reaches the new, revenue-neutral and last year's rates, and the code behind **Print** calls the browser's print.
+**A roll**
+
+These begin once the file has been read into a list of parcels. That each row becomes one parcel, with the figures that were meant, is only tested. Nor do they rule out a panic.
+
+- If the parcels are accepted, each is in just the group that it names, in the list's order.
+- Loading keeps those groups' names and parcels, last year's rate and the minimum. Each group takes the cap of the old group that's matched with it. Matching them by name is only tested.
+- The list behind **Download bills** has one bill for each parcel and one row for each typed group. No parcel's bill breaks its cap, and they add up to their groups' totals and the levy, to the cent, in both years. That they're in the file's order is only tested.
+- The parcel that's found has the number that was asked for, and is in the group that's given. None is found only if no parcel has that number.
+
+The page itself calls these proved rules for the download, the climb and each bill that it explains. That it gives them the right rate, minimum and cap is only tested.
+
+Three more things are proved outside the rules. No typed entry causes a panic or takes a budget past its limits. The chart's scale reaches the new, revenue-neutral and last year's rates. The code behind **Print** calls the browser's print.
 
 ## What's only tested
 
