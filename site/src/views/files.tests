@@ -1,0 +1,76 @@
+// The roll with lots, written oddly or wrongly. Its right rate is 12.072.
+import test_tabs { BrowserTab, css, open_tab, role }
+import ../fixtures { roll_with_lots }
+import ./steps { choose_file, enter }
+
+with test_tabs
+
+fn open_alder_falls() -> BrowserTab {
+  tab = open_tab("/")
+  enter(tab, "Revenue needed", "12,000")
+  tab
+}
+
+fn load(file: Str) -> BrowserTab {
+  tab = open_alder_falls()
+  choose_file(tab, file)
+  tab.click("Replace them")
+  tab
+}
+
+fn expect_lots(tab: BrowserTab) {
+  expect tab.texts(css(".loader .loaded"))
+    == ["Loaded 7 parcels from roll.csv. Ignored 1 column: “Owner”."]
+  expect tab.texts(css(".chosen dt + dd")) == ["12.072"]
+}
+
+fn expect_refused(file: Str, reason: Str, rows: List<Text> = []) {
+  tab = open_alder_falls()
+  before = tab.stored(:local, "budget")
+  choose_file(tab, file)
+  expect tab.texts(css("#refused p"))
+    == ["roll.csv wasn’t loaded, and nothing has changed. {reason}"]
+  expect tab.texts(css("#refused li")) == rows
+  expect tab.count(css(".lane")) == 8 and tab.stored(:local, "budget") == before
+  expect not tab.is_visible(role(:dialog))
+}
+
+fn long_row(row: Int, separator: Str = "comma") -> Text {
+  "Row {row}: It has 8 cells and should have 7. A cell with a {separator} in it needs quotation marks."
+}
+
+fn short_row(row: Int, cells: Int, headings: Int = 7) -> Text {
+  "Row {row}: It has {cells} cells and should have {headings}. Blank cells and headings count too."
+}
+
+test "a row with a comma too many is refused, though its last cell is blank" {
+  (right, wrong, row) = each(("4000,4000", "4,000,4000", 5), ("790000", "790,000", 3))
+  expect_refused(roll_with_lots.replace(right, wrong), "It has 1 bad row.", rows: [long_row(row)])
+}
+
+test "a comma in quotation marks is part of its amount" {
+  tab = load(roll_with_lots.replace("4000,4000", "\"4,000\",4000"))
+  expect_lots(tab)
+  tab.type("Find a parcel", "L-2")
+  expect tab.texts(css("#finder .total .amount"))[1] == "$48.29"
+}
+
+test "a row with a comma too few is refused" {
+  file = roll_with_lots.replace("200000,", "")
+  expect_refused(file, "It has 1 bad row.", rows: [short_row(2, 6)])
+}
+
+test "a row can't leave off its blank last cells" {
+  rows = List.filled_by(5, i => short_row(i + 3, 5))
+  expect_refused(roll_with_lots.replace(",,\n", "\n"), "It has 5 bad rows.", rows: rows)
+}
+
+test "a blank heading needs its cell in every row that isn't empty" {
+  expect_lots(load("{roll_with_lots.replace("\n", ",\n")},\n,,\n\n"))
+}
+
+test "so a comma at the end of the first row alone makes every other row bad" {
+  file = roll_with_lots.replace("New exemption", "New exemption,")
+  rows = List.filled_by(7, i => short_row(i + 2, 7, headings: 8))
+  expect_refused(file, "It has 7 bad rows.", rows: rows)
+}
