@@ -149,6 +149,9 @@ fn listing_of(
   edit first_rows: Map<Text, Int>,
   edit faults: List<Fault>,
 ) -> Listing {
+  // Otherwise a figure could be billed under the wrong heading.
+  proved require row.cells.size == header.width
+
   var property = Property {}
   for heading in Heading.all {
     cell = row.cell(header, heading)

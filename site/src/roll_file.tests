@@ -1,4 +1,4 @@
-import random
+import random { Rng }
 import ./drawn { drawn_roll }
 import ./fixtures { required_columns, roll_of, small_city, small_roll, town }
 import ./rules/group { Assessment, Group }
@@ -83,23 +83,79 @@ test "names and numbers are matched exactly, in UTF-8 or in Excel's own encoding
   expect numbers(groups_in(file)) == ["Seniors’ é€Ÿ: 1"]
 }
 
-test "any roll reads back from a file, with its columns in any order" (seed: u32) {
-  groups = drawn_roll(seed).roll.groups.filter(it => it.is_loaded())
+// A drawn roll as a spreadsheet shows it, with its columns in any order. Many cells are blank, and
+// so are the headings of some columns that aren't read.
+data Sheet { rows: List<List<Text>>, groups: List<Group> }
+
+fn drawn_sheet(edit rng: Rng) -> Sheet {
+  groups = drawn_roll(u32(rng.below(1_000_000))).roll.groups.filter(it => it.is_loaded())
   var listings =
     groups.flat_map(it => parcels_of(it).map(parcel => Listing { group: it.name, parcel }))
   listings.sort_by(it => it.parcel.row)
 
-  var rng = random.new(seed), order = List.filled_by(7, i => i)
-  rng.shuffle(edit order)
-  var file = order.map(i => Heading.all[i].label).join(",")
+  var rows: List<List<Text>> = [Heading.all.map(it => Text(it.label)) + ["", "Owner", ""]]
   for listing in listings {
     Parcel { number, before, now, billed, .. } = listing.parcel
     amounts = [before.value, now.value, before.exemption, now.exemption].map(it => it.text())
-    cells = [number, listing.group] + amounts + [billed.map(it => it.text()) else ""]
-    file += "\n{order.map(i => cells[i]).join(",")}"
+    rows.push(
+      [number, listing.group] + amounts + [billed.map(it => it.text()) else "", "", "Lee", "1"]
+    )
   }
 
-  expect groups_in(file).map(it => (it.name, it.parcels)) == groups.map(it => (it.name, it.parcels))
+  var order = List.filled_by(7 + rng.below(4), i => i)
+  rng.shuffle(edit order)
+  Sheet { rows: rows.map(cells => order.map(i => cells[i])), groups }
+}
+
+fn Sheet.file(self) -> Text { @rows.map(cells => cells.join(",")).join("\n") }
+
+fn Sheet.is_read_back(self, file: Str) -> Bool {
+  groups_in(file).map(it => (it.name, it.parcels)) == @groups.map(it => (it.name, it.parcels))
+}
+
+// Gives a few rows more or fewer cells, anywhere along them. Returns how each is to be refused.
+fn Sheet.misalign(edit self, edit rng: Rng) -> List<Text> {
+  var faults = List<Text>()
+  width = @rows[0].size
+  for i in 1..@rows.size {
+    if rng.below(3) > 0 or faults.size == 10 { continue }
+    edit cells = @rows[i]
+    is_long = rng.below(2) == 0
+    for _ in 0..=rng.below(3) {
+      if is_long {
+        cells.insert(rng.below(cells.size + 1), if rng.below(2) == 0 { "" } else { "000" })
+      } else {
+        _ = cells.remove(rng.below(cells.size))
+      }
+    }
+
+    faults.push("{i + 1}: It has {cells.size} cells and should have {width}")
+  }
+
+  faults
+}
+
+// Such rows are all named, and nothing is said of their cells, since any of those may have moved.
+fn Sheet.expect_read(self, file: Str, faults: List<Text>) {
+  if faults.is_empty() {
+    expect @is_read_back(file)
+  } else {
+    expect refusal_of(file).map(it => Text(it.cut('.').0))
+      == ["It has {faults.size.with_noun("bad row", "bad rows")}"] + faults
+  }
+}
+
+test "any roll reads back from a file, with its columns in any order" (seed: u32) {
+  var rng = random.new(seed)
+  sheet = drawn_sheet(edit rng)
+  expect sheet.is_read_back(sheet.file())
+}
+
+test "a file is refused for just those rows that haven't one cell for each heading" (seed: u32) {
+  var rng = random.new(seed)
+  var sheet = drawn_sheet(edit rng)
+  faults = sheet.misalign(edit rng)
+  sheet.expect_read(sheet.file(), faults)
 }
 
 test "each bad row is given with its column and its fault" {
