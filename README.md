@@ -23,7 +23,7 @@ The browser keeps one budget, for all of its tabs. Undo lasts until a reload, or
 - A bill's reasons add up to its change, to the cent.
 - With no minimum bill, every figure comes from the rate and the caps alone.
 - The groups' totals add up to the levy to the cent. Every loaded parcel is billed exactly once, and the downloaded bills add up to the same totals.
-- A refused file changes nothing.
+- No row is billed unless it has one cell for each heading, and a refused file changes nothing.
 - The page gives no cause that isn't one, and no sum as "the same" as another unless it is.
 - An analyst's budget isn't replaced, and a typed entry isn't dropped by leaving the page, without a question.
 
@@ -32,7 +32,8 @@ The browser keeps one budget, for all of its tabs. Undo lasts until a reload, or
 - The file has a row for each parcel. Its first row names the columns, in any order or case: Parcel, Group, Old value and New value, and if wanted Old exemption, New exemption and Last bill. None of those may come twice. Other columns and empty rows are ignored. Where the page says what it loaded, it names the ignored columns once each, apart from those with blank headings.
 - Amounts are read as in the groups' table, so only New value can't be blank. Parcel numbers and group names are text, matched exactly apart from surrounding spaces. Neither may be blank, and no parcel may come twice.
 - A roll has 1 to 50,000 parcels, in up to 50 groups. A group's old values, its new values and its entered last bills may each total $5 trillion.
-- A file with anything wrong is refused whole. The page counts the bad rows, and gives every fault of the first ten, by the spreadsheet's row numbers. A row with something past the last column is bad, since a stray comma may have moved its figures. A misplaced quote, or a 50,001st parcel, ends the reading, and is then the only reason given.
+- A file with anything wrong is refused whole. The page counts the bad rows, and gives every fault of the first ten, by the spreadsheet's row numbers. A misplaced quote, or a 50,001st parcel, ends the reading, and is then the only reason given.
+- A row that isn't empty is bad unless it has just as many cells as the first row. Blank cells and blank headings count, so a row can't leave off its blank last cells. The page says how many it has and should have, and no more, since nobody can tell which cell moved. This doesn't catch everything: a file that's cut short within its last cell, or rows that are swallowed between two stray quotation marks, may still load.
 - The file may be in UTF-8, or else is taken to be in Windows-1252, as Excel saves it. Its cells may be parted by commas, semicolons or tabs.
 - A good file replaces only the groups, in order of first appearance, as one step of Undo. Like **Start from**, it asks first unless the budget is an unchanged example.
 - Each group takes the cap of the first old group with its name. Those with no match get no cap, and the tab that loaded them names them until they get one, or for as long as Undo lasts.

@@ -1,5 +1,5 @@
 // Reads the assessor's roll from a CSV file, as a spreadsheet saves it.
-import csv
+import csv { Separator }
 import unicode
 import ./columns { Column }
 import ./rules/group { Parcel, Property, max_groups, max_parcels }
@@ -19,7 +19,8 @@ pub table Heading | label: Str      | is_required: Bool | column: Column? {
 
 const rows_given = 10
 
-pub data Fault { column: Text, message: Text }
+// A fault of the whole row has no column.
+pub data Fault { column: Text?, message: Text }
 
 // `row` is the number that a spreadsheet shows beside it.
 pub data BadRow { key row: Int, faults: List<Fault> }
@@ -33,14 +34,21 @@ fn refuse(reason: Str) -> never { fail Refusal { reason } }
 pub data Contents { groups: Groups, ignored: List<Text> }
 
 pub fn read(bytes: [u8]) -> Contents fails Refusal {
-  rows = rows_of(text_of(bytes))
+  text = text_of(bytes)
+  separator = csv.guess_separator(text)
+  rows = rows_of(text, separator)
   header = header_of(rows.first() else refuse("It’s empty."))
   if rows.size == 1 { refuse("It has no parcels under its first row.") }
 
   var listings = List<Listing>(), bad_rows = List<BadRow>(), first_rows = Map<Text, Int>()
   for row in rows[1..] {
     var faults = List<Fault>()
-    listings.push(listing_of(row, header, edit first_rows, edit faults))
+    if row.cells.size == header.width {
+      listings.push(listing_of(row, header, edit first_rows, edit faults))
+    } else {
+      faults.push(miscount(row, header, separator))
+    }
+
     if not faults.is_empty() { bad_rows.push(BadRow { row: row.number, faults }) }
   }
 
@@ -85,8 +93,7 @@ fn text_of(bytes: [u8]) -> Text {
 data Row { number: Int, cells: List<Text> }
 
 // The rows that aren't empty, with their cells trimmed.
-fn rows_of(text: Str) -> List<Row> {
-  separator = csv.guess_separator(text)
+fn rows_of(text: Str, separator: Separator) -> List<Row> {
   repaired = csv.repair(text, separator)
   var reader = csv.reader_with_blank_lines(repaired, separator), rows = List<Row>(), number = 0
   loop {
@@ -137,9 +144,28 @@ fn ignored_of(row: Row) -> List<Text> {
   Set.of(unknown).keys()
 }
 
-// A spreadsheet may leave off a row's last cells if they're blank.
+// Nobody can tell which cell has moved, so this is all that's said of such a row.
+fn miscount(row: Row, header: Header, separator: Separator) -> Fault {
+  count = row.cells.size.with_noun("cell", "cells")
+  hint: Text = if row.cells.size > header.width {
+    "A cell with a {name_of(separator)} in it needs quotation marks."
+  } else {
+    "Blank cells and headings count too."
+  }
+
+  Fault { column: none, message: "It has {count} and should have {header.width}. {hint}" }
+}
+
+table name_of(separator: Separator) -> Str {
+  ','  => "comma"
+  ';'  => "semicolon"
+  '\t' => "tab"
+  else => "bar"
+}
+
+// It's blank if the file has no such column.
 fn Row.cell(self, header: Header, heading: Heading) -> Str {
-  @cells.get(header.places[Int(heading)] else return "") else ""
+  @cells[header.places[Int(heading)] else return ""]
 }
 
 // The listing only counts if no fault is added. `first_rows` has each parcel number's first row.
@@ -159,11 +185,6 @@ fn listing_of(
       found = if cell.is_empty() { "It’s blank." } else { "It has {quoted(cell)}." }
       faults.push(Fault { column: heading.label, message: "{found} {problem.message}" })
     }
-  }
-
-  if row.cells.find_last_where(cell => not cell.is_empty()) is some(last) and last >= header.width {
-    message = "It’s past the last column. A cell with a comma in it needs quotation marks."
-    faults.push(Fault { column: "column {last + 1}", message })
   }
 
   Property { before, now, billed, .. } = property

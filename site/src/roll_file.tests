@@ -15,7 +15,9 @@ fn numbers(groups: [Group]) -> List<Text> {
 fn refusal_of(bytes: [u8]) -> List<Text> {
   _ = read(bytes) catch refusal {
     faults = refusal.bad_rows.flat_map(bad => {
-      bad.faults.map(fault => "{bad.row}, {fault.column}: {fault.message}")
+      bad.faults.map(
+        fault => "{bad.row}{fault.column.map(it => ", {it}") else ""}: {fault.message}"
+      )
     })
 
     return [refusal.reason] + faults
@@ -64,16 +66,18 @@ test "a roll is the same however a spreadsheet saves it" {
     small_roll.replace("\n", "\r"),
     small_roll.replace(",", ";").replace("0;000", "0,000"),
     small_roll.replace(",Shops,", ", Shops\u{a0},").replace(",Group,", ", group ,"),
-    small_roll.replace(",,,,Ridge Rd", "").replace("Main St", "Main St,,"),
-    small_roll.replace("Address", "Note,Note").replace("St, rear", "St,\n\"\"rear\"\""),
+    "{small_roll.replace("\n", ",\n")},"
+      .replace("Address,", "Note,Note")
+      .replace("St, rear", "St,\n\"\"rear\"\""),
   )
   expect groups_in(file) == groups_in(small_roll)
 }
 
 test "the columns that aren't read are named once each, as spelled, unless they're blank" {
-  file = " note ,PARCEL,,Group,old value,New value,New exemptions,\"Ward, old\",note, \nx,1,x,A,1,1"
+  file =
+    " note ,PARCEL,,Group,old value,New value,New exemptions,\"Ward, old\",note, \nx,1,x,A,1,1,,,,"
   expect read(file).ignored == ["note", "New exemptions", "Ward, old"]
-  expect read("{Heading.all.map(it => it.label).join(",")}\n1,A,1,1").ignored.is_empty()
+  expect read("{Heading.all.map(it => it.label).join(",")}\n1,A,1,1,,,").ignored.is_empty()
 }
 
 test "names and numbers are matched exactly, in UTF-8 or in Excel's own encoding" {
@@ -181,9 +185,19 @@ test "rows are numbered as a spreadsheet shows them, and one with several faults
 }
 
 test "a stray comma or quotation mark isn't allowed to move a figure" {
-  expect refusal_of("{required_columns}\n1,A,220,000,230000")[1].starts_with("2, column 5: ")
+  expect refusal_of("{required_columns}\n1,A,220,000,230000")[1].starts_with("2: It has 5 cells ")
   expect refusal_of("{required_columns}\n1,\"A\nB\",1,1\n2,\"A,1,1\n3,A,1,1")
     == ["Row 3 has a quotation mark out of place, so it can’t be read as CSV."]
+}
+
+test "a row can't leave off its blank last cells, or have more" {
+  file = small_roll.replace("Main St", "Main St,,").replace(",,,,Ridge Rd", "")
+  expect refusal_of("{file}\nTotal") == [
+    "It has 3 bad rows.",
+    "3: It has 10 cells and should have 8. A cell with a comma in it needs quotation marks.",
+    "7: It has 4 cells and should have 8. Blank cells and headings count too.",
+    "8: It has 1 cell and should have 8. Blank cells and headings count too.",
+  ]
 }
 
 test "every bad row is counted, and the first ten are given" {
@@ -215,9 +229,9 @@ test "there can be 50 groups and 50,000 parcels, and no more" {
 }
 
 test "a group may total $5 trillion in each column, and not a cent more" {
-  full = "{required_columns},Last bill,New exemption\n1,A,5000b,5000b,5000b,5000b\n2,B,1,1,1\n"
+  full = "{required_columns},Last bill,New exemption\n1,A,5000b,5000b,5000b,5000b\n2,B,1,1,1,\n"
   expect refusal_of("{full}3,A,0,0,0,5000b").is_empty()
-  expect refusal_of("{full}3,A,{each("0.01,0,0", "0,0.01,0", "0,0,0.01")}")
+  expect refusal_of("{full}3,A,{each("0.01,0,0", "0,0.01,0", "0,0,0.01")},")
     == ["Its group “A” totals over $5 trillion."]
 }
 

@@ -65,8 +65,9 @@ view Refused(file_name: Str, refusal: Refusal) {
         <ul>
           for bad in refusal.bad_rows {
             <li>
-              for fault in bad.faults key fault.column {
-                <div>"Row {bad.row}, {fault.column}: {fault.message}"</div>
+              for i, fault in bad.faults key i {
+                column = fault.column.map(it => ", {it}") else ""
+                <div>"Row {bad.row}{column}: {fault.message}"</div>
               }
             </li>
           }

@@ -53,7 +53,7 @@ test "the page names the columns that it ignored, with the load that it ignored 
   both: Text = "Ignored 2 columns: “Owner”, “New exemptions”."
   expect tab.texts(css("#ignored")) == [both]
 
-  choose_file(tab, "{required_columns},Old exemption,New exemption,Last bill,\n1,Shops,1,1,,,")
+  choose_file(tab, "{required_columns},Old exemption,New exemption,Last bill,\n1,Shops,1,1,,,,")
   tab.click("Replace them")
   expect tab.texts(css(".loader .loaded")) == ["Loaded 1 parcel from roll.csv."]
 

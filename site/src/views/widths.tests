@@ -110,7 +110,7 @@ test "and a loaded group's totals, parcel numbers and count of capped parcels" {
   (name, number) = (longest_names[1], "W".repeat(40))
   most = each("99999999.99", "4999999999999.99")
   file = "{required_columns},Old exemption,New exemption,Last bill\n"
-    + "{number},{name},{most},{most},{most},{most},{most}\n2,Shops,1,1"
+    + "{number},{name},{most},{most},{most},{most},{most}\n2,Shops,1,1,,,"
   tab = open_budget(alder_falls_with(1, file))
   tab.type("Find a parcel", number)
   tab.resize(1263, 800)
