@@ -74,3 +74,24 @@ test "so a comma at the end of the first row alone makes every other row bad" {
   rows = List.filled_by(7, i => short_row(i + 2, 7, headings: 8))
   expect_refused(file, "It has 7 bad rows.", rows: rows)
 }
+
+test "a heading is read however its words are spaced or wrapped" {
+  (heading, written) = each(
+    ("New exemption", "\"New\nexemption\""),
+    ("New exemption", "New  exemption"),
+    ("New exemption", "New\u{a0}exemption"),
+    ("New value", "\"New\nvalue\""),
+  )
+  expect_lots(load(roll_with_lots.replace(heading, written)))
+}
+
+test "a heading that comes twice is refused, however it's spaced" {
+  file = roll_with_lots.replace("Old exemption", "New  exemption")
+  expect_refused(file, "It has 2 columns named New exemption.")
+}
+
+test "a heading with other words is still ignored, and named" {
+  tab = load(roll_with_lots.replace("New exemption", "New exemptions"))
+  expect tab.texts(css("#ignored")) == ["Ignored 2 columns: “Owner”, “New exemptions”."]
+  expect tab.texts(css(".chosen dt + dd")) == ["7.088"]
+}
