@@ -111,7 +111,20 @@ fn drawn_sheet(edit rng: Rng) -> Sheet {
   Sheet { rows: rows.map(cells => order.map(i => cells[i])), groups }
 }
 
-fn Sheet.file(self) -> Text { @rows.map(cells => cells.join(",")).join("\n") }
+fn Sheet.file(self) -> Text {
+  var writer = csv.Writer.for_programs(',')
+  for cells in @rows { writer.write_row(cells) }
+  writer.take_text()
+}
+
+// Puts a run of any kinds of space in place of each one in the headings.
+fn Sheet.respace(edit self, edit rng: Rng) {
+  spaces = [" ", "\u{a0}", "\t", "\n", "\r", "\r\n"]
+  for edit heading in @rows[0] {
+    run = List.filled_by(1 + rng.below(3), _ => spaces[rng.below(spaces.size)])
+    heading = heading.replace(" ", run.join(""))
+  }
+}
 
 fn Sheet.is_read_back(self, file: Str) -> Bool {
   groups_in(file).map(it => (it.name, it.parcels)) == @groups.map(it => (it.name, it.parcels))
@@ -160,6 +173,30 @@ test "a file is refused for just those rows that haven't one cell for each headi
   var sheet = drawn_sheet(edit rng)
   faults = sheet.misalign(edit rng)
   sheet.expect_read(sheet.file(), faults)
+}
+
+test "a file's answer doesn't depend on the spaces between its headings' words" (seed: u32) {
+  var rng = random.new(seed)
+  var sheet = drawn_sheet(edit rng)
+
+  // These may repeat a heading that's read, or one that's ignored.
+  extra = ["Old value", "Last bill", "Sale price", "Sale price", "Sale price", "New values"]
+  for _ in 0..rng.below(3) {
+    for i in 0..sheet.rows.size {
+      sheet.rows[i].push(if i == 0 { extra[rng.below(extra.size)] } else { "" })
+    }
+  }
+
+  plain = sheet.file()
+  sheet.respace(edit rng)
+  expect refusal_of(sheet.file()) == refusal_of(plain)
+  if refusal_of(plain).is_empty() { expect read(sheet.file()) == read(plain) }
+}
+
+test "but the spaces within a parcel's number or a group's name count" {
+  space = each("  ", "\u{a0}", "\t")
+  expect numbers(groups_in("{required_columns}\nA 1,B C,1,1\nA{space}1,B{space}C,1,1"))
+    == ["B C: A 1", "B{space}C: A{space}1"]
 }
 
 test "each bad row is given with its column and its fault" {
