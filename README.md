@@ -29,7 +29,7 @@ The browser keeps one budget, for all of its tabs. Undo lasts until a reload, or
 
 ## Loading a roll
 
-- The file has a row for each parcel. Its first row names the columns, in any order or case: Parcel, Group, Old value and New value, and if wanted Old exemption, New exemption and Last bill. None of those may come twice. Other columns and empty rows are ignored. Where the page says what it loaded, it names the ignored columns once each, apart from those with blank headings.
+- The file has a row for each parcel. Its first row names the columns, in any order or case: Parcel, Group, Old value and New value, and if wanted Old exemption, New exemption and Last bill. Any run of spaces, no-break spaces, tabs or line breaks between a heading's words counts as one space. None of those columns may come twice. Other columns and empty rows are ignored. Where the page says what it loaded, it names the ignored columns once each, apart from those with blank headings.
 - Amounts are read as in the groups' table, so only New value can't be blank. Parcel numbers and group names are text, matched exactly apart from surrounding spaces. Neither may be blank, and no parcel may come twice.
 - A roll has 1 to 50,000 parcels, in up to 50 groups. A group's old values, its new values and its entered last bills may each total $5 trillion.
 - A file with anything wrong is refused whole. The page counts the bad rows, and gives every fault of the first ten, by the spreadsheet's row numbers. A misplaced quote, or a 50,001st parcel, ends the reading, and is then the only reason given.

@@ -37,7 +37,8 @@ pub fn read(bytes: [u8]) -> Contents fails Refusal {
   text = text_of(bytes)
   separator = csv.guess_separator(text)
   rows = rows_of(text, separator)
-  header = header_of(rows.first() else refuse("It’s empty."))
+  headings = headings_of(rows.first() else refuse("It’s empty."))
+  header = header_of(headings)
   if rows.size == 1 { refuse("It has no parcels under its first row.") }
 
   var listings = List<Listing>(), bad_rows = List<BadRow>(), first_rows = Map<Text, Int>()
@@ -67,7 +68,7 @@ pub fn read(bytes: [u8]) -> Contents fails Refusal {
     }
   }
 
-  Contents { groups, ignored: ignored_of(rows[0]) }
+  Contents { groups, ignored: ignored_of(headings) }
 }
 
 // What the bytes from 0x80 to 0x9F are in Windows-1252. The rest are as in Unicode.
@@ -114,11 +115,14 @@ fn rows_of(text: Str, separator: Separator) -> List<Row> {
   }
 }
 
+// A spreadsheet may wrap a heading, so any run of space between its words counts as one.
+fn headings_of(row: Row) -> List<Text> { row.cells.map(cell => unicode.words(cell).join(" ")) }
+
 // `places` has each heading's place in a row, in the order of `Heading.all`.
 data Header { places: List<Int?>, width: Int }
 
-fn header_of(row: Row) -> Header {
-  names = row.cells.map(cell => cell.lower_ascii())
+fn header_of(headings: [Text]) -> Header {
+  names = headings.map(it => it.lower_ascii())
   var places = List<Int?>(), reasons = List<Text>()
   for heading in Heading.all {
     name = heading.label.lower_ascii()
@@ -136,8 +140,8 @@ fn header_of(row: Row) -> Header {
 }
 
 // Each is given once, as the file spells it.
-fn ignored_of(row: Row) -> List<Text> {
-  unknown = row.cells.filter(cell => {
+fn ignored_of(headings: [Text]) -> List<Text> {
+  unknown = headings.filter(cell => {
     not cell.is_empty() and not Heading.all.any(it => it.label.equals_no_case_ascii(cell))
   })
 
