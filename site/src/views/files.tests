@@ -95,3 +95,20 @@ test "a heading with other words is still ignored, and named" {
   expect tab.texts(css("#ignored")) == ["Ignored 2 columns: “Owner”, “New exemptions”."]
   expect tab.texts(css(".chosen dt + dd")) == ["7.088"]
 }
+
+// Each owner has a comma, as in "Lee, J".
+fn parted_by(separator: Str) -> Text {
+  var file = roll_with_lots.replace(",", separator)
+  for owner in ["Lee", "Ray", "Cho", "Day", "Parish"] { file = file.replace(owner, "{owner}, J") }
+  file
+}
+
+test "semicolons or tabs may part a roll whose owners have commas" {
+  expect_lots(load(parted_by(each(";", "\t"))))
+}
+
+test "and its bad rows are named, with no column said to be missing" {
+  (separator, name) = each((";", "semicolon"), ("\t", "tab"))
+  file = parted_by(separator).replace("Cho, J", "Cho, J{separator} Kim")
+  expect_refused(file, "It has 2 bad rows.", rows: [4, 5].map(it => long_row(it, separator: name)))
+}
