@@ -89,7 +89,7 @@ test "names and numbers are matched exactly, in UTF-8 or in Excel's own encoding
 
 // A drawn roll as a spreadsheet shows it, with its columns in any order. Many cells are blank, and
 // so are the headings of some columns that aren't read.
-data Sheet { rows: List<List<Text>>, groups: List<Group> }
+data Sheet { rows: List<List<Text>>, groups: List<Group>, separator: Separator = ',' }
 
 fn drawn_sheet(edit rng: Rng) -> Sheet {
   groups = drawn_roll(u32(rng.below(1_000_000))).roll.groups.filter(it => it.is_loaded())
@@ -112,7 +112,7 @@ fn drawn_sheet(edit rng: Rng) -> Sheet {
 }
 
 fn Sheet.file(self) -> Text {
-  var writer = csv.Writer.for_programs(',')
+  var writer = csv.Writer.for_programs(@separator)
   for cells in @rows { writer.write_row(cells) }
   writer.take_text()
 }
@@ -128,6 +128,17 @@ fn Sheet.respace(edit self, edit rng: Rng) {
 
 fn Sheet.is_read_back(self, file: Str) -> Bool {
   groups_in(file).map(it => (it.name, it.parcels)) == @groups.map(it => (it.name, it.parcels))
+}
+
+// Picks a separator, and fills a new column with it or with the others, which aren't quoted.
+fn Sheet.mix_separators(edit self, edit rng: Rng) {
+  separators: List<Separator> = [',', ';', '\t', '|']
+  @separator = separators[rng.below(4)]
+  (other, at) = (Char(separators[rng.below(4)]), rng.below(@rows[0].size + 1))
+  for i in 0..@rows.size {
+    marks = if i == 0 { rng.below(2) * rng.below(12) } else { 1 + rng.below(2) }
+    @rows[i].insert(at, "Lee{"{other} J".repeat(marks)}")
+  }
 }
 
 // Gives a few rows more or fewer cells, anywhere along them. Returns how each is to be refused.
@@ -197,6 +208,30 @@ test "but the spaces within a parcel's number or a group's name count" {
   space = each("  ", "\u{a0}", "\t")
   expect numbers(groups_in("{required_columns}\nA 1,B C,1,1\nA{space}1,B{space}C,1,1"))
     == ["B C: A 1", "B{space}C: A{space}1"]
+}
+
+test "whatever parts a file, and whatever its rows hold, it's judged by its own rows" (seed: u32) {
+  var rng = random.new(seed)
+  var sheet = drawn_sheet(edit rng)
+  sheet.respace(edit rng)
+  sheet.mix_separators(edit rng)
+  faults = if rng.below(3) == 0 { List<Text>() } else { sheet.misalign(edit rng) }
+  sheet.expect_read(sheet.file().replace("\r\n", ["\r\n", "\n", "\r"][rng.below(3)]), faults)
+}
+
+test "and the only columns that it's said to lack are those that it does" (seed: u32) {
+  var rng = random.new(seed)
+  var sheet = drawn_sheet(edit rng)
+  var required = Heading.all.filter(it => it.is_required)
+  rng.shuffle(edit required)
+  lost = required[..1 + rng.below(3)].sorted_by(it => Int(it))
+  for edit cell in sheet.rows[0] {
+    if lost.any(it => it.label == cell) { cell = "Other" }
+  }
+
+  sheet.mix_separators(edit rng)
+  _ = sheet.misalign(edit rng)
+  expect refusal_of(sheet.file()) == [lost.map(it => "It has no {it.label} column.").join(" ")]
 }
 
 test "each bad row is given with its column and its fault" {
