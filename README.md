@@ -24,6 +24,7 @@ The browser keeps one budget, for all of its tabs. Undo lasts until a reload, or
 - With no minimum bill, every figure comes from the rate and the caps alone.
 - The groups' totals add up to the levy to the cent. Every loaded parcel is billed exactly once, and the downloaded bills add up to the same totals.
 - No row is billed unless it has one cell for each heading, and a refused file changes nothing.
+- What the page says of a refused file is true.
 - The page gives no cause that isn't one, and no sum as "the same" as another unless it is.
 - An analyst's budget isn't replaced, and a typed entry isn't dropped by leaving the page, without a question.
 
@@ -34,7 +35,7 @@ The browser keeps one budget, for all of its tabs. Undo lasts until a reload, or
 - A roll has 1 to 50,000 parcels, in up to 50 groups. A group's old values, its new values and its entered last bills may each total $5 trillion.
 - A file with anything wrong is refused whole. The page counts the bad rows, and gives every fault of the first ten, by the spreadsheet's row numbers. A misplaced quote, or a 50,001st parcel, ends the reading, and is then the only reason given.
 - A row that isn't empty is bad unless it has just as many cells as the first row. Blank cells and blank headings count, so a row can't leave off its blank last cells. The page says how many it has and should have, and no more, since nobody can tell which cell moved. This doesn't catch everything: a file that's cut short within its last cell, or rows that are swallowed between two stray quotation marks, may still load.
-- The file may be in UTF-8, or else is taken to be in Windows-1252, as Excel saves it. Its cells may be parted by commas, semicolons or tabs.
+- The file may be in UTF-8, or else is taken to be in Windows-1252, as Excel saves it. Its cells may be parted by commas, semicolons, tabs or bars (`|`). Whichever parts the first row into the required headings, or into the most of them, parts the whole file, whatever its other rows hold.
 - A good file replaces only the groups, in order of first appearance, as one step of Undo. Like **Start from**, it asks first unless the budget is an unchanged example.
 - Each group takes the cap of the first old group with its name. Those with no match get no cap, and the tab that loaded them names them until they get one, or for as long as Undo lasts.
 - The roll is saved with the budget. A browser has room for about 5 million characters, and a parcel takes its number and about 60 more. If it can't be kept, the page says so, and goes on working with it.

@@ -17,6 +17,8 @@ pub table Heading | label: Str      | is_required: Bool | column: Column? {
   last_bill       | "Last bill"     | false             | :last_bill
 }
 
+fn Heading.is_named_by(self, cell: Str) -> Bool { @label.equals_no_case_ascii(cell) }
+
 const rows_given = 10
 
 // A fault of the whole row has no column.
@@ -35,7 +37,7 @@ pub data Contents { groups: Groups, ignored: List<Text> }
 
 pub fn read(bytes: [u8]) -> Contents fails Refusal {
   text = text_of(bytes)
-  separator = csv.guess_separator(text)
+  separator = separator_of(text)
   rows = rows_of(text, separator)
   headings = headings_of(rows.first() else refuse("It’s empty."))
   header = header_of(headings)
@@ -91,10 +93,24 @@ fn text_of(bytes: [u8]) -> Text {
   text
 }
 
+// Whichever parts the first row into the most required headings. Bad rows can mislead a guess from
+// the rest of the file, so that only settles a tie.
+fn separator_of(text: Str) -> Separator {
+  separators: List<Separator> = [csv.guess_separator(text), ',', ';', '\t', '|']
+  separators.max_by(it => count_required(text, it)) else never
+}
+
+fn count_required(text: Str, separator: Separator) -> Int {
+  // The wrong separator can put a quotation mark out of place.
+  rows = rows_of(text, separator, is_first_only: true) catch _ { return 0 }
+  headings = headings_of(rows.first() else return 0)
+  Heading.all.count(it => it.is_required and headings.any(cell => it.is_named_by(cell)))
+}
+
 data Row { number: Int, cells: List<Text> }
 
 // The rows that aren't empty, with their cells trimmed.
-fn rows_of(text: Str, separator: Separator) -> List<Row> {
+fn rows_of(text: Str, separator: Separator, is_first_only: Bool = false) -> List<Row> {
   repaired = csv.repair(text, separator)
   var reader = csv.reader_with_blank_lines(repaired, separator), rows = List<Row>(), number = 0
   loop {
@@ -112,6 +128,7 @@ fn rows_of(text: Str, separator: Separator) -> List<Row> {
     }
 
     rows.push(Row { number, cells })
+    if is_first_only { return rows }
   }
 }
 
@@ -122,27 +139,25 @@ fn headings_of(row: Row) -> List<Text> { row.cells.map(cell => unicode.words(cel
 data Header { places: List<Int?>, width: Int }
 
 fn header_of(headings: [Text]) -> Header {
-  names = headings.map(it => it.lower_ascii())
   var places = List<Int?>(), reasons = List<Text>()
   for heading in Heading.all {
-    name = heading.label.lower_ascii()
-    count = names.count(it => it == name)
+    count = headings.count(it => heading.is_named_by(it))
     if count > 1 {
       reasons.push("It has {count} columns named {heading.label}.")
     }
 
     if count == 0 and heading.is_required { reasons.push("It has no {heading.label} column.") }
-    places.push(names.find(name))
+    places.push(headings.find_where(it => heading.is_named_by(it)))
   }
 
   if not reasons.is_empty() { refuse(reasons.join(" ")) }
-  Header { places, width: names.size }
+  Header { places, width: headings.size }
 }
 
 // Each is given once, as the file spells it.
 fn ignored_of(headings: [Text]) -> List<Text> {
   unknown = headings.filter(cell => {
-    not cell.is_empty() and not Heading.all.any(it => it.label.equals_no_case_ascii(cell))
+    not cell.is_empty() and not Heading.all.any(it => it.is_named_by(cell))
   })
 
   Set.of(unknown).keys()
