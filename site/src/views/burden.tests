@@ -1,6 +1,9 @@
-import test_tabs { css, role }
+import test_tabs { BrowserTab, css, role }
+import ../examples { group }
 import ../fixtures { town }
-import ./steps { enter, open_budget, percent_of }
+import ../rules/budget { Budget }
+import ../rules/roll { Roll }
+import ./steps { enter, open_budget, open_example, percent_of }
 
 with test_tabs
 
@@ -42,4 +45,47 @@ test "on a phone, each of the whole levy's figures has its label" {
   tab.resize(390, 800)
   expect tab.texts(css(".levy .narrow-only")).filter(label => not label.is_empty())
     == ["Last year", "This year", "Change", "Moved by caps"]
+}
+
+fn comparison(tab: BrowserTab) -> Text { tab.texts(css("#burden hgroup p"))[0] }
+
+const last_column = "The last column is how much more or less each group pays than it would then. "
+  + "Its total is the gap between the two levies"
+
+test "when the caps leave a shortfall, the rate without them only matches the answer's levy" {
+  tab = open_example(:tight_caps)
+  expect tab.texts(css(".chosen dt + dd")) == ["20.58"]
+  expect tab.texts(css(".sums .danger dd")) == ["$2,573,982.72"]
+  expect comparison(tab)
+    == "With no caps, 13.84 is the lowest rate that would levy as much as the answer, and it would "
+      + "levy $23,891,992. {last_column}, which comes from rounding."
+  expect tab.texts(css("#burden .levy .figure")).last() == "−$10,724.00"
+
+  for id in 0..5 { enter(tab, css("#cell-cap-{id}"), "") }
+  expect tab.texts(css(".chosen dt + dd")) == ["15.39"] and not tab.is_visible("Shortfall")
+}
+
+test "and likewise when the ceiling does" {
+  tab = open_example(:falling_rate)
+  expect comparison(tab)
+    == "With no caps, the rate would be 11.378 and the levy $67,694,548.80. {last_column}, which "
+      + "comes from rounding."
+
+  enter(tab, "Highest rate allowed", "11")
+  expect comparison(tab)
+    == "With no caps, 10.733 is the lowest rate that would levy as much as the answer, and it "
+      + "would levy $63,857,082.80. {last_column}, which comes from rounding."
+}
+
+test "minimums that would only match a short levy aren't said to bring the rate to zero" {
+  lots = group(0, "Lots", 10, (1000, 1500), cap: 8)
+  roll = Roll { last_rate: 14.25, groups: [lots], minimum: 50 }
+  tab = open_budget(Budget { name: "Lotville", target: 1000, collection: 100, roll })
+  expect tab.texts(css(".sums dd")) == ["$153.90", "$153.90", "$1,000.00", "$846.10"]
+  expect comparison(tab)
+    == "With no caps, the minimum bills alone would levy $500, so 0.000 is the lowest rate that "
+      + "would levy as much as the answer. {last_column}."
+
+  enter(tab, "Cap: Lots", "")
+  expect tab.texts(css(".chosen dt + dd")) == ["66.664"]
 }
