@@ -1,7 +1,8 @@
-import ./drawn { drawn_city }
+import ./drawn { drawn_city, drawn_roll }
 import ./examples
 import ./fixtures { alder_falls_with, capped_town, required_columns, town }
-import ./rules/amounts { Amount }
+import ./model { plain_levy, plain_report, plain_revenue }
+import ./rules/amounts { Amount, Usd, max_rate }
 import ./rules/budget { Budget, Precision }
 import ./rules/roll { Roll }
 
@@ -191,6 +192,49 @@ test "the gap between the levies isn't put down to rounding if the minimums make
       + "levies. With no caps, the minimum bills alone would make that levy."
   expect effect_of_caps(with_minimum(town(), each(0, 2000)))
     .ends_with(" Its total is the gap between the two levies, which comes from rounding.")
+}
+
+// All that it would be true to say of a city with no caps, found by clearing them in the model.
+fn truths_without_caps(report: Report) -> List<Text> {
+  var cleared = copy report.budget
+  for edit group in cleared.roll.groups { group.typical.cap = none }
+  (then, precision) = (plain_report(cleared), cleared.precision)
+  var truths: List<Text> = [
+    "the rate would be {show.rate(then.answer.rate, precision)} and the levy {show.dollars(then.levy)}",
+  ]
+
+  // This city has to raise just what the answer levies.
+  matching = plain_report(Budget { ..cleared, target: report.levy, collection: 100 })
+  lowest =
+    "{show.rate(matching.answer.rate, precision)} is the lowest rate that would levy as much "
+      + "as the answer"
+  minimums = show.dollars(Usd.units(plain_levy(cleared, 0)))
+  truths.push("{lowest}, and it would levy {show.dollars(matching.levy)}")
+  if matching.answer.rate == 0 {
+    truths.push("the minimum bills alone would levy {minimums}, so {lowest}")
+  }
+
+  if then.answer.rate == 0 { truths.push("the minimum bills alone would make that levy") }
+  if plain_revenue(cleared, max_rate.units) < cleared.target.units {
+    truths.push("which is more than any rate would bring in")
+  } else if then.answer.shortfall > 0 {
+    truths.push("the target would still need a rate over the ceiling")
+  }
+
+  truths
+}
+
+test "whatever is said of a city with no caps is so once they're cleared" (seed: u32) {
+  var budget = if seed % 4 == 0 { drawn_roll(seed) } else { drawn_city(seed) }
+  budget.target *= [1, 1, 2, 80][seed / 4 % 4]
+  report = Report.of(budget)
+  truths = truths_without_caps(report)
+  for sentence in "{reasoning(report)} {effect_of_caps(report)} ".split_text(". ") {
+    if not sentence.contains("no caps") { continue }
+    expect truths.any(
+      it => sentence == "With no caps, {it}" or sentence.ends_with("{it} with no caps")
+    )
+  }
 }
 
 test "the rule of thumb is left out unless the rate falls, to more than zero" {
