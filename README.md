@@ -24,7 +24,7 @@ The browser keeps one budget, for all of its tabs. Undo lasts until a reload, or
 - With no minimum bill, every figure comes from the rate and the caps alone.
 - The groups' totals add up to the levy to the cent. Every loaded parcel is billed exactly once, and the downloaded bills add up to the same totals.
 - No row is billed unless it has one cell for each heading, and a refused file changes nothing.
-- What the page says of a refused file is true.
+- What the page says of a refused file, or of a city with no caps, is true.
 - The page gives no cause that isn't one, and no sum as "the same" as another unless it is.
 - An analyst's budget isn't replaced, and a typed entry isn't dropped by leaving the page, without a question.
 
@@ -79,7 +79,7 @@ The browser keeps one budget, for all of its tabs. Undo lasts until a reload, or
 - A bill is rounded to the nearest cent. A cap's limit and the sum collected are rounded down.
 - The revenue-neutral rate is the lowest that levies as much as last year, under this year's exemptions, minimum and caps. It counts new construction, and takes collection to be the same in both years. The page gives what it would levy, since with few decimals that can be far more. If there is such a rate, a sentence under the headline says whether the answer is above, at or below it.
 - A bill's reasons are found by swapping last year's facts for this year's one at a time: the plain rate's bill for one that was entered, then the value, the exemption, the rate and the minimum, and last the cap. Another order would divide the same change differently.
-- The rate without caps is the lowest that would meet the target if nobody had one or, under a shortfall, levy as much as the answer. **Moved by caps** is a group's total less what it would pay at that rate with no cap. Both rates are at the chosen precision, so the column adds up to the gap between their levies. That gap is put down to rounding, unless the minimums alone would be enough with no caps.
+- The rate without caps is the lowest that would meet the target if nobody had one or, under a shortfall, levy as much as the answer. Under a shortfall the page says just that, and never that it's the rate that would be set. If the caps move nothing, no such rate is given. **Moved by caps** is a group's total less what it would pay at that rate with no cap. Both rates are at the chosen precision, so the column adds up to the gap between their levies. That gap is put down to rounding, unless the minimums alone would be enough with no caps.
 - No rate is over 100% of taxable value, even with no ceiling.
 - A sum that could be misread is refused, such as `2,5` or `250.000`.
 - A refused entry stays in its field until it's mended or given up, or another city comes up, by **Start from**, Undo or Redo. A budget that another tab saves counts as another city if its name differs. When another roll comes up, only the replaced groups' refused entries are dropped.
@@ -117,7 +117,7 @@ The page draws from a report that's worked out from the budget, in site/src/rule
 - The counts are right: the properties that were billed last year, those of them whose bill is higher now, and the others that get a first bill.
 - The bills that the minimum is said to raise are those that would be lower at the same rate without it. The sum that's given is what it adds to the levy.
 - The rate at which a group is capped is the lowest, at the chosen precision, at which all of its taxed properties are at their cap. It's missing only if they never all get there, or there's nothing to tax. The count of a group's parcels at their cap is right at any rate.
-- The rate without caps is the lowest that would meet the target if nobody had a cap, and is never above the answer. Under a shortfall it only levies as much as the answer does, so it may be less than the rate that would be set if the caps were lifted.
+- The rate without caps is the lowest that would meet the target if nobody had a cap, and is never above the answer. With no shortfall, it's the answer that clearing every cap would give. Under a shortfall it only levies as much as the answer does, so it may be less than the rate that would be set if the caps were lifted.
 - **Moved by caps** is a group's total less what it would pay at that rate with no cap. A group only gains if its own cap holds some of its bills down, and if no cap holds any down, nothing is moved.
 
 **A roll**

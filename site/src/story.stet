@@ -125,13 +125,26 @@ pub fn effect_of_caps(report: Report) -> Text {
     return "Caps move nothing between the groups at this rate."
   }
 
-  uncapped = show.rate(report.uncapped_rate, report.budget.precision)
-  comparison = "With no caps, the rate would be {uncapped} and the levy "
-    + "{show.dollars(report.uncapped_levy)}. The last column is how much more or less each group "
-    + "pays than it would then. Its total is the gap between the two levies"
+  rate = show.rate(report.uncapped_rate, report.budget.precision)
+  levy = show.dollars(report.uncapped_levy)
+  column = "The last column is how much more or less each group pays than it would then. Its total "
+    + "is the gap between the two levies"
 
   // No rate is lower than zero, so that levy may be far more than is needed.
-  if report.uncapped_rate == 0 {
+  is_all_minimums = report.uncapped_rate == 0
+
+  // A city that's short might go on to a higher rate than this, if it had no caps.
+  if report.answer.shortfall > 0 {
+    lowest = "{rate} is the lowest rate that would levy as much as the answer"
+    if is_all_minimums {
+      return "With no caps, the minimum bills alone would levy {levy}, so {lowest}. {column}."
+    }
+
+    return "With no caps, {lowest}, and it would levy {levy}. {column}, which comes from rounding."
+  }
+
+  comparison = "With no caps, the rate would be {rate} and the levy {levy}. {column}"
+  if is_all_minimums {
     return "{comparison}. With no caps, the minimum bills alone would make that levy."
   }
 

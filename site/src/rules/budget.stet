@@ -151,8 +151,8 @@ pub fn Budget.neutral_rate(self) -> Rate? {
   @roll.lowest_rate(@precision.step(), @roll.last_levy())
 }
 
-// The rate that would be set if nobody had a cap: the lowest that would then meet the target or, if
-// that's out of reach, levy as much as the answer does.
+// The lowest rate that would meet the target if nobody had a cap or, under a shortfall, levy as much
+// as the answer does.
 pub fn Budget.uncapped_rate(self) -> Rate {
   claim @can_quote(result) and @is_matched_by(@roll.uncapped_levy(result))
   claim every other: Rate {
@@ -171,6 +171,14 @@ pub fn Budget.uncapped_rate(self) -> Rate {
   proof levy_never_falls(@roll, capped_rate, @highest_rate())
   proof idle_caps_take_nothing(@roll, rate, capped_rate)
   rate
+}
+
+// With no shortfall, it's just the answer that clearing every cap would give.
+pub proof fn uncapped_rate_would_be_set(budget: Budget) {
+  spec cleared = Budget { ..budget, roll: budget.roll.without_caps() }
+  claim if budget.solve().shortfall == 0 {
+    cleared.solve().rate == budget.uncapped_rate() and cleared.solve().shortfall == 0
+  }
 }
 
 // Whether a levy does as well as the answer's.

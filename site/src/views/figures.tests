@@ -122,8 +122,15 @@ fn expect_burden(tab: BrowserTab, report: Report) {
   expect rows(tab, "#burden td :is(.group-name, b, .figure, small)", 7) == expected
 
   // The column's total is the gap between the levy and the one that's given for no caps.
-  without_caps = "With no caps, the rate would be {quoted(report, report.uncapped_rate)} and the "
-    + "levy {dollars(report.levy - moved)}."
+  (rate, levy) = (quoted(report, report.uncapped_rate), dollars(report.levy - moved))
+  lowest = "{rate} is the lowest rate that would levy as much as the answer"
+  without_caps = match report.answer.shortfall {
+    0 => "With no caps, the rate would be {rate} and the levy {levy}."
+    _ if report.uncapped_rate == 0 =>
+      "With no caps, the minimum bills alone would levy {levy}, so {lowest}."
+    else => "With no caps, {lowest}, and it would levy {levy}."
+  }
+
   expect tab.has_text(css("#burden hgroup"), without_caps)
     == report.lines.any(line => line.shift != 0)
 }
