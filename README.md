@@ -27,6 +27,7 @@ The browser keeps one budget, for all of its tabs. Undo lasts until a reload, or
 - What the page says of a refused file, or of a city with no caps, is true.
 - The page gives no cause that isn't one, and no sum as "the same" as another unless it is.
 - An analyst's budget isn't replaced, and a typed entry isn't dropped by leaving the page, without a question.
+- No tab replaces another tab's work, saved or not, without a question.
 
 ## Loading a roll
 
@@ -37,8 +38,14 @@ The browser keeps one budget, for all of its tabs. Undo lasts until a reload, or
 - A row that isn't empty is bad unless it has just as many cells as the first row. Blank cells and blank headings count, so a row can't leave off its blank last cells. The page says how many it has and should have, and no more, since nobody can tell which cell moved. This doesn't catch everything: a file that's cut short within its last cell, or rows that are swallowed between two stray quotation marks, may still load.
 - The file may be in UTF-8, or else is taken to be in Windows-1252, as Excel saves it. Its cells may be parted by commas, semicolons, tabs or bars (`|`). Whichever parts the first row into the required headings, or into the most of them, parts the whole file, whatever its other rows hold.
 - A good file replaces only the groups, in order of first appearance, as one step of Undo. Like **Start from**, it asks first unless the budget is an unchanged example.
-- Each group takes the cap of the first old group with its name. Those with no match get no cap, and the tab that loaded them names them until they get one, or for as long as Undo lasts.
+- Each group takes the cap of the first old group with its name. Those with no match get no cap, and the tab that loaded them names them until they get one, or until it's reloaded or takes another tab's budget.
 - The roll is saved with the budget. A browser has room for about 5 million characters, and a parcel takes its number and about 60 more. If it can't be kept, the page says so, and goes on working with it.
+
+## Work that couldn't be saved
+
+- A tab whose last change couldn't be saved keeps its own budget, whatever other tabs do. Their changes still end its Undo and Redo.
+- Once another tab has saved, any change in that tab asks first, as it does in a tab that missed another's save. Declining changes nothing in either, and a typed entry goes back to the figure that counts.
+- Agreeing is for that one change. If it can't be saved either, the other tab's budget stays, and the next change asks again.
 
 ## Loaded groups
 
@@ -131,13 +138,14 @@ These begin once the file has been read into a list of parcels. That each row be
 
 The page itself calls these proved rules for the download, the climb and each bill that it explains. That it gives them the right rate, minimum and cap is only tested.
 
-Three more things are proved outside the rules. No typed entry causes a panic or takes a budget past its limits. The chart's scale reaches the new, revenue-neutral and last year's rates. The code behind **Print** calls the browser's print.
+Four more things are proved outside the rules. No typed entry causes a panic or takes a budget past its limits. The chart's scale reaches the new, revenue-neutral and last year's rates. The code behind **Print** calls the browser's print. Nothing is saved unless the page has first found no other tab's budget in the way, or has asked and been told yes. That it finds such a budget is only tested.
 
 ## What's only tested
 
 The proofs begin with a budget and end with its report. What comes before and after is tested.
 
 - **Entries:** that what's typed is read as the number that was meant, and changes only its own figure. Saving, undo, and the questions that are asked before work is dropped are tested too, and so is a click on each kind of control straight after an entry, apart from **Print**, **Load a roll** and the selects, which were tried by hand.
+- **Tabs:** each way of changing a budget that another tab has overtaken, drawn sessions of two tabs in which some saves fail, and in Chromium a roll that's really too large to keep.
 - **Files:** reading a CSV file, which files and rows are refused and why, that no parcel comes twice, and that a refused file changes nothing. So are the order of a file's groups, the columns that are named as ignored, the text of the download, and that a formula in it is marked. No test opens it in a spreadsheet.
 - **The largest roll:** a page test checks its figures, but not its speed. By hand, in Chromium, rolls of 50,000 parcels loaded in under two seconds, answered an entry in under one, with or without a minimum, and climbed at about 60 frames a second. `stet profile site/src/views/largest.tests --only parcels` times each step.
 - **Words and figures on the page:** that each of the report's figures is written correctly beside the right label, and the sentences around them. Page tests read them back for a town that was worked out by hand, in site/src/fixtures.tests, and for twenty generated cities and rolls.

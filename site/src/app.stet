@@ -14,6 +14,9 @@ import ./views/typing
 
 with Printer = BrowserPrinter {}
 
+// No handler saves without first seeing whether that would replace another tab's work.
+claim before Storage.set(_, _, _) { desk.may_save returned true }
+
 view Page() {
   <div class="app" on.mousedown={typing.hold_focus(event)} on.mouseup={typing.release_focus()}>
     <header class="masthead">

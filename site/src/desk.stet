@@ -29,8 +29,10 @@ pub var load: Load? = none
 // The name of the file that was last chosen, if it was refused, and why.
 pub var refused: (Text, Refusal)? = none
 
+const storage_key = "budget"
+
 live saved =
-  storage.slot("budget", examples.budget(:falling_rate), on.outside_change: follow_other_tab())
+  storage.slot(storage_key, examples.budget(:falling_rate), on.outside_change: follow_other_tab())
 
 pub live budget: Budget = @saved.value
 pub live is_unreadable = @saved.is_unreadable
@@ -38,6 +40,16 @@ pub live is_unsaved = @saved.has_failed
 pub live report = Report.of(@budget)
 
 var last_name = @budget.name
+
+// What the browser held when this tab last saved, or last took another tab's budget.
+var last_stored = stored()
+
+// Whether the question about another tab's budget is open.
+var is_asking = false
+
+// Once a save has failed, the slot keeps this tab's work, and tells of no other tab's.
+live other_tabs =
+  storage.watch(storage_key, on.outside_change: if is_overtaken() { @history.clear() })
 
 task guard_unsaved {
   run while @is_unsaved
@@ -48,22 +60,31 @@ task guard_unsaved {
 pub fn enter(entry: Entry, text: Str) {
   var changed = copy @budget
   entry.enter(edit changed, text.trim())
-  set_budget(changed)
+  offer(changed)
 }
 
-pub fn set_precision(precision: Precision) { set_budget(Budget { ..@budget, precision }) }
+pub fn set_precision(precision: Precision) { offer(Budget { ..@budget, precision }) }
 
-// Returns the new group's id, or none if the roll is full.
+// A field doesn't wait for the answer to a question, and meanwhile shows what still counts.
+action offer(changed: Budget) {
+  skip if running
+
+  _ = await set_budget(changed)
+}
+
+// Returns the new group's id, or none if it wasn't added.
 pub fn add_group() -> GroupId? {
   id = try @budget.roll.free_id()
-  set_groups(@budget.roll.groups + [Group { id, name: "Group {id + 1}" }])
-  id
+  is_added = await set_groups(@budget.roll.groups + [Group { id, name: "Group {id + 1}" }])
+  if is_added { id } else { none }
 }
 
-pub fn remove_group(id: GroupId) { set_groups(@budget.roll.groups.filter(it => it.id != id)) }
+pub fn remove_group(id: GroupId) {
+  _ = await set_groups(@budget.roll.groups.filter(it => it.id != id))
+}
 
-fn set_groups(groups: Groups) {
-  set_budget(Budget { ..@budget, roll: Roll { ..@budget.roll, groups } })
+fn set_groups(groups: Groups) -> Bool {
+  await set_budget(Budget { ..@budget, roll: Roll { ..@budget.roll, groups } })
 }
 
 // Undo is lost at a reload and in other tabs, so it's not enough to protect a whole budget.
@@ -86,7 +107,7 @@ pub action start_from(example: Example) {
   question = "Replace your budget for {@budget.name}?"
   if not await may_replace(question, "Replace it", "Keep it") { return }
 
-  set_budget(examples.budget(example))
+  if not await set_budget(examples.budget(example)) { return }
   number_new_city()
   @load = none
   @refused = none
@@ -105,7 +126,7 @@ pub fn load_roll(file: File) {
 
   unmatched = groups.filter(it => @budget.roll.first_named(it.name) is none).map(it => it.id)
   parcels = groups.sum(it => it.size())
-  set_budget(Budget { ..@budget, roll: @budget.roll.replaced_by(groups) })
+  if not await set_budget(Budget { ..@budget, roll: @budget.roll.replaced_by(groups) }) { return }
   @load = Load { file_name, parcels, ignored, unmatched }
 }
 
@@ -113,14 +134,44 @@ fn read_roll(bytes: List<u8>?) -> Contents {
   roll_file.read(bytes else fail Refusal { reason: "The browser couldn’t open it." })
 }
 
-fn set_budget(changed: Budget) {
-  if changed == @budget { return }
+// Returns false, and changes nothing, if the analyst would rather keep another tab's budget.
+fn set_budget(changed: Budget) -> Bool {
+  if changed == @budget { return true }
+  if not await may_save() { return false }
+
   @history.record(current())
   save(changed)
+  true
+}
+
+fn stored() -> Text? { Storage.get(:local, storage_key) }
+
+// Whether another tab has saved a budget that this one hasn't taken.
+fn is_overtaken() -> Bool { stored() != @last_stored }
+
+// A yes is for one save. If that fails, the other tab's budget is still there to be asked about.
+pub fn may_save() -> Bool {
+  claim if result { is_overtaken returned false or dialog.confirm returned true }
+
+  // A click that ends an entry arrives while the entry is asked about, and would save over it.
+  if @is_asking { return false }
+  if not is_overtaken() { return true }
+
+  @is_asking = true
+  on_exit(() => @is_asking = false)
+  await dialog.confirm(
+    "Replace the budget that another tab saved?",
+    detail: "This browser keeps one budget, for all of its tabs, and another tab has changed it. "
+      + "If this change is saved, this tab’s budget takes its place, and that work is lost.",
+    accept: "Replace that one",
+    decline: "Keep that one",
+    is_destructive: true,
+  )
 }
 
 fn save(changed: Budget) {
   @saved.set(changed)
+  if not @is_unsaved { @last_stored = stored() }
   @last_name = changed.name
 }
 
@@ -133,11 +184,15 @@ fn restore(version: Version) {
 }
 
 pub fn go_back() {
+  if not @history.can_undo() or not await may_save() { return }
+
   var restored = current()
   if @history.undo(edit restored) { restore(restored) }
 }
 
 pub fn go_forward() {
+  if not await may_save() { return }
+
   var restored = current()
   if @history.redo(edit restored) { restore(restored) }
 }
@@ -151,6 +206,7 @@ fn follow_other_tab() {
   // Undo mustn't erase what that tab has entered.
   @history.clear()
   @load = none
+  @last_stored = stored()
 
   // Only the budget is shared, so its name is the one sign that the tab has opened another city.
   if @budget.name != @last_name { number_new_city() }

@@ -72,8 +72,9 @@ pub view Field(entry: Entry, label: Str, id: HtmlName? = none, placeholder: Text
       on.input={type_in(value)}
       on.blur={typing.end(entry)}
       on.change={keep_draft()}
-      // The browser sends no change for a refused entry that's tried again as it stands.
-      on.keydown.enter={keep_draft()}
+      // The browser sends no change for a refused entry that's tried again as it stands. And the
+      // key mustn't go on to answer a question that the entry brings up.
+      on.keydown.enter.prevent={keep_draft()}
       on.keydown.escape={forget_draft()}
     />
   }

@@ -53,7 +53,7 @@ pub view Groups() {
     <div class="row screen-only">
       <button
         disabled={@groups.size == max_groups}
-        on.click={if desk.add_group() is some(id) { Window.focus("cell-title-{id}") }}
+        on.click={if await desk.add_group() is some(id) { Window.focus("cell-title-{id}") }}
       >
         <Icon name={icons.plus}/>"Add a group"
       </button>
@@ -124,7 +124,7 @@ view RemoveButton(group: Group) {
   <button
     class="icon ghost small screen-only"
     aria-label="Remove {group.name}"
-    on.click={desk.remove_group(group.id)}
+    on.click={await desk.remove_group(group.id)}
   >
     <Icon name={icons.trash_2}/>
   </button>

@@ -5,7 +5,7 @@ import test_tabs { BrowserTab, css, open_tab, role, wait }
 import ../fixtures { roll_of, town }
 import ../rules/budget { Budget }
 import ../show
-import ./steps { choose_file, enter, open_budget }
+import ./steps { choose_file, click_slowly, enter, open_budget }
 
 with test_tabs
 
@@ -203,4 +203,16 @@ test "a tab that didn't hear of another's save asks too" {
   tab.store(:local, "budget", other, is_heard: false)
   change(tab, each(Way.setting, Way.undo), 0)
   expect tab.stored(:local, "budget") == other and tab.is_visible(question)
+}
+
+test "a click that ends an entry doesn't ask again, or undo the entry that was agreed to" {
+  set_time_limit(120s)
+  (first, second) = (open_budget(town()), open_tab("/"))
+  first.resize(1280, 3600)
+  change_unsaved(first, :setting, 0)
+  enter(second, "City", "Elm City")
+  first.type("Revenue needed", "300k")
+  click_slowly(first, each("Remove Shops", "Add a group"))
+  first.click("Replace that one")
+  expect not first.is_visible(role(:dialog)) and second.value("Revenue needed") == "$300,000"
 }

@@ -11,11 +11,11 @@ pub view Toolbar() {
     <button
       class="ghost"
       disabled={not desk.history.can_undo() and not typing.is_under_way}
-      on.click={desk.go_back()}
+      on.click={await desk.go_back()}
     >
       <Icon name={icons.undo_2}/>"Undo"
     </button>
-    <button class="ghost" disabled={not desk.history.can_redo()} on.click={desk.go_forward()}>
+    <button class="ghost" disabled={not desk.history.can_redo()} on.click={await desk.go_forward()}>
       <Icon name={icons.redo_2}/>"Redo"
     </button>
     <button class="ghost wide-only" on.click={Printer.open_dialog()}>
