@@ -38,7 +38,7 @@ pub data Contents { groups: Groups, ignored: List<Text> }
 pub fn read(bytes: [u8]) -> Contents fails Refusal {
   text = text_of(bytes)
   separator = separator_of(text)
-  rows = rows_of(text, separator)
+  rows = rows_of(csv.repair(text, separator), separator)
   headings = headings_of(rows.first() else refuse("It’s empty."))
   header = header_of(headings)
   if rows.size == 1 { refuse("It has no parcels under its first row.") }
@@ -97,7 +97,10 @@ fn text_of(bytes: [u8]) -> Text {
 // the rest of the file, so that only settles a tie.
 fn separator_of(text: Str) -> Separator {
   separators: List<Separator> = [csv.guess_separator(text), ',', ';', '\t', '|']
-  separators.max_by(it => count_required(text, it)) else never
+
+  // For the headings, this does as well as repairing the whole file for each separator.
+  lines = text.replace("\r", "\n")
+  separators.max_by(it => count_required(lines, it)) else never
 }
 
 fn count_required(text: Str, separator: Separator) -> Int {
@@ -111,8 +114,7 @@ data Row { number: Int, cells: List<Text> }
 
 // The rows that aren't empty, with their cells trimmed.
 fn rows_of(text: Str, separator: Separator, is_first_only: Bool = false) -> List<Row> {
-  repaired = csv.repair(text, separator)
-  var reader = csv.reader_with_blank_lines(repaired, separator), rows = List<Row>(), number = 0
+  var reader = csv.reader_with_blank_lines(text, separator), rows = List<Row>(), number = 0
   loop {
     number += 1
     has_row = reader.next() catch error {
