@@ -12,10 +12,6 @@ Pick a made-up city or a blank one under **Start from**. Edit the budget and the
 
 The browser keeps one budget, for all of its tabs. Undo lasts until a reload, or a change in another tab. So the page asks before an example or a roll replaces your own work, and the browser asks before you leave with an entry that isn't saved.
 
-## A question for the owner
-
-**Should the minimum bill override a cap?** It doesn't now, since no bill may break its cap. A lot that paid $14.25 and has an 8% cap is billed $15.39 under a $50 minimum, and the rate makes up the difference. To bill such lots the whole minimum, give their group no cap.
-
 ## Rules that must always hold
 
 - The rate is never over the ceiling, and is the lowest at the chosen precision that meets the target with the minimum bill counted, or else the exact shortfall is stated, with a true cause.
@@ -34,8 +30,8 @@ The browser keeps one budget, for all of its tabs. Undo lasts until a reload, or
 - The file has a row for each parcel. Its first row names the columns, in any order or case: Parcel, Group, Old value and New value, and if wanted Old exemption, New exemption and Last bill. Any run of spaces, no-break spaces, tabs or line breaks between a heading's words counts as one space. None of those columns may come twice. Other columns and empty rows are ignored. Where the page says what it loaded, it names the ignored columns once each, apart from those with blank headings.
 - Amounts are read as in the groups' table, so only New value can't be blank. Parcel numbers and group names are text, matched exactly apart from surrounding spaces. Neither may be blank, and no parcel may come twice.
 - A roll has 1 to 50,000 parcels, in up to 50 groups. A group's old values, its new values and its entered last bills may each total $5 trillion.
-- A file with anything wrong is refused whole. The page counts the bad rows, and gives every fault of the first ten, by the spreadsheet's row numbers. A misplaced quote, or a 50,001st parcel, ends the reading, and is then the only reason given.
-- A row that isn't empty is bad unless it has just as many cells as the first row. Blank cells and blank headings count, so a row can't leave off its blank last cells. The page says how many it has and should have, and no more, since nobody can tell which cell moved. This doesn't catch everything: a file that's cut short within its last cell, or rows that are swallowed between two stray quotation marks, may still load.
+- A file with any fault that the page finds is refused whole. The page counts the bad rows, and gives every fault of the first ten, by the spreadsheet's row numbers. A misplaced quote, or a 50,001st parcel, ends the reading, and is then the only reason given.
+- A row that isn't empty is bad unless it has just as many cells as the first row. Blank cells and blank headings count, so a row can't leave off its blank last cells. The page says how many the row has and should have, and finds no fault with any one cell, since nobody can tell which moved. This doesn't catch everything: a file that's cut short within its last cell, or rows that are swallowed between two stray quotation marks, may still load.
 - The file may be in UTF-8, or else is taken to be in Windows-1252, as Excel saves it. Its cells may be parted by commas, semicolons, tabs or bars (`|`). Whichever parts the first row into the required headings, or into the most of them, parts the whole file, whatever its other rows hold.
 - A good file replaces only the groups, in order of first appearance, as one step of Undo. Like **Start from**, it asks first unless the budget is an unchanged example.
 - Each group takes the cap of the first old group with its name. Those with no match get no cap, and the tab that loaded them names them until they get one, or until it's reloaded or takes another tab's budget.
@@ -44,8 +40,9 @@ The browser keeps one budget, for all of its tabs. Undo lasts until a reload, or
 ## Work that couldn't be saved
 
 - A tab whose last change couldn't be saved keeps its own budget, whatever other tabs do. Their changes still end its Undo and Redo.
-- Once another tab has saved, any change in that tab asks first, as it does in a tab that missed another's save. Declining changes nothing in either, and a typed entry goes back to the figure that counts.
+- Once another tab has saved, it asks before any change. So does a tab that missed another's save. Declining changes nothing in either tab, and a typed entry goes back to the figure that counts.
 - Agreeing is for that one change. If it can't be saved either, the other tab's budget stays, and the next change asks again.
+- If a click ends an entry and so brings up the question, the click itself changes nothing.
 
 ## Loaded groups
 
@@ -65,6 +62,7 @@ The browser keeps one budget, for all of its tabs. Undo lasts until a reload, or
 
 - **Minimum bill** is entered as the revenue needed is. Blank or $0 means none, and is shown as "None". Loading a roll keeps it.
 - A property whose tax at the rate is less than the minimum is asked for the minimum, or for its taxable value if that's less. So one with nothing to tax pays nothing. Its cap then applies to what's asked. Last year's bills don't change.
+- So a cap outranks the minimum. A lot that paid $14.25 and has an 8% cap is billed $15.39 under a $50 minimum. To bill such lots the whole minimum, give their group no cap.
 - Every rate, total and count includes the minimum, as do the chart, the slider and the download. If the minimums alone meet the target, the rate is zero, and the page says why.
 - On a bill, **Minimum bill** is what's asked beyond the tax. **Cap**, like **Held back by cap** in the download, is all that the cap then takes off, which may include some or all of that.
 - A sentence under the headline says how many bills the minimum raises, and by how much, if it raises any. It compares each bill with what it would be at the same rate with no minimum, so it leaves out what the caps take off again.
@@ -138,7 +136,7 @@ These begin once the file has been read into a list of parcels. That each row be
 
 The page itself calls these proved rules for the download, the climb and each bill that it explains. That it gives them the right rate, minimum and cap is only tested.
 
-Four more things are proved outside the rules. No typed entry causes a panic or takes a budget past its limits. The chart's scale reaches the new, revenue-neutral and last year's rates. The code behind **Print** calls the browser's print. Nothing is saved unless the page has first found no other tab's budget in the way, or has asked and been told yes. That it finds such a budget is only tested.
+Five more things are proved outside the rules. No typed entry causes a panic or takes a budget past its limits. The chart's scale reaches the new, revenue-neutral and last year's rates. The code behind **Print** calls the browser's print. A row only becomes a parcel if its count of cells equals the count of headings. That those are counted rightly is only tested. Nothing is saved unless the page has first found no other tab's budget in the way, or has asked and been told yes. That it finds such a budget is only tested.
 
 ## What's only tested
 
@@ -146,9 +144,9 @@ The proofs begin with a budget and end with its report. What comes before and af
 
 - **Entries:** that what's typed is read as the number that was meant, and changes only its own figure. Saving, undo, and the questions that are asked before work is dropped are tested too, and so is a click on each kind of control straight after an entry, apart from **Print**, **Load a roll** and the selects, which were tried by hand.
 - **Tabs:** each way of changing a budget that another tab has overtaken, drawn sessions of two tabs in which some saves fail, and in Chromium a roll that's really too large to keep.
-- **Files:** reading a CSV file, which files and rows are refused and why, that no parcel comes twice, and that a refused file changes nothing. So are the order of a file's groups, the columns that are named as ignored, the text of the download, and that a formula in it is marked. No test opens it in a spreadsheet.
+- **Files:** reading a CSV file, with any separator and any spacing of its headings, which files and rows are refused and why, that no parcel comes twice, and that a refused file changes nothing. So are the order of a file's groups, the columns that are named as ignored, the text of the download, and that a formula in it is marked. No test opens it in a spreadsheet.
 - **The largest roll:** a page test checks its figures, but not its speed. By hand, in Chromium, rolls of 50,000 parcels loaded in under two seconds, answered an entry in under one, with or without a minimum, and climbed at about 60 frames a second. `stet profile site/src/views/largest.tests --only parcels` times each step.
-- **Words and figures on the page:** that each of the report's figures is written correctly beside the right label, and the sentences around them. Page tests read them back for a town that was worked out by hand, in site/src/fixtures.tests, and for twenty generated cities and rolls.
+- **Words and figures on the page:** that each of the report's figures is written correctly beside the right label, and the sentences around them. Page tests read them back for a town that was worked out by hand, in site/src/fixtures.tests, and for twenty generated cities and rolls. Each sentence about having no caps is also checked by clearing them in the model, on generated budgets.
 - **What's worked out for display:** percentages, a loaded group's totals of values and exemptions, which side of the revenue-neutral rate the answer is, what's left over, whether a tried rate is over the ceiling, each group's change, the total of **Moved by caps**, what the revenue-neutral rate would levy, the gain in value that a lower rate makes up for, what the rule of thumb leaves out, the sum that one step lower would miss by, and what last year's levy would bring in.
 - **The drawing:** the chart, the bars, and the climb, and in Chromium that names and figures fit at 1,280 pixels and on a phone.
 - **Printing:** with print styles at a sheet's width, the figures are the screen's, the entries are those that counted, and 50 groups with long names aren't cut off. A click on **Print** is tested to reach the code that calls the browser's print. No test sees the dialog itself, or where the sheets break.

@@ -151,8 +151,8 @@ pub fn Budget.neutral_rate(self) -> Rate? {
   @roll.lowest_rate(@precision.step(), @roll.last_levy())
 }
 
-// The lowest rate that would meet the target if nobody had a cap or, under a shortfall, levy as much
-// as the answer does.
+// The lowest rate that would meet the target if nobody had a cap or, under a shortfall, levy as
+// much as the answer does.
 pub fn Budget.uncapped_rate(self) -> Rate {
   claim @can_quote(result) and @is_matched_by(@roll.uncapped_levy(result))
   claim every other: Rate {
