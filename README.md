@@ -34,7 +34,7 @@ The browser keeps one budget, for all of its tabs. Undo lasts until a reload, or
 - A row that isn't empty is bad unless it has just as many cells as the first row. Blank cells and blank headings count, so a row can't leave off its blank last cells. The page says how many the row has and should have, and finds no fault with any one cell, since nobody can tell which moved. This doesn't catch everything: a file that's cut short within its last cell, or rows that are swallowed between two stray quotation marks, may still load.
 - The file may be in UTF-8, or else is taken to be in Windows-1252, as Excel saves it. Its cells may be parted by commas, semicolons, tabs or bars (`|`). Whichever parts the first row into the required headings, or into the most of them, parts the whole file, whatever its other rows hold.
 - A good file replaces only the groups, in order of first appearance, as one step of Undo. Like **Start from**, it asks first unless the budget is an unchanged example.
-- Each group takes the cap of the first old group with its name. Those with no match get no cap, and the tab that loaded them names them until they get one, or until it's reloaded or takes another tab's budget.
+- Each group takes the cap of the first old group with its name. Those with no match get no cap, and the tab that loaded them names them until they get one, or until it's reloaded, loads another roll or takes another tab's budget.
 - The roll is saved with the budget. A browser has room for about 5 million characters, and a parcel takes its number and about 60 more. If it can't be kept, the page says so, and goes on working with it.
 
 ## Work that couldn't be saved
@@ -55,7 +55,7 @@ The browser keeps one budget, for all of its tabs. Undo lasts until a reload, or
 
 ## First bills
 
-- A property whose last bill is $0, entered or worked out, has no cap this year. Its cap stays in its field, it's shown as uncapped everywhere else, and a note under the groups says why. All such notes share one box. A last bill of one cent is still capped.
+- A property whose last bill is $0, entered or worked out, has no cap this year. Its cap stays in its field, it's shown as uncapped everywhere else but in the climb's count of parcels, and a note under the groups says why. All such notes share one box. A last bill of one cent is still capped.
 - A first bill isn't a rise. The headline counts only the properties that were billed last year, and a sentence under it says how many get a first bill, if any do. A property that pays nothing in either year is in neither count.
 
 ## The minimum bill
@@ -87,10 +87,19 @@ The browser keeps one budget, for all of its tabs. Undo lasts until a reload, or
 - The rate without caps is the lowest that would meet the target if nobody had one or, under a shortfall, levy as much as the answer. Under a shortfall the page says just that, and never that it's the rate that would be set. If the caps move nothing, no such rate is given. **Moved by caps** is a group's total less what it would pay at that rate with no cap. Both rates are at the chosen precision, so the column adds up to the gap between their levies. That gap is put down to rounding, unless the minimums alone would be enough with no caps.
 - No rate is over 100% of taxable value, even with no ceiling.
 - A sum that could be misread is refused, such as `2,5` or `250.000`.
-- A refused entry stays in its field until it's mended or given up, or another city comes up, by **Start from**, Undo or Redo. A budget that another tab saves counts as another city if its name differs. When another roll comes up, only the replaced groups' refused entries are dropped.
+- A refused entry stays in its field until it's mended or given up, or another city comes up, by **Start from**, Undo or Redo. Changing Decimals can drop one too, as Limits says. A budget that another tab saves counts as another city if its name differs. When another roll comes up, only the replaced groups' refused entries are dropped.
 - On paper, the unit and decimals are plain text, and "Choose a group" is left out.
 - At 1,280 pixels wide, no name, count or column is cut off or has to be scrolled to. Names wrap, and the groups' table is drawn smaller if its amounts are very long.
 - There can be 50 groups, each of up to 10 million properties and $5 trillion.
+
+## Limits
+
+- Changing Decimals can drop a refused ceiling or last year's rate. The field then shows the figure that counts.
+- The warning about ignored columns goes at a reload, and a column with a blank heading is dropped without one.
+- Loading a roll a second time ends the warning that a group has no cap.
+- With no ceiling, a few uncapped properties can be billed their whole taxable value.
+- The climb's "0 of 1 at their cap" counts first bills among a group's parcels, though they have no cap.
+- A spreadsheet may read the download's `007` as 7. Nobody has tried that.
 
 ## What's proved
 
