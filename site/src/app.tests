@@ -5,6 +5,7 @@ import ./fixtures { town }
 import ./rules/amounts { max_amount }
 import ./rules/budget { Budget }
 import ./rules/roll { Roll }
+import ./views/readings { levy, rates, sums }
 import ./views/steps { open_budget }
 
 with test_tabs
@@ -12,7 +13,7 @@ with test_tabs
 // These figures were worked out separately, by trying every rate.
 test "the page opens on a solved example" {
   tab = open_tab("/")
-  expect tab.texts(css(".rates dt + dd")) == ["12.333", "11.705", "14.250"]
+  expect rates(tab) == ["12.333", "11.705", "14.250"]
 }
 
 test "the page fits a phone" {
@@ -40,8 +41,8 @@ test "a budget that was saved before there were parcels opens with the same figu
   tab = open_tab("/")
   tab.store(:local, "budget", saved)
   tab.reload()
-  expect tab.texts(css(".rates dt + dd")) == ["9.000", "8.027", "10.000"]
-  expect tab.texts(css(".sums dd"))[0] == "$257,400.00" and tab.value("Properties: Homes") == "100"
+  expect rates(tab) == ["9.000", "8.027", "10.000"]
+  expect levy(tab) == "$257,400.00" and tab.value("Properties: Homes") == "100"
   expect tab.value("Minimum bill") == ""
 }
 
@@ -49,8 +50,7 @@ test "the largest roll is solved to the cent" {
   var budget = Budget { ..town(), target: max_amount, collection: 0.01 }
   budget.precision.places = 6
   budget.roll.groups = List.filled_by(50, id => group(id, "Ward {id}", 1, (max_amount, max_amount)))
-  expect open_budget(budget).texts(css(".sums dd"))[..2]
-    == ["$250,000,000,000,000.00", "$25,000,000,000.00"]
+  expect sums(open_budget(budget))[..2] == ["$250,000,000,000,000.00", "$25,000,000,000.00"]
 }
 
 test "a budget of zeros still draws every section" {

@@ -3,7 +3,8 @@ import ../examples { group }
 import ../fixtures { town }
 import ../rules/budget { Budget }
 import ../rules/roll { Roll }
-import ./steps { enter, open_budget, open_example, percent_of }
+import ./readings { percent_of, rate, sums }
+import ./steps { enter, open_budget, open_example }
 
 with test_tabs
 
@@ -54,7 +55,7 @@ const last_column = "The last column is how much more or less each group pays th
 
 test "when the caps leave a shortfall, the rate without them only matches the answer's levy" {
   tab = open_example(:tight_caps)
-  expect tab.texts(css(".chosen dt + dd")) == ["20.58"]
+  expect rate(tab) == "20.58"
   expect tab.texts(css(".sums .danger dd")) == ["$2,573,982.72"]
   expect comparison(tab)
     == "With no caps, 13.84 is the lowest rate that would levy as much as the answer, and it would "
@@ -62,7 +63,7 @@ test "when the caps leave a shortfall, the rate without them only matches the an
   expect tab.texts(css("#burden .levy .figure")).last() == "−$10,724.00"
 
   for id in 0..5 { enter(tab, css("#cell-cap-{id}"), "") }
-  expect tab.texts(css(".chosen dt + dd")) == ["15.39"] and not tab.is_visible("Shortfall")
+  expect rate(tab) == "15.39" and not tab.is_visible("Shortfall")
 }
 
 test "and likewise when the ceiling does" {
@@ -81,11 +82,11 @@ test "minimums that would only match a short levy aren't said to bring the rate 
   lots = group(0, "Lots", 10, (1000, 1500), cap: 8)
   roll = Roll { last_rate: 14.25, groups: [lots], minimum: 50 }
   tab = open_budget(Budget { name: "Lotville", target: 1000, collection: 100, roll })
-  expect tab.texts(css(".sums dd")) == ["$153.90", "$153.90", "$1,000.00", "$846.10"]
+  expect sums(tab) == ["$153.90", "$153.90", "$1,000.00", "$846.10"]
   expect comparison(tab)
     == "With no caps, the minimum bills alone would levy $500, so 0.000 is the lowest rate that "
       + "would levy as much as the answer. {last_column}."
 
   enter(tab, "Cap: Lots", "")
-  expect tab.texts(css(".chosen dt + dd")) == ["66.664"]
+  expect rate(tab) == "66.664"
 }

@@ -2,17 +2,14 @@
 import json
 import test_tabs { BrowserTab, css, open_blank_tab }
 import ../fixtures { town }
+import ./readings { headline, levy, rate, rates, says }
 import ./steps { enter, open_example }
 
 with test_tabs
 
 const ceiling = "Highest rate allowed"
 
-fn rate_and_headline(tab: BrowserTab) -> Text {
-  "{tab.texts(css(".chosen dt + dd"))[0]}: {tab.texts(css(".answer h2"))[0]}"
-}
-
-fn says(tab: BrowserTab, words: Str) -> Bool { tab.has_text(css(".answer hgroup"), words) }
+fn rate_and_headline(tab: BrowserTab) -> Text { "{rate(tab)}: {headline(tab)}" }
 
 test "a ceiling keeps Port Merrin's docks from making up the whole gap" {
   tab = open_example(:tight_caps)
@@ -21,7 +18,7 @@ test "a ceiling keeps Port Merrin's docks from making up the whole gap" {
   expect rate_and_headline(tab) == "25.00: The ceiling leaves Port Merrin $2,217,338.88 short."
   expect says(tab, "The target needs 52.50 per $1,000.")
   expect tab.texts(css(".lane:last-child .due")) == ["$150,000.00"]
-  expect tab.texts(css(".sums dd"))[0] == "$24,252,772.00"
+  expect levy(tab) == "$24,252,772.00"
 
   enter(tab, ceiling, "")
   expect rate_and_headline(tab).starts_with("52.50: The rate rises") and tab.is_visible("Left over")
@@ -39,7 +36,7 @@ test "Alder Falls' rate may equal the ceiling, and its neutral rate may be over 
 
   enter(tab, ceiling, "11")
   expect rate_and_headline(tab) == "11.000: The ceiling leaves Alder Falls $3,743,818.35 short."
-  expect tab.texts(css(".rates dt + dd")) == ["11.000", "11.705", "14.250"]
+  expect rates(tab) == ["11.000", "11.705", "14.250"]
 }
 
 test "Port Merrin's ceiling shares the blame with its caps, or has none" {

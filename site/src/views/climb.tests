@@ -2,6 +2,7 @@ import test_tabs { BrowserTab, css, wait }
 import ../examples { group }
 import ../fixtures { town }
 import ../rules/amounts { Usd }
+import ./readings { rate }
 import ./steps { enter, open_budget }
 
 with test_tabs
@@ -20,7 +21,7 @@ test "each group meets its cap as the slider passes it" {
   expect tab.texts(css(".readout")) == ["At 7.000 the city collects $230,090.00, $14,440.00 short."]
   tab.type("Try a rate", "10500")
   expect tab.texts(css(".lane .due")) == ["$1,890.00", "$6,000.00", "$16,800.00"]
-  expect tab.texts(css(".chosen dt + dd")) == ["9.000"]
+  expect rate(tab) == "9.000"
 
   tab.click("Back to the answer")
   expect tab.texts(css(".readout")) == [at_the_answer] and tab.is_disabled("Back to the answer")

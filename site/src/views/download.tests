@@ -1,6 +1,7 @@
 import test_tabs { css, open_tab }
 import ../examples
 import ../fixtures { small_roll }
+import ./readings { headline, levy, rate, rates }
 import ./steps { choose_file, click_slowly, download, enter, last_download, open_roll }
 
 with test_tabs
@@ -26,8 +27,8 @@ test "a typed group changes the parcels' bills, and comes after them" {
   enter(tab, "Group: Group 4", "New wharf")
   enter(tab, "Properties: New wharf", "3")
   enter(tab, "New value: New wharf", "100,000")
-  expect tab.texts(css(".chosen dt + dd")) == ["11.701"]
-  expect tab.texts(css(".sums dd"))[0] == "$38,975.13"
+  expect rate(tab) == "11.701"
+  expect levy(tab) == "$38,975.13"
   expect tab.is_visible("4 properties get a first bill.")
   expect tab.texts(css("#finder .amount")).last() == "$2,398.71"
   expect download(tab).last() == ",New wharf,0.00,3510.30,0.00"
@@ -54,7 +55,7 @@ test "Alder Falls is the same when it's written out parcel by parcel" {
   typed = tab.texts(report)
   choose_file(tab, file)
   expect tab.is_visible("Loaded 13,025 parcels from roll.csv.") and tab.texts(report) == typed
-  expect tab.texts(css(".rates dt + dd")) == ["12.333", "11.705", "14.250"]
-  expect tab.texts(css(".sums dd"))[0] == "$67,693,988.60"
-  expect tab.has_text(css(".answer h2"), " 9,840 of 13,025 bills rise")
+  expect rates(tab) == ["12.333", "11.705", "14.250"]
+  expect levy(tab) == "$67,693,988.60"
+  expect headline(tab).contains(" 9,840 of 13,025 bills rise")
 }

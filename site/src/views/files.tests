@@ -1,6 +1,7 @@
 // The roll with lots, written oddly or wrongly. Its right rate is 12.072.
 import test_tabs { BrowserTab, css, open_tab, role }
 import ../fixtures { roll_with_lots }
+import ./readings { rate }
 import ./steps { choose_file, enter }
 
 with test_tabs
@@ -21,7 +22,7 @@ fn load(file: Str) -> BrowserTab {
 fn expect_lots(tab: BrowserTab) {
   expect tab.texts(css(".loader .loaded"))
     == ["Loaded 7 parcels from roll.csv. Ignored 1 column: “Owner”."]
-  expect tab.texts(css(".chosen dt + dd")) == ["12.072"]
+  expect rate(tab) == "12.072"
 }
 
 fn expect_refused(file: Str, reason: Str, rows: List<Text> = []) {
@@ -93,7 +94,7 @@ test "a heading that comes twice is refused, however it's spaced" {
 test "a heading with other words is still ignored, and named" {
   tab = load(roll_with_lots.replace("New exemption", "New exemptions"))
   expect tab.texts(css("#ignored")) == ["Ignored 2 columns: “Owner”, “New exemptions”."]
-  expect tab.texts(css(".chosen dt + dd")) == ["7.088"]
+  expect rate(tab) == "7.088"
 }
 
 // Each owner has a comma, as in "Lee, J".

@@ -2,6 +2,7 @@ import test_tabs { css, open_tab }
 import ../entries { Setting }
 import ../examples { Example }
 import ../fixtures { town }
+import ./readings { group_names, rates }
 import ./steps { click_slowly, enter, open_budget }
 
 with test_tabs
@@ -25,14 +26,14 @@ test "a city is entered from nothing" {
   enter(tab, "New value: Farms", "150k")
   enter(tab, "Old exemption: Farms", "10k")
   enter(tab, "New exemption: Farms", "25k")
-  expect tab.texts(css(".rates dt + dd")) == ["8.000", "7.200", "10.000"]
+  expect rates(tab) == ["8.000", "7.200", "10.000"]
 
   enter(tab, "Cap: Farms", "10")
   expect tab.is_visible("The caps leave Your city $10,000 short.")
   enter(tab, "Last bill: Farms", "800")
   expect tab.is_visible("The caps leave Your city $120,000 short.")
   enter(tab, "Cap: Farms", "")
-  expect tab.texts(css(".rates dt + dd")) == ["8.000", "6.400", "10.000"]
+  expect rates(tab) == ["8.000", "6.400", "10.000"]
 }
 
 test "removing a group takes its mistake with it, and a double click removes only one" {
@@ -141,7 +142,7 @@ test "a name's field wraps, and is otherwise like the others" {
   tab.press("tab")
   tab.press("x")
   tab.press("tab")
-  expect tab.texts(css(".lane .group-name")) == ["Homes", "x", "Plant"]
+  expect group_names(tab) == ["Homes", "x", "Plant"]
 
   enter(tab, "Group: x", "")
   expect tab.texts(css(".field-error")) == ["Enter a name. Still using x."]
@@ -157,7 +158,7 @@ test "a name's field wraps, and is otherwise like the others" {
 test "a new group goes last, and a refused cap leaves it with none" {
   tab = open_budget(town())
   tab.click("Add a group")
-  expect tab.texts(css(".lane .group-name")) == ["Homes", "Shops", "Plant", "Group 4"]
+  expect group_names(tab) == ["Homes", "Shops", "Plant", "Group 4"]
   enter(tab, "Cap: Group 4", "-1")
   expect tab.texts(css(".field-error"))
     == ["Enter from 0% to 1,000%, or nothing for no cap. It still counts as blank."]

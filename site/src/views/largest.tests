@@ -1,6 +1,7 @@
 // The largest roll. `stet profile site/src/views/largest.tests` times its steps in Chromium.
 import test_tabs { BrowserTab, css, open_tab, wait }
 import ../fixtures { roll_of }
+import ./readings { headline, levy, rate, rates }
 import ./steps { choose_file, enter }
 
 with test_tabs
@@ -14,9 +15,9 @@ fn largest_roll() -> Text {
 }
 
 fn expect_figures(tab: BrowserTab) {
-  expect tab.texts(css(".rates dt + dd")) == ["11.813", "11.370", "14.250"]
-  expect tab.texts(css(".sums dd"))[0] == "$220,517,121.86"
-  expect tab.has_text(css(".answer h2"), " 32,781 of 50,000 bills rise")
+  expect rates(tab) == ["11.813", "11.370", "14.250"]
+  expect levy(tab) == "$220,517,121.86"
+  expect headline(tab).contains(" 32,781 of 50,000 bills rise")
   expect tab.texts(css(".lane .state")) == ["22,122 of 45,000 at their cap", "no cap"]
   expect tab.texts(css("#bills h3")) == ["Riverside homes: parcel 14557"]
   expect tab.texts(css("#bills .total .amount"))[1] == "$4,278.42"
@@ -33,10 +34,10 @@ test "50,000 parcels are billed one by one, climb, and survive a reload" {
   expect_figures(tab)
 
   enter(tab, "Cap: Offices", "5")
-  expect tab.texts(css(".chosen dt + dd")) != ["11.813"]
+  expect rate(tab) != "11.813"
   tab.click("Undo")
   enter(tab, "Minimum bill", "2,500")
-  expect tab.texts(css(".chosen dt + dd")) == ["11.739"]
+  expect rate(tab) == "11.739"
   expect tab.texts(css(".minimum")) == ["The minimum raises 3,137 bills by $737,553.65 in all."]
   tab.click("Undo")
   tab.set_frame_rate(4)

@@ -3,6 +3,7 @@ import test_tabs { css }
 import ../columns { Column }
 import ../fixtures { alder_falls_with, required_columns, roll_of, small_city }
 import ../roll_file
+import ./readings { group_names }
 import ./steps { enter, open_budget }
 
 with test_tabs
@@ -84,7 +85,7 @@ test "a loaded group can be renamed, capped and removed, beside a typed one" {
   tab.click("Add a group")
   enter(tab, "New value: Group 2", "100k")
   tab.reload()
-  expect tab.texts(css(".lane .group-name")) == ["Riverside homes", "Orchards", "Group 2"]
+  expect group_names(tab) == ["Riverside homes", "Orchards", "Group 2"]
   expect tab.texts(css(".lane .state")) == ["3 of 4 at their cap", "1 of 1 at their cap", "no cap"]
   expect tab.is_visible("levied $24,872.50")
 }

@@ -1,18 +1,15 @@
 import test_tabs { BrowserTab, css, open_tab, role, wait }
 import ../fixtures { required_columns, roll_of, roll_with_lots, small_roll }
+import ./readings { group_names, levy, rate, rates, says }
 import ./steps { choose_file, enter, open_roll }
 
 with test_tabs
 
-fn names(tab: BrowserTab) -> List<Text> { tab.texts(css(".lane .group-name")) }
-
-fn says(tab: BrowserTab, words: Str) -> Bool { tab.has_text(css(".answer hgroup"), words) }
-
 fn expect_small_roll(tab: BrowserTab) {
-  expect names(tab) == ["Riverside homes", "Shops", "Farms"]
-  expect names(tab).map(name => tab.value("Cap: {name}")) == ["8%", "20%", ""]
-  expect tab.texts(css(".rates dt + dd")) == ["13.067", "11.129", "14.250"]
-  expect tab.texts(css(".sums dd"))[0] == "$38,975.45"
+  expect group_names(tab) == ["Riverside homes", "Shops", "Farms"]
+  expect group_names(tab).map(name => tab.value("Cap: {name}")) == ["8%", "20%", ""]
+  expect rates(tab) == ["13.067", "11.129", "14.250"]
+  expect levy(tab) == "$38,975.45"
   expect says(tab, "yet 3 of 5 bills rise.") and says(tab, "1 property gets a first bill.")
   expect says(tab, "The rate is above the revenue-neutral rate of 11.129.")
   expect tab.texts(css("#burden .figure"))[..4]
@@ -29,7 +26,7 @@ test "a roll replaces the groups as one step of Undo, and survives a reload" {
   expect tab.is_visible("Loaded 6 parcels from roll.csv.") and tab.is_visible(farms_are_new)
 
   tab.click("Undo")
-  expect names(tab).size == 8 and tab.value("Revenue needed") == "$38,000"
+  expect group_names(tab).size == 8 and tab.value("Revenue needed") == "$38,000"
   expect not tab.is_visible(css(".loader [role=status]"))
   tab.click("Redo")
   expect_small_roll(tab)
@@ -64,13 +61,13 @@ test "the page names the columns that it ignored, with the load that it ignored 
 test "loading asks first, unless the budget is an unchanged example" {
   tab = open_tab("/")
   choose_file(tab, small_roll)
-  expect names(tab).size == 3 and not tab.is_visible(role(:dialog))
+  expect group_names(tab).size == 3 and not tab.is_visible(role(:dialog))
 
   own = tab.stored(:local, "budget")
   choose_file(tab, roll_of(1, n => "{n},Mills,1,1"))
   expect tab.is_visible(role(:dialog)) and tab.stored(:local, "budget") == own
   tab.click("Keep them")
-  expect names(tab).size == 3 and tab.stored(:local, "budget") == own
+  expect group_names(tab).size == 3 and tab.stored(:local, "budget") == own
 }
 
 test "a group is named as having no cap only while that's so" {
@@ -129,19 +126,19 @@ test "a refused entry goes with the group that a roll replaces, and the budget's
 test "a shortfall's cause comes from the parcels' bills" {
   tab = open_roll(small_roll)
   enter(tab, "Highest rate allowed", "12")
-  expect tab.texts(css(".chosen dt + dd")) == ["12.000"]
+  expect rate(tab) == "12.000"
   expect says(tab, "The ceiling leaves Alder Falls $2,672.59 short.")
   expect says(tab, "The target needs 13.067 per $1,000.")
 
   enter(tab, "Highest rate allowed", "")
   enter(tab, "Cap: Farms", "0")
   enter(tab, "Revenue needed", "50,000")
-  expect tab.texts(css(".chosen dt + dd")) == ["53.978"] and not tab.is_visible("Shortfall")
+  expect rate(tab) == "53.978" and not tab.is_visible("Shortfall")
 
   choose_file(tab, small_roll.lines().filter(row => not row.starts_with("R-3")).join("\n"))
   tab.click("Replace them")
   expect tab.value("Cap: Farms") == "0%" and not tab.is_visible(css("#unmatched"))
-  expect tab.texts(css(".chosen dt + dd")) == ["14.640"]
+  expect rate(tab) == "14.640"
   expect says(tab, "The caps leave Alder Falls $14,472.66 short.")
 }
 
@@ -184,5 +181,7 @@ test "any other refused file is given its reason, and changes nothing" {
   tab = open_tab("/")
   choose_file(tab, file)
   expect tab.has_text(css("#refused p"), reason) and tab.count(css("#refused li")) == rows
-  expect names(tab).size == 8 and tab.is_disabled("Undo") and tab.stored(:local, "budget") is none
+  expect group_names(tab).size == 8
+    and tab.is_disabled("Undo")
+    and tab.stored(:local, "budget") is none
 }

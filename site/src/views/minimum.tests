@@ -1,17 +1,12 @@
 // The figures with a minimum bill, as the owner gave them, and the field that sets it.
 import test_tabs { BrowserTab, css, open_tab }
 import ../fixtures { roll_with_lots }
+import ./readings { levy, rate, rates, says }
 import ./steps { choose_file, download, enter }
 
 with test_tabs
 
 const minimum = "Minimum bill"
-
-fn rate(tab: BrowserTab) -> Text { tab.texts(css(".chosen dt + dd"))[0] }
-
-fn levy(tab: BrowserTab) -> Text { tab.texts(css(".sums dd"))[0] }
-
-fn says(tab: BrowserTab, words: Str) -> Bool { tab.has_text(css(".answer hgroup"), words) }
 
 // Each line of a parcel's bill, with its title, its detail and its amount.
 fn receipt(tab: BrowserTab, number: Str) -> List<Text> {
@@ -47,7 +42,7 @@ fn add_typed_lots(tab: BrowserTab) {
 
 fn expect_lots(tab: BrowserTab) {
   expect tab.value(minimum) == "$50"
-  expect tab.texts(css(".rates dt + dd")) == ["11.943", "11.155", "14.250"]
+  expect rates(tab) == ["11.943", "11.155", "14.250"]
   expect levy(tab) == "$12,308.22" and tab.is_visible("levied $11,685.43")
   expect says(tab, " 4 of 5 bills rise.") and says(tab, "1 property gets a first bill.")
   expect tab.is_visible("The minimum raises 4 bills by $103.21 in all.")
@@ -146,7 +141,7 @@ test "a typed group pays the minimum too, and the caps aren't said to move it" {
   expect rate(tab) == "12.333" and levy(tab) == "$67,693,988.60" and not says(tab, "minimum")
 
   add_typed_lots(tab)
-  expect tab.texts(css(".rates dt + dd")) == ["12.315", "11.694", "14.250"]
+  expect rates(tab) == ["12.315", "11.694", "14.250"]
   expect levy(tab) == "$67,693,713.20"
   expect says(tab, "The minimum raises 900 bills by $32,805.00 in all.")
   expect tab.has_text(css("#burden hgroup"), "With no caps, the rate would be 11.371 ")

@@ -1,6 +1,7 @@
 import test_tabs { css }
 import ../fixtures { capped_town, town }
-import ./steps { enter, open_budget, percent_of }
+import ./readings { percent_of }
+import ./steps { enter, open_budget }
 
 with test_tabs
 

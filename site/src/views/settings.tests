@@ -1,14 +1,15 @@
 import test_tabs { css, wait }
 import ../fixtures { capped_town, town }
+import ./readings { headline, rates, sums }
 import ./steps { enter, open_budget }
 
 with test_tabs
 
 test "the answer shows the three rates, and how the levy meets the target" {
   tab = open_budget(town())
-  expect tab.texts(css(".answer h2")) == ["The rate falls 10.0%, yet 110 of 111 bills rise."]
-  expect tab.texts(css(".rates dt + dd")) == ["9.000", "8.027", "10.000"]
-  expect tab.texts(css(".sums dd")) == ["$257,400.00", "$244,530.00", "$244,530.00", "$0.00"]
+  expect headline(tab) == "The rate falls 10.0%, yet 110 of 111 bills rise."
+  expect rates(tab) == ["9.000", "8.027", "10.000"]
+  expect sums(tab) == ["$257,400.00", "$244,530.00", "$244,530.00", "$0.00"]
   expect tab.is_visible("levied $250,000")
   expect tab.is_visible("Last year’s levy would bring in $237,500.")
 }
@@ -18,21 +19,21 @@ test "each setting moves the rate" {
   enter(tab, "Expected collection", "100")
   enter(tab, "Revenue needed", "250k")
   expect tab.value("Revenue needed") == "$250,000"
-  expect tab.texts(css(".rates dt + dd")) == ["8.027", "8.027", "10.000"]
+  expect rates(tab) == ["8.027", "8.027", "10.000"]
 
   tab.type("Decimals", "1")
-  expect tab.texts(css(".rates dt + dd")) == ["8.1", "8.1", "10.0"]
-  expect tab.texts(css(".sums dd")) == ["$250,560.00", "$250,560.00", "$250,000.00", "$560.00"]
+  expect rates(tab) == ["8.1", "8.1", "10.0"]
+  expect sums(tab) == ["$250,560.00", "$250,560.00", "$250,000.00", "$560.00"]
 
   // Doubling last year's bills lifts the caps clear, which leaves $34.6 million to tax.
   enter(tab, "Last year’s rate", "20")
-  expect tab.texts(css(".rates dt + dd")) == ["7.3", "16.1", "20.0"]
+  expect rates(tab) == ["7.3", "16.1", "20.0"]
 }
 
 test "another unit quotes the same rates" {
   tab = open_budget(town())
   tab.type("Quote rates", "per $100")
-  expect tab.texts(css(".rates dt + dd")) == ["0.900", "0.803", "1.000"]
+  expect rates(tab) == ["0.900", "0.803", "1.000"]
   expect tab.value("Last year’s rate") == "1.000"
   enter(tab, "Last year’s rate", "2")
   expect tab.is_visible("levied $500,000")
@@ -44,10 +45,10 @@ test "the unit and the decimals are chosen apart" {
   tab.type("Quote rates", "per $100")
 
   // At 0.802631, bills of $4,815.786 and $12,842.096 round up to just the $61,000 that's needed.
-  expect tab.texts(css(".rates dt + dd")) == ["0.900000", "0.802631", "1.000000"]
+  expect rates(tab) == ["0.900000", "0.802631", "1.000000"]
   expect tab.is_visible("Dollars per $100 of taxable value.")
   tab.type("Decimals", "2")
-  expect tab.texts(css(".rates dt + dd")) == ["0.90", "0.81", "1.00"]
+  expect rates(tab) == ["0.90", "0.81", "1.00"]
 }
 
 test "a rate that's rounded far up isn't said to raise the same as another" {
@@ -55,7 +56,7 @@ test "a rate that's rounded far up isn't said to raise the same as another" {
   tab = open_budget(town())
   tab.type("Quote rates", "per $100")
   tab.type("Decimals", "0")
-  expect tab.texts(css(".rates dt + dd")) == ["1", "1", "1"]
+  expect rates(tab) == ["1", "1", "1"]
   expect tab.texts(css(".rates dd + dd"))[1..]
     == ["would levy $265,000, the least that reaches last year’s", "levied $250,000"]
   expect tab.has_text(css("#burden hgroup"), "the rate would be 1 and the levy $346,000.")
@@ -63,9 +64,9 @@ test "a rate that's rounded far up isn't said to raise the same as another" {
 
 test "a target that the caps put out of reach has its shortfall stated" {
   tab = open_budget(capped_town(300_000))
-  expect tab.texts(css(".answer h2")) == ["The caps leave Testbury $44,450 short."]
+  expect headline(tab) == "The caps leave Testbury $44,450 short."
   expect tab.texts(css(".sums dt")) == ["Levy", "Collected at 95%", "Needed", "Shortfall"]
-  expect tab.texts(css(".sums dd")) == ["$269,000.00", "$255,550.00", "$300,000.00", "$44,450.00"]
+  expect sums(tab) == ["$269,000.00", "$255,550.00", "$300,000.00", "$44,450.00"]
   tab.resize(1360, 900)
   expect tab.texts(css(".current-rate > *")) == ["12.500", "$44,450 short"]
   enter(tab, "Revenue needed", "255,550")
@@ -77,8 +78,8 @@ test "on a laptop's screen, the rate and its shortfall stay in view beside the g
   tab.resize(1280, 800)
   tab.click("Edit the groups")
   wait(1s)
-  rate = tab.bounding_box(css(".current-rate"))
-  expect 0.0 <= rate.y <= 800.0 - rate.height
+  box = tab.bounding_box(css(".current-rate"))
+  expect 0.0 <= box.y <= 800.0 - box.height
 }
 
 test "a mistake is explained and changes nothing, until it's mended or given up" {

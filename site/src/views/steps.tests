@@ -50,10 +50,3 @@ pub fn click_slowly(tab: BrowserTab, target: Str) {
   wait(100ms)
   tab.pointer_up()
 }
-
-// Where an element's own style puts it, or how large it makes it, to a tenth of a percent.
-pub fn percent_of(tab: BrowserTab, selector: Str, property: Str) -> F64? {
-  style = try tab.attribute(css(selector), "style")
-  rest = try style.cut_text("{property}: ").1
-  (try rest.cut('%').0.to_float()).round_to(1)
-}

@@ -5,13 +5,12 @@ import test_tabs { BrowserTab, css, open_tab, role, wait }
 import ../fixtures { roll_of, town }
 import ../rules/budget { Budget }
 import ../show
+import ./readings { rate }
 import ./steps { choose_file, click_slowly, enter, open_budget }
 
 with test_tabs
 
 const question = "Replace the budget that another tab saved?"
-
-fn rate(tab: BrowserTab) -> Text { tab.texts(css(".chosen dt + dd"))[0] }
 
 fn open_unkept_roll() -> BrowserTab {
   tab = open_tab("/")

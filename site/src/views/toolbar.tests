@@ -1,5 +1,6 @@
 import test_tabs { css, open_tab, role }
 import ../fixtures { town }
+import ./readings { headline }
 import ./steps { enter, open_budget }
 
 with test_tabs
@@ -11,7 +12,7 @@ test "opening an example and removing a group can be undone and redone" {
   tab.click("Start from")
   tab.click("Port Merrin")
   tab.click("Replace it")
-  expect tab.has_text(css(".answer h2"), "The caps leave Port Merrin")
+  expect headline(tab).contains("The caps leave Port Merrin")
   tab.click("Undo")
   tab.click("Undo")
   expect tab.is_visible("levied $250,000") and tab.is_disabled("Undo")
