@@ -2,15 +2,9 @@
 import test_tabs { BrowserTab, css, open_tab }
 import ../columns { Column }
 import ../entries { Setting }
-import ./steps { enter }
+import ./steps { enter, start_from }
 
 with test_tabs
-
-fn start_from(tab: BrowserTab, title: Str) {
-  tab.click("Start from")
-  tab.click(title)
-  if tab.is_visible("Replace it") { tab.click("Replace it") }
-}
 
 // Many of these hold the same figure in every example, so nothing else would clear them.
 fn refuse_entries(tab: BrowserTab) {
@@ -33,7 +27,7 @@ test "however another city comes up, it looks as it would after a reload" {
   way = each("Undo", "Redo", "Undo, to the same name", "Redo, after starting again", "another tab")
   if way == "Undo, to the same name" {
     enter(tab, "Expected collection", "90")
-    start_from(tab, "Alder Falls")
+    start_from(tab, "Alder Falls", answer: "Replace it")
   } else {
     start_from(tab, "Cedar Mesa")
   }

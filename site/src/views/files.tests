@@ -2,22 +2,11 @@
 import test_tabs { BrowserTab, css, open_tab, role }
 import ../fixtures { roll_with_lots }
 import ./readings { rate }
-import ./steps { choose_file, enter }
+import ./steps { choose_file, open_alder_falls, open_roll }
 
 with test_tabs
 
-fn open_alder_falls() -> BrowserTab {
-  tab = open_tab("/")
-  enter(tab, "Revenue needed", "12,000")
-  tab
-}
-
-fn load(file: Str) -> BrowserTab {
-  tab = open_alder_falls()
-  choose_file(tab, file)
-  tab.click("Replace them")
-  tab
-}
+const needing = "12,000"
 
 fn expect_lots(tab: BrowserTab) {
   expect tab.texts(css(".loader .loaded"))
@@ -26,7 +15,7 @@ fn expect_lots(tab: BrowserTab) {
 }
 
 fn expect_refused(file: Str, reason: Str, rows: List<Text> = []) {
-  tab = open_alder_falls()
+  tab = open_alder_falls(needing)
   before = tab.stored(:local, "budget")
   choose_file(tab, file)
   expect tab.texts(css("#refused p"))
@@ -50,7 +39,7 @@ test "a row with a comma too many is refused, though its last cell is blank" {
 }
 
 test "a comma in quotation marks is part of its amount" {
-  tab = load(roll_with_lots.replace("4000,4000", "\"4,000\",4000"))
+  tab = open_roll(roll_with_lots.replace("4000,4000", "\"4,000\",4000"), needing: needing)
   expect_lots(tab)
   tab.type("Find a parcel", "L-2")
   expect tab.texts(css("#finder .total .amount"))[1] == "$48.29"
@@ -67,7 +56,7 @@ test "a row can't leave off its blank last cells" {
 }
 
 test "a blank heading needs its cell in every row that isn't empty" {
-  expect_lots(load("{roll_with_lots.replace("\n", ",\n")},\n,,\n\n"))
+  expect_lots(open_roll("{roll_with_lots.replace("\n", ",\n")},\n,,\n\n", needing: needing))
 }
 
 test "so a comma at the end of the first row alone makes every other row bad" {
@@ -83,7 +72,7 @@ test "a heading is read however its words are spaced or wrapped" {
     ("New exemption", "New\u{a0}exemption"),
     ("New value", "\"New\nvalue\""),
   )
-  expect_lots(load(roll_with_lots.replace(heading, written)))
+  expect_lots(open_roll(roll_with_lots.replace(heading, written), needing: needing))
 }
 
 test "a heading that comes twice is refused, however it's spaced" {
@@ -92,7 +81,7 @@ test "a heading that comes twice is refused, however it's spaced" {
 }
 
 test "a heading with other words is still ignored, and named" {
-  tab = load(roll_with_lots.replace("New exemption", "New exemptions"))
+  tab = open_roll(roll_with_lots.replace("New exemption", "New exemptions"), needing: needing)
   expect tab.texts(css("#ignored")) == ["Ignored 2 columns: “Owner”, “New exemptions”."]
   expect rate(tab) == "7.088"
 }
@@ -105,7 +94,7 @@ fn parted_by(separator: Str) -> Text {
 }
 
 test "semicolons or tabs may part a roll whose owners have commas" {
-  expect_lots(load(parted_by(each(";", "\t"))))
+  expect_lots(open_roll(parted_by(each(";", "\t")), needing: needing))
 }
 
 test "and its bad rows are named, with no column said to be missing" {

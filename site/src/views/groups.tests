@@ -3,7 +3,7 @@ import ../entries { Setting }
 import ../examples { Example }
 import ../fixtures { town }
 import ./readings { group_names, rates }
-import ./steps { click_slowly, enter, open_budget }
+import ./steps { click_slowly, enter, open_budget, start_from }
 
 with test_tabs
 
@@ -55,8 +55,7 @@ test "a refused entry counts at Enter, once what stood in its way has been mende
 test "a refused entry doesn't follow the analyst into another city" {
   tab = open_tab("/")
   enter(tab, "Last bill: Riverside homes", "lots")
-  tab.click("Start from")
-  tab.click("Port Merrin")
+  start_from(tab, "Port Merrin")
   expect tab.value("Last bill: Waterfront homes") == "" and tab.count(css(".field-error")) == 0
 }
 
@@ -90,8 +89,7 @@ test "an example opens as it would afresh, whatever had been refused" {
   for column in Column.all[1..] { enter(tab, "{column.label}: Riverside homes", "lots") }
   expect tab.count(css(".field-error")) == 13
 
-  tab.click("Start from")
-  tab.click(example.title)
+  start_from(tab, example.title)
   expect tab.count(css(".field-error")) == 0
   for column in Column.all {
     first = examples.budget(example).roll.groups[0]

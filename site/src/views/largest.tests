@@ -2,7 +2,7 @@
 import test_tabs { BrowserTab, css, open_tab, wait }
 import ../fixtures { roll_of }
 import ./readings { headline, levy, rate, rates }
-import ./steps { choose_file, enter }
+import ./steps { enter, open_roll }
 
 with test_tabs
 
@@ -27,10 +27,7 @@ fn expect_figures(tab: BrowserTab) {
 
 test "50,000 parcels are billed one by one, climb, and survive a reload" {
   set_time_limit(180s)
-  tab = open_tab("/")
-  enter(tab, "Revenue needed", "215m")
-  choose_file(tab, largest_roll())
-  tab.click("Replace them")
+  tab = open_roll(largest_roll(), needing: "215m")
   expect_figures(tab)
 
   enter(tab, "Cap: Offices", "5")

@@ -1,7 +1,7 @@
 import test_tabs { BrowserTab, css, open_tab, role, wait }
 import ../fixtures { required_columns, roll_of, roll_with_lots, small_roll }
 import ./readings { group_names, levy, rate, rates, says }
-import ./steps { choose_file, enter, open_roll }
+import ./steps { choose_file, enter, load_roll, open_alder_falls, open_roll }
 
 with test_tabs
 
@@ -45,13 +45,11 @@ test "the page names the columns that it ignored, with the load that it ignored 
   expect tab.texts(css(".loader .loaded"))
     == ["Loaded 7 parcels from roll.csv. Ignored 1 column: “Owner”."]
 
-  choose_file(tab, roll_with_lots.replace("New exemption", "New exemptions"))
-  tab.click("Replace them")
+  load_roll(tab, roll_with_lots.replace("New exemption", "New exemptions"))
   both: Text = "Ignored 2 columns: “Owner”, “New exemptions”."
   expect tab.texts(css("#ignored")) == [both]
 
-  choose_file(tab, "{required_columns},Old exemption,New exemption,Last bill,\n1,Shops,1,1,,,,")
-  tab.click("Replace them")
+  load_roll(tab, "{required_columns},Old exemption,New exemption,Last bill,\n1,Shops,1,1,,,,")
   expect tab.texts(css(".loader .loaded")) == ["Loaded 1 parcel from roll.csv."]
 
   tab.click("Undo")
@@ -91,11 +89,9 @@ test "a roll reaches other tabs, and keeps what they entered while it was being 
 }
 
 test "the page says so if the browser can't keep a roll" {
-  tab = open_tab("/")
-  enter(tab, "Revenue needed", "38,000")
+  tab = open_alder_falls("38,000")
   tab.set_storage_full(true)
-  choose_file(tab, small_roll)
-  tab.click("Replace them")
+  load_roll(tab, small_roll)
   expect_small_roll(tab)
   expect tab.has_text(css("#unkept"), "This browser couldn’t keep the roll")
 
@@ -108,8 +104,7 @@ test "what came of a file is in view, though the report above it has grown" {
   tab = open_roll(small_roll)
   tab.resize(1280, 800)
   tab.click("Edit the groups")
-  choose_file(tab, roll_of(30, n => "{n},Ward {n},1,1"))
-  tab.click("Replace them")
+  load_roll(tab, roll_of(30, n => "{n},Ward {n},1,1"))
   wait(1s)
   notice = tab.bounding_box(css("#unmatched"))
   expect 0.0 <= notice.y <= 800.0 - notice.height
@@ -135,16 +130,14 @@ test "a shortfall's cause comes from the parcels' bills" {
   enter(tab, "Revenue needed", "50,000")
   expect rate(tab) == "53.978" and not tab.is_visible("Shortfall")
 
-  choose_file(tab, small_roll.lines().filter(row => not row.starts_with("R-3")).join("\n"))
-  tab.click("Replace them")
+  load_roll(tab, small_roll.lines().filter(row => not row.starts_with("R-3")).join("\n"))
   expect tab.value("Cap: Farms") == "0%" and not tab.is_visible(css("#unmatched"))
   expect rate(tab) == "14.640"
   expect says(tab, "The caps leave Alder Falls $14,472.66 short.")
 }
 
 test "a file with bad rows changes nothing, and can be loaded once it's mended" {
-  tab = open_tab("/")
-  enter(tab, "Revenue needed", "38,000")
+  tab = open_alder_falls("38,000")
   enter(tab, "City", "Newtown")
   tab.click("Undo")
   before = tab.stored(:local, "budget")
@@ -160,8 +153,7 @@ test "a file with bad rows changes nothing, and can be loaded once it's mended" 
   tab.click("Redo")
   expect tab.value("City") == "Newtown"
 
-  choose_file(tab, small_roll)
-  tab.click("Replace them")
+  load_roll(tab, small_roll)
   expect_small_roll(tab)
   expect not tab.is_visible(css("#refused"))
 }

@@ -2,7 +2,7 @@
 import test_tabs { BrowserTab, css, open_tab }
 import ../fixtures { roll_with_lots }
 import ./readings { levy, rate, rates, says }
-import ./steps { choose_file, download, enter }
+import ./steps { download, enter, load_roll, open_alder_falls, open_roll, start_from }
 
 with test_tabs
 
@@ -18,15 +18,8 @@ fn has_minimum(tab: BrowserTab, number: Str) -> Bool {
   receipt(tab, number).any(step => step.starts_with(minimum))
 }
 
-fn load_lots(tab: BrowserTab) {
-  enter(tab, "Revenue needed", "12,000")
-  choose_file(tab, roll_with_lots)
-  tab.click("Replace them")
-}
-
 fn open_lots() -> BrowserTab {
-  tab = open_tab("/")
-  load_lots(tab)
+  tab = open_roll(roll_with_lots, needing: "12,000")
   expect rate(tab) == "12.072"
   enter(tab, minimum, "$50")
   tab
@@ -56,9 +49,9 @@ test "a minimum lowers the rate, and survives a reload" {
 }
 
 test "loading a roll keeps the minimum" {
-  tab = open_tab("/")
+  tab = open_alder_falls("12,000")
   enter(tab, minimum, "50")
-  load_lots(tab)
+  load_roll(tab, roll_with_lots)
   expect_lots(tab)
 }
 
@@ -166,8 +159,6 @@ test "a minimum is refused, cleared and undone as other sums are, and an example
     expect rate(tab) == "12.315" and tab.value(minimum) == "$50"
   }
 
-  tab.click("Start from")
-  tab.click("Cedar Mesa")
-  tab.click("Replace it")
+  start_from(tab, "Cedar Mesa", answer: "Replace it")
   expect rate(tab) == "0.5052" and tab.value(minimum) == ""
 }

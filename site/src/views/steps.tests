@@ -1,3 +1,4 @@
+// What the page tests do on the page.
 import json
 import test_tabs { BrowserTab, css, open_tab, wait }
 import ../examples { Example }
@@ -17,17 +18,34 @@ pub fn enter(tab: BrowserTab, label: Str, text: Str) {
   tab.press("enter")
 }
 
+// `answer` is the button to press, if the page should ask before it replaces the budget.
+pub fn start_from(tab: BrowserTab, title: Str, answer: Text? = none) {
+  tab.click("Start from")
+  tab.click(title)
+  if answer is some(button) { tab.click(button) }
+}
+
 pub fn choose_file(tab: BrowserTab, bytes: [u8], name: Str = "roll.csv") {
   tab.add_file(name, "text/csv", bytes)
   tab.type(css("#loader input"), name)
 }
 
-// Alder Falls needs $38,000, and has had a roll loaded.
-pub fn open_roll(file: Str) -> BrowserTab {
-  tab = open_tab("/")
-  enter(tab, "Revenue needed", "38,000")
+// Chooses a good file, and agrees to replace the groups.
+pub fn load_roll(tab: BrowserTab, file: Str) {
   choose_file(tab, file)
   tab.click("Replace them")
+}
+
+pub fn open_alder_falls(needing: Str) -> BrowserTab {
+  tab = open_tab("/")
+  enter(tab, "Revenue needed", needing)
+  tab
+}
+
+// Alder Falls, with the roll in `file`.
+pub fn open_roll(file: Str, needing: Str = "38,000") -> BrowserTab {
+  tab = open_alder_falls(needing)
+  load_roll(tab, file)
   tab
 }
 

@@ -1,4 +1,4 @@
-// A tab whose work couldn't be saved, beside one that goes on saving.
+// Two tabs on one budget, whether or not their work can be saved.
 import json
 import random
 import test_tabs { BrowserTab, css, open_tab, role, wait }
@@ -6,11 +6,30 @@ import ../fixtures { roll_of, town }
 import ../rules/budget { Budget }
 import ../show
 import ./readings { rate }
-import ./steps { choose_file, click_slowly, enter, open_budget }
+import ./steps { choose_file, click_slowly, enter, open_budget, start_from }
 
 with test_tabs
 
 const question = "Replace the budget that another tab saved?"
+
+test "two tabs keep each other's entries, and can't undo them" {
+  first = open_budget(town())
+  second = open_tab("/")
+  first.type("City", "Newtown")
+  enter(second, "Expected collection", "90")
+  first.press_in("City", "enter")
+  expect first.is_visible("Collected at 90%")
+  expect second.value("City") == "Newtown" and second.is_disabled("Undo")
+}
+
+test "looking at an example in a second tab doesn't erase the first tab's city" {
+  first = open_budget(town())
+  second = open_tab("/")
+  start_from(second, "Port Merrin")
+  second.close()
+  first.reload()
+  expect first.value("City") == "Testbury"
+}
 
 fn open_unkept_roll() -> BrowserTab {
   tab = open_tab("/")
@@ -86,8 +105,7 @@ fn change(tab: BrowserTab, way: Way, turn: Int) {
     :add => tab.click("Add a group")
     :remove => tab.click(css("#groups tr:first-child button.icon"))
     :example => {
-      tab.click("Start from")
-      tab.click("Port Merrin")
+      start_from(tab, "Port Merrin")
       if tab.is_visible("Replace it") { tab.click("Replace it") }
     }
     :roll => {
