@@ -46,7 +46,7 @@ test "a budget that was saved before there were parcels opens with the same figu
   expect tab.value("Minimum bill") == ""
 }
 
-test "the largest roll is solved to the cent" {
+test "the largest levy is solved to the cent" {
   var budget = Budget { ..town(), target: max_amount, collection: 0.01 }
   budget.precision.places = 6
   budget.roll.groups = List.filled_by(50, id => group(id, "Ward {id}", 1, (max_amount, max_amount)))

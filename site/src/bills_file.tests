@@ -7,7 +7,7 @@ import ./examples
 
 fn rows_of(budget: Budget) -> List<List<Text>> { csv.rows(write(Report.of(budget)), ',')[1..] }
 
-test "the file has the model's bills, parcels first and in their file's order" (seed: u32) {
+test "the download has the model's bills, parcels first and in their file's order" (seed: u32) {
   var budget = drawn_roll(seed)
   budget.roll.groups = budget.roll.groups.reversed()
   rate = budget.solve().rate.units
@@ -29,7 +29,7 @@ test "any budget's bills add up to its levy in both years" (budget: Budget) {
   expect rows.sum(row => Usd.read(row[3]) else never) == report.levy
 }
 
-test "typed groups are rows of totals, in their order" {
+test "typed groups are downloaded as rows of totals, in their order" {
   budget = examples.budget(:falling_rate)
   rows = rows_of(budget)
   expect rows.map(row => row[1]) == budget.roll.groups.map(group => group.name)
@@ -37,7 +37,7 @@ test "typed groups are rows of totals, in their order" {
   expect rows.sum(row => Usd.read(row[3]) else never) == 67_693_988.60
 }
 
-test "text comes out as it went in" {
+test "a parcel's number and its group's name are downloaded as they were loaded" {
   text: Text =
     each("007", "1E5", "12-3", "Seniors’ “homes”", "a, b", "6\" pipe", "two\nlines", "a=b")
   cell = "\"{text.replace("\"", "\"\"")}\""
@@ -45,7 +45,7 @@ test "text comes out as it went in" {
     == [text, text]
 }
 
-test "unless it could run as a formula" {
+test "a number or a name that could run as a formula is marked in the download" {
   text: Text = each("=1+1", "+1+1", "-1-1", "@SUM(A1)", "=HYPERLINK(A1)")
   marked: Text = "'{text}"
   expect rows_of(alder_falls_with(1, "{required_columns}\n{text},{text},1,1"))[0][..2]

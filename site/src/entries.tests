@@ -74,6 +74,6 @@ test "a saved budget reads back the same" (budget: Budget) {
   expect json.try_decode<Budget>(json.encode(budget)) == budget
 }
 
-test "and so does a saved roll" (seed: u32) {
+test "a saved budget with a roll reads back the same" (seed: u32) {
   expect json.try_decode<Budget>(json.encode(drawn_roll(seed))) == drawn_roll(seed)
 }

@@ -26,7 +26,7 @@ fn refusal_of(bytes: [u8]) -> List<Text> {
   []
 }
 
-test "the groups come in order of first appearance, each with its own parcels" {
+test "a roll's groups come in order of first appearance, each with its own parcels" {
   groups = groups_in(small_roll)
   expect numbers(groups) == ["Riverside homes: 007 7 R-3 R-4", "Shops: S-1", "Farms: F-1"]
   expect parcels_of(groups[0])[2..] == [
@@ -204,7 +204,7 @@ test "a file's answer doesn't depend on the spaces between its headings' words" 
   if refusal_of(plain).is_empty() { expect read(sheet.file()) == read(plain) }
 }
 
-test "but the spaces within a parcel's number or a group's name count" {
+test "the spaces within a parcel's number or a group's name count" {
   space = each("  ", "\u{a0}", "\t")
   expect numbers(groups_in("{required_columns}\nA 1,B C,1,1\nA{space}1,B{space}C,1,1"))
     == ["B C: A 1", "B{space}C: A{space}1"]
@@ -219,7 +219,7 @@ test "whatever parts a file, and whatever its rows hold, it's judged by its own 
   sheet.expect_read(sheet.file().replace("\r\n", ["\r\n", "\n", "\r"][rng.below(3)]), faults)
 }
 
-test "and the only columns that it's said to lack are those that it does" (seed: u32) {
+test "whatever parts a file, it's only said to lack the columns that it does" (seed: u32) {
   var rng = random.new(seed)
   var sheet = drawn_sheet(edit rng)
   var required = Heading.all.filter(it => it.is_required)

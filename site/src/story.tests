@@ -139,7 +139,7 @@ test "a ceiling that costs nothing leaves a shortfall's story as it was" {
   expect reasoning(report) == reasoning(Report.of(budget))
 }
 
-test "so does one whose cost is lost in collection, and the caps are still met where it says" {
+test "a ceiling whose cost is lost in collection isn't blamed, and the caps are met as stated" {
   // The last step would levy $1.60 more, and it takes $100 to bring in a cent.
   var budget = Budget { ..capped_town(30), collection: 0.01, ceiling: 12.5 }
   budget.roll.groups[2].typical.billed = 20_001.60
@@ -252,14 +252,14 @@ test "the rule of thumb owns up to a last bill that breaks it" {
   expect break_even(Report.of(town()))?.contains("leaves out") == false
 }
 
-test "even if that bill isn't its group's sample" {
+test "the rule of thumb owns up to an entered last bill that isn't its group's sample" {
   file = "{required_columns},Last bill\n1,A,100k,200k,\n2,A,100k,300k,{each("5", "")}"
   report = Report.of(alder_falls_with(100, file))
   expect report.lines[0].sample.number == "1"
   expect break_even(report)?.contains("leaves out") == file.ends_with("5")
 }
 
-test "it owns up to the minimum too, if that asks more of anyone than the rate" {
+test "the rule of thumb owns up to the minimum, if that asks more of anyone than the rate" {
   // At 9 mills the homes' tax is $2,430.
   expect break_even(with_minimum(town(), 2430)) == break_even(Report.of(town()))
   expect break_even(with_minimum(town(), 2430.01))?.ends_with(" That leaves out the minimum bill.")

@@ -25,7 +25,7 @@ test "caps that put the target out of reach leave a shortfall" {
   expect capped_town(300_000).solve() == Answer { rate: 12.5, shortfall: 44_450 }
 }
 
-test "nothing to raise, and nothing to tax" {
+test "the rate is zero if there's nothing to raise, or nothing to tax" {
   expect Budget { ..town(), target: 0 }.solve() == Answer { rate: 0, shortfall: 0 }
   empty = Budget { ..town(), roll: Roll { last_rate: 10, groups: [] } }
   expect empty.solve() == Answer { rate: 0, shortfall: 244_530 }

@@ -2,7 +2,7 @@ import ../drawn { drawn_city, drawn_roll }
 import ../fixtures { capped_town, town }
 import ../model { plain_raises, plain_report, plain_tally }
 
-test "the town's totals" {
+test "the town's totals are those that were worked out by hand" {
   report = Report.of(town())
   expect report.lines.map(line => line.last_total) == [180_000, 50_000, 20_000]
   expect report.lines.map(line => line.total) == [189_000, 54_000, 14_400]
@@ -43,14 +43,14 @@ test "a likely city's report is what trying the rates in turn finds" (seed: u32)
   expect Report.of(budget) == plain_report(budget)
 }
 
-test "so is that of a likely roll, and its counts are of its parcels" (seed: u32) {
+test "a likely roll's report is the model's, and its counts are of its parcels" (seed: u32) {
   report = Report.of(drawn_roll(seed))
   expect report == plain_report(report.budget)
   expect report.tally() == plain_tally(report.budget, report.answer.rate.units)
   expect report.raises() == plain_raises(report.budget, report.answer.rate.units)
 }
 
-test "so is the report of any budget that the page accepts" (budget: Budget) {
+test "the report of any budget that the page accepts is the model's" (budget: Budget) {
   report = Report.of(budget)
   expect report == plain_report(budget)
   expect report.raises() == plain_raises(budget, report.answer.rate.units)

@@ -66,7 +66,7 @@ test "when the caps leave a shortfall, the rate without them only matches the an
   expect rate(tab) == "15.39" and not tab.is_visible("Shortfall")
 }
 
-test "and likewise when the ceiling does" {
+test "when the ceiling leaves a shortfall, the rate without caps only matches the answer's levy" {
   tab = open_example(:falling_rate)
   expect comparison(tab)
     == "With no caps, the rate would be 11.378 and the levy $67,694,548.80. {last_column}, which "

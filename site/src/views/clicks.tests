@@ -52,7 +52,7 @@ test "any control does the same straight after an entry as it does after Enter" 
   expect_as_after_enter(1280, "Revenue needed", "500b", control)
 }
 
-test "and after one that's refused, whose reason moves the rest of the page" {
+test "a control works straight after a refused entry, whose reason moves the rest of the page" {
   set_time_limit(180s)
   (width, control) = each(
     (1280, "Edit the groups"),
@@ -63,7 +63,7 @@ test "and after one that's refused, whose reason moves the rest of the page" {
   expect_as_after_enter(width, "Revenue needed", "lots", control)
 }
 
-test "a tap works straight after an entry too" {
+test "a tap works straight after an entry" {
   tab = open_tab("/")
   tab.type("Revenue needed", "500b")
   tab.tap("Climb from zero")

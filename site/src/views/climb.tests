@@ -139,7 +139,7 @@ test "the slider returns to the answer when the budget changes" {
 // The chart runs to 10.801 mills, which collects $252,967.52, and its top is 8% above that. So 7
 // mills is 64.81% of the way across, where the plant's $10,640 is 3.89% of the way up, and
 // everyone's $230,090 is 84.22%.
-test "the drawing is to scale" {
+test "the chart is drawn to scale" {
   tab = open_budget(town())
   expect tab.attribute(css(".plot g:last-child polygon:not(.capped)"), "points")
       ?.starts_with("0.00,100.00 64.81,96.11 ")

@@ -164,31 +164,33 @@ test "the page shows the model's figures for a likely city" {
   expect_figures(drawn_city(u32(each(0..12))))
 }
 
-test "and for a likely roll" { expect_figures(drawn_roll(u32(each(0..8)))) }
+test "the page shows the model's figures for a likely roll" {
+  expect_figures(drawn_roll(u32(each(0..8))))
+}
 
-test "and for a shortfall of a cent, with a cap that's never met and no neutral rate" {
+test "the page shows the model's figures when a cent short, with an unmet cap and no neutral rate" {
   var budget = capped_town(76_000.01)
   budget.roll.groups[0].typical.now.exemption = 300_000
   expect_figures(budget)
 }
 
-test "and for a ceiling that's the only cause of a shortfall, or one of two" {
+test "the page shows the model's figures when a ceiling causes all of a shortfall, or part" {
   expect_figures(Budget { ..capped_town(each(250_000, 300_000)), ceiling: 8.0005 })
 }
 
-test "and for a minimum that one cap takes all of, and another a part" {
+test "the page shows the model's figures when one cap takes all of a minimum, and another a part" {
   var budget = Budget { ..town(), target: 251_750 }
   budget.roll.minimum = 7000
   expect_figures(budget)
 }
 
-test "and for a reason that's worth a cent" {
+test "the page shows the model's figures for a reason that's worth a cent" {
   var budget = town()
   budget.roll.groups[0].typical.billed = 1799.99
   expect_figures(budget)
 }
 
-test "and for sums that JavaScript's own numbers can't hold to the cent" {
+test "the page shows the model's figures for sums too large for JavaScript's own numbers" {
   set_time_limit(120s)
   var budget = Budget { ..town(), target: max_amount - 0.01, collection: 0.07 }
   budget.precision.places = 6

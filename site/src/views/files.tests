@@ -59,7 +59,7 @@ test "a blank heading needs its cell in every row that isn't empty" {
   expect_lots(open_roll("{roll_with_lots.replace("\n", ",\n")},\n,,\n\n", needing: needing))
 }
 
-test "so a comma at the end of the first row alone makes every other row bad" {
+test "a comma at the end of the first row alone makes every other row bad" {
   file = roll_with_lots.replace("New exemption", "New exemption,")
   rows = List.filled_by(7, i => short_row(i + 2, 7, headings: 8))
   expect_refused(file, "It has 7 bad rows.", rows: rows)
@@ -80,7 +80,7 @@ test "a heading that comes twice is refused, however it's spaced" {
   expect_refused(file, "It has 2 columns named New exemption.")
 }
 
-test "a heading with other words is still ignored, and named" {
+test "a heading that's a letter off is ignored, and named" {
   tab = open_roll(roll_with_lots.replace("New exemption", "New exemptions"), needing: needing)
   expect tab.texts(css("#ignored")) == ["Ignored 2 columns: “Owner”, “New exemptions”."]
   expect rate(tab) == "7.088"
@@ -97,7 +97,7 @@ test "semicolons or tabs may part a roll whose owners have commas" {
   expect_lots(open_roll(parted_by(each(";", "\t")), needing: needing))
 }
 
-test "and its bad rows are named, with no column said to be missing" {
+test "a file of semicolons or tabs has its bad rows named, and no column said to be missing" {
   (separator, name) = each((";", "semicolon"), ("\t", "tab"))
   file = parted_by(separator).replace("Cho, J", "Cho, J{separator} Kim")
   expect_refused(file, "It has 2 bad rows.", rows: [4, 5].map(it => long_row(it, separator: name)))

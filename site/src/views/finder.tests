@@ -27,7 +27,7 @@ test "a parcel is found by just its number, with its group, its bill and the rea
   expect found(tab) == ["There’s no parcel {missing}."]
 }
 
-test "it follows the budget, and not the slider" {
+test "a parcel that's found follows the budget, and not the slider" {
   tab = open_roll(small_roll)
   tab.type("Find a parcel", "R-3")
   tab.type("Try a rate", "8550")
@@ -47,11 +47,11 @@ test "it follows the budget, and not the slider" {
   expect found(tab).last() == "$14,843.95"
 }
 
-test "there's nothing to find in typed groups" {
+test "Find a parcel isn't offered while every group is typed" {
   expect not open_tab("/").is_visible("Find a parcel")
 }
 
-test "what was found is printed, and an empty search isn't" {
+test "a parcel that was found is printed, and an empty search isn't" {
   tab = open_budget(small_city())
   number = each("007", "07", "")
   tab.type("Find a parcel", number)

@@ -162,7 +162,7 @@ test "a new group goes last, and a refused cap leaves it with none" {
     == ["Enter from 0% to 1,000%, or nothing for no cap. It still counts as blank."]
 }
 
-test "a full roll takes another group only when one is removed" {
+test "a budget with 50 groups takes another only when one is removed" {
   var budget = town()
   budget.roll.groups = List.filled_by(max_groups, id => Group { id, name: "Ward {id}" })
   tab = open_budget(budget)

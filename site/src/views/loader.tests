@@ -35,7 +35,7 @@ test "a roll replaces the groups as one step of Undo, and survives a reload" {
   expect_small_roll(tab)
 }
 
-test "the page lists the columns" {
+test "the page lists a roll's required and optional columns" {
   expect open_tab("/").texts(css("#loader b"))
     == ["Parcel, Group, Old value, New value", "Old exemption, New exemption, Last bill"]
 }
@@ -158,7 +158,7 @@ test "a file with bad rows changes nothing, and can be loaded once it's mended" 
   expect not tab.is_visible(css("#refused"))
 }
 
-test "any other refused file is given its reason, and changes nothing" {
+test "each kind of refused file is given its reason, and changes nothing" {
   set_time_limit(120s)
   (file, reason, rows): (List<u8>, Text, Int) = match each(0..7) {
     0 => (small_roll.replace("New value", "Value").bytes, "It has no New value column.", 0)

@@ -128,7 +128,7 @@ test "the minimums are collected at a rate of zero, and may be enough" {
   expect rate(tab) == "0.064" and not says(tab, "alone")
 }
 
-test "a typed group pays the minimum too, and the caps aren't said to move it" {
+test "a typed group pays the minimum, and the caps aren't said to move it" {
   tab = open_tab("/")
   enter(tab, minimum, "50")
   expect rate(tab) == "12.333" and levy(tab) == "$67,693,988.60" and not says(tab, "minimum")

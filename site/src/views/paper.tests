@@ -57,7 +57,7 @@ test "a ceiling is printed with the other entries" {
   expect tab.texts(css("aside .printed"))[4] == "8.0005"
 }
 
-test "so is a minimum bill" {
+test "a minimum bill is printed with the other entries" {
   tab = open_budget(town())
   enter(tab, "Minimum bill", "50")
   put_on_paper(tab)

@@ -78,7 +78,7 @@ test "a tab whose roll is too large to keep asks before it replaces another tab'
   }
 }
 
-test "with no change in another tab, its Undo asks nothing" {
+test "a tab whose roll is too large to keep can Undo unasked, if no other tab has made a change" {
   set_time_limit(180s)
   first = open_unkept_roll()
   _ = open_tab("/")
@@ -213,7 +213,7 @@ test "whatever two tabs do, and whichever saves fail, neither loses work without
   }
 }
 
-test "a tab that didn't hear of another's save asks too" {
+test "a tab that didn't hear of another's save asks before it replaces that budget" {
   tab = open_budget(town())
   enter(tab, "Revenue needed", "300k")
   other = json.encode(Budget { ..town(), name: "Elm City" })

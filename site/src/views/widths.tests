@@ -57,7 +57,7 @@ const longest_names: List<Text> = [
 
 // Each group has the most properties, unless they're dear. The table of totals is laid out one way
 // for a levy of under a billion dollars, and another for a larger one.
-test "so can any name of 40 characters, any count and any total" {
+test "any name of 40 characters, any count and any total can be read in full" {
   set_time_limit(120s)
   var budget = Budget { ..town(), target: max_amount, collection: 1 }
   size = each("just under a billion", "most", "dearest", "largest")
@@ -84,7 +84,7 @@ test "so can any name of 40 characters, any count and any total" {
   expect_phone_fits(tab)
 }
 
-test "so can every column of the groups, however long its amounts are" {
+test "every column of the groups can be read in full, however long its amounts are" {
   set_time_limit(120s)
   (value, exemption): (Usd, Usd) = each(
     (9_000_000_000, 0),
@@ -105,7 +105,7 @@ test "so can every column of the groups, however long its amounts are" {
   expect_no_overflow(tab)
 }
 
-test "and a loaded group's totals, parcel numbers and count of capped parcels" {
+test "a loaded group's totals, parcel numbers and count of capped parcels can be read in full" {
   set_time_limit(120s)
   (name, number) = (longest_names[1], "W".repeat(40))
   most = each("99999999.99", "4999999999999.99")
