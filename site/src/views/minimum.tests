@@ -1,21 +1,15 @@
 // The figures with a minimum bill, as the owner gave them, and the field that sets it.
 import test_tabs { BrowserTab, css, open_tab }
 import ../fixtures { roll_with_lots }
-import ./readings { levy, rate, rates, says }
+import ./readings { levy, parcel_receipt, rate, rates, says }
 import ./steps { download, enter, load_roll, open_alder_falls, open_roll, start_from }
 
 with test_tabs
 
 const minimum = "Minimum bill"
 
-// Each line of a parcel's bill, with its title, its detail and its amount.
-fn receipt(tab: BrowserTab, number: Str) -> List<Text> {
-  tab.type("Find a parcel", number)
-  tab.texts(css("#finder .step")).map(step => step.words().list().join(" "))
-}
-
 fn has_minimum(tab: BrowserTab, number: Str) -> Bool {
-  receipt(tab, number).any(step => step.starts_with(minimum))
+  parcel_receipt(tab, number).any(step => step.starts_with(minimum))
 }
 
 fn open_lots() -> BrowserTab {
@@ -57,14 +51,14 @@ test "loading a roll keeps the minimum" {
 
 test "the minimum is a reason on the bills that it raises, and is in the download" {
   tab = open_lots()
-  expect receipt(tab, "L-1") == [
+  expect parcel_receipt(tab, "L-1") == [
     "Last year on $1,000 taxable $14.25",
     "Revaluation $1,000 → $1,500 +$7.13",
     "New rate 14.250 → 11.943 −$3.47",
     "Minimum bill at least $50 +$32.09",
     "This year on $1,500 taxable $50.00",
   ]
-  expect receipt(tab, "L-3").has("Minimum bill $50, limited to the taxable value +$29.64")
+  expect parcel_receipt(tab, "L-3").has("Minimum bill $50, limited to the taxable value +$29.64")
   expect not has_minimum(tab, "S-1") and not has_minimum(tab, "C-1")
   expect download(tab) == [
     "Parcel,Group,Last bill,Bill,Held back by cap",
@@ -84,7 +78,7 @@ test "a cap holds a bill under the minimum, and the rate makes up for it" {
   tab = open_lots()
   enter(tab, "Cap: Vacant lots", "8")
   expect rate(tab) == "12.024" and levy(tab) == "$12,308.06"
-  expect receipt(tab, "L-1")[3..] == [
+  expect parcel_receipt(tab, "L-1")[3..] == [
     "Minimum bill at least $50 +$31.96",
     "Cap a rise of at most 8% −$34.61",
     "This year on $1,500 taxable $15.39",

@@ -24,6 +24,16 @@ pub fn levy(tab: BrowserTab) -> Text { sums(tab)[0] }
 
 pub fn group_names(tab: BrowserTab) -> List<Text> { tab.texts(css(".lane .group-name")) }
 
+// Each line of the bill that's explained in a section, with its title, its detail and its amount.
+pub fn receipt(tab: BrowserTab, section: Str) -> List<Text> {
+  tab.texts(css("{section} .step")).map(line => line.words().list().join(" "))
+}
+
+pub fn parcel_receipt(tab: BrowserTab, number: Str) -> List<Text> {
+  tab.type("Find a parcel", number)
+  receipt(tab, "#finder")
+}
+
 // Where an element's own style puts it, or how large it makes it, to a tenth of a percent.
 pub fn percent_of(tab: BrowserTab, selector: Str, property: Str) -> F64? {
   style = try tab.attribute(css(selector), "style")
