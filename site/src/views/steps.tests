@@ -4,12 +4,14 @@ import test_tabs { BrowserTab, css, open_tab, wait }
 import ../examples { Example }
 import ../rules/budget { Budget }
 
-pub fn open_budget(budget: Budget) -> BrowserTab {
+pub fn open_saved(text: Str) -> BrowserTab {
   tab = open_tab("/")
-  tab.store(:local, "budget", json.encode(budget))
+  tab.store(:local, "budget", text)
   tab.reload()
   tab
 }
+
+pub fn open_budget(budget: Budget) -> BrowserTab { open_saved(json.encode(budget)) }
 
 pub fn open_example(example: Example) -> BrowserTab { open_budget(examples.budget(example)) }
 
