@@ -4,7 +4,7 @@ import ./examples { group }
 import ./fixtures { town }
 import ./rules/amounts { max_amount }
 import ./rules/budget { Budget }
-import ./rules/roll { Roll }
+import ./rules/tax_base { TaxBase }
 import ./views/readings { levy, rates, sums }
 import ./views/steps { enter, open_budget, open_saved }
 
@@ -68,13 +68,13 @@ test "a saved group that totals over $5 trillion isn't opened, whether it's type
 test "the largest levy is solved to the cent" {
   var budget = Budget { ..town(), target: max_amount, collection: 0.01 }
   budget.precision.places = 6
-  budget.roll.groups = List.filled_by(50, id => group(id, "Ward {id}", 1, (max_amount, max_amount)))
+  budget.base.groups = List.filled_by(50, id => group(id, "Ward {id}", 1, (max_amount, max_amount)))
   expect sums(open_budget(budget))[..2] == ["$250,000,000,000,000.00", "$25,000,000,000.00"]
 }
 
 test "a budget of zeros still draws every section" {
-  roll = Roll { last_rate: 0, groups: [group(0, "Marsh", 1, (0, 0), cap: 0)] }
-  tab = open_budget(Budget { ..town(), target: 0, roll })
+  base = TaxBase { last_rate: 0, groups: [group(0, "Marsh", 1, (0, 0), cap: 0)] }
+  tab = open_budget(Budget { ..town(), target: 0, base })
   expect tab.count(css("main > section")) == 5 and tab.texts(css(".lane .due")) == ["$0.00"]
 }
 

@@ -6,7 +6,7 @@ import ./rules/report { Report }
 pub fn write(report: Report) -> Text {
   var out = csv.Writer.for_people(',')
   out.write_row(["Parcel", "Group", "Last bill", "Bill", "Held back by cap"])
-  for it in charges(report.budget.roll, report.answer.rate) {
+  for it in charges(report.budget.base, report.answer.rate) {
     out.write_row([
       it.parcel?.number else "",
       it.name,

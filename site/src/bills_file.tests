@@ -9,11 +9,11 @@ fn rows_of(budget: Budget) -> List<List<Text>> { csv.rows(write(Report.of(budget
 
 test "the download has the model's bills, parcels first and in their file's order" (seed: u32) {
   var budget = drawn_roll(seed)
-  budget.roll.groups = budget.roll.groups.reversed()
+  budget.base.groups = budget.base.groups.reversed()
   rate = budget.solve().rate.units
   var expected = List<List<Text>>()
   for row in List.filled_by(20, i => i + 1) + [0] {
-    for group in budget.roll.groups {
+    for group in budget.base.groups {
       for payer in plain_payers(group) {
         if payer.row == row { expected.push(plain_charge(budget, group, payer, rate)) }
       }
@@ -32,7 +32,7 @@ test "any budget's bills add up to its levy in both years" (budget: Budget) {
 test "typed groups are downloaded as rows of totals, in their order" {
   budget = examples.budget(:falling_rate)
   rows = rows_of(budget)
-  expect rows.map(row => row[1]) == budget.roll.groups.map(group => group.name)
+  expect rows.map(row => row[1]) == budget.base.groups.map(group => group.name)
   expect rows[0].join(",") == ",Riverside homes,6327000.00,6833160.00,2342592.00"
   expect rows.sum(row => Usd.read(row[3]) else never) == 67_693_988.60
 }

@@ -19,11 +19,11 @@ pub data Chart { right: Rate, top: F64 }
 pub fn Chart.of(report: Report) -> Chart {
   // The chart has some width, and reaches each of the three rates that the page compares.
   claim result.right > 0
-  claim result.right >= report.answer.rate and result.right >= report.budget.roll.last_rate
+  claim result.right >= report.answer.rate and result.right >= report.budget.base.last_rate
   claim if report.neutral_rate is some(rate) { result.right >= rate }
 
   budget = report.budget
-  marked = max(max(report.answer.rate, budget.roll.last_rate), report.neutral_rate else 0)
+  marked = max(max(report.answer.rate, budget.base.last_rate), report.neutral_rate else 0)
 
   // A distant cap is left off, since it would squeeze all that matters into a corner.
   last_cap = report.lines.filter_map(line => line.cap_rate).filter(rate => rate <= marked * 2).max()
@@ -41,14 +41,14 @@ pub fn Chart.y(self, revenue: F64) -> F64 { revenue * 100.0 / @top }
 // The first group is on top, so that the layers are in the same order as the lists of groups.
 pub fn Chart.bands(self, report: Report) -> List<Band> {
   // A typed group's edges bend only where some group's tax passes the minimum or meets its cap.
-  roll = report.budget.roll
+  base = report.budget.base
   bends = report.lines.filter_map(line => line.cap_rate)
-    + roll.groups.filter_map(group => end_of_minimum(group, roll.minimum))
+    + base.groups.filter_map(group => end_of_minimum(group, base.minimum))
   var rates = bends.filter(rate => rate <= @right)
   rates.extend([0, @right])
 
   // Parcels meet their caps one by one, so their curve is followed in short pieces.
-  if roll.has_parcels() {
+  if base.has_parcels() {
     rates.push(report.answer.rate)
     for i in 1..curve_pieces { rates.push(Mills.units(@right.units * i / curve_pieces)) }
   }
@@ -58,7 +58,7 @@ pub fn Chart.bands(self, report: Report) -> List<Band> {
   paid_share = F64(report.budget.collection) / 100.0
   var floor = rates.map(rate => Point { x: @x(rate), y: 0.0 }), bands = List<Band>()
   for line in reverse report.lines {
-    curve = Curve.of(line.group, roll.last_rate, roll.minimum)
+    curve = Curve.of(line.group, base.last_rate, base.minimum)
     var ceiling = floor
     for i, rate in rates { ceiling[i].y += @y(F64(curve.total(rate)) * paid_share) }
 

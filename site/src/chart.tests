@@ -7,7 +7,7 @@ test "the layers stack up to the revenue at each corner, and stay on the chart" 
   report = Report.of(drawn_city(seed))
   chart = Chart.of(report)
   bands = chart.bands(report)
-  expect bands.map(band => band.group) == report.budget.roll.groups
+  expect bands.map(band => band.group) == report.budget.base.groups
   expect chart.y(F64(report.budget.target)) < 100.0
 
   points = bands.flat_map(band => band.rising + band.capped)
@@ -46,8 +46,8 @@ test "a roll's layers follow its revenue in short pieces, through the answer" (s
 test "a typed group's layer is level while it pays the minimum" {
   // The shops' tax passes $3,000 at 5 mills, and the plant's at 1.875.
   var budget = town()
-  budget.roll.minimum = 3000
-  budget.roll.groups = budget.roll.groups[1..]
+  budget.base.minimum = 3000
+  budget.base.groups = budget.base.groups[1..]
   budget.target = 65_000
   report = Report.of(budget)
   chart = Chart.of(report)
@@ -68,7 +68,7 @@ test "between its corners, a typed city's top edge is still its revenue" (seed: 
   edge = points.filter(point => points.all(it => it.x != point.x or it.y <= point.y))
 
   // A bill may be a cent off the line at each end by rounding, and a cap's corner by one step.
-  slack = chart.y(0.02 * F64(budget.roll.groups.sum(group => group.count) + 1))
+  slack = chart.y(0.02 * F64(budget.base.groups.sum(group => group.count) + 1))
   for rate in List.filled_by(17, i => Mills.units(chart.right.units * i / 16)) {
     x = chart.x(rate)
     left = edge.filter(it => it.x <= x).max_by(it => it.x) else never
@@ -88,7 +88,7 @@ test "the layers reach the right edge, even where 100 times it doesn't divide ba
 // $600,000, so a cap of 140% is met at 20 mills.
 fn with_shops_cap(cap: Cap) -> Budget {
   var budget = town()
-  budget.roll.groups[1].typical.cap = cap
+  budget.base.groups[1].typical.cap = cap
   budget
 }
 

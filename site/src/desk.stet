@@ -7,9 +7,9 @@ import ./entries { Entry }
 import ./examples { Example }
 import ./roll_file { Contents, Refusal }
 import ./rules/budget { Budget, Precision }
-import ./rules/group { Group, GroupId }
+import ./rules/group { Group, GroupId, Groups }
 import ./rules/report { Report }
-import ./rules/roll { Groups, Roll }
+import ./rules/tax_base { TaxBase }
 
 // A roll that this tab loaded. `ignored` has the headings of the columns that weren't read, and
 // `unmatched` its groups whose names were new.
@@ -74,17 +74,17 @@ action offer(changed: Budget) {
 
 // Returns the new group's id, or none if it wasn't added.
 pub fn add_group() -> GroupId? {
-  id = try @budget.roll.free_id()
-  is_added = await set_groups(@budget.roll.groups + [Group { id, name: "Group {id + 1}" }])
+  id = try @budget.base.free_id()
+  is_added = await set_groups(@budget.base.groups + [Group { id, name: "Group {id + 1}" }])
   if is_added { id } else { none }
 }
 
 pub fn remove_group(id: GroupId) {
-  _ = await set_groups(@budget.roll.groups.filter(it => it.id != id))
+  _ = await set_groups(@budget.base.groups.filter(it => it.id != id))
 }
 
 fn set_groups(groups: Groups) -> Bool {
-  await set_budget(Budget { ..@budget, roll: Roll { ..@budget.roll, groups } })
+  await set_budget(Budget { ..@budget, base: TaxBase { ..@budget.base, groups } })
 }
 
 // Undo is lost at a reload and in other tabs, so it's not enough to protect a whole budget.
@@ -124,9 +124,9 @@ pub fn load_roll(file: File) {
   question = "Replace your groups for {@budget.name} with those in {file_name}?"
   if not await may_replace(question, "Replace them", "Keep them") { return }
 
-  unmatched = groups.filter(it => @budget.roll.first_named(it.name) is none).map(it => it.id)
+  unmatched = groups.filter(it => @budget.base.first_named(it.name) is none).map(it => it.id)
   parcels = groups.sum(it => it.size())
-  if not await set_budget(Budget { ..@budget, roll: @budget.roll.replaced_by(groups) }) { return }
+  if not await set_budget(Budget { ..@budget, base: @budget.base.replaced_by(groups) }) { return }
   @load = Load { file_name, parcels, ignored, unmatched }
 }
 

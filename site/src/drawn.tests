@@ -5,7 +5,7 @@ import ./model { plain_revenue }
 import ./rules/amounts { Mills, Percent, Rate, Usd }
 import ./rules/budget { Budget, Precision, Unit }
 import ./rules/group { Assessment, Group, Parcel, Property }
-import ./rules/roll { Roll }
+import ./rules/tax_base { TaxBase }
 
 // A city that could be real, with every kind of entry in play. Its target is within a cent of what
 // some rate brings in, which is often the highest.
@@ -50,11 +50,11 @@ fn drawn_budget(edit rng: Rng, groups: List<Group>) -> Budget {
     target: 0,
     collection: Percent.units(10_000 - rng.below(2) * rng.below(10_000)),
     precision: Precision { unit: Unit.all[rng.below(2)], places: rng.below(7) },
-    roll: Roll { last_rate: Mills.units(rng.below(30_000_000)), groups },
+    base: TaxBase { last_rate: Mills.units(rng.below(30_000_000)), groups },
   }
 
   // These minimums are as large as many of the bills, so that they often run into caps.
-  if rng.below(2) == 0 { budget.roll.minimum = Usd.units(rng.below(500_000)) }
+  if rng.below(2) == 0 { budget.base.minimum = Usd.units(rng.below(500_000)) }
 
   rate = if rng.below(4) == 0 { 1_000_000_000 } else { rng.below(30) * 1_000_000 }
   budget.target = Usd.units(max(plain_revenue(budget, rate) + rng.below(3) - 1, 0))

@@ -19,9 +19,9 @@ fn Setting.shown(self, budget: Budget) -> Text {
     :city => budget.name
     :target => show.dollars(budget.target)
     :collection => show.percent(budget.collection)
-    :last_rate => show.rate(budget.roll.last_rate, budget.precision)
+    :last_rate => show.rate(budget.base.last_rate, budget.precision)
     :ceiling => budget.ceiling.map(rate => show.rate(rate, budget.precision)) else ""
-    :minimum => if budget.roll.minimum == 0 { "" } else { show.dollars(budget.roll.minimum) }
+    :minimum => if budget.base.minimum == 0 { "" } else { show.dollars(budget.base.minimum) }
   }
 }
 
@@ -30,13 +30,13 @@ fn Setting.enter(self, edit budget: Budget, text: Str) {
     :city => budget.name = typed.name(text)
     :target => budget.target = typed.amount(text)
     :collection => budget.collection = typed.collection(text)
-    :last_rate => budget.roll.last_rate = typed.rate(text, budget.precision.unit)
+    :last_rate => budget.base.last_rate = typed.rate(text, budget.precision.unit)
     :ceiling => budget.ceiling = if text.is_empty() {
       none
     } else {
       typed.rate(text, budget.precision.unit)
     }
-    :minimum => budget.roll.minimum = typed.amount_or_zero(text)
+    :minimum => budget.base.minimum = typed.amount_or_zero(text)
   }
 }
 
@@ -46,7 +46,7 @@ pub fn Entry.shown(self, budget: Budget) -> Text {
   match self {
     :setting(setting) => setting.shown(budget)
     :cell(id, column) =>
-      column.shown(budget.roll.groups.first_where(it => it.id == id) else return "")
+      column.shown(budget.base.groups.first_where(it => it.id == id) else return "")
   }
 }
 
@@ -58,7 +58,7 @@ pub fn Entry.unit(self, budget: Budget) -> Unit? {
 // The parcels of the group that an entry is for. If they change, another group has taken its id.
 pub fn Entry.parcels(self, budget: Budget) -> Frozen<Parcels>? {
   :cell(id, _) = self else return none
-  budget.roll.groups.first_where(it => it.id == id)?.parcels
+  budget.base.groups.first_where(it => it.id == id)?.parcels
 }
 
 pub fn Entry.enter(self, edit budget: Budget, text: Str) {
@@ -67,7 +67,7 @@ pub fn Entry.enter(self, edit budget: Budget, text: Str) {
 
   match self {
     :setting(setting) => setting.enter(edit budget, text)
-    :cell(id, column) => for edit group in budget.roll.groups {
+    :cell(id, column) => for edit group in budget.base.groups {
       if group.id == id { column.enter(edit group, text) }
     }
   }

@@ -5,14 +5,14 @@ import ./rules/group { Assessment, Group, Property }
 
 fn entries_of(budget: Budget) -> List<Entry> {
   Setting.all.map(setting => Entry.setting(setting))
-    + budget.roll.groups.flat_map(group => Column.all.map(column => Entry.cell(group.id, column)))
+    + budget.base.groups.flat_map(group => Column.all.map(column => Entry.cell(group.id, column)))
 }
 
 test "typing in another city's entries changes one at a time, and ends at that city" (seed: u32) {
   wanted = drawn_city(seed)
   var budget = Budget { ..town(), precision: wanted.precision }
-  typical = budget.roll.groups[0]
-  budget.roll.groups = wanted.roll.groups.map(group => Group { ..typical, id: group.id })
+  typical = budget.base.groups[0]
+  budget.base.groups = wanted.base.groups.map(group => Group { ..typical, id: group.id })
 
   entries = entries_of(wanted)
   for i, entry in entries {
@@ -41,12 +41,12 @@ test "any text is either refused, or shown in a way that reads back the same" (t
 
 test "a blank old value or exemption is zero, and a blank cap or last bill is none" {
   var budget = town()
-  budget.roll.groups[0].typical.billed = 1500
+  budget.base.groups[0].typical.billed = 1500
   for column in [Column.old_value, :old_exemption, :new_exemption, :cap, :last_bill] {
     Entry.cell(0, column).enter(edit budget, "")
   }
 
-  expect budget.roll.groups[0].typical == Property { now: Assessment { value: 300_000 } }
+  expect budget.base.groups[0].typical == Property { now: Assessment { value: 300_000 } }
 }
 
 test "a group may total $5 trillion, and not a cent more" {
@@ -64,7 +64,7 @@ test "a loaded group takes a name and a cap, keeps its parcels, and takes nothin
   if column is :title | :cap {
     Entry.cell(0, column).enter(edit budget, "3")
     expect Entry.cell(0, column).shown(budget).starts_with("3")
-    expect budget.roll.groups[0].parcels == small_city().roll.groups[0].parcels
+    expect budget.base.groups[0].parcels == small_city().base.groups[0].parcels
   } else {
     expect Entry.cell(0, column).enter(edit budget, "3") fails typed.Problem { .. }
   }

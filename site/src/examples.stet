@@ -2,7 +2,7 @@
 import ./rules/amounts { Amount, Cap }
 import ./rules/budget { Budget, Precision }
 import ./rules/group { Assessment, Count, Group, GroupId, Property }
-import ./rules/roll { Roll }
+import ./rules/tax_base { TaxBase }
 
 pub table Example | title: Str      | summary: Str {
   falling_rate    | "Alder Falls"   | "The rate falls, and most bills rise"
@@ -33,7 +33,7 @@ pub fn group(
 }
 
 fn alder_falls() -> Budget {
-  roll = Roll {
+  base = TaxBase {
     last_rate: 14.25,
     groups: [
       group(0, "Riverside homes", 2400, (210_000, 335_000), exempt: (25_000, 25_000), cap: 8),
@@ -47,11 +47,11 @@ fn alder_falls() -> Budget {
     ],
   }
 
-  Budget { name: "Alder Falls", target: 66_000_000, collection: 97.5, roll }
+  Budget { name: "Alder Falls", target: 66_000_000, collection: 97.5, base }
 }
 
 fn port_merrin() -> Budget {
-  roll = Roll {
+  base = TaxBase {
     last_rate: 18.4,
     groups: [
       group(0, "Waterfront homes", 640, (520_000, 890_000), exempt: (20_000, 20_000), cap: 3),
@@ -63,11 +63,11 @@ fn port_merrin() -> Budget {
   }
 
   precision = Precision { places: 2 }
-  Budget { name: "Port Merrin", target: 25_500_000, collection: 96, precision, roll }
+  Budget { name: "Port Merrin", target: 25_500_000, collection: 96, precision, base }
 }
 
 fn cedar_mesa() -> Budget {
-  roll = Roll {
+  base = TaxBase {
     last_rate: 5.82,
     groups: [
       group(0, "Over-65 homes", 3800, (290_000, 345_000), exempt: (70_000, 70_000), cap: 0),
@@ -79,10 +79,10 @@ fn cedar_mesa() -> Budget {
   }
 
   precision = Precision { unit: :per_hundred, places: 4 }
-  Budget { name: "Cedar Mesa", target: 53_800_000, collection: 98.5, precision, roll }
+  Budget { name: "Cedar Mesa", target: 53_800_000, collection: 98.5, precision, base }
 }
 
 fn blank() -> Budget {
-  roll = Roll { last_rate: 10, groups: [] }
-  Budget { name: "Your city", target: 1_000_000, collection: 100, roll }
+  base = TaxBase { last_rate: 10, groups: [] }
+  Budget { name: "Your city", target: 1_000_000, collection: 100, base }
 }

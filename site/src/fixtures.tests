@@ -2,7 +2,7 @@ import ./examples { group }
 import ./roll_file
 import ./rules/amounts { Amount }
 import ./rules/budget { Budget }
-import ./rules/roll { Roll }
+import ./rules/tax_base { TaxBase }
 
 // A town that's small enough to work out by hand. Last year's rate was 10 mills.
 //
@@ -18,7 +18,7 @@ pub fn town() -> Budget {
     name: "Testbury",
     target: 244_530,
     collection: 95,
-    roll: Roll {
+    base: TaxBase {
       last_rate: 10,
       groups: [
         group(0, "Homes", 100, (200_000, 300_000), exempt: (20_000, 30_000), cap: 5),
@@ -32,7 +32,7 @@ pub fn town() -> Budget {
 // With the plant held to last year's bill, from 12.5 mills, the levy can't pass $269,000.
 pub fn capped_town(target: Amount) -> Budget {
   var budget = Budget { ..town(), target }
-  budget.roll.groups[2].typical.cap = 0
+  budget.base.groups[2].typical.cap = 0
   budget
 }
 
@@ -67,7 +67,7 @@ pub fn roll_of(count: Int, row: fn(Int) -> Text) -> Text {
 // Alder Falls, with another target and the roll in `file`.
 pub fn alder_falls_with(target: Amount, file: Str) -> Budget {
   budget = examples.budget(:falling_rate)
-  Budget { ..budget, target, roll: budget.roll.replaced_by(roll_file.read(file).groups) }
+  Budget { ..budget, target, base: budget.base.replaced_by(roll_file.read(file).groups) }
 }
 
 pub fn small_city() -> Budget { alder_falls_with(38_000, small_roll) }

@@ -16,13 +16,13 @@ fn plain_tax(value: Usd, exemption: Usd, rate: Int) -> Int {
 fn plain_asked(budget: Budget, property: Property, rate: Int) -> Int {
   tax = plain_tax(property.now.value, property.now.exemption, rate)
   taxable = max(property.now.value.units - property.now.exemption.units, 0)
-  minimum = budget.roll.minimum.units
+  minimum = budget.base.minimum.units
   if tax >= minimum { tax } else if taxable < minimum { taxable } else { minimum }
 }
 
 fn plain_last_bill(budget: Budget, property: Property) -> Int {
   if property.billed is some(billed) { return billed.units }
-  plain_tax(property.before.value, property.before.exemption, budget.roll.last_rate.units)
+  plain_tax(property.before.value, property.before.exemption, budget.base.last_rate.units)
 }
 
 fn plain_limit(budget: Budget, property: Property) -> Int? {
@@ -59,11 +59,11 @@ fn plain_total(group: Group, cents: fn(Property) -> Int) -> Int {
 }
 
 pub fn plain_levy(budget: Budget, rate: Int) -> Int {
-  budget.roll.groups.sum(group => plain_total(group, it => plain_due(budget, it, rate)))
+  budget.base.groups.sum(group => plain_total(group, it => plain_due(budget, it, rate)))
 }
 
 fn plain_uncapped_levy(budget: Budget, rate: Int) -> Int {
-  budget.roll.groups.sum(group => plain_total(group, it => plain_asked(budget, it, rate)))
+  budget.base.groups.sum(group => plain_total(group, it => plain_asked(budget, it, rate)))
 }
 
 pub fn plain_at_cap(budget: Budget, group: Group, rate: Int) -> Int {
@@ -105,7 +105,7 @@ fn plain_sample(budget: Budget, group: Group) -> Sample {
 
 pub fn plain_tally(budget: Budget, rate: Int) -> Tally {
   var tally = Tally { billed: 0, rising: 0, first: 0 }
-  for payer in budget.roll.groups.flat_map(plain_payers) {
+  for payer in budget.base.groups.flat_map(plain_payers) {
     (last, due) = (plain_last_bill(budget, payer.property), plain_due(budget, payer.property, rate))
     if last > 0 { tally.billed += payer.count }
     if last > 0 and due > last { tally.rising += payer.count }
@@ -117,8 +117,8 @@ pub fn plain_tally(budget: Budget, rate: Int) -> Tally {
 
 pub fn plain_raises(budget: Budget, rate: Int) -> Raises {
   var without = copy budget, raises = Raises { bills: 0, total: 0 }
-  without.roll.minimum = 0
-  for payer in budget.roll.groups.flat_map(plain_payers) {
+  without.base.minimum = 0
+  for payer in budget.base.groups.flat_map(plain_payers) {
     extra = plain_due(budget, payer.property, rate) - plain_due(without, payer.property, rate)
     if extra > 0 { raises.bills += payer.count }
     raises.total += Usd.units(extra * payer.count)
@@ -158,7 +158,7 @@ fn first_rate(budget: Budget, is_enough: fn(Int) -> Bool) -> Int? {
 }
 
 fn plain_bill(budget: Budget, property: Property, rate: Int) -> Bill {
-  (before, now, last_rate) = (property.before, property.now, budget.roll.last_rate.units)
+  (before, now, last_rate) = (property.before, property.now, budget.base.last_rate.units)
   stages = [
     plain_last_bill(budget, property),
     plain_tax(before.value, before.exemption, last_rate),
@@ -182,7 +182,7 @@ fn plain_bill(budget: Budget, property: Property, rate: Int) -> Bill {
 }
 
 pub fn plain_report(budget: Budget) -> Report {
-  groups = budget.roll.groups
+  groups = budget.base.groups
   ceiling = budget.ceiling?.units else highest_rate
   last_allowed = first_rate(budget, it => it + plain_step(budget) > ceiling) else never
   most = plain_levy(budget, last_allowed)

@@ -2,8 +2,8 @@
 import csv { Separator }
 import unicode
 import ./columns { Column }
-import ./rules/group { Parcel, Property, max_groups, max_parcels }
-import ./rules/roll { Groups, Listing, Misfit, groups_of }
+import ./rules/group { Groups, Parcel, Property, max_groups, max_parcels }
+import ./rules/roll { Listing, Misfit, groups_of }
 import ./typed
 
 // An amount is read as it is in its `column` of the groups' table.

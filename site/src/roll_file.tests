@@ -47,14 +47,14 @@ test "a roll's groups come in order of first appearance, each with its own parce
 }
 
 test "each group takes the cap of the first old one with just its name" {
-  expect small_city().roll.groups.map(it => it.typical.cap) == [some(8), some(20), none]
+  expect small_city().base.groups.map(it => it.typical.cap) == [some(8), some(20), none]
 
-  var roll = town().roll
-  for edit group in roll.groups {
+  var base = town().base
+  for edit group in base.groups {
     group.name = if group.id == 0 { "shops" } else { "Shops" }
   }
 
-  expect roll.replaced_by(groups_in(small_roll)).groups[1].typical.cap == 20
+  expect base.replaced_by(groups_in(small_roll)).groups[1].typical.cap == 20
 }
 
 test "a roll is the same however a spreadsheet saves it" {
@@ -92,7 +92,7 @@ test "names and numbers are matched exactly, in UTF-8 or in Excel's own encoding
 data Sheet { rows: List<List<Text>>, groups: List<Group>, separator: Separator = ',' }
 
 fn drawn_sheet(edit rng: Rng) -> Sheet {
-  groups = drawn_roll(u32(rng.below(1_000_000))).roll.groups.filter(it => it.is_loaded())
+  groups = drawn_roll(u32(rng.below(1_000_000))).base.groups.filter(it => it.is_loaded())
   var listings =
     groups.flat_map(it => parcels_of(it).map(parcel => Listing { group: it.name, parcel }))
   listings.sort_by(it => it.parcel.row)

@@ -4,7 +4,7 @@ import ./fixtures { alder_falls_with, capped_town, required_columns, town }
 import ./model { plain_levy, plain_report, plain_revenue }
 import ./rules/amounts { Amount, Usd, max_rate }
 import ./rules/budget { Budget, Precision }
-import ./rules/roll { Roll }
+import ./rules/tax_base { TaxBase }
 
 fn needing(target: Amount) -> Report { Report.of(Budget { ..town(), target }) }
 
@@ -19,18 +19,18 @@ test "the headline says what the rate and the bills do" {
 test "the headline counts a single bill, and leaves out one that stays the same" {
   // At 15 mills the plant's bill rises, and the others are held to last year's.
   var budget = Budget { ..town(), target: 241_300 }
-  for edit group in budget.roll.groups[..2] { group.typical.cap = 0 }
+  for edit group in budget.base.groups[..2] { group.typical.cap = 0 }
   expect headline(Report.of(budget)) == "The rate rises 50.0%, and 1 of 111 bills rises."
 }
 
 test "a rate that rises can leave every bill lower" {
   var budget = Budget { ..town(), target: 19_000 }
-  budget.roll.groups = [examples.group(0, "Mill", 1, (3_000_000, 1_000_000))]
+  budget.base.groups = [examples.group(0, "Mill", 1, (3_000_000, 1_000_000))]
   expect headline(Report.of(budget)) == "The rate rises 100.0%, yet no bill rises."
-  budget.roll.last_rate = 0
+  budget.base.last_rate = 0
   expect headline(Report.of(budget)) == "The rate rises from zero, yet no bill rises."
   expect first_bills(Report.of(budget)) == "1 property gets a first bill."
-  budget.roll.groups[0].typical.billed = 100
+  budget.base.groups[0].typical.billed = 100
   expect headline(Report.of(budget)) == "The rate rises from zero, and every bill rises."
 }
 
@@ -39,7 +39,7 @@ test "a first bill isn't a rise, and a property that never pays isn't counted at
 
   // The new flats pay $18,000 at 9 mills, of which $17,100 is collected.
   var budget = Budget { ..town(), target: 261_630 }
-  budget.roll.groups = budget.roll.groups
+  budget.base.groups = budget.base.groups
     + [examples.group(3, "Flats", 20, (0, 100_000)), examples.group(4, "Marsh", 7, (0, 0))]
   expect headline(Report.of(budget)) == "The rate falls 10.0%, yet 110 of 111 bills rise."
   expect first_bills(Report.of(budget)) == "20 properties get a first bill."
@@ -47,7 +47,7 @@ test "a first bill isn't a rise, and a property that never pays isn't counted at
 }
 
 fn with_minimum(budget: Budget, minimum: Amount) -> Report {
-  Report.of(Budget { ..budget, roll: Roll { ..budget.roll, minimum } })
+  Report.of(Budget { ..budget, base: TaxBase { ..budget.base, minimum } })
 }
 
 test "the minimum is said to raise only those bills that it does, by what their caps let it" {
@@ -64,8 +64,8 @@ test "the minimum is said to raise only those bills that it does, by what their 
   expect effect_of_minimum(with_minimum(held, 14_500))
     == "The minimum raises 111 bills by $263,500.00 in all."
 
-  mill = Roll { last_rate: 10, groups: [examples.group(0, "Mill", 1, (1000, 1000))] }
-  expect effect_of_minimum(with_minimum(Budget { ..town(), target: 1, roll: mill }, 50))
+  mill = TaxBase { last_rate: 10, groups: [examples.group(0, "Mill", 1, (1000, 1000))] }
+  expect effect_of_minimum(with_minimum(Budget { ..town(), target: 1, base: mill }, 50))
     == "The minimum raises 1 bill by $50.00."
 }
 
@@ -86,7 +86,7 @@ test "the rate is set beside the revenue-neutral rate, if there is one" {
     == "The rate is {side} the revenue-neutral rate of 8.027."
 
   var budget = capped_town(0)
-  budget.roll.groups[0].typical.now.exemption = 300_000
+  budget.base.groups[0].typical.now.exemption = 300_000
   expect against_neutral(Report.of(budget)) is none
 }
 
@@ -142,7 +142,7 @@ test "a ceiling that costs nothing leaves a shortfall's story as it was" {
 test "a ceiling whose cost is lost in collection isn't blamed, and the caps are met as stated" {
   // The last step would levy $1.60 more, and it takes $100 to bring in a cent.
   var budget = Budget { ..capped_town(30), collection: 0.01, ceiling: 12.5 }
-  budget.roll.groups[2].typical.billed = 20_001.60
+  budget.base.groups[2].typical.billed = 20_001.60
   report = Report.of(budget)
   expect report.answer.rate == 12.5 and headline(report) == "The caps leave Testbury $3.10 short."
   expect reasoning(report).starts_with("At 12.501 per $1,000, every taxed property is at its cap.")
@@ -180,7 +180,7 @@ test "the caps are said to move nothing only if they move nothing for any group"
   expect effect_of_caps(needing(100_000)) == "Caps move nothing between the groups at this rate."
 
   var budget = town()
-  budget.roll.groups = budget.roll.groups + [examples.group(3, "Marsh", 1, (0, 0))]
+  budget.base.groups = budget.base.groups + [examples.group(3, "Marsh", 1, (0, 0))]
   expect effect_of_caps(Report.of(budget)).starts_with("With no caps, the rate would be 7.440 ")
 }
 
@@ -197,7 +197,7 @@ test "the gap between the levies isn't put down to rounding if the minimums make
 // All that it would be true to say of a city with no caps, found by clearing them in the model.
 fn truths_without_caps(report: Report) -> List<Text> {
   var cleared = copy report.budget
-  for edit group in cleared.roll.groups { group.typical.cap = none }
+  for edit group in cleared.base.groups { group.typical.cap = none }
   (then, precision) = (plain_report(cleared), cleared.precision)
   var truths: List<Text> = [
     "the rate would be {show.rate(then.answer.rate, precision)} and the levy {show.dollars(then.levy)}",
@@ -244,7 +244,7 @@ test "the rule of thumb is left out unless the rate falls, to more than zero" {
 test "the rule of thumb owns up to a last bill that breaks it" {
   // The plant lost a fifth of its value and the rate falls, yet its bill rises to $14,400.
   var budget = town()
-  budget.roll.groups[2].typical.billed = 10_000
+  budget.base.groups[2].typical.billed = 10_000
   expect break_even(Report.of(budget))
     == "The lower rate makes up for a gain of about 11.1% in taxable value. A property that gained "
       + "more is asked for more, up to its cap. That leaves out the catching up from a last bill "
@@ -266,7 +266,7 @@ test "the rule of thumb owns up to the minimum, if that asks more of anyone than
     == true
 
   var budget = town()
-  budget.roll.groups[2].typical.billed = 10_000
+  budget.base.groups[2].typical.billed = 10_000
   expect break_even(with_minimum(budget, 2430.01))?.ends_with(" was entered, and the minimum bill.")
     == true
 }

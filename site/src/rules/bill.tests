@@ -1,7 +1,7 @@
 import ../fixtures { town }
 
 test "a home's bill is taken from last year's to this year's, a reason at a time" {
-  home = town().roll.groups[0].typical
+  home = town().base.groups[0].typical
   expected = Bill {
     last: 1800,
     catch_up: 0,
@@ -20,7 +20,7 @@ test "a home's bill is taken from last year's to this year's, a reason at a time
 
 test "the minimum comes after the rate, and a cap takes off what it must of both" {
   // The shops paid $5,000, their tax at 9 mills is $5,400, and their cap allows $6,000.
-  shop = town().roll.groups[1].typical
+  shop = town().base.groups[1].typical
   plain = Bill.of(shop, 10, 9, 0)
   expect Bill.of(shop, 10, 9, 5400) == plain
   expect Bill.of(shop, 10, 9, 5500) == Bill { ..plain, minimum: 100, due: 5500 }

@@ -2,8 +2,8 @@
 import json { Json }
 import ./amounts { Amount, Collection, Mills, Rate, Usd, collected, levy_needed, max_rate }
 import ./group { Group, full_total_meets_cap, total_never_falls }
-import ./roll {
-  Roll, Step, caps_never_add, idle_caps_take_nothing, is_on_step, levy_never_falls,
+import ./tax_base {
+  TaxBase, Step, caps_never_add, idle_caps_take_nothing, is_on_step, levy_never_falls,
   minimum_never_lowers_levy,
 }
 
@@ -36,21 +36,23 @@ pub fn Precision.step(self) -> Step {
 }
 
 // `target` is the revenue that has to be collected, and `ceiling` the highest rate allowed by law.
-pub data Budget is Json {
+pub data Budget {
   name: Text,
   target: Amount,
   collection: Collection,
   precision: Precision = Precision {},
-  roll: Roll,
+  base: TaxBase,
   ceiling: Rate? = none,
 }
 
+pub Budget is Json { base as "roll" }
+
 // What's expected to be collected at a rate.
 pub fn Budget.revenue(self, rate: Rate) -> Usd {
-  spec expected = @roll.levy(rate).units * @collection.units
+  spec expected = @base.levy(rate).units * @collection.units
   claim result.units * 10_000 <= expected < (result.units + 1) * 10_000
 
-  collected(@roll.levy(rate), @collection)
+  collected(@base.levy(rate), @collection)
 }
 
 pub spec fn Budget.can_quote(self, rate: Rate) -> Bool { is_on_step(rate, @precision.step()) }
@@ -76,7 +78,7 @@ pub fn Budget.without_ceiling(self) -> Budget { Budget { ..self, ceiling: none }
 
 // The levy that meets the target, or the most that may be levied if that's less.
 fn Budget.levy_sought(self) -> Usd {
-  min(levy_needed(@target, @collection), @roll.levy(@highest_rate()))
+  min(levy_needed(@target, @collection), @base.levy(@highest_rate()))
 }
 
 // `shortfall` is zero if the rate meets the target.
@@ -104,78 +106,78 @@ pub fn Budget.solve(self) -> Answer {
   }
 
   // Nor would any of them levy a cent more, even one that's lost in collection.
-  claim if result.shortfall > 0 { @roll.levy(result.rate) == @roll.levy(@highest_rate()) }
+  claim if result.shortfall > 0 { @base.levy(result.rate) == @base.levy(@highest_rate()) }
 
   // Either way, the rate is never higher than it has to be for what it levies.
   claim every other: Rate {
-    if other < result.rate and @can_quote(other) { @roll.levy(other) < @roll.levy(result.rate) }
+    if other < result.rate and @can_quote(other) { @base.levy(other) < @base.levy(result.rate) }
   }
 
   prove every lower: Rate, higher: Rate {
-    if lower <= higher { @roll.levy(lower) <= @roll.levy(higher) }
+    if lower <= higher { @base.levy(lower) <= @base.levy(higher) }
   } by {
-    levy_never_falls(@roll, lower, higher)
+    levy_never_falls(@base, lower, higher)
   }
 
-  rate = @roll.lowest_rate(@precision.step(), @levy_sought()) else never
+  rate = @base.lowest_rate(@precision.step(), @levy_sought()) else never
   Answer { rate, shortfall: max(@target - @revenue(rate), 0) }
 }
 
 // A minimum never costs the city anything, and never puts up the rate that meets its target.
 pub proof fn minimum_never_raises_rate(budget: Budget) {
-  spec without = Budget { ..budget, roll: budget.roll.without_minimum() }
+  spec without = Budget { ..budget, base: budget.base.without_minimum() }
   claim budget.solve().shortfall <= without.solve().shortfall
   claim if without.solve().shortfall == 0 { budget.solve().rate <= without.solve().rate }
 
   // The rate that would be set without it is still allowed, and levies at least as much.
-  minimum_never_lowers_levy(budget.roll, without.solve().rate)
+  minimum_never_lowers_levy(budget.base, without.solve().rate)
 }
 
 // The lowest rate that levies as much as last year, after this year's exemptions, minimum and caps.
 // It's only a comparison, and may be over the ceiling.
 pub fn Budget.neutral_rate(self) -> Rate? {
-  spec last_levy = @roll.last_levy()
-  claim if result is some(rate) { @can_quote(rate) and @roll.levy(rate) >= last_levy }
+  spec last_levy = @base.last_levy()
+  claim if result is some(rate) { @can_quote(rate) and @base.levy(rate) >= last_levy }
   claim if result is some(rate) {
     every other: Rate {
-      if other < rate and @can_quote(other) { @roll.levy(other) < last_levy }
+      if other < rate and @can_quote(other) { @base.levy(other) < last_levy }
     }
   }
 
   claim if result is none {
-    every other: Rate { @roll.levy(other) < last_levy }
+    every other: Rate { @base.levy(other) < last_levy }
   }
 
-  prove every other: Rate { @roll.levy(other) <= @roll.levy(max_rate) }
+  prove every other: Rate { @base.levy(other) <= @base.levy(max_rate) }
 
-  @roll.lowest_rate(@precision.step(), @roll.last_levy())
+  @base.lowest_rate(@precision.step(), @base.last_levy())
 }
 
 // The lowest rate that would meet the target if nobody had a cap or, under a shortfall, levy as
 // much as the answer does.
 pub fn Budget.uncapped_rate(self) -> Rate {
-  claim @can_quote(result) and @is_matched_by(@roll.uncapped_levy(result))
+  claim @can_quote(result) and @is_matched_by(@base.uncapped_levy(result))
   claim every other: Rate {
-    if other < result and @can_quote(other) { not @is_matched_by(@roll.uncapped_levy(other)) }
+    if other < result and @can_quote(other) { not @is_matched_by(@base.uncapped_levy(other)) }
   }
 
   // Caps never lower the rate, and only raise it if they hold some bill down.
   spec capped_rate = @solve().rate
   claim result <= capped_rate
-  claim result == capped_rate or @roll.is_held_down(capped_rate)
+  claim result == capped_rate or @base.is_held_down(capped_rate)
 
-  proof levy_never_falls(@roll, @highest_rate(), max_rate)
-  proof caps_never_add(@roll, max_rate)
-  rate = @roll.without_caps().lowest_rate(@precision.step(), @levy_sought())
+  proof levy_never_falls(@base, @highest_rate(), max_rate)
+  proof caps_never_add(@base, max_rate)
+  rate = @base.without_caps().lowest_rate(@precision.step(), @levy_sought())
     else panic("lifting the caps can't lower the levy")
-  proof levy_never_falls(@roll, capped_rate, @highest_rate())
-  proof idle_caps_take_nothing(@roll, rate, capped_rate)
+  proof levy_never_falls(@base, capped_rate, @highest_rate())
+  proof idle_caps_take_nothing(@base, rate, capped_rate)
   rate
 }
 
 // With no shortfall, it's just the answer that clearing every cap would give.
 pub proof fn uncapped_rate_would_be_set(budget: Budget) {
-  spec cleared = Budget { ..budget, roll: budget.roll.without_caps() }
+  spec cleared = Budget { ..budget, base: budget.base.without_caps() }
   claim if budget.solve().shortfall == 0 {
     cleared.solve().rate == budget.uncapped_rate() and cleared.solve().shortfall == 0
   }
@@ -183,14 +185,14 @@ pub proof fn uncapped_rate_would_be_set(budget: Budget) {
 
 // Whether a levy does as well as the answer's.
 spec fn Budget.is_matched_by(self, levy: Usd) -> Bool {
-  if @solve().shortfall > 0 { return levy >= @roll.levy(@solve().rate) }
+  if @solve().shortfall > 0 { return levy >= @base.levy(@solve().rate) }
   levy.units * @collection.units >= @target.units * 10_000
 }
 
 pub fn Budget.is_reachable_without_caps(self, rate: Rate) -> Bool {
-  claim result == (@roll.uncapped_levy(rate).units * @collection.units >= @target.units * 10_000)
+  claim result == (@base.uncapped_levy(rate).units * @collection.units >= @target.units * 10_000)
 
-  @roll.without_caps().levy(rate) >= levy_needed(@target, @collection)
+  @base.without_caps().levy(rate) >= levy_needed(@target, @collection)
 }
 
 // The lowest rate at which all of a group's taxed properties are at their cap, or none if they
@@ -201,13 +203,13 @@ pub fn Budget.cap_rate(self, group: Group) -> Rate? {
   // Its bills are at their limit from this rate on, and at no rate below it.
   claim every other: Rate {
     if @can_quote(other) {
-      group.is_at_cap(@roll.last_rate, other, @roll.minimum)
+      group.is_at_cap(@base.last_rate, other, @base.minimum)
         == (result is some(rate) and rate <= other)
     }
   }
 
-  spec last_rate = @roll.last_rate
-  spec minimum = @roll.minimum
+  spec last_rate = @base.last_rate
+  spec minimum = @base.minimum
   prove every other: Rate {
     group.is_at_cap(last_rate, other, minimum)
       == (group.is_at_cap(last_rate, max_rate, minimum)
@@ -224,8 +226,8 @@ pub fn Budget.cap_rate(self, group: Group) -> Rate? {
     total_never_falls(group, last_rate, lower, higher, minimum)
   }
 
-  if not group.is_at_cap(@roll.last_rate, max_rate, @roll.minimum) { return none }
-  alone = Roll { last_rate: @roll.last_rate, groups: [group], minimum: @roll.minimum }
+  if not group.is_at_cap(@base.last_rate, max_rate, @base.minimum) { return none }
+  alone = TaxBase { last_rate: @base.last_rate, groups: [group], minimum: @base.minimum }
   prove every other: Rate { alone.levy(other) == group.total(last_rate, other, minimum) }
   alone.lowest_rate(@precision.step(), alone.levy(max_rate))
 }

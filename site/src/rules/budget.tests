@@ -27,7 +27,7 @@ test "caps that put the target out of reach leave a shortfall" {
 
 test "the rate is zero if there's nothing to raise, or nothing to tax" {
   expect Budget { ..town(), target: 0 }.solve() == Answer { rate: 0, shortfall: 0 }
-  empty = Budget { ..town(), roll: Roll { last_rate: 10, groups: [] } }
+  empty = Budget { ..town(), base: TaxBase { last_rate: 10, groups: [] } }
   expect empty.solve() == Answer { rate: 0, shortfall: 244_530 }
 }
 
@@ -36,12 +36,12 @@ test "the neutral rate allows for the caps" {
   expect town().neutral_rate() == 8.027
 
   var budget = capped_town(0)
-  budget.roll.groups[0].typical.now.exemption = 300_000
+  budget.base.groups[0].typical.now.exemption = 300_000
   expect budget.neutral_rate() is none
 }
 
 test "each group meets its cap at its own rate" {
-  expect town().roll.groups.map(it => town().cap_rate(it)) == [some(7), some(10), none]
+  expect town().base.groups.map(it => town().cap_rate(it)) == [some(7), some(10), none]
   expect town().cap_rate(group(0, "Ruin", 1, (100_000, 0), cap: 5)) is none
 }
 
@@ -63,9 +63,9 @@ test "the minimums alone can meet the target, with some bills at their caps from
   // The homes and the shops stop at their caps, and the plant pays the $16,000.
   var budget = Budget { ..town(), target: 251_750 }
   expect budget.solve().rate == 10
-  budget.roll.minimum = 16_000
+  budget.base.minimum = 16_000
   expect budget.solve() == Answer { rate: 0, shortfall: 0 } and budget.neutral_rate() == 0
-  expect budget.roll.groups.map(it => budget.cap_rate(it)) == [some(0), some(0), none]
+  expect budget.base.groups.map(it => budget.cap_rate(it)) == [some(0), some(0), none]
 
   // A cent more has to wait for the plant's tax to pass the minimum.
   expect Budget { ..budget, target: 251_750.01 }.solve().rate == 10.001

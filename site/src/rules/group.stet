@@ -176,6 +176,12 @@ pub data Group is Json {
   parcels: Frozen<Parcels>? = none,
 } where is_in_range(count, typical)
 
+pub type Groups = List<Group> where it.size <= max_groups and has_distinct_ids(it)
+
+fn has_distinct_ids(groups: [Group]) -> Bool {
+  groups.all(group => groups.count(other => other.id == group.id) == 1)
+}
+
 pub fn Group.is_loaded(self) -> Bool { @parcels is not none }
 
 // Claims speak of a group as some `copies` of each of its `properties`.

@@ -2,7 +2,7 @@
 import ./amounts { Amount, Rate, Usd }
 import ./group { Group, GroupId, Parcel }
 import ./report { is_within_cap }
-import ./roll { Roll }
+import ./tax_base { TaxBase }
 
 // A parcel's bill, or with no parcel, the total of a typed group's. `held` is what the cap saves.
 pub data Charge { id: GroupId, name: Text, parcel: Parcel?, last: Usd, due: Usd, held: Usd }
@@ -52,27 +52,27 @@ fn charges_of(group: Group, last_rate: Rate, rate: Rate, minimum: Amount) -> Lis
 }
 
 // The parcels come in their file's order, and then the typed groups in theirs.
-pub fn charges(roll: Roll, rate: Rate) -> List<Charge> {
+pub fn charges(base: TaxBase, rate: Rate) -> List<Charge> {
   // Nobody is left out or billed twice, and the bills add up to the levy to the cent, in both
   // years.
   claim is_permutation(
     result,
-    roll.groups.flat_map(it => charges_of(it, roll.last_rate, rate, roll.minimum)),
+    base.groups.flat_map(it => charges_of(it, base.last_rate, rate, base.minimum)),
   )
-  claim result.sum(charge => charge.due) == roll.levy(rate)
-  claim result.sum(charge => charge.last) == roll.last_levy()
+  claim result.sum(charge => charge.due) == base.levy(rate)
+  claim result.sum(charge => charge.last) == base.last_levy()
   claim every i in 1..result.size { result[i - 1].place() <= result[i].place() }
 
   var all = List<Charge>()
-  for at, group in roll.groups {
+  for at, group in base.groups {
     invariant all
-      == roll.groups[..at].flat_map(it => charges_of(it, roll.last_rate, rate, roll.minimum))
+      == base.groups[..at].flat_map(it => charges_of(it, base.last_rate, rate, base.minimum))
     invariant all.sum(charge => charge.due)
-      == roll.groups[..at].sum(it => it.total(roll.last_rate, rate, roll.minimum))
+      == base.groups[..at].sum(it => it.total(base.last_rate, rate, base.minimum))
     invariant all.sum(charge => charge.last)
-      == roll.groups[..at].sum(it => it.last_total(roll.last_rate))
+      == base.groups[..at].sum(it => it.last_total(base.last_rate))
 
-    all.append(charges_of(group, roll.last_rate, rate, roll.minimum))
+    all.append(charges_of(group, base.last_rate, rate, base.minimum))
   }
 
   all.sort_by(charge => charge.place())

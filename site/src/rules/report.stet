@@ -3,7 +3,7 @@ import ./amounts { Amount, Cap, Rate, Usd, max_amount, max_rate }
 import ./bill { Bill }
 import ./budget { Answer, Budget }
 import ./group { Group, Sample, max_groups, minimum_never_lowers }
-import ./roll { full_levy_fills_each_bill, gaps_add_up, levy_never_falls }
+import ./tax_base { full_levy_fills_each_bill, gaps_add_up, levy_never_falls }
 
 // One group at the answer's rate. `bill` is its sample's. `shift` is how much more the group pays
 // than it would if nobody had a cap, and the rate were set to raise the same sum.
@@ -18,8 +18,8 @@ pub data Line {
 }
 
 fn Line.of(group: Group, budget: Budget, rate: Rate, uncapped_rate: Rate) -> Line {
-  spec before = budget.roll.last_rate
-  spec minimum = budget.roll.minimum
+  spec before = budget.base.last_rate
+  spec minimum = budget.base.minimum
   claim result.group == group and result.sample == group.sample(before)
   claim result.bill == Bill.of(result.sample.property, before, rate, minimum)
   claim result.last_total == group.last_total(before)
@@ -36,16 +36,16 @@ fn Line.of(group: Group, budget: Budget, rate: Rate, uncapped_rate: Rate) -> Lin
       and result.last_total == result.bill.last * group.count
   }
 
-  roll = budget.roll
-  total = group.total(roll.last_rate, rate, roll.minimum)
-  sample = group.sample(roll.last_rate)
+  base = budget.base
+  total = group.total(base.last_rate, rate, base.minimum)
+  sample = group.sample(base.last_rate)
   Line {
     group,
     sample,
-    bill: Bill.of(sample.property, roll.last_rate, rate, roll.minimum),
-    last_total: group.last_total(roll.last_rate),
+    bill: Bill.of(sample.property, base.last_rate, rate, base.minimum),
+    last_total: group.last_total(base.last_rate),
     total,
-    shift: total - group.uncapped_total(uncapped_rate, roll.minimum),
+    shift: total - group.uncapped_total(uncapped_rate, base.minimum),
     cap_rate: budget.cap_rate(group),
   }
 }
@@ -73,16 +73,16 @@ pub fn Report.of(budget: Budget) -> Report {
   claim never panics
   claim terminates
 
-  spec groups = budget.roll.groups
-  spec last_rate = budget.roll.last_rate
-  spec minimum = budget.roll.minimum
+  spec groups = budget.base.groups
+  spec last_rate = budget.base.last_rate
+  spec minimum = budget.base.minimum
   spec rate = result.answer.rate
   claim result.budget == budget
   claim result.answer == budget.solve() and result.neutral_rate == budget.neutral_rate()
   claim result.unlimited == budget.without_ceiling().solve()
 
   // The sums are those of the rate that's announced.
-  claim result.levy == budget.roll.levy(rate) and result.last_levy == budget.roll.last_levy()
+  claim result.levy == budget.base.levy(rate) and result.last_levy == budget.base.last_levy()
   claim result.revenue == amounts.collected(result.levy, budget.collection)
   claim result.answer.shortfall == max(budget.target - result.revenue, 0)
 
@@ -155,7 +155,7 @@ pub fn Report.of(budget: Budget) -> Report {
 
   // What the caps move is the gap between a group's total and what it would pay without them.
   claim result.uncapped_rate == budget.uncapped_rate()
-  claim result.uncapped_levy == budget.roll.uncapped_levy(result.uncapped_rate)
+  claim result.uncapped_levy == budget.base.uncapped_levy(result.uncapped_rate)
   claim result.lines.sum(line => line.shift) == result.levy - result.uncapped_levy
   claim every line in result.lines {
     line.shift == line.total - line.group.uncapped_total(result.uncapped_rate, minimum)
@@ -173,11 +173,11 @@ pub fn Report.of(budget: Budget) -> Report {
 
   answer = budget.solve()
   uncapped_rate = budget.uncapped_rate()
-  lines = budget.roll.groups.map(group => Line.of(group, budget, answer.rate, uncapped_rate))
+  lines = budget.base.groups.map(group => Line.of(group, budget, answer.rate, uncapped_rate))
   prove lines.sum(line => line.shift) == groups.sum(
     it => it.total(last_rate, answer.rate, minimum) - it.uncapped_total(uncapped_rate, minimum)
   )
-  proof gaps_add_up(budget.roll, answer.rate, uncapped_rate)
+  proof gaps_add_up(budget.base, answer.rate, uncapped_rate)
 
   Report {
     budget,
@@ -185,10 +185,10 @@ pub fn Report.of(budget: Budget) -> Report {
     unlimited: budget.without_ceiling().solve(),
     neutral_rate: budget.neutral_rate(),
     uncapped_rate,
-    uncapped_levy: budget.roll.without_caps().levy(uncapped_rate),
+    uncapped_levy: budget.base.without_caps().levy(uncapped_rate),
     lines,
-    last_levy: budget.roll.last_levy(),
-    levy: budget.roll.levy(answer.rate),
+    last_levy: budget.base.last_levy(),
+    levy: budget.base.levy(answer.rate),
     revenue: budget.revenue(answer.rate),
   }
 }
@@ -242,8 +242,8 @@ pub fn Report.tally(self) -> Tally {
   claim never panics
   claim terminates
 
-  spec last_rate = @budget.roll.last_rate
-  spec minimum = @budget.roll.minimum
+  spec last_rate = @budget.base.last_rate
+  spec minimum = @budget.base.minimum
   spec rate = @answer.rate
   claim result.billed == @lines.sum(line => Tally.of(line.group, last_rate, rate, minimum).billed)
   claim result.rising == @lines.sum(line => Tally.of(line.group, last_rate, rate, minimum).rising)
@@ -255,8 +255,8 @@ pub fn Report.tally(self) -> Tally {
   claim (result.rising == result.billed)
     == every line in @lines { each_rises(line.group, last_rate, rate, minimum) }
 
-  roll = @budget.roll
-  tallies = @lines.map(line => Tally.of(line.group, roll.last_rate, @answer.rate, roll.minimum))
+  base = @budget.base
+  tallies = @lines.map(line => Tally.of(line.group, base.last_rate, @answer.rate, base.minimum))
   prove every tally in tallies {
     0 <= tally.rising <= 10_000_000
       and 0 <= tally.first <= 10_000_000
@@ -298,17 +298,18 @@ pub fn Report.raises(self) -> Raises {
   claim never panics
   claim terminates
 
-  spec given = @budget.roll
+  spec base = @budget.base
   spec rate = @answer.rate
   claim result.bills
-    == given.groups.sum(it => Raises.of(it, given.last_rate, rate, given.minimum).bills)
-  claim result.total == given.levy(rate) - given.without_minimum().levy(rate)
+    == base.groups.sum(it => Raises.of(it, base.last_rate, rate, base.minimum).bills)
+  claim result.total == base.levy(rate) - base.without_minimum().levy(rate)
 
   // The sentence is only left out if the minimum adds nothing to the levy.
   claim (result.bills == 0) == (result.total == 0)
 
-  roll = @budget.roll
-  raises = roll.groups.map(group => Raises.of(group, roll.last_rate, @answer.rate, roll.minimum))
+  raises = @budget.base.groups.map(
+    group => Raises.of(group, @budget.base.last_rate, @answer.rate, @budget.base.minimum)
+  )
   prove every it in raises { 0 <= it.bills <= 10_000_000 and 0 <= it.total <= max_amount }
   Raises { bills: raises.sum(it => it.bills), total: raises.sum(it => it.total) }
 }
@@ -325,7 +326,7 @@ pub proof fn ceiling_is_rightly_blamed(budget: Budget) {
     == (report.revenue < budget.target and report.revenue < budget.revenue(max_rate))
   claim if report.is_held_by_ceiling() { budget.ceiling is some(ceiling) and needed > ceiling }
 
-  // It gets all of the blame just when some rate would meet the target, and the lowest is given.
+  // It gets all of the blame just when some rate would meet the target, and the lowest is base.
   claim (report.obstacle() is none) == (budget.revenue(max_rate) >= budget.target)
   claim if report.obstacle() is none {
     budget.can_quote(needed) and budget.revenue(needed) >= budget.target
@@ -342,9 +343,9 @@ pub proof fn ceiling_is_rightly_blamed(budget: Budget) {
   claim report.is_held_by_ceiling() or report.answer.shortfall == report.unlimited.shortfall
   claim if budget.allows(needed) { report.answer == report.unlimited }
 
-  levy_never_falls(budget.roll, needed, max_rate)
-  levy_never_falls(budget.roll, report.answer.rate, max_rate)
-  levy_never_falls(budget.roll, needed, budget.highest_rate())
+  levy_never_falls(budget.base, needed, max_rate)
+  levy_never_falls(budget.base, report.answer.rate, max_rate)
+  levy_never_falls(budget.base, needed, budget.highest_rate())
 }
 
 // What would keep a target out of reach even with no ceiling. With `too_little_value`, some bills
@@ -367,8 +368,8 @@ pub fn Report.obstacle(self) -> Obstacle? {
 // What the page says of an obstacle is true of the bills at the rate that it names.
 pub proof fn obstacle_is_real(budget: Budget) {
   spec report = Report.of(budget)
-  spec last_rate = budget.roll.last_rate
-  spec minimum = budget.roll.minimum
+  spec last_rate = budget.base.last_rate
+  spec minimum = budget.base.minimum
   spec rate = report.unlimited.rate
 
   // Every shortfall has a cause, and no cause is given without one.
@@ -388,7 +389,7 @@ pub proof fn obstacle_is_real(budget: Budget) {
   }
 
   // The caps only get the blame if the target could be met without them.
-  spec most_without_caps = budget.roll.uncapped_levy(max_rate).units * budget.collection.units
+  spec most_without_caps = budget.base.uncapped_levy(max_rate).units * budget.collection.units
   claim if report.obstacle() == :caps { most_without_caps >= budget.target.units * 10_000 }
   claim if report.obstacle() == :more_than_caps { most_without_caps < budget.target.units * 10_000 }
 
@@ -426,5 +427,5 @@ pub proof fn obstacle_is_real(budget: Budget) {
     }
   }
 
-  if report.unlimited.shortfall > 0 { full_levy_fills_each_bill(budget.roll, rate) }
+  if report.unlimited.shortfall > 0 { full_levy_fills_each_bill(budget.base, rate) }
 }

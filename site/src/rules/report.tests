@@ -34,7 +34,7 @@ test "a shortfall is put down to its real cause" {
   expect Report.of(Budget { ..town(), target: 2_000_000 }).obstacle() == :too_little_value
 
   var exempt = town()
-  for edit group in exempt.roll.groups { group.typical.now.exemption = 2_000_000 }
+  for edit group in exempt.base.groups { group.typical.now.exemption = 2_000_000 }
   expect Report.of(exempt).obstacle() == :nothing_to_tax
 }
 

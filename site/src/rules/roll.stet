@@ -1,57 +1,5 @@
-// The tax roll: every group, and what they pay together at a given rate.
-import json { Json }
-import ./amounts { Amount, Rate, Usd, max_rate }
-import ./curve { Curve }
-import ./group {
-  Group, GroupId, Parcel, Parcels, cap_never_adds, full_total_fills_each_bill, max_groups,
-  minimum_never_lowers, total_never_falls,
-}
-
-pub type Groups = List<Group> where it.size <= max_groups and has_distinct_ids(it)
-
-fn has_distinct_ids(groups: [Group]) -> Bool {
-  groups.all(group => groups.count(other => other.id == group.id) == 1)
-}
-
-// The gap between one rate that could be adopted and the next.
-pub type Step = Rate where it > 0 and max_rate.units % it.units == 0
-
-// `minimum` is this year's minimum bill, which is zero if there's none.
-pub data Roll is Json { last_rate: Rate, groups: Groups, minimum: Amount = 0 }
-
-pub fn Roll.free_id(self) -> GroupId? {
-  for id in 0..max_groups {
-    if @groups.all(group => group.id != id) { return id }
-  }
-
-  none
-}
-
-pub fn Roll.has_parcels(self) -> Bool { @groups.any(group => group.is_loaded()) }
-
-pub fn Roll.find(self, number: Str) -> (Group, Parcel)? {
-  claim if result is some((group, parcel)) {
-    @groups.has(group)
-      and group.parcels is some(own)
-      and own.value.has(parcel)
-      and parcel.number == number
-  }
-
-  claim if result is none {
-    every group in @groups {
-      if group.parcels is some(own) { own.value.all(parcel => parcel.number != number) }
-    }
-  }
-
-  for group in @groups {
-    own = group.parcels else continue
-    if own.value.first_where(parcel => parcel.number == number) is some(parcel) {
-      return (group, parcel)
-    }
-  }
-
-  none
-}
+// The assessor's roll, and how its parcels are sorted into groups.
+import ./group { Group, Groups, Parcel, Parcels, max_groups }
 
 // A parcel, and the name of the group that the assessor's file puts it in.
 pub data Listing { group: Text, parcel: Parcel }
@@ -86,203 +34,4 @@ pub fn groups_of(listings: [Listing]) -> Groups {
   }
 
   groups
-}
-
-pub fn Roll.first_named(self, name: Str) -> read Group? {
-  @groups.first_where(it => it.name == name)
-}
-
-// Each of the new groups takes the cap of the first old one with its name, or else has none.
-pub fn Roll.replaced_by(self, take groups: Groups) -> Roll {
-  claim result.last_rate == @last_rate and result.minimum == @minimum
-  claim result.groups.size == (old groups).size
-  claim every i, group in result.groups {
-    group.name == (old groups)[i].name and group.parcels == (old groups)[i].parcels
-  }
-
-  claim every group in result.groups { group.typical.cap == @first_named(group.name)?.typical.cap }
-
-  for edit group in groups { group.typical.cap = @first_named(group.name)?.typical.cap }
-  Roll { ..self, groups }
-}
-
-pub fn Roll.last_levy(self) -> Usd {
-  claim result >= 0
-  claim result
-    == @groups.sum(group => group.properties().sum(it => it.last_bill(@last_rate)) * group.copies())
-
-  @groups.sum(group => group.last_total(@last_rate))
-}
-
-pub fn Roll.levy(self, rate: Rate) -> Usd {
-  claim result >= 0
-  claim result == @groups.sum(
-    group => group.properties().sum(it => it.bill(@last_rate, rate, @minimum)) * group.copies()
-  )
-
-  @groups.sum(group => group.total(@last_rate, rate, @minimum))
-}
-
-pub spec fn is_on_step(rate: Rate, step: Step) -> Bool { rate.units % step.units == 0 }
-
-// A higher rate never levies less, which is what lets `lowest_rate` search by halves.
-pub proof fn levy_never_falls(roll: Roll, lower: Rate, higher: Rate) {
-  claim if lower <= higher { roll.levy(lower) <= roll.levy(higher) }
-
-  // It's so of each group, and so of their sum.
-  prove every group in roll.groups {
-    if lower <= higher {
-      group.total(roll.last_rate, lower, roll.minimum)
-        <= group.total(roll.last_rate, higher, roll.minimum)
-    }
-  } by {
-    total_never_falls(group, roll.last_rate, lower, higher, roll.minimum)
-  }
-}
-
-// If a rate levies all there is, then each property already pays all that it ever would.
-pub proof fn full_levy_fills_each_bill(roll: Roll, rate: Rate) {
-  require roll.levy(rate) == roll.levy(max_rate)
-  claim every group in roll.groups {
-    every it in group.properties() {
-      it.bill(roll.last_rate, rate, roll.minimum) == it.bill(roll.last_rate, max_rate, roll.minimum)
-    }
-  }
-
-  // No group pays more than at the highest rate, so none can pay less, and nor can any property.
-  prove every group in roll.groups {
-    group.total(roll.last_rate, rate, roll.minimum)
-      <= group.total(roll.last_rate, max_rate, roll.minimum)
-  } by {
-    total_never_falls(group, roll.last_rate, rate, max_rate, roll.minimum)
-  }
-
-  prove every group in roll.groups {
-    group.total(roll.last_rate, rate, roll.minimum)
-      == group.total(roll.last_rate, max_rate, roll.minimum)
-  }
-
-  prove every group in roll.groups {
-    every it in group.properties() {
-      it.bill(roll.last_rate, rate, roll.minimum) == it.bill(roll.last_rate, max_rate, roll.minimum)
-    }
-  } by {
-    full_total_fills_each_bill(group, roll.last_rate, rate, roll.minimum)
-  }
-}
-
-// The lowest multiple of `step` that levies at least `wanted`, or none if no rate does.
-pub fn Roll.lowest_rate(self, step: Step, wanted: Usd) -> Rate? {
-  claim if result is some(rate) { is_on_step(rate, step) and @levy(rate) >= wanted }
-  claim if result is some(rate) {
-    every other: Rate {
-      if other < rate and is_on_step(other, step) { @levy(other) < wanted }
-    }
-  }
-
-  claim (result is none) == (@levy(max_rate) < wanted)
-
-  curves = @groups.map(group => Curve.of(group, @last_rate, @minimum))
-  prove every rate: Rate { levy_of(curves, rate) == @levy(rate) }
-  prove every lower: Rate, higher: Rate {
-    if lower <= higher { @levy(lower) <= @levy(higher) }
-  } by {
-    levy_never_falls(self, lower, higher)
-  }
-
-  if levy_of(curves, max_rate) < wanted { return none }
-
-  var low = 0, high = max_rate.units / step.units
-  while low < high {
-    invariant 0 <= low <= high <= max_rate.units / step.units
-    invariant @levy(step * high) >= wanted
-    invariant low == 0 or @levy(step * (low - 1)) < wanted
-
-    middle = (low + high) / 2
-    if levy_of(curves, step * middle) >= wanted { high = middle } else { low = middle + 1 }
-  }
-
-  step * high
-}
-
-fn levy_of(curves: [Curve], rate: Rate) -> Usd {
-  require curves.size <= max_groups
-  claim never panics
-
-  curves.sum(curve => curve.total(rate))
-}
-
-// What would be levied if nobody had a cap.
-pub spec fn Roll.uncapped_levy(self, rate: Rate) -> Usd {
-  @groups.sum(group => group.uncapped_total(rate, @minimum))
-}
-
-// Whether some group pays less than is asked.
-pub spec fn Roll.is_held_down(self, rate: Rate) -> Bool {
-  @groups.any(
-    group => group.total(@last_rate, rate, @minimum) < group.uncapped_total(rate, @minimum)
-  )
-}
-
-pub proof fn caps_never_add(roll: Roll, rate: Rate) {
-  claim roll.levy(rate) <= roll.uncapped_levy(rate)
-
-  // It's so of each group, and so of their sum.
-  prove every group in roll.groups {
-    group.total(roll.last_rate, rate, roll.minimum) <= group.uncapped_total(rate, roll.minimum)
-  } by {
-    cap_never_adds(group, roll.last_rate, rate, roll.minimum)
-  }
-}
-
-pub spec fn Roll.without_minimum(self) -> Roll { Roll { ..self, minimum: 0 } }
-
-pub proof fn minimum_never_lowers_levy(roll: Roll, rate: Rate) {
-  claim roll.levy(rate) >= roll.without_minimum().levy(rate)
-
-  // It's so of each group, and so of their sum.
-  prove every group in roll.groups {
-    group.total(roll.last_rate, rate, roll.minimum) >= group.total(roll.last_rate, rate, 0)
-  } by {
-    minimum_never_lowers(group, roll.last_rate, rate, roll.minimum)
-  }
-}
-
-pub proof fn gaps_add_up(roll: Roll, rate: Rate, uncapped_rate: Rate) {
-  claim roll.levy(rate) - roll.uncapped_levy(uncapped_rate) == roll.groups.sum(
-    it => it.total(roll.last_rate, rate, roll.minimum)
-      - it.uncapped_total(uncapped_rate, roll.minimum)
-  )
-}
-
-// A cap that holds nothing down at one rate holds nothing down below it.
-pub proof fn idle_caps_take_nothing(roll: Roll, lower: Rate, higher: Rate) {
-  claim if lower <= higher and not roll.is_held_down(higher) {
-    roll.levy(lower) == roll.uncapped_levy(lower)
-  }
-
-  prove every group in roll.groups {
-    if lower <= higher
-        and group.total(roll.last_rate, higher, roll.minimum)
-          >= group.uncapped_total(higher, roll.minimum) {
-      group.total(roll.last_rate, lower, roll.minimum) == group.uncapped_total(lower, roll.minimum)
-    }
-  } by {
-    cap_never_adds(group, roll.last_rate, higher, roll.minimum)
-    cap_never_adds(group, roll.last_rate, lower, roll.minimum)
-  }
-}
-
-pub fn Roll.without_caps(take self) -> Roll {
-  claim every rate: Rate { result.levy(rate) == old @uncapped_levy(rate) }
-
-  spec before = @groups
-  for edit group in @groups { group = group.without_cap() }
-  prove every rate: Rate {
-    every it in before {
-      it.without_cap().total(@last_rate, rate, @minimum) == it.uncapped_total(rate, @minimum)
-    }
-  }
-
-  self
 }

@@ -40,7 +40,7 @@ view Rates(report: Report) {
       <dt>"Revenue-neutral"</dt>
       if report.neutral_rate is some(rate) {
         <dd>{show.rate(rate, precision)}</dd>
-        levy = show.dollars(report.budget.roll.levy(rate))
+        levy = show.dollars(report.budget.base.levy(rate))
         <dd>"would levy {levy}, the least that reaches last year’s"</dd>
       } else {
         <dd>"None"</dd>
@@ -49,7 +49,7 @@ view Rates(report: Report) {
     </div>
     <div>
       <dt>"Last year"</dt>
-      <dd>{show.rate(report.budget.roll.last_rate, precision)}</dd>
+      <dd>{show.rate(report.budget.base.last_rate, precision)}</dd>
       <dd>"levied {show.dollars(report.last_levy)}"</dd>
     </div>
   </dl>

@@ -2,7 +2,7 @@ import test_tabs { BrowserTab, css, role }
 import ../examples { group }
 import ../fixtures { town }
 import ../rules/budget { Budget }
-import ../rules/roll { Roll }
+import ../rules/tax_base { TaxBase }
 import ./readings { percent_of, rate, sums }
 import ./steps { enter, open_budget, open_example }
 
@@ -80,8 +80,8 @@ test "when the ceiling leaves a shortfall, the rate without caps only matches th
 
 test "minimums that would only match a short levy aren't said to bring the rate to zero" {
   lots = group(0, "Lots", 10, (1000, 1500), cap: 8)
-  roll = Roll { last_rate: 14.25, groups: [lots], minimum: 50 }
-  tab = open_budget(Budget { name: "Lotville", target: 1000, collection: 100, roll })
+  base = TaxBase { last_rate: 14.25, groups: [lots], minimum: 50 }
+  tab = open_budget(Budget { name: "Lotville", target: 1000, collection: 100, base })
   expect sums(tab) == ["$153.90", "$153.90", "$1,000.00", "$846.10"]
   expect comparison(tab)
     == "With no caps, the minimum bills alone would levy $500, so 0.000 is the lowest rate that "

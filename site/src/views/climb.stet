@@ -84,7 +84,7 @@ pub view Climb(report: Report) {
     </header>
     <div
       class="lanes"
-      class.loaded={report.budget.roll.has_parcels()}
+      class.loaded={report.budget.base.has_parcels()}
       on.pointerdown={typing.finish()}
     >
       <Plot
@@ -143,8 +143,8 @@ view Readout(report: Report, rate: Rate) {
 }
 
 view Lane(report: Report, line: Line, chart: Chart, rate: Rate) {
-  roll = report.budget.roll
-  bill = line.sample.property.bill(roll.last_rate, rate, roll.minimum)
+  base = report.budget.base
+  bill = line.sample.property.bill(base.last_rate, rate, base.minimum)
   rising_to = min(rate, line.cap_rate else rate)
 
   <div class="lane" class.at-cap={line.is_capped_at(rate)}>
@@ -164,9 +164,9 @@ view Lane(report: Report, line: Line, chart: Chart, rate: Rate) {
 }
 
 fn cap_state(report: Report, line: Line, rate: Rate) -> Text {
-  (group, last_rate) = (line.group, report.budget.roll.last_rate)
+  (group, last_rate) = (line.group, report.budget.base.last_rate)
   if group.is_loaded() and group.typical.cap is not none {
-    capped = group.count_at_cap(last_rate, rate, report.budget.roll.minimum)
+    capped = group.count_at_cap(last_rate, rate, report.budget.base.minimum)
     return "{capped.with_commas()} of {group.size().with_commas()} at their cap"
   }
 

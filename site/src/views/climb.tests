@@ -80,7 +80,7 @@ test "a wholly exempt group never meets its cap" {
   (old_exemption, state) = each((400_000, "cap never met"), (900_000, "no cap"))
   exempt = (Usd(old_exemption), Usd(900_000))
   church = group(3, "Church", 1, (500_000, 600_000), exempt: exempt, cap: 5)
-  budget.roll.groups = budget.roll.groups + [church]
+  budget.base.groups = budget.base.groups + [church]
   tab = open_budget(budget)
   expect tab.texts(css(".lane:last-child .state")) == [state]
   expect tab.texts(css(".at-cap .group-name")) == ["Homes"]

@@ -34,7 +34,7 @@ fn expect_answer(tab: BrowserTab, report: Report) {
       none => "no rate raises as much as last year"
     },
     "Last year",
-    quoted(report, budget.roll.last_rate),
+    quoted(report, budget.base.last_rate),
     "levied {dollars(report.last_levy)}",
   ]
   expect tab.count(css(".rates .short")) == if shortfall > 0 { 1 } else { 0 }
@@ -170,7 +170,7 @@ test "the page shows the model's figures for a likely roll" {
 
 test "the page shows the model's figures when a cent short, with an unmet cap and no neutral rate" {
   var budget = capped_town(76_000.01)
-  budget.roll.groups[0].typical.now.exemption = 300_000
+  budget.base.groups[0].typical.now.exemption = 300_000
   expect_figures(budget)
 }
 
@@ -180,13 +180,13 @@ test "the page shows the model's figures when a ceiling causes all of a shortfal
 
 test "the page shows the model's figures when one cap takes all of a minimum, and another a part" {
   var budget = Budget { ..town(), target: 251_750 }
-  budget.roll.minimum = 7000
+  budget.base.minimum = 7000
   expect_figures(budget)
 }
 
 test "the page shows the model's figures for a reason that's worth a cent" {
   var budget = town()
-  budget.roll.groups[0].typical.billed = 1799.99
+  budget.base.groups[0].typical.billed = 1799.99
   expect_figures(budget)
 }
 
@@ -194,7 +194,7 @@ test "the page shows the model's figures for sums too large for JavaScript's own
   set_time_limit(120s)
   var budget = Budget { ..town(), target: max_amount - 0.01, collection: 0.07 }
   budget.precision.places = 6
-  budget.roll.groups = List.filled_by(20, id => {
+  budget.base.groups = List.filled_by(20, id => {
     group(id, "Ward {id}", 1, (max_amount - 7.77, max_amount - 0.03))
   })
 

@@ -6,10 +6,10 @@ import ./receipt { Receipt }
 pub view Finder(report: Report) {
   var typed = ""
   live number = unicode.trim(@typed)
-  live found = report.budget.roll.find(@number)
+  live found = report.budget.base.find(@number)
 
   // It outlasts the roll while it has a number, to say that the parcel has gone.
-  if not report.budget.roll.has_parcels() and @typed.is_empty() { return }
+  if not report.budget.base.has_parcels() and @typed.is_empty() { return }
 
   <section id="finder" class.screen-only={@number.is_empty()} aria-label="A parcel’s bill">
     <header>

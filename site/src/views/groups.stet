@@ -6,7 +6,7 @@ import ../columns { Column }
 import ../desk
 import ../rules/amounts { Rate }
 import ../rules/group { Group, GroupId, max_groups }
-import ../rules/roll { Roll }
+import ../rules/tax_base { TaxBase }
 import ../show
 import ./field { Field }
 import ./loader { Loader }
@@ -15,7 +15,7 @@ import ./swatch { Swatch }
 data Row is fields.Fields { id: GroupId }
 
 pub view Groups() {
-  live groups = desk.budget.roll.groups
+  live groups = desk.budget.base.groups
   live table = data_table.table(
     @groups.map(group => Row { id: group.id }),
     row => "{row.id}",
@@ -23,7 +23,7 @@ pub view Groups() {
     query: data_table.Query { page_size: max_groups },
   )
 
-  <section id="groups" class.crowded={is_crowded(desk.budget.roll)} aria-label="The groups">
+  <section id="groups" class.crowded={is_crowded(desk.budget.base)} aria-label="The groups">
     <hgroup>
       <h2>"The groups"</h2>
       <p>
@@ -49,7 +49,7 @@ pub view Groups() {
         }
       }
     </data_table.Table>
-    <LiftedCapNotes roll={desk.budget.roll}/>
+    <LiftedCapNotes base={desk.budget.base}/>
     <div class="row screen-only">
       <button
         disabled={@groups.size == max_groups}
@@ -66,11 +66,11 @@ pub view Groups() {
 
 // Whether the figures are too long to fit a desktop's window at their usual size. A column takes
 // the room of about ten characters even if it has fewer.
-fn is_crowded(roll: Roll) -> Bool {
+fn is_crowded(base: TaxBase) -> Bool {
   characters = Column.all[1..].sum(column => {
-    shown = roll.groups.map(group => {
-      if column.total(group, roll.last_rate) is some(total) { return total.size }
-      max(column.shown(group).size, placeholder_of(roll, group, column)?.size else 0)
+    shown = base.groups.map(group => {
+      if column.total(group, base.last_rate) is some(total) { return total.size }
+      max(column.shown(group).size, placeholder_of(base, group, column)?.size else 0)
     })
 
     max(shown.max() else 0, 10)
@@ -87,10 +87,10 @@ fn table_columns() -> List<data_table.Column> {
   entered + [data_table.actions_column("Remove", width: 48)]
 }
 
-fn placeholder_of(roll: Roll, group: Group, column: Column) -> Text? {
+fn placeholder_of(base: TaxBase, group: Group, column: Column) -> Text? {
   match column {
     :cap => "None"
-    :last_bill => show.money(group.typical.last_bill(roll.last_rate))
+    :last_bill => show.money(group.typical.last_bill(base.last_rate))
     else => none
   }
 }
@@ -98,7 +98,7 @@ fn placeholder_of(roll: Roll, group: Group, column: Column) -> Text? {
 view Cell(group: Group, column: Column) {
   <div class="entry entry-{column.name}">
     if column == :title { <Swatch group={group}/> }
-    if column.total(group, desk.budget.roll.last_rate) is some(total) {
+    if column.total(group, desk.budget.base.last_rate) is some(total) {
       <span class="loaded-total">
         {total}
         <small>
@@ -114,7 +114,7 @@ view Cell(group: Group, column: Column) {
         entry={:cell(group.id, column)}
         id="cell-{column.name}-{group.id}"
         label="{column.label}: {group.name}"
-        placeholder={placeholder_of(desk.budget.roll, group, column)}
+        placeholder={placeholder_of(desk.budget.base, group, column)}
       />
     }
   </div>
@@ -130,8 +130,8 @@ view RemoveButton(group: Group) {
   </button>
 }
 
-view LiftedCapNotes(roll: Roll) {
-  notes = roll.groups.filter_map(group => lifted_cap_note(group, roll.last_rate))
+view LiftedCapNotes(base: TaxBase) {
+  notes = base.groups.filter_map(group => lifted_cap_note(group, base.last_rate))
 
   if notes.is_empty() { return }
 

@@ -92,7 +92,7 @@ test "an example opens as it would afresh, whatever had been refused" {
   start_from(tab, example.title)
   expect tab.count(css(".field-error")) == 0
   for column in Column.all {
-    first = examples.budget(example).roll.groups[0]
+    first = examples.budget(example).base.groups[0]
     expect tab.value("{column.label}: {first.name}") == column.shown(first)
   }
 }
@@ -164,7 +164,7 @@ test "a new group goes last, and a refused cap leaves it with none" {
 
 test "a budget with 50 groups takes another only when one is removed" {
   var budget = town()
-  budget.roll.groups = List.filled_by(max_groups, id => Group { id, name: "Ward {id}" })
+  budget.base.groups = List.filled_by(max_groups, id => Group { id, name: "Ward {id}" })
   tab = open_budget(budget)
   expect tab.is_disabled("Add a group")
   tab.click("Remove Ward 1")

@@ -40,7 +40,7 @@ pub view Loader() {
       </p>
     }
     if desk.load is some(load) { <Unmatched load={load}/> }
-    if desk.is_unsaved and desk.budget.roll.has_parcels() {
+    if desk.is_unsaved and desk.budget.base.has_parcels() {
       <p id="unkept" class="alert warning" role="alert">
         "This browser couldn’t keep the roll as it stands. You can go on working with it here, but "
         "a reload or another tab will have the budget that was last saved."
@@ -78,7 +78,7 @@ view Refused(file_name: Str, refusal: Refusal) {
 }
 
 view Unmatched(load: Load) {
-  names = desk.budget.roll.groups
+  names = desk.budget.base.groups
     .filter(it => load.unmatched.has(it.id) and it.is_loaded() and it.typical.cap is none)
     .map(it => it.name)
 

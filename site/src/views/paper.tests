@@ -16,7 +16,7 @@ fn put_on_paper(tab: BrowserTab) {
 // As many groups as there can be, with long names, and a levy in the hundreds of billions.
 fn metropolis() -> Budget {
   var budget = Budget { ..town(), target: 600_000_000_000 }
-  budget.roll.groups = List.filled_by(max_groups, id => {
+  budget.base.groups = List.filled_by(max_groups, id => {
     name = "Owner-occupied homes in the riverside district, ward {id}"
     group(id, name, 1_200_000, (1_234_567.5, 2_345_678), exempt: (25_000, 25_000), cap: 12.25)
   })

@@ -82,7 +82,7 @@ view Contents() {
     if not desk.report.lines.is_empty() {
       <a href="#climb">"As the rate climbs"</a>
       <a href="#bills">"Sample bills"</a>
-      if desk.budget.roll.has_parcels() { <a href="#finder">"A parcel’s bill"</a> }
+      if desk.budget.base.has_parcels() { <a href="#finder">"A parcel’s bill"</a> }
       <a href="#burden">"Who carries the change"</a>
     }
   </nav>

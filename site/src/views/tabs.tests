@@ -141,7 +141,7 @@ fn saved_work(tab: BrowserTab) -> List<Text> {
     "{precision.places}",
     precision.unit.name,
   ]
-  for group in budget.roll.groups {
+  for group in budget.base.groups {
     work += [group.name, group.typical.cap.map(it => show.percent(it)) else ""]
   }
 

@@ -61,7 +61,7 @@ test "any name of 40 characters, any count and any total can be read in full" {
   set_time_limit(120s)
   var budget = Budget { ..town(), target: max_amount, collection: 1 }
   size = each("just under a billion", "most", "dearest", "largest")
-  budget.roll.groups = List.filled_by(if size == "largest" { max_groups } else { 4 }, id => {
+  budget.base.groups = List.filled_by(if size == "largest" { max_groups } else { 4 }, id => {
     name = longest_names[id % longest_names.size]
     if size == "dearest" {
       group(id, name, 4, (875_000_000, 1_250_000_000), exempt: (0, 250_000_000), cap: 999.99)
@@ -70,9 +70,9 @@ test "any name of 40 characters, any count and any total can be read in full" {
     }
   })
 
-  if size == "largest" { budget.roll.last_rate = 900 }
+  if size == "largest" { budget.base.last_rate = 900 }
   if size == "just under a billion" {
-    budget.roll.last_rate = 0.049
+    budget.base.last_rate = 0.049
     budget.target = 9_000_000
   }
 
@@ -93,8 +93,8 @@ test "every column of the groups can be read in full, however long its amounts a
     (max_amount - 0.01, max_amount - 0.02),
   )
   var budget = town()
-  budget.roll.last_rate = each(9, 1000)
-  budget.roll.groups = [
+  budget.base.last_rate = each(9, 1000)
+  budget.base.groups = [
     group(0, longest_names[0], 1, (value, value), exempt: (0, exemption), cap: 999.99),
     group(1, "Mines", 1, (0, 0), exempt: (exemption, 0)),
     group(2, "Sheds", 10_000_000, (1, 1)),
