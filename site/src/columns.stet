@@ -1,6 +1,7 @@
 // The things that are entered for each group: how each is shown, and how an entry changes it.
 import ./rules/amounts { Amount, Rate }
-import ./rules/group { Group, Property, is_in_range }
+import ./rules/group { Group, is_in_range }
+import ./rules/property { Property }
 import ./show
 import ./typed
 

@@ -4,7 +4,9 @@ import random { Rng }
 import ./model { plain_revenue }
 import ./rules/amounts { Mills, Percent, Rate, Usd }
 import ./rules/budget { Budget, Precision, Unit }
-import ./rules/group { Assessment, Group, Parcel, Property }
+import ./rules/group { Group }
+import ./rules/parcel { Parcel }
+import ./rules/property { Assessment, Property }
 import ./rules/tax_base { TaxBase }
 
 // A city that could be real, with every kind of entry in play. Its target is within a cent of what

@@ -1,7 +1,8 @@
 // Each thing in a budget that can be typed: how it's shown, and how an entry changes it.
 import ./rules/budget { Budget, Unit }
 import ./columns { Column }
-import ./rules/group { GroupId, Parcels }
+import ./rules/group { GroupId }
+import ./rules/parcel { Parcels }
 import ./show
 import ./typed
 

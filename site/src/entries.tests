@@ -1,7 +1,8 @@
 import json
 import ./drawn { drawn_city, drawn_roll }
 import ./fixtures { small_city, town }
-import ./rules/group { Assessment, Group, Property }
+import ./rules/group { Group }
+import ./rules/property { Assessment, Property }
 
 fn entries_of(budget: Budget) -> List<Entry> {
   Setting.all.map(setting => Entry.setting(setting))

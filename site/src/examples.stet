@@ -1,7 +1,8 @@
 // Made-up cities to start from.
 import ./rules/amounts { Amount, Cap }
 import ./rules/budget { Budget, Precision }
-import ./rules/group { Assessment, Count, Group, GroupId, Property }
+import ./rules/group { Count, Group, GroupId }
+import ./rules/property { Assessment, Property }
 import ./rules/tax_base { TaxBase }
 
 pub table Example | title: Str      | summary: Str {

@@ -3,8 +3,10 @@
 import ./rules/amounts { Mills, Usd }
 import ./rules/bill { Bill }
 import ./rules/budget { Answer, Budget }
-import ./rules/group { Group, Property, Sample }
+import ./rules/group { Group }
+import ./rules/property { Property }
 import ./rules/report { Line, Raises, Report, Tally }
+import ./rules/sample { Sample }
 
 const highest_rate = 1_000_000_000
 

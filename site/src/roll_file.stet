@@ -2,7 +2,9 @@
 import csv { Separator }
 import unicode
 import ./columns { Column }
-import ./rules/group { Groups, Parcel, Property, max_groups, max_parcels }
+import ./rules/group { Groups, max_groups }
+import ./rules/parcel { Parcel, max_parcels }
+import ./rules/property { Property }
 import ./rules/roll { Listing, Misfit, groups_of }
 import ./typed
 

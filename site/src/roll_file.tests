@@ -1,7 +1,8 @@
 import random { Rng }
 import ./drawn { drawn_roll }
 import ./fixtures { required_columns, roll_of, small_city, small_roll, town }
-import ./rules/group { Assessment, Group }
+import ./rules/group { Group }
+import ./rules/property { Assessment }
 
 fn groups_in(bytes: [u8]) -> Groups { read(bytes).groups }
 

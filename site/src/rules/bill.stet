@@ -1,6 +1,6 @@
 // A sample bill, and the reasons that it differs from last year's.
 import ./amounts { Amount, Rate, Usd, tax }
-import ./group { Assessment, Property }
+import ./property { Assessment, Property }
 
 // The fields between `last` and `due` are changes. Each is what the bill moves by when one more of
 // last year's facts is swapped for this year's, in this order. `catch_up` is the gap between what

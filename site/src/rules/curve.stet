@@ -1,7 +1,8 @@
 // A group's total against the rate. A search or a chart tries many rates, and this saves working
 // out every parcel's last bill and limit again at each of them.
 import ./amounts { Amount, Rate, max_amount, tax }
-import ./group { Count, Group, Property }
+import ./group { Count, Group }
+import ./property { Property }
 
 // The minimum brings a property's bill up to `least`, and `most` is the highest that it can go.
 data Stake { taxable: Amount, least: Amount, most: Amount } where most <= taxable

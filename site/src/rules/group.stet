@@ -1,170 +1,19 @@
-// A group of properties, and the bill that each of them gets.
+// A group of properties, and what they pay together.
 import json { Json }
-import ./amounts { Amount, Cap, Rate, Usd, max_amount, max_rate, raised_by, tax }
+import ./amounts { Amount, Rate, Usd, max_amount, max_rate }
+import ./parcel { Parcels }
+import ./property { Property }
 
 pub const max_groups = 50
-pub const max_parcels = 50_000
 
 pub type GroupId = Int where 0 <= it < max_groups
 pub type Count = Int where 1 <= it <= 10_000_000
-
-// One property's value in one year, and how much of that is exempt.
-pub data Assessment is Json { value: Amount = 0, exemption: Amount = 0 }
-
-pub fn Assessment.taxable(self) -> Amount {
-  claim result == max(@value - @exemption, 0)
-
-  if @exemption >= @value { 0 } else { @value - @exemption }
-}
-
-// `billed` is last year's bill, for a property that didn't pay the plain rate, as when a cap was
-// already holding it down.
-pub data Property is Json {
-  before: Assessment = Assessment {},
-  now: Assessment = Assessment {},
-  cap: Cap? = none,
-  billed: Amount? = none,
-}
-
-pub fn Property.last_bill(self, last_rate: Rate) -> Amount {
-  claim if @billed is some(entered) { result == entered }
-  claim if @billed is none { result == tax(@before.taxable(), last_rate) }
-
-  @billed else tax(@before.taxable(), last_rate)
-}
-
-// A property that paid nothing has no cap this year, since any cap would hold it at nothing.
-pub fn Property.cap_in_force(self, last_rate: Rate) -> Cap? {
-  claim result == if @limit(last_rate) is none { none } else { @cap }
-
-  if @last_bill(last_rate) == 0 { none } else { @cap }
-}
-
-// The highest bill that the cap allows, if one is in force.
-pub fn Property.limit(self, last_rate: Rate) -> Usd? {
-  claim (result is none) == (@cap is none or @last_bill(last_rate) == 0)
-  claim if result is some(limit) and @cap is some(cap) {
-    allowed = @last_bill(last_rate).units * (10_000 + cap.units)
-    limit.units * 10_000 <= allowed < (limit.units + 1) * 10_000
-  }
-
-  cap = try @cap
-  last = @last_bill(last_rate)
-  if last == 0 { none } else { raised_by(last, cap) }
-}
-
-// What the rate and the minimum bill ask of a property, before any cap.
-pub fn Property.asked(self, rate: Rate, minimum: Amount) -> Amount {
-  spec taxable = @now.taxable()
-  claim result
-    == if tax(taxable, rate) >= minimum {
-      tax(taxable, rate)
-    } else if taxable < minimum {
-      taxable
-    } else {
-      minimum
-    }
-
-  // The minimum lowers nothing, and never asks for more than there is to tax.
-  claim tax(taxable, rate) <= result <= taxable
-
-  max(tax(@now.taxable(), rate), min(minimum, @now.taxable()))
-}
-
-pub fn Property.bill(self, last_rate: Rate, rate: Rate, minimum: Amount) -> Amount {
-  spec full = @asked(rate, minimum)
-  spec last = @last_bill(last_rate).units
-
-  // No bill breaks its cap, even by part of a cent, or to reach the minimum.
-  claim if last > 0 and @cap is some(cap) { result.units * 10_000 <= last * (10_000 + cap.units) }
-
-  // A property that paid nothing pays all that's asked, and no cap holds any bill at nothing.
-  claim if last == 0 { result == full }
-  claim (result == 0) == (full == 0)
-
-  // Nobody pays more than is asked, or more than their property's taxable value.
-  claim result <= full and result <= @now.taxable()
-
-  // Nobody pays less than is asked, unless one more cent would break their cap.
-  claim result == full
-    or (@cap is some(cap) and (result.units + 1) * 10_000 > last * (10_000 + cap.units))
-
-  // A cap only holds back a rise. It never takes a bill below last year's.
-  claim result == full or result.units >= last
-
-  asked = @asked(rate, minimum)
-  min(asked, @limit(last_rate) else asked)
-}
-
-// What a minimum can do to someone's bill, beside the one that they'd get without it.
-pub proof fn minimum_only_tops_up(
-  property: Property,
-  last_rate: Rate,
-  rate: Rate,
-  minimum: Amount,
-) {
-  spec due = property.bill(last_rate, rate, minimum)
-  spec without = property.bill(last_rate, rate, 0)
-
-  // With no minimum, a bill is the tax, or its cap's limit if that's less.
-  spec taxed = tax(property.now.taxable(), rate)
-  claim without == min(taxed, property.limit(last_rate) else taxed)
-
-  // It lowers no bill, takes none past itself, and bills nobody who has nothing to tax.
-  claim due == without or without < due <= minimum
-  claim if property.now.taxable() == 0 { due == 0 }
-
-  // Only its taxable value or its cap leaves a bill under the minimum.
-  claim due >= minimum or due == property.now.taxable() or property.limit(last_rate) == due
-}
-
-pub fn Property.is_at_cap(self, last_rate: Rate, rate: Rate, minimum: Amount) -> Bool {
-  claim result == (@now.taxable() > 0 and @limit(last_rate) == @bill(last_rate, rate, minimum))
-
-  @limit(last_rate) is some(limit) and @asked(rate, minimum) >= limit
-}
-
-// One property of the assessor's roll. `row` is where it stood in the file. Its cap is its group's.
-pub data Parcel {
-  number: Text,
-  row: Int,
-  before: Assessment,
-  now: Assessment,
-  billed: Amount? = none,
-}
-
-// It's saved without its fields' names, so that the largest roll fits in a browser's storage.
-pub Parcel is StandIn {
-  fn stand_in(self) -> (Text, Int, Amount, Amount, Amount, Amount, Amount?) {
-    (@number, @row, @before.value, @before.exemption, @now.value, @now.exemption, @billed)
-  }
-
-  fn from_stand_in(take saved: (Text, Int, Amount, Amount, Amount, Amount, Amount?)) -> Parcel? {
-    (number, row, old_value, old_exemption, value, exemption, billed) = saved
-    before = Assessment { value: old_value, exemption: old_exemption }
-    Parcel { number, row, before, now: Assessment { value, exemption }, billed }
-  }
-}
-
-pub fn Parcel.under(self, cap: Cap?) -> Property {
-  claim result.before == @before and result.now == @now and result.billed == @billed
-  claim result.cap == cap
-
-  Property { before: @before, now: @now, cap, billed: @billed }
-}
 
 // Whether this many of a property come to no more than the largest amount.
 pub fn is_in_range(count: Count, property: Property) -> Bool {
   largest = max(max(property.before.value, property.now.value), property.billed else 0)
   i128(largest.units) * count <= max_amount.units
 }
-
-// A group's parcels are in the file's order, and have the limits that a typed group has.
-pub type Parcels = List<Parcel>
-  where 1 <= it.size <= max_parcels
-    and it.sum(parcel => i128(parcel.before.value.units)) <= max_amount.units
-    and it.sum(parcel => i128(parcel.now.value.units)) <= max_amount.units
-    and it.sum(parcel => i128((parcel.billed else 0).units)) <= max_amount.units
 
 // A typed group is `count` properties, each of which is billed as `typical` is. A loaded group has
 // `parcels` in their place, and takes only its cap from `typical`. Every step of Undo shares them.
@@ -339,40 +188,4 @@ pub proof fn minimum_never_lowers(group: Group, last_rate: Rate, rate: Rate, min
     == every it in group.properties() {
       it.bill(last_rate, rate, minimum) <= it.bill(last_rate, rate, 0)
     }
-}
-
-// The property whose bill is shown for a group. It has a number if it's a parcel.
-pub data Sample { number: Text?, property: Property }
-
-// A loaded group's is the middle parcel by new value, of those that were billed last year if any
-// was. Ties are in the file's order, and of two middle ones it's the earlier.
-pub fn Group.sample(self, last_rate: Rate) -> Sample {
-  claim @properties().has(result.property)
-  claim if @parcels is some(own) {
-    any parcel in own.value {
-      result.number == parcel.number and result.property == parcel.under(@typical.cap)
-    }
-  }
-
-  claim if result.property.last_bill(last_rate) == 0 {
-    every it in @properties() { it.last_bill(last_rate) == 0 }
-  }
-
-  parcels = @parcels else return Sample { number: none, property: @typical }
-  billed = parcels.value.filter(parcel => parcel.under(none).last_bill(last_rate) > 0)
-  middle = middle_of(if billed.is_empty() { parcels.value } else { billed })
-  Sample { number: middle.number, property: middle.under(@typical.cap) }
-}
-
-fn middle_of(parcels: [Parcel]) -> Parcel {
-  require parcels.size > 0
-  claim parcels.has(result)
-
-  // Fewer than half of them are worth less, and no more than half are worth more.
-  claim parcels.count(it => it.now.value < result.now.value) <= (parcels.size - 1) / 2
-  claim parcels.count(it => it.now.value > result.now.value) <= parcels.size / 2
-
-  ranked = parcels.sorted_by(parcel => parcel.now.value)
-  at = (ranked.size - 1) / 2
-  ranked[at]
 }

@@ -1,60 +1,14 @@
-// At 10 mills last year, this paid $1,800, so its cap allows $1,890.
-const home = Property {
-  before: Assessment { value: 200_000, exemption: 20_000 },
-  now: Assessment { value: 300_000, exemption: 30_000 },
-  cap: 5,
-}
-
-test "a bill follows the rate until it meets its cap" {
-  expect home.last_bill(10) == 1800
-  expect home.bill(10, 6, 0) == 1620
-  expect home.bill(10, 7, 0) == 1890
-  expect home.bill(10, 9, 0) == 1890
-  expect Property { ..home, cap: none }.bill(10, 9, 0) == 2430
-}
-
-test "an exemption that's larger than the value leaves nothing to tax" {
-  expect Property { ..home, now: Assessment { value: 10_000, exemption: 30_000 } }.bill(10, 9, 0)
-    == 0
-}
-
-test "a cap starts from what was really billed, if that's given" {
-  expect Property { ..home, billed: 1000 }.bill(10, 9, 0) == 1050
-}
-
-test "a property that paid nothing has no cap, and one that paid a cent has" {
-  expect Property { ..home, before: Assessment {} }.bill(10, 9, 0) == 2430
-  expect Property { ..home, billed: 0 }.bill(10, 9, 0) == 2430
-  expect home.bill(0, 9, 0) == 2430
-  expect Property { ..home, billed: 0.01 }.bill(10, 9, 0) == 0.01
-  expect Property { ..home, before: Assessment {}, billed: 1000 }.bill(10, 9, 0) == 1050
-}
-
-// This paid $10 last year, and its tax at 9 mills is $13.50.
-const lot = Property { before: Assessment { value: 1000 }, now: Assessment { value: 1500 } }
-
-test "a tax that's under the minimum is brought up to it, but not past the taxable value" {
-  expect lot.bill(10, 9, 13.49) == 13.50 and lot.bill(10, 9, 13.51) == 13.51
-  expect lot.bill(10, 9, 50) == 50
-
-  (exemption, bill): (Amount, Amount) = each((1450, 50), (1470, 30), (1500, 0), (2000, 0))
-  expect Property { ..lot, now: Assessment { value: 1500, exemption } }.bill(10, 9, 50) == bill
-}
-
-test "the minimum takes a bill only as far as its cap, unless it paid nothing last year" {
-  capped = Property { ..lot, cap: 100 }
-  expect capped.bill(10, 9, 50) == 20 and capped.is_at_cap(10, 0, 20)
-  expect capped.bill(10, 9, 19.99) == 19.99 and not capped.is_at_cap(10, 9, 19.99)
-  expect Property { ..capped, billed: 0 }.bill(10, 9, 50) == 50
-}
+import ./parcel { Parcel }
+import ./property { Assessment }
 
 test "a group's total is made of bills that were rounded one by one" {
   shed = Property { now: Assessment { value: 1000 } }
   expect Group { id: 0, name: "Sheds", count: 1000, typical: shed }.total(10, 1.005, 0) == 1010
 }
 
-// Each parcel is given as its old and new values, and is numbered by its place.
-fn loaded(values: [(Amount, Amount)]) -> Group {
+// A loaded group with a cap of 5%. Each parcel is given as its old and new values, and is numbered
+// by its place.
+pub fn loaded_homes(values: [(Amount, Amount)]) -> Group {
   parcels = List.filled_by(values.size, i => {
     (before, now) = (Assessment { value: values[i].0 }, Assessment { value: values[i].1 })
     Parcel { number: "{i}", row: i + 2, before, now }
@@ -64,18 +18,9 @@ fn loaded(values: [(Amount, Amount)]) -> Group {
 }
 
 test "a cap bites parcel by parcel, so a group pays less than its average would" {
-  homes = loaded([(100_000, 150_000), (100_000, 50_000)])
+  homes = loaded_homes([(100_000, 150_000), (100_000, 50_000)])
   expect homes.last_total(10) == 2000 and homes.uncapped_total(10, 0) == 2000
   expect homes.total(10, 10, 0) == 1550
   expect homes.count_where(it => it.is_at_cap(10, 10, 0)) == 1
   expect not homes.is_at_cap(10, 20.999, 0) and homes.is_at_cap(10, 21, 0)
-}
-
-test "the sample is the middle parcel of those billed last year, or the earlier of two" {
-  expect loaded([(100, 30), (100, 10), (100, 20)]).sample(10).number == "2"
-  expect loaded([(100, 40), (100, 30), (100, 20), (100, 10)]).sample(10).number == "2"
-  expect loaded([(100, 20), (100, 20), (100, 20), (100, 20)]).sample(10).number == "1"
-
-  mostly_new = loaded([(0, 10), (0, 20), (100, 30)])
-  expect mostly_new.sample(10).number == "2" and mostly_new.sample(0).number == "1"
 }

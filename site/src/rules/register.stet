@@ -1,6 +1,7 @@
 // Every bill at one rate, in the order that they're passed on.
 import ./amounts { Amount, Rate, Usd }
-import ./group { Group, GroupId, Parcel }
+import ./group { Group, GroupId }
+import ./parcel { Parcel }
 import ./report { is_within_cap }
 import ./tax_base { TaxBase }
 

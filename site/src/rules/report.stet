@@ -2,7 +2,8 @@
 import ./amounts { Amount, Cap, Rate, Usd, max_amount, max_rate }
 import ./bill { Bill }
 import ./budget { Answer, Budget }
-import ./group { Group, Sample, max_groups, minimum_never_lowers }
+import ./group { Group, max_groups, minimum_never_lowers }
+import ./sample { Sample }
 import ./tax_base { full_levy_fills_each_bill, gaps_add_up, levy_never_falls }
 
 // One group at the answer's rate. `bill` is its sample's. `shift` is how much more the group pays
@@ -20,7 +21,7 @@ pub data Line {
 fn Line.of(group: Group, budget: Budget, rate: Rate, uncapped_rate: Rate) -> Line {
   spec before = budget.base.last_rate
   spec minimum = budget.base.minimum
-  claim result.group == group and result.sample == group.sample(before)
+  claim result.group == group and result.sample == Sample.of(group, before)
   claim result.bill == Bill.of(result.sample.property, before, rate, minimum)
   claim result.last_total == group.last_total(before)
     and result.total == group.total(before, rate, minimum)
@@ -38,7 +39,7 @@ fn Line.of(group: Group, budget: Budget, rate: Rate, uncapped_rate: Rate) -> Lin
 
   base = budget.base
   total = group.total(base.last_rate, rate, base.minimum)
-  sample = group.sample(base.last_rate)
+  sample = Sample.of(group, base.last_rate)
   Line {
     group,
     sample,
@@ -93,7 +94,7 @@ pub fn Report.of(budget: Budget) -> Report {
   claim result.lines.sum(line => line.last_total) == result.last_levy
 
   // Each bill is at the announced rate, and is set beside the one that its cap starts from.
-  claim every line in result.lines { line.sample == line.group.sample(last_rate) }
+  claim every line in result.lines { line.sample == Sample.of(line.group, last_rate) }
   claim every line in result.lines {
     line.bill == Bill.of(line.sample.property, last_rate, rate, minimum)
   }

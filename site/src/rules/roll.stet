@@ -1,5 +1,6 @@
 // The assessor's roll, and how its parcels are sorted into groups.
-import ./group { Group, Groups, Parcel, Parcels, max_groups }
+import ./group { Group, Groups, max_groups }
+import ./parcel { Parcel, Parcels }
 
 // A parcel, and the name of the group that the assessor's file puts it in.
 pub data Listing { group: Text, parcel: Parcel }

@@ -3,9 +3,10 @@ import json { Json }
 import ./amounts { Amount, Rate, Usd, max_rate }
 import ./curve { Curve }
 import ./group {
-  Group, GroupId, Groups, Parcel, cap_never_adds, full_total_fills_each_bill, max_groups,
+  Group, GroupId, Groups, cap_never_adds, full_total_fills_each_bill, max_groups,
   minimum_never_lowers, total_never_falls,
 }
+import ./parcel { Parcel }
 
 // The gap between one rate that could be adopted and the next.
 pub type Step = Rate where it > 0 and max_rate.units % it.units == 0

@@ -3,7 +3,7 @@ import icons { Icon }
 import uploads
 import ../desk { Load }
 import ../roll_file { Heading, Refusal }
-import ../rules/group { max_parcels }
+import ../rules/parcel { max_parcels }
 
 pub view Loader() {
   var chosen: File? = none

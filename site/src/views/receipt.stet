@@ -1,7 +1,7 @@
 // One property's bill at the answer's rate, and the reasons that it changed.
 import ../rules/amounts { Usd }
 import ../rules/bill { Bill }
-import ../rules/group { Property }
+import ../rules/property { Property }
 import ../rules/report { Report }
 import ../show
 import ./bar { Bar, Change }
