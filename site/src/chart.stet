@@ -58,7 +58,7 @@ pub fn Chart.bands(self, report: Report) -> List<Band> {
   paid_share = F64(report.budget.collection) / 100.0
   var floor = rates.map(rate => Point { x: @x(rate), y: 0.0 }), bands = List<Band>()
   for line in reverse report.lines {
-    curve = Curve.of(line.group, base.last_rate, base.minimum)
+    curve = Curve.of(line.group, base.terms())
     var ceiling = floor
     for i, rate in rates { ceiling[i].y += @y(F64(curve.total(rate)) * paid_share) }
 

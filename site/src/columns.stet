@@ -1,7 +1,7 @@
 // The things that are entered for each group: how each is shown, and how an entry changes it.
-import ./rules/amounts { Amount, Rate }
 import ./rules/group { Group, is_in_range }
 import ./rules/property { Property }
+import ./rules/terms { Terms }
 import ./show
 import ./typed
 
@@ -32,7 +32,7 @@ pub fn Column.shown(self, group: Group) -> Text {
 
 // What a loaded group has in a column that can't be edited. Exemptions have no limit in all, so
 // they're added up in a wider number.
-pub fn Column.total(self, group: Group, last_rate: Rate) -> Text? {
+pub fn Column.total(self, group: Group, terms: Terms) -> Text? {
   parcels = try group.parcels
   match self {
     :title | :cap => none
@@ -41,7 +41,7 @@ pub fn Column.total(self, group: Group, last_rate: Rate) -> Text? {
     :new_value => show.dollars(group.sum(it => it.now.value))
     :old_exemption => show.cents(parcels.value.sum(it => i128(it.before.exemption.units)))
     :new_exemption => show.cents(parcels.value.sum(it => i128(it.now.exemption.units)))
-    :last_bill => show.money(group.last_total(last_rate))
+    :last_bill => show.money(group.last_total(terms))
   }
 }
 

@@ -3,6 +3,7 @@ import ./roll_file
 import ./rules/amounts { Amount }
 import ./rules/budget { Budget }
 import ./rules/tax_base { TaxBase }
+import ./rules/terms { Terms }
 
 // A town that's small enough to work out by hand. Last year's rate was 10 mills.
 //
@@ -35,6 +36,11 @@ pub fn capped_town(target: Amount) -> Budget {
   budget.base.groups[2].typical.cap = 0
   budget
 }
+
+// Terms with the town's rate of last year.
+pub const no_minimum = Terms { last_rate: 10 }
+
+pub fn minimum_of(minimum: Amount) -> Terms { Terms { ..no_minimum, minimum } }
 
 pub const small_roll = """
   Parcel,Group,Old value,New value,Old exemption,New exemption,Last bill,Address

@@ -25,13 +25,13 @@ fn rate_and_bills(report: Report) -> Text {
     else => "{rising.with_commas()} of {billed.with_commas()} bills rise"
   }
 
-  (last_rate, rate) = (report.budget.base.last_rate, report.answer.rate)
+  (last_rate, rate) = (report.terms().last_rate, report.answer.rate)
   is_surprising = if rising > 0 { rate < last_rate } else { rate > last_rate }
   "The rate {rate_movement(report)}, {if is_surprising { "yet" } else { "and" }} {bills}."
 }
 
 fn rate_movement(report: Report) -> Text {
-  (last_rate, rate) = (report.budget.base.last_rate, report.answer.rate)
+  (last_rate, rate) = (report.terms().last_rate, report.answer.rate)
   if rate == last_rate { return "stays the same" }
   if last_rate == 0 { return "rises from zero" }
 
@@ -153,19 +153,18 @@ pub fn effect_of_caps(report: Report) -> Text {
 
 // The rule of thumb that explains a rising bill under a falling rate.
 pub fn break_even(report: Report) -> Text? {
-  (last_rate, rate) = (report.budget.base.last_rate, report.answer.rate)
-  if rate == 0 or rate >= last_rate { return none }
+  (terms, rate) = (report.terms(), report.answer.rate)
+  if rate == 0 or rate >= terms.last_rate { return none }
 
-  growth = (F64(last_rate - rate) * 100.0 / F64(rate)).to_fixed(1).with_commas()
+  growth = (F64(terms.last_rate - rate) * 100.0 / F64(rate)).to_fixed(1).with_commas()
   rule = "The lower rate makes up for a gain of about {growth}% in taxable value. A property that "
     + "gained more is asked for more, up to its cap."
   is_caught_up = report.lines.all(line => {
-    line.group.all(it => it.last_bill(last_rate) == tax(it.before.taxable(), last_rate))
+    line.group.all(it => it.last_bill(terms) == tax(it.before.taxable(), terms.last_rate))
   })
 
-  minimum = report.budget.base.minimum
-  is_all_tax = minimum == 0 or report.lines.all(line => {
-    line.group.all(it => it.asked(rate, minimum) == tax(it.now.taxable(), rate))
+  is_all_tax = terms.minimum == 0 or report.lines.all(line => {
+    line.group.all(it => it.asked(terms, rate) == tax(it.now.taxable(), rate))
   })
 
   var left_out = List<Text>()

@@ -1,7 +1,7 @@
 // Reads numbers as people type them, or paste them from a spreadsheet. Nothing is ever rounded.
 import ./rules/amounts { Amount, Cap, Collection, Mills, Percent, Rate, Usd, max_rate }
 import ./rules/budget { Precision, Unit }
-import ./rules/group { Count }
+import ./rules/group { Count, max_count }
 import ./show
 
 // What's wrong with an entry, as a sentence for whoever made it.
@@ -31,7 +31,7 @@ pub fn amount_or_zero(text: Str) -> Amount {
 }
 
 pub fn count(text: Str) -> Count {
-  hint = "Enter a whole number from 1 to 10,000,000."
+  hint = "Enter a whole number from 1 to {max_count.with_commas()}."
   Count.of(without_commas(text).to_int() else refuse(hint)) else refuse(hint)
 }
 

@@ -203,31 +203,27 @@ pub fn Budget.cap_rate(self, group: Group) -> Rate? {
   // Its bills are at their limit from this rate on, and at no rate below it.
   claim every other: Rate {
     if @can_quote(other) {
-      group.is_at_cap(@base.last_rate, other, @base.minimum)
-        == (result is some(rate) and rate <= other)
+      group.is_at_cap(@base.terms(), other) == (result is some(rate) and rate <= other)
     }
   }
 
-  spec last_rate = @base.last_rate
-  spec minimum = @base.minimum
+  spec terms = @base.terms()
   prove every other: Rate {
-    group.is_at_cap(last_rate, other, minimum)
-      == (group.is_at_cap(last_rate, max_rate, minimum)
-        and group.total(last_rate, other, minimum) == group.total(last_rate, max_rate, minimum))
+    group.is_at_cap(terms, other)
+      == (group.is_at_cap(terms, max_rate)
+        and group.total(terms, other) == group.total(terms, max_rate))
   } by {
-    full_total_meets_cap(group, last_rate, other, minimum)
+    full_total_meets_cap(group, terms, other)
   }
 
   prove every lower: Rate, higher: Rate {
-    if lower <= higher {
-      group.total(last_rate, lower, minimum) <= group.total(last_rate, higher, minimum)
-    }
+    if lower <= higher { group.total(terms, lower) <= group.total(terms, higher) }
   } by {
-    total_never_falls(group, last_rate, lower, higher, minimum)
+    total_never_falls(group, terms, lower, higher)
   }
 
-  if not group.is_at_cap(@base.last_rate, max_rate, @base.minimum) { return none }
+  if not group.is_at_cap(@base.terms(), max_rate) { return none }
   alone = TaxBase { last_rate: @base.last_rate, groups: [group], minimum: @base.minimum }
-  prove every other: Rate { alone.levy(other) == group.total(last_rate, other, minimum) }
+  prove every other: Rate { alone.levy(other) == group.total(terms, other) }
   alone.lowest_rate(@precision.step(), alone.levy(max_rate))
 }

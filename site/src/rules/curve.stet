@@ -3,17 +3,18 @@
 import ./amounts { Amount, Rate, max_amount, tax }
 import ./group { Count, Group }
 import ./property { Property }
+import ./terms { Terms }
 
 // The minimum brings a property's bill up to `least`, and `most` is the highest that it can go.
 data Stake { taxable: Amount, least: Amount, most: Amount } where most <= taxable
 
-fn Stake.of(property: Property, last_rate: Rate, minimum: Amount) -> Stake {
+fn Stake.of(property: Property, terms: Terms) -> Stake {
   claim result.taxable == property.now.taxable()
-  claim every rate: Rate { result.bill(rate) == property.bill(last_rate, rate, minimum) }
+  claim every rate: Rate { result.bill(rate) == property.bill(terms, rate) }
 
   taxable = property.now.taxable()
-  most = min(property.limit(last_rate) else taxable, taxable)
-  Stake { taxable, least: min(minimum, taxable), most }
+  most = min(property.limit(terms) else taxable, taxable)
+  Stake { taxable, least: min(terms.minimum, taxable), most }
 }
 
 fn Stake.bill(self, rate: Rate) -> Amount { min(max(tax(@taxable, rate), @least), @most) }
@@ -26,17 +27,16 @@ spec fn fits(stakes: [Stake], count: Count) -> Bool {
   stakes.sum(stake => stake.taxable) * count <= max_amount
 }
 
-pub fn Curve.of(group: Group, last_rate: Rate, minimum: Amount) -> Curve {
-  claim every rate: Rate { result.total(rate) == group.total(last_rate, rate, minimum) }
+pub fn Curve.of(group: Group, terms: Terms) -> Curve {
+  claim every rate: Rate { result.total(rate) == group.total(terms, rate) }
 
   parcels = group.parcels else {
-    stake = Stake.of(group.typical, last_rate, minimum)
+    stake = Stake.of(group.typical, terms)
     prove stake.taxable * group.count <= max_amount
     return Curve { stakes: [stake], count: group.count }
   }
 
-  stakes =
-    parcels.value.map(parcel => Stake.of(parcel.under(group.typical.cap), last_rate, minimum))
+  stakes = parcels.value.map(parcel => Stake.of(parcel.under(group.typical.cap), terms))
   prove stakes.sum(stake => stake.taxable) == parcels.value.sum(parcel => parcel.now.taxable())
   prove parcels.value.sum(parcel => parcel.now.taxable()) <= max_amount
   prove fits(stakes, 1)

@@ -3,11 +3,13 @@ import json { Json }
 import ./amounts { Amount, Rate, Usd, max_amount, max_rate }
 import ./parcel { Parcels }
 import ./property { Property }
+import ./terms { Terms }
 
 pub const max_groups = 50
+pub const max_count = 10_000_000
 
 pub type GroupId = Int where 0 <= it < max_groups
-pub type Count = Int where 1 <= it <= 10_000_000
+pub type Count = Int where 1 <= it <= max_count
 
 // Whether this many of a property come to no more than the largest amount.
 pub fn is_in_range(count: Count, property: Property) -> Bool {
@@ -60,63 +62,61 @@ pub inline fn Group.all(self, is_so: fn(Property) -> Bool) -> Bool {
 }
 
 // How many of its properties are at their cap.
-pub fn Group.count_at_cap(self, last_rate: Rate, rate: Rate, minimum: Amount) -> Int {
-  claim result == @properties().count(it => it.is_at_cap(last_rate, rate, minimum)) * @copies()
+pub fn Group.count_at_cap(self, terms: Terms, rate: Rate) -> Int {
+  claim result == @properties().count(it => it.is_at_cap(terms, rate)) * @copies()
 
-  @count_where(it => it.is_at_cap(last_rate, rate, minimum))
+  @count_where(it => it.is_at_cap(terms, rate))
 }
 
 pub fn Group.size(self) -> Int { @parcels?.value.size else @count }
 
-pub fn Group.last_total(self, last_rate: Rate) -> Usd {
+pub fn Group.last_total(self, terms: Terms) -> Usd {
   claim never panics
-  claim result == @properties().sum(it => it.last_bill(last_rate)) * @copies()
+  claim result == @properties().sum(it => it.last_bill(terms)) * @copies()
 
   // The bills that were entered may come to the largest amount, and so may the others.
   claim 0 <= result <= max_amount * 2
 
   prove if @parcels is some(own) {
-    own.value.sum(it => it.under(@typical.cap).last_bill(last_rate).units)
+    own.value.sum(it => it.under(@typical.cap).last_bill(terms).units)
       <= own.value.sum(it => it.before.value.units + (it.billed else 0).units)
   }
 
-  @sum(it => it.last_bill(last_rate))
+  @sum(it => it.last_bill(terms))
 }
 
-pub fn Group.total(self, last_rate: Rate, rate: Rate, minimum: Amount) -> Amount {
+pub fn Group.total(self, terms: Terms, rate: Rate) -> Amount {
   claim never panics
-  claim result == @properties().sum(it => it.bill(last_rate, rate, minimum)) * @copies()
+  claim result == @properties().sum(it => it.bill(terms, rate)) * @copies()
 
   prove if @parcels is some(own) {
-    own.value.sum(it => it.under(@typical.cap).bill(last_rate, rate, minimum)) <= max_amount
+    own.value.sum(it => it.under(@typical.cap).bill(terms, rate)) <= max_amount
   }
 
-  @sum(it => it.bill(last_rate, rate, minimum))
+  @sum(it => it.bill(terms, rate))
 }
 
 // What the group would pay if it had no cap.
-pub fn Group.uncapped_total(self, rate: Rate, minimum: Amount) -> Amount {
+pub fn Group.uncapped_total(self, terms: Terms, rate: Rate) -> Amount {
   claim never panics
-  claim result == @properties().sum(it => it.asked(rate, minimum)) * @copies()
+  claim result == @properties().sum(it => it.asked(terms, rate)) * @copies()
 
   prove if @parcels is some(own) {
     every it in own.value {
-      0 <= it.under(@typical.cap).asked(rate, minimum) <= it.now.value
+      0 <= it.under(@typical.cap).asked(terms, rate) <= it.now.value
     }
   }
 
   prove if @parcels is some(own) {
-    own.value.sum(it => it.under(@typical.cap).asked(rate, minimum)) <= max_amount
+    own.value.sum(it => it.under(@typical.cap).asked(terms, rate)) <= max_amount
   }
 
-  @sum(it => it.asked(rate, minimum))
+  @sum(it => it.asked(terms, rate))
 }
 
 pub fn Group.without_cap(self) -> Group {
   claim result.id == @id
-  claim every last_rate: Rate, rate: Rate, minimum: Amount {
-    result.total(last_rate, rate, minimum) == @uncapped_total(rate, minimum)
-  }
+  claim every terms: Terms, rate: Rate { result.total(terms, rate) == @uncapped_total(terms, rate) }
 
   Group { ..self, typical: Property { ..@typical, cap: none } }
 }
@@ -128,64 +128,45 @@ pub fn Group.is_taxed(self) -> Bool {
 }
 
 // Whether it has something to tax, and every property that has is at its cap.
-pub fn Group.is_at_cap(self, last_rate: Rate, rate: Rate, minimum: Amount) -> Bool {
-  spec is_full = every it in @properties() {
-    it.now.taxable() == 0 or it.is_at_cap(last_rate, rate, minimum)
-  }
+pub fn Group.is_at_cap(self, terms: Terms, rate: Rate) -> Bool {
+  spec is_full = every it in @properties() { it.now.taxable() == 0 or it.is_at_cap(terms, rate) }
 
   claim result == (@is_taxed() and is_full)
 
-  @is_taxed() and @all(it => it.now.taxable() == 0 or it.is_at_cap(last_rate, rate, minimum))
+  @is_taxed() and @all(it => it.now.taxable() == 0 or it.is_at_cap(terms, rate))
 }
 
-pub proof fn total_never_falls(
-  group: Group,
-  last_rate: Rate,
-  lower: Rate,
-  higher: Rate,
-  minimum: Amount,
-) {
-  claim if lower <= higher {
-    group.total(last_rate, lower, minimum) <= group.total(last_rate, higher, minimum)
-  }
+pub proof fn total_never_falls(group: Group, terms: Terms, lower: Rate, higher: Rate) {
+  claim if lower <= higher { group.total(terms, lower) <= group.total(terms, higher) }
 }
 
 // A group pays all that it ever would just when each of its properties does.
-pub proof fn full_total_fills_each_bill(
-  group: Group,
-  last_rate: Rate,
-  rate: Rate,
-  minimum: Amount,
-) {
-  claim (group.total(last_rate, rate, minimum) == group.total(last_rate, max_rate, minimum))
-    == every it in group.properties() {
-      it.bill(last_rate, rate, minimum) == it.bill(last_rate, max_rate, minimum)
-    }
+pub proof fn full_total_fills_each_bill(group: Group, terms: Terms, rate: Rate) {
+  claim (group.total(terms, rate) == group.total(terms, max_rate))
+    == every it in group.properties() { it.bill(terms, rate) == it.bill(terms, max_rate) }
 }
 
 // A group that can meet its cap does so just when it pays all that it ever would.
-pub proof fn full_total_meets_cap(group: Group, last_rate: Rate, rate: Rate, minimum: Amount) {
-  claim group.is_at_cap(last_rate, rate, minimum)
-    == (group.is_at_cap(last_rate, max_rate, minimum)
-      and group.total(last_rate, rate, minimum) == group.total(last_rate, max_rate, minimum))
+pub proof fn full_total_meets_cap(group: Group, terms: Terms, rate: Rate) {
+  claim group.is_at_cap(terms, rate)
+    == (group.is_at_cap(terms, max_rate)
+      and group.total(terms, rate) == group.total(terms, max_rate))
 
-  full_total_fills_each_bill(group, last_rate, rate, minimum)
+  full_total_fills_each_bill(group, terms, rate)
 }
 
 // A cap takes something off a group's total just when it holds some bill down.
-pub proof fn cap_never_adds(group: Group, last_rate: Rate, rate: Rate, minimum: Amount) {
-  claim group.total(last_rate, rate, minimum) <= group.uncapped_total(rate, minimum)
-  claim (group.total(last_rate, rate, minimum) == group.uncapped_total(rate, minimum))
-    == every it in group.properties() {
-      it.bill(last_rate, rate, minimum) == it.asked(rate, minimum)
-    }
+pub proof fn cap_never_adds(group: Group, terms: Terms, rate: Rate) {
+  claim group.total(terms, rate) <= group.uncapped_total(terms, rate)
+  claim (group.total(terms, rate) == group.uncapped_total(terms, rate))
+    == every it in group.properties() { it.bill(terms, rate) == it.asked(terms, rate) }
 }
 
 // A minimum adds to a group's total just when it raises some bill.
-pub proof fn minimum_never_lowers(group: Group, last_rate: Rate, rate: Rate, minimum: Amount) {
-  claim group.total(last_rate, rate, minimum) >= group.total(last_rate, rate, 0)
-  claim (group.total(last_rate, rate, minimum) == group.total(last_rate, rate, 0))
+pub proof fn minimum_never_lowers(group: Group, terms: Terms, rate: Rate) {
+  claim group.total(terms, rate) >= group.total(terms.without_minimum(), rate)
+  claim (group.total(terms, rate) == group.total(terms.without_minimum(), rate))
     == every it in group.properties() {
-      it.bill(last_rate, rate, minimum) <= it.bill(last_rate, rate, 0)
+      it.bill(terms, rate) <= it.bill(terms.without_minimum(), rate)
     }
 }

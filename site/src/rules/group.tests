@@ -1,9 +1,10 @@
+import ../fixtures { no_minimum }
 import ./parcel { Parcel }
 import ./property { Assessment }
 
 test "a group's total is made of bills that were rounded one by one" {
   shed = Property { now: Assessment { value: 1000 } }
-  expect Group { id: 0, name: "Sheds", count: 1000, typical: shed }.total(10, 1.005, 0) == 1010
+  expect Group { id: 0, name: "Sheds", count: 1000, typical: shed }.total(no_minimum, 1.005) == 1010
 }
 
 // A loaded group with a cap of 5%. Each parcel is given as its old and new values, and is numbered
@@ -19,8 +20,8 @@ pub fn loaded_homes(values: [(Amount, Amount)]) -> Group {
 
 test "a cap bites parcel by parcel, so a group pays less than its average would" {
   homes = loaded_homes([(100_000, 150_000), (100_000, 50_000)])
-  expect homes.last_total(10) == 2000 and homes.uncapped_total(10, 0) == 2000
-  expect homes.total(10, 10, 0) == 1550
-  expect homes.count_where(it => it.is_at_cap(10, 10, 0)) == 1
-  expect not homes.is_at_cap(10, 20.999, 0) and homes.is_at_cap(10, 21, 0)
+  expect homes.last_total(no_minimum) == 2000 and homes.uncapped_total(no_minimum, 10) == 2000
+  expect homes.total(no_minimum, 10) == 1550
+  expect homes.count_where(it => it.is_at_cap(no_minimum, 10)) == 1
+  expect not homes.is_at_cap(no_minimum, 20.999) and homes.is_at_cap(no_minimum, 21)
 }

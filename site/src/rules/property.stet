@@ -1,6 +1,7 @@
 // One property, and the bill that it gets.
 import json { Json }
 import ./amounts { Amount, Cap, Rate, Usd, raised_by, tax }
+import ./terms { Terms }
 
 // One property's value in one year, and how much of that is exempt.
 pub data Assessment is Json { value: Amount = 0, exemption: Amount = 0 }
@@ -20,54 +21,50 @@ pub data Property is Json {
   billed: Amount? = none,
 }
 
-pub fn Property.last_bill(self, last_rate: Rate) -> Amount {
+pub fn Property.last_bill(self, terms: Terms) -> Amount {
   claim if @billed is some(entered) { result == entered }
-  claim if @billed is none { result == tax(@before.taxable(), last_rate) }
+  claim if @billed is none { result == tax(@before.taxable(), terms.last_rate) }
 
-  @billed else tax(@before.taxable(), last_rate)
+  @billed else tax(@before.taxable(), terms.last_rate)
 }
 
 // A property that paid nothing has no cap this year, since any cap would hold it at nothing.
-pub fn Property.cap_in_force(self, last_rate: Rate) -> Cap? {
-  claim result == if @limit(last_rate) is none { none } else { @cap }
+pub fn Property.cap_in_force(self, terms: Terms) -> Cap? {
+  claim result == if @limit(terms) is none { none } else { @cap }
 
-  if @last_bill(last_rate) == 0 { none } else { @cap }
+  if @last_bill(terms) == 0 { none } else { @cap }
 }
 
 // The highest bill that the cap allows, if one is in force.
-pub fn Property.limit(self, last_rate: Rate) -> Usd? {
-  claim (result is none) == (@cap is none or @last_bill(last_rate) == 0)
+pub fn Property.limit(self, terms: Terms) -> Usd? {
+  claim (result is none) == (@cap is none or @last_bill(terms) == 0)
   claim if result is some(limit) and @cap is some(cap) {
-    allowed = @last_bill(last_rate).units * (10_000 + cap.units)
+    allowed = @last_bill(terms).units * (10_000 + cap.units)
     limit.units * 10_000 <= allowed < (limit.units + 1) * 10_000
   }
 
   cap = try @cap
-  last = @last_bill(last_rate)
+  last = @last_bill(terms)
   if last == 0 { none } else { raised_by(last, cap) }
 }
 
 // What the rate and the minimum bill ask of a property, before any cap.
-pub fn Property.asked(self, rate: Rate, minimum: Amount) -> Amount {
+pub fn Property.asked(self, terms: Terms, rate: Rate) -> Amount {
   spec taxable = @now.taxable()
+  spec taxed = tax(taxable, rate)
+  spec minimum = terms.minimum
   claim result
-    == if tax(taxable, rate) >= minimum {
-      tax(taxable, rate)
-    } else if taxable < minimum {
-      taxable
-    } else {
-      minimum
-    }
+    == if taxed >= minimum { taxed } else if taxable < minimum { taxable } else { minimum }
 
   // The minimum lowers nothing, and never asks for more than there is to tax.
-  claim tax(taxable, rate) <= result <= taxable
+  claim taxed <= result <= taxable
 
-  max(tax(@now.taxable(), rate), min(minimum, @now.taxable()))
+  max(tax(@now.taxable(), rate), min(terms.minimum, @now.taxable()))
 }
 
-pub fn Property.bill(self, last_rate: Rate, rate: Rate, minimum: Amount) -> Amount {
-  spec full = @asked(rate, minimum)
-  spec last = @last_bill(last_rate).units
+pub fn Property.bill(self, terms: Terms, rate: Rate) -> Amount {
+  spec full = @asked(terms, rate)
+  spec last = @last_bill(terms).units
 
   // No bill breaks its cap, even by part of a cent, or to reach the minimum.
   claim if last > 0 and @cap is some(cap) { result.units * 10_000 <= last * (10_000 + cap.units) }
@@ -86,34 +83,29 @@ pub fn Property.bill(self, last_rate: Rate, rate: Rate, minimum: Amount) -> Amou
   // A cap only holds back a rise. It never takes a bill below last year's.
   claim result == full or result.units >= last
 
-  asked = @asked(rate, minimum)
-  min(asked, @limit(last_rate) else asked)
+  asked = @asked(terms, rate)
+  min(asked, @limit(terms) else asked)
 }
 
 // What a minimum can do to someone's bill, beside the one that they'd get without it.
-pub proof fn minimum_only_tops_up(
-  property: Property,
-  last_rate: Rate,
-  rate: Rate,
-  minimum: Amount,
-) {
-  spec due = property.bill(last_rate, rate, minimum)
-  spec without = property.bill(last_rate, rate, 0)
+pub proof fn minimum_only_tops_up(property: Property, terms: Terms, rate: Rate) {
+  spec due = property.bill(terms, rate)
+  spec without = property.bill(terms.without_minimum(), rate)
 
   // With no minimum, a bill is the tax, or its cap's limit if that's less.
   spec taxed = tax(property.now.taxable(), rate)
-  claim without == min(taxed, property.limit(last_rate) else taxed)
+  claim without == min(taxed, property.limit(terms) else taxed)
 
   // It lowers no bill, takes none past itself, and bills nobody who has nothing to tax.
-  claim due == without or without < due <= minimum
+  claim due == without or without < due <= terms.minimum
   claim if property.now.taxable() == 0 { due == 0 }
 
   // Only its taxable value or its cap leaves a bill under the minimum.
-  claim due >= minimum or due == property.now.taxable() or property.limit(last_rate) == due
+  claim due >= terms.minimum or due == property.now.taxable() or property.limit(terms) == due
 }
 
-pub fn Property.is_at_cap(self, last_rate: Rate, rate: Rate, minimum: Amount) -> Bool {
-  claim result == (@now.taxable() > 0 and @limit(last_rate) == @bill(last_rate, rate, minimum))
+pub fn Property.is_at_cap(self, terms: Terms, rate: Rate) -> Bool {
+  claim result == (@now.taxable() > 0 and @limit(terms) == @bill(terms, rate))
 
-  @limit(last_rate) is some(limit) and @asked(rate, minimum) >= limit
+  @limit(terms) is some(limit) and @asked(terms, rate) >= limit
 }

@@ -2,9 +2,10 @@
 import ./amounts { Amount, Cap, Rate, Usd, max_amount, max_rate }
 import ./bill { Bill }
 import ./budget { Answer, Budget }
-import ./group { Group, max_groups, minimum_never_lowers }
+import ./group { Group, max_count, max_groups, minimum_never_lowers }
 import ./sample { Sample }
 import ./tax_base { full_levy_fills_each_bill, gaps_add_up, levy_never_falls }
+import ./terms { Terms }
 
 // One group at the answer's rate. `bill` is its sample's. `shift` is how much more the group pays
 // than it would if nobody had a cap, and the rate were set to raise the same sum.
@@ -19,17 +20,15 @@ pub data Line {
 }
 
 fn Line.of(group: Group, budget: Budget, rate: Rate, uncapped_rate: Rate) -> Line {
-  spec before = budget.base.last_rate
-  spec minimum = budget.base.minimum
-  claim result.group == group and result.sample == Sample.of(group, before)
-  claim result.bill == Bill.of(result.sample.property, before, rate, minimum)
-  claim result.last_total == group.last_total(before)
-    and result.total == group.total(before, rate, minimum)
-  claim result.shift == result.total - group.uncapped_total(uncapped_rate, minimum)
+  spec terms = budget.base.terms()
+  claim result.group == group and result.sample == Sample.of(group, terms)
+  claim result.bill == Bill.of(result.sample.property, terms, rate)
+  claim result.last_total == group.last_total(terms) and result.total == group.total(terms, rate)
+  claim result.shift == result.total - group.uncapped_total(terms, uncapped_rate)
   claim result.cap_rate == budget.cap_rate(group)
-  claim result.cap_rate is none or group.uncapped_total(max_rate, minimum) > 0
+  claim result.cap_rate is none or group.uncapped_total(terms, max_rate) > 0
   claim if result.bill.last == 0 {
-    result.total == group.uncapped_total(rate, minimum) and result.cap_rate is none
+    result.total == group.uncapped_total(terms, rate) and result.cap_rate is none
   }
 
   claim if not group.is_loaded() {
@@ -38,15 +37,15 @@ fn Line.of(group: Group, budget: Budget, rate: Rate, uncapped_rate: Rate) -> Lin
   }
 
   base = budget.base
-  total = group.total(base.last_rate, rate, base.minimum)
-  sample = Sample.of(group, base.last_rate)
+  total = group.total(base.terms(), rate)
+  sample = Sample.of(group, base.terms())
   Line {
     group,
     sample,
-    bill: Bill.of(sample.property, base.last_rate, rate, base.minimum),
-    last_total: group.last_total(base.last_rate),
+    bill: Bill.of(sample.property, base.terms(), rate),
+    last_total: group.last_total(base.terms()),
     total,
-    shift: total - group.uncapped_total(uncapped_rate, base.minimum),
+    shift: total - group.uncapped_total(base.terms(), uncapped_rate),
     cap_rate: budget.cap_rate(group),
   }
 }
@@ -69,14 +68,15 @@ pub data Report {
   revenue: Usd,
 }
 
+pub fn Report.terms(self) -> Terms { @budget.base.terms() }
+
 pub fn Report.of(budget: Budget) -> Report {
   // Every budget gets a report, so the claims below leave none out.
   claim never panics
   claim terminates
 
   spec groups = budget.base.groups
-  spec last_rate = budget.base.last_rate
-  spec minimum = budget.base.minimum
+  spec terms = budget.base.terms()
   spec rate = result.answer.rate
   claim result.budget == budget
   claim result.answer == budget.solve() and result.neutral_rate == budget.neutral_rate()
@@ -94,47 +94,41 @@ pub fn Report.of(budget: Budget) -> Report {
   claim result.lines.sum(line => line.last_total) == result.last_levy
 
   // Each bill is at the announced rate, and is set beside the one that its cap starts from.
-  claim every line in result.lines { line.sample == Sample.of(line.group, last_rate) }
-  claim every line in result.lines {
-    line.bill == Bill.of(line.sample.property, last_rate, rate, minimum)
-  }
+  claim every line in result.lines { line.sample == Sample.of(line.group, terms) }
+  claim every line in result.lines { line.bill == Bill.of(line.sample.property, terms, rate) }
 
-  claim every line in result.lines {
-    line.bill.due == line.sample.property.bill(last_rate, rate, minimum)
-  }
+  claim every line in result.lines { line.bill.due == line.sample.property.bill(terms, rate) }
 
-  claim every line in result.lines { line.bill.last == line.sample.property.last_bill(last_rate) }
+  claim every line in result.lines { line.bill.last == line.sample.property.last_bill(terms) }
 
   // A taxed group is marked as capped at just those rates at which its bills are at their limit.
   claim every line in result.lines { line.cap_rate == budget.cap_rate(line.group) }
   claim every line in result.lines {
     every other: Rate {
       if budget.can_quote(other) {
-        line.is_capped_at(other) == line.group.is_at_cap(last_rate, other, minimum)
+        line.is_capped_at(other) == line.group.is_at_cap(terms, other)
       }
     }
   }
 
   // A cap is never given the credit for a bill that the highest rate would leave at nothing.
   claim every line in result.lines {
-    line.cap_rate is none or line.group.uncapped_total(max_rate, minimum) > 0
+    line.cap_rate is none or line.group.uncapped_total(terms, max_rate) > 0
   }
 
   // Each total is made of its properties' own bills, and none of those breaks the group's cap.
   claim every line in result.lines {
-    line.total
-      == line.group.properties().sum(it => it.bill(last_rate, rate, minimum)) * line.group.copies()
+    line.total == line.group.properties().sum(it => it.bill(terms, rate)) * line.group.copies()
   }
 
   claim every line in result.lines {
-    line.last_total
-      == line.group.properties().sum(it => it.last_bill(last_rate)) * line.group.copies()
+    line.last_total == line.group.properties().sum(it => it.last_bill(terms)) * line.group.copies()
   }
 
   claim every line in result.lines {
     if line.group.typical.cap is some(cap) {
       every it in line.group.properties() {
-        is_within_cap(it.last_bill(last_rate), it.bill(last_rate, rate, minimum), cap)
+        is_within_cap(it.last_bill(terms), it.bill(terms, rate), cap)
       }
     }
   }
@@ -150,7 +144,7 @@ pub fn Report.of(budget: Budget) -> Report {
   // A group that paid nothing last year pays its full share, and is never marked as capped.
   claim every line in result.lines {
     if line.bill.last == 0 {
-      line.total == line.group.uncapped_total(rate, minimum) and line.cap_rate is none
+      line.total == line.group.uncapped_total(terms, rate) and line.cap_rate is none
     }
   }
 
@@ -159,25 +153,24 @@ pub fn Report.of(budget: Budget) -> Report {
   claim result.uncapped_levy == budget.base.uncapped_levy(result.uncapped_rate)
   claim result.lines.sum(line => line.shift) == result.levy - result.uncapped_levy
   claim every line in result.lines {
-    line.shift == line.total - line.group.uncapped_total(result.uncapped_rate, minimum)
+    line.shift == line.total - line.group.uncapped_total(terms, result.uncapped_rate)
   }
 
   // Only a group whose own bills are held down is said to gain by the caps, and if nobody's are,
   // nobody is said to pay for them.
   claim every line in result.lines {
-    line.shift >= 0 or line.total < line.group.uncapped_total(rate, minimum)
+    line.shift >= 0 or line.total < line.group.uncapped_total(terms, rate)
   }
 
-  claim if result.lines.all(line => line.total == line.group.uncapped_total(rate, minimum)) {
+  claim if result.lines.all(line => line.total == line.group.uncapped_total(terms, rate)) {
     every line in result.lines { line.shift == 0 }
   }
 
   answer = budget.solve()
   uncapped_rate = budget.uncapped_rate()
   lines = budget.base.groups.map(group => Line.of(group, budget, answer.rate, uncapped_rate))
-  prove lines.sum(line => line.shift) == groups.sum(
-    it => it.total(last_rate, answer.rate, minimum) - it.uncapped_total(uncapped_rate, minimum)
-  )
+  prove lines.sum(line => line.shift)
+    == groups.sum(it => it.total(terms, answer.rate) - it.uncapped_total(terms, uncapped_rate))
   proof gaps_add_up(budget.base, answer.rate, uncapped_rate)
 
   Report {
@@ -203,39 +196,33 @@ pub spec fn is_within_cap(last: Usd, due: Usd, cap: Cap) -> Bool {
 // get a first bill.
 pub data Tally { billed: Int, rising: Int, first: Int }
 
-fn Tally.of(group: Group, last_rate: Rate, rate: Rate, minimum: Amount) -> Tally {
+fn Tally.of(group: Group, terms: Terms, rate: Rate) -> Tally {
   spec all = group.properties()
-  claim result.billed == all.count(it => it.last_bill(last_rate) > 0) * group.copies()
+  claim result.billed == all.count(it => it.last_bill(terms) > 0) * group.copies()
   claim result.rising
-    == all.count(it => 0 < it.last_bill(last_rate) < it.bill(last_rate, rate, minimum))
-      * group.copies()
+    == all.count(it => 0 < it.last_bill(terms) < it.bill(terms, rate)) * group.copies()
   claim result.first
-    == all.count(it => it.last_bill(last_rate) == 0 and it.bill(last_rate, rate, minimum) > 0)
-      * group.copies()
-  claim 0 <= result.rising <= result.billed <= 10_000_000 and 0 <= result.first <= 10_000_000
-  claim (result.rising == 0) == none_rises(group, last_rate, rate, minimum)
-  claim (result.rising == result.billed) == each_rises(group, last_rate, rate, minimum)
+    == all.count(it => it.last_bill(terms) == 0 and it.bill(terms, rate) > 0) * group.copies()
+  claim 0 <= result.rising <= result.billed <= max_count and 0 <= result.first <= max_count
+  claim (result.rising == 0) == none_rises(group, terms, rate)
+  claim (result.rising == result.billed) == each_rises(group, terms, rate)
 
   Tally {
-    billed: group.count_where(it => it.last_bill(last_rate) > 0),
-    rising: group.count_where(
-      it => 0 < it.last_bill(last_rate) < it.bill(last_rate, rate, minimum)
-    ),
-    first: group.count_where(
-      it => it.last_bill(last_rate) == 0 and it.bill(last_rate, rate, minimum) > 0
-    ),
+    billed: group.count_where(it => it.last_bill(terms) > 0),
+    rising: group.count_where(it => 0 < it.last_bill(terms) < it.bill(terms, rate)),
+    first: group.count_where(it => it.last_bill(terms) == 0 and it.bill(terms, rate) > 0),
   }
 }
 
-spec fn none_rises(group: Group, last_rate: Rate, rate: Rate, minimum: Amount) -> Bool {
+spec fn none_rises(group: Group, terms: Terms, rate: Rate) -> Bool {
   every it in group.properties() {
-    it.last_bill(last_rate) == 0 or it.bill(last_rate, rate, minimum) <= it.last_bill(last_rate)
+    it.last_bill(terms) == 0 or it.bill(terms, rate) <= it.last_bill(terms)
   }
 }
 
-spec fn each_rises(group: Group, last_rate: Rate, rate: Rate, minimum: Amount) -> Bool {
+spec fn each_rises(group: Group, terms: Terms, rate: Rate) -> Bool {
   every it in group.properties() {
-    it.last_bill(last_rate) == 0 or it.bill(last_rate, rate, minimum) > it.last_bill(last_rate)
+    it.last_bill(terms) == 0 or it.bill(terms, rate) > it.last_bill(terms)
   }
 }
 
@@ -243,25 +230,22 @@ pub fn Report.tally(self) -> Tally {
   claim never panics
   claim terminates
 
-  spec last_rate = @budget.base.last_rate
-  spec minimum = @budget.base.minimum
+  spec terms = @terms()
   spec rate = @answer.rate
-  claim result.billed == @lines.sum(line => Tally.of(line.group, last_rate, rate, minimum).billed)
-  claim result.rising == @lines.sum(line => Tally.of(line.group, last_rate, rate, minimum).rising)
-  claim result.first == @lines.sum(line => Tally.of(line.group, last_rate, rate, minimum).first)
+  claim result.billed == @lines.sum(line => Tally.of(line.group, terms, rate).billed)
+  claim result.rising == @lines.sum(line => Tally.of(line.group, terms, rate).rising)
+  claim result.first == @lines.sum(line => Tally.of(line.group, terms, rate).first)
 
   // "No bill rises" and "every bill rises" are only said when they're so of last year's payers.
-  claim (result.rising == 0)
-    == every line in @lines { none_rises(line.group, last_rate, rate, minimum) }
+  claim (result.rising == 0) == every line in @lines { none_rises(line.group, terms, rate) }
   claim (result.rising == result.billed)
-    == every line in @lines { each_rises(line.group, last_rate, rate, minimum) }
+    == every line in @lines { each_rises(line.group, terms, rate) }
 
-  base = @budget.base
-  tallies = @lines.map(line => Tally.of(line.group, base.last_rate, @answer.rate, base.minimum))
+  tallies = @lines.map(line => Tally.of(line.group, @terms(), @answer.rate))
   prove every tally in tallies {
-    0 <= tally.rising <= 10_000_000
-      and 0 <= tally.first <= 10_000_000
-      and 0 <= tally.billed <= 10_000_000
+    0 <= tally.rising <= max_count
+      and 0 <= tally.first <= max_count
+      and 0 <= tally.billed <= max_count
   }
 
   Tally {
@@ -275,23 +259,23 @@ pub fn Report.tally(self) -> Tally {
 // all. What the minimum asks and a cap takes off again isn't a raise.
 pub data Raises { bills: Int, total: Usd }
 
-fn Raises.of(group: Group, last_rate: Rate, rate: Rate, minimum: Amount) -> Raises {
+fn Raises.of(group: Group, terms: Terms, rate: Rate) -> Raises {
   claim result.bills
-    == group.properties()
-        .count(it => it.bill(last_rate, rate, minimum) > it.bill(last_rate, rate, 0))
+    == group.properties().count(it => it.bill(terms, rate) > it.bill(terms.without_minimum(), rate))
       * group.copies()
-  claim result.total == group.total(last_rate, rate, minimum) - group.total(last_rate, rate, 0)
-  claim 0 <= result.bills <= 10_000_000 and 0 <= result.total <= max_amount
+  claim result.total == group.total(terms, rate) - group.total(terms.without_minimum(), rate)
+  claim 0 <= result.bills <= max_count and 0 <= result.total <= max_amount
   claim (result.bills == 0) == (result.total == 0)
 
-  proof minimum_never_lowers(group, last_rate, rate, minimum)
+  proof minimum_never_lowers(group, terms, rate)
 
   // Most budgets have no minimum, and a large roll takes a while to go through.
-  if minimum == 0 { return Raises { bills: 0, total: 0 } }
+  if terms.minimum == 0 { return Raises { bills: 0, total: 0 } }
 
+  without = terms.without_minimum()
   Raises {
-    bills: group.count_where(it => it.bill(last_rate, rate, minimum) > it.bill(last_rate, rate, 0)),
-    total: group.total(last_rate, rate, minimum) - group.total(last_rate, rate, 0),
+    bills: group.count_where(it => it.bill(terms, rate) > it.bill(without, rate)),
+    total: group.total(terms, rate) - group.total(without, rate),
   }
 }
 
@@ -301,17 +285,14 @@ pub fn Report.raises(self) -> Raises {
 
   spec base = @budget.base
   spec rate = @answer.rate
-  claim result.bills
-    == base.groups.sum(it => Raises.of(it, base.last_rate, rate, base.minimum).bills)
+  claim result.bills == base.groups.sum(it => Raises.of(it, @terms(), rate).bills)
   claim result.total == base.levy(rate) - base.without_minimum().levy(rate)
 
   // The sentence is only left out if the minimum adds nothing to the levy.
   claim (result.bills == 0) == (result.total == 0)
 
-  raises = @budget.base.groups.map(
-    group => Raises.of(group, @budget.base.last_rate, @answer.rate, @budget.base.minimum)
-  )
-  prove every it in raises { 0 <= it.bills <= 10_000_000 and 0 <= it.total <= max_amount }
+  raises = @budget.base.groups.map(group => Raises.of(group, @terms(), @answer.rate))
+  prove every it in raises { 0 <= it.bills <= max_count and 0 <= it.total <= max_amount }
   Raises { bills: raises.sum(it => it.bills), total: raises.sum(it => it.total) }
 }
 
@@ -327,7 +308,7 @@ pub proof fn ceiling_is_rightly_blamed(budget: Budget) {
     == (report.revenue < budget.target and report.revenue < budget.revenue(max_rate))
   claim if report.is_held_by_ceiling() { budget.ceiling is some(ceiling) and needed > ceiling }
 
-  // It gets all of the blame just when some rate would meet the target, and the lowest is base.
+  // It gets all of the blame just when some rate would meet the target, and the lowest is given.
   claim (report.obstacle() is none) == (budget.revenue(max_rate) >= budget.target)
   claim if report.obstacle() is none {
     budget.can_quote(needed) and budget.revenue(needed) >= budget.target
@@ -369,8 +350,7 @@ pub fn Report.obstacle(self) -> Obstacle? {
 // What the page says of an obstacle is true of the bills at the rate that it names.
 pub proof fn obstacle_is_real(budget: Budget) {
   spec report = Report.of(budget)
-  spec last_rate = budget.base.last_rate
-  spec minimum = budget.base.minimum
+  spec terms = budget.base.terms()
   spec rate = report.unlimited.rate
 
   // Every shortfall has a cause, and no cause is given without one.
@@ -383,9 +363,7 @@ pub proof fn obstacle_is_real(budget: Budget) {
 
   claim if report.obstacle() is some(:caps | :more_than_caps) {
     every line in report.lines {
-      every it in line.group.properties() {
-        it.now.taxable() == 0 or it.is_at_cap(last_rate, rate, minimum)
-      }
+      every it in line.group.properties() { it.now.taxable() == 0 or it.is_at_cap(terms, rate) }
     }
   }
 
@@ -397,35 +375,30 @@ pub proof fn obstacle_is_real(budget: Budget) {
   claim if report.obstacle() == :too_little_value {
     every line in report.lines {
       every it in line.group.properties() {
-        it.bill(last_rate, rate, minimum) == it.now.taxable()
-          or it.is_at_cap(last_rate, rate, minimum)
+        it.bill(terms, rate) == it.now.taxable() or it.is_at_cap(terms, rate)
       }
     }
   }
 
   claim if report.obstacle() == :too_little_value {
     any line in report.lines {
-      any it in line.group.properties() {
-        it.now.taxable() > 0 and not it.is_at_cap(last_rate, rate, minimum)
-      }
+      any it in line.group.properties() { it.now.taxable() > 0 and not it.is_at_cap(terms, rate) }
     }
   }
 
   prove budget.can_quote(max_rate)
   prove every line in report.lines {
-    line.is_capped_at(max_rate) == line.group.is_at_cap(last_rate, max_rate, minimum)
+    line.is_capped_at(max_rate) == line.group.is_at_cap(terms, max_rate)
   }
 
   prove if report.obstacle() == :too_little_value {
     any line in report.lines {
-      line.group.is_taxed() and not line.group.is_at_cap(last_rate, max_rate, minimum)
+      line.group.is_taxed() and not line.group.is_at_cap(terms, max_rate)
     }
   }
 
   prove every line in report.lines {
-    if line.group.is_at_cap(last_rate, rate, minimum) {
-      line.group.is_at_cap(last_rate, max_rate, minimum)
-    }
+    if line.group.is_at_cap(terms, rate) { line.group.is_at_cap(terms, max_rate) }
   }
 
   if report.unlimited.shortfall > 0 { full_levy_fills_each_bill(budget.base, rate) }

@@ -1,15 +1,15 @@
 // The property whose bill is shown for a group.
-import ./amounts { Rate }
 import ./group { Group }
 import ./parcel { Parcel }
 import ./property { Property }
+import ./terms { Terms }
 
 // It has a number if it's a parcel.
 pub data Sample { number: Text?, property: Property }
 
 // A loaded group's is the middle parcel by new value, of those that were billed last year if any
 // was. Ties are in the file's order, and of two middle ones it's the earlier.
-pub fn Sample.of(group: Group, last_rate: Rate) -> Sample {
+pub fn Sample.of(group: Group, terms: Terms) -> Sample {
   claim group.properties().has(result.property)
   claim if group.parcels is some(own) {
     any parcel in own.value {
@@ -17,12 +17,12 @@ pub fn Sample.of(group: Group, last_rate: Rate) -> Sample {
     }
   }
 
-  claim if result.property.last_bill(last_rate) == 0 {
-    every it in group.properties() { it.last_bill(last_rate) == 0 }
+  claim if result.property.last_bill(terms) == 0 {
+    every it in group.properties() { it.last_bill(terms) == 0 }
   }
 
   parcels = group.parcels else return Sample { number: none, property: group.typical }
-  billed = parcels.value.filter(parcel => parcel.under(none).last_bill(last_rate) > 0)
+  billed = parcels.value.filter(parcel => parcel.under(none).last_bill(terms) > 0)
   middle = middle_of(if billed.is_empty() { parcels.value } else { billed })
   Sample { number: middle.number, property: middle.under(group.typical.cap) }
 }

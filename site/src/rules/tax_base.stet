@@ -7,12 +7,19 @@ import ./group {
   minimum_never_lowers, total_never_falls,
 }
 import ./parcel { Parcel }
+import ./terms { Terms }
 
 // The gap between one rate that could be adopted and the next.
 pub type Step = Rate where it > 0 and max_rate.units % it.units == 0
 
 // `minimum` is this year's minimum bill, which is zero if there's none.
 pub data TaxBase is Json { last_rate: Rate, groups: Groups, minimum: Amount = 0 }
+
+pub fn TaxBase.terms(self) -> Terms {
+  claim result.last_rate == @last_rate and result.minimum == @minimum
+
+  Terms { last_rate: @last_rate, minimum: @minimum }
+}
 
 pub fn TaxBase.free_id(self) -> GroupId? {
   for id in 0..max_groups {
@@ -69,18 +76,17 @@ pub fn TaxBase.replaced_by(self, take groups: Groups) -> TaxBase {
 pub fn TaxBase.last_levy(self) -> Usd {
   claim result >= 0
   claim result
-    == @groups.sum(group => group.properties().sum(it => it.last_bill(@last_rate)) * group.copies())
+    == @groups.sum(group => group.properties().sum(it => it.last_bill(@terms())) * group.copies())
 
-  @groups.sum(group => group.last_total(@last_rate))
+  @groups.sum(group => group.last_total(@terms()))
 }
 
 pub fn TaxBase.levy(self, rate: Rate) -> Usd {
   claim result >= 0
-  claim result == @groups.sum(
-    group => group.properties().sum(it => it.bill(@last_rate, rate, @minimum)) * group.copies()
-  )
+  claim result
+    == @groups.sum(group => group.properties().sum(it => it.bill(@terms(), rate)) * group.copies())
 
-  @groups.sum(group => group.total(@last_rate, rate, @minimum))
+  @groups.sum(group => group.total(@terms(), rate))
 }
 
 pub spec fn is_on_step(rate: Rate, step: Step) -> Bool { rate.units % step.units == 0 }
@@ -92,11 +98,10 @@ pub proof fn levy_never_falls(base: TaxBase, lower: Rate, higher: Rate) {
   // It's so of each group, and so of their sum.
   prove every group in base.groups {
     if lower <= higher {
-      group.total(base.last_rate, lower, base.minimum)
-        <= group.total(base.last_rate, higher, base.minimum)
+      group.total(base.terms(), lower) <= group.total(base.terms(), higher)
     }
   } by {
-    total_never_falls(group, base.last_rate, lower, higher, base.minimum)
+    total_never_falls(group, base.terms(), lower, higher)
   }
 }
 
@@ -105,29 +110,27 @@ pub proof fn full_levy_fills_each_bill(base: TaxBase, rate: Rate) {
   require base.levy(rate) == base.levy(max_rate)
   claim every group in base.groups {
     every it in group.properties() {
-      it.bill(base.last_rate, rate, base.minimum) == it.bill(base.last_rate, max_rate, base.minimum)
+      it.bill(base.terms(), rate) == it.bill(base.terms(), max_rate)
     }
   }
 
   // No group pays more than at the highest rate, so none can pay less, and nor can any property.
   prove every group in base.groups {
-    group.total(base.last_rate, rate, base.minimum)
-      <= group.total(base.last_rate, max_rate, base.minimum)
+    group.total(base.terms(), rate) <= group.total(base.terms(), max_rate)
   } by {
-    total_never_falls(group, base.last_rate, rate, max_rate, base.minimum)
+    total_never_falls(group, base.terms(), rate, max_rate)
   }
 
   prove every group in base.groups {
-    group.total(base.last_rate, rate, base.minimum)
-      == group.total(base.last_rate, max_rate, base.minimum)
+    group.total(base.terms(), rate) == group.total(base.terms(), max_rate)
   }
 
   prove every group in base.groups {
     every it in group.properties() {
-      it.bill(base.last_rate, rate, base.minimum) == it.bill(base.last_rate, max_rate, base.minimum)
+      it.bill(base.terms(), rate) == it.bill(base.terms(), max_rate)
     }
   } by {
-    full_total_fills_each_bill(group, base.last_rate, rate, base.minimum)
+    full_total_fills_each_bill(group, base.terms(), rate)
   }
 }
 
@@ -142,7 +145,7 @@ pub fn TaxBase.lowest_rate(self, step: Step, wanted: Usd) -> Rate? {
 
   claim (result is none) == (@levy(max_rate) < wanted)
 
-  curves = @groups.map(group => Curve.of(group, @last_rate, @minimum))
+  curves = @groups.map(group => Curve.of(group, @terms()))
   prove every rate: Rate { levy_of(curves, rate) == @levy(rate) }
   prove every lower: Rate, higher: Rate {
     if lower <= higher { @levy(lower) <= @levy(higher) }
@@ -174,14 +177,12 @@ fn levy_of(curves: [Curve], rate: Rate) -> Usd {
 
 // What would be levied if nobody had a cap.
 pub spec fn TaxBase.uncapped_levy(self, rate: Rate) -> Usd {
-  @groups.sum(group => group.uncapped_total(rate, @minimum))
+  @groups.sum(group => group.uncapped_total(@terms(), rate))
 }
 
 // Whether some group pays less than is asked.
 pub spec fn TaxBase.is_held_down(self, rate: Rate) -> Bool {
-  @groups.any(
-    group => group.total(@last_rate, rate, @minimum) < group.uncapped_total(rate, @minimum)
-  )
+  @groups.any(group => group.total(@terms(), rate) < group.uncapped_total(@terms(), rate))
 }
 
 pub proof fn caps_never_add(base: TaxBase, rate: Rate) {
@@ -189,9 +190,9 @@ pub proof fn caps_never_add(base: TaxBase, rate: Rate) {
 
   // It's so of each group, and so of their sum.
   prove every group in base.groups {
-    group.total(base.last_rate, rate, base.minimum) <= group.uncapped_total(rate, base.minimum)
+    group.total(base.terms(), rate) <= group.uncapped_total(base.terms(), rate)
   } by {
-    cap_never_adds(group, base.last_rate, rate, base.minimum)
+    cap_never_adds(group, base.terms(), rate)
   }
 }
 
@@ -202,16 +203,15 @@ pub proof fn minimum_never_lowers_levy(base: TaxBase, rate: Rate) {
 
   // It's so of each group, and so of their sum.
   prove every group in base.groups {
-    group.total(base.last_rate, rate, base.minimum) >= group.total(base.last_rate, rate, 0)
+    group.total(base.terms(), rate) >= group.total(base.terms().without_minimum(), rate)
   } by {
-    minimum_never_lowers(group, base.last_rate, rate, base.minimum)
+    minimum_never_lowers(group, base.terms(), rate)
   }
 }
 
 pub proof fn gaps_add_up(base: TaxBase, rate: Rate, uncapped_rate: Rate) {
   claim base.levy(rate) - base.uncapped_levy(uncapped_rate) == base.groups.sum(
-    it => it.total(base.last_rate, rate, base.minimum)
-      - it.uncapped_total(uncapped_rate, base.minimum)
+    it => it.total(base.terms(), rate) - it.uncapped_total(base.terms(), uncapped_rate)
   )
 }
 
@@ -223,13 +223,12 @@ pub proof fn idle_caps_take_nothing(base: TaxBase, lower: Rate, higher: Rate) {
 
   prove every group in base.groups {
     if lower <= higher
-        and group.total(base.last_rate, higher, base.minimum)
-          >= group.uncapped_total(higher, base.minimum) {
-      group.total(base.last_rate, lower, base.minimum) == group.uncapped_total(lower, base.minimum)
+        and group.total(base.terms(), higher) >= group.uncapped_total(base.terms(), higher) {
+      group.total(base.terms(), lower) == group.uncapped_total(base.terms(), lower)
     }
   } by {
-    cap_never_adds(group, base.last_rate, higher, base.minimum)
-    cap_never_adds(group, base.last_rate, lower, base.minimum)
+    cap_never_adds(group, base.terms(), higher)
+    cap_never_adds(group, base.terms(), lower)
   }
 }
 
@@ -240,7 +239,7 @@ pub fn TaxBase.without_caps(take self) -> TaxBase {
   for edit group in @groups { group = group.without_cap() }
   prove every rate: Rate {
     every it in before {
-      it.without_cap().total(@last_rate, rate, @minimum) == it.uncapped_total(rate, @minimum)
+      it.without_cap().total(@terms(), rate) == it.uncapped_total(@terms(), rate)
     }
   }
 

@@ -143,8 +143,7 @@ view Readout(report: Report, rate: Rate) {
 }
 
 view Lane(report: Report, line: Line, chart: Chart, rate: Rate) {
-  base = report.budget.base
-  bill = line.sample.property.bill(base.last_rate, rate, base.minimum)
+  bill = line.sample.property.bill(report.terms(), rate)
   rising_to = min(rate, line.cap_rate else rate)
 
   <div class="lane" class.at-cap={line.is_capped_at(rate)}>
@@ -164,13 +163,13 @@ view Lane(report: Report, line: Line, chart: Chart, rate: Rate) {
 }
 
 fn cap_state(report: Report, line: Line, rate: Rate) -> Text {
-  (group, last_rate) = (line.group, report.budget.base.last_rate)
+  (group, terms) = (line.group, report.terms())
   if group.is_loaded() and group.typical.cap is not none {
-    capped = group.count_at_cap(last_rate, rate, report.budget.base.minimum)
+    capped = group.count_at_cap(terms, rate)
     return "{capped.with_commas()} of {group.size().with_commas()} at their cap"
   }
 
-  if line.sample.property.cap_in_force(last_rate) is none { return "no cap" }
+  if line.sample.property.cap_in_force(terms) is none { return "no cap" }
   from = show.rate(line.cap_rate else return "cap never met", report.budget.precision)
   if line.is_capped_at(rate) { "capped at {from}" } else { "caps at {from}" }
 }

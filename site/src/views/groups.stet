@@ -4,9 +4,9 @@ import icons { Icon }
 import extra/data_table
 import ../columns { Column }
 import ../desk
-import ../rules/amounts { Rate }
 import ../rules/group { Group, GroupId, max_groups }
 import ../rules/tax_base { TaxBase }
+import ../rules/terms { Terms }
 import ../show
 import ./field { Field }
 import ./loader { Loader }
@@ -69,7 +69,7 @@ pub view Groups() {
 fn is_crowded(base: TaxBase) -> Bool {
   characters = Column.all[1..].sum(column => {
     shown = base.groups.map(group => {
-      if column.total(group, base.last_rate) is some(total) { return total.size }
+      if column.total(group, base.terms()) is some(total) { return total.size }
       max(column.shown(group).size, placeholder_of(base, group, column)?.size else 0)
     })
 
@@ -90,7 +90,7 @@ fn table_columns() -> List<data_table.Column> {
 fn placeholder_of(base: TaxBase, group: Group, column: Column) -> Text? {
   match column {
     :cap => "None"
-    :last_bill => show.money(group.typical.last_bill(base.last_rate))
+    :last_bill => show.money(group.typical.last_bill(base.terms()))
     else => none
   }
 }
@@ -98,7 +98,7 @@ fn placeholder_of(base: TaxBase, group: Group, column: Column) -> Text? {
 view Cell(group: Group, column: Column) {
   <div class="entry entry-{column.name}">
     if column == :title { <Swatch group={group}/> }
-    if column.total(group, desk.budget.base.last_rate) is some(total) {
+    if column.total(group, desk.budget.base.terms()) is some(total) {
       <span class="loaded-total">
         {total}
         <small>
@@ -131,7 +131,7 @@ view RemoveButton(group: Group) {
 }
 
 view LiftedCapNotes(base: TaxBase) {
-  notes = base.groups.filter_map(group => lifted_cap_note(group, base.last_rate))
+  notes = base.groups.filter_map(group => lifted_cap_note(group, base.terms()))
 
   if notes.is_empty() { return }
 
@@ -142,8 +142,8 @@ view LiftedCapNotes(base: TaxBase) {
   </div>
 }
 
-fn lifted_cap_note(group: Group, last_rate: Rate) -> Text? {
-  lifted = group.count_where(it => it.cap_in_force(last_rate) != it.cap)
+fn lifted_cap_note(group: Group, terms: Terms) -> Text? {
+  lifted = group.count_where(it => it.cap_in_force(terms) != it.cap)
   match lifted {
     0 => none
     _ if not group.is_loaded() =>

@@ -1,7 +1,7 @@
 // What the page shows of groups that were loaded from a roll.
 import test_tabs { css }
 import ../columns { Column }
-import ../fixtures { alder_falls_with, required_columns, roll_of, small_city }
+import ../fixtures { alder_falls_with, no_minimum, required_columns, roll_of, small_city }
 import ../roll_file
 import ./readings { group_names }
 import ./steps { enter, open_budget }
@@ -51,7 +51,7 @@ test "exemptions are totaled to the cent, even past the largest sum of money" {
   set_time_limit(120s)
   file = roll_of(20_001, n => "{n},Parks,1,1,4999999999999.99")
     .replace(required_columns, "{required_columns},New exemption")
-  expect Column.new_exemption.total(roll_file.read(file).groups[0], 10)
+  expect Column.new_exemption.total(roll_file.read(file).groups[0], no_minimum)
     == "$100,004,999,999,999,799.99"
 }
 

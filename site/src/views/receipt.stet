@@ -11,14 +11,14 @@ data Step { title: Text, detail: Text, from: Usd, to: Usd }
 
 fn steps_of(report: Report, property: Property, bill: Bill) -> List<Step> {
   (before, now) = (property.before, property.now)
-  last_rate = show.rate(report.budget.base.last_rate, report.budget.precision)
+  last_rate = show.rate(report.terms().last_rate, report.budget.precision)
   rate = show.rate(report.answer.rate, report.budget.precision)
   reasons: List<(Text, Text, Usd)> = [
     ("Catching up", "to what last year’s rate asked", bill.catch_up),
     ("Revaluation", from_to(before.value, now.value), bill.revaluation),
     ("Exemption", from_to(before.exemption, now.exemption), bill.exemption),
     ("New rate", "{last_rate} → {rate}", bill.rate),
-    ("Minimum bill", least_asked(report.budget.base.minimum, now.taxable()), bill.minimum),
+    ("Minimum bill", least_asked(report.terms().minimum, now.taxable()), bill.minimum),
     ("Cap", "a rise of at most {show.percent(property.cap else 0)}", bill.cap),
   ]
 
@@ -42,8 +42,7 @@ fn least_asked(minimum: Usd, taxable: Usd) -> Text {
 }
 
 pub view Receipt(title: Str, report: Report, property: Property) {
-  base = report.budget.base
-  bill = Bill.of(property, base.last_rate, report.answer.rate, base.minimum)
+  bill = Bill.of(property, report.terms(), report.answer.rate)
   steps = steps_of(report, property, bill)
   high = max(steps.map(step => step.to).max() else 0, bill.last)
 
