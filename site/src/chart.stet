@@ -74,8 +74,8 @@ pub fn Chart.bands(self, report: Report) -> List<Band> {
 
 // The rate at which a typed group's tax comes to the minimum, if it ever goes on to pass it.
 fn end_of_minimum(group: Group, minimum: Amount) -> Rate? {
-  taxable = group.typical.now.taxable()
-  if group.is_loaded() or minimum == 0 or minimum >= taxable { return none }
+  taxable = (try group.typical()).now.taxable()
+  if minimum == 0 or minimum >= taxable { return none }
   Mills.units(Int(i128(minimum.units) * max_rate.units / taxable.units))
 }
 

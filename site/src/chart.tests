@@ -68,7 +68,7 @@ test "between its corners, a typed city's top edge is still its revenue" (seed: 
   edge = points.filter(point => points.all(it => it.x != point.x or it.y <= point.y))
 
   // A bill may be a cent off the line at each end by rounding, and a cap's corner by one step.
-  slack = chart.y(0.02 * F64(budget.base.groups.sum(group => group.count) + 1))
+  slack = chart.y(0.02 * F64(budget.base.groups.sum(group => group.size()) + 1))
   for rate in List.filled_by(17, i => Mills.units(chart.right.units * i / 16)) {
     x = chart.x(rate)
     left = edge.filter(it => it.x <= x).max_by(it => it.x) else never
@@ -88,7 +88,7 @@ test "the layers reach the right edge, even where 100 times it doesn't divide ba
 // $600,000, so a cap of 140% is met at 20 mills.
 fn with_shops_cap(cap: Cap) -> Budget {
   var budget = town()
-  budget.base.groups[1].typical.cap = cap
+  budget.base.groups[1].cap = cap
   budget
 }
 

@@ -4,9 +4,9 @@ import random { Rng }
 import ./model { plain_revenue }
 import ./rules/amounts { Mills, Percent, Rate, Usd }
 import ./rules/budget { Budget, Precision, Unit }
-import ./rules/group { Group }
+import ./rules/group { Alike, Count, Group, GroupId }
 import ./rules/parcel { Parcel }
-import ./rules/property { Assessment, Property }
+import ./rules/property { Assessment, Figures, Property }
 import ./rules/tax_base { TaxBase }
 
 // A city that could be real, with every kind of entry in play. Its target is within a cent of what
@@ -14,7 +14,8 @@ import ./rules/tax_base { TaxBase }
 pub fn drawn_city(seed: u32) -> Budget {
   var rng = random.new(seed)
   groups = List.filled_by(1 + rng.below(6), id => {
-    Group { id, name: "Ward {id}", count: 1 + rng.below(3000), typical: drawn_property(edit rng) }
+    count = 1 + rng.below(3000)
+    drawn_group(edit rng, id, "Ward {id}", count)
   })
 
   drawn_budget(edit rng, groups)
@@ -23,27 +24,38 @@ pub fn drawn_city(seed: u32) -> Budget {
 // The same, with a few loaded groups whose parcels are mixed in the file, and perhaps a typed one.
 pub fn drawn_roll(seed: u32) -> Budget {
   var rng = random.new(seed)
-  var members = List.filled(1 + rng.below(3), List<Parcel>())
-  for i in 0..members.size + rng.below(10) {
+  var parcels = List.filled(1 + rng.below(3), List<Parcel>())
+  for i in 0..parcels.size + rng.below(10) {
     var property = drawn_property(edit rng)
 
     // Some values are the same, so that the middle parcel is often one of a tie.
     if rng.below(3) == 0 { property.now.value = 300_000 }
     Property { before, now, billed, .. } = property
-    id = if i < members.size { i } else { rng.below(members.size) }
-    members[id].push(Parcel { number: "0{100 - i}", row: i + 2, before, now, billed })
+    id = if i < parcels.size { i } else { rng.below(parcels.size) }
+    parcels[id].push(Parcel {
+      number: "0{100 - i}",
+      row: i + 2,
+      figures: Figures { before, now, billed },
+    })
   }
 
-  var groups = List.filled_by(members.size, id => {
-    typical = Property { cap: drawn_property(edit rng).cap }
-    Group { id, name: "Ward {id}", typical, parcels: Frozen.of(members[id]) }
+  var groups = List.filled_by(parcels.size, id => {
+    cap = drawn_property(edit rng).cap
+    Group { id, name: "Ward {id}", cap, members: :loaded(Frozen.of(parcels[id])) }
   })
 
-  if rng.below(3) == 0 {
-    groups.push(Group { id: 7, name: "Wharf", count: 3, typical: drawn_property(edit rng) })
-  }
-
+  if rng.below(3) == 0 { groups.push(drawn_group(edit rng, 7, "Wharf", 3)) }
   drawn_budget(edit rng, groups)
+}
+
+fn drawn_group(edit rng: Rng, id: GroupId, name: Str, count: Count) -> Group {
+  Property { before, now, cap, billed } = drawn_property(edit rng)
+  Group {
+    id,
+    name,
+    cap,
+    members: :typed(Alike { count, figures: Figures { before, now, billed } }),
+  }
 }
 
 fn drawn_budget(edit rng: Rng, groups: List<Group>) -> Budget {

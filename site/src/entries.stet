@@ -59,7 +59,7 @@ pub fn Entry.unit(self, budget: Budget) -> Unit? {
 // The parcels of the group that an entry is for. If they change, another group has taken its id.
 pub fn Entry.parcels(self, budget: Budget) -> Frozen<Parcels>? {
   :cell(id, _) = self else return none
-  budget.base.groups.first_where(it => it.id == id)?.parcels
+  budget.base.groups.first_where(it => it.id == id)?.parcels()
 }
 
 pub fn Entry.enter(self, edit budget: Budget, text: Str) {

@@ -1,6 +1,6 @@
 import json
 import ./drawn { drawn_city, drawn_roll }
-import ./fixtures { small_city, town }
+import ./fixtures { alike_of, small_city, town }
 import ./rules/group { Group }
 import ./rules/property { Assessment, Property }
 
@@ -42,12 +42,12 @@ test "any text is either refused, or shown in a way that reads back the same" (t
 
 test "a blank old value or exemption is zero, and a blank cap or last bill is none" {
   var budget = town()
-  budget.base.groups[0].typical.billed = 1500
+  alike_of(edit budget.base.groups[0]).figures.billed = 1500
   for column in [Column.old_value, :old_exemption, :new_exemption, :cap, :last_bill] {
     Entry.cell(0, column).enter(edit budget, "")
   }
 
-  expect budget.base.groups[0].typical == Property { now: Assessment { value: 300_000 } }
+  expect budget.base.groups[0].typical() == Property { now: Assessment { value: 300_000 } }
 }
 
 test "a group may total $5 trillion, and not a cent more" {
@@ -65,7 +65,7 @@ test "a loaded group takes a name and a cap, keeps its parcels, and takes nothin
   if column is :title | :cap {
     Entry.cell(0, column).enter(edit budget, "3")
     expect Entry.cell(0, column).shown(budget).starts_with("3")
-    expect budget.base.groups[0].parcels == small_city().base.groups[0].parcels
+    expect budget.base.groups[0].members == small_city().base.groups[0].members
   } else {
     expect Entry.cell(0, column).enter(edit budget, "3") fails typed.Problem { .. }
   }

@@ -1,8 +1,8 @@
 // Made-up cities to start from.
 import ./rules/amounts { Amount, Cap }
 import ./rules/budget { Budget, Precision }
-import ./rules/group { Count, Group, GroupId }
-import ./rules/property { Assessment, Property }
+import ./rules/group { Alike, Count, Group, GroupId }
+import ./rules/property { Assessment, Figures }
 import ./rules/tax_base { TaxBase }
 
 pub table Example | title: Str      | summary: Str {
@@ -30,7 +30,7 @@ pub fn group(
 ) -> Group {
   before = Assessment { value: value.0, exemption: exempt.0 }
   now = Assessment { value: value.1, exemption: exempt.1 }
-  Group { id, name, count, typical: Property { before, now, cap } }
+  Group { id, name, cap, members: :typed(Alike { count, figures: Figures { before, now } }) }
 }
 
 fn alder_falls() -> Budget {

@@ -2,6 +2,7 @@ import ./examples { group }
 import ./roll_file
 import ./rules/amounts { Amount }
 import ./rules/budget { Budget }
+import ./rules/group as rules { Alike, Group }
 import ./rules/tax_base { TaxBase }
 import ./rules/terms { Terms }
 
@@ -33,8 +34,14 @@ pub fn town() -> Budget {
 // With the plant held to last year's bill, from 12.5 mills, the levy can't pass $269,000.
 pub fn capped_town(target: Amount) -> Budget {
   var budget = Budget { ..town(), target }
-  budget.base.groups[2].typical.cap = 0
+  budget.base.groups[2].cap = 0
   budget
+}
+
+// A typed group's count and figures, to change in place.
+pub fn alike_of(edit group: Group) -> edit Alike {
+  :typed(alike) = edit group.members else panic("the group is loaded")
+  alike
 }
 
 // Terms with the town's rate of last year.

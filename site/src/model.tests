@@ -4,7 +4,7 @@ import ./rules/amounts { Mills, Usd }
 import ./rules/bill { Bill }
 import ./rules/budget { Answer, Budget }
 import ./rules/group { Group }
-import ./rules/property { Property }
+import ./rules/property { Figures, Property }
 import ./rules/report { Line, Raises, Report, Tally }
 import ./rules/sample { Sample }
 
@@ -42,18 +42,20 @@ fn plain_due(budget: Budget, property: Property, rate: Int) -> Int {
 pub data Payer { number: Text?, row: Int, count: Int, property: Property }
 
 pub fn plain_payers(group: Group) -> List<Payer> {
-  parcels = group.parcels
-    else return [Payer { number: none, row: 0, count: group.count, property: group.typical }]
-  parcels.value.map(it => {
-    property = Property {
-      before: it.before,
-      now: it.now,
-      billed: it.billed,
-      cap: group.typical.cap,
+  match group.members {
+    :typed(alike) => {
+      property = plain_property(group, alike.figures)
+      [Payer { number: none, row: 0, count: alike.count, property }]
     }
+    :loaded(parcels) => parcels.value.map(it => {
+      property = plain_property(group, it.figures)
+      Payer { number: it.number, row: it.row, count: 1, property }
+    })
+  }
+}
 
-    Payer { number: it.number, row: it.row, count: 1, property }
-  })
+fn plain_property(group: Group, figures: Figures) -> Property {
+  Property { before: figures.before, now: figures.now, billed: figures.billed, cap: group.cap }
 }
 
 fn plain_total(group: Group, cents: fn(Property) -> Int) -> Int {

@@ -1,15 +1,15 @@
 // Reads the assessor's roll from a CSV file, as a spreadsheet saves it.
 import csv { Separator }
 import unicode
-import ./columns { Column }
+import ./figure { Figure }
 import ./rules/group { Groups, max_groups }
 import ./rules/parcel { Parcel, max_parcels }
-import ./rules/property { Property }
+import ./rules/property { Figures }
 import ./rules/roll { Listing, Misfit, groups_of }
 import ./typed
 
-// An amount is read as it is in its `column` of the groups' table.
-pub table Heading | label: Str      | is_required: Bool | column: Column? {
+// An amount is read as it is in the groups' table.
+pub table Heading | label: Str      | is_required: Bool | figure: Figure? {
   parcel          | "Parcel"        | true              | none
   group           | "Group"         | true              | none
   old_value       | "Old value"     | true              | :old_value
@@ -201,17 +201,16 @@ fn listing_of(
   // Otherwise a figure could be billed under the wrong heading.
   proved require row.cells.size == header.width
 
-  var property = Property {}
+  var figures = Figures {}
   for heading in Heading.all {
     cell = row.cell(header, heading)
-    read_cell(heading, cell, row.number, edit property, edit first_rows) catch problem {
+    read_cell(heading, cell, row.number, edit figures, edit first_rows) catch problem {
       found = if cell.is_empty() { "It’s blank." } else { "It has {quoted(cell)}." }
       faults.push(Fault { column: heading.label, message: "{found} {problem.message}" })
     }
   }
 
-  Property { before, now, billed, .. } = property
-  parcel = Parcel { number: row.cell(header, :parcel), row: row.number, before, now, billed }
+  parcel = Parcel { number: row.cell(header, :parcel), row: row.number, figures }
   Listing { group: row.cell(header, :group), parcel }
 }
 
@@ -219,10 +218,10 @@ fn read_cell(
   heading: Heading,
   cell: Str,
   row: Int,
-  edit property: Property,
+  edit figures: Figures,
   edit first_rows: Map<Text, Int>,
 ) {
-  if heading.column is some(column) { return column.enter_figure(edit property, cell) }
+  if heading.figure is some(figure) { return figure.enter(edit figures, cell) }
   if cell.is_empty() { typed.refuse("Every row needs one.") }
   if heading == :parcel {
     first = first_rows.get_or_insert(cell, row)

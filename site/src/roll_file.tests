@@ -6,7 +6,7 @@ import ./rules/property { Assessment }
 
 fn groups_in(bytes: [u8]) -> Groups { read(bytes).groups }
 
-fn parcels_of(group: Group) -> List<Parcel> { group.parcels?.value else [] }
+fn parcels_of(group: Group) -> List<Parcel> { group.parcels()?.value else [] }
 
 fn numbers(groups: [Group]) -> List<Text> {
   groups.map(group => "{group.name}: {parcels_of(group).map(it => it.number).join(" ")}")
@@ -34,28 +34,32 @@ test "a roll's groups come in order of first appearance, each with its own parce
     Parcel {
       number: "R-3",
       row: 5,
-      before: Assessment {},
-      now: Assessment { value: 300_000, exemption: 25_000 },
+      figures: Figures {
+        before: Assessment {},
+        now: Assessment { value: 300_000, exemption: 25_000 },
+      },
     },
     Parcel {
       number: "R-4",
       row: 6,
-      before: Assessment { value: 240_000, exemption: 25_000 },
-      now: Assessment { value: 310_000, exemption: 25_000 },
-      billed: 2500,
+      figures: Figures {
+        before: Assessment { value: 240_000, exemption: 25_000 },
+        now: Assessment { value: 310_000, exemption: 25_000 },
+        billed: 2500,
+      },
     },
   ]
 }
 
 test "each group takes the cap of the first old one with just its name" {
-  expect small_city().base.groups.map(it => it.typical.cap) == [some(8), some(20), none]
+  expect small_city().base.groups.map(it => it.cap) == [some(8), some(20), none]
 
   var base = town().base
   for edit group in base.groups {
     group.name = if group.id == 0 { "shops" } else { "Shops" }
   }
 
-  expect base.replaced_by(groups_in(small_roll)).groups[1].typical.cap == 20
+  expect base.replaced_by(groups_in(small_roll)).groups[1].cap == 20
 }
 
 test "a roll is the same however a spreadsheet saves it" {
@@ -100,10 +104,12 @@ fn drawn_sheet(edit rng: Rng) -> Sheet {
 
   var rows: List<List<Text>> = [Heading.all.map(it => Text(it.label)) + ["", "Owner", ""]]
   for listing in listings {
-    Parcel { number, before, now, billed, .. } = listing.parcel
+    Figures { before, now, billed } = listing.parcel.figures
     amounts = [before.value, now.value, before.exemption, now.exemption].map(it => it.text())
     rows.push(
-      [number, listing.group] + amounts + [billed.map(it => it.text()) else "", "", "Lee", "1"]
+      [listing.parcel.number, listing.group]
+        + amounts
+        + [billed.map(it => it.text()) else "", "", "Lee", "1"]
     )
   }
 
@@ -128,7 +134,7 @@ fn Sheet.respace(edit self, edit rng: Rng) {
 }
 
 fn Sheet.is_read_back(self, file: Str) -> Bool {
-  groups_in(file).map(it => (it.name, it.parcels)) == @groups.map(it => (it.name, it.parcels))
+  groups_in(file).map(it => (it.name, it.members)) == @groups.map(it => (it.name, it.members))
 }
 
 // Picks a separator, and fills a new column with it or with the others, which aren't quoted.

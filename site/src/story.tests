@@ -1,6 +1,6 @@
 import ./drawn { drawn_city, drawn_roll }
 import ./examples
-import ./fixtures { alder_falls_with, capped_town, required_columns, town }
+import ./fixtures { alder_falls_with, alike_of, capped_town, required_columns, town }
 import ./model { plain_levy, plain_report, plain_revenue }
 import ./rules/amounts { Amount, Usd, max_rate }
 import ./rules/budget { Budget, Precision }
@@ -19,7 +19,7 @@ test "the headline says what the rate and the bills do" {
 test "the headline counts a single bill, and leaves out one that stays the same" {
   // At 15 mills the plant's bill rises, and the others are held to last year's.
   var budget = Budget { ..town(), target: 241_300 }
-  for edit group in budget.base.groups[..2] { group.typical.cap = 0 }
+  for edit group in budget.base.groups[..2] { group.cap = 0 }
   expect headline(Report.of(budget)) == "The rate rises 50.0%, and 1 of 111 bills rises."
 }
 
@@ -30,7 +30,7 @@ test "a rate that rises can leave every bill lower" {
   budget.base.last_rate = 0
   expect headline(Report.of(budget)) == "The rate rises from zero, yet no bill rises."
   expect first_bills(Report.of(budget)) == "1 property gets a first bill."
-  budget.base.groups[0].typical.billed = 100
+  alike_of(edit budget.base.groups[0]).figures.billed = 100
   expect headline(Report.of(budget)) == "The rate rises from zero, and every bill rises."
 }
 
@@ -86,7 +86,7 @@ test "the rate is set beside the revenue-neutral rate, if there is one" {
     == "The rate is {side} the revenue-neutral rate of 8.027."
 
   var budget = capped_town(0)
-  budget.base.groups[0].typical.now.exemption = 300_000
+  alike_of(edit budget.base.groups[0]).figures.now.exemption = 300_000
   expect against_neutral(Report.of(budget)) is none
 }
 
@@ -142,7 +142,7 @@ test "a ceiling that costs nothing leaves a shortfall's story as it was" {
 test "a ceiling whose cost is lost in collection isn't blamed, and the caps are met as stated" {
   // The last step would levy $1.60 more, and it takes $100 to bring in a cent.
   var budget = Budget { ..capped_town(30), collection: 0.01, ceiling: 12.5 }
-  budget.base.groups[2].typical.billed = 20_001.60
+  alike_of(edit budget.base.groups[2]).figures.billed = 20_001.60
   report = Report.of(budget)
   expect report.answer.rate == 12.5 and headline(report) == "The caps leave Testbury $3.10 short."
   expect reasoning(report).starts_with("At 12.501 per $1,000, every taxed property is at its cap.")
@@ -197,7 +197,7 @@ test "the gap between the levies isn't put down to rounding if the minimums make
 // All that it would be true to say of a city with no caps, found by clearing them in the model.
 fn truths_without_caps(report: Report) -> List<Text> {
   var cleared = copy report.budget
-  for edit group in cleared.base.groups { group.typical.cap = none }
+  for edit group in cleared.base.groups { group.cap = none }
   (then, precision) = (plain_report(cleared), cleared.precision)
   var truths: List<Text> = [
     "the rate would be {show.rate(then.answer.rate, precision)} and the levy {show.dollars(then.levy)}",
@@ -244,7 +244,7 @@ test "the rule of thumb is left out unless the rate falls, to more than zero" {
 test "the rule of thumb owns up to a last bill that breaks it" {
   // The plant lost a fifth of its value and the rate falls, yet its bill rises to $14,400.
   var budget = town()
-  budget.base.groups[2].typical.billed = 10_000
+  alike_of(edit budget.base.groups[2]).figures.billed = 10_000
   expect break_even(Report.of(budget))
     == "The lower rate makes up for a gain of about 11.1% in taxable value. A property that gained "
       + "more is asked for more, up to its cap. That leaves out the catching up from a last bill "
@@ -266,7 +266,7 @@ test "the rule of thumb owns up to the minimum, if that asks more of anyone than
     == true
 
   var budget = town()
-  budget.base.groups[2].typical.billed = 10_000
+  alike_of(edit budget.base.groups[2]).figures.billed = 10_000
   expect break_even(with_minimum(budget, 2430.01))?.ends_with(" was entered, and the minimum bill.")
     == true
 }
@@ -278,7 +278,8 @@ test "a rule of thumb that's given outright holds for every bill" (seed: u32) {
 
   percent = rule.cut_text("about ").1?.cut('%').0.replace(",", "").to_float() else never
   for line in report.lines {
-    (before, now) = (line.group.typical.before.taxable(), line.group.typical.now.taxable())
+    typical = line.group.typical() else never
+    (before, now) = (typical.before.taxable(), typical.now.taxable())
     asked = line.bill.due - line.bill.cap
 
     // The percentage is rounded to a tenth.

@@ -1,7 +1,7 @@
 import ../fixtures { minimum_of, no_minimum, town }
 
 test "a home's bill is taken from last year's to this year's, a reason at a time" {
-  home = town().base.groups[0].typical
+  home = town().base.groups[0].typical() else never
   expected = Bill {
     last: 1800,
     catch_up: 0,
@@ -20,7 +20,7 @@ test "a home's bill is taken from last year's to this year's, a reason at a time
 
 test "the minimum comes after the rate, and a cap takes off what it must of both" {
   // The shops paid $5,000, their tax at 9 mills is $5,400, and their cap allows $6,000.
-  shop = town().base.groups[1].typical
+  shop = town().base.groups[1].typical() else never
   plain = Bill.of(shop, no_minimum, 9)
   expect Bill.of(shop, minimum_of(5400), 9) == plain
   expect Bill.of(shop, minimum_of(5500), 9) == Bill { ..plain, minimum: 100, due: 5500 }

@@ -1,5 +1,5 @@
 import ../examples { group }
-import ../fixtures { capped_town, town }
+import ../fixtures { alike_of, capped_town, town }
 
 test "a rate that just meets the target is the answer, and a cent more takes the next" {
   expect town().solve() == Answer { rate: 9, shortfall: 0 }
@@ -36,7 +36,7 @@ test "the neutral rate allows for the caps" {
   expect town().neutral_rate() == 8.027
 
   var budget = capped_town(0)
-  budget.base.groups[0].typical.now.exemption = 300_000
+  alike_of(edit budget.base.groups[0]).figures.now.exemption = 300_000
   expect budget.neutral_rate() is none
 }
 

@@ -30,17 +30,8 @@ spec fn fits(stakes: [Stake], count: Count) -> Bool {
 pub fn Curve.of(group: Group, terms: Terms) -> Curve {
   claim every rate: Rate { result.total(rate) == group.total(terms, rate) }
 
-  parcels = group.parcels else {
-    stake = Stake.of(group.typical, terms)
-    prove stake.taxable * group.count <= max_amount
-    return Curve { stakes: [stake], count: group.count }
-  }
-
-  stakes = parcels.value.map(parcel => Stake.of(parcel.under(group.typical.cap), terms))
-  prove stakes.sum(stake => stake.taxable) == parcels.value.sum(parcel => parcel.now.taxable())
-  prove parcels.value.sum(parcel => parcel.now.taxable()) <= max_amount
-  prove fits(stakes, 1)
-  Curve { stakes, count: 1 }
+  stakes = group.map(it => Stake.of(it, terms))
+  Curve { stakes, count: group.copies() }
 }
 
 pub fn Curve.total(self, rate: Rate) -> Amount {

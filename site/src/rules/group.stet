@@ -1,8 +1,8 @@
 // A group of properties, and what they pay together.
 import json { Json }
-import ./amounts { Amount, Rate, Usd, max_amount, max_rate }
-import ./parcel { Parcels }
-import ./property { Property }
+import ./amounts { Amount, Cap, Rate, Usd, max_amount, max_rate }
+import ./parcel { Parcel, Parcels }
+import ./property { Figures, Property }
 import ./terms { Terms }
 
 pub const max_groups = 50
@@ -12,20 +12,54 @@ pub type GroupId = Int where 0 <= it < max_groups
 pub type Count = Int where 1 <= it <= max_count
 
 // Whether this many of a property come to no more than the largest amount.
-pub fn is_in_range(count: Count, property: Property) -> Bool {
-  largest = max(max(property.before.value, property.now.value), property.billed else 0)
+pub fn is_in_range(count: Count, figures: Figures) -> Bool {
+  largest = max(max(figures.before.value, figures.now.value), figures.billed else 0)
   i128(largest.units) * count <= max_amount.units
 }
 
-// A typed group is `count` properties, each of which is billed as `typical` is. A loaded group has
-// `parcels` in their place, and takes only its cap from `typical`. Every step of Undo shares them.
-pub data Group is Json {
+// Some number of properties that all have the same figures.
+pub data Alike { count: Count = 1, figures: Figures = Figures {} } where is_in_range(count, figures)
+
+// Every step of Undo shares a loaded group's parcels.
+pub type Members = typed(Alike) | loaded(Frozen<Parcels>)
+
+// `cap` limits the rise in each of its members' bills.
+pub data Group {
   key id: GroupId,
+  name: Text,
+  cap: Cap? = none,
+  members: Members = :typed(Alike {}),
+}
+
+// Both kinds are saved in this one layout, which is older than `Members`. Of `count` and `typical`,
+// a loaded group uses only the cap.
+pub data SavedGroup is Json {
+  id: GroupId,
   name: Text,
   count: Count = 1,
   typical: Property = Property {},
   parcels: Frozen<Parcels>? = none,
-} where is_in_range(count, typical)
+}
+
+pub Group is StandIn {
+  fn stand_in(self) -> SavedGroup {
+    typical = @typical() else Property { cap: @cap }
+    SavedGroup { id: @id, name: @name, count: @copies(), typical, parcels: @parcels() }
+  }
+
+  fn from_stand_in(take saved: SavedGroup) -> Group? {
+    Property { before, now, cap, billed } = saved.typical
+    figures = Figures { before, now, billed }
+    if not is_in_range(saved.count, figures) { return none }
+
+    members: Members = match saved.parcels {
+      some(parcels) => :loaded(parcels)
+      none => :typed(Alike { count: saved.count, figures })
+    }
+
+    Group { id: saved.id, name: saved.name, cap, members }
+  }
+}
 
 pub type Groups = List<Group> where it.size <= max_groups and has_distinct_ids(it)
 
@@ -33,32 +67,64 @@ fn has_distinct_ids(groups: [Group]) -> Bool {
   groups.all(group => groups.count(other => other.id == group.id) == 1)
 }
 
-pub fn Group.is_loaded(self) -> Bool { @parcels is not none }
+pub fn Group.is_loaded(self) -> Bool { @members is :loaded(_) }
 
-// Claims speak of a group as some `copies` of each of its `properties`.
-pub spec fn Group.properties(self) -> [Property] {
-  parcels = @parcels else return [@typical]
-  parcels.value.map(parcel => parcel.under(@typical.cap))
+pub fn Group.parcels(self) -> Frozen<Parcels>? {
+  if @members is :loaded(parcels) { parcels } else { none }
 }
 
-pub spec fn Group.copies(self) -> Int {
-  if @is_loaded() { 1 } else { @count }
+// Any one of a typed group's properties.
+pub fn Group.typical(self) -> Property? {
+  if @members is :typed(alike) { alike.figures.under(@cap) } else { none }
+}
+
+// One of a loaded group's properties.
+pub fn Group.property_of(self, parcel: Parcel) -> Property {
+  claim result == parcel.figures.under(@cap)
+
+  parcel.figures.under(@cap)
+}
+
+// A group is some `copies` of each of its `properties`.
+pub spec fn Group.properties(self) -> [Property] {
+  match @members {
+    :typed(alike) => [alike.figures.under(@cap)]
+    :loaded(parcels) => parcels.value.map(parcel => @property_of(parcel))
+  }
+}
+
+pub fn Group.copies(self) -> Count {
+  if @members is :typed(alike) { alike.count } else { 1 }
+}
+
+// Has one item for each of its `properties`, and not for each copy.
+pub inline fn Group.map<T: Owned>(self, item: fn(Property) -> T) -> List<T> {
+  match @members {
+    :typed(alike) => [item(alike.figures.under(@cap))]
+    :loaded(parcels) => parcels.value.map(parcel => item(@property_of(parcel)))
+  }
 }
 
 // Adds up an amount over every one of the group's properties.
 pub inline fn Group.sum(self, amount: fn(Property) -> Usd) -> Usd {
-  parcels = @parcels else return amount(@typical) * @count
-  parcels.value.sum(parcel => amount(parcel.under(@typical.cap)))
+  match @members {
+    :typed(alike) => amount(alike.figures.under(@cap)) * alike.count
+    :loaded(parcels) => parcels.value.sum(parcel => amount(@property_of(parcel)))
+  }
 }
 
 pub inline fn Group.count_where(self, is_counted: fn(Property) -> Bool) -> Int {
-  parcels = @parcels else return if is_counted(@typical) { @count } else { 0 }
-  parcels.value.count(parcel => is_counted(parcel.under(@typical.cap)))
+  match @members {
+    :typed(alike) => if is_counted(alike.figures.under(@cap)) { alike.count } else { 0 }
+    :loaded(parcels) => parcels.value.count(parcel => is_counted(@property_of(parcel)))
+  }
 }
 
 pub inline fn Group.all(self, is_so: fn(Property) -> Bool) -> Bool {
-  parcels = @parcels else return is_so(@typical)
-  parcels.value.all(parcel => is_so(parcel.under(@typical.cap)))
+  match @members {
+    :typed(alike) => is_so(alike.figures.under(@cap))
+    :loaded(parcels) => parcels.value.all(parcel => is_so(@property_of(parcel)))
+  }
 }
 
 // How many of its properties are at their cap.
@@ -68,7 +134,12 @@ pub fn Group.count_at_cap(self, terms: Terms, rate: Rate) -> Int {
   @count_where(it => it.is_at_cap(terms, rate))
 }
 
-pub fn Group.size(self) -> Int { @parcels?.value.size else @count }
+pub fn Group.size(self) -> Int {
+  match @members {
+    :typed(alike) => alike.count
+    :loaded(parcels) => parcels.value.size
+  }
+}
 
 pub fn Group.last_total(self, terms: Terms) -> Usd {
   claim never panics
@@ -77,9 +148,9 @@ pub fn Group.last_total(self, terms: Terms) -> Usd {
   // The bills that were entered may come to the largest amount, and so may the others.
   claim 0 <= result <= max_amount * 2
 
-  prove if @parcels is some(own) {
-    own.value.sum(it => it.under(@typical.cap).last_bill(terms).units)
-      <= own.value.sum(it => it.before.value.units + (it.billed else 0).units)
+  prove if @members is :loaded(own) {
+    own.value.sum(it => @property_of(it).last_bill(terms).units)
+      <= own.value.sum(it => it.figures.before.value.units + (it.figures.billed else 0).units)
   }
 
   @sum(it => it.last_bill(terms))
@@ -89,8 +160,8 @@ pub fn Group.total(self, terms: Terms, rate: Rate) -> Amount {
   claim never panics
   claim result == @properties().sum(it => it.bill(terms, rate)) * @copies()
 
-  prove if @parcels is some(own) {
-    own.value.sum(it => it.under(@typical.cap).bill(terms, rate)) <= max_amount
+  prove if @members is :loaded(own) {
+    own.value.sum(it => @property_of(it).bill(terms, rate)) <= max_amount
   }
 
   @sum(it => it.bill(terms, rate))
@@ -101,14 +172,14 @@ pub fn Group.uncapped_total(self, terms: Terms, rate: Rate) -> Amount {
   claim never panics
   claim result == @properties().sum(it => it.asked(terms, rate)) * @copies()
 
-  prove if @parcels is some(own) {
+  prove if @members is :loaded(own) {
     every it in own.value {
-      0 <= it.under(@typical.cap).asked(terms, rate) <= it.now.value
+      0 <= @property_of(it).asked(terms, rate) <= it.figures.now.value
     }
   }
 
-  prove if @parcels is some(own) {
-    own.value.sum(it => it.under(@typical.cap).asked(terms, rate)) <= max_amount
+  prove if @members is :loaded(own) {
+    own.value.sum(it => @property_of(it).asked(terms, rate)) <= max_amount
   }
 
   @sum(it => it.asked(terms, rate))
@@ -118,7 +189,7 @@ pub fn Group.without_cap(self) -> Group {
   claim result.id == @id
   claim every terms: Terms, rate: Rate { result.total(terms, rate) == @uncapped_total(terms, rate) }
 
-  Group { ..self, typical: Property { ..@typical, cap: none } }
+  Group { ..self, cap: none }
 }
 
 pub fn Group.is_taxed(self) -> Bool {

@@ -1,41 +1,30 @@
 // The properties that come from the assessor's roll.
-import ./amounts { Amount, Cap, max_amount }
-import ./property { Assessment, Property }
+import ./amounts { Amount, max_amount }
+import ./property { Assessment, Figures }
 
 pub const max_parcels = 50_000
 
-// One property of the assessor's roll. `row` is where it stood in the file. Its cap is its group's.
-pub data Parcel {
-  number: Text,
-  row: Int,
-  before: Assessment,
-  now: Assessment,
-  billed: Amount? = none,
-}
+// `row` is where it stood in the file.
+pub data Parcel { number: Text, row: Int, figures: Figures }
 
 // It's saved without its fields' names, so that the largest roll fits in a browser's storage.
 pub Parcel is StandIn {
   fn stand_in(self) -> (Text, Int, Amount, Amount, Amount, Amount, Amount?) {
-    (@number, @row, @before.value, @before.exemption, @now.value, @now.exemption, @billed)
+    Figures { before, now, billed } = @figures
+    (@number, @row, before.value, before.exemption, now.value, now.exemption, billed)
   }
 
   fn from_stand_in(take saved: (Text, Int, Amount, Amount, Amount, Amount, Amount?)) -> Parcel? {
     (number, row, old_value, old_exemption, value, exemption, billed) = saved
     before = Assessment { value: old_value, exemption: old_exemption }
-    Parcel { number, row, before, now: Assessment { value, exemption }, billed }
+    now = Assessment { value, exemption }
+    Parcel { number, row, figures: Figures { before, now, billed } }
   }
-}
-
-pub fn Parcel.under(self, cap: Cap?) -> Property {
-  claim result.before == @before and result.now == @now and result.billed == @billed
-  claim result.cap == cap
-
-  Property { before: @before, now: @now, cap, billed: @billed }
 }
 
 // A group's parcels are in the file's order, and have the limits that a typed group has.
 pub type Parcels = List<Parcel>
   where 1 <= it.size <= max_parcels
-    and it.sum(parcel => i128(parcel.before.value.units)) <= max_amount.units
-    and it.sum(parcel => i128(parcel.now.value.units)) <= max_amount.units
-    and it.sum(parcel => i128((parcel.billed else 0).units)) <= max_amount.units
+    and it.sum(parcel => i128(parcel.figures.before.value.units)) <= max_amount.units
+    and it.sum(parcel => i128(parcel.figures.now.value.units)) <= max_amount.units
+    and it.sum(parcel => i128((parcel.figures.billed else 0).units)) <= max_amount.units

@@ -12,13 +12,27 @@ pub fn Assessment.taxable(self) -> Amount {
   if @exemption >= @value { 0 } else { @value - @exemption }
 }
 
-// `billed` is last year's bill, for a property that didn't pay the plain rate, as when a cap was
-// already holding it down.
+// What's typed or loaded for one property. `billed` is last year's bill, for a property that didn't
+// pay the plain rate, as when a cap was already holding it down.
+pub data Figures {
+  before: Assessment = Assessment {},
+  now: Assessment = Assessment {},
+  billed: Amount? = none,
+}
+
+// A property as it's billed: its own figures, and its group's cap.
 pub data Property is Json {
   before: Assessment = Assessment {},
   now: Assessment = Assessment {},
   cap: Cap? = none,
   billed: Amount? = none,
+}
+
+pub fn Figures.under(self, cap: Cap?) -> Property {
+  claim result.before == @before and result.now == @now and result.billed == @billed
+  claim result.cap == cap
+
+  Property { before: @before, now: @now, cap, billed: @billed }
 }
 
 pub fn Property.last_bill(self, terms: Terms) -> Amount {

@@ -12,13 +12,13 @@ pub data Charge { id: GroupId, name: Text, parcel: Parcel?, last: Usd, due: Usd,
 fn Charge.place(self) -> Int { @parcel?.row else Int.max_value() }
 
 fn Charge.of_parcel(parcel: Parcel, group: Group, terms: Terms, rate: Rate) -> Charge {
-  spec own = parcel.under(group.typical.cap)
+  spec own = group.property_of(parcel)
   claim result.parcel == parcel and result.id == group.id and result.name == group.name
   claim result.last == own.last_bill(terms) and result.due == own.bill(terms, rate)
   claim result.due + result.held == own.asked(terms, rate) and result.held >= 0
-  claim if group.typical.cap is some(cap) { is_within_cap(result.last, result.due, cap) }
+  claim if group.cap is some(cap) { is_within_cap(result.last, result.due, cap) }
 
-  property = parcel.under(group.typical.cap)
+  property = group.property_of(parcel)
   (last, due) = (property.last_bill(terms), property.bill(terms, rate))
   held = property.asked(terms, rate) - due
   Charge { id: group.id, name: group.name, parcel, last, due, held }
@@ -32,13 +32,13 @@ fn charges_of(group: Group, terms: Terms, rate: Rate) -> List<Charge> {
     == group.uncapped_total(terms, rate) - group.total(terms, rate)
 
   // A loaded group has one charge for each parcel, and a typed group has one in all.
-  claim if group.parcels is some(own) {
+  claim if group.members is :loaded(own) {
     result == own.value.map(parcel => Charge.of_parcel(parcel, group, terms, rate))
   } else {
     result.size == 1 and result[0].parcel is none
   }
 
-  if group.parcels is some(parcels) {
+  if group.members is :loaded(parcels) {
     return parcels.value.map(parcel => Charge.of_parcel(parcel, group, terms, rate))
   }
 

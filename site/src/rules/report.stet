@@ -31,9 +31,9 @@ fn Line.of(group: Group, budget: Budget, rate: Rate, uncapped_rate: Rate) -> Lin
     result.total == group.uncapped_total(terms, rate) and result.cap_rate is none
   }
 
-  claim if not group.is_loaded() {
-    result.total == result.bill.due * group.count
-      and result.last_total == result.bill.last * group.count
+  claim if group.members is :typed(alike) {
+    result.total == result.bill.due * alike.count
+      and result.last_total == result.bill.last * alike.count
   }
 
   base = budget.base
@@ -126,7 +126,7 @@ pub fn Report.of(budget: Budget) -> Report {
   }
 
   claim every line in result.lines {
-    if line.group.typical.cap is some(cap) {
+    if line.group.cap is some(cap) {
       every it in line.group.properties() {
         is_within_cap(it.last_bill(terms), it.bill(terms, rate), cap)
       }
@@ -135,9 +135,8 @@ pub fn Report.of(budget: Budget) -> Report {
 
   // A typed group's totals are made of the bill that's shown.
   claim every line in result.lines {
-    if not line.group.is_loaded() {
-      line.total == line.bill.due * line.group.count
-        and line.last_total == line.bill.last * line.group.count
+    if line.group.members is :typed(alike) {
+      line.total == line.bill.due * alike.count and line.last_total == line.bill.last * alike.count
     }
   }
 

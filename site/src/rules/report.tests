@@ -1,5 +1,5 @@
 import ../drawn { drawn_city, drawn_roll }
-import ../fixtures { capped_town, town }
+import ../fixtures { alike_of, capped_town, town }
 import ../model { plain_raises, plain_report, plain_tally }
 
 test "the town's totals are those that were worked out by hand" {
@@ -34,7 +34,7 @@ test "a shortfall is put down to its real cause" {
   expect Report.of(Budget { ..town(), target: 2_000_000 }).obstacle() == :too_little_value
 
   var exempt = town()
-  for edit group in exempt.base.groups { group.typical.now.exemption = 2_000_000 }
+  for edit group in exempt.base.groups { alike_of(edit group).figures.now.exemption = 2_000_000 }
   expect Report.of(exempt).obstacle() == :nothing_to_tax
 }
 

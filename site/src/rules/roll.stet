@@ -17,7 +17,7 @@ pub fn groups_of(listings: [Listing]) -> Groups {
   claim if succeeds {
     every group in result {
       named = listings.filter(listing => listing.group == group.name)
-      group.parcels is some(own) and own.value == named.map(listing => listing.parcel)
+      group.members is :loaded(own) and own.value == named.map(listing => listing.parcel)
     }
   }
 
@@ -31,7 +31,7 @@ pub fn groups_of(listings: [Listing]) -> Groups {
 
     listed = listings.filter(listing => listing.group == name).map(listing => listing.parcel)
     parcels = Parcels.of(listed) else fail Misfit.too_large(name)
-    groups.push(Group { id: groups.size, name, parcels: Frozen.of(parcels) })
+    groups.push(Group { id: groups.size, name, members: :loaded(Frozen.of(parcels)) })
   }
 
   groups

@@ -11,9 +11,9 @@ pub data Sample { number: Text?, property: Property }
 // was. Ties are in the file's order, and of two middle ones it's the earlier.
 pub fn Sample.of(group: Group, terms: Terms) -> Sample {
   claim group.properties().has(result.property)
-  claim if group.parcels is some(own) {
+  claim if group.members is :loaded(own) {
     any parcel in own.value {
-      result.number == parcel.number and result.property == parcel.under(group.typical.cap)
+      result.number == parcel.number and result.property == group.property_of(parcel)
     }
   }
 
@@ -21,10 +21,14 @@ pub fn Sample.of(group: Group, terms: Terms) -> Sample {
     every it in group.properties() { it.last_bill(terms) == 0 }
   }
 
-  parcels = group.parcels else return Sample { number: none, property: group.typical }
-  billed = parcels.value.filter(parcel => parcel.under(none).last_bill(terms) > 0)
-  middle = middle_of(if billed.is_empty() { parcels.value } else { billed })
-  Sample { number: middle.number, property: middle.under(group.typical.cap) }
+  match group.members {
+    :typed(alike) => Sample { number: none, property: alike.figures.under(group.cap) }
+    :loaded(parcels) => {
+      billed = parcels.value.filter(parcel => group.property_of(parcel).last_bill(terms) > 0)
+      middle = middle_of(if billed.is_empty() { parcels.value } else { billed })
+      Sample { number: middle.number, property: group.property_of(middle) }
+    }
+  }
 }
 
 fn middle_of(parcels: [Parcel]) -> Parcel {
@@ -32,10 +36,11 @@ fn middle_of(parcels: [Parcel]) -> Parcel {
   claim parcels.has(result)
 
   // Fewer than half of them are worth less, and no more than half are worth more.
-  claim parcels.count(it => it.now.value < result.now.value) <= (parcels.size - 1) / 2
-  claim parcels.count(it => it.now.value > result.now.value) <= parcels.size / 2
+  claim parcels.count(it => it.figures.now.value < result.figures.now.value)
+    <= (parcels.size - 1) / 2
+  claim parcels.count(it => it.figures.now.value > result.figures.now.value) <= parcels.size / 2
 
-  ranked = parcels.sorted_by(parcel => parcel.now.value)
+  ranked = parcels.sorted_by(parcel => parcel.figures.now.value)
   at = (ranked.size - 1) / 2
   ranked[at]
 }

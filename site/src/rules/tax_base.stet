@@ -34,19 +34,19 @@ pub fn TaxBase.has_parcels(self) -> Bool { @groups.any(group => group.is_loaded(
 pub fn TaxBase.find(self, number: Str) -> (Group, Parcel)? {
   claim if result is some((group, parcel)) {
     @groups.has(group)
-      and group.parcels is some(own)
+      and group.members is :loaded(own)
       and own.value.has(parcel)
       and parcel.number == number
   }
 
   claim if result is none {
     every group in @groups {
-      if group.parcels is some(own) { own.value.all(parcel => parcel.number != number) }
+      if group.members is :loaded(own) { own.value.all(parcel => parcel.number != number) }
     }
   }
 
   for group in @groups {
-    own = group.parcels else continue
+    :loaded(own) = group.members else continue
     if own.value.first_where(parcel => parcel.number == number) is some(parcel) {
       return (group, parcel)
     }
@@ -64,12 +64,12 @@ pub fn TaxBase.replaced_by(self, take groups: Groups) -> TaxBase {
   claim result.last_rate == @last_rate and result.minimum == @minimum
   claim result.groups.size == (old groups).size
   claim every i, group in result.groups {
-    group.name == (old groups)[i].name and group.parcels == (old groups)[i].parcels
+    group.name == (old groups)[i].name and group.members == (old groups)[i].members
   }
 
-  claim every group in result.groups { group.typical.cap == @first_named(group.name)?.typical.cap }
+  claim every group in result.groups { group.cap == @first_named(group.name)?.cap }
 
-  for edit group in groups { group.typical.cap = @first_named(group.name)?.typical.cap }
+  for edit group in groups { group.cap = @first_named(group.name)?.cap }
   TaxBase { ..self, groups }
 }
 

@@ -164,7 +164,7 @@ view Lane(report: Report, line: Line, chart: Chart, rate: Rate) {
 
 fn cap_state(report: Report, line: Line, rate: Rate) -> Text {
   (group, terms) = (line.group, report.terms())
-  if group.is_loaded() and group.typical.cap is not none {
+  if group.is_loaded() and group.cap is not none {
     capped = group.count_at_cap(terms, rate)
     return "{capped.with_commas()} of {group.size().with_commas()} at their cap"
   }

@@ -45,9 +45,10 @@ test "Alder Falls is the same when it's written out parcel by parcel" {
   set_time_limit(120s)
   var file = "Parcel,Group,Old value,New value,Old exemption,New exemption"
   for group in examples.budget(:falling_rate).base.groups {
-    (before, now) = (group.typical.before, group.typical.now)
+    typical = group.typical() else never
+    (before, now) = (typical.before, typical.now)
     figures = "{before.value},{now.value},{before.exemption},{now.exemption}"
-    for i in 0..group.count { file += "\n{group.id}-{i},{group.name},{figures}" }
+    for i in 0..group.size() { file += "\n{group.id}-{i},{group.name},{figures}" }
   }
 
   tab = open_tab("/")

@@ -3,7 +3,7 @@
 import test_tabs { BrowserTab, css }
 import ../drawn { drawn_city, drawn_roll }
 import ../examples { group }
-import ../fixtures { capped_town, town }
+import ../fixtures { alike_of, capped_town, town }
 import ../model { plain_at_cap, plain_levy, plain_payers, plain_report }
 import ../rules/amounts { Rate, Usd, max_amount }
 import ../rules/budget { Budget }
@@ -61,15 +61,11 @@ fn expect_climb(tab: BrowserTab, report: Report) {
     == ["Needed: {dollars(report.budget.target)}", quoted(report, rate)]
   expect rows(tab, ".lane :is(.group-name, .due, .state)", 3) == report.lines.map(line => {
     state: Text = match line.cap_rate {
-      _ if line.group.parcels is not none and line.group.typical.cap is not none =>
+      _ if line.group.members is :loaded(_) and line.group.cap is not none =>
         "{plain_at_cap(report.budget, line.group, rate.units)} of {plain_payers(line.group).size} "
           + "at their cap"
       some(from) => "{if from <= rate { "capped" } else { "caps" }} at {quoted(report, from)}"
-      none => if line.group.typical.cap is none or line.bill.last == 0 {
-        "no cap"
-      } else {
-        "cap never met"
-      }
+      none => if line.group.cap is none or line.bill.last == 0 { "no cap" } else { "cap never met" }
     }
 
     "{line.group.name} | {money(line.bill.due)} | {state}"
@@ -170,7 +166,7 @@ test "the page shows the model's figures for a likely roll" {
 
 test "the page shows the model's figures when a cent short, with an unmet cap and no neutral rate" {
   var budget = capped_town(76_000.01)
-  budget.base.groups[0].typical.now.exemption = 300_000
+  alike_of(edit budget.base.groups[0]).figures.now.exemption = 300_000
   expect_figures(budget)
 }
 
@@ -186,7 +182,7 @@ test "the page shows the model's figures when one cap takes all of a minimum, an
 
 test "the page shows the model's figures for a reason that's worth a cent" {
   var budget = town()
-  budget.base.groups[0].typical.billed = 1799.99
+  alike_of(edit budget.base.groups[0]).figures.billed = 1799.99
   expect_figures(budget)
 }
 

@@ -29,7 +29,7 @@ pub view Finder(report: Report) {
           <Receipt
             title="Parcel {parcel.number}, in {group.name}"
             report={report}
-            property={parcel.under(group.typical.cap)}
+            property={group.property_of(parcel)}
           />
         </div>
       } else if not @number.is_empty() {

@@ -90,7 +90,7 @@ fn table_columns() -> List<data_table.Column> {
 fn placeholder_of(base: TaxBase, group: Group, column: Column) -> Text? {
   match column {
     :cap => "None"
-    :last_bill => show.money(group.typical.last_bill(base.terms()))
+    :last_bill => group.typical().map(it => show.money(it.last_bill(base.terms())))
     else => none
   }
 }

@@ -79,7 +79,7 @@ view Refused(file_name: Str, refusal: Refusal) {
 
 view Unmatched(load: Load) {
   names = desk.budget.base.groups
-    .filter(it => load.unmatched.has(it.id) and it.is_loaded() and it.typical.cap is none)
+    .filter(it => load.unmatched.has(it.id) and it.is_loaded() and it.cap is none)
     .map(it => it.name)
 
   if names.is_empty() { return }

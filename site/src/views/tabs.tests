@@ -142,7 +142,7 @@ fn saved_work(tab: BrowserTab) -> List<Text> {
     precision.unit.name,
   ]
   for group in budget.base.groups {
-    work += [group.name, group.typical.cap.map(it => show.percent(it)) else ""]
+    work += [group.name, group.cap.map(it => show.percent(it)) else ""]
   }
 
   work
