@@ -31,6 +31,15 @@ pub fn Curve.of(group: Group, terms: Terms) -> Curve {
   claim every rate: Rate { result.total(rate) == group.total(terms, rate) }
 
   stakes = group.map(it => Stake.of(it, terms))
+  prove if group.members is :loaded(own) {
+    stakes.sum(stake => stake.taxable) == own.value.sum(it => it.figures.now.taxable())
+  }
+
+  prove if group.members is :loaded(own) {
+    own.value.sum(it => it.figures.now.taxable()) <= max_amount
+  }
+
+  prove fits(stakes, group.copies())
   Curve { stakes, count: group.copies() }
 }
 

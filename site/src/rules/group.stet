@@ -61,6 +61,10 @@ pub Group is StandIn {
   }
 }
 
+pub proof fn saved_group_opens_the_same(group: Group) {
+  claim Group.from_stand_in(group.stand_in()) == group
+}
+
 pub type Groups = List<Group> where it.size <= max_groups and has_distinct_ids(it)
 
 fn has_distinct_ids(groups: [Group]) -> Bool {
@@ -79,11 +83,7 @@ pub fn Group.typical(self) -> Property? {
 }
 
 // One of a loaded group's properties.
-pub fn Group.property_of(self, parcel: Parcel) -> Property {
-  claim result == parcel.figures.under(@cap)
-
-  parcel.figures.under(@cap)
-}
+pub fn Group.property_of(self, parcel: Parcel) -> Property { parcel.figures.under(@cap) }
 
 // A group is some `copies` of each of its `properties`.
 pub spec fn Group.properties(self) -> [Property] {
