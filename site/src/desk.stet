@@ -5,7 +5,8 @@ import extra/undo
 import widgets/dialog
 import ./entries { Entry }
 import ./examples { Example }
-import ./roll_file { Contents, Refusal }
+import ./refusal { Refusal }
+import ./roll_file { Contents }
 import ./rules/budget { Budget, Precision }
 import ./rules/group { Group, GroupId, Groups }
 import ./rules/report { Report }

@@ -1,3 +1,4 @@
+import csv { Separator }
 import random { Rng }
 import ./drawn { drawn_roll }
 import ./fixtures { required_columns, roll_of, small_city, small_roll, town }
@@ -94,9 +95,9 @@ test "names and numbers are matched exactly, in UTF-8 or in Excel's own encoding
 
 // A drawn roll as a spreadsheet shows it, with its columns in any order. Many cells are blank, and
 // so are the headings of some columns that aren't read.
-data Sheet { rows: List<List<Text>>, groups: List<Group>, separator: Separator = ',' }
+data Draft { rows: List<List<Text>>, groups: List<Group>, separator: Separator = ',' }
 
-fn drawn_sheet(edit rng: Rng) -> Sheet {
+fn drawn_draft(edit rng: Rng) -> Draft {
   groups = drawn_roll(u32(rng.below(1_000_000))).base.groups.filter(it => it.is_loaded())
   var listings =
     groups.flat_map(it => parcels_of(it).map(parcel => Listing { group: it.name, parcel }))
@@ -115,17 +116,17 @@ fn drawn_sheet(edit rng: Rng) -> Sheet {
 
   var order = List.filled_by(7 + rng.below(4), i => i)
   rng.shuffle(edit order)
-  Sheet { rows: rows.map(cells => order.map(i => cells[i])), groups }
+  Draft { rows: rows.map(cells => order.map(i => cells[i])), groups }
 }
 
-fn Sheet.file(self) -> Text {
+fn Draft.file(self) -> Text {
   var writer = csv.Writer.for_programs(@separator)
   for cells in @rows { writer.write_row(cells) }
   writer.take_text()
 }
 
 // Puts a run of any kinds of space in place of each one in the headings.
-fn Sheet.respace(edit self, edit rng: Rng) {
+fn Draft.respace(edit self, edit rng: Rng) {
   spaces = [" ", "\u{a0}", "\t", "\n", "\r", "\r\n"]
   for edit heading in @rows[0] {
     run = List.filled_by(1 + rng.below(3), _ => spaces[rng.below(spaces.size)])
@@ -133,12 +134,12 @@ fn Sheet.respace(edit self, edit rng: Rng) {
   }
 }
 
-fn Sheet.is_read_back(self, file: Str) -> Bool {
+fn Draft.is_read_back(self, file: Str) -> Bool {
   groups_in(file).map(it => (it.name, it.members)) == @groups.map(it => (it.name, it.members))
 }
 
 // Picks a separator, and fills a new column with it or with the others, which aren't quoted.
-fn Sheet.mix_separators(edit self, edit rng: Rng) {
+fn Draft.mix_separators(edit self, edit rng: Rng) {
   separators: List<Separator> = [',', ';', '\t', '|']
   @separator = separators[rng.below(4)]
   (other, at) = (Char(separators[rng.below(4)]), rng.below(@rows[0].size + 1))
@@ -149,7 +150,7 @@ fn Sheet.mix_separators(edit self, edit rng: Rng) {
 }
 
 // Gives a few rows more or fewer cells, anywhere along them. Returns how each is to be refused.
-fn Sheet.misalign(edit self, edit rng: Rng) -> List<Text> {
+fn Draft.misalign(edit self, edit rng: Rng) -> List<Text> {
   var faults = List<Text>()
   width = @rows[0].size
   for i in 1..@rows.size {
@@ -171,7 +172,7 @@ fn Sheet.misalign(edit self, edit rng: Rng) -> List<Text> {
 }
 
 // Such rows are all named, and nothing is said of their cells, since any of those may have moved.
-fn Sheet.expect_read(self, file: Str, faults: List<Text>) {
+fn Draft.expect_read(self, file: Str, faults: List<Text>) {
   if faults.is_empty() {
     expect @is_read_back(file)
   } else {
@@ -182,33 +183,33 @@ fn Sheet.expect_read(self, file: Str, faults: List<Text>) {
 
 test "any roll reads back from a file, with its columns in any order" (seed: u32) {
   var rng = random.new(seed)
-  sheet = drawn_sheet(edit rng)
-  expect sheet.is_read_back(sheet.file())
+  draft = drawn_draft(edit rng)
+  expect draft.is_read_back(draft.file())
 }
 
 test "a file is refused for just those rows that haven't one cell for each heading" (seed: u32) {
   var rng = random.new(seed)
-  var sheet = drawn_sheet(edit rng)
-  faults = sheet.misalign(edit rng)
-  sheet.expect_read(sheet.file(), faults)
+  var draft = drawn_draft(edit rng)
+  faults = draft.misalign(edit rng)
+  draft.expect_read(draft.file(), faults)
 }
 
 test "a file's answer doesn't depend on the spaces between its headings' words" (seed: u32) {
   var rng = random.new(seed)
-  var sheet = drawn_sheet(edit rng)
+  var draft = drawn_draft(edit rng)
 
   // These may repeat a heading that's read, or one that's ignored.
   extra = ["Old value", "Last bill", "Sale price", "Sale price", "Sale price", "New values"]
   for _ in 0..rng.below(3) {
-    for i in 0..sheet.rows.size {
-      sheet.rows[i].push(if i == 0 { extra[rng.below(extra.size)] } else { "" })
+    for i in 0..draft.rows.size {
+      draft.rows[i].push(if i == 0 { extra[rng.below(extra.size)] } else { "" })
     }
   }
 
-  plain = sheet.file()
-  sheet.respace(edit rng)
-  expect refusal_of(sheet.file()) == refusal_of(plain)
-  if refusal_of(plain).is_empty() { expect read(sheet.file()) == read(plain) }
+  plain = draft.file()
+  draft.respace(edit rng)
+  expect refusal_of(draft.file()) == refusal_of(plain)
+  if refusal_of(plain).is_empty() { expect read(draft.file()) == read(plain) }
 }
 
 test "the spaces within a parcel's number or a group's name count" {
@@ -219,26 +220,26 @@ test "the spaces within a parcel's number or a group's name count" {
 
 test "whatever parts a file, and whatever its rows hold, it's judged by its own rows" (seed: u32) {
   var rng = random.new(seed)
-  var sheet = drawn_sheet(edit rng)
-  sheet.respace(edit rng)
-  sheet.mix_separators(edit rng)
-  faults = if rng.below(3) == 0 { List<Text>() } else { sheet.misalign(edit rng) }
-  sheet.expect_read(sheet.file().replace("\r\n", ["\r\n", "\n", "\r"][rng.below(3)]), faults)
+  var draft = drawn_draft(edit rng)
+  draft.respace(edit rng)
+  draft.mix_separators(edit rng)
+  faults = if rng.below(3) == 0 { List<Text>() } else { draft.misalign(edit rng) }
+  draft.expect_read(draft.file().replace("\r\n", ["\r\n", "\n", "\r"][rng.below(3)]), faults)
 }
 
 test "whatever parts a file, it's only said to lack the columns that it does" (seed: u32) {
   var rng = random.new(seed)
-  var sheet = drawn_sheet(edit rng)
+  var draft = drawn_draft(edit rng)
   var required = Heading.all.filter(it => it.is_required)
   rng.shuffle(edit required)
   lost = required[..1 + rng.below(3)].sorted_by(it => Int(it))
-  for edit cell in sheet.rows[0] {
+  for edit cell in draft.rows[0] {
     if lost.any(it => it.label == cell) { cell = "Other" }
   }
 
-  sheet.mix_separators(edit rng)
-  _ = sheet.misalign(edit rng)
-  expect refusal_of(sheet.file()) == [lost.map(it => "It has no {it.label} column.").join(" ")]
+  draft.mix_separators(edit rng)
+  _ = draft.misalign(edit rng)
+  expect refusal_of(draft.file()) == [lost.map(it => "It has no {it.label} column.").join(" ")]
 }
 
 test "each bad row is given with its column and its fault" {

@@ -2,7 +2,8 @@
 import icons { Icon }
 import uploads
 import ../desk { Load }
-import ../roll_file { Heading, Refusal }
+import ../header { Heading }
+import ../refusal { Refusal }
 import ../rules/parcel { max_parcels }
 
 pub view Loader() {
