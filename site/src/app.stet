@@ -2,6 +2,7 @@ import icons { Icon }
 import widgets/dialog
 import ./desk
 import ./printer { BrowserPrinter, Printer }
+import ./saving
 import ./views/answer { Answer }
 import ./views/bills { Bills }
 import ./views/burden { Burden }
@@ -15,7 +16,9 @@ import ./views/typing
 with Printer = BrowserPrinter {}
 
 // No handler saves without first seeing whether that would replace another tab's work.
-claim before Storage.set(_, _, _) { desk.may_save returned true }
+claim before Storage.set(_, _, _) {
+  saving.saved_budget.may_replace_other_tabs_work returned true
+}
 
 view Page() {
   <div class="app" on.mousedown={typing.hold_focus(event)} on.mouseup={typing.release_focus()}>

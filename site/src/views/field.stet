@@ -1,6 +1,7 @@
 import browser
 import router
 import ../desk
+import ../editing
 import ../entries { Entry }
 import ./typing
 
@@ -22,7 +23,7 @@ pub view Field(entry: Entry, label: Str, id: HtmlName? = none, placeholder: Text
 
   fn keep_draft() {
     typing.end(entry)
-    desk.enter(entry, @draft else return) catch refusal {
+    editing.enter(entry, @draft else return) catch refusal {
       @problem = refusal.message
       return
     }
@@ -31,7 +32,7 @@ pub view Field(entry: Entry, label: Str, id: HtmlName? = none, placeholder: Text
   }
 
   task follow_saved {
-    restart on @saved, @unit, @parcels, desk.city
+    restart on @saved, @unit, @parcels, desk.origin.city
     forget_draft()
   }
 

@@ -4,6 +4,7 @@ import icons { Icon }
 import extra/data_table
 import ../columns { Column }
 import ../desk
+import ../editing
 import ../rules/group { Group, GroupId, max_groups }
 import ../rules/tax_base { TaxBase }
 import ../rules/terms { Terms }
@@ -53,7 +54,7 @@ pub view Groups() {
     <div class="row screen-only">
       <button
         disabled={@groups.size == max_groups}
-        on.click={if await desk.add_group() is some(id) { Window.focus("cell-title-{id}") }}
+        on.click={if await editing.add_group() is some(id) { Window.focus("cell-title-{id}") }}
       >
         <Icon name={icons.plus}/>"Add a group"
       </button>
@@ -124,7 +125,7 @@ view RemoveButton(group: Group) {
   <button
     class="icon ghost small screen-only"
     aria-label="Remove {group.name}"
-    on.click={await desk.remove_group(group.id)}
+    on.click={await editing.remove_group(group.id)}
   >
     <Icon name={icons.trash_2}/>
   </button>

@@ -4,6 +4,7 @@ import uploads
 import ../desk { Load }
 import ../header { Heading }
 import ../refusal { Refusal }
+import ../replacing
 import ../rules/parcel { max_parcels }
 
 pub view Loader() {
@@ -13,7 +14,7 @@ pub view Loader() {
   // has asked. So the loading is left to a task.
   task load_chosen {
     run while @chosen is some(file)
-    await desk.load_roll(file)
+    await replacing.load_roll(file)
 
     // Other groups make the report above this longer or shorter.
     await next_draw()
@@ -30,9 +31,9 @@ pub view Loader() {
       "Its first row names the columns, in any order. Required: "
       <b>{headings(is_required: true)}</b> ". Optional: " <b>{headings(is_required: false)}</b> "."
     </p>
-    if desk.refused is some((file_name, refusal)) {
+    if replacing.refused is some((file_name, refusal)) {
       <Refused file_name={file_name} refusal={refusal}/>
-    } else if desk.load is some(load) {
+    } else if desk.origin.load is some(load) {
       <p class="loaded" role="status">
         <span>"Loaded {load.parcels.with_noun("parcel", "parcels")} from {load.file_name}."</span>
         if not load.ignored.is_empty() {
@@ -40,7 +41,7 @@ pub view Loader() {
         }
       </p>
     }
-    if desk.load is some(load) { <Unmatched load={load}/> }
+    if desk.origin.load is some(load) { <Unmatched load={load}/> }
     if desk.is_unsaved and desk.budget.base.has_parcels() {
       <p id="unkept" class="alert warning" role="alert">
         "This browser couldn’t keep the roll as it stands. You can go on working with it here, but "

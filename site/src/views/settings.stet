@@ -1,5 +1,6 @@
 // The figures that apply to the whole city.
 import ../desk
+import ../editing
 import ../entries { Setting }
 import ../rules/budget { Precision, Unit }
 import ../rules/amounts { collected }
@@ -48,7 +49,7 @@ view PrecisionFields(precision: Precision) {
       <select
         class="screen-only"
         value={precision.unit}
-        on.change={desk.set_precision(Precision { ..precision, unit: value })}
+        on.change={editing.set_precision(Precision { ..precision, unit: value })}
       >
         for unit in Unit.all { <option value={unit.name}>{unit.label}</option> }
       </select>
@@ -59,7 +60,7 @@ view PrecisionFields(precision: Precision) {
       <select
         class="screen-only"
         value={precision.places}
-        on.change={desk.set_precision(Precision { ..precision, places: value })}
+        on.change={editing.set_precision(Precision { ..precision, places: value })}
       >
         for places in 0..=6 { <option value="{places}">"{places}"</option> }
       </select>

@@ -222,6 +222,15 @@ test "a tab that didn't hear of another's save asks before it replaces that budg
   expect tab.stored(:local, "budget") == other and tab.is_visible(question)
 }
 
+test "a tab that can't read another's save keeps its own budget, and asks before it replaces that" {
+  tab = open_budget(town())
+  enter(tab, "Revenue needed", "300k")
+  tab.store(:local, "budget", "from a later release")
+  expect tab.value("Revenue needed") == "$300,000" and tab.is_disabled("Undo")
+  change(tab, :setting, 0)
+  expect tab.stored(:local, "budget") == "from a later release" and tab.is_visible(question)
+}
+
 test "a click that ends an entry doesn't ask again, or undo the entry that was agreed to" {
   set_time_limit(120s)
   (first, second) = (open_budget(town()), open_tab("/"))

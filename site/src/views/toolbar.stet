@@ -4,18 +4,19 @@ import ../bills_file
 import ../desk
 import ../examples { Example }
 import ../printer { Printer }
+import ../replacing
 import ./typing
 
 pub view Toolbar() {
   <div class="row screen-only">
     <button
       class="ghost"
-      disabled={not desk.history.can_undo() and not typing.is_under_way}
-      on.click={await desk.go_back()}
+      disabled={not desk.can_go(:back) and not typing.is_under_way}
+      on.click={await desk.go(:back)}
     >
       <Icon name={icons.undo_2}/>"Undo"
     </button>
-    <button class="ghost" disabled={not desk.history.can_redo()} on.click={await desk.go_forward()}>
+    <button class="ghost" disabled={not desk.can_go(:forward)} on.click={await desk.go(:forward)}>
       <Icon name={icons.redo_2}/>"Redo"
     </button>
     <button class="ghost wide-only" on.click={Printer.open_dialog()}>
@@ -27,7 +28,7 @@ pub view Toolbar() {
     <menus.Menu>
       view label() { "Start from" <Icon name={icons.chevron_down}/> }
       for example in Example.all {
-        <menus.MenuItem aria-label={example.title} on.click={desk.start_from(example)}>
+        <menus.MenuItem aria-label={example.title} on.click={replacing.start_from(example)}>
           <div class="example">
             <div>{example.title}</div><small class="muted">{example.summary}</small>
           </div>
