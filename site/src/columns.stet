@@ -34,8 +34,10 @@ pub fn Column.total(self, group: Group, terms: Terms) -> Text? {
     :count => group.size().with_commas()
     :old_value => show.dollars(group.sum(it => it.before.value))
     :new_value => show.dollars(group.sum(it => it.now.value))
-    :old_exemption => show.cents(parcels.value.sum(it => i128(it.figures.before.exemption.units)))
-    :new_exemption => show.cents(parcels.value.sum(it => i128(it.figures.now.exemption.units)))
+    :old_exemption =>
+      show.dollars_of_cents(parcels.value.sum(it => i128(it.figures.before.exemption.units)))
+    :new_exemption =>
+      show.dollars_of_cents(parcels.value.sum(it => i128(it.figures.now.exemption.units)))
     :last_bill => show.money(group.last_total(terms))
   }
 }

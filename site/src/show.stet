@@ -2,21 +2,21 @@
 import ./rules/amounts { Percent, Rate, Usd }
 import ./rules/budget { Precision }
 
-pub fn money(amount: Usd) -> Text {
-  "{if amount < 0 { "−" } else { "" }}${amount.abs().text().with_commas()}"
-}
+pub fn money(amount: Usd) -> Text { money_of_cents(amount.units) }
 
 // Leaves off the cents if there are none.
-pub fn dollars(amount: Usd) -> Text {
-  full = money(amount)
+pub fn dollars(amount: Usd) -> Text { dollars_of_cents(amount.units) }
+
+// This takes a sum that's too large for a Usd as well.
+pub fn dollars_of_cents(cents: i128) -> Text {
+  full = money_of_cents(cents)
   full.strip_suffix(".00") else full
 }
 
-// Like `dollars`, for a sum that may be too large for a Usd.
-pub fn cents(total: i128) -> Text {
-  require total >= 0
-
-  "${"{total / 100}".with_commas()}{if total % 100 == 0 { "" } else { ".{Int(total % 100).zero_pad(2)}" }}"
+fn money_of_cents(cents: i128) -> Text {
+  (sign, size) = if cents < 0 { ("−", -cents) } else { ("", cents) }
+  whole = "{size / 100}".with_commas()
+  "{sign}${whole}.{Int(size % 100).zero_pad(2)}"
 }
 
 pub fn signed_money(amount: Usd) -> Text {

@@ -120,6 +120,8 @@ fn one_step_lower(report: Report) -> Text {
   "At {show.rate(lower, budget.precision)}, {budget.name} would be {missing} short."
 }
 
+const last_column = "The last column is how much more or less each group pays than it would then."
+
 pub fn effect_of_caps(report: Report) -> Text {
   if report.lines.all(line => line.shift == 0) {
     return "Caps move nothing between the groups at this rate."
@@ -127,28 +129,28 @@ pub fn effect_of_caps(report: Report) -> Text {
 
   rate = show.rate(report.uncapped_rate, report.budget.precision)
   levy = show.dollars(report.uncapped_levy)
-  column = "The last column is how much more or less each group pays than it would then. Its total "
-    + "is the gap between the two levies"
+  is_short = report.answer.shortfall > 0
 
   // No rate is lower than zero, so that levy may be far more than is needed.
   is_all_minimums = report.uncapped_rate == 0
 
   // A city that's short might go on to a higher rate than this, if it had no caps.
-  if report.answer.shortfall > 0 {
-    lowest = "{rate} is the lowest rate that would levy as much as the answer"
-    if is_all_minimums {
-      return "With no caps, the minimum bills alone would levy {levy}, so {lowest}. {column}."
-    }
-
-    return "With no caps, {lowest}, and it would levy {levy}. {column}, which comes from rounding."
+  match (is_short, is_all_minimums) {
+    (false, false) =>
+      "With no caps, the rate would be {rate} and the levy {levy}. {last_column} Its total is the "
+        + "gap between the two levies, which comes from rounding."
+    (false, true) =>
+      "With no caps, the rate would be {rate} and the levy {levy}. {last_column} Its total is the "
+        + "gap between the two levies. With no caps, the minimum bills alone would make that levy."
+    (true, false) =>
+      "With no caps, {rate} is the lowest rate that would levy as much as the answer, and it would "
+        + "levy {levy}. {last_column} Its total is the gap between the two levies, which comes "
+        + "from rounding."
+    (true, true) =>
+      "With no caps, the minimum bills alone would levy {levy}, so {rate} is the lowest rate that "
+        + "would levy as much as the answer. {last_column} Its total is the gap between the two "
+        + "levies."
   }
-
-  comparison = "With no caps, the rate would be {rate} and the levy {levy}. {column}"
-  if is_all_minimums {
-    return "{comparison}. With no caps, the minimum bills alone would make that levy."
-  }
-
-  "{comparison}, which comes from rounding."
 }
 
 // The rule of thumb that explains a rising bill under a falling rate.
