@@ -56,17 +56,17 @@ pub fn Chart.bands(self, report: Report) -> List<Band> {
   rates.sort()
 
   paid_share = F64(report.budget.collection) / 100.0
-  var floor = rates.map(rate => Point { x: @x(rate), y: 0.0 }), bands = List<Band>()
+  var lower_edge = rates.map(rate => Point { x: @x(rate), y: 0.0 }), bands = List<Band>()
   for line in reverse report.lines {
     curve = Curve.of(line.group, base.terms())
-    var ceiling = floor
-    for i, rate in rates { ceiling[i].y += @y(F64(curve.total(rate)) * paid_share) }
+    var upper_edge = lower_edge
+    for i, rate in rates { upper_edge[i].y += @y(F64(curve.total(rate)) * paid_share) }
 
     cap_x = line.cap_rate.map(rate => @x(rate))
-    rising = outline(floor, ceiling, 0.0, cap_x else 100.0)
-    capped = cap_x.map(from => outline(floor, ceiling, from, 100.0)) else []
+    rising = outline(lower_edge, upper_edge, 0.0, cap_x else 100.0)
+    capped = cap_x.map(from => outline(lower_edge, upper_edge, from, 100.0)) else []
     bands.push(Band { group: line.group, rising, capped })
-    floor = ceiling
+    lower_edge = upper_edge
   }
 
   bands.reversed()
@@ -79,8 +79,8 @@ fn end_of_minimum(group: Group, minimum: Amount) -> Rate? {
   Mills.units(Int(i128(minimum.units) * max_rate.units / taxable.units))
 }
 
-fn outline(floor: [Point], ceiling: [Point], from: F64, to: F64) -> List<Point> {
-  (ceiling + floor.reversed()).filter(point => from <= point.x <= to)
+fn outline(lower_edge: [Point], upper_edge: [Point], from: F64, to: F64) -> List<Point> {
+  (upper_edge + lower_edge.reversed()).filter(point => from <= point.x <= to)
 }
 
 // A few round numbers from 0 up to `end`.

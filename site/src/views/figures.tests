@@ -103,8 +103,8 @@ fn expect_receipt(tab: BrowserTab, line: Line) {
   }
 
   expected.push(("This year", money(bill.due)))
-  expect tab.texts(css(".step .amount")) == expected.map(step => step.1)
-  for i, step in tab.texts(css(".step")) { expect step.starts_with(expected[i].0) }
+  expect tab.texts(css(".receipt-row .amount")) == expected.map(row => row.1)
+  for i, row in tab.texts(css(".receipt-row")) { expect row.starts_with(expected[i].0) }
 }
 
 fn expect_burden(tab: BrowserTab, report: Report) {

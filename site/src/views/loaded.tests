@@ -73,7 +73,7 @@ test "a loaded group's sample is a real parcel, with its number" {
   tab = open_budget(small_city())
   expect tab.texts(css(".choices .number")) == ["Parcel R-4", "Parcel S-1", "Parcel F-1"]
   expect tab.texts(css("#bills h3")) == ["Riverside homes: parcel R-4"]
-  expect tab.texts(css("#bills .step .amount"))
+  expect tab.texts(css("#bills .receipt-row .amount"))
     == ["$2,500.00", "+$563.75", "+$997.50", "−$337.15", "−$1,024.10", "$2,700.00"]
 }
 

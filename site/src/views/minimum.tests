@@ -9,7 +9,7 @@ with test_tabs
 const minimum = "Minimum bill"
 
 fn has_minimum(tab: BrowserTab, number: Str) -> Bool {
-  parcel_receipt(tab, number).any(step => step.starts_with(minimum))
+  parcel_receipt(tab, number).any(row => row.starts_with(minimum))
 }
 
 fn open_lots() -> BrowserTab {

@@ -24,9 +24,9 @@ pub fn levy(tab: BrowserTab) -> Text { sums(tab)[0] }
 
 pub fn group_names(tab: BrowserTab) -> List<Text> { tab.texts(css(".lane .group-name")) }
 
-// Each line of the bill that's explained in a section, with its title, its detail and its amount.
+// Each row of the bill that's explained in a section, with its title, its detail and its amount.
 pub fn receipt(tab: BrowserTab, section: Str) -> List<Text> {
-  tab.texts(css("{section} .step")).map(line => line.words().list().join(" "))
+  tab.texts(css("{section} .receipt-row")).map(row => row.words().list().join(" "))
 }
 
 pub fn parcel_receipt(tab: BrowserTab, number: Str) -> List<Text> {

@@ -4,7 +4,7 @@
   column-gap: 1rem;
 }
 h3 { grid-column: 1 / -1; margin-bottom: 0.6rem; font-size: 1.2rem; overflow-wrap: anywhere; }
-.step {
+.receipt-row {
   grid-column: 1 / -1;
   display: grid;
   grid-template-columns: subgrid;

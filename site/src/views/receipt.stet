@@ -7,13 +7,13 @@ import ../show
 import ./bar { Bar, Change }
 
 // One reason, and the sums that it takes a bill from and to.
-data Step { title: Text, detail: Text, from: Usd, to: Usd }
+data Reason { title: Text, detail: Text, from: Usd, to: Usd }
 
-fn steps_of(report: Report, property: Property, bill: Bill) -> List<Step> {
+fn reasons_of(report: Report, property: Property, bill: Bill) -> List<Reason> {
   (before, now) = (property.before, property.now)
   last_rate = show.rate(report.terms().last_rate, report.budget.precision)
   rate = show.rate(report.answer.rate, report.budget.precision)
-  reasons: List<(Text, Text, Usd)> = [
+  changes: List<(Text, Text, Usd)> = [
     ("Catching up", "to what last year’s rate asked", bill.catch_up),
     ("Revaluation", from_to(before.value, now.value), bill.revaluation),
     ("Exemption", from_to(before.exemption, now.exemption), bill.exemption),
@@ -22,13 +22,16 @@ fn steps_of(report: Report, property: Property, bill: Bill) -> List<Step> {
     ("Cap", "a rise of at most {show.percent(property.cap else 0)}", bill.cap),
   ]
 
-  var steps = List<Step>(), from: Usd = bill.last
-  for (title, detail, change) in reasons {
-    if change != 0 { steps.push(Step { title, detail, from, to: from + change }) }
+  var reasons = List<Reason>(), from: Usd = bill.last
+  for (title, detail, change) in changes {
+    if change != 0 {
+      reasons.push(Reason { title, detail, from, to: from + change })
+    }
+
     from += change
   }
 
-  steps
+  reasons
 }
 
 fn from_to(before: Usd, now: Usd) -> Text { "{show.dollars(before)} → {show.dollars(now)}" }
@@ -43,17 +46,17 @@ fn least_asked(minimum: Usd, taxable: Usd) -> Text {
 
 pub view Receipt(title: Str, report: Report, property: Property) {
   bill = Bill.of(property, report.terms(), report.answer.rate)
-  steps = steps_of(report, property, bill)
-  high = max(steps.map(step => step.to).max() else 0, bill.last)
+  reasons = reasons_of(report, property, bill)
+  high = max(reasons.map(reason => reason.to).max() else 0, bill.last)
 
   <div class="receipt">
     <h3>{title}</h3>
     <Total title="Last year" amount={bill.last} taxable={property.before.taxable()} high={high}/>
-    for step in steps key step.title {
-      <div class="step">
-        <div>{step.title}<small>{step.detail}</small></div>
-        <Bar from={step.from} to={step.to} low={0} high={high}/>
-        <span class="amount"><Change amount={step.to - step.from}/></span>
+    for reason in reasons key reason.title {
+      <div class="receipt-row">
+        <div>{reason.title}<small>{reason.detail}</small></div>
+        <Bar from={reason.from} to={reason.to} low={0} high={high}/>
+        <span class="amount"><Change amount={reason.to - reason.from}/></span>
       </div>
     }
     <Total title="This year" amount={bill.due} taxable={property.now.taxable()} high={high}/>
@@ -61,7 +64,7 @@ pub view Receipt(title: Str, report: Report, property: Property) {
 }
 
 view Total(title: Str, amount: Usd, taxable: Usd, high: Usd) {
-  <div class="step total">
+  <div class="receipt-row total">
     <div><b>{title}</b><small>"on {show.dollars(taxable)} taxable"</small></div>
     <Bar from={0} to={amount} low={0} high={high}/>
     <b class="amount">{show.money(amount)}</b>
