@@ -35,9 +35,8 @@ pub fn Column.total(self, group: Group, terms: Terms) -> Text? {
     :old_value => show.dollars(group.sum(it => it.before.value))
     :new_value => show.dollars(group.sum(it => it.now.value))
     :old_exemption =>
-      show.dollars_of_cents(parcels.value.sum(it => i128(it.figures.before.exemption.units)))
-    :new_exemption =>
-      show.dollars_of_cents(parcels.value.sum(it => i128(it.figures.now.exemption.units)))
+      show.dollars_of_cents(parcels.value.sum(it => i128(it.before.exemption.units)))
+    :new_exemption => show.dollars_of_cents(parcels.value.sum(it => i128(it.now.exemption.units)))
     :last_bill => show.money(group.last_total(terms))
   }
 }

@@ -32,11 +32,7 @@ pub fn drawn_roll(seed: u32) -> Budget {
     if rng.below(3) == 0 { property.now.value = 300_000 }
     Property { before, now, billed, .. } = property
     id = if i < parcels.size { i } else { rng.below(parcels.size) }
-    parcels[id].push(Parcel {
-      number: "0{100 - i}",
-      row: i + 2,
-      figures: Figures { before, now, billed },
-    })
+    parcels[id].push(Parcel { number: "0{100 - i}", row: i + 2, before, now, billed })
   }
 
   var groups = List.filled_by(parcels.size, id => {

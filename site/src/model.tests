@@ -44,18 +44,15 @@ pub data Payer { number: Text?, row: Int, count: Int, property: Property }
 pub fn plain_payers(group: Group) -> List<Payer> {
   match group.members {
     :typed(alike) => {
-      property = plain_property(group, alike.figures)
+      Figures { before, now, billed } = alike.figures
+      property = Property { before, now, billed, cap: group.cap }
       [Payer { number: none, row: 0, count: alike.count, property }]
     }
     :loaded(parcels) => parcels.value.map(it => {
-      property = plain_property(group, it.figures)
+      property = Property { before: it.before, now: it.now, billed: it.billed, cap: group.cap }
       Payer { number: it.number, row: it.row, count: 1, property }
     })
   }
-}
-
-fn plain_property(group: Group, figures: Figures) -> Property {
-  Property { before: figures.before, now: figures.now, billed: figures.billed, cap: group.cap }
 }
 
 fn plain_total(group: Group, cents: fn(Property) -> Int) -> Int {

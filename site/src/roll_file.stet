@@ -58,7 +58,7 @@ fn read_row(row: Row, header: Header, edit first_rows: Map<Text, Int>) -> Readin
   }
 
   if not faults.is_empty() { return :bad(faults) }
-  parcel = Parcel { number: header.cell(row, :parcel), row: row.number, figures }
+  parcel = Parcel(header.cell(row, :parcel), row.number, figures)
   :good(Listing { group: header.cell(row, :group), parcel })
 }
 

@@ -35,19 +35,15 @@ test "a roll's groups come in order of first appearance, each with its own parce
     Parcel {
       number: "R-3",
       row: 5,
-      figures: Figures {
-        before: Assessment {},
-        now: Assessment { value: 300_000, exemption: 25_000 },
-      },
+      before: Assessment {},
+      now: Assessment { value: 300_000, exemption: 25_000 },
     },
     Parcel {
       number: "R-4",
       row: 6,
-      figures: Figures {
-        before: Assessment { value: 240_000, exemption: 25_000 },
-        now: Assessment { value: 310_000, exemption: 25_000 },
-        billed: 2500,
-      },
+      before: Assessment { value: 240_000, exemption: 25_000 },
+      now: Assessment { value: 310_000, exemption: 25_000 },
+      billed: 2500,
     },
   ]
 }
@@ -105,12 +101,10 @@ fn drawn_draft(edit rng: Rng) -> Draft {
 
   var rows: List<List<Text>> = [Heading.all.map(it => Text(it.label)) + ["", "Owner", ""]]
   for listing in listings {
-    Figures { before, now, billed } = listing.parcel.figures
+    Parcel { number, before, now, billed, .. } = listing.parcel
     amounts = [before.value, now.value, before.exemption, now.exemption].map(it => it.text())
     rows.push(
-      [listing.parcel.number, listing.group]
-        + amounts
-        + [billed.map(it => it.text()) else "", "", "Lee", "1"]
+      [number, listing.group] + amounts + [billed.map(it => it.text()) else "", "", "Lee", "1"]
     )
   }
 

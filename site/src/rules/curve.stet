@@ -32,12 +32,10 @@ pub fn Curve.of(group: Group, terms: Terms) -> Curve {
 
   stakes = group.map(it => Stake.of(it, terms))
   prove if group.members is :loaded(own) {
-    stakes.sum(stake => stake.taxable) == own.value.sum(it => it.figures.now.taxable())
+    stakes.sum(stake => stake.taxable) == own.value.sum(it => it.now.taxable())
   }
 
-  prove if group.members is :loaded(own) {
-    own.value.sum(it => it.figures.now.taxable()) <= max_amount
-  }
+  prove if group.members is :loaded(own) { own.value.sum(it => it.now.taxable()) <= max_amount }
 
   prove fits(stakes, group.copies())
   Curve { stakes, count: group.copies() }

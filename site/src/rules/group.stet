@@ -83,7 +83,12 @@ pub fn Group.typical(self) -> Property? {
 }
 
 // One of a loaded group's properties.
-pub fn Group.property_of(self, parcel: Parcel) -> Property { parcel.figures.under(@cap) }
+pub fn Group.property_of(self, parcel: Parcel) -> Property {
+  claim result.before == parcel.before and result.now == parcel.now
+  claim result.billed == parcel.billed and result.cap == @cap
+
+  Property { before: parcel.before, now: parcel.now, cap: @cap, billed: parcel.billed }
+}
 
 // A group is some `copies` of each of its `properties`.
 pub spec fn Group.properties(self) -> [Property] {
@@ -150,7 +155,7 @@ pub fn Group.last_total(self, terms: Terms) -> Usd {
 
   prove if @members is :loaded(own) {
     own.value.sum(it => @property_of(it).last_bill(terms).units)
-      <= own.value.sum(it => it.figures.before.value.units + (it.figures.billed else 0).units)
+      <= own.value.sum(it => it.before.value.units + (it.billed else 0).units)
   }
 
   @sum(it => it.last_bill(terms))
@@ -173,9 +178,7 @@ pub fn Group.uncapped_total(self, terms: Terms, rate: Rate) -> Amount {
   claim result == @properties().sum(it => it.asked(terms, rate)) * @copies()
 
   prove if @members is :loaded(own) {
-    every it in own.value {
-      0 <= @property_of(it).asked(terms, rate) <= it.figures.now.value
-    }
+    every it in own.value { 0 <= @property_of(it).asked(terms, rate) <= it.now.value }
   }
 
   prove if @members is :loaded(own) {

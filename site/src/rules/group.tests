@@ -11,7 +11,7 @@ test "a group's total is made of bills that were rounded one by one" {
 pub fn loaded_homes(values: [(Amount, Amount)]) -> Group {
   parcels = List.filled_by(values.size, i => {
     (before, now) = (Assessment { value: values[i].0 }, Assessment { value: values[i].1 })
-    Parcel { number: "{i}", row: i + 2, figures: Figures { before, now } }
+    Parcel { number: "{i}", row: i + 2, before, now }
   })
 
   Group { id: 0, name: "Homes", cap: 5, members: :loaded(Frozen.of(parcels)) }

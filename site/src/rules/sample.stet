@@ -36,11 +36,10 @@ fn middle_of(parcels: [Parcel]) -> Parcel {
   claim parcels.has(result)
 
   // Fewer than half of them are worth less, and no more than half are worth more.
-  claim parcels.count(it => it.figures.now.value < result.figures.now.value)
-    <= (parcels.size - 1) / 2
-  claim parcels.count(it => it.figures.now.value > result.figures.now.value) <= parcels.size / 2
+  claim parcels.count(it => it.now.value < result.now.value) <= (parcels.size - 1) / 2
+  claim parcels.count(it => it.now.value > result.now.value) <= parcels.size / 2
 
-  ranked = parcels.sorted_by(parcel => parcel.figures.now.value)
+  ranked = parcels.sorted_by(parcel => parcel.now.value)
   at = (ranked.size - 1) / 2
   ranked[at]
 }
