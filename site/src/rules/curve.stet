@@ -36,8 +36,11 @@ pub fn Curve.of(group: Group, terms: Terms) -> Curve {
   }
 
   prove if group.members is :loaded(own) { own.value.sum(it => it.now.taxable()) <= max_amount }
-
   prove fits(stakes, group.copies())
+  prove every rate: Rate {
+    stakes.sum(stake => stake.bill(rate)) == group.properties().sum(it => it.bill(terms, rate))
+  }
+
   Curve { stakes, count: group.copies() }
 }
 

@@ -1,5 +1,5 @@
 // Every bill at one rate, in the order that they're passed on.
-import ./amounts { Amount, Rate, Usd }
+import ./amounts { Rate, Usd }
 import ./group { Group, GroupId }
 import ./parcel { Parcel }
 import ./report { is_within_cap }

@@ -1,5 +1,5 @@
 // Everything that the page says about a budget, worked out in one place.
-import ./amounts { Amount, Cap, Rate, Usd, max_amount, max_rate }
+import ./amounts { Cap, Rate, Usd, max_amount, max_rate }
 import ./bill { Bill }
 import ./budget { Answer, Budget }
 import ./group { Group, max_count, max_groups, minimum_never_lowers }

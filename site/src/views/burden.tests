@@ -1,4 +1,4 @@
-import test_tabs { BrowserTab, css, role }
+import test_tabs { BrowserTab, css }
 import ../examples { group }
 import ../fixtures { town }
 import ../rules/budget { Budget }

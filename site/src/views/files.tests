@@ -1,5 +1,5 @@
 // The roll with lots, written oddly or wrongly. Its right rate is 12.072.
-import test_tabs { BrowserTab, css, open_tab, role }
+import test_tabs { BrowserTab, css, role }
 import ../fixtures { roll_with_lots }
 import ./readings { rate }
 import ./steps { choose_file, open_alder_falls, open_roll }

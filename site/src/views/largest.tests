@@ -1,5 +1,5 @@
 // The largest roll. `stet profile site/src/views/largest.tests` times its steps in Chromium.
-import test_tabs { BrowserTab, css, open_tab, wait }
+import test_tabs { BrowserTab, css, wait }
 import ../fixtures { roll_of }
 import ./readings { headline, levy, rate, rates }
 import ./steps { enter, open_roll }

@@ -1,4 +1,4 @@
-import test_tabs { css, open_tab, role }
+import test_tabs { open_tab, role }
 import ../fixtures { town }
 import ./readings { headline }
 import ./steps { enter, open_budget, start_from }
