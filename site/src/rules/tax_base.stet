@@ -191,8 +191,6 @@ pub proof fn caps_never_add(base: TaxBase, rate: Rate) {
   // It's so of each group, and so of their sum.
   prove every group in base.groups {
     group.total(base.terms(), rate) <= group.uncapped_total(base.terms(), rate)
-  } by {
-    cap_never_adds(group, base.terms(), rate)
   }
 }
 
